@@ -1,29 +1,69 @@
-// Signing up and logging in.
-import server/http { Anyone, NoLimit, Request, Response, SignedIn }
+// Accounts. Nobody signs up by themselves, since whoever has an account can displace flights.
+import error
+import json { Json }
+import server/account { Password }
+import server/http { Anyone, Created, NoLimit, Request, Response, SignedIn, Staff }
 import server/members
 import server/verbs { Verbs }
-import ./state { database, State }
+import ./state { database }
 
 pub fn add_routes(edit router: http.Router<Text>) {
   router.write("POST /logout", log_out)
 
   // These hash a password, so they get a longer time limit.
   router.with(members.slow, group => {
-    group.write("POST /join", join)
     group.write("POST /login", log_in)
+    group.write("PUT /password", change_password)
+    group.write("POST /agencies", add_agency)
+    group.write("PUT /agencies/:name/password", reset_password)
   })
 }
 
-// server/members limits these two itself. Give any other route that lets anyone write a rate limit
-// (`stet doc http.Limit`).
-fn join(_: Anyone<NoLimit>, request: Request) -> Response {
-  members.sign_up_by_name(request, database)
-}
-
+// server/members limits this itself.
 fn log_in(_: Anyone<NoLimit>, request: Request) -> Response {
   members.log_in_by_name(request, database)
 }
 
 fn log_out(caller: SignedIn<Text>, request: Request) -> Response {
   members.log_out(request, caller, database)
+}
+
+data Account is Json { id: Text, name: Text }
+data PasswordChange is Json { old_password: Password, password: Password }
+
+fn change_password(caller: SignedIn<Text>, request: Request, change: PasswordChange) -> Response {
+  members.new_password(
+    request,
+    caller,
+    change.old_password,
+    change.password,
+    database,
+    (_, member) => {
+      http.json_of(200, Account { id: member.id, name: member.name })
+    },
+  )
+}
+
+data NewAgency is Json { name: Text, password: Text }
+
+fn add_agency(caller: Staff<Text>, request: Request, new: NewAgency) -> Response {
+  // The library takes such a name for an unconfirmed address, which a reset then couldn't find.
+  error.check(not new.name.contains("@"), "a name can't have an @ in it", code: "bad_name")
+  hash = members.hash_password(new.password, database)
+  database.write(request, caller, (_, tx) => {
+    member = members.add_account(edit tx, new.name, hash, database)
+    Created(Account { id: member.id, name: member.name }).respond()
+  })
+}
+
+data NewPassword is Json { password: Text }
+
+// This ends the agency's sessions, so it also serves to shut an agency out.
+fn reset_password(caller: Staff<Text>, request: Request, name: Str, new: NewPassword) -> Response {
+  hash = members.hash_password(new.password, database)
+  database.write(request, caller, (_, tx) => {
+    member = error.found(tx.members.by_name(name))
+    members.set_password(edit tx, member.id, hash, members.as_staff(caller), database)
+    http.empty(204)
+  })
 }

@@ -11,7 +11,7 @@ fn set_up_agency(name: Str) -> Customer {
   Customer {
     people: [agency],
     staff: [tower],
-    staff_only: ["PUT /cargo/:kind"],
+    staff_only: ["PUT /cargo/:kind", "/agencies/*"],
     leavers: [(spare, spare.new_request("POST", "/logout", ""))],
   }
 }

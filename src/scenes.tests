@@ -1,5 +1,6 @@
 // Helpers for the tests that run the real server on a simulated network, disk and clock. Each scene
 // starts on 2027-03-01, just after 09:00 UTC.
+import json
 import server/scenarios { TestClient, anonymous, as_user }
 import ./main
 
@@ -19,5 +20,7 @@ pub fn log_in(name: Str) -> TestClient {
 pub fn coordinator() -> TestClient { log_in("tower") }
 
 pub fn new_agency(name: Str) -> TestClient {
-  as_user(name).with_login(anonymous().post("/join", "name={name}&password={name}+password", :form))
+  account = json.object().put("name", name).put("password", "{name} password").finish()
+  expect coordinator().post("/agencies", account).status() == 201
+  log_in(name)
 }
