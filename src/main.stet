@@ -12,11 +12,13 @@ import server/saved_state
 import ./access
 import ./accounts
 import ./cargo_routes
+import ./day_routes
 import ./state { database }
 
 fn add_routes(edit router: http.Router<Text>) {
   accounts.add_routes(edit router)
   cargo_routes.add_routes(edit router)
+  day_routes.add_routes(edit router)
   router.health("/healthz", () => true)
 }
 

@@ -2,16 +2,17 @@
 import server/access_test { Customer }
 import server/request_search
 import server/scenarios
-import ./scenes { coordinator, log_in, new_agency, with_server }
+import ./scenes { coordinator, day_form, log_in, new_agency, with_server }
 
 // Creates one agency. If a test below can't make a route work, send that route a request here.
 fn set_up_agency(name: Str) -> Customer {
   (tower, agency, spare) = (coordinator(), new_agency(name), log_in(name))
   _ = tower.put("/cargo/tents", `{"priority":"routine"}`)
+  _ = tower.put("/days/2027-03-02", day_form("2027-03-02T06:00:00Z", "2027-03-02T18:00:00Z"))
   Customer {
     people: [agency],
     staff: [tower],
-    staff_only: ["PUT /cargo/:kind", "/agencies/*"],
+    staff_only: ["PUT /cargo/:kind", "PUT /days/:date", "/agencies/*"],
     leavers: [(spare, spare.new_request("POST", "/logout", ""))],
   }
 }

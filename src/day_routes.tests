@@ -1,0 +1,54 @@
+import server/scenarios
+import ./scenes { coordinator, day_form, new_agency, with_server }
+
+with scenarios
+
+test "local daylight is rounded inward, and may cross midnight in UTC" {
+  with_server(() => {
+    form = day_form("2027-03-02T05:31:00+06:00", "2027-03-02T18:04:00+06:00")
+    expect coordinator().put("/days/2027-03-02", form).status() == 200
+
+    ann = new_agency("ann")
+    day = ann.get("/days/2027-03-02")
+    expect day.text_at("opens") == "2027-03-01T23:35:00Z"
+    expect day.text_at("closes") == "2027-03-02T12:00:00Z"
+    expect ann.get("/days").text_at("items.0.date") == "2027-03-02"
+    expect ann.get("/days/2027-03-03").status() == 404
+  })
+}
+
+test "hours that are backward, too long or on another date are refused" {
+  with_server(() => {
+    tower = coordinator()
+    for (opens, closes) in [
+      ("2027-03-02T18:00:00Z", "2027-03-02T06:00:00Z"),
+      ("2027-03-02T06:01:00Z", "2027-03-02T06:09:00Z"),
+      ("2027-03-02T00:00:00Z", "2027-03-03T00:05:00Z"),
+      ("2027-03-03T06:00:00Z", "2027-03-03T18:00:00Z"),
+    ] {
+      expect tower.put("/days/2027-03-02", day_form(opens, closes)).text_at("error") == "bad_hours"
+    }
+  })
+}
+
+test "there's no fourth stand, and no stand or crew is listed twice" {
+  with_server(() => {
+    (tower, form) = (coordinator(), day_form("2027-03-02T06:00:00Z", "2027-03-02T18:00:00Z"))
+    for (good, bad) in [
+      (`"number":3`, `"number":4`),
+      (`"number":3`, `"number":1`),
+      ("red", "blue"),
+    ] {
+      expect tower.put("/days/2027-03-02", form.replace(good, bad)).status() == 400
+    }
+  })
+}
+
+test "two days can't share an hour, or the runway could be booked once in each" {
+  with_server(() => {
+    (tower, form) = (coordinator(), day_form("2027-03-02T11:00:00Z", "2027-03-02T12:00:00Z"))
+    expect tower.put("/days/2027-03-01", form).status() == 200
+    expect tower.put("/days/2027-03-02", form).status() == 409
+    expect tower.put("/days/2027-03-03", form).status() == 409
+  })
+}

@@ -1,0 +1,22 @@
+// The schedule's time, which moves in steps of five minutes, as airport slots do.
+import time { Timestamp }
+
+pub const tick_minutes = 5
+pub const ticks_per_hour = 60 / tick_minutes
+const tick_length = 1m * tick_minutes
+
+// Steps since the start of 1970, in UTC.
+pub type Tick = Int
+
+pub fn at_or_before(moment: Moment) -> Tick { moment.micros().floor_div(tick_length.micros()) }
+
+pub fn at_or_after(moment: Moment) -> Tick { moment.micros().ceil_div(tick_length.micros()) }
+
+pub fn moment_of(tick: Tick) -> Moment { Moment.epoch() + tick_length * tick }
+
+pub fn timestamp(tick: Tick) -> Timestamp { Timestamp.of(moment_of(tick)) }
+
+// `end` isn't part of the span, so one may start as another ends.
+pub data Span { start: Tick, end: Tick }
+
+pub fn Span.overlaps(self, other: Span) -> Bool { @start < other.end and other.start < @end }
