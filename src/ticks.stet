@@ -20,3 +20,7 @@ pub fn timestamp(tick: Tick) -> Timestamp { Timestamp.of(moment_of(tick)) }
 pub data Span { start: Tick, end: Tick }
 
 pub fn Span.overlaps(self, other: Span) -> Bool { @start < other.end and other.start < @end }
+
+// This can't overflow, which matters to the claims about every possible slot: they'd say nothing if
+// testing one could panic.
+pub fn Span.length(self) -> i128 { i128(@end) - i128(@start) }
