@@ -13,12 +13,14 @@ import ./access
 import ./accounts
 import ./cargo_routes
 import ./day_routes
+import ./flight_routes
 import ./state { database }
 
 fn add_routes(edit router: http.Router<Text>) {
   accounts.add_routes(edit router)
   cargo_routes.add_routes(edit router)
   day_routes.add_routes(edit router)
+  flight_routes.add_routes(edit router)
   router.health("/healthz", () => true)
 }
 

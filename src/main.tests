@@ -2,13 +2,20 @@
 import server/access_test { Customer }
 import server/request_search
 import server/scenarios
-import ./scenes { coordinator, day_form, log_in, new_agency, with_server }
+import ./booking { Arrival }
+import ./scenes { arrival, coordinator, log_in, new_agency, open_day, request_arrival, with_server }
 
 // Creates one agency. If a test below can't make a route work, send that route a request here.
 fn set_up_agency(name: Str) -> Customer {
   (tower, agency, spare) = (coordinator(), new_agency(name), log_in(name))
   _ = tower.put("/cargo/tents", `{"priority":"routine"}`)
-  _ = tower.put("/days/2027-03-02", day_form("2027-03-02T06:00:00Z", "2027-03-02T18:00:00Z"))
+  open_day(tower, "2027-03-01")
+  _ = request_arrival(agency, Arrival {
+    ..arrival("tents", "11:00"),
+    callsign: name,
+    land_by: none,
+  })
+
   Customer {
     people: [agency],
     staff: [tower],
@@ -19,7 +26,9 @@ fn set_up_agency(name: Str) -> Customer {
 
 test "no agency can act for another, or for the coordinator" with scenarios {
   set_time_limit(5m)
-  access_test.run(with_server, set_up_agency)
+
+  // Every agency may see every flight.
+  access_test.run(with_server, set_up_agency, [:shared("GET /flights/:id")])
 }
 
 // This fails if a generated request breaks a rule in state.stet, causes a panic or gets a 500.

@@ -1,8 +1,10 @@
 // Helpers for the tests that run the real server on a simulated network, disk and clock. Each scene
 // starts on 2027-03-01, just after 09:00 UTC.
 import json
-import server/scenarios { TestClient, anonymous, as_user }
+import time
+import server/scenarios { Reply, TestClient, anonymous, as_user }
 import ./airstrip { Crew, Stand }
+import ./booking { Arrival }
 import ./main
 
 pub fn with_server(scene: fn()) {
@@ -38,4 +40,43 @@ pub fn day_form(opens: Str, closes: Str) -> Text {
 
   hours = json.object().put("opens", opens).put("closes", closes)
   hours.put("stands", stands).put("crews", crews).finish()
+}
+
+// Opens today from 06:00 to 18:00. Returns the coordinator, and the agencies Ann and Bo.
+pub fn open_airstrip() -> (TestClient, TestClient, TestClient) {
+  tower = coordinator()
+  open_day(tower, "2027-03-01")
+  for (kind, priority) in [("tents", "routine"), ("water", "urgent"), ("blood", "critical")] {
+    expect tower.put("/cargo/{kind}", json.object().put("priority", priority).finish()).status()
+      == 200
+  }
+
+  (tower, new_agency("ann"), new_agency("bo"))
+}
+
+pub fn open_day(tower: TestClient, date: Str) {
+  expect tower.put("/days/{date}", day_form("{date}T06:00:00Z", "{date}T18:00:00Z")).status() == 200
+}
+
+// A time today, such as "12:30".
+pub fn at(clock: Str) -> Moment {
+  time.parse("2027-03-01T{clock}:00Z") else panic("that's a time")
+}
+
+// A small plane, an hour away, that has to land at just that time. It stays for 70 minutes.
+pub fn arrival(cargo: Str, landing: Str) -> Arrival {
+  Arrival {
+    callsign: "AID 1",
+    aircraft: :small,
+    cargo,
+    kg: 6_000,
+    flight_minutes: 60,
+    date: time.date(at(landing)),
+    land_from: at(landing),
+    land_by: at(landing),
+  }
+}
+
+pub fn request_arrival(agency: TestClient, wanted: Arrival) -> Reply {
+  agency.post("/flights", json.encode(wanted))
 }

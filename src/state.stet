@@ -4,16 +4,39 @@ import server/saved_state { Tx }
 import server/store
 import ./access
 import ./airstrip { Day }
-import ./cargo { Name, Priority }
+import ./cargo { Priority }
+import ./flight { Flight }
+import ./planner { Hold }
+
+pub data FlightIndexes { holding_on: store.Index<Date> }
+
+pub FlightIndexes is store.Indexes<Text, Flight> {
+  fn add_keys(edit self, _id: Text, flight: Flight) {
+    if flight.held_slot() is not none { @holding_on.add(flight.date) }
+  }
+}
 
 pub type State {
   pub priorities: store.Table<Text, Priority> = store.Table(),  // by kind of cargo
   pub days: store.Table<Date, Day> = store.Table(),
+  pub flights: store.Table<Text, Flight, store.InMemory, FlightIndexes> = store.Table(),
 }
 
 pub State is store.Tables
 
 pub const database = saved_state.Database<State>.new()
+
+// A flight doesn't store its priority, so a new ranking applies to those that are already booked.
+pub fn State.priority_of(self, flight: Flight) -> Priority {
+  @priorities.get(flight.cargo) else panic("kinds of cargo aren't removed")
+}
+
+pub fn State.holds_on(self, date: Date) -> List<Hold> {
+  @flights.all_with_key(it => it.holding_on, date).to_list().map(((id, flight)) => {
+    slot = flight.held_slot() else panic("the index has only flights with slots")
+    Hold { flight: id, slot, priority: @priority_of(flight), is_airborne: false }
+  })
+}
 
 fn State.overlaps_another_day(self, date: Date) -> Bool {
   day = @days.get(date) else return false
@@ -30,7 +53,7 @@ pub State is saved_state.Stored {
   // This runs after every change, whichever route made it. If a rule is broken, nothing is saved.
   fn rules(before: State, after: State, edit tx: Tx) {
     // A new table won't compile until it's listed here.
-    State { priorities, days } = after
+    State { priorities, days, flights: _ } = after
 
     by_coordinator = access.is_coordinator(tx.role)
     tx.guard_rule(

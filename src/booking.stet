@@ -1,0 +1,85 @@
+// Turns an agency's request into a booking.
+import error
+import json { Json }
+import time { Date }
+import server/members { Member }
+import ./airstrip { Aircraft, Day, Equipment, Kilograms }
+import ./cargo { Name }
+import ./flight { Flight }
+import ./planner
+import ./slots { Load, Need, Window }
+import ./state { State }
+import ./ticks
+
+pub type Callsign = Text where it.size <= 64 and not it.is_blank(), "must be 1 to 64 bytes"
+pub type FlightMinutes = Int where 0 <= it <= 1_440
+
+// A time that's left out is limited only by daylight.
+pub data Arrival is Json {
+  callsign: Callsign,
+  aircraft: Aircraft,
+  cargo: Name,
+  kg: Kilograms,
+  equipment: Equipment = [],
+  flight_minutes: FlightMinutes,
+  date: Date,
+  land_from: Moment? = none,
+  land_by: Moment? = none,
+  unloaded_by: Moment? = none,
+}
+
+fn Arrival.flying_time(self) -> Duration { 1m * @flight_minutes }
+
+fn Arrival.need(self, day: Day, now: Moment) -> Need {
+  soonest = now + @flying_time()
+  window = Window {
+    land_from: ticks.at_or_after(max(@land_from else soonest, soonest)),
+    land_by: @land_by.map(ticks.at_or_before) else day.daylight.end,
+    unloaded_by: @unloaded_by.map(ticks.at_or_before) else day.daylight.end,
+  }
+
+  Need { load: Load { aircraft: @aircraft, kg: @kg, equipment: @equipment }, window }
+}
+
+// Saves the new flight under `id`, and returns it.
+pub fn book(edit state: State, id: Str, agency: Member, arrival: Arrival, now: Moment) -> Flight {
+  error.check(
+    state.priorities.has(arrival.cargo),
+    "the coordinator hasn't ranked that cargo",
+    code: "unknown_cargo",
+  )
+  day = state.days.get(arrival.date)
+    else fail error.conflict("the airstrip isn't open that day", code: "closed")
+  need = arrival.need(day, now)
+  holds = state.holds_on(arrival.date)
+  slot = planner.best_free_slot(day, need, holds) else fail refusal(day, need)
+  flight = Flight {
+    agency: agency.id,
+    agency_name: agency.name,
+    callsign: arrival.callsign,
+    cargo: arrival.cargo,
+    load: need.load,
+    flying_time: arrival.flying_time(),
+    date: arrival.date,
+    status: :booked(slot),
+  }
+
+  state.flights.insert(id, flight)
+  flight
+}
+
+// Says why a request found no slot, so that the agency knows what to change.
+fn refusal(day: Day, need: Need) -> error.Error {
+  if not day.stands.any(stand => need.load.fits_on(stand)) {
+    error.conflict("no stand can take that aircraft that day", code: "no_stand")
+  } else if not day.crews.any(crew => need.load.can_use(crew)) {
+    error.conflict("no crew can unload that cargo that day", code: "no_crew")
+  } else if planner.best_free_slot(day, need, []) is none {
+    error.conflict(
+      "the flight can't arrive, unload and leave in daylight within those times",
+      code: "no_time",
+    )
+  } else {
+    error.conflict("those times are taken by flights that this one can't displace", code: "no_room")
+  }
+}

@@ -1,0 +1,64 @@
+import tasks
+import server/scenarios
+import ./scenes { arrival, at, open_airstrip, request_arrival, with_server }
+
+with scenarios
+
+test "a landing, a stand, unloading and a departure are booked together" {
+  with_server(() => {
+    (_, ann, bo) = open_airstrip()
+    pallets = Arrival { ..arrival("tents", "12:00"), aircraft: :large, equipment: ["forklift"] }
+    flight = bo.get("/flights/{request_arrival(ann, pallets).text_at("id")}")
+    expect flight.text_at("agency") == "ann" and flight.text_at("booking.crew") == "red"
+    for (part, start, end) in [
+      ("landing", "12:00", "12:15"),
+      ("unloading", "12:15", "13:15"),
+      ("departure", "13:15", "13:30"),
+      ("parking", "12:00", "13:30"),
+    ] {
+      expect flight.text_at("booking.{part}.start") == "2027-03-01T{start}:00Z"
+      expect flight.text_at("booking.{part}.end") == "2027-03-01T{end}:00Z"
+    }
+  })
+}
+
+test "no landing is sooner than the plane can get there" {
+  with_server(() => {
+    (_, ann, _) = open_airstrip()
+    flight = request_arrival(ann, Arrival { ..arrival("tents", "06:00"), land_by: none })
+    expect flight.text_at("booking.landing.start") == "2027-03-01T10:05:00Z"
+  })
+}
+
+test "a refusal says what was wrong" {
+  with_server(() => {
+    (_, ann, _) = open_airstrip()
+    noon = arrival("tents", "12:00")
+    expect request_arrival(ann, noon).status() == 201
+    for (wanted, code) in [
+      (Arrival { ..noon, cargo: "pianos" }, "unknown_cargo"),
+      (Arrival { ..noon, date: time.date(at("12:00") + 24h) }, "closed"),
+      (Arrival { ..noon, equipment: ["crane"] }, "no_crew"),
+      (Arrival { ..noon, unloaded_by: at("13:04") }, "no_time"),
+      (Arrival { ..noon, land_from: time.parse("9999-12-31T23:59:59Z") }, "no_time"),
+      (arrival("tents", "17:00"), "no_time"),
+      (arrival("tents", "08:00"), "no_time"),
+      (noon, "no_room"),
+    ] {
+      expect request_arrival(ann, wanted).text_at("error") == code
+    }
+  })
+}
+
+test "when five planes ask at once for the same half hour, three get stands" {
+  with_server(() => {
+    (_, ann, bo) = open_airstrip()
+    wanted = Arrival { ..arrival("tents", "12:00"), land_by: at("12:30") }
+    replies = simulate(only: [], () => {
+      tasks.map_index(5, i => request_arrival(if i % 2 == 0 { ann } else { bo }, wanted))
+    })
+
+    booked = replies.filter(reply => reply.status() != 409)
+    expect booked.map(reply => reply.int_at("booking.stand")).sorted() == [1, 2, 3]
+  })
+}
