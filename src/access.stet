@@ -1,5 +1,12 @@
-// Who may do what. The coordinator runs the airstrip, and every other member is an agency.
+// Who may do what. The coordinator runs the airstrip, and every other member is an agency. Any of
+// them may read everything.
+import server/saved_state { Tx }
+import ./flight { Flight }
 
 pub const coordinator_role = 1
 
 pub fn is_coordinator(role: Int) -> Bool { role >= coordinator_role }
+
+pub fn may_change(tx: Tx, flight: Flight) -> Bool {
+  flight.agency == tx.user_id or is_coordinator(tx.role)
+}

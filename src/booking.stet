@@ -51,7 +51,7 @@ pub fn book(edit state: State, id: Str, agency: Member, arrival: Arrival, now: M
   day = state.days.get(arrival.date)
     else fail error.conflict("the airstrip isn't open that day", code: "closed")
   need = arrival.need(day, now)
-  holds = state.holds_on(arrival.date)
+  holds = state.holds_on(arrival.date, now)
   slot = planner.best_free_slot(day, need, holds) else fail refusal(day, need)
   flight = Flight {
     agency: agency.id,

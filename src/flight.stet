@@ -1,8 +1,29 @@
 // A flight, and the stages that it goes through.
+import json { Json }
 import time { Date }
 import ./slots { Load, Slot }
+import ./ticks
 
-pub type Status = booked(Slot)
+pub type Status =
+  | booked(Slot)
+  | airborne(Slot)
+  | landed(Slot)
+  | departed(Slot)
+  | diverted
+  | canceled(by: Text)
+
+// A status without its details.
+pub type Stage = booked | airborne | landed | departed | diverted | canceled
+pub Stage is Json
+
+pub table stage_of(status: Status) -> Stage {
+  :booked(_)   => :booked
+  :airborne(_) => :airborne
+  :landed(_)   => :landed
+  :departed(_) => :departed
+  :diverted    => :diverted
+  :canceled(_) => :canceled
+}
 
 pub data Flight {
   agency: Text,  // a member's id
@@ -18,6 +39,36 @@ pub data Flight {
 // The slot that's kept for this flight, and that others have to stay clear of.
 pub fn Flight.held_slot(self) -> Slot? {
   match @status {
-    :booked(slot) => slot
+    :booked(slot) | :airborne(slot) | :landed(slot) => slot
+    :departed(_) | :diverted | :canceled(_) => none
+  }
+}
+
+// When the flight has to take off to land in that slot.
+pub fn Flight.takeoff_for(self, slot: Slot) -> Moment {
+  ticks.moment_of(slot.landing.start) - @flying_time
+}
+
+// Reports get lost after a flood, so a flight that was due to take off is taken to have done so.
+pub fn Flight.has_taken_off(self, now: Moment) -> Bool {
+  match @status {
+    :booked(slot) => now >= @takeoff_for(slot)
+    :airborne(_) | :landed(_) | :departed(_) | :diverted => true
+    :canceled(_) => false
+  }
+}
+
+pub type Report = airborne | landed | departed | diverted | canceled
+pub Report is Json
+
+// Returns the status that the report leads to, or none if it can't follow this one.
+pub fn Status.after(self, report: Report, reporter: Str) -> Status? {
+  match (self, report) {
+    (:booked(slot), :airborne) => :airborne(slot)
+    (:booked(slot) | :airborne(slot), :landed) => :landed(slot)
+    (:landed(slot), :departed) => :departed(slot)
+    (:booked(_) | :airborne(_), :diverted) => :diverted
+    (:booked(_), :canceled) => :canceled(by: reporter)
+    else => none
   }
 }

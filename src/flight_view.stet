@@ -3,7 +3,7 @@ import json { Json }
 import time { Date, Timestamp }
 import ./airstrip { Aircraft, Equipment }
 import ./cargo { Priority }
-import ./flight { Flight }
+import ./flight { Flight, Stage, stage_of }
 import ./slots { Slot }
 import ./state { State }
 import ./ticks { Span, timestamp }
@@ -44,12 +44,13 @@ pub data FlightView is Json {
   kg: Int,
   equipment: Equipment,
   date: Date,
-  status: Text,
-  booking: SlotView?,
+  status: Stage,
+  booking: SlotView? = none,
+  canceled_by: Text? = none,
 }
 
 pub fn FlightView.new(state: State, id: Str, flight: Flight) -> FlightView {
-  FlightView {
+  var view = FlightView {
     id,
     agency: flight.agency_name,
     callsign: flight.callsign,
@@ -59,7 +60,15 @@ pub fn FlightView.new(state: State, id: Str, flight: Flight) -> FlightView {
     kg: flight.load.kg,
     equipment: flight.load.equipment,
     date: flight.date,
-    status: "booked",
-    booking: flight.held_slot().map(slot => SlotView(slot)),
+    status: stage_of(flight.status),
   }
+
+  match flight.status {
+    :booked(slot) | :airborne(slot) | :landed(slot) | :departed(slot) =>
+      view.booking = SlotView(slot)
+    :canceled(by) => view.canceled_by = by
+    :diverted => {}
+  }
+
+  view
 }

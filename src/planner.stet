@@ -4,7 +4,7 @@ import ./cargo { Priority }
 import ./search { free_slots }
 import ./slots { Need, Slot }
 
-// A slot that some flight already has.
+// A slot that some flight already has. One that has landed counts as airborne too.
 pub data Hold { flight: Text, slot: Slot, priority: Priority, is_airborne: Bool }
 
 // The slot would do for the new flight, and only flights on the ground with a lower rank are in its

@@ -5,6 +5,7 @@ import time
 import server/scenarios { Reply, TestClient, anonymous, as_user }
 import ./airstrip { Crew, Stand }
 import ./booking { Arrival }
+import ./flight { Report }
 import ./main
 
 pub fn with_server(scene: fn()) {
@@ -79,4 +80,13 @@ pub fn arrival(cargo: Str, landing: Str) -> Arrival {
 
 pub fn request_arrival(agency: TestClient, wanted: Arrival) -> Reply {
   agency.post("/flights", json.encode(wanted))
+}
+
+// Books an `arrival`, and returns the flight's id.
+pub fn book_at(agency: TestClient, cargo: Str, landing: Str) -> Text {
+  request_arrival(agency, arrival(cargo, landing)).text_at("id")
+}
+
+pub fn report(client: TestClient, id: Str, status: Report) -> Reply {
+  client.post("/flights/{id}/report", json.object().put("status", status).finish())
 }

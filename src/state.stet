@@ -31,10 +31,15 @@ pub fn State.priority_of(self, flight: Flight) -> Priority {
   @priorities.get(flight.cargo) else panic("kinds of cargo aren't removed")
 }
 
-pub fn State.holds_on(self, date: Date) -> List<Hold> {
+pub fn State.holds_on(self, date: Date, now: Moment) -> List<Hold> {
   @flights.all_with_key(it => it.holding_on, date).to_list().map(((id, flight)) => {
     slot = flight.held_slot() else panic("the index has only flights with slots")
-    Hold { flight: id, slot, priority: @priority_of(flight), is_airborne: false }
+    Hold {
+      flight: id,
+      slot,
+      priority: @priority_of(flight),
+      is_airborne: flight.has_taken_off(now),
+    }
   })
 }
 
