@@ -5,6 +5,7 @@ import time { Date }
 import server/members { Member }
 import ./airstrip { Aircraft, Day, Equipment, Kilograms }
 import ./cargo { Name }
+import ./displacing
 import ./flight { Flight }
 import ./planner
 import ./slots { Load, Need, Window }
@@ -43,16 +44,14 @@ fn Arrival.need(self, day: Day, now: Moment) -> Need {
 
 // Saves the new flight under `id`, and returns it.
 pub fn book(edit state: State, id: Str, agency: Member, arrival: Arrival, now: Moment) -> Flight {
-  error.check(
-    state.priorities.has(arrival.cargo),
-    "the coordinator hasn't ranked that cargo",
-    code: "unknown_cargo",
-  )
+  priority = state.priorities.get(arrival.cargo)
+    else fail error.bad_request("the coordinator hasn't ranked that cargo", code: "unknown_cargo")
   day = state.days.get(arrival.date)
     else fail error.conflict("the airstrip isn't open that day", code: "closed")
   need = arrival.need(day, now)
   holds = state.holds_on(arrival.date, now)
-  slot = planner.best_free_slot(day, need, holds) else fail refusal(day, need)
+  slot = planner.choose_slot(day, need, priority, holds) else fail refusal(day, need)
+  in_the_way = holds.filter(hold => slot.clashes(hold.slot))
   flight = Flight {
     agency: agency.id,
     agency_name: agency.name,
@@ -62,9 +61,11 @@ pub fn book(edit state: State, id: Str, agency: Member, arrival: Arrival, now: M
     flying_time: arrival.flying_time(),
     date: arrival.date,
     status: :booked(slot),
+    displaced: in_the_way.map(hold => hold.flight),
   }
 
   state.flights.insert(id, flight)
+  displacing.make_way(edit state, id, slot, in_the_way, now)
   flight
 }
 

@@ -1,7 +1,8 @@
 // A flight, and the stages that it goes through.
 import json { Json }
 import time { Date }
-import ./slots { Load, Slot }
+import ./cargo { Priority }
+import ./slots { Load, Resource, Slot }
 import ./ticks
 
 pub type Status =
@@ -9,11 +10,12 @@ pub type Status =
   | airborne(Slot)
   | landed(Slot)
   | departed(Slot)
+  | displaced
   | diverted
   | canceled(by: Text)
 
 // A status without its details.
-pub type Stage = booked | airborne | landed | departed | diverted | canceled
+pub type Stage = booked | airborne | landed | departed | displaced | diverted | canceled
 pub Stage is Json
 
 pub table stage_of(status: Status) -> Stage {
@@ -21,8 +23,19 @@ pub table stage_of(status: Status) -> Stage {
   :airborne(_) => :airborne
   :landed(_)   => :landed
   :departed(_) => :departed
+  :displaced   => :displaced
   :diverted    => :diverted
   :canceled(_) => :canceled
+}
+
+// Why a flight lost a slot. The priorities are as they were at the time.
+pub data Displacement {
+  at: Moment,
+  lost: Slot,
+  priority: Priority,
+  by_flight: Text,
+  by_priority: Priority,
+  needed: List<Resource>,
 }
 
 pub data Flight {
@@ -34,13 +47,15 @@ pub data Flight {
   flying_time: Duration,  // from its take-off to the airstrip
   date: Date,             // the day of its latest slot
   status: Status,
+  displaced: List<Text> = [],              // the flights that made way for this one
+  displacements: List<Displacement> = [],  // the times that it made way itself
 }
 
 // The slot that's kept for this flight, and that others have to stay clear of.
 pub fn Flight.held_slot(self) -> Slot? {
   match @status {
     :booked(slot) | :airborne(slot) | :landed(slot) => slot
-    :departed(_) | :diverted | :canceled(_) => none
+    :departed(_) | :displaced | :diverted | :canceled(_) => none
   }
 }
 
@@ -54,7 +69,7 @@ pub fn Flight.has_taken_off(self, now: Moment) -> Bool {
   match @status {
     :booked(slot) => now >= @takeoff_for(slot)
     :airborne(_) | :landed(_) | :departed(_) | :diverted => true
-    :canceled(_) => false
+    :displaced | :canceled(_) => false
   }
 }
 
@@ -68,7 +83,7 @@ pub fn Status.after(self, report: Report, reporter: Str) -> Status? {
     (:booked(slot) | :airborne(slot), :landed) => :landed(slot)
     (:landed(slot), :departed) => :departed(slot)
     (:booked(_) | :airborne(_), :diverted) => :diverted
-    (:booked(_), :canceled) => :canceled(by: reporter)
+    (:booked(_) | :displaced, :canceled) => :canceled(by: reporter)
     else => none
   }
 }

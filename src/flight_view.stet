@@ -3,8 +3,8 @@ import json { Json }
 import time { Date, Timestamp }
 import ./airstrip { Aircraft, Equipment }
 import ./cargo { Priority }
-import ./flight { Flight, Stage, stage_of }
-import ./slots { Slot }
+import ./flight { Displacement, Flight, Stage, stage_of }
+import ./slots { Resource, Slot }
 import ./state { State }
 import ./ticks { Span, timestamp }
 
@@ -34,6 +34,36 @@ fn SlotView.new(slot: Slot) -> SlotView {
   }
 }
 
+pub data DisplacementView {
+  at: Timestamp,
+  by_flight: Text,
+  lost: SlotView,
+  needed: List<Resource>,
+  explanation: Text,
+}
+
+fn DisplacementView.new(
+  state: State,
+  flight: Flight,
+  displacement: Displacement,
+) -> DisplacementView {
+  Displacement { at, lost, priority, by_flight, by_priority, needed } = displacement
+  urgent = state.flight(by_flight)
+  resources = needed.map(resource => describe(resource, lost)).join(" and ")
+  explanation = "{urgent.callsign} of {urgent.agency_name} needed {resources} for its "
+    + "{urgent.cargo} ({by_priority.name}), which outranks your {flight.cargo} ({priority.name}). "
+    + "It had no room while you kept your landing at {timestamp(lost.landing.start)}."
+  DisplacementView { at: Timestamp.of(at), by_flight, lost: SlotView(lost), needed, explanation }
+}
+
+fn describe(resource: Resource, slot: Slot) -> Text {
+  match resource {
+    :runway => "the runway"
+    :stand => "stand {slot.stand}"
+    :crew => "crew {slot.crew}"
+  }
+}
+
 pub data FlightView is Json {
   id: Text,
   agency: Text,
@@ -47,6 +77,8 @@ pub data FlightView is Json {
   status: Stage,
   booking: SlotView? = none,
   canceled_by: Text? = none,
+  displaced: List<Text>,
+  displacements: List<DisplacementView>,
 }
 
 pub fn FlightView.new(state: State, id: Str, flight: Flight) -> FlightView {
@@ -61,13 +93,15 @@ pub fn FlightView.new(state: State, id: Str, flight: Flight) -> FlightView {
     equipment: flight.load.equipment,
     date: flight.date,
     status: stage_of(flight.status),
+    displaced: flight.displaced,
+    displacements: flight.displacements.map(it => DisplacementView(state, flight, it)),
   }
 
   match flight.status {
     :booked(slot) | :airborne(slot) | :landed(slot) | :departed(slot) =>
       view.booking = SlotView(slot)
     :canceled(by) => view.canceled_by = by
-    :diverted => {}
+    :displaced | :diverted => {}
   }
 
   view

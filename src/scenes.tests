@@ -90,3 +90,7 @@ pub fn book_at(agency: TestClient, cargo: Str, landing: Str) -> Text {
 pub fn report(client: TestClient, id: Str, status: Report) -> Reply {
   client.post("/flights/{id}/report", json.object().put("status", status).finish())
 }
+
+pub fn status_of(client: TestClient, id: Str) -> Text {
+  client.get("/flights/{id}").text_at("status")
+}

@@ -26,6 +26,11 @@ pub State is store.Tables
 
 pub const database = saved_state.Database<State>.new()
 
+// For an id that came from the store, and not from a client.
+pub fn State.flight(self, id: Str) -> Flight {
+  @flights.get(id) else panic("flights aren't removed")
+}
+
 // A flight doesn't store its priority, so a new ranking applies to those that are already booked.
 pub fn State.priority_of(self, flight: Flight) -> Priority {
   @priorities.get(flight.cargo) else panic("kinds of cargo aren't removed")
