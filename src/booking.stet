@@ -7,6 +7,7 @@ import ./airstrip { Aircraft, Day, Equipment, Kilograms }
 import ./cargo { Name }
 import ./displacing
 import ./flight { Flight }
+import ./offers
 import ./planner
 import ./slots { Load, Need, Window }
 import ./state { State }
@@ -32,7 +33,7 @@ pub data Arrival is Json {
 fn Arrival.flying_time(self) -> Duration { 1m * @flight_minutes }
 
 fn Arrival.need(self, day: Day, now: Moment) -> Need {
-  soonest = now + @flying_time()
+  soonest = max(now + @flying_time(), ticks.moment_of(day.daylight.start))
   window = Window {
     land_from: ticks.at_or_after(max(@land_from else soonest, soonest)),
     land_by: @land_by.map(ticks.at_or_before) else day.daylight.end,
@@ -49,6 +50,7 @@ pub fn book(edit state: State, id: Str, agency: Member, arrival: Arrival, now: M
   day = state.days.get(arrival.date)
     else fail error.conflict("the airstrip isn't open that day", code: "closed")
   need = arrival.need(day, now)
+  offers.withdraw_lapsed(edit state, now)
   holds = state.holds_on(arrival.date, now)
   slot = planner.choose_slot(day, need, priority, holds) else fail refusal(day, need)
   in_the_way = holds.filter(hold => slot.clashes(hold.slot))
@@ -59,6 +61,7 @@ pub fn book(edit state: State, id: Str, agency: Member, arrival: Arrival, now: M
     cargo: arrival.cargo,
     load: need.load,
     flying_time: arrival.flying_time(),
+    land_from: need.window.land_from,
     date: arrival.date,
     status: :booked(slot),
     displaced: in_the_way.map(hold => hold.flight),

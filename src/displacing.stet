@@ -1,5 +1,6 @@
 // What happens to the flights that are in an urgent one's way.
 import ./flight { Displacement, Flight }
+import ./offers
 import ./planner { Hold }
 import ./slots { Resource, Slot }
 import ./state { State }
@@ -20,5 +21,11 @@ pub fn make_way(edit state: State, urgent_id: Str, slot: Slot, in_the_way: [Hold
     })
 
     state.flights.put(hold.flight, flight)
+  }
+
+  // All of their slots are free by now. The most urgent chooses first, and then whoever asked
+  // first.
+  for hold in in_the_way.sorted_by(hold => -hold.priority.rank) {
+    _ = offers.make_offer(edit state, hold.flight, now)
   }
 }

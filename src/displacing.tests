@@ -1,9 +1,9 @@
 import json
 import tasks
-import server/scenarios { wait }
+import server/scenarios
 import ./booking { Arrival }
 import ./scenes {
-  arrival, at, book_at, open_airstrip, report, request_arrival, status_of, with_server,
+  arrival, at, book_at, open_airstrip, report, request_arrival, status_of, wait_until, with_server,
 }
 
 with scenarios
@@ -15,7 +15,7 @@ test "urgent cargo takes one of three full stands, and that flight is told why" 
     expect report(ann, ids[0], :airborne).status() == 200
 
     urgent = request_arrival(bo, Arrival { ..arrival("blood", "12:30"), callsign: "MED 7" })
-    expect ids.map(id => status_of(ann, id)) == ["airborne", "displaced", "booked"]
+    expect ids.map(id => status_of(ann, id)) == ["airborne", "offered", "booked"]
     expect urgent.json_at("displaced") == json.encode([ids[1]])
 
     flight = ann.get("/flights/{ids[1]}")
@@ -42,8 +42,9 @@ test "a flight that was due to take off is safe, even if nobody has reported it"
   with_server(() => {
     (_, ann, bo) = open_airstrip()
     _ = (book_at(ann, "tents", "12:00"), book_at(ann, "tents", "12:05"))
-    wait(at("11:00") - Clock.now())
-    expect request_arrival(bo, arrival("blood", "12:00")).text_at("error") == "no_room"
+    wait_until("11:00")
+    nearby = Arrival { ..arrival("blood", "12:00"), flight_minutes: 30 }
+    expect request_arrival(bo, nearby).text_at("error") == "no_room"
     expect request_arrival(bo, arrival("blood", "12:05")).int_at("displaced.size") == 1
   })
 }
@@ -70,6 +71,6 @@ test "when a flight takes off just as an urgent one asks for its slot, only one 
     }))
 
     outcome = "{replies[0].status()} {replies[1].status()} {status_of(ann, id)}"
-    expect outcome is "200 409 airborne" | "409 201 displaced"
+    expect outcome is "200 409 airborne" | "409 201 offered"
   })
 }

@@ -3,7 +3,7 @@ import json { Json }
 import time { Date }
 import ./cargo { Priority }
 import ./slots { Load, Resource, Slot }
-import ./ticks
+import ./ticks { Tick }
 
 pub type Status =
   | booked(Slot)
@@ -11,11 +11,12 @@ pub type Status =
   | landed(Slot)
   | departed(Slot)
   | displaced
+  | offered(Slot)
   | diverted
   | canceled(by: Text)
 
 // A status without its details.
-pub type Stage = booked | airborne | landed | departed | displaced | diverted | canceled
+pub type Stage = booked | airborne | landed | departed | displaced | offered | diverted | canceled
 pub Stage is Json
 
 pub table stage_of(status: Status) -> Stage {
@@ -24,6 +25,7 @@ pub table stage_of(status: Status) -> Stage {
   :landed(_)   => :landed
   :departed(_) => :departed
   :displaced   => :displaced
+  :offered(_)  => :offered
   :diverted    => :diverted
   :canceled(_) => :canceled
 }
@@ -45,8 +47,10 @@ pub data Flight {
   cargo: Text,
   load: Load,
   flying_time: Duration,  // from its take-off to the airstrip
+  land_from: Tick,        // the earliest landing that it asked for
   date: Date,             // the day of its latest slot
   status: Status,
+  offers_made: Int = 0,                    // This is also the number of its latest offer.
   displaced: List<Text> = [],              // the flights that made way for this one
   displacements: List<Displacement> = [],  // the times that it made way itself
 }
@@ -54,7 +58,7 @@ pub data Flight {
 // The slot that's kept for this flight, and that others have to stay clear of.
 pub fn Flight.held_slot(self) -> Slot? {
   match @status {
-    :booked(slot) | :airborne(slot) | :landed(slot) => slot
+    :booked(slot) | :airborne(slot) | :landed(slot) | :offered(slot) => slot
     :departed(_) | :displaced | :diverted | :canceled(_) => none
   }
 }
@@ -69,8 +73,14 @@ pub fn Flight.has_taken_off(self, now: Moment) -> Bool {
   match @status {
     :booked(slot) => now >= @takeoff_for(slot)
     :airborne(_) | :landed(_) | :departed(_) | :diverted => true
-    :displaced | :canceled(_) => false
+    :displaced | :offered(_) | :canceled(_) => false
   }
+}
+
+// An offer lapses when the flight would have had to take off.
+pub fn Flight.as_of(self, now: Moment) -> Flight {
+  has_lapsed = @status is :offered(slot) and now >= @takeoff_for(slot)
+  if has_lapsed { Flight { ..self, status: :displaced } } else { self }
 }
 
 pub type Report = airborne | landed | departed | diverted | canceled
@@ -83,7 +93,7 @@ pub fn Status.after(self, report: Report, reporter: Str) -> Status? {
     (:booked(slot) | :airborne(slot), :landed) => :landed(slot)
     (:landed(slot), :departed) => :departed(slot)
     (:booked(_) | :airborne(_), :diverted) => :diverted
-    (:booked(_) | :displaced, :canceled) => :canceled(by: reporter)
+    (:booked(_) | :displaced | :offered(_), :canceled) => :canceled(by: reporter)
     else => none
   }
 }

@@ -9,12 +9,15 @@ import ./access
 import ./booking { Arrival }
 import ./flight { Flight, Report, stage_of }
 import ./flight_view { FlightView }
+import ./offers
 import ./state { State, database }
 
 pub fn add_routes(edit router: http.Router<Text>) {
   router.write("POST /flights", book)
   router.read("GET /flights/:id", show)
   router.write("POST /flights/:id/report", take_report)
+  router.write("POST /flights/:id/accept", accept_offer)
+  router.write("POST /flights/:id/offer", renew_offer)
 }
 
 fn member_for(tx: Tx) -> Member {
@@ -25,18 +28,19 @@ fn book(caller: SignedIn<Text>, request: Request, arrival: Arrival) -> Response 
   database.write(request, caller, (state, tx) => {
     id = tx.new_id()
     flight = booking.book(edit state, id, member_for(tx), arrival, tx.now)
-    Created(FlightView(state, id, flight)).respond()
+    Created(FlightView(state, id, flight, tx.now)).respond()
   })
 }
 
 fn show(_: SignedIn<Text>, request: Request, id: Str) -> FlightView {
-  database.read(request, state => FlightView(state, id, error.found(state.flights.get(id))))
+  now = Clock.now()
+  database.read(request, state => FlightView(state, id, error.found(state.flights.get(id)), now))
 }
 
 fn own_flight(state: State, tx: Tx, id: Str) -> Flight {
   flight = error.found(state.flights.get(id))
   if not access.may_change(tx, flight) { fail error.forbidden("that's another agency's flight") }
-  flight
+  flight.as_of(tx.now)
 }
 
 fn wrong_status(flight: Flight) -> error.Error {
@@ -46,9 +50,8 @@ fn wrong_status(flight: Flight) -> error.Error {
   )
 }
 
-fn save(edit state: State, id: Str, flight: Flight) -> Response {
-  state.flights.put(id, flight)
-  http.json_of(200, FlightView(state, id, flight))
+fn respond_with(state: State, id: Str, now: Moment) -> Response {
+  http.json_of(200, FlightView(state, id, state.flight(id), now))
 }
 
 data News is Json { status: Report }
@@ -57,6 +60,43 @@ fn take_report(caller: SignedIn<Text>, request: Request, id: Str, news: News) ->
   database.write(request, caller, (state, tx) => {
     flight = own_flight(state, tx, id)
     status = flight.status.after(news.status, member_for(tx).name) else fail wrong_status(flight)
-    save(edit state, id, Flight { ..flight, status })
+    state.flights.put(id, Flight { ..flight, status })
+    respond_with(state, id, tx.now)
+  })
+}
+
+// An acceptance names its offer, which may have been replaced since the agency read it.
+data Acceptance is Json { offer: Int }
+
+fn accept_offer(
+  caller: SignedIn<Text>,
+  request: Request,
+  id: Str,
+  accepted: Acceptance,
+) -> Response {
+  database.write(request, caller, (state, tx) => {
+    flight = own_flight(state, tx, id)
+    :offered(slot) = flight.status else fail wrong_status(flight)
+    if accepted.offer != flight.offers_made {
+      fail error.conflict("that isn't the flight's latest offer", code: "offer_changed")
+    }
+
+    state.flights.put(id, Flight { ..flight, status: :booked(slot) })
+    respond_with(state, id, tx.now)
+  })
+}
+
+// If this fails, the change is undone, so the flight keeps any offer that it had.
+fn renew_offer(caller: SignedIn<Text>, request: Request, id: Str) -> Response {
+  database.write(request, caller, (state, tx) => {
+    flight = own_flight(state, tx, id)
+    if flight.status is not :displaced | :offered(_) { fail wrong_status(flight) }
+    state.flights.put(id, Flight { ..flight, status: :displaced })
+    offers.withdraw_lapsed(edit state, tx.now)
+    if not offers.make_offer(edit state, id, tx.now) {
+      fail error.conflict("there's no free slot to offer", code: "no_room")
+    }
+
+    respond_with(state, id, tx.now)
   })
 }

@@ -64,6 +64,8 @@ fn describe(resource: Resource, slot: Slot) -> Text {
   }
 }
 
+pub data OfferView { number: Int, accept_before: Timestamp, slot: SlotView }
+
 pub data FlightView is Json {
   id: Text,
   agency: Text,
@@ -76,12 +78,14 @@ pub data FlightView is Json {
   date: Date,
   status: Stage,
   booking: SlotView? = none,
+  offer: OfferView? = none,
   canceled_by: Text? = none,
   displaced: List<Text>,
   displacements: List<DisplacementView>,
 }
 
-pub fn FlightView.new(state: State, id: Str, flight: Flight) -> FlightView {
+pub fn FlightView.new(state: State, id: Str, stored: Flight, now: Moment) -> FlightView {
+  flight = stored.as_of(now)
   var view = FlightView {
     id,
     agency: flight.agency_name,
@@ -100,6 +104,10 @@ pub fn FlightView.new(state: State, id: Str, flight: Flight) -> FlightView {
   match flight.status {
     :booked(slot) | :airborne(slot) | :landed(slot) | :departed(slot) =>
       view.booking = SlotView(slot)
+    :offered(slot) => {
+      accept_before = Timestamp.of(flight.takeoff_for(slot))
+      view.offer = OfferView { number: flight.offers_made, accept_before, slot: SlotView(slot) }
+    }
     :canceled(by) => view.canceled_by = by
     :displaced | :diverted => {}
   }

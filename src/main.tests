@@ -1,20 +1,42 @@
 // Tests of the whole server, which find each route by themselves.
 import server/access_test { Customer }
 import server/request_search
-import server/scenarios
+import server/scenarios { TestClient }
 import ./booking { Arrival }
-import ./scenes { arrival, coordinator, log_in, new_agency, open_day, request_arrival, with_server }
+import ./scenes {
+  accept, arrival, at, coordinator, log_in, new_agency, open_day, report, request_arrival,
+  with_server,
+}
+
+// Has one of the agency's flights displaced by another, and returns its id.
+fn displace_a_flight(agency: TestClient, name: Str, landing: Moment) -> Text {
+  tents = Arrival {
+    ..arrival("tents", "12:00"),
+    callsign: name,
+    kg: 500,
+    land_from: landing,
+    land_by: none,
+  }
+
+  id = request_arrival(agency, tents).text_at("id")
+  urgent = request_arrival(agency, Arrival { ..tents, cargo: "water", land_by: landing })
+  expect urgent.text_at("displaced.0") == id
+  id
+}
 
 // Creates one agency. If a test below can't make a route work, send that route a request here.
 fn set_up_agency(name: Str) -> Customer {
   (tower, agency, spare) = (coordinator(), new_agency(name), log_in(name))
+  is_first = tower.get("/days").int_at("items.size") == 0
   _ = tower.put("/cargo/tents", `{"priority":"routine"}`)
+  _ = tower.put("/cargo/water", `{"priority":"urgent"}`)
   open_day(tower, "2027-03-01")
-  _ = request_arrival(agency, Arrival {
-    ..arrival("tents", "11:00"),
-    callsign: name,
-    land_by: none,
-  })
+
+  // This leaves one flight canceled, and one with an offer.
+  landing = at(if is_first { "11:00" } else { "14:00" })
+  id = displace_a_flight(agency, name, landing)
+  expect accept(agency, id, 1).status() == 200 and report(agency, id, :canceled).status() == 200
+  _ = displace_a_flight(agency, name, landing + 1h)
 
   Customer {
     people: [agency],

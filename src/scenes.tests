@@ -94,3 +94,10 @@ pub fn report(client: TestClient, id: Str, status: Report) -> Reply {
 pub fn status_of(client: TestClient, id: Str) -> Text {
   client.get("/flights/{id}").text_at("status")
 }
+
+pub fn accept(client: TestClient, id: Str, offer: Int) -> Reply {
+  client.post("/flights/{id}/accept", json.object().put("offer", offer).finish())
+}
+
+// `wait` drops a fraction of a millisecond, which would stop just short of the time.
+pub fn wait_until(clock: Str) { scenarios.wait((at(clock) - Clock.now()).round_up(1ms)) }

@@ -7,12 +7,14 @@ import ./airstrip { Day }
 import ./cargo { Priority }
 import ./flight { Flight }
 import ./planner { Hold }
+import ./ticks { Tick }
 
-pub data FlightIndexes { holding_on: store.Index<Date> }
+pub data FlightIndexes { holding_on: store.Index<Date>, offer_lapses: store.Index<Moment> }
 
 pub FlightIndexes is store.Indexes<Text, Flight> {
   fn add_keys(edit self, _id: Text, flight: Flight) {
     if flight.held_slot() is not none { @holding_on.add(flight.date) }
+    if flight.status is :offered(slot) { @offer_lapses.add(flight.takeoff_for(slot)) }
   }
 }
 
@@ -46,6 +48,19 @@ pub fn State.holds_on(self, date: Date, now: Moment) -> List<Hold> {
       is_airborne: flight.has_taken_off(now),
     }
   })
+}
+
+// Returns the first `count` days that haven't closed by that time.
+pub fn State.days_from(self, tick: Tick, count: Int) -> List<(Date, Day)> {
+  var found = List<(Date, Day)>()
+
+  // West of Greenwich, the local date may still be yesterday's.
+  for row in @days.all().from(time.date(ticks.moment_of(tick) - 24h)) {
+    if found.size == count { break }
+    if tick < row.value().daylight.end { found.push((row.key(), row.value())) }
+  }
+
+  found
 }
 
 fn State.overlaps_another_day(self, date: Date) -> Bool {

@@ -1,0 +1,89 @@
+import server/scenarios { kill, start }
+import ./booking { Arrival }
+import ./scenes {
+  accept, arrival, at, book_at, open_airstrip, open_day, report, request_arrival, status_of,
+  wait_until, with_server,
+}
+
+with scenarios
+
+test "a displaced flight is offered the next free slot, which is kept for it through a crash" {
+  with_server(() => {
+    (_, ann, bo) = open_airstrip()
+    id = book_at(ann, "tents", "12:00")
+    _ = book_at(bo, "blood", "12:00")
+    kill()
+    start([])
+
+    flight = ann.get("/flights/{id}")
+    expect flight.text_at("offer.slot.landing.start") == "2027-03-01T12:05:00Z"
+    expect flight.text_at("offer.accept_before") == "2027-03-01T11:05:00Z"
+    expect request_arrival(bo, arrival("tents", "12:05")).text_at("error") == "no_room"
+
+    expect accept(bo, id, 1).status() == 403
+    expect accept(ann, id, 1).json_at("booking") == flight.json_at("offer.slot")
+    expect accept(ann, id, 1).text_at("error") == "wrong_status"
+  })
+}
+
+test "the more urgent of two displaced flights gets the earlier offer" {
+  with_server(() => {
+    (_, ann, bo) = open_airstrip()
+    (tents, water) = (book_at(ann, "tents", "12:00"), book_at(ann, "water", "12:05"))
+    _ = request_arrival(bo, Arrival { ..arrival("blood", "12:00"), aircraft: :medium })
+    expect ann.get("/flights/{water}").text_at("offer.slot.landing.start") == "2027-03-01T12:10:00Z"
+    expect ann.get("/flights/{tents}").text_at("offer.slot.landing.start") == "2027-03-01T12:15:00Z"
+  })
+}
+
+test "an offer leaves half an hour to answer, and then lapses" {
+  with_server(() => {
+    (_, ann, bo) = open_airstrip()
+    id = book_at(ann, "tents", "10:05")
+    _ = book_at(bo, "blood", "10:05")
+    expect ann.get("/flights/{id}").text_at("offer.accept_before") == "2027-03-01T09:35:00Z"
+
+    wait_until("09:35")
+    expect status_of(ann, id) == "displaced"
+    expect accept(ann, id, 1).text_at("error") == "wrong_status"
+    nearby = request_arrival(bo, Arrival { ..arrival("tents", "10:35"), flight_minutes: 20 })
+    expect nearby.status() == 201
+  })
+}
+
+test "a declined offer frees its slot" {
+  with_server(() => {
+    (_, ann, bo) = open_airstrip()
+    id = book_at(ann, "tents", "12:00")
+    _ = book_at(bo, "blood", "12:00")
+    expect report(ann, id, :canceled).status() == 200
+    expect request_arrival(bo, arrival("tents", "12:05")).status() == 201
+  })
+}
+
+test "if today is full, a flight can have an offer once another day is open" {
+  with_server(() => {
+    (tower, ann, bo) = open_airstrip()
+    id = book_at(ann, "tents", "16:50")
+    expect ann.post("/flights/{id}/offer", "").text_at("error") == "wrong_status"
+    _ = book_at(bo, "blood", "16:50")
+    expect status_of(ann, id) == "displaced"
+    expect ann.post("/flights/{id}/offer", "").text_at("error") == "no_room"
+
+    open_day(tower, "2027-03-03")
+    flight = ann.post("/flights/{id}/offer", "")
+    expect flight.text_at("date") == "2027-03-03"
+    expect flight.text_at("offer.slot.landing.start") == "2027-03-03T06:00:00Z"
+  })
+}
+
+test "an offer can be displaced in turn, and its agency can't accept the new one unseen" {
+  with_server(() => {
+    (_, ann, bo) = open_airstrip()
+    id = book_at(ann, "tents", "12:00")
+    _ = (book_at(bo, "blood", "12:00"), book_at(bo, "blood", "12:05"))
+    expect ann.get("/flights/{id}").int_at("displacements.size") == 2
+    expect accept(ann, id, 1).text_at("error") == "offer_changed"
+    expect accept(ann, id, 2).text_at("booking.landing.start") == "2027-03-01T12:10:00Z"
+  })
+}
