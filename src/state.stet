@@ -6,13 +6,20 @@ import ./access
 import ./airstrip { Day }
 import ./cargo { Priority }
 import ./flight { Flight }
+import ./flight_rules
 import ./planner { Hold }
+import ./slots { Slot }
 import ./ticks { Tick }
 
-pub data FlightIndexes { holding_on: store.Index<Date>, offer_lapses: store.Index<Moment> }
+pub data FlightIndexes {
+  holding_on: store.Index<Date>,
+  offer_lapses: store.Index<Moment>,
+  agency: store.Index<Text>,
+}
 
 pub FlightIndexes is store.Indexes<Text, Flight> {
   fn add_keys(edit self, _id: Text, flight: Flight) {
+    @agency.add(flight.agency)
     if flight.held_slot() is not none { @holding_on.add(flight.date) }
     if flight.status is :offered(slot) { @offer_lapses.add(flight.takeoff_for(slot)) }
   }
@@ -38,9 +45,15 @@ pub fn State.priority_of(self, flight: Flight) -> Priority {
   @priorities.get(flight.cargo) else panic("kinds of cargo aren't removed")
 }
 
-pub fn State.holds_on(self, date: Date, now: Moment) -> List<Hold> {
+// Returns each flight that holds a slot that day, with its id and that slot.
+pub fn State.slots_on(self, date: Date) -> List<(Text, Flight, Slot)> {
   @flights.all_with_key(it => it.holding_on, date).to_list().map(((id, flight)) => {
-    slot = flight.held_slot() else panic("the index has only flights with slots")
+    (id, flight, flight.held_slot() else panic("the index has only flights with slots"))
+  })
+}
+
+pub fn State.holds_on(self, date: Date, now: Moment) -> List<Hold> {
+  @slots_on(date).map(((id, flight, slot)) => {
     Hold {
       flight: id,
       slot,
@@ -79,6 +92,7 @@ pub State is saved_state.Stored {
   fn rules(before: State, after: State, edit tx: Tx) {
     // A new table won't compile until it's listed here.
     State { priorities, days, flights: _ } = after
+    flight_rules.guard(before, after, edit tx)
 
     by_coordinator = access.is_coordinator(tx.role)
     tx.guard_rule(
