@@ -8,6 +8,7 @@ import ./cargo { Name }
 import ./displacing
 import ./flight { Flight }
 import ./offers
+import ./overstays
 import ./planner
 import ./slots { Load, Need, Window }
 import ./state { State }
@@ -47,8 +48,9 @@ fn Arrival.need(self, day: Day, now: Moment) -> Need {
 pub fn book(edit state: State, id: Str, agency: Member, arrival: Arrival, now: Moment) -> Flight {
   priority = state.priorities.get(arrival.cargo)
     else fail error.bad_request("the coordinator hasn't ranked that cargo", code: "unknown_cargo")
-  day = state.days.get(arrival.date)
+  planned = state.days.get(arrival.date)
     else fail error.conflict("the airstrip isn't open that day", code: "closed")
+  day = overstays.usable_part(state, arrival.date, planned, now)
   need = arrival.need(day, now)
   offers.withdraw_lapsed(edit state, now)
   holds = state.holds_on(arrival.date, now)
@@ -75,7 +77,7 @@ pub fn book(edit state: State, id: Str, agency: Member, arrival: Arrival, now: M
 // Says why a request found no slot, so that the agency knows what to change.
 fn refusal(day: Day, need: Need) -> error.Error {
   if not day.stands.any(stand => need.load.fits_on(stand)) {
-    error.conflict("no stand can take that aircraft that day", code: "no_stand")
+    error.conflict("no stand for that aircraft is usable that day", code: "no_stand")
   } else if not day.crews.any(crew => need.load.can_use(crew)) {
     error.conflict("no crew can unload that cargo that day", code: "no_crew")
   } else if planner.best_free_slot(day, need, []) is none {

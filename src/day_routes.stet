@@ -5,6 +5,7 @@ import time { Date, Timestamp }
 import server/http { Request, Response, SignedIn, Staff }
 import server/verbs { Verbs }
 import ./airstrip { Crews, Day, Stands }
+import ./offers
 import ./paging { Page, PageSize }
 import ./state { database }
 import ./ticks { Span, timestamp }
@@ -60,10 +61,24 @@ fn DayForm.to_day(self, date: Date) -> Day {
   Day { daylight, stands: @stands, crews: @crews }
 }
 
+data InUse is Json {
+  error: Text = "in_use",
+  message: Text = "these flights depend on something that the change takes away",
+  flights: List<Text>,
+}
+
 fn set_day(caller: Staff<Text>, request: Request, date: Date, form: DayForm) -> Response {
   day = form.to_day(date)
-  database.write(request, caller, (state, _) => {
+  database.write(request, caller, (state, tx) => {
     state.days.put(date, day)
+    offers.withdraw_lapsed(edit state, tx.now)
+    stranded = state.stranded_on(date, tx.now)
+
+    // A 409 saves nothing.
+    if not stranded.is_empty() {
+      return http.json(409, json.encode(InUse { flights: stranded }))
+    }
+
     http.json_of(200, view(date, day))
   })
 }

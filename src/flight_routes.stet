@@ -10,6 +10,7 @@ import ./booking { Arrival }
 import ./flight { Flight, Report, stage_of }
 import ./flight_view { FlightView }
 import ./offers
+import ./overstays
 import ./state { State, database }
 
 pub fn add_routes(edit router: http.Router<Text>) {
@@ -79,6 +80,13 @@ fn accept_offer(
     :offered(slot) = flight.status else fail wrong_status(flight)
     if accepted.offer != flight.offers_made {
       fail error.conflict("that isn't the flight's latest offer", code: "offer_changed")
+    }
+
+    if overstays.blocked_stands(state, flight.date, tx.now).has(slot.stand) {
+      fail error.conflict(
+        "another plane is blocking that stand, so ask for a new offer",
+        code: "stand_blocked",
+      )
     }
 
     state.flights.put(id, Flight { ..flight, status: :booked(slot) })

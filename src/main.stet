@@ -11,6 +11,7 @@ import server/members
 import server/saved_state
 import ./access
 import ./accounts
+import ./board_routes
 import ./cargo_routes
 import ./day_routes
 import ./flight_routes
@@ -18,6 +19,7 @@ import ./state { database }
 
 fn add_routes(edit router: http.Router<Text>) {
   accounts.add_routes(edit router)
+  board_routes.add_routes(edit router)
   cargo_routes.add_routes(edit router)
   day_routes.add_routes(edit router)
   flight_routes.add_routes(edit router)

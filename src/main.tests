@@ -1,4 +1,5 @@
 // Tests of the whole server, which find each route by themselves.
+import time
 import server/access_test { Customer }
 import server/request_search
 import server/scenarios { TestClient }
@@ -14,6 +15,7 @@ fn displace_a_flight(agency: TestClient, name: Str, landing: Moment) -> Text {
     ..arrival("tents", "12:00"),
     callsign: name,
     kg: 500,
+    date: time.date(landing),
     land_from: landing,
     land_by: none,
   }
@@ -27,13 +29,18 @@ fn displace_a_flight(agency: TestClient, name: Str, landing: Moment) -> Text {
 // Creates one agency. If a test below can't make a route work, send that route a request here.
 fn set_up_agency(name: Str) -> Customer {
   (tower, agency, spare) = (coordinator(), new_agency(name), log_in(name))
-  is_first = tower.get("/days").int_at("items.size") == 0
+
+  // A reset ends every session, and the tests repeat it, so it's done to an account of its own.
+  _ = new_agency("forgetful-{name}")
+  _ = tower.put("/agencies/forgetful-{name}/password", `{"password":"a fresh start"}`)
   _ = tower.put("/cargo/tents", `{"priority":"routine"}`)
   _ = tower.put("/cargo/water", `{"priority":"urgent"}`)
-  open_day(tower, "2027-03-01")
+
+  // Each agency starts on a new day, since the tests may have filled the earlier ones.
+  landing = at("11:00") + 24h * tower.get("/days").int_at("items.size")
+  open_day(tower, "{time.date(landing)}")
 
   // This leaves one flight canceled, and one with an offer.
-  landing = at(if is_first { "11:00" } else { "14:00" })
   id = displace_a_flight(agency, name, landing)
   expect accept(agency, id, 1).status() == 200 and report(agency, id, :canceled).status() == 200
   _ = displace_a_flight(agency, name, landing + 1h)
@@ -49,8 +56,8 @@ fn set_up_agency(name: Str) -> Customer {
 test "no agency can act for another, or for the coordinator" with scenarios {
   set_time_limit(5m)
 
-  // Every agency may see every flight.
-  access_test.run(with_server, set_up_agency, [:shared("GET /flights/:id")])
+  // Every agency may see every flight and every day.
+  access_test.run(with_server, set_up_agency, [:shared("GET /flights/*"), :shared("GET /days/*")])
 }
 
 // This fails if a generated request breaks a rule in state.stet, causes a panic or gets a 500.

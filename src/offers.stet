@@ -1,6 +1,7 @@
 // Replacement slots for displaced flights. An offer holds its slot, so that two flights aren't
 // offered the same one.
 import ./flight { Flight }
+import ./overstays
 import ./planner
 import ./slots { Need, Window }
 import ./state { State }
@@ -13,7 +14,8 @@ const days_searched = 7
 pub fn make_offer(edit state: State, id: Str, now: Moment) -> Bool {
   flight = state.flight(id)
   land_from = max(flight.land_from, ticks.at_or_after(now + time_to_answer + flight.flying_time))
-  for (date, day) in state.days_from(land_from, days_searched) {
+  for (date, planned) in state.days_from(land_from, days_searched) {
+    day = overstays.usable_part(state, date, planned, now)
     window = Window { land_from, land_by: day.daylight.end, unloaded_by: day.daylight.end }
     need = Need { load: copy flight.load, window }
     slot = planner.best_free_slot(day, need, state.holds_on(date, now)) else continue

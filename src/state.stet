@@ -14,6 +14,7 @@ import ./ticks { Tick }
 pub data FlightIndexes {
   holding_on: store.Index<Date>,
   offer_lapses: store.Index<Moment>,
+  under_way: store.Index<Date>,
   agency: store.Index<Text>,
 }
 
@@ -21,6 +22,7 @@ pub FlightIndexes is store.Indexes<Text, Flight> {
   fn add_keys(edit self, _id: Text, flight: Flight) {
     @agency.add(flight.agency)
     if flight.held_slot() is not none { @holding_on.add(flight.date) }
+    if flight.status is :airborne(_) | :landed(_) { @under_way.add(flight.date) }
     if flight.status is :offered(slot) { @offer_lapses.add(flight.takeoff_for(slot)) }
   }
 }
@@ -76,6 +78,15 @@ pub fn State.days_from(self, tick: Tick, count: Int) -> List<(Date, Day)> {
   found
 }
 
+// Returns the ids of the flights whose visit isn't over, and which that day can no longer serve.
+pub fn State.stranded_on(self, date: Date, now: Moment) -> List<Text> {
+  day = @days.get(date)
+  @slots_on(date).filter_map(((id, flight, slot)) => {
+    is_served = day is some(open) and slot.serves(flight.load, open)
+    if is_served or ticks.moment_of(slot.departure.end) <= now { none } else { id }
+  })
+}
+
 fn State.overlaps_another_day(self, date: Date) -> Bool {
   day = @days.get(date) else return false
   for other in @days.all() {
@@ -103,6 +114,11 @@ pub State is saved_state.Stored {
     tx.guard_rule(
       "only the coordinator sets days",
       days.all_changes(before.days, (_, _, _) => by_coordinator),
+    )
+
+    tx.guard_rule(
+      "a change to a day strands no flight",
+      days.all_changes(before.days, (date, _, _) => after.stranded_on(date, tx.now).is_empty()),
     )
 
     // Each day is planned by itself, which is only safe if no two share a time.

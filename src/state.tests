@@ -109,3 +109,10 @@ test "an agency has at most 100,000 flights" {
   )
   expect (broken is none) == (count == 100_000)
 }
+
+test "a day can't be shortened or removed under a flight" {
+  rule = "a change to a day strands no flight"
+  expect broken_rule("coordinator", state => state.days.put(today, day_with(1, 1, 30))) is none
+  expect broken_rule("coordinator", state => state.days.put(today, day_with(1, 1, 29))) == rule
+  expect broken_rule("coordinator", state => state.days.remove(today)) == rule
+}

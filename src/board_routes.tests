@@ -1,0 +1,36 @@
+import server/scenarios
+import ./scenes { book_at, open_airstrip, report, wait_until, with_server }
+
+with scenarios
+
+fn ids_in(reply: scenarios.Reply, field: Str) -> List<Text> {
+  List.filled_by(reply.int_at("{field}.size"), i => reply.text_at("{field}.{i}.id"))
+}
+
+test "an agency finds its flights that need an answer" {
+  with_server(() => {
+    (_, ann, bo) = open_airstrip()
+    (moved, kept) = (book_at(ann, "tents", "12:00"), book_at(ann, "tents", "15:00"))
+    urgent = book_at(bo, "blood", "12:00")
+    expect ids_in(ann.get("/flights?mine=true"), "items") == [kept, moved]
+    expect ids_in(ann.get("/flights?mine=true&status=offered&status=displaced"), "items") == [moved]
+
+    first = ann.get("/flights?limit=2")
+    expect ids_in(first, "items") == [urgent, kept]
+    expect ids_in(ann.get("/flights?from={first.text_at("next")}"), "items") == [moved]
+  })
+}
+
+test "a day's schedule is in order of landing, drops a lapsed offer and shows a blocked stand" {
+  with_server(() => {
+    (tower, ann, bo) = open_airstrip()
+    (moved, urgent) = (book_at(ann, "tents", "12:00"), book_at(bo, "blood", "12:00"))
+    expect ids_in(ann.get("/days/2027-03-01/schedule"), "flights") == [urgent, moved]
+
+    expect report(tower, urgent, :landed).status() == 200
+    wait_until("14:00")
+    later = ann.get("/days/2027-03-01/schedule")
+    expect ids_in(later, "flights") == [urgent] and later.json_at("blocked_stands") == "[1]"
+    expect ann.get("/days/2027-03-02/schedule").status() == 404
+  })
+}

@@ -1,0 +1,59 @@
+import server/scenarios
+import ./booking { Arrival }
+import ./scenes {
+  accept, arrival, at, book_at, open_airstrip, open_day, report, request_arrival, wait_until,
+  with_server,
+}
+
+with scenarios
+
+test "nobody is given the stand of a plane that's overdue, until it leaves" {
+  with_server(() => {
+    (tower, ann, bo) = open_airstrip()
+    late = book_at(ann, "tents", "10:30")
+    expect report(ann, late, :airborne).status() == 200
+    wait_until("11:40")
+    expect request_arrival(bo, arrival("tents", "13:00")).int_at("booking.stand") == 2
+    expect report(tower, late, :landed).status() == 200
+    expect request_arrival(bo, arrival("tents", "14:30")).int_at("booking.stand") == 2
+    expect report(tower, late, :departed).status() == 200
+    expect request_arrival(bo, arrival("tents", "16:00")).int_at("booking.stand") == 1
+  })
+}
+
+test "a plane that lands early blocks its stand until its booking begins" {
+  with_server(() => {
+    (tower, ann, bo) = open_airstrip()
+    expect report(tower, book_at(ann, "tents", "14:00"), :landed).status() == 200
+    expect request_arrival(bo, arrival("tents", "11:00")).int_at("booking.stand") == 2
+    wait_until("14:00")
+    expect request_arrival(bo, arrival("tents", "16:00")).int_at("booking.stand") == 1
+  })
+}
+
+test "a plane that's stuck overnight blocks its stand the next day" {
+  with_server(() => {
+    (tower, ann, bo) = open_airstrip()
+    open_day(tower, "2027-03-02")
+    expect report(tower, book_at(ann, "tents", "10:30"), :landed).status() == 200
+    noon = at("12:00") + 24h
+    tomorrow = Arrival { ..arrival("tents", "12:00"), date: time.date(noon), land_by: none }
+    wait_until("12:00")
+    expect request_arrival(bo, tomorrow).int_at("booking.stand") == 1
+    wait_until("18:00")
+    expect request_arrival(bo, Arrival { ..tomorrow, land_from: noon }).int_at("booking.stand") == 2
+  })
+}
+
+test "an offer of a stand that has since been blocked has to be renewed" {
+  with_server(() => {
+    (tower, ann, bo) = open_airstrip()
+    (_, stuck) = (book_at(bo, "tents", "10:30"), book_at(bo, "tents", "10:35"))
+    (id, _) = (book_at(ann, "tents", "15:00"), book_at(bo, "blood", "15:00"))
+    expect report(tower, stuck, :landed).int_at("booking.stand") == 2
+    wait_until("12:00")
+    expect accept(ann, id, 1).text_at("error") == "stand_blocked"
+    expect ann.post("/flights/{id}/offer", "").status() == 200
+    expect accept(ann, id, 2).int_at("booking.stand") == 3
+  })
+}
