@@ -50,6 +50,16 @@ test "a refusal says what was wrong" {
   })
 }
 
+test "a plane that no stand can take is refused" {
+  with_server(() => {
+    (tower, ann, _) = open_airstrip()
+    form = scenes.day_form("2027-03-01T06:00:00Z", "2027-03-01T18:00:00Z")
+    expect tower.put("/days/2027-03-01", form.replace(`:"large"`, `:"medium"`)).status() == 200
+    large = Arrival { ..arrival("blood", "12:00"), aircraft: :large }
+    expect request_arrival(ann, large).text_at("error") == "no_stand"
+  })
+}
+
 test "when five planes ask at once for the same half hour, three get stands" {
   with_server(() => {
     (_, ann, bo) = open_airstrip()

@@ -74,3 +74,20 @@ test "when a flight takes off just as an urgent one asks for its slot, only one 
     expect outcome is "200 409 airborne" | "409 201 offered"
   })
 }
+
+test "whatever fails, a booking and its displacement are saved together, and only once" {
+  set_time_limit(120s)
+  with_server(() => {
+    (_, ann, bo) = open_airstrip()
+    id = book_at(ann, "tents", "12:00")
+    retrying = bo.with_header("idempotency-key", "blood-1")
+    first = simulate(() => request_arrival(retrying, arrival("blood", "12:00")))
+
+    is_saved = bo.get("/flights?mine=true").int_at("items.size") == 1
+    if first.end is :status(201) { expect is_saved }
+    expect status_of(ann, id) == if is_saved { "offered" } else { "booked" }
+
+    expect request_arrival(retrying, arrival("blood", "12:00")).text_at("displaced.0") == id
+    expect bo.get("/flights").int_at("items.size") == 2
+  })
+}

@@ -48,6 +48,10 @@ test "an offer leaves half an hour to answer, and then lapses" {
     expect accept(ann, id, 1).text_at("error") == "wrong_status"
     nearby = request_arrival(bo, Arrival { ..arrival("tents", "10:35"), flight_minutes: 20 })
     expect nearby.status() == 201
+
+    // The slot is someone else's now, so the offer mustn't come back.
+    scenarios.move_clock(-10m)
+    expect accept(ann, id, 1).text_at("error") == "wrong_status"
   })
 }
 
