@@ -25,7 +25,6 @@ pub fn make_way(edit state: State, urgent_id: Str, slot: Slot, in_the_way: [Hold
 
   // All of their slots are free by now. The most urgent chooses first, and then whoever asked
   // first.
-  for hold in in_the_way.sorted_by(hold => -hold.priority.rank) {
-    _ = offers.make_offer(edit state, hold.flight, now)
-  }
+  in_turn = in_the_way.sorted_by(hold => -hold.priority.rank).map(hold => hold.flight)
+  offers.make_offers(edit state, in_turn, now)
 }

@@ -101,7 +101,8 @@ fn renew_offer(caller: SignedIn<Text>, request: Request, id: Str) -> Response {
     if flight.status is not :displaced | :offered(_) { fail wrong_status(flight) }
     state.flights.put(id, Flight { ..flight, status: :displaced })
     offers.withdraw_lapsed(edit state, tx.now)
-    if not offers.make_offer(edit state, id, tx.now) {
+    offers.make_offers(edit state, [id], tx.now)
+    if state.flight(id).status is :displaced {
       fail error.conflict("there's no free slot to offer", code: "no_room")
     }
 

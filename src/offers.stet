@@ -1,8 +1,10 @@
 // Replacement slots for displaced flights. An offer holds its slot, so that two flights aren't
 // offered the same one.
+import time { Date }
+import ./airstrip { Day }
 import ./flight { Flight }
 import ./overstays
-import ./planner
+import ./planner { Hold }
 import ./slots { Need, Window }
 import ./state { State }
 import ./ticks
@@ -10,26 +12,39 @@ import ./ticks
 const time_to_answer = 30m
 const days_searched = 7
 
-// Offers a displaced flight the earliest free slot. Returns false if there's none.
-pub fn make_offer(edit state: State, id: Str, now: Moment) -> Bool {
-  flight = state.flight(id)
-  land_from = max(flight.land_from, ticks.at_or_after(now + time_to_answer + flight.flying_time))
-  for (date, planned) in state.days_from(land_from, days_searched) {
-    day = overstays.usable_part(state, date, planned, now)
-    window = Window { land_from, land_by: day.daylight.end, unloaded_by: day.daylight.end }
-    need = Need { load: copy flight.load, window }
-    slot = planner.best_free_slot(day, need, state.holds_on(date, now)) else continue
-    state.flights.put(id, Flight {
-      ..flight,
-      date,
-      status: :offered(slot),
-      offers_made: flight.offers_made + 1,
-    })
+// A day's usable part, and the slots that are held on it.
+data Schedule { day: Day, holds: List<Hold> }
 
-    return true
+// Offers each of these displaced flights in turn the earliest free slot, if there is one.
+pub fn make_offers(edit state: State, ids: [Text], now: Moment) {
+  // A hundred flights may search the same week, so each day is read only once.
+  var schedules = Map<Date, Schedule>()
+  for id in ids {
+    flight = state.flight(id)
+    land_from = max(flight.land_from, ticks.at_or_after(now + time_to_answer + flight.flying_time))
+    for (date, day) in state.days_from(land_from, days_searched) {
+      edit schedule = schedules.get_or_insert_by(date, () => {
+        Schedule {
+          day: overstays.usable_part(state, date, day, now),
+          holds: state.holds_on(date, now),
+        }
+      })
+
+      window = Window { land_from, land_by: day.daylight.end, unloaded_by: day.daylight.end }
+      need = Need { load: copy flight.load, window }
+      slot = planner.best_free_slot(schedule.day, need, schedule.holds) else continue
+      offered = Flight {
+        ..flight,
+        date,
+        status: :offered(slot),
+        offers_made: flight.offers_made + 1,
+      }
+
+      schedule.holds.push(state.hold_of(id, offered, slot, now))
+      state.flights.put(id, offered)
+      break
+    }
   }
-
-  false
 }
 
 // Call this before giving out slots. The lapse has to be saved, or an offer whose slot had gone to

@@ -1,5 +1,5 @@
 // Finds room for one more flight among slots that are already taken.
-import ./airstrip { Crew, Day, Stand }
+import ./airstrip { Crew, Day, StandNumber }
 import ./slots { Load, Need, Slot }
 import ./ticks { Span, Tick }
 
@@ -62,6 +62,108 @@ fn crew_times(taken: [Slot], crew: Crew) -> List<Span> {
     .sorted_by(span => span.start)
 }
 
+// A free landing and a stand to go to, which the plane would have to be gone from by `leave_by`.
+data Opening { landing: Span, stand: StandNumber, leave_by: Tick }
+
+spec fn is_vacant(stand: Int, start: Int, end: Int, taken: [Slot]) -> Bool {
+  every other in taken {
+    other.stand != stand or other.departure.end <= start or end <= other.landing.start
+  }
+}
+
+spec fn is_open(opening: Opening, day: Day, need: Need, taken: [Slot]) -> Bool {
+  landing = opening.landing
+  max(need.window.land_from, day.daylight.start) <= landing.start <= need.window.land_by
+    and landing.end == landing.start + need.load.aircraft.runway_ticks
+    and opening.leave_by <= day.daylight.end
+    and day.stands.any(stand => stand.number == opening.stand and need.load.fits_on(stand))
+    and is_vacant(opening.stand, landing.start, opening.leave_by, taken)
+    and every other in taken { not other.uses_runway_in(landing) }
+}
+
+spec fn is_within(slot: Slot, opening: Opening) -> Bool {
+  slot.landing == opening.landing
+    and slot.stand == opening.stand
+    and slot.departure.end <= opening.leave_by
+}
+
+// The result is `start` or earlier if a plane is on the stand then.
+fn vacant_until(stand: Int, start: Tick, closes: Tick, taken: [Slot]) -> Tick {
+  claim every end: Tick {
+    (end <= result) == (end <= closes and is_vacant(stand, start, end, taken))
+  }
+
+  var until = closes
+  for at, other in taken {
+    invariant every end: Tick {
+      (end <= until) == (end <= closes and is_vacant(stand, start, end, taken[..at]))
+    }
+
+    if other.stand == stand and start < other.departure.end {
+      until = min(until, other.landing.start)
+    }
+  }
+
+  until
+}
+
+fn find_openings(day: Day, need: Need, taken: [Slot]) -> List<Opening> {
+  claim every opening in result { is_open(opening, day, need, taken) }
+  claim every slot: Slot {
+    if is_room(slot, day, need, taken) {
+      any opening in result { is_within(slot, opening) }
+    }
+  }
+
+  window = need.window
+  (first, last) = (max(window.land_from, day.daylight.start), min(window.land_by, day.daylight.end))
+  var found = List<Opening>()
+  for start in first..last + 1 {
+    invariant every opening in found { is_open(opening, day, need, taken) }
+    invariant every slot: Slot {
+      if is_room(slot, day, need, taken) and slot.landing.start < start {
+        any opening in found { is_within(slot, opening) }
+      }
+    }
+
+    found.append(openings_at(start, day, need, taken))
+  }
+
+  found
+}
+
+fn openings_at(start: Tick, day: Day, need: Need, taken: [Slot]) -> List<Opening> {
+  proved require max(need.window.land_from, day.daylight.start) <= start <= need.window.land_by
+  claim every opening in result { is_open(opening, day, need, taken) }
+  claim every slot: Slot {
+    if is_room(slot, day, need, taken) and slot.landing.start == start {
+      any opening in result { is_within(slot, opening) }
+    }
+  }
+
+  landing = Span { start, end: start + need.load.aircraft.runway_ticks }
+  if taken.any(other => other.uses_runway_in(landing)) { return [] }
+  var found = List<Opening>()
+  for at, stand in day.stands {
+    invariant every opening in found { is_open(opening, day, need, taken) }
+    invariant every slot: Slot {
+      if is_room(slot, day, need, taken)
+          and slot.landing.start == start
+          and day.stands[..at].any(
+            tried => tried.number == slot.stand and need.load.fits_on(tried)
+          ) {
+        any opening in found { is_within(slot, opening) }
+      }
+    }
+
+    if not need.load.fits_on(stand) { continue }
+    leave_by = vacant_until(stand.number, start, day.daylight.end, taken)
+    found.push(Opening { landing, stand: stand.number, leave_by })
+  }
+
+  found
+}
+
 // Returns the shortest free visit for each crew, landing time and stand that has one.
 pub fn free_slots(day: Day, need: Need, taken: [Slot]) -> List<Slot> {
   claim every slot in result { is_room(slot, day, need, taken) }
@@ -71,6 +173,7 @@ pub fn free_slots(day: Day, need: Need, taken: [Slot]) -> List<Slot> {
     if is_room(slot, day, need, taken) { not result.is_empty() }
   }
 
+  openings = find_openings(day, need, taken)
   var found = List<Slot>()
   for at, crew in day.crews {
     invariant every slot in found { is_room(slot, day, need, taken) }
@@ -80,7 +183,9 @@ pub fn free_slots(day: Day, need: Need, taken: [Slot]) -> List<Slot> {
       }
     }
 
-    if need.load.can_use(crew) { found.append(slots_with_crew(crew, day, need, taken)) }
+    if need.load.can_use(crew) {
+      found.append(slots_with_crew(crew, openings, day, need, taken))
+    }
   }
 
   found
@@ -88,47 +193,53 @@ pub fn free_slots(day: Day, need: Need, taken: [Slot]) -> List<Slot> {
 
 // A plane waits on its stand if the crew or the runway is busy. Doing each step as early as it can
 // be done leaves the stand soonest, so no other timing could work where this one doesn't.
-fn slots_with_crew(crew: Crew, day: Day, need: Need, taken: [Slot]) -> List<Slot> {
+fn slots_with_crew(
+  crew: Crew,
+  openings: [Opening],
+  day: Day,
+  need: Need,
+  taken: [Slot],
+) -> List<Slot> {
   proved require day.crews.has(crew) and need.load.can_use(crew)
+  proved require every opening in openings { is_open(opening, day, need, taken) }
   claim every slot in result { is_room(slot, day, need, taken) }
   claim every slot: Slot {
-    if is_room(slot, day, need, taken) and slot.is_unloaded_by(crew, need.load) {
-      not result.is_empty()
+    if is_room(slot, day, need, taken)
+        and slot.is_unloaded_by(crew, need.load)
+        and result.is_empty() {
+      every opening in openings { not is_within(slot, opening) }
     }
   }
 
   Need { load, window } = need
   (runway, crew_busy) = (runway_times(taken), crew_times(taken, crew))
   (on_runway, to_unload) = (load.aircraft.runway_ticks, load.unloading_ticks(crew))
-  (first, last) = (max(window.land_from, day.daylight.start), min(window.land_by, day.daylight.end))
   var found = List<Slot>()
-  for start in first..last + 1 {
+  for at, opening in openings {
     invariant every slot in found { is_room(slot, day, need, taken) }
     invariant every slot: Slot {
       if is_room(slot, day, need, taken) and slot.is_unloaded_by(crew, load) and found.is_empty() {
-        start <= slot.landing.start
+        every tried in openings[..at] { not is_within(slot, tried) }
       }
     }
 
-    landing = first_gap(runway, start, on_runway)
-    if landing.start != start { continue }
+    // On a busy day, this rules out nearly every opening without a search.
+    Opening { landing, stand, leave_by } = opening
+    if landing.end + to_unload + on_runway > leave_by { continue }
+
     unloading = first_gap(crew_busy, landing.end, to_unload)
     departure = first_gap(runway, unloading.end, on_runway)
     prove every slot: Slot {
       if is_room(slot, day, need, taken)
           and slot.is_unloaded_by(crew, load)
-          and slot.landing.start == start {
+          and is_within(slot, opening) {
         unloading.end <= slot.unloading.end and departure.end <= slot.departure.end
       }
     }
 
-    if unloading.end > window.unloaded_by or departure.end > day.daylight.end { continue }
-    found.append(
-      day.stands
-        .filter(stand => load.fits_on(stand))
-        .map(stand => Slot { landing, stand: stand.number, crew: crew.name, unloading, departure })
-        .filter(slot => not taken.any(other => slot.competes_for(:stand, other)))
-    )
+    if unloading.end <= window.unloaded_by and departure.end <= leave_by {
+      found.push(Slot { landing, stand, crew: copy crew.name, unloading, departure })
+    }
   }
 
   found

@@ -55,14 +55,11 @@ pub fn State.slots_on(self, date: Date) -> List<(Text, Flight, Slot)> {
 }
 
 pub fn State.holds_on(self, date: Date, now: Moment) -> List<Hold> {
-  @slots_on(date).map(((id, flight, slot)) => {
-    Hold {
-      flight: id,
-      slot,
-      priority: @priority_of(flight),
-      is_airborne: flight.has_taken_off(now),
-    }
-  })
+  @slots_on(date).map(((id, flight, slot)) => @hold_of(id, flight, slot, now))
+}
+
+pub fn State.hold_of(self, id: Str, flight: Flight, slot: Slot, now: Moment) -> Hold {
+  Hold { flight: id, slot, priority: @priority_of(flight), is_airborne: flight.has_taken_off(now) }
 }
 
 // Returns the first `count` days that haven't closed by that time.
