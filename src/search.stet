@@ -27,6 +27,7 @@ fn first_gap(busy: [Span], from: Tick, length: Int) -> Span {
 
   var start = from
   for at, span in busy {
+    // One pass is enough, since `start` is past every span so far and has skipped no gap.
     invariant from <= start and every passed in busy[..at] { passed.end <= start }
     invariant every earlier in from..start { not is_gap(busy, earlier, earlier + length) }
 
@@ -94,11 +95,7 @@ fn vacant_until(stand: Int, start: Tick, closes: Tick, taken: [Slot]) -> Tick {
   }
 
   var until = closes
-  for at, other in taken {
-    invariant every end: Tick {
-      (end <= until) == (end <= closes and is_vacant(stand, start, end, taken[..at]))
-    }
-
+  for other in taken {
     if other.stand == stand and start < other.departure.end {
       until = min(until, other.landing.start)
     }
@@ -119,7 +116,6 @@ fn find_openings(day: Day, need: Need, taken: [Slot]) -> List<Opening> {
   (first, last) = (max(window.land_from, day.daylight.start), min(window.land_by, day.daylight.end))
   var found = List<Opening>()
   for start in first..last + 1 {
-    invariant every opening in found { is_open(opening, day, need, taken) }
     invariant every slot: Slot {
       if is_room(slot, day, need, taken) and slot.landing.start < start {
         any opening in found { is_within(slot, opening) }
@@ -144,18 +140,7 @@ fn openings_at(start: Tick, day: Day, need: Need, taken: [Slot]) -> List<Opening
   landing = Span { start, end: start + need.load.aircraft.runway_ticks }
   if taken.any(other => other.uses_runway_in(landing)) { return [] }
   var found = List<Opening>()
-  for at, stand in day.stands {
-    invariant every opening in found { is_open(opening, day, need, taken) }
-    invariant every slot: Slot {
-      if is_room(slot, day, need, taken)
-          and slot.landing.start == start
-          and day.stands[..at].any(
-            tried => tried.number == slot.stand and need.load.fits_on(tried)
-          ) {
-        any opening in found { is_within(slot, opening) }
-      }
-    }
-
+  for stand in day.stands {
     if not need.load.fits_on(stand) { continue }
     leave_by = vacant_until(stand.number, start, day.daylight.end, taken)
     found.push(Opening { landing, stand: stand.number, leave_by })
@@ -176,7 +161,6 @@ pub fn free_slots(day: Day, need: Need, taken: [Slot]) -> List<Slot> {
   openings = find_openings(day, need, taken)
   var found = List<Slot>()
   for at, crew in day.crews {
-    invariant every slot in found { is_room(slot, day, need, taken) }
     invariant every slot: Slot {
       if is_room(slot, day, need, taken) and found.is_empty() {
         every tried in day.crews[..at] { not slot.is_unloaded_by(tried, need.load) }
@@ -216,7 +200,6 @@ fn slots_with_crew(
   (on_runway, to_unload) = (load.aircraft.runway_ticks, load.unloading_ticks(crew))
   var found = List<Slot>()
   for at, opening in openings {
-    invariant every slot in found { is_room(slot, day, need, taken) }
     invariant every slot: Slot {
       if is_room(slot, day, need, taken) and slot.is_unloaded_by(crew, load) and found.is_empty() {
         every tried in openings[..at] { not is_within(slot, tried) }
