@@ -7,8 +7,13 @@
   on any stand, with any crew, even if the plane waits on its stand.
 - **Is it better to displace one important flight or two routine ones?** Taken as the two routine
   ones, since the important flight could ask again and displace them anyway.
-- **Who checks that the cargo is what an agency says?** Nobody. So only the coordinator makes
-  accounts, and every agency can see every flight.
+- **Who checks what an agency says of its cargo, or that a plane is airborne?** Nobody. So only the
+  coordinator makes accounts, and every agency can see every flight.
+- **What if a crew, a stand or some daylight is lost after it's booked?** The spec lets only urgent
+  cargo displace a flight, so the change is refused, with a list of the flights that depend on it.
+  The coordinator has to cancel or divert those first.
+- **What of flights already booked onto a stand where a plane is stuck?** They keep their bookings.
+  The schedule shows the blocked stand, and the coordinator decides.
 
 ## Rules that must always hold
 1. No flight is given a landing without a stand until its departure, a crew that can unload it and
@@ -20,3 +25,27 @@
 5. A flight is displaced only if putting it back would make the urgent booking impossible.
 6. A displaced flight is told why, and is offered a replacement if there's room for one.
 7. Apart from displacement, only a flight's own agency or the coordinator can change it.
+
+## Other rules
+- Time moves in steps of five minutes. Daylight and a request's times are rounded inward.
+- A landing or a departure holds the runway for 5, 10 or 15 minutes, by the aircraft's size.
+- A stand is held from the start of the landing to the end of the departure, and never overnight.
+- One crew unloads a flight, without a break. The plane may wait on its stand for it, or to leave.
+- The best slot has the cargo off soonest, and then the shortest stay, the smallest stand and the
+  least equipped crew. No landing is sooner than `flight_minutes` from now.
+- A booked flight counts as airborne once it's reported so, or was due to take off.
+- A new cargo priority also applies to flights that are already booked, but moves none by itself.
+- A flight can be canceled until it's reported airborne, and diverted until it's reported landed.
+  Those and a departure free its slot. Canceling is also how to decline an offer.
+- An offer is the best free slot from the flight's `land_from` on, in the first seven open days, and
+  may miss its deadlines. The most urgent displaced flight gets the first one.
+- An offer displaces nobody. It holds its slot as a booking does, and can be displaced like one.
+- An offer leaves at least 30 minutes to answer, and lapses when the flight would have to take off.
+  A flight whose offer has lapsed, or which got none, is `displaced` until it asks for another.
+- A plane that's reported landed early, or is still reported airborne or landed after its slot,
+  blocks its stand. No booking or offer is given that stand, or accepted on it, on the next day to
+  close.
+- Days can't overlap, and each lasts at most 24 hours. Days, cargo kinds and flights are never deleted.
+- Names of cargo, crews and equipment are up to 64 lower-case letters, digits, `-` and `_`.
+- There are at most 10 crews a day, 20 items in a list of equipment, 1,000,000 kg and 24 hours in
+  the air for a flight, and 100,000 flights for an agency.
