@@ -1,6 +1,8 @@
 import json
 import tasks
-import server/scenarios
+import time
+import server/scenarios { Reply, TestClient }
+import ./airstrip { Aircraft, Crew, Stand }
 import ./booking { Arrival }
 import ./scenes {
   arrival, at, book_at, open_airstrip, report, request_arrival, status_of, wait_until, with_server,
@@ -89,5 +91,133 @@ test "whatever fails, a booking and its displacement are saved together, and onl
 
     expect request_arrival(retrying, arrival("blood", "12:00")).text_at("displaced.0") == id
     expect bo.get("/flights").int_at("items.size") == 2
+  })
+}
+
+// Opens 2035-03-01 with a large stand and a medium one. Returns an agency.
+fn open_two_stands(crews: [Crew]) -> TestClient {
+  (tower, ann, _) = open_airstrip()
+  stands = [Stand { number: 1, largest: :large }, Stand { number: 2, largest: :medium }]
+  hours = json.object().put("opens", "2035-03-01T06:00:00Z").put("closes", "2035-03-01T18:00:00Z")
+  form = hours.put("stands", stands).put("crews", crews).finish()
+  expect tower.put("/days/2035-03-01", form).status() == 200
+  ann
+}
+
+const red = Crew { name: "red", kg_per_hour: 6_000 }
+const blue = Crew { name: "blue", kg_per_hour: 3_000 }
+
+fn in_2035(clock: Str) -> Moment {
+  time.parse("2035-03-01T{clock}:00Z") else panic("that's a time")
+}
+
+fn tents(aircraft: Aircraft, kg: Int, from: Str) -> Arrival {
+  Arrival {
+    callsign: "AID 1",
+    aircraft,
+    cargo: "tents",
+    kg,
+    flight_minutes: 60,
+    date: time.date(in_2035(from)),
+    land_from: in_2035(from),
+  }
+}
+
+fn blood(from: Str, deadline: Str?) -> Arrival {
+  Arrival {
+    ..tents(:large, 6_000, from),
+    callsign: "MED 7",
+    cargo: "blood",
+    unloaded_by: deadline.map(in_2035),
+  }
+}
+
+fn clock_at(flight: Reply, path: Str) -> Text {
+  flight.text_at(path).trim_prefix("2035-03-01T").trim_suffix(":00Z")
+}
+
+// Describes the flight's "booking" or its "offer.slot".
+fn visit_in(flight: Reply, slot: Str) -> Text {
+  "lands {clock_at(flight, "{slot}.landing.start")} on {flight.int_at("{slot}.stand")}, "
+    + "{flight.text_at("{slot}.crew")} {clock_at(flight, "{slot}.unloading.start")}-"
+    + "{clock_at(flight, "{slot}.unloading.end")}, "
+    + "leaves {clock_at(flight, "{slot}.departure.start")}"
+}
+
+fn booking_of(flight: Reply) -> Text { visit_in(flight, "booking") }
+
+fn offer_to(flight: Reply) -> Text { visit_in(flight, "offer.slot") }
+
+// Checks that `urgent` displaced that flight alone, and returns the flight as it is now.
+fn only_displaced(agency: TestClient, flight: Reply, urgent: Reply) -> Reply {
+  id = flight.text_at("id")
+  expect urgent.json_at("displaced") == json.encode([id])
+  agency.get("/flights/{id}")
+}
+
+test "urgent cargo waits on its stand for the runway, if that has it unloaded sooner" {
+  is_airborne = each(false, true)
+  with_server(() => {
+    ann = open_two_stands([red])
+    a = request_arrival(ann, tents(:small, 1_000, "07:30"))
+    b = request_arrival(ann, tents(:large, 9_000, "06:45"))
+    expect booking_of(a) == "lands 07:30 on 2, red 07:35-07:45, leaves 07:45"
+    expect booking_of(b) == "lands 07:15 on 1, red 07:45-09:15, leaves 09:15"
+    if is_airborne {
+      expect report(ann, a.text_at("id"), :airborne).status() == 200
+    }
+
+    urgent = request_arrival(ann, blood("06:15", "10:00"))
+    expect booking_of(urgent) == "lands 06:15 on 1, red 06:30-07:30, leaves 07:50"
+    displaced = only_displaced(ann, b, urgent)
+    expect offer_to(displaced) == "lands 08:05 on 1, red 08:20-09:50, leaves 09:50"
+
+    // The crew is done with the blood before it would have begun on the tents.
+    expect displaced.json_at("displacements.0.needed") == `["stand"]`
+  })
+}
+
+test "urgent cargo gets the faster crew, if the flights that stay leave it free" {
+  with_server(() => {
+    ann = open_two_stands([red, blue])
+    a = request_arrival(ann, tents(:small, 1_000, "07:30"))
+    b = request_arrival(ann, tents(:medium, 3_000, "07:00"))
+    expect booking_of(a) == "lands 07:30 on 2, red 07:35-07:45, leaves 07:45"
+    expect booking_of(b) == "lands 07:00 on 1, blue 07:10-08:10, leaves 08:10"
+
+    urgent = request_arrival(ann, blood("06:15", "08:30"))
+    expect booking_of(urgent) == "lands 06:15 on 1, red 06:30-07:30, leaves 07:50"
+    displaced = only_displaced(ann, b, urgent)
+    expect offer_to(displaced) == "lands 08:05 on 2, red 08:15-08:45, leaves 08:45"
+    expect displaced.text_at("displacements.0.explanation").contains("needed stand 1 for its blood")
+  })
+}
+
+test "urgent cargo waits on its stand for a crew, if that has it unloaded sooner" {
+  with_server(() => {
+    ann = open_two_stands([red])
+    a = request_arrival(ann, tents(:small, 1_000, "06:45"))
+    b = request_arrival(ann, tents(:large, 6_000, "06:00"))
+    c = request_arrival(ann, tents(:medium, 2_000, "07:00"))
+    expect booking_of(a) == "lands 06:45 on 2, red 06:50-07:00, leaves 07:00"
+    expect booking_of(b) == "lands 06:30 on 1, red 07:00-08:00, leaves 08:00"
+    expect booking_of(c) == "lands 07:50 on 2, red 08:00-08:20, leaves 08:20"
+
+    urgent = request_arrival(ann, blood("06:00", "09:30"))
+    expect booking_of(urgent) == "lands 06:30 on 1, red 07:00-08:00, leaves 08:00"
+    displaced = only_displaced(ann, b, urgent)
+    expect offer_to(displaced) == "lands 08:30 on 1, red 08:45-09:45, leaves 09:45"
+  })
+}
+
+test "urgent cargo with no deadline takes a later slot, and displaces nobody" {
+  with_server(() => {
+    ann = open_two_stands([red])
+    expect request_arrival(ann, tents(:small, 1_000, "07:30")).status() == 201
+    expect request_arrival(ann, tents(:large, 9_000, "06:45")).status() == 201
+
+    urgent = request_arrival(ann, blood("06:15", none))
+    expect booking_of(urgent) == "lands 09:30 on 1, red 09:45-10:45, leaves 10:45"
+    expect urgent.int_at("displaced.size") == 0
   })
 }
