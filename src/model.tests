@@ -89,7 +89,22 @@ fn Busy.is_free(self, what: Str, start: Int, end: Int) -> Bool {
   true
 }
 
-fn Busy.has_room(self, ask: Ask, leeway: Int) -> Bool {
+// When the cargo is off, how long the plane stays, whether its stand is a large one, and whether
+// its crew has the forklift. Lower is better.
+type Score = (Int, Int, Bool, Bool)
+
+fn score_of(flight: Flight) -> Score? {
+  slot = try flight.held_slot()
+  (
+    slot.unloading.end,
+    slot.departure.end - slot.landing.start,
+    slot.stand != 3,
+    slot.crew == "fast",
+  )
+}
+
+// Returns the score of the best free visit, if there's any.
+fn Busy.best_score(self, ask: Ask, leeway: Int) -> Score? {
   on_runway = match ask.aircraft {
     :small => 1
     :medium => 2
@@ -97,6 +112,7 @@ fn Busy.has_room(self, ask: Ask, leeway: Int) -> Bool {
   }
 
   stands = ["stand 1", "stand 2", "stand 3"].filter(it => it != "stand 3" or ask.aircraft is :small)
+  var scores = List<Score>()
   for (crew, work) in [("fast", 1 + ask.extra_tons), ("slow", 2 * (1 + ask.extra_tons))] {
     if ask.needs_forklift and crew == "slow" { continue }
     for lands in 2 * ask.from..=2 * ask.from + leeway {
@@ -105,16 +121,19 @@ fn Busy.has_room(self, ask: Ask, leeway: Int) -> Bool {
         if not @is_free(crew, unloads, unloads + work) { continue }
         for leaves in unloads + work..closes {
           gone = leaves + on_runway
-          if @is_free("runway", leaves, gone) and stands.any(it => @is_free(it, lands, gone)) {
-            return true
+          if not @is_free("runway", leaves, gone) { continue }
+          for stand in stands.filter(it => @is_free(it, lands, gone)) {
+            scores.push((unloads + work, gone - lands, stand != "stand 3", crew == "fast"))
           }
         }
       }
     }
   }
 
-  false
+  scores.min()
 }
+
+fn Busy.has_room(self, ask: Ask, leeway: Int) -> Bool { @best_score(ask, leeway) is not none }
 
 // Sends the last of the requests. A flight's id is its place among them.
 fn judge_request(edit state: State, asks: [Ask]) {
@@ -143,6 +162,10 @@ fn judge_request(edit state: State, asks: [Ask]) {
   }
 
   expect is_booked == Busy.of(immovable).has_room(ask, ask.leeway)
+  if is_booked {
+    expect score_of(state.flight(id)) == Busy.of(kept).best_score(ask, ask.leeway)
+  }
+
   after = Busy.of(state.flights.all().values())
   for (other, was) in moved {
     expect not Busy.of(kept + [was]).has_room(ask, ask.leeway)
@@ -152,6 +175,8 @@ fn judge_request(edit state: State, asks: [Ask]) {
     its_ask = asks[other.to_int() else panic("an id is a number")]
     expect flight.status is :offered(_)
       or (flight.status is :displaced and not after.has_room(its_ask, closes))
+    others = state.flights.all().to_list().filter(it => it.0 != other).map(it => it.1)
+    expect score_of(flight) == Busy.of(others).best_score(its_ask, closes)
   }
 }
 
