@@ -1,7 +1,7 @@
 // Chooses a flight's slot. The flights that it displaces are those whose slots clash with that one.
 import ./airstrip { Day }
 import ./cargo { Priority }
-import ./search { free_slots }
+import ./search { free_slots, is_as_quick }
 import ./slots { Need, Slot }
 
 // A slot that some flight already has. One that has landed counts as airborne too.
@@ -102,6 +102,12 @@ fn put_flights_back(proposed: Slot, day: Day, need: Need, holds: [Hold]) -> Slot
 // Returns the best slot that displaces nobody.
 pub fn best_free_slot(day: Day, need: Need, holds: [Hold]) -> Slot? {
   claim if result is some(slot) { is_free(slot, day, need, holds) }
+  claim if result is some(best) {
+    every slot: Slot {
+      if is_free(slot, day, need, holds) { preference(best, day) <= preference(slot, day) }
+    }
+  }
+
   claim if result is none {
     every slot: Slot { not is_free(slot, day, need, holds) }
   }
@@ -115,8 +121,10 @@ spec fn is_free(slot: Slot, day: Day, need: Need, holds: [Hold]) -> Bool {
 
 fn slots_around(holds: [Hold], day: Day, need: Need) -> List<Slot> {
   claim every slot in result { is_free(slot, day, need, holds) }
-  claim if result.is_empty() {
-    every slot: Slot { not is_free(slot, day, need, holds) }
+  claim every slot: Slot {
+    if is_free(slot, day, need, holds) {
+      any visit in result { is_as_quick(visit, slot) }
+    }
   }
 
   free_slots(day, need, holds.map(hold => hold.slot))
@@ -125,6 +133,10 @@ fn slots_around(holds: [Hold], day: Day, need: Need) -> List<Slot> {
 // Lower is better. The cargo should be off soonest, and then the stay should be shortest. After
 // that, large stands and well equipped crews are saved for flights that need them.
 fn preference(slot: Slot, day: Day) -> (Int, i128, Int, Int) {
+  proved require day.stands.any(stand => stand.number == slot.stand)
+  proved require day.crews.any(crew => crew.name == slot.crew)
+  claim never panics  // A claim that compares every possible slot would say nothing if this could.
+
   stand = day.stands.first_where(it => it.number == slot.stand) else panic("it's that day's stand")
   crew = day.crews.first_where(it => it.name == slot.crew) else panic("it's that day's crew")
   (slot.unloading.end, slot.parking().length(), stand.largest.rank, crew.equipment.size)

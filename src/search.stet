@@ -149,21 +149,33 @@ fn openings_at(start: Tick, day: Day, need: Need, taken: [Slot]) -> List<Opening
   found
 }
 
+// The same landing, stand and crew, with the cargo off and the plane gone at least as soon.
+pub spec fn is_as_quick(visit: Slot, other: Slot) -> Bool {
+  visit.landing == other.landing
+    and visit.stand == other.stand
+    and visit.crew == other.crew
+    and visit.unloading.end <= other.unloading.end
+    and visit.departure.end <= other.departure.end
+}
+
 // Returns the shortest free visit for each crew, landing time and stand that has one.
 pub fn free_slots(day: Day, need: Need, taken: [Slot]) -> List<Slot> {
   claim every slot in result { is_room(slot, day, need, taken) }
 
-  // If there's any room at all, some is found.
+  // A free slot is left out only for a quicker one, so if there's any room at all, some is found.
   claim every slot: Slot {
-    if is_room(slot, day, need, taken) { not result.is_empty() }
+    if is_room(slot, day, need, taken) {
+      any visit in result { is_as_quick(visit, slot) }
+    }
   }
 
   openings = find_openings(day, need, taken)
   var found = List<Slot>()
   for at, crew in day.crews {
     invariant every slot: Slot {
-      if is_room(slot, day, need, taken) and found.is_empty() {
-        every tried in day.crews[..at] { not slot.is_unloaded_by(tried, need.load) }
+      if is_room(slot, day, need, taken)
+          and any tried in day.crews[..at] { slot.is_unloaded_by(tried, need.load) } {
+        any visit in found { is_as_quick(visit, slot) }
       }
     }
 
@@ -190,8 +202,8 @@ fn slots_with_crew(
   claim every slot: Slot {
     if is_room(slot, day, need, taken)
         and slot.is_unloaded_by(crew, need.load)
-        and result.is_empty() {
-      every opening in openings { not is_within(slot, opening) }
+        and any opening in openings { is_within(slot, opening) } {
+      any visit in result { is_as_quick(visit, slot) }
     }
   }
 
@@ -201,8 +213,10 @@ fn slots_with_crew(
   var found = List<Slot>()
   for at, opening in openings {
     invariant every slot: Slot {
-      if is_room(slot, day, need, taken) and slot.is_unloaded_by(crew, load) and found.is_empty() {
-        every tried in openings[..at] { not is_within(slot, tried) }
+      if is_room(slot, day, need, taken)
+          and slot.is_unloaded_by(crew, load)
+          and any tried in openings[..at] { is_within(slot, tried) } {
+        any visit in found { is_as_quick(visit, slot) }
       }
     }
 
