@@ -25,6 +25,13 @@ spec fn has_to_go(displaced: Hold, chosen: Slot, day: Day, need: Need, holds: [H
   }
 }
 
+// The slot would do for the new flight, and is clear of every flight that `chosen` leaves alone.
+spec fn is_alternative(slot: Slot, chosen: Slot, day: Day, need: Need, holds: [Hold]) -> Bool {
+  slot.meets(need, day) and every hold in holds {
+    if slot.clashes(hold.slot) { chosen.clashes(hold.slot) }
+  }
+}
+
 pub fn choose_slot(day: Day, need: Need, priority: Priority, holds: [Hold]) -> Slot? {
   claim if result is some(chosen) { chosen.meets(need, day) }
 
@@ -45,6 +52,24 @@ pub fn choose_slot(day: Day, need: Need, priority: Priority, holds: [Hold]) -> S
         every slot: Slot {
           not takes_only_below(hold.priority.rank, slot, day, need, holds)
         }
+      }
+    }
+  }
+
+  // No slot that's free among the flights that stay is better.
+  claim if result is some(chosen) {
+    every slot: Slot {
+      if is_alternative(slot, chosen, day, need, holds) {
+        preference(chosen, day) <= preference(slot, day)
+      }
+    }
+  }
+
+  // Whatever `preference` says, the cargo is never unloaded later than it need be.
+  claim if result is some(chosen) {
+    every slot: Slot {
+      if is_alternative(slot, chosen, day, need, holds) {
+        chosen.unloading.end <= slot.unloading.end
       }
     }
   }
