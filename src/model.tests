@@ -191,3 +191,20 @@ test "whatever is asked for, bookings, displacements and offers follow the spec"
     }
   }
 }
+
+test "a flight that displaces another takes the fast crew, and then waits for the runway" {
+  routine = Ask {
+    aircraft: :small,
+    kind: 0,
+    extra_tons: 0,
+    needs_forklift: false,
+    from: 0,
+    leeway: 0,
+    flies: 0,
+  }
+
+  asks = [routine, Ask { ..routine, aircraft: :medium, kind: 1 }, Ask { ..routine, kind: 2 }]
+  var state = new_state()
+  for at in 0..asks.size { judge_request(edit state, asks[..=at]) }
+  expect score_of(state.flight("2")) == (2, 4, true, true)
+}

@@ -79,15 +79,18 @@ pub fn choose_slot(day: Day, need: Need, priority: Priority, holds: [Hold]) -> S
     every slot: Slot { not takes_only_below(priority.rank, slot, day, need, holds) }
   }
 
-  // Nothing ranks below 0, so the first round looks for a slot that's simply free.
-  for rank in 0..priority.rank + 1 {
-    invariant rank == 0
-      or every slot: Slot { not takes_only_below(rank - 1, slot, day, need, holds) }
+  if best_free_slot(day, need, holds) is some(slot) { return slot }
+
+  // Each round lets flights of one more rank give way.
+  for rank in 1..priority.rank + 1 {
+    invariant every slot: Slot { not takes_only_below(rank - 1, slot, day, need, holds) }
 
     staying = holds.filter(hold => hold.is_airborne or hold.priority.rank >= rank)
     least_harmful = slots_around(staying, day, need)
       .min_by(slot => (holds.count(hold => slot.clashes(hold.slot)), preference(slot, day)))
-    if least_harmful is some(slot) { return put_flights_back(slot, day, need, holds) }
+    if least_harmful is some(slot) {
+      return best_alternative(put_flights_back(slot, day, need, holds), day, need, holds)
+    }
   }
 
   none
@@ -122,6 +125,21 @@ fn put_flights_back(proposed: Slot, day: Day, need: Need, holds: [Hold]) -> Slot
   }
 
   chosen
+}
+
+// `proposed` settles who is displaced, but it was timed as if other flights might go too. So a slot
+// that waits for one of those, or fits around it, may be better.
+fn best_alternative(proposed: Slot, day: Day, need: Need, holds: [Hold]) -> Slot {
+  proved require proposed.meets(need, day)
+  claim is_alternative(result, proposed, day, need, holds)
+  claim every slot: Slot {
+    if is_alternative(slot, proposed, day, need, holds) {
+      preference(result, day) <= preference(slot, day)
+    }
+  }
+
+  staying = holds.filter(hold => not proposed.clashes(hold.slot))
+  best_free_slot(day, need, staying) else panic("the proposed slot is free among them")
 }
 
 // Returns the best slot that displaces nobody.
