@@ -1,19 +1,9 @@
 # Notes
 
 ## Open questions
-- **May other bookings be shuffled to make room?** Taken as no. A booking's times, stand and crew
-  are a promise, so "putting a flight back" means giving it exactly the booking that it had.
-- **What makes the urgent booking "impossible"?** Taken strictly: no time in its whole window works,
-  on any stand, with any crew, even if the plane waits on its stand.
-- **Is it better to displace one important flight or two routine ones?** Taken as the two routine
-  ones, since the important flight could ask again and displace them anyway.
-- **Who checks what an agency says of its cargo, or that a plane is airborne?** Nobody. So only the
-  coordinator makes accounts, and every agency can see every flight.
-- **What if a crew, a stand or some daylight is lost after it's booked?** The spec lets only urgent
-  cargo displace a flight, so the change is refused, with a list of the flights that depend on it.
-  The coordinator has to cancel or divert those first.
-- **What of flights already booked onto a stand where a plane is stuck?** They keep their bookings.
-  The schedule shows the blocked stand, and the coordinator decides.
+- **Is an accepted offer a "new booking", which has to be the best slot?** Taken as no. An offer is
+  the best free slot when it's made, and accepting it gives exactly that slot, even if a better one
+  has come free since.
 
 ## Rules that must always hold
 1. No flight is given a landing without a stand until its departure, a crew that can unload it and
@@ -22,9 +12,13 @@
    than three planes booked on the ground.
 3. An airborne flight is never displaced.
 4. A flight is never displaced by one of equal or lower priority.
-5. A flight is displaced only if putting it back would make the urgent booking impossible.
+5. A flight is displaced only if putting it back would make the urgent booking impossible. Putting
+   it back means giving it exactly the booking that it had. Impossible means that no time in the
+   whole window works, on any stand, with any crew, even if the plane waits on its stand.
 6. A displaced flight is told why, and is offered a replacement if there's room for one.
 7. Apart from displacement, only a flight's own agency or the coordinator can change it.
+8. No new booking, whether or not it displaces anyone, gets a worse slot than one that's free among
+   the flights that stay.
 
 ## Other rules
 - Time moves in steps of five minutes. Daylight and a request's times are rounded inward.
@@ -33,6 +27,12 @@
 - One crew unloads a flight, without a break. The plane may wait on its stand for it, or to leave.
 - The best slot has the cargo off soonest, and then the shortest stay, the smallest stand and the
   least equipped crew. No landing is sooner than `flight_minutes` from now.
+- Who is displaced is settled first. The urgent flight then gets the slot that it would if they had
+  never been booked, and their explanations and offers go by that slot.
+- Other bookings aren't reshuffled to make room. A booking's times, stand and crew are a promise.
+- Two routine flights are displaced before one important one.
+- An agency's word on its cargo, and that a plane is airborne, is trusted. Only the coordinator
+  makes accounts, and every agency sees every flight.
 - A booked flight counts as airborne once it's reported so, or was due to take off.
 - A new cargo priority also applies to flights that are already booked, but moves none by itself.
 - A flight can be canceled until it's reported airborne, and diverted until it's reported landed.
@@ -44,7 +44,10 @@
   A flight whose offer has lapsed, or which got none, is `displaced` until it asks for another.
 - A plane that's reported landed early, or is still reported airborne or landed after its slot,
   blocks its stand. No booking or offer is given that stand, or accepted on it, on the next day to
-  close.
+  close. Flights that are already booked onto it keep their bookings, and the schedule shows it as
+  blocked.
+- A change to a day is refused while flights depend on a crew, a stand or daylight that it takes
+  away. The refusal lists them, and the coordinator has to cancel or divert them first.
 - Days can't overlap, and each lasts at most 24 hours. Days, cargo kinds and flights are never deleted.
 - Names of cargo, crews and equipment are up to 64 lower-case letters, digits, `-` and `_`.
 - There are at most 10 crews a day, 20 items in a list of equipment, 1,000,000 kg and 24 hours in

@@ -80,13 +80,16 @@ since it displaces nobody while any slot within its times is free. A refusal's `
 - It displaces no flight that's marked as airborne, and none of equal or higher priority.
 - If any one displaced flight were put back, no slot at all would do for the urgent one.
 - A flight isn't displaced if there's a free slot, or one that only displaces flights below it.
+- No slot that's free among the flights that stay has the cargo off sooner, or ranks better in the
+  planner's order of preference.
 - No slot is found only if none can be had by those rules.
 
 **Checked on every change,** before it's saved: a new slot is whole and clashes with no other, an
 airborne flight isn't displaced, a booking is lost only to a more urgent one that its explanation
 names, a change to a day strands no flight, and the caller has the right to make the change.
 
-**Only tested:** which stands and crews suit a flight, and the code that tells the planner of the
-stored flights and saves its answer. Those are compared with a slow model on generated requests.
+**Only tested:** which stands and crews suit a flight, that a tie goes to the shortest stay, the
+smallest stand and then the least equipped crew, and the code that tells the planner of the stored
+flights and saves its answer. Those are compared with a slow model on generated requests.
 Offers, reports, blocked stands, accounts, simultaneous requests and crashes are only tested too.
 The set of displaced flights is kept small, but isn't always the smallest possible.
