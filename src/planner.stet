@@ -111,6 +111,8 @@ fn put_flights_back(proposed: Slot, day: Day, need: Need, holds: [Hold]) -> Slot
   var chosen = copy proposed
   for at, returning in by_urgency {
     invariant chosen.meets(need, day)
+
+    // Moving the new flight never displaces anyone else.
     invariant every hold in holds {
       if chosen.clashes(hold.slot) { proposed.clashes(hold.slot) }
     }

@@ -27,8 +27,10 @@ fn first_gap(busy: [Span], from: Tick, length: Int) -> Span {
 
   var start = from
   for at, span in busy {
-    // One pass is enough, since `start` is past every span so far and has skipped no gap.
+    // One pass is enough, since `start` is past every span so far.
     invariant from <= start and every passed in busy[..at] { passed.end <= start }
+
+    // It has skipped no gap on the way.
     invariant every earlier in from..start { not is_gap(busy, earlier, earlier + length) }
 
     if start + length <= span.start { break }
