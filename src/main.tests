@@ -5,7 +5,7 @@ import server/request_search
 import server/scenarios { TestClient }
 import ./booking { Arrival }
 import ./scenes {
-  accept, arrival, at, coordinator, log_in, new_agency, open_day, report, request_arrival,
+  accept, arrival, at, coordinator, day_form, log_in, new_agency, report, request_arrival,
   with_server,
 }
 
@@ -38,7 +38,13 @@ fn set_up_agency(name: Str) -> Customer {
 
   // Each agency starts on a new day, since the tests may have filled the earlier ones.
   landing = at("11:00") + 24h * tower.get("/days").int_at("items.size")
-  open_day(tower, "{time.date(landing)}")
+  date = time.date(landing)
+  form = day_form("{date}T06:00:00Z", "{date}T18:00:00Z")
+
+  // The tests can't shrink a stand under a flight, so each size is tried while the day is empty.
+  for size in ["small", "medium", "large"] {
+    expect tower.put("/days/{date}", form.replace(`:"large"`, ":\"{size}\"")).status() == 200
+  }
 
   // This leaves one flight canceled, and one with an offer.
   id = displace_a_flight(agency, name, landing)
