@@ -6,6 +6,8 @@ import ./airstrip { Aircraft, Crew, Day, Stand }
 import ./booking { Arrival }
 import ./cargo { Priority }
 import ./flight { Flight }
+import ./slots { Load, Need, Slot, Window }
+import ./slow_search { Busy }
 import ./state { State }
 import ./ticks { Span }
 
@@ -28,22 +30,23 @@ data Ask {
   flies: Few,
 }
 
+const day = Day {
+  daylight: Span { start: 0, end: closes },
+  stands: [
+    Stand { number: 1, largest: :large },
+    Stand { number: 2, largest: :large },
+    Stand { number: 3, largest: :small },
+  ],
+  crews: [
+    Crew { name: "fast", kg_per_hour: 12_000, equipment: ["forklift"] },
+    Crew { name: "slow", kg_per_hour: 6_000 },
+  ],
+}
+
 fn new_state() -> State {
   var state = State {}
   for priority in Priority.all { state.priorities.put(priority.name, priority) }
-  state.days.put(today, Day {
-    daylight: Span { start: 0, end: closes },
-    stands: [
-      Stand { number: 1, largest: :large },
-      Stand { number: 2, largest: :large },
-      Stand { number: 3, largest: :small },
-    ],
-    crews: [
-      Crew { name: "fast", kg_per_hour: 12_000, equipment: ["forklift"] },
-      Crew { name: "slow", kg_per_hour: 6_000 },
-    ],
-  })
-
+  state.days.put(today, day)
   state
 }
 
@@ -61,79 +64,17 @@ fn Ask.arrival(self) -> Arrival {
   }
 }
 
-// Each tick at which the runway, a stand or a crew is in use.
-data Busy { cells: Set<(Text, Int)> = Set() }
-
-fn Busy.of(flights: [Flight]) -> Busy {
-  var busy = Busy {}
-  for slot in flights.filter_map(flight => flight.held_slot()) {
-    busy.occupy("runway", slot.landing.start, slot.landing.end)
-    busy.occupy("stand {slot.stand}", slot.landing.start, slot.departure.end)
-    busy.occupy(slot.crew, slot.unloading.start, slot.unloading.end)
-    busy.occupy("runway", slot.departure.start, slot.departure.end)
-  }
-
-  busy
+fn Ask.need(self, leeway: Int) -> Need {
+  Arrival { aircraft, kg, equipment, .. } = @arrival()
+  window = Window { land_from: 2 * @from, land_by: 2 * @from + leeway, unloaded_by: closes }
+  Need { load: Load { aircraft, kg, equipment }, window }
 }
 
-fn Busy.occupy(edit self, what: Str, start: Int, end: Int) {
-  expect @is_free(what, start, end)
-  for tick in start..end { @cells.add((what, tick)) }
+fn slot_of(flight: Flight) -> Slot? {
+  if flight.status is :booked(slot) | :airborne(slot) | :offered(slot) { slot } else { none }
 }
 
-fn Busy.is_free(self, what: Str, start: Int, end: Int) -> Bool {
-  for tick in start..end {
-    if tick >= closes or @cells.has((what, tick)) { return false }
-  }
-
-  true
-}
-
-// When the cargo is off, how long the plane stays, whether its stand is a large one, and whether
-// its crew has the forklift. Lower is better.
-type Score = (Int, Int, Bool, Bool)
-
-fn score_of(flight: Flight) -> Score? {
-  slot = try flight.held_slot()
-  (
-    slot.unloading.end,
-    slot.departure.end - slot.landing.start,
-    slot.stand != 3,
-    slot.crew == "fast",
-  )
-}
-
-// Returns the score of the best free visit, if there's any.
-fn Busy.best_score(self, ask: Ask, leeway: Int) -> Score? {
-  on_runway = match ask.aircraft {
-    :small => 1
-    :medium => 2
-    :large => 3
-  }
-
-  stands = ["stand 1", "stand 2", "stand 3"].filter(it => it != "stand 3" or ask.aircraft is :small)
-  var scores = List<Score>()
-  for (crew, work) in [("fast", 1 + ask.extra_tons), ("slow", 2 * (1 + ask.extra_tons))] {
-    if ask.needs_forklift and crew == "slow" { continue }
-    for lands in 2 * ask.from..=2 * ask.from + leeway {
-      if not @is_free("runway", lands, lands + on_runway) { continue }
-      for unloads in lands + on_runway..closes {
-        if not @is_free(crew, unloads, unloads + work) { continue }
-        for leaves in unloads + work..closes {
-          gone = leaves + on_runway
-          if not @is_free("runway", leaves, gone) { continue }
-          for stand in stands.filter(it => @is_free(it, lands, gone)) {
-            scores.push((unloads + work, gone - lands, stand != "stand 3", crew == "fast"))
-          }
-        }
-      }
-    }
-  }
-
-  scores.min()
-}
-
-fn Busy.has_room(self, ask: Ask, leeway: Int) -> Bool { @best_score(ask, leeway) is not none }
+fn busy_with(flights: [Flight]) -> Busy { Busy.of(flights.filter_map(slot_of)) }
 
 // Sends the last of the requests. A flight's id is its place among them.
 fn judge_request(edit state: State, asks: [Ask]) {
@@ -161,22 +102,26 @@ fn judge_request(edit state: State, asks: [Ask]) {
     if is_kept { kept.push(was) } else { moved.push((other, was)) }
   }
 
-  expect is_booked == Busy.of(immovable).has_room(ask, ask.leeway)
+  need = ask.need(ask.leeway)
+  expect is_booked == busy_with(immovable).has_room(day, need)
   if is_booked {
-    expect score_of(state.flight(id)) == Busy.of(kept).best_score(ask, ask.leeway)
+    expect state.flight(id).status is :booked(slot)
+      and busy_with(kept).best_visits(day, need).has(slot)
   }
 
-  after = Busy.of(state.flights.all().values())
+  after = busy_with(state.flights.all().values())
   for (other, was) in moved {
-    expect not Busy.of(kept + [was]).has_room(ask, ask.leeway)
+    expect not busy_with(kept + [was]).has_room(day, need)
 
     flight = state.flight(other)
     expect flight.displacements.last()?.by_flight == id
-    its_ask = asks[other.to_int() else panic("an id is a number")]
-    expect flight.status is :offered(_)
-      or (flight.status is :displaced and not after.has_room(its_ask, closes))
-    others = state.flights.all().to_list().filter(it => it.0 != other).map(it => it.1)
-    expect score_of(flight) == Busy.of(others).best_score(its_ask, closes)
+    its_need = asks[other.to_int() else panic("an id is a number")].need(closes)
+    if flight.status is :offered(slot) {
+      others = state.flights.all().to_list().filter(it => it.0 != other).map(it => it.1)
+      expect busy_with(others).best_visits(day, its_need).has(slot)
+    } else {
+      expect flight.status is :displaced and not after.has_room(day, its_need)
+    }
   }
 }
 
@@ -206,5 +151,7 @@ test "a flight that displaces another takes the fast crew, and then waits for th
   asks = [routine, Ask { ..routine, aircraft: :medium, kind: 1 }, Ask { ..routine, kind: 2 }]
   var state = new_state()
   for at in 0..asks.size { judge_request(edit state, asks[..=at]) }
-  expect score_of(state.flight("2")) == (2, 4, true, true)
+  slot = slot_of(state.flight("2")) else panic("it was booked")
+  expect slot.unloading.end == 2 and slot.departure.end - slot.landing.start == 4
+  expect slot.stand != 3 and slot.crew == "fast"
 }
