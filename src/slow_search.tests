@@ -1,7 +1,7 @@
 // The slow models' search, which tries every possible visit a tick at a time. It's written from the
 // spec, and takes only the fields of the program's records, and none of its functions.
 import ./airstrip { Aircraft, Crew, Day, Stand }
-import ./slots { Need, Slot }
+import ./slots { Load, Need, Slot }
 import ./ticks { Span }
 
 // When the cargo is off, how long the plane stays, the size of its stand, and how much equipment
@@ -18,22 +18,28 @@ table size_of(aircraft: Aircraft) -> Int {
 // Each tick at which the runway, a stand or a crew is in use.
 pub data Busy { cells: Set<(Text, Int)> = Set() }
 
+fn uses_of(slot: Slot) -> List<(Text, Int, Int)> {
+  [
+    ("runway", slot.landing.start, slot.landing.end),
+    ("stand {slot.stand}", slot.landing.start, slot.departure.end),
+    (slot.crew, slot.unloading.start, slot.unloading.end),
+    ("runway", slot.departure.start, slot.departure.end),
+  ]
+}
+
 // This fails the test if two of the slots share anything.
 pub fn Busy.of(slots: [Slot]) -> Busy {
   var busy = Busy {}
-  for slot in slots {
-    busy.occupy("runway", slot.landing.start, slot.landing.end)
-    busy.occupy("stand {slot.stand}", slot.landing.start, slot.departure.end)
-    busy.occupy(slot.crew, slot.unloading.start, slot.unloading.end)
-    busy.occupy("runway", slot.departure.start, slot.departure.end)
+  for (what, start, end) in slots.flat_map(uses_of) {
+    expect busy.is_free(what, start, end)
+    for tick in start..end { busy.cells.add((what, tick)) }
   }
 
   busy
 }
 
-fn Busy.occupy(edit self, what: Str, start: Int, end: Int) {
-  expect @is_free(what, start, end)
-  for tick in start..end { @cells.add((what, tick)) }
+pub fn Busy.is_clear_of(self, slot: Slot) -> Bool {
+  uses_of(slot).all(((what, start, end)) => @is_free(what, start, end))
 }
 
 fn Busy.is_free(self, what: Str, start: Int, end: Int) -> Bool {
@@ -54,10 +60,34 @@ fn Busy.free_spans(self, what: Str, length: Int, day: Day) -> List<Span> {
   spans
 }
 
+fn stands_for(load: Load, day: Day) -> List<Stand> {
+  day.stands.filter(stand => size_of(stand.largest) >= size_of(load.aircraft))
+}
+
+fn crews_for(load: Load, day: Day) -> List<Crew> {
+  day.crews.filter(crew => Set.of(crew.equipment).has_all(Set.of(load.equipment)))
+}
+
+fn ticks_to_unload(load: Load, crew: Crew) -> Int {
+  var ticks = 1
+  while ticks * 5 * crew.kg_per_hour < 60 * load.kg { ticks += 1 }
+  ticks
+}
+
+// Whether that day has the daylight, the stand and the crew that the slot depends on.
+pub fn is_possible(slot: Slot, day: Day, load: Load) -> Bool {
+  allowed = slot.unloading.end - slot.unloading.start
+  day.daylight.start <= slot.landing.start
+    and slot.departure.end <= day.daylight.end
+    and stands_for(load, day).any(it => it.number == slot.stand)
+    and crews_for(load, day)
+      .any(it => it.name == slot.crew and ticks_to_unload(load, it) <= allowed)
+}
+
 fn Busy.visits_with(self, stand: Stand, crew: Crew, day: Day, need: Need) -> List<Slot> {
   Need { load, window } = need
-  var work = 1, found = List<Slot>()
-  while work * 5 * crew.kg_per_hour < 60 * load.kg { work += 1 }
+  var found = List<Slot>()
+  work = ticks_to_unload(load, crew)
   runway = @free_spans("runway", size_of(load.aircraft), day)
   unloadings = @free_spans(crew.name, work, day).filter(it => it.end <= window.unloaded_by)
   for landing in runway.filter(it => window.land_from <= it.start <= window.land_by) {
@@ -76,8 +106,8 @@ fn Busy.visits_with(self, stand: Stand, crew: Crew, day: Day, need: Need) -> Lis
 // Returns the free visits that tie for the best.
 pub fn Busy.best_visits(self, day: Day, need: Need) -> List<Slot> {
   var scored = List<(Score, Slot)>()
-  for stand in day.stands.filter(it => size_of(it.largest) >= size_of(need.load.aircraft)) {
-    for crew in day.crews.filter(it => Set.of(it.equipment).has_all(Set.of(need.load.equipment))) {
+  for stand in stands_for(need.load, day) {
+    for crew in crews_for(need.load, day) {
       for slot in @visits_with(stand, crew, day, need) {
         stay = slot.departure.end - slot.landing.start
         scored.push(((slot.unloading.end, stay, size_of(stand.largest), crew.equipment.size), slot))

@@ -1,0 +1,171 @@
+// A slow model of all of the rules in NOTES.md, which calls none of the program's functions. Where
+// the rules leave the server a choice, the model is told what it chose, and judges that.
+// three_days.tests runs the two side by side.
+import time { Date }
+import ./airstrip { Day }
+import ./cargo { Priority }
+import ./flight { Report, Stage }
+import ./slots { Load, Need, Slot, Window }
+import ./slow_search { Busy }
+
+// A flight. It's known by its place in `Model.plans`.
+pub data Plan {
+  cargo: Text,
+  load: Load,
+  minutes: Int,    // in the air
+  land_from: Int,  // the earliest tick that it may be offered
+  date: Date,
+  stage: Stage = :displaced,
+  slot: Slot? = none,  // It has none once it has given it up.
+  offers: Int = 0,
+  displaced_by: List<Int> = [],
+}
+
+pub data Model {
+  minute: Int,  // The time is partway through this minute, counted from 1970.
+  days: Map<Date, Day> = Map(),
+  priorities: Map<Text, Priority> = Map(),
+  plans: List<Plan> = [],
+}
+
+table urgency_of(priority: Priority) -> Int {
+  :routine   => 1
+  :important => 2
+  :urgent    => 3
+  :critical  => 4
+}
+
+fn Model.urgency(self, plan: Plan) -> Int { urgency_of(@priorities[plan.cargo]) }
+
+fn Model.first_tick_in(self, minutes: Int) -> Int { (@minute + minutes) / 5 + 1 }
+
+fn Model.is_due_off(self, plan: Plan) -> Bool {
+  plan.slot is some(slot) and slot.landing.start < @first_tick_in(plan.minutes)
+}
+
+fn Model.busy(self, date: Date, counts: fn(Plan) -> Bool) -> Busy {
+  Busy.of(@plans.filter(plan => plan.date == date and counts(plan)).filter_map(plan => plan.slot))
+}
+
+fn Model.open_dates(self, tick: Int) -> List<Date> {
+  @days.keys().filter(it => tick < @days[it].daylight.end).sorted_by(it => @days[it].daylight.end)
+}
+
+pub fn Model.is_blocked(self, date: Date, stand: Int) -> Bool {
+  now = @minute / 5
+  @open_dates(now).first() == date and @plans.any(plan => {
+    slot = plan.slot else return false
+    is_early = plan.stage is :landed and now < slot.landing.start
+    is_late = plan.stage is :landed | :airborne and now >= slot.departure.end
+    slot.stand == stand and (is_early or is_late)
+  })
+}
+
+fn Model.usable(self, date: Date) -> Day {
+  Day { ..@days[date], stands: @days[date].stands.filter(it => not @is_blocked(date, it.number)) }
+}
+
+fn Model.give_up(edit self, at: Int, stage: Stage) {
+  @plans[at] = Plan { ..@plans[at], stage, slot: none }
+}
+
+pub fn Model.wait(edit self, minutes: Int) {
+  @minute += minutes
+  for at in 0..@plans.size {
+    if @plans[at].stage is :offered and @is_due_off(@plans[at]) { @give_up(at, :displaced) }
+  }
+}
+
+// Judges the slot that the server gave a request, if any. Returns the flights that it displaces, in
+// the order that they're owed offers.
+pub fn Model.book(edit self, plan: Plan, window: Window, given: Slot?) -> List<Int> {
+  day = @usable(plan.date)
+  land_from = max(window.land_from, @first_tick_in(plan.minutes))
+  need = Need { load: plan.load, window: Window { ..window, land_from } }
+
+  // Each level lets more flights give way, and the lowest that makes room has to be used.
+  lowest = [1, 2, 3, 4].filter(level => level <= @urgency(plan)).first_where(level => {
+    staying = @busy(plan.date, other => {
+      other.stage is :airborne | :landed or @is_due_off(other) or @urgency(other) >= level
+    })
+
+    staying.has_room(day, need)
+  })
+
+  expect (given is none) == (lowest is none)
+  (slot, level) = (given else return [], lowest else return [])
+  var moved = List<Int>()
+  for at, other in @plans {
+    if other.slot is some(held) and not Busy.of([held]).is_clear_of(slot) { moved.push(at) }
+  }
+
+  lost = moved.map(at => @plans[at].slot)
+  expect @busy(plan.date, other => not lost.has(other.slot)).best_visits(day, need).has(slot)
+  for at in moved {
+    loser = @plans[at]
+    expect loser.stage is :booked | :offered and not @is_due_off(loser) and @urgency(loser) < level
+    put_back = @busy(plan.date, other => other == loser or not lost.has(other.slot))
+    expect not put_back.has_room(day, need)
+  }
+
+  for at in moved {
+    @give_up(at, :displaced)
+    @plans[at].displaced_by.push(@plans.size)
+  }
+
+  @plans.push(Plan { ..plan, land_from: max(land_from, day.daylight.start), stage: :booked, slot })
+  moved.sorted_by(at => (-@urgency(@plans[at]), at))
+}
+
+// Judges the slot that the server offered a flight, if any.
+pub fn Model.offer(edit self, at: Int, given: Slot?) {
+  plan = @plans[at]
+  land_from = max(plan.land_from, @first_tick_in(30 + plan.minutes))
+  window = Window { land_from, land_by: Int.max_value(), unloaded_by: Int.max_value() }
+  for date in @open_dates(land_from).first_items(7) {
+    others = @busy(date, other => other != plan)
+    best = others.best_visits(@usable(date), Need { load: plan.load, window })
+    if best.is_empty() { continue }
+    expect given is some(slot) and best.has(slot)
+    @plans[at] = Plan { ..plan, date, stage: :offered, slot: given, offers: plan.offers + 1 }
+    return
+  }
+
+  expect given is none
+}
+
+// This and the functions below return whether the server should agree.
+pub fn Model.accept(edit self, at: Int, offer: Int) -> Bool {
+  Plan { stage, offers, date, slot, .. } = @plans[at]
+  is_open =
+    stage is :offered and offer == offers and slot is some(it) and not @is_blocked(date, it.stand)
+  if is_open { @plans[at].stage = :booked }
+  is_open
+}
+
+pub fn Model.report(edit self, at: Int, report: Report) -> Bool {
+  stage = @plans[at].stage
+  match report {
+    :airborne if stage is :booked => @plans[at].stage = :airborne
+    :landed if stage is :booked | :airborne => @plans[at].stage = :landed
+    :departed if stage is :landed => @give_up(at, :departed)
+    :diverted if stage is :booked | :airborne => @give_up(at, :diverted)
+    :canceled if stage is :booked | :displaced | :offered => @give_up(at, :canceled)
+    else => return false
+  }
+
+  true
+}
+
+pub fn Model.set_day(edit self, date: Date, day: Day) -> Bool {
+  for plan in @plans {
+    slot = plan.slot else continue
+    is_over = slot.departure.end <= @minute / 5
+    if plan.date == date and not is_over and not slow_search.is_possible(slot, day, plan.load) {
+      return false
+    }
+  }
+
+  @days[date] = day
+  true
+}
