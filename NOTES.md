@@ -38,7 +38,8 @@
 - A flight can be canceled until it's reported airborne, and diverted until it's reported landed.
   Those and a departure free its slot. Canceling is also how to decline an offer.
 - An offer is the best free slot from the flight's `land_from` on, in the first seven open days, and
-  may miss its deadlines. The most urgent displaced flight gets the first one.
+  may miss its deadlines. It's never before the day that the flight asked for opens, by that day's
+  hours as they are now. The most urgent displaced flight gets the first one.
 - An offer displaces nobody. It holds its slot as a booking does, and can be displaced like one.
 - An offer leaves at least 30 minutes to answer, and lapses when the flight would have to take off.
   A flight whose offer has lapsed, or which got none, is `displaced` until it asks for another.

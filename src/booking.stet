@@ -34,7 +34,7 @@ pub data Arrival is Json {
 fn Arrival.flying_time(self) -> Duration { 1m * @flight_minutes }
 
 fn Arrival.need(self, day: Day, now: Moment) -> Need {
-  soonest = max(now + @flying_time(), ticks.moment_of(day.daylight.start))
+  soonest = now + @flying_time()
   window = Window {
     land_from: ticks.at_or_after(max(@land_from else soonest, soonest)),
     land_by: @land_by.map(ticks.at_or_before) else day.daylight.end,
@@ -67,6 +67,7 @@ pub fn book(edit state: State, id: Str, agency: Member, arrival: Arrival, now: M
     date: arrival.date,
     status: :booked(slot),
     displaced: in_the_way.map(hold => hold.flight),
+    date_asked: arrival.date,
   }
 
   state.flights.insert(id, flight)

@@ -50,9 +50,10 @@ pub data Flight {
   land_from: Tick,        // the earliest landing that it asked for
   date: Date,             // the day of its latest slot
   status: Status,
-  offers_made: Int = 0,                    // This is also the number of its latest offer.
-  displaced: List<Text> = [],              // the flights that made way for this one
+  offers_made: Int = 0,  // This is also the number of its latest offer.
+  displaced: List<Text> = [],  // the flights that made way for this one
   displacements: List<Displacement> = [],  // the times that it made way itself
+  date_asked: Date? = none,  // Older flights have that day's opening in `land_from` instead.
 }
 
 // The slot that's kept for this flight, and that others have to stay clear of.

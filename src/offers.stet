@@ -7,7 +7,7 @@ import ./overstays
 import ./planner { Hold }
 import ./slots { Need, Window }
 import ./state { State }
-import ./ticks
+import ./ticks { Tick }
 
 const time_to_answer = 30m
 const days_searched = 7
@@ -15,13 +15,21 @@ const days_searched = 7
 // A day's usable part, and the slots that are held on it.
 data Schedule { day: Day, holds: List<Hold> }
 
+// A flight isn't offered a day before the one that it asked for, whose hours may have changed
+// since.
+fn earliest_offer(state: State, flight: Flight, now: Moment) -> Tick {
+  earliest = max(flight.land_from, ticks.at_or_after(now + time_to_answer + flight.flying_time))
+  day = state.days.get(flight.date_asked else return earliest) else panic("days aren't removed")
+  max(earliest, day.daylight.start)
+}
+
 // Offers each of these displaced flights in turn the earliest free slot, if there is one.
 pub fn make_offers(edit state: State, ids: [Text], now: Moment) {
   // A hundred flights may search the same week, so each day is read only once.
   var schedules = Map<Date, Schedule>()
   for id in ids {
     flight = state.flight(id)
-    land_from = max(flight.land_from, ticks.at_or_after(now + time_to_answer + flight.flying_time))
+    land_from = earliest_offer(state, flight, now)
     for (date, day) in state.days_from(land_from, days_searched) {
       edit schedule = schedules.get_or_insert_by(date, () => {
         Schedule {

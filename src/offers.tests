@@ -1,8 +1,8 @@
 import server/scenarios { kill, start }
 import ./booking { Arrival }
 import ./scenes {
-  accept, arrival, at, book_at, open_airstrip, open_day, report, request_arrival, status_of,
-  wait_until, with_server,
+  accept, arrival, at, book_at, day_form, open_airstrip, open_day, report, request_arrival,
+  status_of, wait_until, with_server,
 }
 
 with scenarios
@@ -89,5 +89,21 @@ test "an offer can be displaced in turn, and its agency can't accept the new one
     expect ann.get("/flights/{id}").int_at("displacements.size") == 2
     expect accept(ann, id, 1).text_at("error") == "offer_changed"
     expect accept(ann, id, 2).text_at("booking.landing.start") == "2027-03-01T12:10:00Z"
+  })
+}
+
+test "a day that now opens earlier has room for an offer, but the day before isn't searched" {
+  land_from = each(none, some(at("06:00")), some(at("06:00") + 24h))
+  with_server(() => {
+    (tower, ann, bo) = open_airstrip()
+    form = day_form("2027-03-02T16:50:00Z", "2027-03-02T18:00:00Z")
+    expect tower.put("/days/2027-03-02", form).status() == 200
+    date = time.date(at("12:00") + 24h)
+    tents = Arrival { ..arrival("tents", "12:00"), date, land_from, land_by: none }
+    id = request_arrival(ann, tents).text_at("id")
+
+    open_day(tower, "2027-03-02")
+    _ = request_arrival(bo, Arrival { ..tents, cargo: "blood", land_from: at("16:50") + 24h })
+    expect ann.get("/flights/{id}").text_at("offer.slot.landing.start") == "2027-03-02T06:00:00Z"
   })
 }

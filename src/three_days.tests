@@ -118,7 +118,15 @@ fn Run.book(edit self) {
   }
 
   load = Load { aircraft, kg, equipment }
-  plan = Plan { cargo, load, minutes: wanted.flight_minutes, land_from: window.land_from, date }
+  plan = Plan {
+    cargo,
+    load,
+    minutes: wanted.flight_minutes,
+    land_from: window.land_from,
+    date_asked: date,
+    date,
+  }
+
   reply = request_arrival(@pick(@agencies.values()), wanted)
   moved = @model.book(plan, window, slot_given(reply, 201))
   @read_flights()

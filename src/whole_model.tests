@@ -13,7 +13,8 @@ pub data Plan {
   cargo: Text,
   load: Load,
   minutes: Int,    // in the air
-  land_from: Int,  // the earliest tick that it may be offered
+  land_from: Int,  // a tick
+  date_asked: Date,
   date: Date,
   stage: Stage = :displaced,
   slot: Slot? = none,  // It has none once it has given it up.
@@ -113,14 +114,15 @@ pub fn Model.book(edit self, plan: Plan, window: Window, given: Slot?) -> List<I
     @plans[at].displaced_by.push(@plans.size)
   }
 
-  @plans.push(Plan { ..plan, land_from: max(land_from, day.daylight.start), stage: :booked, slot })
+  @plans.push(Plan { ..plan, stage: :booked, slot })
   moved.sorted_by(at => (-@urgency(@plans[at]), at))
 }
 
 // Judges the slot that the server offered a flight, if any.
 pub fn Model.offer(edit self, at: Int, given: Slot?) {
   plan = @plans[at]
-  land_from = max(plan.land_from, @first_tick_in(30 + plan.minutes))
+  asked_from = max(plan.land_from, @days[plan.date_asked].daylight.start)
+  land_from = max(asked_from, @first_tick_in(30 + plan.minutes))
   window = Window { land_from, land_by: Int.max_value(), unloaded_by: Int.max_value() }
   for date in @open_dates(land_from).first_items(7) {
     others = @busy(date, other => other != plan)
