@@ -107,3 +107,32 @@ test "a day that now opens earlier has room for an offer, but the day before isn
     expect ann.get("/flights/{id}").text_at("offer.slot.landing.start") == "2027-03-02T06:00:00Z"
   })
 }
+
+test "days are searched in the order of their hours, even if their dates say otherwise" {
+  with_server(() => {
+    (tower, ann, bo) = open_airstrip()
+    for (date, opens, closes) in [("2027-03-02", "10", "12"), ("2027-03-03", "06", "08")] {
+      form = day_form("2027-03-03T{opens}:00:00Z", "2027-03-03T{closes}:00:00Z")
+      expect tower.put("/days/{date}", form).status() == 200
+    }
+
+    (id, _) = (book_at(ann, "tents", "16:50"), book_at(bo, "blood", "16:50"))
+    expect ann.get("/flights/{id}").text_at("offer.slot.landing.start") == "2027-03-03T06:00:00Z"
+  })
+}
+
+test "an offer may be on the seventh open day, but not the eighth" {
+  roomy = each(7, 8)
+  with_server(() => {
+    (tower, ann, bo) = open_airstrip()
+    for day in 2..roomy {
+      date = "2027-03-0{day}"
+      expect tower.put("/days/{date}", day_form("{date}T06:00:00Z", "{date}T06:30:00Z")).status()
+        == 200
+    }
+
+    open_day(tower, "2027-04-01")
+    (id, _) = (book_at(ann, "tents", "16:50"), book_at(bo, "blood", "16:50"))
+    expect status_of(ann, id) == if roomy == 7 { "offered" } else { "displaced" }
+  })
+}

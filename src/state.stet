@@ -27,9 +27,15 @@ pub FlightIndexes is store.Indexes<Text, Flight> {
   }
 }
 
+pub data DayIndexes { closes: store.Index<Tick> }
+
+pub DayIndexes is store.Indexes<Date, Day> {
+  fn add_keys(edit self, _date: Date, day: Day) { @closes.add(day.daylight.end) }
+}
+
 pub type State {
   pub priorities: store.Table<Text, Priority> = store.Table(),  // by kind of cargo
-  pub days: store.Table<Date, Day> = store.Table(),
+  pub days: store.Table<Date, Day, store.InMemory, DayIndexes> = store.Table(),
   pub flights: store.Table<Text, Flight, store.InMemory, FlightIndexes> = store.Table(),
 }
 
@@ -62,17 +68,10 @@ pub fn State.hold_of(self, id: Str, flight: Flight, slot: Slot, now: Moment) -> 
   Hold { flight: id, slot, priority: @priority_of(flight), is_airborne: flight.has_taken_off(now) }
 }
 
-// Returns the first `count` days that haven't closed by that time.
+// Returns the first `count` days that haven't closed by that time. They're in the order of their
+// hours, which the coordinator can set out of step with their dates.
 pub fn State.days_from(self, tick: Tick, count: Int) -> List<(Date, Day)> {
-  var found = List<(Date, Day)>()
-
-  // West of Greenwich, the local date may still be yesterday's.
-  for row in @days.all().from(time.date(ticks.moment_of(tick) - 24h)) {
-    if found.size == count { break }
-    if tick < row.value().daylight.end { found.push((row.key(), row.value())) }
-  }
-
-  found
+  @days.all_by(it => it.closes).after(tick).limit(count).to_list()
 }
 
 // Returns the ids of the flights whose visit isn't over, and which that day can no longer serve.
