@@ -3,7 +3,9 @@
 import server/saved_state { Tx }
 import ./access
 import ./flight { Flight }
+import ./slots { Slot }
 import ./state { State }
+import ./ticks
 
 const max_flights_per_agency = 100_000
 
@@ -15,7 +17,7 @@ pub fn guard(before: State, after: State, edit tx: Tx) {
   )
 
   spares_airborne = all_edits(before, after, (was, flight) => {
-    not was.has_taken_off(tx.now) or keeps_slot(was, flight) or has_ended(flight)
+    not is_under_way(was, tx.now) or keeps_slot(was, flight) or has_ended(flight)
   })
 
   tx.guard_rule("an airborne flight is never displaced", spares_airborne)
@@ -36,14 +38,22 @@ pub fn guard(before: State, after: State, edit tx: Tx) {
     }),
   )
 
+  adds_no_flight = flights.all_changes(earlier, (_, was, _) => was is not none)
   is_outranked = all_edits(before, after, (was, flight) => {
-    was.status is not :booked(_)
+    is_renewed = adds_no_flight and access.may_change(tx, was) and flight.status is :offered(_)
+    was.status is not :booked(_) | :offered(_)
+      or (was.status is :offered(slot) and (is_due_off(was, slot, tx.now) or is_renewed))
       or keeps_slot(was, flight)
       or has_ended(flight)
       or made_way(was, flight, before, after)
   })
 
-  tx.guard_rule("a booking is lost only to a more urgent one, with an explanation", is_outranked)
+  tx.guard_rule("a slot is lost only to a more urgent flight, with an explanation", is_outranked)
+  tx.guard_rule(
+    "a flight's stages come in order",
+    all_edits(before, after, (was, flight) => is_next_stage(was, flight, tx.now)),
+  )
+  tx.guard_rule("a flight's request never changes", all_edits(before, after, keeps_request))
 
   tx.guard_rule(
     "an agency keeps to its quota",
@@ -59,17 +69,43 @@ fn all_edits(before: State, after: State, rule: fn(Flight, Flight) -> Bool) -> B
   )
 }
 
+// The routes have their own test of this. It's written again so that one slip can't change both.
+fn is_due_off(flight: Flight, slot: Slot, now: Moment) -> Bool {
+  ticks.moment_of(slot.landing.start) - flight.flying_time <= now
+}
+
+fn is_under_way(flight: Flight, now: Moment) -> Bool {
+  flight.status is :airborne(_) | :landed(_)
+    or (flight.status is :booked(slot) and is_due_off(flight, slot, now))
+}
+
+// Only its stage has changed. A booking that's turned into an offer hasn't been kept.
 fn keeps_slot(was: Flight, flight: Flight) -> Bool {
-  flight.held_slot() == was.held_slot() and flight.date == was.date and flight.load == was.load
+  flight == Flight { ..was, status: flight.status }
+    and flight.held_slot() == was.held_slot()
+    and flight.status is not :offered(_)
 }
 
 fn has_ended(flight: Flight) -> Bool { flight.status is :departed(_) | :diverted | :canceled(_) }
 
-fn is_only_displaced(was: Flight, flight: Flight) -> Bool {
+fn keeps_request(was: Flight, flight: Flight) -> Bool {
   Flight { status, date, offers_made, displacements, .. } = flight
-  was.status is :booked(_) | :offered(_)
-    and status is :displaced | :offered(_)
-    and flight == Flight { ..was, status, date, offers_made, displacements }
+  flight == Flight { ..was, status, date, offers_made, displacements }
+}
+
+fn is_only_displaced(was: Flight, flight: Flight) -> Bool {
+  was.status is :booked(_) | :offered(_) and flight.status is :displaced | :offered(_)
+}
+
+fn is_next_stage(was: Flight, flight: Flight, now: Moment) -> Bool {
+  match flight.status {
+    :booked(slot) => was.status == :offered(slot) and not is_due_off(was, slot, now)
+    :airborne(slot) => was.status == :booked(slot)
+    :landed(slot) => was.status == :booked(slot) or was.status == :airborne(slot)
+    :departed(slot) => was.status == :landed(slot)
+    :diverted => was.status is :booked(_) | :airborne(_)
+    :displaced | :offered(_) | :canceled(_) => was.status is :booked(_) | :displaced | :offered(_)
+  }
 }
 
 fn has_sound_slot(state: State, id: Str, flight: Flight) -> Bool {
@@ -80,13 +116,17 @@ fn has_sound_slot(state: State, id: Str, flight: Flight) -> Bool {
       .all(((other_id, _, other)) => other_id == id or not slot.clashes(other))
 }
 
-// The flight's newest explanation names a new and more urgent flight that needed its slot.
+// The flight has gained an explanation, which names a new and more urgent flight that needed its
+// slot.
 fn made_way(was: Flight, flight: Flight, before: State, after: State) -> Bool {
   why = flight.displacements.last() else return false
   urgent = after.flights.get(why.by_flight) else return false
-  was.held_slot() == why.lost
+  flight.displacements == was.displacements + [why]
+    and was.held_slot() == why.lost
     and not before.flights.has(why.by_flight)
-    and after.priority_of(urgent).rank > after.priority_of(was).rank
-    and urgent.held_slot() is some(slot)
+    and before.priorities.get(was.cargo) == why.priority
+    and before.priorities.get(urgent.cargo) == why.by_priority
+    and why.by_priority.rank > why.priority.rank
+    and urgent.status is :booked(slot)
     and slot.clashes(why.lost)
 }

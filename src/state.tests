@@ -13,7 +13,7 @@ fn flight_of(agency: Str, cargo: Str, status: Status) -> Flight {
     callsign: "AID 1",
     cargo,
     load,
-    flying_time: 0s,
+    flying_time: 20m,
     land_from: 0,
     date: today,
     status,
@@ -21,17 +21,19 @@ fn flight_of(agency: Str, cargo: Str, status: Status) -> Flight {
 }
 
 // Returns the rule that refuses this edit by `user`, or none if it's allowed. At the start, Ann has
-// two flights of tents, one "waiting" and one "flying".
-fn broken_rule(user: Str, make_edit: fn(edit State)) -> Text? {
+// four flights of tents, which are "waiting", "flying", "offered" and "gone".
+fn broken_rule(user: Str, make_edit: fn(edit State), time: Duration = 0s) -> Text? {
   var before = State {}
   before.priorities.put("tents", :routine)
   before.priorities.put("blood", :critical)
   before.days.put(today, day_with(1, 1))
   before.flights.put("waiting", flight_of("ann", "tents", :booked(visit(10, 20))))
   before.flights.put("flying", flight_of("ann", "tents", :airborne(visit(20, 30))))
+  before.flights.put("offered", flight_of("ann", "tents", :offered(visit(50, 60))))
+  before.flights.put("gone", flight_of("ann", "tents", :departed(visit(0, 10))))
 
   role = if user == "coordinator" { access.coordinator_role } else { 0 }
-  var after = copy before, tx = saved_state.fake_tx(user, Moment.epoch(), role)
+  var after = copy before, tx = saved_state.fake_tx(user, Moment.epoch() + time, role)
   make_edit(edit after)
   saved_state.run_rules(before, after, edit tx)
   tx.broken_rule.map(rule => "{rule.text()}")
@@ -89,13 +91,78 @@ test "a slot can't clash, end after dark, or use a stand that isn't there" {
     }
 }
 
+const airborne_rule = "an airborne flight is never displaced"
+const urgency_rule = "a slot is lost only to a more urgent flight, with an explanation"
+
 test "only a less urgent flight on the ground is displaced, and never silently" {
-  rule = "a booking is lost only to a more urgent one, with an explanation"
-  expect broken_rule("bo", state => displace(edit state, "waiting", "blood")) is none
-  expect broken_rule("bo", state => displace(edit state, "flying", "blood"))
-    == "an airborne flight is never displaced"
-  expect broken_rule("bo", state => displace(edit state, "waiting", "tents")) == rule
-  expect broken_rule("bo", state => set_status(edit state, "waiting", :displaced)) == rule
+  id = each("waiting", "offered")
+  expect broken_rule("bo", state => displace(edit state, id, "blood")) is none
+  expect broken_rule("bo", state => displace(edit state, "flying", "blood")) == airborne_rule
+  expect broken_rule("bo", state => displace(edit state, id, "tents")) == urgency_rule
+  expect broken_rule("bo", state => set_status(edit state, id, :displaced)) == urgency_rule
+}
+
+test "a booking is safe from the moment that it's due to take off" {
+  expect broken_rule("bo", state => displace(edit state, "waiting", "blood"), 30m - 1ms) is none
+  expect broken_rule("bo", state => displace(edit state, "waiting", "blood"), 30m) == airborne_rule
+}
+
+test "a booking can't be turned into an offer of the same slot" {
+  expect broken_rule("bo", state => set_status(edit state, "waiting", :offered(visit(10, 20))))
+    == urgency_rule
+  expect broken_rule("ann", state => set_status(edit state, "flying", :offered(visit(20, 30))))
+    == airborne_rule
+}
+
+test "an offer is withdrawn only once it has lapsed, and accepted only before" {
+  time = each(230m - 1ms, 230m)
+  withdrawal = broken_rule("bo", state => set_status(edit state, "offered", :displaced), time)
+  acceptance =
+    broken_rule("ann", state => set_status(edit state, "offered", :booked(visit(50, 60))), time)
+  expect (withdrawal is none) == (time == 230m) and (acceptance is none) == (time < 230m)
+}
+
+test "an agency can renew its own offer, but not to hand the slot to a new flight" {
+  renewed = Status.offered(visit(60, 70))
+  expect broken_rule("ann", state => set_status(edit state, "offered", renewed)) is none
+  expect broken_rule("bo", state => set_status(edit state, "offered", renewed)) == urgency_rule
+  handover = broken_rule("ann", state => {
+    set_status(edit state, "offered", renewed)
+    state.flights.put("new", flight_of("ann", "tents", :booked(visit(50, 60))))
+  })
+
+  expect handover == urgency_rule
+}
+
+test "an explanation has to be true" {
+  slip = each(0..4)
+  broken = broken_rule("bo", state => {
+    displace(edit state, "waiting", "blood")
+    _ = state.flights.update("waiting", flight => match slip {
+      0 => flight.displacements[0].lost = visit(10, 19)
+      1 => flight.displacements[0].by_flight = "flying"
+      2 => flight.displacements[0].by_priority = :urgent
+      else => flight.displacements[0].priority = :important
+    })
+  })
+
+  expect broken == urgency_rule
+}
+
+test "a flight can't skip a stage, go back one, or change its cargo" {
+  for (id, status) in [
+    ("waiting", Status.departed(visit(10, 20))),
+    ("flying", :booked(visit(20, 30))),
+    ("flying", :canceled(by: "ann")),
+    ("gone", :displaced),
+  ] {
+    expect broken_rule("ann", state => set_status(edit state, id, status))
+      == "a flight's stages come in order"
+  }
+
+  relabeled = flight_of("ann", "blood", :diverted)
+  expect broken_rule("ann", state => state.flights.put("waiting", relabeled))
+    == "a flight's request never changes"
 }
 
 test "an agency has at most 100,000 flights" {
@@ -112,7 +179,8 @@ test "an agency has at most 100,000 flights" {
 
 test "a day can't be shortened or removed under a flight" {
   rule = "a change to a day strands no flight"
-  expect broken_rule("coordinator", state => state.days.put(today, day_with(1, 1, 30))) is none
+  expect broken_rule("coordinator", state => state.days.put(today, day_with(1, 1, 60))) is none
+  expect broken_rule("coordinator", state => state.days.put(today, day_with(1, 1, 59))) == rule
   expect broken_rule("coordinator", state => state.days.put(today, day_with(1, 1, 29))) == rule
   expect broken_rule("coordinator", state => state.days.remove(today)) == rule
 }
