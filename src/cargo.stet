@@ -17,3 +17,9 @@ pub table Priority | rank: Int {
 }
 
 pub Priority is Json
+
+// The code and the rules both compare ranks, so only this would notice a slip in the table.
+claim Priority.routine.rank
+  < Priority.important.rank
+  < Priority.urgent.rank
+  < Priority.critical.rank

@@ -59,13 +59,11 @@ pub fn choose_slot(day: Day, need: Need, priority: Priority, holds: [Hold]) -> S
   // No slot that's free among the flights that stay is better.
   claim if result is some(chosen) {
     every slot: Slot {
-      if is_alternative(slot, chosen, day, need, holds) {
-        preference(chosen, day) <= preference(slot, day)
-      }
+      if is_alternative(slot, chosen, day, need, holds) { not slot.is_better_than(chosen, day) }
     }
   }
 
-  // Whatever `preference` says, the cargo is never unloaded later than it need be.
+  // Whatever counts as better, the cargo is never unloaded later than it need be.
   claim if result is some(chosen) {
     every slot: Slot {
       if is_alternative(slot, chosen, day, need, holds) {
@@ -135,9 +133,7 @@ fn best_alternative(proposed: Slot, day: Day, need: Need, holds: [Hold]) -> Slot
   proved require proposed.meets(need, day)
   claim is_alternative(result, proposed, day, need, holds)
   claim every slot: Slot {
-    if is_alternative(slot, proposed, day, need, holds) {
-      preference(result, day) <= preference(slot, day)
-    }
+    if is_alternative(slot, proposed, day, need, holds) { not slot.is_better_than(result, day) }
   }
 
   staying = holds.filter(hold => not proposed.clashes(hold.slot))
@@ -149,7 +145,7 @@ pub fn best_free_slot(day: Day, need: Need, holds: [Hold]) -> Slot? {
   claim if result is some(slot) { is_free(slot, day, need, holds) }
   claim if result is some(best) {
     every slot: Slot {
-      if is_free(slot, day, need, holds) { preference(best, day) <= preference(slot, day) }
+      if is_free(slot, day, need, holds) { not slot.is_better_than(best, day) }
     }
   }
 

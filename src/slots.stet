@@ -1,4 +1,7 @@
 // A slot is one whole visit: a landing, a stand, unloading and a departure.
+//
+// The planner and its claims both call these functions, so only the claims here would notice a slip
+// in one.
 import json { Json }
 import ./airstrip { Aircraft, Crew, Day, Equipment, Kilograms, Stand, StandNumber }
 import ./ticks { Span, Tick, ticks_per_hour }
@@ -6,14 +9,28 @@ import ./ticks { Span, Tick, ticks_per_hour }
 // What a flight brings, and the equipment that it takes to unload it.
 pub data Load { aircraft: Aircraft, kg: Kilograms, equipment: Equipment }
 
-pub fn Load.fits_on(self, stand: Stand) -> Bool { @aircraft.rank <= stand.largest.rank }
+pub fn Load.fits_on(self, stand: Stand) -> Bool {
+  claim result == match stand.largest {
+    :small => @aircraft is :small
+    :medium => @aircraft is :small | :medium
+    :large => true
+  }
 
-pub fn Load.can_use(self, crew: Crew) -> Bool { @equipment.all(item => crew.equipment.has(item)) }
+  @aircraft.rank <= stand.largest.rank
+}
+
+pub fn Load.can_use(self, crew: Crew) -> Bool {
+  claim result == every needed in @equipment {
+    any item in crew.equipment { item == needed }
+  }
+
+  @equipment.all(item => crew.equipment.has(item))
+}
 
 pub fn Load.unloading_ticks(self, crew: Crew) -> Int {
   // It's long enough to move all of the cargo, and a tick less wouldn't be.
   claim result >= 1
-  claim (result - 1) * crew.kg_per_hour < @kg * ticks_per_hour <= result * crew.kg_per_hour
+  claim (result - 1) * 5 * crew.kg_per_hour < @kg * 60 <= result * 5 * crew.kg_per_hour
 
   (@kg * ticks_per_hour).ceil_div(crew.kg_per_hour)
 }
@@ -25,6 +42,9 @@ pub fn Slot.parking(self) -> Span { Span { start: @landing.start, end: @departur
 
 // Returns whether the visit could really be made on that day, if no other flight were in the way.
 pub fn Slot.serves(self, load: Load, day: Day) -> Bool {
+  claim result
+    == (has_whole_timetable(self, load.aircraft, day) and has_stand_and_crew(self, load, day))
+
   day.daylight.start <= @landing.start
     and @landing.length() == load.aircraft.runway_ticks
     and @landing.end <= @unloading.start < @unloading.end <= @departure.start
@@ -34,7 +54,33 @@ pub fn Slot.serves(self, load: Load, day: Day) -> Bool {
     and day.crews.any(crew => @is_unloaded_by(crew, load))
 }
 
+spec fn has_whole_timetable(slot: Slot, aircraft: Aircraft, day: Day) -> Bool {
+  Slot { landing, unloading, departure, .. } = slot
+  on_runway = match aircraft {
+    :small => 5
+    :medium => 10
+    :large => 15
+  }
+
+  minutes_in(landing) == on_runway
+    and minutes_in(departure) == on_runway
+    and day.daylight.start <= landing.start
+    and landing.end <= unloading.start
+    and unloading.end <= departure.start
+    and departure.end <= day.daylight.end
+}
+
+spec fn has_stand_and_crew(slot: Slot, load: Load, day: Day) -> Bool {
+  has_stand = any stand in day.stands { stand.number == slot.stand and load.fits_on(stand) }
+  has_stand and any crew in day.crews { slot.is_unloaded_by(crew, load) }
+}
+
+spec fn minutes_in(span: Span) -> Int { 5 * (span.end - span.start) }
+
 pub fn Slot.is_unloaded_by(self, crew: Crew, load: Load) -> Bool {
+  spec has_time = load.kg * 60 <= crew.kg_per_hour * minutes_in(@unloading)
+  claim result == (has_time and crew.name == @crew and load.can_use(crew))
+
   crew.name == @crew and load.can_use(crew) and load.unloading_ticks(crew) <= @unloading.length()
 }
 
@@ -69,6 +115,25 @@ pub fn Slot.meets(self, need: Need, day: Day) -> Bool {
     and @unloading.end <= need.window.unloaded_by
 }
 
+spec fn stand_size(slot: Slot, day: Day) -> Aircraft? {
+  day.stands.first_where(stand => stand.number == slot.stand)?.largest
+}
+
+spec fn crew_items(slot: Slot, day: Day) -> Int {
+  day.crews.first_where(crew => crew.name == slot.crew)?.equipment.size else 0
+}
+
+// The order of slots as NOTES.md gives it. The planner has its own `preference`, which has to
+// agree.
+pub spec fn Slot.is_better_than(self, other: Slot, day: Day) -> Bool {
+  (stay, other_stay) = (@departure.end - @landing.start, other.departure.end - other.landing.start)
+  (size, other_size) = (stand_size(self, day), stand_size(other, day))
+  if @unloading.end != other.unloading.end { return @unloading.end < other.unloading.end }
+  if stay != other_stay { return stay < other_stay }
+  if size != other_size { return size == :small or other_size == :large }
+  crew_items(self, day) < crew_items(other, day)
+}
+
 spec fn during(tick: Int, span: Span) -> Bool { span.start <= tick < span.end }
 
 spec fn is_on_runway(slot: Slot, tick: Int) -> Bool {
@@ -86,6 +151,26 @@ pub proof fn nothing_is_shared(a: Slot, b: Slot, tick: Tick) {
   claim not (is_on_runway(a, tick) and is_on_runway(b, tick))
   claim if is_on_ground(a, tick) and is_on_ground(b, tick) { a.stand != b.stand }
   claim if during(tick, a.unloading) and during(tick, b.unloading) { a.crew != b.crew }
+}
+
+spec fn share_something_at(tick: Int, a: Slot, b: Slot) -> Bool {
+  (is_on_runway(a, tick) and is_on_runway(b, tick))
+    or (is_on_ground(a, tick) and is_on_ground(b, tick) and a.stand == b.stand)
+    or (during(tick, a.unloading) and during(tick, b.unloading) and a.crew == b.crew)
+}
+
+// Nor does it see a clash where there's none, which would displace a flight for nothing.
+pub proof fn every_clash_is_real(a: Slot, b: Slot, load_a: Load, load_b: Load, day: Day) {
+  require a.serves(load_a, day) and b.serves(load_b, day) and a.clashes(b)
+  claim any tick: Tick { share_something_at(tick, a, b) }
+
+  // Sharing begins when one of the two starts to use something.
+  prove share_something_at(a.landing.start, a, b)
+    or share_something_at(b.landing.start, a, b)
+    or share_something_at(a.unloading.start, a, b)
+    or share_something_at(b.unloading.start, a, b)
+    or share_something_at(a.departure.start, a, b)
+    or share_something_at(b.departure.start, a, b)
 }
 
 pub proof fn no_fourth_plane(a: Slot, b: Slot, c: Slot, d: Slot, tick: Tick) {

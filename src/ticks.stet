@@ -8,11 +8,26 @@ const tick_length = 1m * tick_minutes
 // Steps since the start of 1970, in UTC.
 pub type Tick = Int
 
-pub fn at_or_before(moment: Moment) -> Tick { moment.micros().floor_div(tick_length.micros()) }
+spec fn micros_at(tick: Int) -> Int { tick * 5 * 60 * 1_000_000 }
 
-pub fn at_or_after(moment: Moment) -> Tick { moment.micros().ceil_div(tick_length.micros()) }
+pub fn at_or_before(moment: Moment) -> Tick {
+  claim micros_at(result) <= moment.micros() < micros_at(result + 1)
 
-pub fn moment_of(tick: Tick) -> Moment { Moment.epoch() + tick_length * tick }
+  moment.micros().floor_div(tick_length.micros())
+}
+
+pub fn at_or_after(moment: Moment) -> Tick {
+  claim micros_at(result - 1) < moment.micros() <= micros_at(result)
+
+  moment.micros().ceil_div(tick_length.micros())
+}
+
+pub fn moment_of(tick: Tick) -> Moment {
+  // That covers the years 0 to 9999, and more.
+  claim if -1_000_000_000 <= tick <= 1_000_000_000 { result.micros() == micros_at(tick) }
+
+  Moment.epoch() + tick_length * tick
+}
 
 pub fn timestamp(tick: Tick) -> Timestamp { Timestamp.of(moment_of(tick)) }
 
