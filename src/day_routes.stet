@@ -70,15 +70,13 @@ data InUse is Json {
 fn set_day(caller: Staff<Text>, request: Request, date: Date, form: DayForm) -> Response {
   day = form.to_day(date)
   database.write(request, caller, (state, tx) => {
-    state.days.put(date, day)
     offers.withdraw_lapsed(edit state, tx.now)
-    stranded = state.stranded_on(date, tx.now)
-
-    // A 409 saves nothing.
+    stranded = state.stranded_by(date, day, tx.now)
     if not stranded.is_empty() {
       return http.json(409, json.encode(InUse { flights: stranded }))
     }
 
+    state.days.put(date, day)
     http.json_of(200, view(date, day))
   })
 }

@@ -58,6 +58,13 @@ pub data Flight {
 
 // The slot that's kept for this flight, and that others have to stay clear of.
 pub fn Flight.held_slot(self) -> Slot? {
+  // The code and the rules both call this, so only this claim would notice a slip in it.
+  claim if @status is :offered(slot) | :booked(slot) | :airborne(slot) | :landed(slot) {
+    result == slot
+  } else {
+    result is none
+  }
+
   match @status {
     :booked(slot) | :airborne(slot) | :landed(slot) | :offered(slot) => slot
     :departed(_) | :displaced | :diverted | :canceled(_) => none

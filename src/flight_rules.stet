@@ -11,10 +11,9 @@ const max_flights_per_agency = 100_000
 
 pub fn guard(before: State, after: State, edit tx: Tx) {
   (flights, earlier) = (after.flights, before.flights)
-  tx.guard_rule(
-    "flights are never removed",
-    flights.all_changes(earlier, (_, _, new) => new is not none),
-  )
+  removes_none = flights.all_changes(earlier, (_, _, new) => new is not none)
+  kept_flights = tx.keeps_rule("flights are never removed", removes_none)
+  proved require kept_flights
 
   spares_airborne = all_edits(before, after, (was, flight) => {
     not is_under_way(was, tx.now) or keeps_slot(was, flight) or has_ended(flight)
@@ -30,13 +29,12 @@ pub fn guard(before: State, after: State, edit tx: Tx) {
     )
   tx.guard_rule("only its agency or the coordinator changes a flight", is_allowed)
 
-  tx.guard_rule(
-    "a slot is a whole visit, and in nobody's way",
-    flights.all_changes(earlier, (id, was, new) => {
-      flight = new else return true
-      (was is some(it) and keeps_slot(it, flight)) or has_sound_slot(after, id, flight)
-    }),
-  )
+  are_slots_sound = flights.all_changes(earlier, (id, was, new) => {
+    flight = new else return true
+    (was is some(it) and keeps_slot(it, flight)) or has_sound_slot(after, id, flight)
+  })
+
+  tx.guard_rule("a slot is a whole visit, and in nobody's way", are_slots_sound)
 
   adds_no_flight = flights.all_changes(earlier, (_, was, _) => was is not none)
   is_outranked = all_edits(before, after, (was, flight) => {
@@ -49,11 +47,13 @@ pub fn guard(before: State, after: State, edit tx: Tx) {
   })
 
   tx.guard_rule("a slot is lost only to a more urgent flight, with an explanation", is_outranked)
-  tx.guard_rule(
-    "a flight's stages come in order",
-    all_edits(before, after, (was, flight) => is_next_stage(was, flight, tx.now)),
-  )
-  tx.guard_rule("a flight's request never changes", all_edits(before, after, keeps_request))
+
+  is_in_order = all_edits(before, after, (was, flight) => is_next_stage(was, flight, tx.now))
+  tx.guard_rule("a flight's stages come in order", is_in_order)
+
+  kept_requests =
+    tx.keeps_rule("a flight's request never changes", all_edits(before, after, keeps_request))
+  proved require kept_requests
 
   tx.guard_rule(
     "an agency keeps to its quota",

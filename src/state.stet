@@ -53,8 +53,24 @@ pub fn State.priority_of(self, flight: Flight) -> Priority {
   @priorities.get(flight.cargo) else panic("kinds of cargo aren't removed")
 }
 
+// The slot that's kept for that flight on that day, if there is one.
+pub spec fn State.slot_held(self, id: Str, date: Date) -> Slot? {
+  flight = try @flights.row(id)
+  if flight.date == date { flight.held_slot() } else { none }
+}
+
 // Returns each flight that holds a slot that day, with its id and that slot.
 pub fn State.slots_on(self, date: Date) -> List<(Text, Flight, Slot)> {
+  claim every (id, flight, slot) in result {
+    @flights.row(id) == flight and @slot_held(id, date) == slot
+  }
+
+  claim every id: Text {
+    if @slot_held(id, date) is not none {
+      any found in result { found.0 == id }
+    }
+  }
+
   @flights.all_with_key(it => it.holding_on, date).to_list().map(((id, flight)) => {
     (id, flight, flight.held_slot() else panic("the index has only flights with slots"))
   })
@@ -74,9 +90,16 @@ pub fn State.days_from(self, tick: Tick, count: Int) -> List<(Date, Day)> {
   @days.all_by(it => it.closes).after(tick).limit(count).to_list()
 }
 
-// Returns the ids of the flights whose visit isn't over, and which that day can no longer serve.
-pub fn State.stranded_on(self, date: Date, now: Moment) -> List<Text> {
-  day = @days.get(date)
+// Returns the ids of the flights whose visit isn't over, and which couldn't be served if that date
+// had `day`.
+pub fn State.stranded_by(self, date: Date, day: Day?, now: Moment) -> List<Text> {
+  claim result.is_empty() == every id: Text {
+    if @flights.row(id) is some(flight) and @slot_held(id, date) is some(slot) {
+      ticks.moment_of(slot.departure.end) <= now
+        or (day is some(open) and slot.serves(flight.load, open))
+    }
+  }
+
   @slots_on(date).filter_map(((id, flight, slot)) => {
     is_served = day is some(open) and slot.serves(flight.load, open)
     if is_served or ticks.moment_of(slot.departure.end) <= now { none } else { id }
@@ -102,20 +125,31 @@ pub State is saved_state.Stored {
     flight_rules.guard(before, after, edit tx)
 
     by_coordinator = access.is_coordinator(tx.role)
-    tx.guard_rule(
+    kept_priorities = tx.keeps_rule(
       "only the coordinator sets priorities",
       priorities.all_changes(before.priorities, (_, _, _) => by_coordinator),
     )
+    proved require kept_priorities
 
-    tx.guard_rule(
+    kept_days = tx.keeps_rule(
       "only the coordinator sets days",
       days.all_changes(before.days, (_, _, _) => by_coordinator),
     )
+    proved require kept_days
 
-    tx.guard_rule(
+    kept_visits = tx.keeps_rule(
       "a change to a day strands no flight",
-      days.all_changes(before.days, (date, _, _) => after.stranded_on(date, tx.now).is_empty()),
+      days.all_changes(
+        before.days,
+        (date, _, day) => after.stranded_by(date, day, tx.now).is_empty(),
+      ),
     )
+    proved require kept_visits
+
+    removes_none = days.all_changes(before.days, (_, _, new) => new is not none)
+      and priorities.all_changes(before.priorities, (_, _, new) => new is not none)
+    kept_rows = tx.keeps_rule("days and kinds of cargo are never removed", removes_none)
+    proved require kept_rows
 
     // Each day is planned by itself, which is only safe if no two share a time.
     tx.guard_rule(

@@ -184,3 +184,9 @@ test "a day can't be shortened or removed under a flight" {
   expect broken_rule("coordinator", state => state.days.put(today, day_with(1, 1, 29))) == rule
   expect broken_rule("coordinator", state => state.days.remove(today)) == rule
 }
+
+test "a day that's over can't be removed, and nor can a kind of cargo" {
+  rule = "days and kinds of cargo are never removed"
+  expect broken_rule("coordinator", state => state.days.remove(today), 24h) == rule
+  expect broken_rule("coordinator", state => state.priorities.remove("blood")) == rule
+}
