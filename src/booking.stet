@@ -10,7 +10,7 @@ import ./flight { Flight }
 import ./offers
 import ./overstays
 import ./planner
-import ./slots { Load, Need, Window }
+import ./slots { Load, Need, Slot, Window }
 import ./state { State }
 import ./ticks
 
@@ -44,8 +44,41 @@ fn Arrival.need(self, day: Day, now: Moment) -> Need {
   Need { load: Load { aircraft: @aircraft, kg: @kg, equipment: @equipment }, window }
 }
 
+// An offer that has lapsed is in nobody's way.
+spec fn is_in_the_way(state: State, id: Str, slot: Slot, date: Date, now: Moment) -> Bool {
+  flight = state.flights.row(id)?.as_of(now) else return false
+  flight.date == date and flight.held_slot() is some(held) and slot.clashes(held)
+}
+
+spec fn may_displace(state: State, id: Str, arrival: Arrival, now: Moment) -> Bool {
+  flight = state.flights.row(id) else return false
+  theirs = state.priorities.row(flight.cargo) else return false
+  ours = state.priorities.row(arrival.cargo) else return false
+  not flight.has_taken_off(now) and theirs.rank < ours.rank
+}
+
 // Saves the new flight under `id`, and returns it.
 pub fn book(edit state: State, id: Str, agency: Member, arrival: Arrival, now: Moment) -> Flight {
+  claim if succeeds {
+    (old state).flights.row(id) is none
+      and state.flights.row(id) == result
+      and result.status is :booked(_)
+      and result.agency == agency.id
+  }
+
+  // Only less urgent flights on the ground are in its way. They're told why, and no others are
+  // moved.
+  claim if succeeds and result.status is :booked(chosen) {
+    every other: Text {
+      if is_in_the_way(old state, other, chosen, arrival.date, now) {
+        may_displace(old state, other, arrival, now)
+          and displacing.gave_way(other, id, old state, state)
+      } else {
+        other == id or state.flights.row(other) == (old state).flights.row(other)?.as_of(now)
+      }
+    }
+  }
+
   priority = state.priorities.get(arrival.cargo)
     else fail error.bad_request("the coordinator hasn't ranked that cargo", code: "unknown_cargo")
   planned = state.days.get(arrival.date)

@@ -5,11 +5,65 @@ import ./planner { Hold }
 import ./slots { Resource, Slot }
 import ./state { State }
 
+// The flight has lost its slot, and has a true explanation. It may have an offer too.
+pub spec fn gave_way(id: Str, urgent_id: Str, before: State, after: State) -> Bool {
+  was = before.flights.row(id) else return false
+  flight = after.flights.row(id) else return false
+  urgent = after.flights.row(urgent_id) else return false
+  Flight { status, date, offers_made, displacements, .. } = flight
+  why = displacements.last() else return false
+  status is :displaced | :offered(_)
+    and flight == Flight { ..was, status, date, offers_made, displacements }
+    and displacements == was.displacements + [why]
+    and why.by_flight == urgent_id
+    and was.held_slot() == why.lost
+    and before.priorities.row(was.cargo) == why.priority
+    and before.priorities.row(urgent.cargo) == why.by_priority
+}
+
 // Takes away the holds that clash with `slot`, which the flight `urgent_id` has just been given.
 pub fn make_way(edit state: State, urgent_id: Str, slot: Slot, in_the_way: [Hold], now: Moment) {
+  proved require every hold in in_the_way { state.is_true_hold(hold, now) }
+  claim every hold in in_the_way { gave_way(hold.flight, urgent_id, old state, state) }
+  claim every id: Text {
+    state.flights.row(id) == (old state).flights.row(id)
+      or any hold in in_the_way { hold.flight == id }
+  }
+
+  take_slots(edit state, urgent_id, slot, in_the_way, now)
+
+  // All of their slots are free by now. The most urgent chooses first, and then whoever asked
+  // first.
+  in_turn = in_the_way.sorted_by(hold => -hold.priority.rank).map(hold => hold.flight)
+  offers.make_offers(edit state, in_turn, now)
+}
+
+fn take_slots(edit state: State, urgent_id: Str, slot: Slot, in_the_way: [Hold], now: Moment) {
+  proved require every hold in in_the_way { state.is_true_hold(hold, now) }
+  claim every hold in in_the_way {
+    gave_way(hold.flight, urgent_id, old state, state)
+      and state.flights.row(hold.flight)?.status == :displaced
+  }
+
+  claim every id: Text {
+    state.flights.row(id) == (old state).flights.row(id)
+      or any hold in in_the_way { hold.flight == id }
+  }
+
   urgent = state.flight(urgent_id)
-  for hold in in_the_way {
+  for at, hold in in_the_way {
+    invariant every done in in_the_way[..at] {
+      gave_way(done.flight, urgent_id, old state, state)
+        and state.flights.row(done.flight)?.status == :displaced
+    }
+
+    invariant every id: Text {
+      state.flights.row(id) == (old state).flights.row(id)
+        or any done in in_the_way[..at] { done.flight == id }
+    }
+
     var flight = state.flight(hold.flight)
+    if flight.status is :displaced { panic("a flight has only one hold") }
     flight.status = :displaced
     flight.displacements.push(Displacement {
       at: now,
@@ -22,9 +76,4 @@ pub fn make_way(edit state: State, urgent_id: Str, slot: Slot, in_the_way: [Hold
 
     state.flights.put(hold.flight, flight)
   }
-
-  // All of their slots are free by now. The most urgent chooses first, and then whoever asked
-  // first.
-  in_turn = in_the_way.sorted_by(hold => -hold.priority.rank).map(hold => hold.flight)
-  offers.make_offers(edit state, in_turn, now)
 }

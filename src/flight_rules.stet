@@ -19,7 +19,8 @@ pub fn guard(before: State, after: State, edit tx: Tx) {
     not is_under_way(was, tx.now) or keeps_slot(was, flight) or has_ended(flight)
   })
 
-  tx.guard_rule("an airborne flight is never displaced", spares_airborne)
+  kept_airborne = tx.keeps_rule("an airborne flight is never displaced", spares_airborne)
+  proved require kept_airborne
 
   is_allowed = flights.all_new_values(earlier, flight => flight.agency, id => id == tx.user_id)
     and all_edits(
@@ -27,7 +28,8 @@ pub fn guard(before: State, after: State, edit tx: Tx) {
       after,
       (was, flight) => access.may_change(tx, was) or is_only_displaced(was, flight),
     )
-  tx.guard_rule("only its agency or the coordinator changes a flight", is_allowed)
+  kept_access = tx.keeps_rule("only its agency or the coordinator changes a flight", is_allowed)
+  proved require kept_access
 
   are_slots_sound = flights.all_changes(earlier, (id, was, new) => {
     flight = new else return true
@@ -46,10 +48,13 @@ pub fn guard(before: State, after: State, edit tx: Tx) {
       or made_way(was, flight, before, after)
   })
 
-  tx.guard_rule("a slot is lost only to a more urgent flight, with an explanation", is_outranked)
+  kept_urgency =
+    tx.keeps_rule("a slot is lost only to a more urgent flight, with an explanation", is_outranked)
+  proved require kept_urgency
 
   is_in_order = all_edits(before, after, (was, flight) => is_next_stage(was, flight, tx.now))
-  tx.guard_rule("a flight's stages come in order", is_in_order)
+  kept_stages = tx.keeps_rule("a flight's stages come in order", is_in_order)
+  proved require kept_stages
 
   kept_requests =
     tx.keeps_rule("a flight's request never changes", all_edits(before, after, keeps_request))

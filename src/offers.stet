@@ -5,7 +5,7 @@ import ./airstrip { Day }
 import ./flight { Flight }
 import ./overstays
 import ./planner { Hold }
-import ./slots { Need, Window }
+import ./slots { Need, Slot, Window }
 import ./state { State }
 import ./ticks { Tick }
 
@@ -23,42 +23,89 @@ fn earliest_offer(state: State, flight: Flight, now: Moment) -> Tick {
   max(earliest, day.daylight.start)
 }
 
+// Returns the best free slot on the first day that has one.
+fn find_offer(
+  state: State,
+  edit schedules: Map<Date, Schedule>,
+  flight: Flight,
+  now: Moment,
+) -> (Date, Slot)? {
+  land_from = earliest_offer(state, flight, now)
+  for (date, day) in state.days_from(land_from, days_searched) {
+    schedule = schedules.get_or_insert_by(date, () => {
+      Schedule {
+        day: overstays.usable_part(state, date, day, now),
+        holds: state.holds_on(date, now),
+      }
+    })
+
+    window = Window { land_from, land_by: day.daylight.end, unloaded_by: day.daylight.end }
+    need = Need { load: copy flight.load, window }
+    if planner.best_free_slot(schedule.day, need, schedule.holds) is some(slot) {
+      return (date, slot)
+    }
+  }
+
+  none
+}
+
+// The flight was displaced, and all that has changed is that it has its next offer.
+pub spec fn got_offer(before: State, after: State, id: Str) -> Bool {
+  was = before.flights.row(id) else return false
+  flight = after.flights.row(id) else return false
+  Flight { date, status, offers_made, .. } = flight
+  was.status is :displaced
+    and status is :offered(_)
+    and offers_made == was.offers_made + 1
+    and flight == Flight { ..was, date, status, offers_made }
+}
+
 // Offers each of these displaced flights in turn the earliest free slot, if there is one.
 pub fn make_offers(edit state: State, ids: [Text], now: Moment) {
+  claim every id: Text {
+    state.flights.row(id) == (old state).flights.row(id)
+      or (ids.has(id) and got_offer(old state, state, id))
+  }
+
   // A hundred flights may search the same week, so each day is read only once.
   var schedules = Map<Date, Schedule>()
   for id in ids {
-    flight = state.flight(id)
-    land_from = earliest_offer(state, flight, now)
-    for (date, day) in state.days_from(land_from, days_searched) {
-      edit schedule = schedules.get_or_insert_by(date, () => {
-        Schedule {
-          day: overstays.usable_part(state, date, day, now),
-          holds: state.holds_on(date, now),
-        }
-      })
-
-      window = Window { land_from, land_by: day.daylight.end, unloaded_by: day.daylight.end }
-      need = Need { load: copy flight.load, window }
-      slot = planner.best_free_slot(schedule.day, need, schedule.holds) else continue
-      offered = Flight {
-        ..flight,
-        date,
-        status: :offered(slot),
-        offers_made: flight.offers_made + 1,
-      }
-
-      schedule.holds.push(state.hold_of(id, offered, slot, now))
-      state.flights.put(id, offered)
-      break
+    invariant every other: Text {
+      state.flights.row(other) == (old state).flights.row(other)
+        or (ids.has(other) and got_offer(old state, state, other))
     }
+
+    flight = state.flight(id)
+    if flight.status is not :displaced { panic("only a flight with no slot is offered one") }
+    (date, slot) = find_offer(state, edit schedules, flight, now) else continue
+    offered = Flight { ..flight, date, status: :offered(slot), offers_made: flight.offers_made + 1 }
+    schedules[date].holds.push(state.hold_of(id, offered, slot, now))
+    state.flights.put(id, offered)
   }
 }
 
 // Call this before giving out slots. The lapse has to be saved, or an offer whose slot had gone to
 // someone else would come back if the clock were set back.
 pub fn withdraw_lapsed(edit state: State, now: Moment) {
-  for id in state.flights.all_by(it => it.offer_lapses).through(now).keys() {
+  claim every id: Text {
+    state.flights.row(id) == (old state).flights.row(id)?.as_of(now)
+  }
+
+  lapsed = state.flights.all_by(it => it.offer_lapses).through(now).keys()
+  prove every id: Text {
+    if state.flights.row(id) is some(flight)
+        and flight.status is :offered(slot)
+        and flight.takeoff_for(slot) <= now {
+      lapsed.has(id)
+    }
+  }
+
+  for at, id in lapsed {
+    invariant every other: Text {
+      was = (old state).flights.row(other)
+      state.flights.row(other) == if lapsed[..at].has(other) { was?.as_of(now) } else { was }
+    }
+
     state.flights.put(id, state.flight(id).as_of(now))
   }
 }

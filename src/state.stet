@@ -76,7 +76,25 @@ pub fn State.slots_on(self, date: Date) -> List<(Text, Flight, Slot)> {
   })
 }
 
+// The hold tells the planner the truth about its flight.
+pub spec fn State.is_true_hold(self, hold: Hold, now: Moment) -> Bool {
+  flight = @flights.row(hold.flight) else return false
+  flight.held_slot() == hold.slot
+    and @priorities.row(flight.cargo) == hold.priority
+    and flight.has_taken_off(now) == hold.is_airborne
+}
+
 pub fn State.holds_on(self, date: Date, now: Moment) -> List<Hold> {
+  claim every hold in result {
+    @is_true_hold(hold, now) and @slot_held(hold.flight, date) == hold.slot
+  }
+
+  claim every id: Text {
+    if @slot_held(id, date) is not none {
+      any hold in result { hold.flight == id }
+    }
+  }
+
   @slots_on(date).map(((id, flight, slot)) => @hold_of(id, flight, slot, now))
 }
 
