@@ -79,6 +79,12 @@ pub fn book(edit state: State, id: Str, agency: Member, arrival: Arrival, now: M
     }
   }
 
+  claim if succeeds {
+    every other: Text {
+      state.flights.row(other) == (old state).flights.row(other) or state.is_well_placed(other)
+    }
+  }
+
   priority = state.priorities.get(arrival.cargo)
     else fail error.bad_request("the coordinator hasn't ranked that cargo", code: "unknown_cargo")
   planned = state.days.get(arrival.date)

@@ -30,6 +30,8 @@ pub fn make_way(edit state: State, urgent_id: Str, slot: Slot, in_the_way: [Hold
       or any hold in in_the_way { hold.flight == id }
   }
 
+  claim every hold in in_the_way { state.is_well_placed(hold.flight) }
+
   take_slots(edit state, urgent_id, slot, in_the_way, now)
 
   // All of their slots are free by now. The most urgent chooses first, and then whoever asked

@@ -36,7 +36,8 @@ pub fn guard(before: State, after: State, edit tx: Tx) {
     (was is some(it) and keeps_slot(it, flight)) or has_sound_slot(after, id, flight)
   })
 
-  tx.guard_rule("a slot is a whole visit, and in nobody's way", are_slots_sound)
+  kept_slots = tx.keeps_rule("a slot is a whole visit, and in nobody's way", are_slots_sound)
+  proved require kept_slots
 
   adds_no_flight = flights.all_changes(earlier, (_, was, _) => was is not none)
   is_outranked = all_edits(before, after, (was, flight) => {
@@ -114,6 +115,8 @@ fn is_next_stage(was: Flight, flight: Flight, now: Moment) -> Bool {
 }
 
 fn has_sound_slot(state: State, id: Str, flight: Flight) -> Bool {
+  claim if state.flights.row(id) == flight { result == state.is_well_placed(id) }
+
   slot = flight.held_slot() else return true
   day = state.days.get(flight.date) else return false
   slot.serves(flight.load, day)

@@ -15,6 +15,17 @@ const days_searched = 7
 // A day's usable part, and the slots that are held on it.
 data Schedule { day: Day, holds: List<Hold> }
 
+// What was read earlier in the change is still true.
+spec fn are_current(schedules: Map<Date, Schedule>, state: State, now: Moment) -> Bool {
+  every date: Date {
+    if schedules.get(date) is some(schedule) { schedule.is_current(state, date, now) }
+  }
+}
+
+spec fn Schedule.is_current(self, state: State, date: Date, now: Moment) -> Bool {
+  overstays.is_usable_part(@day, state, date, now) and state.has_holds(@holds, date)
+}
+
 // A flight isn't offered a day before the one that it asked for, whose hours may have changed
 // since.
 fn earliest_offer(state: State, flight: Flight, now: Moment) -> Tick {
@@ -30,8 +41,18 @@ fn find_offer(
   flight: Flight,
   now: Moment,
 ) -> (Date, Slot)? {
+  proved require are_current(schedules, state, now)
+  claim are_current(schedules, state, now)
+  claim if result is some((date, slot)) {
+    schedules.has(date)
+      and state.is_clear(slot, date)
+      and overstays.is_usable(state, date, slot, flight.load, now)
+  }
+
   land_from = earliest_offer(state, flight, now)
   for (date, day) in state.days_from(land_from, days_searched) {
+    invariant are_current(schedules, state, now)
+
     schedule = schedules.get_or_insert_by(date, () => {
       Schedule {
         day: overstays.usable_part(state, date, day, now),
@@ -67,9 +88,18 @@ pub fn make_offers(edit state: State, ids: [Text], now: Moment) {
       or (ids.has(id) and got_offer(old state, state, id))
   }
 
+  claim every id: Text {
+    if (old state).is_well_placed(id) { state.is_well_placed(id) }
+  }
+
   // A hundred flights may search the same week, so each day is read only once.
   var schedules = Map<Date, Schedule>()
   for id in ids {
+    invariant are_current(schedules, state, now)
+    invariant every other: Text {
+      if (old state).is_well_placed(other) { state.is_well_placed(other) }
+    }
+
     invariant every other: Text {
       state.flights.row(other) == (old state).flights.row(other)
         or (ids.has(other) and got_offer(old state, state, other))

@@ -2,6 +2,7 @@
 import time { Date }
 import ./airstrip { Day }
 import ./flight { Flight }
+import ./slots { Load, Slot }
 import ./state { State }
 import ./ticks { Tick }
 
@@ -22,8 +23,22 @@ pub fn blocked_stands(state: State, date: Date, now: Moment) -> List<Int> {
   Set.of(under_way.filter_map(flight => stand_blocked_by(flight, tick))).keys().sorted()
 }
 
+pub spec fn is_usable(state: State, date: Date, slot: Slot, load: Load, _now: Moment) -> Bool {
+  state.days.row(date) is some(day) and slot.serves(load, day)
+}
+
+pub spec fn is_usable_part(part: Day, state: State, date: Date, _now: Moment) -> Bool {
+  day = state.days.row(date) else return false
+  part.daylight == day.daylight
+    and part.crews == day.crews
+    and every stand in part.stands { day.stands.has(stand) }
+}
+
 // Returns the day as new bookings and offers find it.
 pub fn usable_part(state: State, date: Date, day: Day, now: Moment) -> Day {
+  proved require state.days.row(date) == day
+  claim is_usable_part(result, state, date, now)
+
   blocked = blocked_stands(state, date, now)
   Day { ..day, stands: day.stands.filter(stand => not blocked.has(stand.number)) }
 }

@@ -59,6 +59,22 @@ pub spec fn State.slot_held(self, id: Str, date: Date) -> Slot? {
   if flight.date == date { flight.held_slot() } else { none }
 }
 
+// Any slot that the flight holds is a whole visit, and in nobody's way.
+pub spec fn State.is_well_placed(self, id: Str) -> Bool {
+  flight = @flights.row(id) else return true
+  slot = flight.held_slot() else return true
+  day = @days.row(flight.date) else return false
+  slot.serves(flight.load, day) and every other: Text {
+    if other != id and @slot_held(other, flight.date) is some(held) { not slot.clashes(held) }
+  }
+}
+
+pub spec fn State.is_clear(self, slot: Slot, date: Date) -> Bool {
+  every id: Text {
+    if @slot_held(id, date) is some(held) { not slot.clashes(held) }
+  }
+}
+
 // Returns each flight that holds a slot that day, with its id and that slot.
 pub fn State.slots_on(self, date: Date) -> List<(Text, Flight, Slot)> {
   claim every (id, flight, slot) in result {
@@ -84,16 +100,18 @@ pub spec fn State.is_true_hold(self, hold: Hold, now: Moment) -> Bool {
     and flight.has_taken_off(now) == hold.is_airborne
 }
 
-pub fn State.holds_on(self, date: Date, now: Moment) -> List<Hold> {
-  claim every hold in result {
-    @is_true_hold(hold, now) and @slot_held(hold.flight, date) == hold.slot
-  }
-
-  claim every id: Text {
+// These are all of the slots that are held that day, and no others.
+pub spec fn State.has_holds(self, holds: [Hold], date: Date) -> Bool {
+  are_held = every hold in holds { @slot_held(hold.flight, date) == hold.slot }
+  are_held and every id: Text {
     if @slot_held(id, date) is not none {
-      any hold in result { hold.flight == id }
+      any hold in holds { hold.flight == id }
     }
   }
+}
+
+pub fn State.holds_on(self, date: Date, now: Moment) -> List<Hold> {
+  claim @has_holds(result, date) and every hold in result { @is_true_hold(hold, now) }
 
   @slots_on(date).map(((id, flight, slot)) => @hold_of(id, flight, slot, now))
 }
@@ -105,6 +123,8 @@ pub fn State.hold_of(self, id: Str, flight: Flight, slot: Slot, now: Moment) -> 
 // Returns the first `count` days that haven't closed by that time. They're in the order of their
 // hours, which the coordinator can set out of step with their dates.
 pub fn State.days_from(self, tick: Tick, count: Int) -> List<(Date, Day)> {
+  claim every (date, day) in result { @days.row(date) == day }
+
   @days.all_by(it => it.closes).after(tick).limit(count).to_list()
 }
 
