@@ -6,7 +6,7 @@ import ./flight { Flight }
 import ./overstays
 import ./planner { Hold }
 import ./slots { Need, Slot, Window }
-import ./state { State }
+import ./state { State, dates_from }
 import ./ticks { Tick }
 
 const time_to_answer = 30m
@@ -30,7 +30,7 @@ spec fn Schedule.is_current(self, state: State, date: Date, now: Moment) -> Bool
 // since.
 fn earliest_offer(state: State, flight: Flight, now: Moment) -> Tick {
   earliest = max(flight.land_from, ticks.at_or_after(now + time_to_answer + flight.flying_time))
-  day = state.days.get(flight.date_asked else return earliest) else panic("days aren't removed")
+  day = state.day(flight.date_asked else return earliest)
   max(earliest, day.daylight.start)
 }
 
@@ -50,17 +50,18 @@ fn find_offer(
   }
 
   land_from = earliest_offer(state, flight, now)
-  for (date, day) in state.days_from(land_from, days_searched) {
+  for date in dates_from(state.days, land_from, days_searched) {
     invariant are_current(schedules, state, now)
 
     schedule = schedules.get_or_insert_by(date, () => {
       Schedule {
-        day: overstays.usable_part(state, date, day, now),
+        day: overstays.usable_part(state, date, state.day(date), now),
         holds: state.holds_on(date, now),
       }
     })
 
-    window = Window { land_from, land_by: day.daylight.end, unloaded_by: day.daylight.end }
+    closes = schedule.day.daylight.end
+    window = Window { land_from, land_by: closes, unloaded_by: closes }
     need = Need { load: copy flight.load, window }
     if planner.best_free_slot(schedule.day, need, schedule.holds) is some(slot) {
       return (date, slot)

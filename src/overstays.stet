@@ -6,7 +6,24 @@ import ./slots { Load, Slot }
 import ./state { State }
 import ./ticks { Tick }
 
+spec fn fills_stand(flight: Flight, stand: Int, tick: Int) -> Bool {
+  match flight.status {
+    :landed(slot) => slot.stand == stand and not (slot.landing.start <= tick < slot.departure.end)
+    :airborne(slot) => slot.stand == stand and tick >= slot.departure.end
+    else => false
+  }
+}
+
+pub spec fn is_blocked(state: State, date: Date, stand: Int, now: Moment) -> Bool {
+  tick = ticks.at_or_before(now)
+  state.closes_next(date, tick) and any id: Text {
+    state.flights.row(id) is some(flight) and fills_stand(flight, stand, tick)
+  }
+}
+
 fn stand_blocked_by(flight: Flight, now: Tick) -> Int? {
+  claim every stand: Int { (result == stand) == fills_stand(flight, stand, now) }
+
   match flight.status {
     :landed(slot) if now < slot.landing.start => slot.stand
     :landed(slot) | :airborne(slot) if slot.departure.end <= now => slot.stand
@@ -17,21 +34,39 @@ fn stand_blocked_by(flight: Flight, now: Tick) -> Int? {
 // Nobody knows when such a plane will leave, so its stand is out of use until the airstrip next
 // closes. Blocking later days too would displace next week's flights for a few minutes' delay.
 pub fn blocked_stands(state: State, date: Date, now: Moment) -> List<Int> {
+  claim every stand: Int { result.has(stand) == is_blocked(state, date, stand, now) }
+
   tick = ticks.at_or_before(now)
-  if not state.days_from(tick, 1).any(((current, _)) => current == date) { return [] }
-  under_way = state.flights.all_by(it => it.under_way).values()
-  Set.of(under_way.filter_map(flight => stand_blocked_by(flight, tick))).keys().sorted()
+  if not state.is_next_to_close(date, tick) { return [] }
+  under_way = state.flights.all_by(it => it.under_way).to_list()
+  prove every id: Text {
+    if state.flights.row(id) is some(flight) and flight.status is :airborne(_) | :landed(_) {
+      any row in under_way { row.0 == id }
+    }
+  }
+
+  stands = under_way.filter_map(((_, flight)) => stand_blocked_by(flight, tick))
+  prove every (_, flight) in under_way {
+    every stand: Int {
+      if fills_stand(flight, stand, tick) { stands.has(stand) }
+    }
+  }
+
+  prove every stand: Int { stands.has(stand) == is_blocked(state, date, stand, now) }
+  Set.of(stands).keys().sorted()
 }
 
-pub spec fn is_usable(state: State, date: Date, slot: Slot, load: Load, _now: Moment) -> Bool {
-  state.days.row(date) is some(day) and slot.serves(load, day)
-}
-
-pub spec fn is_usable_part(part: Day, state: State, date: Date, _now: Moment) -> Bool {
+pub spec fn is_usable(state: State, date: Date, slot: Slot, load: Load, now: Moment) -> Bool {
   day = state.days.row(date) else return false
-  part.daylight == day.daylight
-    and part.crews == day.crews
-    and every stand in part.stands { day.stands.has(stand) }
+  slot.serves(load, day) and not is_blocked(state, date, slot.stand, now)
+}
+
+pub spec fn is_usable_part(part: Day, state: State, date: Date, now: Moment) -> Bool {
+  every slot: Slot {
+    every load: Load {
+      slot.serves(load, part) == is_usable(state, date, slot, load, now)
+    }
+  }
 }
 
 // Returns the day as new bookings and offers find it.
@@ -40,5 +75,12 @@ pub fn usable_part(state: State, date: Date, day: Day, now: Moment) -> Day {
   claim is_usable_part(result, state, date, now)
 
   blocked = blocked_stands(state, date, now)
-  Day { ..day, stands: day.stands.filter(stand => not blocked.has(stand.number)) }
+  usable = Day { ..day, stands: day.stands.filter(stand => not blocked.has(stand.number)) }
+  prove every slot: Slot {
+    every load: Load {
+      slot.serves(load, usable) == (slot.serves(load, day) and not blocked.has(slot.stand))
+    }
+  }
+
+  usable
 }

@@ -33,9 +33,11 @@ pub DayIndexes is store.Indexes<Date, Day> {
   fn add_keys(edit self, _date: Date, day: Day) { @closes.add(day.daylight.end) }
 }
 
+pub type Days = store.Table<Date, Day, store.InMemory, DayIndexes>
+
 pub type State {
   pub priorities: store.Table<Text, Priority> = store.Table(),  // by kind of cargo
-  pub days: store.Table<Date, Day, store.InMemory, DayIndexes> = store.Table(),
+  pub days: Days = store.Table(),
   pub flights: store.Table<Text, Flight, store.InMemory, FlightIndexes> = store.Table(),
 }
 
@@ -47,6 +49,8 @@ pub const database = saved_state.Database<State>.new()
 pub fn State.flight(self, id: Str) -> Flight {
   @flights.get(id) else panic("flights aren't removed")
 }
+
+pub fn State.day(self, date: Date) -> Day { @days.get(date) else panic("days aren't removed") }
 
 // A flight doesn't store its priority, so a new ranking applies to those that are already booked.
 pub fn State.priority_of(self, flight: Flight) -> Priority {
@@ -120,12 +124,42 @@ pub fn State.hold_of(self, id: Str, flight: Flight, slot: Slot, now: Moment) -> 
   Hold { flight: id, slot, priority: @priority_of(flight), is_airborne: flight.has_taken_off(now) }
 }
 
+spec fn is_open_after(days: Days, date: Date, tick: Int) -> Bool {
+  days.row(date) is some(day) and tick < day.daylight.end
+}
+
+spec fn closes_before(days: Days, date: Date, other: Date) -> Bool {
+  days.row(date) is some(day) and is_open_after(days, other, day.daylight.end)
+}
+
+pub spec fn State.closes_next(self, date: Date, tick: Int) -> Bool {
+  is_open_after(@days, date, tick) and every other: Date {
+    not (is_open_after(@days, other, tick) and closes_before(@days, other, date))
+  }
+}
+
+pub fn State.is_next_to_close(self, date: Date, tick: Tick) -> Bool {
+  claim result == @closes_next(date, tick)
+
+  next = dates_from(@days, tick, 1).first() else return false
+  @day(next).daylight.end == @day(date).daylight.end
+}
+
 // Returns the first `count` days that haven't closed by that time. They're in the order of their
 // hours, which the coordinator can set out of step with their dates.
-pub fn State.days_from(self, tick: Tick, count: Int) -> List<(Date, Day)> {
-  claim every (date, day) in result { @days.row(date) == day }
+pub fn dates_from(days: Days, tick: Tick, count: Size) -> List<Date> {
+  claim result.size <= count and every date in result { is_open_after(days, date, tick) }
+  claim every j in 0..result.size {
+    every i in 0..j { not closes_before(days, result[j], result[i]) }
+  }
 
-  @days.all_by(it => it.closes).after(tick).limit(count).to_list()
+  claim every date: Date {
+    if is_open_after(days, date, tick) and not result.has(date) {
+      result.size == count and every found in result { not closes_before(days, date, found) }
+    }
+  }
+
+  days.all_by(it => it.closes).after(tick).limit(count).keys()
 }
 
 // Returns the ids of the flights whose visit isn't over, and which couldn't be served if that date
