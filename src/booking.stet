@@ -12,7 +12,7 @@ import ./overstays
 import ./planner
 import ./slots { Load, Need, Slot, Window }
 import ./state { State }
-import ./ticks
+import ./ticks { micros_at }
 
 pub type Callsign = Text where it.size <= 64 and not it.is_blank(), "must be 1 to 64 bytes"
 pub type FlightMinutes = Int where 0 <= it <= 1_440
@@ -33,7 +33,27 @@ pub data Arrival is Json {
 
 fn Arrival.flying_time(self) -> Duration { 1m * @flight_minutes }
 
+spec fn Arrival.load(self) -> Load { Load { aircraft: @aircraft, kg: @kg, equipment: @equipment } }
+
+spec fn Arrival.is_in_time(self, slot: Slot, now: Moment) -> Bool {
+  (lands, unloaded) = (micros_at(slot.landing.start), micros_at(slot.unloading.end))
+  lands >= (now + 1m * @flight_minutes).micros()
+    and not (@land_from is some(earliest) and lands < earliest.micros())
+    and not (@land_by is some(latest) and lands > latest.micros())
+    and not (@unloaded_by is some(deadline) and unloaded > deadline.micros())
+}
+
+// The slot would do for this request, if no other flight were in the way.
+spec fn Arrival.can_take(self, slot: Slot, state: State, now: Moment) -> Bool {
+  @is_in_time(slot, now) and overstays.is_usable(state, @date, slot, @load(), now)
+}
+
 fn Arrival.need(self, day: Day, now: Moment) -> Need {
+  claim result.load == @load()
+  claim every slot: Slot {
+    slot.meets(result, day) == (slot.serves(@load(), day) and @is_in_time(slot, now))
+  }
+
   soonest = now + @flying_time()
   window = Window {
     land_from: ticks.at_or_after(max(@land_from else soonest, soonest)),
@@ -57,31 +77,89 @@ spec fn may_displace(state: State, id: Str, arrival: Arrival, now: Moment) -> Bo
   not flight.has_taken_off(now) and theirs.rank < ours.rank
 }
 
+// The slot would do too, and it's clear of every flight that `chosen` leaves alone.
+spec fn is_alternative(
+  slot: Slot,
+  chosen: Slot,
+  state: State,
+  arrival: Arrival,
+  now: Moment,
+) -> Bool {
+  arrival.can_take(slot, state, now) and every id: Text {
+    if is_in_the_way(state, id, slot, arrival.date, now) {
+      is_in_the_way(state, id, chosen, arrival.date, now)
+    }
+  }
+}
+
 // Saves the new flight under `id`, and returns it.
 pub fn book(edit state: State, id: Str, agency: Member, arrival: Arrival, now: Moment) -> Flight {
+  spec before = old state
+  spec date = arrival.date
+
+  // It saves the flight that was asked for, with a slot that suits it.
   claim if succeeds {
-    (old state).flights.row(id) is none
+    before.flights.row(id) is none
       and state.flights.row(id) == result
-      and result.status is :booked(_)
-      and result.agency == agency.id
+      and (result.agency, result.cargo, result.date) == (agency.id, arrival.cargo, date)
+      and result.load == arrival.load()
+      and result.flying_time == 1m * arrival.flight_minutes
+      and result.status is :booked(chosen)
+      and arrival.can_take(chosen, before, now)
   }
 
-  // Only less urgent flights on the ground are in its way. They're told why, and no others are
-  // moved.
+  // Rules 1 and 2, for the booking and for the offers.
+  claim if succeeds {
+    every other: Text {
+      state.flights.row(other) == before.flights.row(other) or state.is_well_placed(other)
+    }
+  }
+
+  // Rules 3 and 4. The flights in its way are displaced and told why, and no others are.
   claim if succeeds and result.status is :booked(chosen) {
     every other: Text {
-      if is_in_the_way(old state, other, chosen, arrival.date, now) {
-        may_displace(old state, other, arrival, now)
-          and displacing.gave_way(other, id, old state, state)
+      if is_in_the_way(before, other, chosen, date, now) {
+        may_displace(before, other, arrival, now) and displacing.gave_way(other, id, before, state)
       } else {
-        other == id or state.flights.row(other) == (old state).flights.row(other)?.as_of(now)
+        other == id or state.flights.row(other) == before.flights.row(other)?.as_of(now)
       }
     }
   }
 
-  claim if succeeds {
-    every other: Text {
-      state.flights.row(other) == (old state).flights.row(other) or state.is_well_placed(other)
+  // Rule 5. Every slot that's free among the flights that stay needs each displaced one to go.
+  claim if succeeds and result.status is :booked(chosen) {
+    every slot: Slot {
+      if is_alternative(slot, chosen, before, arrival, now) {
+        every other: Text {
+          if is_in_the_way(before, other, chosen, date, now) {
+            is_in_the_way(before, other, slot, date, now)
+          }
+        }
+      }
+    }
+  }
+
+  // Rule 8. None of those slots is better.
+  claim if succeeds
+      and result.status is :booked(chosen)
+      and before.days.row(date) is some(whole_day) {
+    every slot: Slot {
+      if is_alternative(slot, chosen, before, arrival, now) {
+        not slot.is_better_than(chosen, whole_day)
+      }
+    }
+  }
+
+  // Ranked cargo is refused only if every slot that would do has a flight in its way that has to
+  // stay.
+  claim if fails and before.priorities.row(arrival.cargo) is not none {
+    every slot: Slot {
+      if arrival.can_take(slot, before, now) {
+        any other: Text {
+          is_in_the_way(before, other, slot, date, now)
+            and not may_displace(before, other, arrival, now)
+        }
+      }
     }
   }
 
@@ -93,6 +171,28 @@ pub fn book(edit state: State, id: Str, agency: Member, arrival: Arrival, now: M
   need = arrival.need(day, now)
   offers.withdraw_lapsed(edit state, now)
   holds = state.holds_on(arrival.date, now)
+
+  // The planner is told just what was asked for, and just who is in the way.
+  prove every it: Slot { it.meets(need, day) == arrival.can_take(it, before, now) }
+  prove every hold in holds {
+    every it: Slot {
+      it.clashes(hold.slot) == is_in_the_way(before, hold.flight, it, date, now)
+    }
+  }
+
+  prove every hold in holds {
+    may_displace(before, hold.flight, arrival, now)
+      == (not hold.is_airborne and hold.priority.rank < priority.rank)
+  }
+
+  prove every other: Text {
+    every it: Slot {
+      if is_in_the_way(before, other, it, date, now) {
+        any hold in holds { hold.flight == other }
+      }
+    }
+  }
+
   slot = planner.choose_slot(day, need, priority, holds) else fail refusal(day, need)
   in_the_way = holds.filter(hold => slot.clashes(hold.slot))
   flight = Flight {

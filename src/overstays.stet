@@ -74,6 +74,13 @@ pub fn usable_part(state: State, date: Date, day: Day, now: Moment) -> Day {
   proved require state.days.row(date) == day
   claim is_usable_part(result, state, date, now)
 
+  // The slots that are left rank as they did.
+  claim result.crews == day.crews and every slot: Slot {
+    if not is_blocked(state, date, slot.stand, now) {
+      slots.stand_size(slot, result) == slots.stand_size(slot, day)
+    }
+  }
+
   blocked = blocked_stands(state, date, now)
   usable = Day { ..day, stands: day.stands.filter(stand => not blocked.has(stand.number)) }
   prove every slot: Slot {

@@ -115,7 +115,7 @@ pub fn Slot.meets(self, need: Need, day: Day) -> Bool {
     and @unloading.end <= need.window.unloaded_by
 }
 
-spec fn stand_size(slot: Slot, day: Day) -> Aircraft? {
+pub spec fn stand_size(slot: Slot, day: Day) -> Aircraft? {
   day.stands.first_where(stand => stand.number == slot.stand)?.largest
 }
 

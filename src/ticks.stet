@@ -8,7 +8,7 @@ const tick_length = 1m * tick_minutes
 // Steps since the start of 1970, in UTC.
 pub type Tick = Int
 
-spec fn micros_at(tick: Int) -> Int { tick * 5 * 60 * 1_000_000 }
+pub spec fn micros_at(tick: Int) -> Int { tick * 5 * 60 * 1_000_000 }
 
 pub fn at_or_before(moment: Moment) -> Tick {
   claim micros_at(result) <= moment.micros() < micros_at(result + 1)
