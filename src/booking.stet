@@ -139,6 +139,15 @@ pub fn book(edit state: State, id: Str, agency: Member, arrival: Arrival, now: M
     }
   }
 
+  // Rule 6.
+  claim if succeeds and result.status is :booked(chosen) {
+    every other: Text {
+      if is_in_the_way(before, other, chosen, date, now) {
+        state.flights.row(other) is some(it) and offers.has_offer_if_room(it, state, now)
+      }
+    }
+  }
+
   // Rule 8. None of those slots is better.
   claim if succeeds
       and result.status is :booked(chosen)

@@ -2,15 +2,48 @@
 // offered the same one.
 import time { Date }
 import ./airstrip { Day }
+import ./calendar
 import ./flight { Flight }
 import ./overstays
 import ./planner { Hold }
 import ./slots { Need, Slot, Window }
-import ./state { State, dates_from }
+import ./state { State }
 import ./ticks { Tick }
 
 const time_to_answer = 30m
 const days_searched = 7
+
+spec fn first_tick_for(flight: Flight, state: State, now: Moment) -> Tick {
+  ready = max(flight.land_from, ticks.at_or_after(now + 30m + flight.flying_time))
+  if flight.date_asked is some(date) and state.days.row(date) is some(day) {
+    max(ready, day.daylight.start)
+  } else {
+    ready
+  }
+}
+
+// The slot would do as this flight's replacement, if no other flight were in the way.
+spec fn can_replace(flight: Flight, date: Date, slot: Slot, state: State, now: Moment) -> Bool {
+  first_tick_for(flight, state, now) <= slot.landing.start
+    and overstays.is_usable(state, date, slot, flight.load, now)
+}
+
+// Only the first seven open days count.
+spec fn has_no_room(flight: Flight, date: Date, state: State, now: Moment) -> Bool {
+  not calendar.is_among_next(7, state.days, date, first_tick_for(flight, state, now))
+    or every slot: Slot {
+      not (can_replace(flight, date, slot, state, now) and state.is_clear(slot, date))
+    }
+}
+
+// Rule 6: the flight has an offer that it can use, or there's no room for one.
+pub spec fn has_offer_if_room(flight: Flight, state: State, now: Moment) -> Bool {
+  if flight.status is :offered(slot) {
+    can_replace(flight, flight.date, slot, state, now)
+  } else {
+    every date: Date { has_no_room(flight, date, state, now) }
+  }
+}
 
 // A day's usable part, and the slots that are held on it.
 data Schedule { day: Day, holds: List<Hold> }
@@ -29,6 +62,8 @@ spec fn Schedule.is_current(self, state: State, date: Date, now: Moment) -> Bool
 // A flight isn't offered a day before the one that it asked for, whose hours may have changed
 // since.
 fn earliest_offer(state: State, flight: Flight, now: Moment) -> Tick {
+  claim result == first_tick_for(flight, state, now)
+
   earliest = max(flight.land_from, ticks.at_or_after(now + time_to_answer + flight.flying_time))
   day = state.day(flight.date_asked else return earliest)
   max(earliest, day.daylight.start)
@@ -46,11 +81,15 @@ fn find_offer(
   claim if result is some((date, slot)) {
     schedules.has(date)
       and state.is_clear(slot, date)
-      and overstays.is_usable(state, date, slot, flight.load, now)
+      and can_replace(flight, date, slot, state, now)
+  } else {
+    every date: Date { has_no_room(flight, date, state, now) }
   }
 
   land_from = earliest_offer(state, flight, now)
-  for date in dates_from(state.days, land_from, days_searched) {
+  dates = calendar.next_dates(state.days, land_from, days_searched)
+  for at, date in dates {
+    invariant every tried in dates[..at] { has_no_room(flight, tried, state, now) }
     invariant are_current(schedules, state, now)
 
     schedule = schedules.get_or_insert_by(date, () => {
@@ -84,6 +123,10 @@ pub spec fn got_offer(before: State, after: State, id: Str) -> Bool {
 
 // Offers each of these displaced flights in turn the earliest free slot, if there is one.
 pub fn make_offers(edit state: State, ids: [Text], now: Moment) {
+  claim every id in ids {
+    state.flights.row(id) is some(it) and has_offer_if_room(it, state, now)
+  }
+
   claim every id: Text {
     state.flights.row(id) == (old state).flights.row(id)
       or (ids.has(id) and got_offer(old state, state, id))
@@ -95,7 +138,12 @@ pub fn make_offers(edit state: State, ids: [Text], now: Moment) {
 
   // A hundred flights may search the same week, so each day is read only once.
   var schedules = Map<Date, Schedule>()
-  for id in ids {
+  for at, id in ids {
+    // Later offers only take room away, so a flight that found none needn't look again.
+    invariant every done in ids[..at] {
+      state.flights.row(done) is some(it) and has_offer_if_room(it, state, now)
+    }
+
     invariant are_current(schedules, state, now)
     invariant every other: Text {
       if (old state).is_well_placed(other) { state.is_well_placed(other) }

@@ -1,6 +1,7 @@
 // A plane that's there outside its booking, as when it breaks down, still fills its stand.
 import time { Date }
 import ./airstrip { Day }
+import ./calendar
 import ./flight { Flight }
 import ./slots { Load, Slot }
 import ./state { State }
@@ -16,7 +17,7 @@ spec fn fills_stand(flight: Flight, stand: Int, tick: Int) -> Bool {
 
 pub spec fn is_blocked(state: State, date: Date, stand: Int, now: Moment) -> Bool {
   tick = ticks.at_or_before(now)
-  state.closes_next(date, tick) and any id: Text {
+  calendar.closes_next(state.days, date, tick) and any id: Text {
     state.flights.row(id) is some(flight) and fills_stand(flight, stand, tick)
   }
 }
@@ -37,7 +38,7 @@ pub fn blocked_stands(state: State, date: Date, now: Moment) -> List<Int> {
   claim every stand: Int { result.has(stand) == is_blocked(state, date, stand, now) }
 
   tick = ticks.at_or_before(now)
-  if not state.is_next_to_close(date, tick) { return [] }
+  if not calendar.is_next_to_close(state, date, tick) { return [] }
   under_way = state.flights.all_by(it => it.under_way).to_list()
   prove every id: Text {
     if state.flights.row(id) is some(flight) and flight.status is :airborne(_) | :landed(_) {

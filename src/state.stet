@@ -8,6 +8,7 @@ import ./cargo { Priority }
 import ./flight { Flight }
 import ./flight_rules
 import ./planner { Hold }
+import ./promises
 import ./slots { Slot }
 import ./ticks { Tick }
 
@@ -58,8 +59,8 @@ pub fn State.priority_of(self, flight: Flight) -> Priority {
 }
 
 // The slot that's kept for that flight on that day, if there is one.
-pub spec fn State.slot_held(self, id: Str, date: Date) -> Slot? {
-  flight = try @flights.row(id)
+pub fn State.slot_held(self, id: Str, date: Date) -> Slot? {
+  flight = try @flights.get(id)
   if flight.date == date { flight.held_slot() } else { none }
 }
 
@@ -122,44 +123,6 @@ pub fn State.holds_on(self, date: Date, now: Moment) -> List<Hold> {
 
 pub fn State.hold_of(self, id: Str, flight: Flight, slot: Slot, now: Moment) -> Hold {
   Hold { flight: id, slot, priority: @priority_of(flight), is_airborne: flight.has_taken_off(now) }
-}
-
-spec fn is_open_after(days: Days, date: Date, tick: Int) -> Bool {
-  days.row(date) is some(day) and tick < day.daylight.end
-}
-
-spec fn closes_before(days: Days, date: Date, other: Date) -> Bool {
-  days.row(date) is some(day) and is_open_after(days, other, day.daylight.end)
-}
-
-pub spec fn State.closes_next(self, date: Date, tick: Int) -> Bool {
-  is_open_after(@days, date, tick) and every other: Date {
-    not (is_open_after(@days, other, tick) and closes_before(@days, other, date))
-  }
-}
-
-pub fn State.is_next_to_close(self, date: Date, tick: Tick) -> Bool {
-  claim result == @closes_next(date, tick)
-
-  next = dates_from(@days, tick, 1).first() else return false
-  @day(next).daylight.end == @day(date).daylight.end
-}
-
-// Returns the first `count` days that haven't closed by that time. They're in the order of their
-// hours, which the coordinator can set out of step with their dates.
-pub fn dates_from(days: Days, tick: Tick, count: Size) -> List<Date> {
-  claim result.size <= count and every date in result { is_open_after(days, date, tick) }
-  claim every j in 0..result.size {
-    every i in 0..j { not closes_before(days, result[j], result[i]) }
-  }
-
-  claim every date: Date {
-    if is_open_after(days, date, tick) and not result.has(date) {
-      result.size == count and every found in result { not closes_before(days, date, found) }
-    }
-  }
-
-  days.all_by(it => it.closes).after(tick).limit(count).keys()
 }
 
 // Returns the ids of the flights whose visit isn't over, and which couldn't be served if that date
@@ -229,5 +192,11 @@ pub State is saved_state.Stored {
       days.all_changes(before.days, (date, _, _) => not after.overlaps_another_day(date)),
       message: "Those hours overlap another day's.",
     )
+
+    // Only the tests that break a rule on purpose skip proofs, as package.stet makes sure.
+    if not tx.skips_proof {
+      proved require promises.displaced_get_offers(before, after, tx.now)
+      proved require promises.avoids_blocked_stands(before, after, tx.now)
+    }
   }
 }
