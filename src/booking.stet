@@ -115,6 +115,12 @@ pub fn book(edit state: State, id: Str, agency: Member, arrival: Arrival, now: M
     }
   }
 
+  claim if succeeds {
+    every other: Text {
+      if before.is_well_placed(other) { state.is_well_placed(other) }
+    }
+  }
+
   // Rules 3 and 4. The flights in its way are displaced and told why, and no others are.
   claim if succeeds and result.status is :booked(chosen) {
     every other: Text {
@@ -220,7 +226,24 @@ pub fn book(edit state: State, id: Str, agency: Member, arrival: Arrival, now: M
 
   state.flights.insert(id, flight)
   displacing.make_way(edit state, id, slot, in_the_way, now)
+  proof others_stay_well_placed(before, state)
   flight
+}
+
+// If the flights that changed are clear of the rest, the rest are clear of them.
+proof fn others_stay_well_placed(before: State, after: State) {
+  require identical(before.days, after.days)
+  require every id: Text {
+    after.flights.row(id) == before.flights.row(id) or after.is_well_placed(id)
+  }
+
+  claim every id: Text {
+    if before.is_well_placed(id) { after.is_well_placed(id) }
+  }
+
+  prove every a: Slot {
+    every b: Slot { a.clashes(b) == b.clashes(a) }
+  }
 }
 
 // Says why a request found no slot, so that the agency knows what to change.

@@ -77,6 +77,10 @@ fn set_day(caller: Staff<Text>, request: Request, date: Date, form: DayForm) -> 
     }
 
     state.days.put(date, day)
+    if state.overlaps_another_day(date) {
+      fail error.conflict("Those hours overlap another day's.")
+    }
+
     http.json_of(200, view(date, day))
   })
 }

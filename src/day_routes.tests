@@ -52,6 +52,9 @@ test "two days can't share an hour, or the runway could be booked once in each" 
     expect tower.put("/days/2027-03-01", form).status() == 200
     expect tower.put("/days/2027-03-02", form).status() == 409
     expect tower.put("/days/2027-03-03", form).status() == 409
+    expect tower.put("/days/2027-03-03", form).body
+      == `{"error":"conflict","message":"Those hours overlap another day's."}`
+    expect tower.get("/days").int_at("items.size") == 1
   })
 }
 

@@ -1,8 +1,11 @@
 // Rules that would take too long to check at each change. `State.rules` has them proved for every
 // route, and they never run.
+import time { Date }
 import ./offers
 import ./overstays
+import ./slots { Slot, is_on_ground, share_something_at }
 import ./state { State }
+import ./ticks { Tick }
 
 // flight_rules.stet makes sure that a flight which is displaced gains an explanation.
 pub spec fn displaced_get_offers(before: State, after: State, now: Moment) -> Bool {
@@ -21,4 +24,60 @@ pub spec fn avoids_blocked_stands(before: State, after: State, now: Moment) -> B
         or not overstays.is_blocked(before, flight.date, slot.stand, now)
     }
   }
+}
+
+spec fn is_over(slot: Slot, now: Moment) -> Bool {
+  ticks.moment_of(max(max(slot.landing.end, slot.unloading.end), slot.departure.end)) <= now
+}
+
+// Rules 1 and 2, for the whole schedule and not just the flights that a change edits. A visit
+// that's over is left out, since its day may have been changed.
+spec fn all_are_well_placed(state: State, now: Moment) -> Bool {
+  every id: Text {
+    if state.flights.row(id) is some(flight) and flight.held_slot() is some(slot) {
+      is_over(slot, now) or state.has_place_for(id, flight)
+    }
+  }
+}
+
+spec fn days_are_apart(state: State) -> Bool {
+  every date: Date { state.is_apart(date) }
+}
+
+pub spec fn is_safe(state: State, now: Moment) -> Bool {
+  all_are_well_placed(state, now) and days_are_apart(state)
+}
+
+pub proof fn new_state_is_safe(now: Moment) { claim is_safe(State {}, now) }
+
+pub proof fn stays_safe_as_time_passes(state: State, now: Moment, later: Moment) {
+  require is_safe(state, now) and now <= later
+  claim is_safe(state, later)
+}
+
+// Whatever dates they're booked for, no two flights have the runway, a stand or a crew at once.
+pub proof fn flights_share_nothing(state: State, now: Moment, tick: Tick, a: Text, b: Text) {
+  require is_safe(state, now) and now < ticks.moment_of(tick) and a != b
+  claim if state.flights.row(a)?.held_slot() is some(one)
+      and state.flights.row(b)?.held_slot() is some(other) {
+    not share_something_at(tick, one, other)
+  }
+}
+
+pub proof fn at_most_three_on_ground(state: State, now: Moment, tick: Tick, ids: [Text; 4]) {
+  require is_safe(state, now) and now < ticks.moment_of(tick)
+  require every j in 0..4 {
+    every i in 0..j { ids[i] != ids[j] }
+  }
+
+  claim not every i in 0..4 {
+    state.flights.row(ids[i])?.held_slot() is some(slot) and is_on_ground(slot, tick)
+  }
+
+  flights_share_nothing(state, now, tick, ids[0], ids[1])
+  flights_share_nothing(state, now, tick, ids[0], ids[2])
+  flights_share_nothing(state, now, tick, ids[0], ids[3])
+  flights_share_nothing(state, now, tick, ids[1], ids[2])
+  flights_share_nothing(state, now, tick, ids[1], ids[3])
+  flights_share_nothing(state, now, tick, ids[2], ids[3])
 }

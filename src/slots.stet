@@ -140,7 +140,7 @@ spec fn is_on_runway(slot: Slot, tick: Int) -> Bool {
   during(tick, slot.landing) or during(tick, slot.departure)
 }
 
-spec fn is_on_ground(slot: Slot, tick: Int) -> Bool {
+pub spec fn is_on_ground(slot: Slot, tick: Int) -> Bool {
   slot.landing.start <= tick < slot.departure.end
 }
 
@@ -153,7 +153,7 @@ pub proof fn nothing_is_shared(a: Slot, b: Slot, tick: Tick) {
   claim if during(tick, a.unloading) and during(tick, b.unloading) { a.crew != b.crew }
 }
 
-spec fn share_something_at(tick: Int, a: Slot, b: Slot) -> Bool {
+pub spec fn share_something_at(tick: Int, a: Slot, b: Slot) -> Bool {
   (is_on_runway(a, tick) and is_on_runway(b, tick))
     or (is_on_ground(a, tick) and is_on_ground(b, tick) and a.stand == b.stand)
     or (during(tick, a.unloading) and during(tick, b.unloading) and a.crew == b.crew)

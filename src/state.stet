@@ -67,6 +67,10 @@ pub fn State.slot_held(self, id: Str, date: Date) -> Slot? {
 // Any slot that the flight holds is a whole visit, and in nobody's way.
 pub spec fn State.is_well_placed(self, id: Str) -> Bool {
   flight = @flights.row(id) else return true
+  @has_place_for(id, flight)
+}
+
+pub spec fn State.has_place_for(self, id: Str, flight: Flight) -> Bool {
   slot = flight.held_slot() else return true
   day = @days.row(flight.date) else return false
   slot.serves(flight.load, day) and every other: Text {
@@ -141,7 +145,18 @@ pub fn State.stranded_by(self, date: Date, day: Day?, now: Moment) -> List<Text>
   })
 }
 
-fn State.overlaps_another_day(self, date: Date) -> Bool {
+pub spec fn State.is_apart(self, date: Date) -> Bool {
+  day = @days.row(date) else return true
+  every other: Date {
+    if other != date and @days.row(other) is some(it) {
+      it.daylight.end <= day.daylight.start or day.daylight.end <= it.daylight.start
+    }
+  }
+}
+
+pub fn State.overlaps_another_day(self, date: Date) -> Bool {
+  claim result == not @is_apart(date)
+
   day = @days.get(date) else return false
   for other in @days.all() {
     if other.key() != date and other.value().daylight.overlaps(day.daylight) { return true }
@@ -187,16 +202,15 @@ pub State is saved_state.Stored {
     proved require kept_rows
 
     // Each day is planned by itself, which is only safe if no two share a time.
-    tx.guard_rule(
-      "days don't overlap",
-      days.all_changes(before.days, (date, _, _) => not after.overlaps_another_day(date)),
-      message: "Those hours overlap another day's.",
-    )
+    are_apart = days.all_changes(before.days, (date, _, _) => not after.overlaps_another_day(date))
+    kept_apart = tx.keeps_rule("days don't overlap", are_apart)
+    proved require kept_apart
 
     // Only the tests that break a rule on purpose skip proofs, as package.stet makes sure.
     if not tx.skips_proof {
       proved require promises.displaced_get_offers(before, after, tx.now)
       proved require promises.avoids_blocked_stands(before, after, tx.now)
+      proved require if promises.is_safe(before, tx.now) { promises.is_safe(after, tx.now) }
     }
   }
 }

@@ -190,3 +190,9 @@ test "a day that's over can't be removed, and nor can a kind of cargo" {
   expect broken_rule("coordinator", state => state.days.remove(today), 24h) == rule
   expect broken_rule("coordinator", state => state.priorities.remove("blood")) == rule
 }
+
+test "two dates can't have the same hours" {
+  tomorrow = time.date(Moment.epoch() + 24h)
+  expect broken_rule("coordinator", state => state.days.put(tomorrow, day_with(1, 1)))
+    == "days don't overlap"
+}
