@@ -226,6 +226,14 @@ pub fn book(edit state: State, id: Str, agency: Member, arrival: Arrival, now: M
 
   state.flights.insert(id, flight)
   displacing.make_way(edit state, id, slot, in_the_way, now)
+
+  // The flights in its way have gone, and their offers are clear of it.
+  prove state.flights.row(id) == flight
+  prove every other: Text {
+    if other != id and state.slot_held(other, date) is some(held) { not held.clashes(slot) }
+  }
+
+  prove state.is_well_placed(id)
   proof others_stay_well_placed(before, state)
   flight
 }

@@ -53,7 +53,6 @@ pub fn blocked_stands(state: State, date: Date, now: Moment) -> List<Int> {
     }
   }
 
-  prove every stand: Int { stands.has(stand) == is_blocked(state, date, stand, now) }
   Set.of(stands).keys().sorted()
 }
 

@@ -214,6 +214,7 @@ fn slots_with_crew(
   (on_runway, to_unload) = (load.aircraft.runway_ticks, load.unloading_ticks(crew))
   var found = List<Slot>()
   for at, opening in openings {
+    // Each opening so far has given its quickest visit.
     invariant every slot: Slot {
       if is_room(slot, day, need, taken)
           and slot.is_unloaded_by(crew, load)
