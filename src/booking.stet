@@ -115,6 +115,7 @@ pub fn book(edit state: State, id: Str, agency: Member, arrival: Arrival, now: M
     }
   }
 
+  // They go on holding for the flights that were already there.
   claim if succeeds {
     every other: Text {
       if before.is_well_placed(other) { state.is_well_placed(other) }
@@ -145,7 +146,14 @@ pub fn book(edit state: State, id: Str, agency: Member, arrival: Arrival, now: M
     }
   }
 
-  // Rule 6.
+  // If it's displaced later, its offers will go by what it asked for.
+  claim if succeeds {
+    soonest = now + 1m * arrival.flight_minutes
+    result.date_asked == date
+      and result.land_from == ticks.at_or_after(max(soonest, arrival.land_from else soonest))
+  }
+
+  // Rule 6. Each displaced flight has an offer, if there's room for one.
   claim if succeeds and result.status is :booked(chosen) {
     every other: Text {
       if is_in_the_way(before, other, chosen, date, now) {

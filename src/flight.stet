@@ -76,8 +76,17 @@ pub fn Flight.takeoff_for(self, slot: Slot) -> Moment {
   ticks.moment_of(slot.landing.start) - @flying_time
 }
 
+spec fn Flight.is_due_off(self, slot: Slot, now: Moment) -> Bool {
+  ticks.moment_of(slot.landing.start) - @flying_time <= now
+}
+
 // Reports get lost after a flood, so a flight that was due to take off is taken to have done so.
 pub fn Flight.has_taken_off(self, now: Moment) -> Bool {
+  // A booking's claims call this and `as_of`, so each needs claims of its own.
+  claim if @status is :booked(slot) { result == @is_due_off(slot, now) }
+  claim if @status is :airborne(_) | :landed(_) { result }
+  claim if @status is :offered(_) { not result }
+
   match @status {
     :booked(slot) => now >= @takeoff_for(slot)
     :airborne(_) | :landed(_) | :departed(_) | :diverted => true
@@ -87,6 +96,13 @@ pub fn Flight.has_taken_off(self, now: Moment) -> Bool {
 
 // An offer lapses when the flight would have had to take off.
 pub fn Flight.as_of(self, now: Moment) -> Flight {
+  claim result == Flight { ..self, status: result.status }
+  claim if @status is :offered(slot) and @is_due_off(slot, now) {
+    result.status is :displaced
+  } else {
+    result.status == @status
+  }
+
   has_lapsed = @status is :offered(slot) and now >= @takeoff_for(slot)
   if has_lapsed { Flight { ..self, status: :displaced } } else { self }
 }
