@@ -1,3 +1,4 @@
+import tasks
 import server/scenarios { kill, start }
 import ./booking { Arrival }
 import ./scenes {
@@ -134,5 +135,20 @@ test "an offer may be on the seventh open day, but not the eighth" {
     open_day(tower, "2027-04-01")
     (id, _) = (book_at(ann, "tents", "16:50"), book_at(bo, "blood", "16:50"))
     expect status_of(ann, id) == if roomy == 7 { "offered" } else { "displaced" }
+  })
+}
+
+test "when an offer is accepted just as an urgent flight takes it, the flight ends with a new one" {
+  with_server(() => {
+    (_, ann, bo) = open_airstrip()
+    (id, _) = (book_at(ann, "tents", "12:00"), book_at(bo, "blood", "12:00"))
+    replies = simulate(only: [], () => tasks.map_index(2, i => {
+      if i == 0 { accept(ann, id, 1) } else { request_arrival(bo, arrival("blood", "12:05")) }
+    }))
+
+    expect replies[0].status() == 200 or replies[0].text_at("error") == "offer_changed"
+    expect replies[1].text_at("displaced.0") == id
+    flight = ann.get("/flights/{id}")
+    expect flight.int_at("offer.number") == 2 and flight.int_at("displacements.size") == 2
   })
 }
