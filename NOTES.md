@@ -49,6 +49,8 @@
   blocked.
 - A change to a day is refused while flights depend on a crew, a stand or daylight that it takes
   away. The refusal lists them, and the coordinator has to cancel or divert them first.
+- Which day is first or next goes by the days' hours, even if their dates are in another order.
+- A flight's aircraft, cargo and other details can't be edited. Its agency cancels it and asks again.
 - Days can't overlap, and each lasts at most 24 hours. Days, cargo kinds and flights are never deleted.
 - Names of cargo, crews and equipment are up to 64 lower-case letters, digits, `-` and `_`.
 - There are at most 10 crews a day, 20 items in a list of equipment, 1,000,000 kg and 24 hours in

@@ -72,24 +72,57 @@ since it displaces nobody while any slot within its times is free. A refusal's `
 
 ## How sure it is
 
-**Proved,** of the planner's choice, for any day and any flights that it's told of:
-- A slot has a landing, a stand until the departure, and a crew for long enough to unload. It's all
-  in daylight, and within the times asked for.
-- It shares no runway time, stand or crew with a flight that stays. Slots that are apart in that way
-  never put four planes on the ground.
-- It displaces no flight that's marked as airborne, and none of equal or higher priority.
-- If any one displaced flight were put back, no slot at all would do for the urgent one.
-- A flight isn't displaced if there's a free slot, or one that only displaces flights below it.
-- No slot that's free among the flights that stay has the cargo off sooner, or ranks better in the
-  planner's order of preference.
-- No slot is found only if none can be had by those rules.
+The numbers are those of the rules in [NOTES.md](NOTES.md).
 
-**Checked on every change,** before it's saved: a new slot is whole and clashes with no other, an
-airborne flight isn't displaced, a booking is lost only to a more urgent one that its explanation
-names, a change to a day strands no flight, and the caller has the right to make the change.
+**Proved for every route,** including any that's added later, and checked again before each save:
+- (1, 2) A new booking or offer has a landing, a stand that takes the plane until its departure, and
+  a crew with the equipment and the time to unload it. It's all in daylight, and shares no runway
+  time, stand or crew with another flight that day. Days don't overlap, and a change to one takes
+  nothing from a visit that isn't over.
+- (3) A flight that's reported airborne or landed, or was due to take off, keeps its slot until it's
+  reported departed, diverted or canceled.
+- (4, 6) A booking or an offer is lost only to a new and more urgent flight that needs it, and an
+  explanation is saved that names that flight. The exceptions are a flight that's ended by a report,
+  an offer that has lapsed, and one that its agency or the coordinator has renewed.
+- (7) Apart from displacement and lapses, only its agency or the coordinator changes a flight. Only
+  the coordinator sets days and priorities.
+- A flight's stages come in order, and its request never changes. No flight, day or kind of cargo is
+  removed.
 
-**Only tested:** which stands and crews suit a flight, that a tie goes to the shortest stay, the
-smallest stand and then the least equipped crew, and the code that tells the planner of the stored
-flights and saves its answer. Those are compared with a slow model on generated requests.
-Offers, reports, blocked stands, accounts, simultaneous requests and crashes are only tested too.
+**Proved for every route,** with no check at run time:
+- (6) A flight that's displaced gets an offer if any slot is free for it in the first seven open
+  days. The offer leaves 30 minutes to answer.
+- No booking or offer is given a blocked stand, and no offer is accepted on one.
+- (1, 2) Starting from an empty store, every slot that isn't over is a whole visit. At no time to
+  come do two flights, of any dates, have the runway, a stand or a crew, and four are never booked
+  on the ground. This supposes that the clock isn't set back to before the end of a visit whose day
+  has since been changed.
+
+**Proved of what the booking code saves,** for any request and any stored data. A route that booked
+flights some other way would need its own claims.
+- The flight has the load and the date that were asked for, and its slot is within its times.
+- (5) Just the flights in its way are displaced. If any one of them were put back, no slot would do.
+- (8) No slot that's free among the flights that stay is better: by when the cargo is off, and then
+  the stay, the stand's size and the crew's equipment.
+- Ranked cargo is refused only if every slot that would do has a flight in its way that can't be
+  displaced. Here and above, a slot on a blocked stand doesn't count.
+
+**Proved of the planner alone:** a flight isn't displaced if there's a slot that only displaces
+flights below it.
+
+The proofs take the store's word for what its tables and indexes return, and the sign-in library's
+for who is calling. They don't rule out a panic or a time limit, which fails the request and saves
+nothing. They rely on three facts that are **checked on every call:** no flight is displaced twice by
+one booking, only a displaced flight is given an offer, and no day is listed twice in a search. An
+agency's limit of 100,000 flights is **only checked at run time.**
+
+**Only tested:**
+- That an offer is the best one, is never past the seventh open day, and goes to the most urgent
+  flight first.
+- That the routes pass on what was asked, agree to a fair report, acceptance, renewal or change to a
+  day, and show what was saved. These and the offers are compared with a slow model, through three
+  days of generated events on the whole server.
+- An explanation's wording and its list of what was needed, the reason given for a refusal, lists,
+  accounts, simultaneous requests and crashes.
+
 The set of displaced flights is kept small, but isn't always the smallest possible.

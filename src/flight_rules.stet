@@ -1,5 +1,5 @@
-// What every change to a flight has to pass, whichever route made it. The planner's choice is
-// proved, and these catch a slip in the code that feeds it or saves its answer.
+// What every change to a flight has to pass, whichever route made it. All but the quota are
+// also proved for every route.
 import server/saved_state { Tx }
 import ./access
 import ./flight { Flight }

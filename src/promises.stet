@@ -1,4 +1,4 @@
-// Rules that would take too long to check at each change. `State.rules` has them proved for every
+// Rules that look past the rows that a change edits. `State.rules` has them proved for every
 // route, and they never run.
 import time { Date }
 import ./offers
