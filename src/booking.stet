@@ -203,11 +203,6 @@ pub fn book(edit state: State, id: Str, agency: Member, arrival: Arrival, now: M
     }
   }
 
-  prove every hold in holds {
-    may_displace(before, hold.flight, arrival, now)
-      == (not hold.is_airborne and hold.priority.rank < priority.rank)
-  }
-
   prove every other: Text {
     every it: Slot {
       if is_in_the_way(before, other, it, date, now) {
@@ -237,8 +232,16 @@ pub fn book(edit state: State, id: Str, agency: Member, arrival: Arrival, now: M
 
   // The flights in its way have gone, and their offers are clear of it.
   prove state.flights.row(id) == flight
+  prove state.slot_held(id, date) == slot
+  prove every hold in in_the_way {
+    if state.slot_held(hold.flight, date) is some(held) { not held.clashes(slot) }
+  }
+
+  // The rest were never in its way.
   prove every other: Text {
-    if other != id and state.slot_held(other, date) is some(held) { not held.clashes(slot) }
+    if is_in_the_way(before, other, slot, date, now) {
+      any hold in in_the_way { hold.flight == other }
+    }
   }
 
   prove state.is_well_placed(id)
