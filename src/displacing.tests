@@ -221,3 +221,16 @@ test "urgent cargo with no deadline takes a later slot, and displaces nobody" {
     expect urgent.int_at("displaced.size") == 0
   })
 }
+
+test "a second flight of water isn't displaced while tents could go instead" {
+  with_server(() => {
+    ann = open_two_stands([red])
+    ids = [("water", "06:00"), ("water", "07:00"), ("tents", "08:00")].map(((cargo, from)) => {
+      request_arrival(ann, Arrival { ..tents(:large, 3_000, from), cargo }).text_at("id")
+    })
+
+    urgent = request_arrival(ann, blood("06:00", "08:15"))
+    expect urgent.json_at("displaced") == json.encode([ids[1], ids[2]])
+    expect booking_of(urgent) == "lands 07:00 on 1, red 07:15-08:15, leaves 08:15"
+  })
+}

@@ -37,6 +37,39 @@ test "two routine flights are displaced instead of an important one" {
   expect displaced(day_with(1, 1), need_for(400, 0, 6), holds) == "a b"
 }
 
+test "routine flights are displaced instead of a second important one" {
+  important = [held("a", visit(0, 6), :important), held("b", visit(6, 9), :important)]
+  (one, two) = ([held("c", visit(9, 15))], [held("c", visit(9, 12)), held("d", visit(12, 15))])
+  expect displaced(day_with(1, 1), need_for(700, 0, 6), important[..] + one[..]) == "b c"
+  expect displaced(day_with(1, 1), need_for(700, 0, 6), important[..] + two[..]) == "b c d"
+}
+
+test "an important flight and a routine one are displaced instead of two other important ones" {
+  holds = [
+    held("a", visit(0, 3), :important),
+    held("b", visit(3, 6), :important),
+    held("c", visit(6, 9), :urgent),
+    held("d", visit(9, 12), :important),
+    held("e", visit(12, 15)),
+  ]
+
+  expect displaced(day_with(1, 1), need_for(400, 0, 9), holds) == "d e"
+}
+
+test "an important flight is spared if waiting for its crew only displaces a routine one" {
+  holds = [
+    held("a", visit(0, 10, 1, 1), :important),
+    held("b", visit(2, 30, 2, 2), :important),
+    held("c", visit(8, 13, 3, 1)),
+  ]
+
+  var day = day_with(3, 2), need = need_for(100, 2, 2)
+  day.crews[0].equipment = ["forklift"]
+  need.load.equipment = ["forklift"]
+  need.window.unloaded_by = 10
+  expect displaced(day, need, holds) == "b c"
+}
+
 test "a flight is put back if the urgent one can wait for its crew" {
   holds = [held("a", visit(0, 10, 1, 1)), held("b", visit(2, 30, 2, 2))]
   var day = day_with(3, 2), need = need_for(100, 2, 2)
