@@ -70,10 +70,10 @@ spec fn is_in_the_way(state: State, id: Str, slot: Slot, date: Date, now: Moment
   flight.date == date and flight.held_slot() is some(held) and slot.clashes(held)
 }
 
-spec fn may_displace(state: State, id: Str, arrival: Arrival, now: Moment) -> Bool {
+spec fn may_displace(state: State, id: Str, cargo: Str, now: Moment) -> Bool {
   flight = state.flights.row(id) else return false
   theirs = state.priorities.row(flight.cargo) else return false
-  ours = state.priorities.row(arrival.cargo) else return false
+  ours = state.priorities.row(cargo) else return false
   not flight.has_taken_off(now) and theirs.rank < ours.rank
 }
 
@@ -126,7 +126,8 @@ pub fn book(edit state: State, id: Str, agency: Member, arrival: Arrival, now: M
   claim if succeeds and result.status is :booked(chosen) {
     every other: Text {
       if is_in_the_way(before, other, chosen, date, now) {
-        may_displace(before, other, arrival, now) and displacing.gave_way(other, id, before, state)
+        may_displace(before, other, arrival.cargo, now)
+          and displacing.gave_way(other, id, before, state)
       } else {
         other == id or state.flights.row(other) == before.flights.row(other)?.as_of(now)
       }
@@ -140,6 +141,25 @@ pub fn book(edit state: State, id: Str, agency: Member, arrival: Arrival, now: M
         every other: Text {
           if is_in_the_way(before, other, chosen, date, now) {
             is_in_the_way(before, other, slot, date, now)
+          }
+        }
+      }
+    }
+  }
+
+  // Nor could less urgent flights go instead. A slot that spares a displaced flight needs another
+  // to go, which that one couldn't have displaced.
+  claim if succeeds and result.status is :booked(chosen) {
+    every loser: Text {
+      if is_in_the_way(before, loser, chosen, date, now) and before.flights.row(loser) is some(it) {
+        every slot: Slot {
+          if arrival.can_take(slot, before, now)
+              and not is_in_the_way(before, loser, slot, date, now) {
+            any other: Text {
+              is_in_the_way(before, other, slot, date, now)
+                and not is_in_the_way(before, other, chosen, date, now)
+                and not may_displace(before, other, it.cargo, now)
+            }
           }
         }
       }
@@ -180,7 +200,7 @@ pub fn book(edit state: State, id: Str, agency: Member, arrival: Arrival, now: M
       if arrival.can_take(slot, before, now) {
         any other: Text {
           is_in_the_way(before, other, slot, date, now)
-            and not may_displace(before, other, arrival, now)
+            and not may_displace(before, other, arrival.cargo, now)
         }
       }
     }

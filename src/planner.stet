@@ -7,20 +7,28 @@ import ./slots { Need, Slot }
 // A slot that some flight already has. One that has landed counts as airborne too.
 pub data Hold { flight: Text, slot: Slot, priority: Priority, is_airborne: Bool }
 
+spec fn is_below(rank: Int, hold: Hold) -> Bool {
+  not hold.is_airborne and hold.priority.rank < rank
+}
+
 // The slot would do for the new flight, and only flights on the ground with a lower rank are in its
 // way.
 spec fn takes_only_below(rank: Int, slot: Slot, day: Day, need: Need, holds: [Hold]) -> Bool {
   slot.meets(need, day) and every hold in holds {
-    if slot.clashes(hold.slot) { not hold.is_airborne and hold.priority.rank < rank }
+    if slot.clashes(hold.slot) { is_below(rank, hold) }
   }
 }
 
 // If `displaced` were put back among the flights that `chosen` leaves alone, there would be no
-// room.
+// room, even if every less urgent flight on the ground went in its place.
 spec fn has_to_go(displaced: Hold, chosen: Slot, day: Day, need: Need, holds: [Hold]) -> Bool {
   every slot: Slot {
     if slot.meets(need, day) and not slot.clashes(displaced.slot) {
-      any kept in holds { not chosen.clashes(kept.slot) and slot.clashes(kept.slot) }
+      any kept in holds {
+        slot.clashes(kept.slot)
+          and not chosen.clashes(kept.slot)
+          and not is_below(displaced.priority.rank, kept)
+      }
     }
   }
 }
@@ -38,7 +46,8 @@ pub fn choose_slot(day: Day, need: Need, priority: Priority, holds: [Hold]) -> S
   // Airborne flights, and those of equal or higher priority, are never displaced.
   claim if result is some(chosen) { takes_only_below(priority.rank, chosen, day, need, holds) }
 
-  // A flight is displaced only if putting it back would make the booking impossible.
+  // A flight is displaced only if putting it back would make the booking impossible, whichever less
+  // urgent flights gave way.
   claim if result is some(chosen) {
     every hold in holds {
       if chosen.clashes(hold.slot) { has_to_go(hold, chosen, day, need, holds) }

@@ -44,6 +44,10 @@ fn Model.is_due_off(self, plan: Plan) -> Bool {
   plan.slot is some(slot) and slot.landing.start < @first_tick_in(plan.minutes)
 }
 
+fn Model.stays_at(self, level: Int, plan: Plan) -> Bool {
+  plan.stage is :airborne | :landed or @is_due_off(plan) or @urgency(plan) >= level
+}
+
 fn Model.busy(self, date: Date, counts: fn(Plan) -> Bool) -> Busy {
   Busy.of(@plans.filter(plan => plan.date == date and counts(plan)).filter_map(plan => plan.slot))
 }
@@ -86,11 +90,7 @@ pub fn Model.book(edit self, plan: Plan, window: Window, given: Slot?) -> List<I
 
   // Each level lets more flights give way, and the lowest that makes room has to be used.
   lowest = [1, 2, 3, 4].filter(level => level <= @urgency(plan)).first_where(level => {
-    staying = @busy(plan.date, other => {
-      other.stage is :airborne | :landed or @is_due_off(other) or @urgency(other) >= level
-    })
-
-    staying.has_room(day, need)
+    @busy(plan.date, other => @stays_at(level, other)).has_room(day, need)
   })
 
   expect (given is none) == (lowest is none)
@@ -105,7 +105,12 @@ pub fn Model.book(edit self, plan: Plan, window: Window, given: Slot?) -> List<I
   for at in moved {
     loser = @plans[at]
     expect loser.stage is :booked | :offered and not @is_due_off(loser) and @urgency(loser) < level
-    put_back = @busy(plan.date, other => other == loser or not lost.has(other.slot))
+
+    // It couldn't be put back, even if less urgent flights went in its place.
+    put_back = @busy(plan.date, other => {
+      other == loser or (not lost.has(other.slot) and @stays_at(@urgency(loser), other))
+    })
+
     expect not put_back.has_room(day, need)
   }
 
