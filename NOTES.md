@@ -30,7 +30,8 @@
 - Who is displaced is settled first. The urgent flight then gets the slot that it would if they had
   never been booked, and their explanations and offers go by that slot.
 - Other bookings aren't reshuffled to make room. A booking's times, stand and crew are a promise.
-- Two routine flights are displaced before one important one.
+- Two routine flights are displaced before one important one. No flight is displaced if any number
+  of less urgent ones could go in its place, whoever else has to go too.
 - An agency's word on its cargo, and that a plane is airborne, is trusted. Only the coordinator
   makes accounts, and every agency sees every flight.
 - A booked flight counts as airborne once it's reported so, or was due to take off.

@@ -101,7 +101,8 @@ The numbers are those of the rules in [NOTES.md](NOTES.md).
 **Proved of what the booking code saves,** for any request and any stored data. A route that booked
 flights some other way would need its own claims.
 - The flight has the load and the date that were asked for, and its slot is within its times.
-- (5) Just the flights in its way are displaced. If any one of them were put back, no slot would do.
+- (5) Just the flights in its way are displaced. If any one of them were put back, no slot would do,
+  even if less urgent flights went in its place.
 - (8) No slot that's free among the flights that stay is better: by when the cargo is off, and then
   the stay, the stand's size and the crew's equipment.
 - Ranked cargo is refused only if every slot that would do has a flight in its way that can't be

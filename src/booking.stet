@@ -217,6 +217,7 @@ pub fn book(edit state: State, id: Str, agency: Member, arrival: Arrival, now: M
 
   // The planner is told just what was asked for, and just who is in the way.
   prove every it: Slot { it.meets(need, day) == arrival.can_take(it, before, now) }
+  prove every hold in holds { before.is_true_hold(hold, now) }
   prove every hold in holds {
     every it: Slot {
       it.clashes(hold.slot) == is_in_the_way(before, hold.flight, it, date, now)

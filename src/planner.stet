@@ -7,6 +7,9 @@ import ./slots { Need, Slot }
 // A slot that some flight already has. One that has landed counts as airborne too.
 pub data Hold { flight: Text, slot: Slot, priority: Priority, is_airborne: Bool }
 
+fn Hold.gives_way_to(self, rank: Int) -> Bool { not @is_airborne and @priority.rank < rank }
+
+// The claims have their own test, so that one slip can't change both.
 spec fn is_below(rank: Int, hold: Hold) -> Bool {
   not hold.is_airborne and hold.priority.rank < rank
 }
@@ -92,10 +95,8 @@ pub fn choose_slot(day: Day, need: Need, priority: Priority, holds: [Hold]) -> S
   for rank in 1..priority.rank + 1 {
     invariant every slot: Slot { not takes_only_below(rank - 1, slot, day, need, holds) }
 
-    staying = holds.filter(hold => hold.is_airborne or hold.priority.rank >= rank)
-    least_harmful = slots_around(staying, day, need)
-      .min_by(slot => (holds.count(hold => slot.clashes(hold.slot)), preference(slot, day)))
-    if least_harmful is some(slot) {
+    staying = holds.filter(hold => not hold.gives_way_to(rank))
+    if least_harmful_slot(day, need, staying, holds) is some(slot) {
       return best_alternative(put_flights_back(slot, day, need, holds), day, need, holds)
     }
   }
@@ -103,14 +104,44 @@ pub fn choose_slot(day: Day, need: Need, priority: Priority, holds: [Hold]) -> S
   none
 }
 
+// Chooses among the quickest slots that are clear of `staying`.
+fn least_harmful_slot(day: Day, need: Need, staying: [Hold], holds: [Hold]) -> Slot? {
+  claim if result is some(slot) {
+    is_free(slot, day, need, staying)
+  } else {
+    every slot: Slot { not is_free(slot, day, need, staying) }
+  }
+
+  slots_around(staying, day, need).min_by(slot => (harm(slot, holds), preference(slot, day)))
+}
+
+// Counts the flights in the slot's way at each priority, the most urgent first. So in a comparison,
+// one flight outweighs any number of less urgent ones.
+fn harm(slot: Slot, holds: [Hold]) -> List<Int> {
+  var counts = List.filled(Priority.all.size, 0)
+  for hold in holds {
+    if slot.clashes(hold.slot) { counts[hold.priority.rank] += 1 }
+  }
+
+  counts.reversed()
+}
+
+// The flight is in the way of `proposed`, or could go in place of one that is.
+spec fn is_at_risk(hold: Hold, proposed: Slot, holds: [Hold]) -> Bool {
+  proposed.clashes(hold.slot) or any other in holds {
+    proposed.clashes(other.slot) and is_below(other.priority.rank, hold)
+  }
+}
+
 // Tries putting each displaced flight back, the most urgent first, and moves the new one to suit.
-// That only takes room away, so a flight that couldn't go back needn't be tried again.
+// That may displace less urgent flights, whose turn is still to come. It gives a flight that
+// couldn't go back no more room than it was tried with, so one pass is enough.
 fn put_flights_back(proposed: Slot, day: Day, need: Need, holds: [Hold]) -> Slot {
   proved require proposed.meets(need, day)
   claim result.meets(need, day)
   claim every hold in holds {
     if result.clashes(hold.slot) {
-      proposed.clashes(hold.slot) and has_to_go(hold, result, day, need, holds)
+      is_at_risk(hold, proposed, holds) and has_to_go(hold, result, day, need, holds)
     }
   }
 
@@ -119,9 +150,8 @@ fn put_flights_back(proposed: Slot, day: Day, need: Need, holds: [Hold]) -> Slot
   for at, returning in by_urgency {
     invariant chosen.meets(need, day)
 
-    // Moving the new flight never displaces anyone else.
     invariant every hold in holds {
-      if chosen.clashes(hold.slot) { proposed.clashes(hold.slot) }
+      if chosen.clashes(hold.slot) { is_at_risk(hold, proposed, holds) }
     }
 
     invariant every tried in by_urgency[..at] {
@@ -129,8 +159,23 @@ fn put_flights_back(proposed: Slot, day: Day, need: Need, holds: [Hold]) -> Slot
     }
 
     if not chosen.clashes(returning.slot) { continue }
-    staying = holds.filter(hold => hold == returning or not chosen.clashes(hold.slot))
-    if best_free_slot(day, need, staying) is some(slot) { chosen = slot }
+    staying = holds.filter(hold => {
+      hold == returning
+        or not (chosen.clashes(hold.slot) or hold.gives_way_to(returning.priority.rank))
+    })
+
+    if least_harmful_slot(day, need, staying, holds) is some(slot) {
+      // Any flight that's newly displaced is less urgent than all that have been tried.
+      prove every tried in by_urgency[..at] {
+        every hold in holds {
+          if slot.clashes(hold.slot) {
+            chosen.clashes(hold.slot) or is_below(tried.priority.rank, hold)
+          }
+        }
+      }
+
+      chosen = slot
+    }
   }
 
   chosen
