@@ -1,5 +1,6 @@
 // These tests break each rule in `State.rules` on purpose. The routes never do, so nothing else
 // would notice if a rule were weakened or removed.
+import tasks
 import ./flight { Displacement, Status }
 import ./samples { day_with, need_for, visit }
 
@@ -43,10 +44,8 @@ fn set_status(edit state: State, id: Str, status: Status) {
   state.flights.put(id, Flight { ..state.flight(id), status })
 }
 
-// Gives a flight's slot to a new one of Bo's, with no questions asked.
-fn displace(edit state: State, id: Str, cargo: Str) {
-  lost = state.flight(id).held_slot() else panic("it has a slot")
-  why = Displacement {
+fn lost_to_blood(lost: Slot) -> Displacement {
+  Displacement {
     at: Moment.epoch(),
     lost,
     priority: :routine,
@@ -54,7 +53,12 @@ fn displace(edit state: State, id: Str, cargo: Str) {
     by_priority: :critical,
     needed: [],
   }
+}
 
+// Gives a flight's slot to a new one of Bo's, with no questions asked.
+fn displace(edit state: State, id: Str, cargo: Str) {
+  lost = state.flight(id).held_slot() else panic("it has a slot")
+  why = lost_to_blood(lost)
   state.flights.put("new", flight_of("bo", cargo, :booked(lost)))
   state.flights.put(id, Flight { ..state.flight(id), status: :displaced, displacements: [why] })
 }
@@ -195,4 +199,25 @@ test "two dates can't have the same hours" {
   tomorrow = time.date(Moment.epoch() + 24h)
   expect broken_rule("coordinator", state => state.days.put(tomorrow, day_with(1, 1)))
     == "days don't overlap"
+}
+
+// It's the time that matters, but memory is what can be measured exactly.
+test "checking a new slot doesn't copy the explanations of the day's other flights" {
+  var before = State {}
+  before.days.put(today, day_with(1, 1, 288))
+  for at in 0..95 {
+    slot = visit(3 * at, 3 * at + 3)
+    displacements = List.filled(1_000, lost_to_blood(slot))
+    before.flights.put("{at}", Flight { ..flight_of("ann", "tents", :booked(slot)), displacements })
+  }
+
+  var after = copy before
+  after.flights.put("new", flight_of("bo", "blood", :booked(visit(285, 288))))
+  is_allowed = tasks.isolated(limits: tasks.Limits { memory: 2_000_000 }, () => {
+    var tx = saved_state.fake_tx("bo", Moment.epoch(), 0)
+    flight_rules.guard(before, after, edit tx)
+    tx.broken_rule is none
+  })
+
+  expect is_allowed
 }
