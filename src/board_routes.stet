@@ -43,9 +43,9 @@ fn schedule(_: SignedIn<Text>, request: Request, date: Date) -> Schedule {
   database.read(request, state => {
     if not state.days.has(date) { fail error.not_found() }
     flights = state.slots_on(date)
-      .filter(((_, flight, _)) => flight.as_of(now).held_slot() is not none)
-      .sorted_by(((_, _, slot)) => slot.landing.start)
-      .map(((id, flight, _)) => FlightView(state, id, flight, now))
+      .filter(((id, _)) => state.flight(id).as_of(now).held_slot() is not none)
+      .sorted_by(((_, slot)) => slot.landing.start)
+      .map(((id, _)) => FlightView(state, id, state.flight(id), now))
     Schedule { blocked_stands: overstays.blocked_stands(state, date, now), flights }
   })
 }

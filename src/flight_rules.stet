@@ -121,7 +121,7 @@ fn has_sound_slot(state: State, id: Str, flight: Flight) -> Bool {
   day = state.days.get(flight.date) else return false
   slot.serves(flight.load, day)
     and state.slots_on(flight.date)
-      .all(((other_id, _, other)) => other_id == id or not slot.clashes(other))
+      .all(((other_id, other)) => other_id == id or not slot.clashes(other))
 }
 
 // The flight has gained an explanation, which names a new and more urgent flight that needed its

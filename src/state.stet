@@ -84,20 +84,20 @@ pub spec fn State.is_clear(self, slot: Slot, date: Date) -> Bool {
   }
 }
 
-// Returns each flight that holds a slot that day, with its id and that slot.
-pub fn State.slots_on(self, date: Date) -> List<(Text, Flight, Slot)> {
-  claim every (id, flight, slot) in result {
-    @flights.row(id) == flight and @slot_held(id, date) == slot
-  }
-
+// Returns each slot that's held that day, with its flight's id. The rules call this once for every
+// flight that a change moves, so it mustn't copy the flights, whose explanations pile up.
+pub fn State.slots_on(self, date: Date) -> List<(Text, Slot)> {
+  claim every (id, slot) in result { @slot_held(id, date) == slot }
   claim every id: Text {
     if @slot_held(id, date) is not none {
       any found in result { found.0 == id }
     }
   }
 
-  @flights.all_with_key(it => it.holding_on, date).to_list().map(((id, flight)) => {
-    (id, flight, flight.held_slot() else panic("the index has only flights with slots"))
+  @flights.all_with_key(it => it.holding_on, date).keys().map(id => {
+    some(some(slot)) = @flights.read(id, flight => flight.held_slot())
+      else panic("the index has only flights with slots")
+    (id, slot)
   })
 }
 
@@ -122,7 +122,7 @@ pub spec fn State.has_holds(self, holds: [Hold], date: Date) -> Bool {
 pub fn State.holds_on(self, date: Date, now: Moment) -> List<Hold> {
   claim @has_holds(result, date) and every hold in result { @is_true_hold(hold, now) }
 
-  @slots_on(date).map(((id, flight, slot)) => @hold_of(id, flight, slot, now))
+  @slots_on(date).map(((id, slot)) => @hold_of(id, @flight(id), slot, now))
 }
 
 pub fn State.hold_of(self, id: Str, flight: Flight, slot: Slot, now: Moment) -> Hold {
@@ -139,8 +139,9 @@ pub fn State.stranded_by(self, date: Date, day: Day?, now: Moment) -> List<Text>
     }
   }
 
-  @slots_on(date).filter_map(((id, flight, slot)) => {
-    is_served = day is some(open) and slot.serves(flight.load, open)
+  visits = @slots_on(date).map(((id, slot)) => (id, slot, @flight(id).load))
+  visits.filter_map(((id, slot, load)) => {
+    is_served = day is some(open) and slot.serves(load, open)
     if is_served or ticks.moment_of(slot.departure.end) <= now { none } else { id }
   })
 }
