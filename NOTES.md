@@ -1,6 +1,29 @@
 # Notes
 
 ## Open questions
+- **Should two planes that are reported on one stand block a second stand?** Taken as no. If a
+  flight lands for a stand where a plane is stuck, the other two stands are still given out, so four
+  planes can be on the ground unless the coordinator takes one away. The alternative is for a
+  `landed` report to say where the plane really parked.
+- **Should a report be refused if it's far from the booking's times?** Taken as no, since an agency's
+  word is trusted. So `airborne` is accepted for a slot that ended hours ago, or that the
+  coordinator has moved to tomorrow by accepting an offer. And `landed` for next week's flight
+  blocks a stand today.
+- **Should a stand be blocked for the whole day, whatever the cause?** Taken as yes. While a plane is
+  a minute early, urgent cargo for hours later displaces a flight instead of using that stand. And
+  three flights that were left `airborne` days ago turn every request for today away. The
+  alternatives are a grace period, or a block that the coordinator sets.
+- **Should urgent cargo wait on its stand so as to displace a different, smaller set?** Taken as no.
+  It waits only to spare a flight outright, or to displace less urgent ones in its place. So blood
+  may displace six short flights, where unloading it 105 minutes later would displace one long one.
+- **Should a flight that got no offer be given one when room comes free?** Taken as no. It has to
+  ask, even if the flight that displaced it is canceled.
+- **Should there be a limit on how often an agency displaces flights?** Taken as no, and every
+  explanation is kept. An agency that books and cancels over a full day 2,000 times makes that day's
+  schedule 119 MB, and each round is slower. The alternatives are a daily limit, or keeping only a
+  flight's latest explanations.
+- **Is a flight that was due to take off still safe if the clock is set back?** Taken as no, unless
+  it's been reported airborne. The alternative is to save the latest time, and never go back from it.
 - **Is an accepted offer a "new booking", which has to be the best slot?** Taken as no. An offer is
   the best free slot when it's made, and accepting it gives exactly that slot, even if a better one
   has come free since.

@@ -40,7 +40,11 @@ curl -H "Authorization: Bearer $AGENCY" '127.0.0.1:8080/flights?mine=true&status
 ```
 
 Nothing is pushed to agencies, so they should poll that last list, and report `airborne` as a plane
-leaves. That report is refused if the flight has lost its booking.
+leaves. That report is refused if the flight has no booking. It isn't compared with the booking's
+times, so check those in the reply.
+
+**Report `landed` and `departed` too.** A flight that's still `airborne` or `landed` after its slot
+blocks its stand, day after day. `GET /flights?status=airborne&status=landed` finds such flights.
 
 ## Routes
 
@@ -78,19 +82,19 @@ The numbers are those of the rules in [NOTES.md](NOTES.md).
 - (1, 2) A new booking or offer has a landing, a stand that takes the plane until its departure, and
   a crew with the equipment and the time to unload it. It's all in daylight, and shares no runway
   time, stand or crew with another flight that day. Days don't overlap, and a change to one takes
-  nothing from a visit that isn't over.
+  nothing from a visit whose booked time isn't over.
 - (3) A flight that's reported airborne or landed, or was due to take off, keeps its slot until it's
   reported departed, diverted or canceled.
-- (4, 6) A booking or an offer is lost only to a new and more urgent flight that needs it, and an
-  explanation is saved that names that flight. The exceptions are a flight that's ended by a report,
-  an offer that has lapsed, and one that its agency or the coordinator has renewed.
+- (4, 6) A booking or an offer is lost only to a new and more urgent flight that takes part of it,
+  and an explanation is saved that names that flight. The exceptions are a flight that's ended by a
+  report, an offer that has lapsed, and one that its agency or the coordinator has renewed.
 - (7) Apart from displacement and lapses, only its agency or the coordinator changes a flight. Only
   the coordinator sets days and priorities.
-- A flight's stages come in order, and its request never changes. No flight, day or kind of cargo is
-  removed.
+- Once a flight is saved, its stages come in order, and its request never changes. No flight, day or
+  kind of cargo is removed.
 
 **Proved for every route,** with no check at run time:
-- (6) A flight that's displaced gets an offer if any slot is free for it in the first seven open
+- (6) As a flight is displaced, it gets an offer if any slot is free for it in the first seven open
   days. The offer leaves 30 minutes to answer.
 - No booking or offer is given a blocked stand, and no offer is accepted on one.
 - (1, 2) Starting from an empty store, every slot that isn't over is a whole visit. At no time to
@@ -123,7 +127,7 @@ agency's limit of 100,000 flights is **only checked at run time.**
 - That the routes pass on what was asked, agree to a fair report, acceptance, renewal or change to a
   day, and show what was saved. These and the offers are compared with a slow model, through three
   days of generated events on the whole server.
-- An explanation's wording and its list of what was needed, the reason given for a refusal, lists,
-  accounts, simultaneous requests and crashes.
-
-The set of displaced flights is kept small, but isn't always the smallest possible.
+- That the set of displaced flights is small. It isn't always the smallest or the least urgent
+  possible, since a plane that waited on its stand might displace a different set.
+- An explanation's wording, its list of what was needed, and that it's kept afterward.
+- The reason given for a refusal, lists, accounts, simultaneous requests and crashes.
