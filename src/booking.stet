@@ -9,7 +9,7 @@ import ./displacing
 import ./flight { Flight }
 import ./offers
 import ./overstays
-import ./planner
+import ./planner { Hold }
 import ./slots { Load, Need, Slot, Window }
 import ./state { State }
 import ./ticks { micros_at }
@@ -92,6 +92,26 @@ spec fn is_alternative(
   }
 }
 
+// A slot that spared one of the flights in the way of `chosen` would need another to go, which that
+// one couldn't have displaced.
+spec fn spares_all_it_can(chosen: Slot, state: State, arrival: Arrival, now: Moment) -> Bool {
+  opaque
+  date = arrival.date
+  every loser: Text {
+    if is_in_the_way(state, loser, chosen, date, now) and state.flights.row(loser) is some(it) {
+      every slot: Slot {
+        if arrival.can_take(slot, state, now) and not is_in_the_way(state, loser, slot, date, now) {
+          any other: Text {
+            is_in_the_way(state, other, slot, date, now)
+              and not is_in_the_way(state, other, chosen, date, now)
+              and not may_displace(state, other, it.cargo, now)
+          }
+        }
+      }
+    }
+  }
+}
+
 // Saves the new flight under `id`, and returns it.
 pub fn book(edit state: State, id: Str, agency: Member, arrival: Arrival, now: Moment) -> Flight {
   spec before = old state
@@ -147,23 +167,9 @@ pub fn book(edit state: State, id: Str, agency: Member, arrival: Arrival, now: M
     }
   }
 
-  // Nor could less urgent flights go instead. A slot that spares a displaced flight needs another
-  // to go, which that one couldn't have displaced.
+  // Nor could less urgent flights go instead.
   claim if succeeds and result.status is :booked(chosen) {
-    every loser: Text {
-      if is_in_the_way(before, loser, chosen, date, now) and before.flights.row(loser) is some(it) {
-        every slot: Slot {
-          if arrival.can_take(slot, before, now)
-              and not is_in_the_way(before, loser, slot, date, now) {
-            any other: Text {
-              is_in_the_way(before, other, slot, date, now)
-                and not is_in_the_way(before, other, chosen, date, now)
-                and not may_displace(before, other, it.cargo, now)
-            }
-          }
-        }
-      }
-    }
+    spares_all_it_can(chosen, before, arrival, now)
   }
 
   // If it's displaced later, its offers will go by what it asked for.
@@ -217,7 +223,6 @@ pub fn book(edit state: State, id: Str, agency: Member, arrival: Arrival, now: M
 
   // The planner is told just what was asked for, and just who is in the way.
   prove every it: Slot { it.meets(need, day) == arrival.can_take(it, before, now) }
-  prove every hold in holds { before.is_true_hold(hold, now) }
   prove every hold in holds {
     every it: Slot {
       it.clashes(hold.slot) == is_in_the_way(before, hold.flight, it, date, now)
@@ -233,6 +238,7 @@ pub fn book(edit state: State, id: Str, agency: Member, arrival: Arrival, now: M
   }
 
   slot = planner.choose_slot(day, need, priority, holds) else fail refusal(day, need)
+  proof planner_spares_all_it_can(slot, day, need, holds, before, arrival, now)
   in_the_way = holds.filter(hold => slot.clashes(hold.slot))
   flight = Flight {
     agency: agency.id,
@@ -268,6 +274,36 @@ pub fn book(edit state: State, id: Str, agency: Member, arrival: Arrival, now: M
   prove state.is_well_placed(id)
   proof others_stay_well_placed(before, state)
   flight
+}
+
+// What the planner proves of its holds is true of the stored flights.
+proof fn planner_spares_all_it_can(
+  chosen: Slot,
+  day: Day,
+  need: Need,
+  holds: [Hold],
+  state: State,
+  arrival: Arrival,
+  now: Moment,
+) {
+  require every it: Slot { it.meets(need, day) == arrival.can_take(it, state, now) }
+  require every hold in holds {
+    state.is_true_hold(hold, now) and every it: Slot {
+      it.clashes(hold.slot) == is_in_the_way(state, hold.flight, it, arrival.date, now)
+    }
+  }
+
+  require every id: Text {
+    if is_in_the_way(state, id, chosen, arrival.date, now) {
+      any hold in holds { hold.flight == id }
+    }
+  }
+
+  require every hold in holds {
+    if chosen.clashes(hold.slot) { planner.has_to_go(hold, chosen, day, need, holds) }
+  }
+
+  claim spares_all_it_can(chosen, state, arrival, now)
 }
 
 // If the flights that changed are clear of the rest, the rest are clear of them.

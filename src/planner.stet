@@ -24,7 +24,7 @@ spec fn takes_only_below(rank: Int, slot: Slot, day: Day, need: Need, holds: [Ho
 
 // If `displaced` were put back among the flights that `chosen` leaves alone, there would be no
 // room, even if every less urgent flight on the ground went in its place.
-spec fn has_to_go(displaced: Hold, chosen: Slot, day: Day, need: Need, holds: [Hold]) -> Bool {
+pub spec fn has_to_go(displaced: Hold, chosen: Slot, day: Day, need: Need, holds: [Hold]) -> Bool {
   every slot: Slot {
     if slot.meets(need, day) and not slot.clashes(displaced.slot) {
       any kept in holds {
