@@ -13,20 +13,6 @@
   a minute early, urgent cargo for hours later displaces a flight instead of using that stand. And
   three flights that were left `airborne` days ago turn every request for today away. The
   alternatives are a grace period, or a block that the coordinator sets.
-- **Should urgent cargo wait on its stand so as to displace a different, smaller set?** Taken as no.
-  It waits only to spare a flight outright, or to displace less urgent ones in its place. So blood
-  may displace six short flights, where unloading it 105 minutes later would displace one long one.
-- **Should a flight that got no offer be given one when room comes free?** Taken as no. It has to
-  ask, even if the flight that displaced it is canceled.
-- **Should there be a limit on how often an agency displaces flights?** Taken as no, and every
-  explanation is kept. An agency that books and cancels over a full day 2,000 times makes that day's
-  schedule 119 MB, and each round is slower. The alternatives are a daily limit, or keeping only a
-  flight's latest explanations.
-- **Is a flight that was due to take off still safe if the clock is set back?** Taken as no, unless
-  it's been reported airborne. The alternative is to save the latest time, and never go back from it.
-- **Is an accepted offer a "new booking", which has to be the best slot?** Taken as no. An offer is
-  the best free slot when it's made, and accepting it gives exactly that slot, even if a better one
-  has come free since.
 
 ## Rules that must always hold
 1. No flight is given a landing without a stand until its departure, a crew that can unload it and
@@ -55,9 +41,13 @@
 - Other bookings aren't reshuffled to make room. A booking's times, stand and crew are a promise.
 - Two routine flights are displaced before one important one. No flight is displaced if any number
   of less urgent ones could go in its place, whoever else has to go too.
+- Urgent cargo waits on its stand to spare a flight outright, or to displace less urgent ones in its
+  place. It needn't wait so as to displace a different, smaller set.
+- There's no limit on how often an agency displaces flights, and every explanation is kept.
 - An agency's word on its cargo, and that a plane is airborne, is trusted. Only the coordinator
   makes accounts, and every agency sees every flight.
 - A booked flight counts as airborne once it's reported so, or was due to take off.
+- The clock is trusted, even if it's set back.
 - A new cargo priority also applies to flights that are already booked, but moves none by itself.
 - A flight can be canceled until it's reported airborne, and diverted until it's reported landed.
   Those and a departure free its slot. Canceling is also how to decline an offer.
@@ -66,7 +56,10 @@
   hours as they are now. The most urgent displaced flight gets the first one.
 - An offer displaces nobody. It holds its slot as a booking does, and can be displaced like one.
 - An offer leaves at least 30 minutes to answer, and lapses when the flight would have to take off.
-  A flight whose offer has lapsed, or which got none, is `displaced` until it asks for another.
+  A flight whose offer has lapsed, or which got none, is `displaced` until it asks for another,
+  even if room comes free.
+- Accepting an offer isn't a new booking. It gives exactly the offered slot, even if a better one
+  has come free since.
 - A plane that's reported landed early, or is still reported airborne or landed after its slot,
   blocks its stand. No booking or offer is given that stand, or accepted on it, on the next day to
   close. Flights that are already booked onto it keep their bookings, and the schedule shows it as

@@ -46,6 +46,9 @@ times, so check those in the reply.
 **Report `landed` and `departed` too.** A flight that's still `airborne` or `landed` after its slot
 blocks its stand, day after day. `GET /flights?status=airborne&status=landed` finds such flights.
 
+**Don't set the server's clock back.** It's trusted, so a flight that was due to take off, and hasn't
+been reported `airborne`, could be displaced while it's in the air.
+
 ## Routes
 
 | Route | Who | What it does |
