@@ -57,6 +57,15 @@ pub fn guard(before: State, after: State, edit tx: Tx) {
   kept_stages = tx.keeps_rule("a flight's stages come in order", is_in_order)
   proved require kept_stages
 
+  is_in_time = flights.all_changes(earlier, (_, _, new) => {
+    flight = new else return true
+    :airborne(slot) = flight.status else return true
+    tx.now < ticks.moment_of(slot.departure.end)
+  })
+
+  kept_takeoffs = tx.keeps_rule("no flight takes off for a slot that's over", is_in_time)
+  proved require kept_takeoffs
+
   kept_requests =
     tx.keeps_rule("a flight's request never changes", all_edits(before, after, keeps_request))
   proved require kept_requests

@@ -111,6 +111,15 @@ test "a booking is safe from the moment that it's due to take off" {
   expect broken_rule("bo", state => displace(edit state, "waiting", "blood"), 30m) == airborne_rule
 }
 
+test "a flight can take off until its slot is over" {
+  time = each(100m - 1ms, 100m)
+  expect broken_rule(
+    "ann",
+    state => set_status(edit state, "waiting", :airborne(visit(10, 20))),
+    time,
+  ) == if time < 100m { none } else { some("no flight takes off for a slot that's over") }
+}
+
 test "a booking can't be turned into an offer of the same slot" {
   expect broken_rule("bo", state => set_status(edit state, "waiting", :offered(visit(10, 20))))
     == urgency_rule

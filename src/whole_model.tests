@@ -152,8 +152,9 @@ pub fn Model.accept(edit self, at: Int, offer: Int) -> Bool {
 
 pub fn Model.report(edit self, at: Int, report: Report) -> Bool {
   stage = @plans[at].stage
+  is_over = @plans[at].slot is some(slot) and slot.departure.end <= @minute / 5
   match report {
-    :airborne if stage is :booked => @plans[at].stage = :airborne
+    :airborne if stage is :booked and not is_over => @plans[at].stage = :airborne
     :landed if stage is :booked | :airborne => @plans[at].stage = :landed
     :departed if stage is :landed => @give_up(at, :departed)
     :diverted if stage is :booked | :airborne => @give_up(at, :diverted)
