@@ -5,10 +5,6 @@
   flight lands for a stand where a plane is stuck, the other two stands are still given out, so four
   planes can be on the ground unless the coordinator takes one away. The alternative is for a
   `landed` report to say where the plane really parked.
-- **Should a report be refused if it's far from the booking's times?** Taken as no, since an agency's
-  word is trusted. So `airborne` is accepted for a slot that ended hours ago, or that the
-  coordinator has moved to tomorrow by accepting an offer. And `landed` for next week's flight
-  blocks a stand today.
 - **Should a stand be blocked for the whole day, whatever the cause?** Taken as yes. While a plane is
   a minute early, urgent cargo for hours later displaces a flight instead of using that stand. And
   three flights that were left `airborne` days ago turn every request for today away. The
@@ -28,6 +24,7 @@
 7. Apart from displacement, only a flight's own agency or the coordinator can change it.
 8. No new booking, whether or not it displaces anyone, gets a worse slot than one that's free among
    the flights that stay.
+9. No take-off is accepted for a slot whose departure has ended.
 
 ## Other rules
 - Time moves in steps of five minutes. Daylight and a request's times are rounded inward.
@@ -44,8 +41,8 @@
 - Urgent cargo waits on its stand to spare a flight outright, or to displace less urgent ones in its
   place. It needn't wait so as to displace a different, smaller set.
 - There's no limit on how often an agency displaces flights, and every explanation is kept.
-- An agency's word on its cargo, and that a plane is airborne, is trusted. Only the coordinator
-  makes accounts, and every agency sees every flight.
+- An agency's word on its cargo is trusted. Apart from rule 9, so are its reports, however early or
+  late. Only the coordinator makes accounts, and every agency sees every flight.
 - A booked flight counts as airborne once it's reported so, or was due to take off.
 - The clock is trusted, even if it's set back.
 - A new cargo priority also applies to flights that are already booked, but moves none by itself.

@@ -40,8 +40,9 @@ curl -H "Authorization: Bearer $AGENCY" '127.0.0.1:8080/flights?mine=true&status
 ```
 
 Nothing is pushed to agencies, so they should poll that last list, and report `airborne` as a plane
-leaves. That report is refused if the flight has no booking. It isn't compared with the booking's
-times, so check those in the reply.
+leaves. That report is refused if the flight has no booking. Once the booking's departure has ended,
+it gets 409 `slot_over`, and the agency should cancel the flight and ask again. Any earlier take-off
+is accepted, so check the booking's times in the reply.
 
 **Report `landed` and `departed` too.** A flight that's still `airborne` or `landed` after its slot
 blocks its stand, day after day. `GET /flights?status=airborne&status=landed` finds such flights.
@@ -93,6 +94,7 @@ The numbers are those of the rules in [NOTES.md](NOTES.md).
   report, an offer that has lapsed, and one that its agency or the coordinator has renewed.
 - (7) Apart from displacement and lapses, only its agency or the coordinator changes a flight. Only
   the coordinator sets days and priorities.
+- (9) No flight becomes `airborne` once its booked departure has ended.
 - Once a flight is saved, its stages come in order, and its request never changes. No flight, day or
   kind of cargo is removed.
 

@@ -12,6 +12,7 @@ import ./flight_view { FlightView }
 import ./offers
 import ./overstays
 import ./state { State, database }
+import ./ticks
 
 pub fn add_routes(edit router: http.Router<Text>) {
   router.write("POST /flights", book)
@@ -61,6 +62,13 @@ fn take_report(caller: SignedIn<Text>, request: Request, id: Str, news: News) ->
   database.write(request, caller, (state, tx) => {
     flight = own_flight(state, tx, id)
     status = flight.status.after(news.status, member_for(tx).name) else fail wrong_status(flight)
+    if status is :airborne(slot) and ticks.moment_of(slot.departure.end) <= tx.now {
+      fail error.conflict(
+        "that flight's slot is over, so cancel it and ask again",
+        code: "slot_over",
+      )
+    }
+
     state.flights.put(id, Flight { ..flight, status })
     respond_with(state, id, tx.now)
   })
