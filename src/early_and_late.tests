@@ -4,6 +4,7 @@ import time
 import server/scenarios { Reply, TestClient }
 import ./airstrip { Aircraft, Crew, Stand }
 import ./booking { Arrival }
+import ./flight { Report }
 import ./scenes { coordinator, new_agency, report, request_arrival, status_of, with_server }
 
 with scenarios
@@ -61,6 +62,10 @@ fn book_first_flight(agency: TestClient) -> Text {
   book(agency, tents(:small, 500, "06:00"), 1, "06:00", "06:15")
 }
 
+fn blocked_on(client: TestClient, date: Str) -> Text {
+  client.get("/days/{date}/schedule").json_at("blocked_stands")
+}
+
 test "a take-off is refused once the slot is over, but a landing is still believed" {
   with_server(() => {
     ann = open_airstrip()
@@ -77,5 +82,24 @@ test "a take-off is refused once the slot is over, but a landing is still believ
     expect ann.get("/flights/{id}").body == booked and status_of(ann, id) == "booked"
     expect report(ann, id, :landed).status() == 200
     expect report(ann, id, :airborne).text_at("error") == "wrong_status"
+  })
+}
+
+test "a flight that's left airborne blocks its stand only until its day closes" {
+  with_server(() => {
+    ann = open_airstrip()
+    id = book_first_flight(ann)
+    wait_until("06:14")
+    expect report(ann, id, :airborne).status() == 200
+    for clock in ["06:15", "17:59"] {
+      wait_until(clock)
+      expect blocked_on(ann, today) == "[1]"
+    }
+
+    wait_until("18:00")
+    expect blocked_on(ann, tomorrow) == "[]" and status_of(ann, id) == "airborne"
+    news: Report = each(:landed, :diverted)
+    expect report(ann, id, news).status() == 200
+    expect blocked_on(ann, tomorrow) == if news is :landed { "[1]" } else { "[]" }
   })
 }
