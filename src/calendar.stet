@@ -3,7 +3,7 @@ import time { Date }
 import ./state { Days, State }
 import ./ticks { Tick }
 
-spec fn is_open_after(days: Days, date: Date, tick: Int) -> Bool {
+pub spec fn is_open_after(days: Days, date: Date, tick: Int) -> Bool {
   days.row(date) is some(day) and tick < day.daylight.end
 }
 

@@ -4,13 +4,15 @@ import ./airstrip { Day }
 import ./calendar
 import ./flight { Flight }
 import ./slots { Load, Slot }
-import ./state { State }
+import ./state { Days, State }
 import ./ticks { Tick }
 
-spec fn fills_stand(flight: Flight, stand: Int, tick: Int) -> Bool {
+spec fn fills_stand(days: Days, flight: Flight, stand: Int, tick: Int) -> Bool {
   match flight.status {
     :landed(slot) => slot.stand == stand and not (slot.landing.start <= tick < slot.departure.end)
-    :airborne(slot) => slot.stand == stand and tick >= slot.departure.end
+    :airborne(slot) => slot.stand == stand
+      and tick >= slot.departure.end
+      and calendar.is_open_after(days, flight.date, tick)
     else => false
   }
 }
@@ -18,12 +20,14 @@ spec fn fills_stand(flight: Flight, stand: Int, tick: Int) -> Bool {
 pub spec fn is_blocked(state: State, date: Date, stand: Int, now: Moment) -> Bool {
   tick = ticks.at_or_before(now)
   calendar.closes_next(state.days, date, tick) and any id: Text {
-    state.flights.row(id) is some(flight) and fills_stand(flight, stand, tick)
+    state.flights.row(id) is some(flight) and fills_stand(state.days, flight, stand, tick)
   }
 }
 
-fn stand_blocked_by(flight: Flight, now: Tick) -> Int? {
-  claim every stand: Int { (result == stand) == fills_stand(flight, stand, now) }
+fn stand_blocked_by(state: State, flight: Flight, now: Tick) -> Int? {
+  claim every stand: Int {
+    (result == stand) == fills_stand(state.days, flight, stand, now)
+  }
 
   match flight.status {
     :landed(slot) if now < slot.landing.start => slot.stand
@@ -46,10 +50,10 @@ pub fn blocked_stands(state: State, date: Date, now: Moment) -> List<Int> {
     }
   }
 
-  stands = under_way.filter_map(((_, flight)) => stand_blocked_by(flight, tick))
+  stands = under_way.filter_map(((_, flight)) => stand_blocked_by(state, flight, tick))
   prove every (_, flight) in under_way {
     every stand: Int {
-      if fills_stand(flight, stand, tick) { stands.has(stand) }
+      if fills_stand(state.days, flight, stand, tick) { stands.has(stand) }
     }
   }
 

@@ -61,7 +61,8 @@ pub fn Model.is_blocked(self, date: Date, stand: Int) -> Bool {
   @open_dates(now).first() == date and @plans.any(plan => {
     slot = plan.slot else return false
     is_early = plan.stage is :landed and now < slot.landing.start
-    is_late = plan.stage is :landed | :airborne and now >= slot.departure.end
+    is_expected = plan.stage is :airborne and @open_dates(now).has(plan.date)
+    is_late = (plan.stage is :landed or is_expected) and now >= slot.departure.end
     slot.stand == stand and (is_early or is_late)
   })
 }
