@@ -6,9 +6,7 @@
   planes can be on the ground unless the coordinator takes one away. The alternative is for a
   `landed` report to say where the plane really parked.
 - **Should a stand be blocked for the whole day, whatever the cause?** Taken as yes. While a plane is
-  a minute early, urgent cargo for hours later displaces a flight instead of using that stand. And
-  three flights that were left `airborne` days ago turn every request for today away. The
-  alternatives are a grace period, or a block that the coordinator sets.
+  a minute early, urgent cargo for hours later displaces a flight instead of using that stand.
 
 ## Rules that must always hold
 1. No flight is given a landing without a stand until its departure, a crew that can unload it and
@@ -57,10 +55,12 @@
   even if room comes free.
 - Accepting an offer isn't a new booking. It gives exactly the offered slot, even if a better one
   has come free since.
-- A plane that's reported landed early, or is still reported airborne or landed after its slot,
-  blocks its stand. No booking or offer is given that stand, or accepted on it, on the next day to
-  close. Flights that are already booked onto it keep their bookings, and the schedule shows it as
-  blocked.
+- A plane is overdue if it's still reported landed or airborne after its slot. One that's airborne
+  stops counting once the day of its booking closes, by that day's hours as they are now. It keeps
+  its status, and can still be reported landed or diverted.
+- A plane that's overdue, or is reported landed early, blocks its stand. No booking or offer is
+  given that stand, or accepted on it, on the next day to close.
+- Flights that are already booked onto a blocked stand keep their bookings.
 - A change to a day is refused while flights depend on a crew, a stand or daylight that it takes
   away. The refusal lists them, and the coordinator has to cancel or divert them first.
 - Which day is first or next goes by the days' hours, even if their dates are in another order.

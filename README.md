@@ -44,8 +44,9 @@ leaves. That report is refused if the flight has no booking. Once the booking's 
 it gets 409 `slot_over`, and the agency should cancel the flight and ask again. Any earlier take-off
 is accepted, so check the booking's times in the reply.
 
-**Report `landed` and `departed` too.** A flight that's still `airborne` or `landed` after its slot
-blocks its stand, day after day. `GET /flights?status=airborne&status=landed` finds such flights.
+**Report `landed` and `departed` too.** A flight that's still `landed` after its slot blocks its
+stand day after day, and one that's still `airborne` does until its own day closes.
+`GET /flights?status=airborne&status=landed` finds such flights.
 
 **Don't set the server's clock back.** It's trusted, so a flight that was due to take off, and hasn't
 been reported `airborne`, could be displaced while it's in the air.

@@ -30,8 +30,10 @@ fn stand_blocked_by(state: State, flight: Flight, now: Tick) -> Int? {
   }
 
   match flight.status {
-    :landed(slot) if now < slot.landing.start => slot.stand
-    :landed(slot) | :airborne(slot) if slot.departure.end <= now => slot.stand
+    :landed(slot) if now < slot.landing.start or slot.departure.end <= now => slot.stand
+
+    // Nothing stays in the air after its day closes, so by then it has just been forgotten.
+    :airborne(slot) if slot.departure.end <= now < state.day(flight.date).daylight.end => slot.stand
     else => none
   }
 }
