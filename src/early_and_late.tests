@@ -5,7 +5,7 @@ import server/scenarios { Reply, TestClient }
 import ./airstrip { Aircraft, Crew, Stand }
 import ./booking { Arrival }
 import ./flight { Report }
-import ./scenes { coordinator, new_agency, report, request_arrival, status_of, with_server }
+import ./scenes { accept, coordinator, new_agency, report, request_arrival, status_of, with_server }
 
 with scenarios
 
@@ -47,6 +47,10 @@ fn tents(aircraft: Aircraft, kg: Int, from: Str) -> Arrival {
     date: time.date(at(from)),
     land_from: at(from),
   }
+}
+
+fn blood(aircraft: Aircraft, from: Str, until: Str) -> Arrival {
+  Arrival { ..tents(aircraft, 500, from), cargo: "blood", land_by: at(until) }
 }
 
 // Expects the flight to be given that stand for those times, and returns its id.
@@ -101,5 +105,50 @@ test "a flight that's left airborne blocks its stand only until its day closes" 
     news: Report = each(:landed, :diverted)
     expect report(ann, id, news).status() == 200
     expect blocked_on(ann, tomorrow) == if news is :landed { "[1]" } else { "[]" }
+  })
+}
+
+test "an early plane blocks its stand only against slots before its own" {
+  with_server(() => {
+    ann = open_airstrip()
+    early = book(ann, tents(:large, 3_000, "08:00"), 3, "08:00", "09:00")
+    later = book(ann, tents(:medium, 6_000, "14:00"), 2, "14:00", "15:20")
+    expect report(ann, early, :landed).status() == 200
+    expect blocked_on(ann, today) == "[3]" and blocked_on(ann, tomorrow) == "[]"
+    urgent = book(ann, blood(:medium, "14:10", "14:10"), 3, "14:10", "14:35")
+    expect ann.get("/flights/{urgent}").json_at("displaced") == "[]"
+    expect status_of(ann, later) == "booked"
+
+    at_dawn = blood(:large, "06:30", "07:00")
+    refusal = request_arrival(ann, at_dawn)
+    expect refusal.status() == 409 and refusal.text_at("error") == "no_room"
+    expect request_arrival(ann, Arrival { ..at_dawn, unloaded_by: at("06:35") }).text_at("error")
+      == "no_time"
+    _ = book(ann, Arrival { ..at_dawn, land_by: none }, 3, "09:00", "09:35")
+  })
+}
+
+test "an early plane's stand can be offered and accepted after its slot, but not before" {
+  with_server(() => {
+    ann = open_airstrip()
+    early = book(ann, tents(:large, 3_000, "08:00"), 3, "08:00", "09:00")
+    id = book(ann, tents(:large, 500, "06:30"), 3, "06:30", "07:05")
+    urgent = book(ann, blood(:large, "06:30", "06:30"), 3, "06:30", "07:05")
+    expect report(ann, early, :landed).status() == 200
+    expect accept(ann, id, 1).text_at("error") == "stand_blocked"
+    expect ann.post("/flights/{id}/offer", "").text_at("offer.slot.landing.start")
+      == "{today}T09:00:00Z"
+    expect accept(ann, id, 2).int_at("booking.stand") == 3 and status_of(ann, urgent) == "booked"
+  })
+}
+
+test "a stand with an overdue plane is blocked all day, even if it has an early one too" {
+  with_server(() => {
+    ann = open_airstrip()
+    stuck = book(ann, tents(:large, 500, "06:00"), 3, "06:00", "06:35")
+    early = book(ann, tents(:large, 3_000, "08:00"), 3, "08:00", "09:00")
+    wait_until("06:35")
+    for id in [stuck, early] { expect report(ann, id, :landed).status() == 200 }
+    expect request_arrival(ann, blood(:large, "14:00", "15:00")).text_at("error") == "no_stand"
   })
 }
