@@ -7,26 +7,32 @@ import ./slots { Load, Slot }
 import ./state { Days, State }
 import ./ticks { Tick }
 
-spec fn fills_stand(days: Days, flight: Flight, stand: Int, tick: Int) -> Bool {
-  match flight.status {
-    :landed(slot) => slot.stand == stand and not (slot.landing.start <= tick < slot.departure.end)
-    :airborne(slot) => slot.stand == stand
-      and tick >= slot.departure.end
-      and calendar.is_open_after(days, flight.date, tick)
-    else => false
-  }
+spec fn is_overdue_on(stand: Int, flight: Flight, days: Days, tick: Int) -> Bool {
+  :landed(slot) | :airborne(slot) = flight.status else return false
+  slot.stand == stand
+    and slot.departure.end <= tick
+    and (flight.status is :landed(_) or calendar.is_open_after(days, flight.date, tick))
 }
 
-pub spec fn is_blocked(state: State, date: Date, stand: Int, now: Moment) -> Bool {
+// The plane is on that stand already, and its booking begins after `tick`.
+spec fn is_early_on(stand: Int, flight: Flight, tick: Int) -> Bool {
+  flight.status is :landed(slot) and slot.stand == stand and tick < slot.landing.start
+}
+
+// That stand can't be given out for a slot that begins at `start`.
+pub spec fn is_blocked(state: State, date: Date, stand: Int, start: Int, now: Moment) -> Bool {
   tick = ticks.at_or_before(now)
   calendar.closes_next(state.days, date, tick) and any id: Text {
-    state.flights.row(id) is some(flight) and fills_stand(state.days, flight, stand, tick)
+    state.flights.row(id) is some(flight)
+      and (is_overdue_on(stand, flight, state.days, tick)
+        or is_early_on(stand, flight, max(tick, start)))
   }
 }
 
 fn stand_blocked_by(state: State, flight: Flight, now: Tick) -> Int? {
   claim every stand: Int {
-    (result == stand) == fills_stand(state.days, flight, stand, now)
+    (result == stand)
+      == (is_overdue_on(stand, flight, state.days, now) or is_early_on(stand, flight, now))
   }
 
   match flight.status {
@@ -41,7 +47,9 @@ fn stand_blocked_by(state: State, flight: Flight, now: Tick) -> Int? {
 // Nobody knows when such a plane will leave, so its stand is out of use until the airstrip next
 // closes. Blocking later days too would displace next week's flights for a few minutes' delay.
 pub fn blocked_stands(state: State, date: Date, now: Moment) -> List<Int> {
-  claim every stand: Int { result.has(stand) == is_blocked(state, date, stand, now) }
+  claim every stand: Int {
+    result.has(stand) == is_blocked(state, date, stand, ticks.at_or_before(now), now)
+  }
 
   tick = ticks.at_or_before(now)
   if not calendar.is_next_to_close(state, date, tick) { return [] }
@@ -55,7 +63,9 @@ pub fn blocked_stands(state: State, date: Date, now: Moment) -> List<Int> {
   stands = under_way.filter_map(((_, flight)) => stand_blocked_by(state, flight, tick))
   prove every (_, flight) in under_way {
     every stand: Int {
-      if fills_stand(state.days, flight, stand, tick) { stands.has(stand) }
+      if is_overdue_on(stand, flight, state.days, tick) or is_early_on(stand, flight, tick) {
+        stands.has(stand)
+      }
     }
   }
 
@@ -64,7 +74,7 @@ pub fn blocked_stands(state: State, date: Date, now: Moment) -> List<Int> {
 
 pub spec fn is_usable(state: State, date: Date, slot: Slot, load: Load, now: Moment) -> Bool {
   day = state.days.row(date) else return false
-  slot.serves(load, day) and not is_blocked(state, date, slot.stand, now)
+  slot.serves(load, day) and not is_blocked(state, date, slot.stand, slot.landing.start, now)
 }
 
 pub spec fn is_usable_part(part: Day, state: State, date: Date, now: Moment) -> Bool {
@@ -82,7 +92,7 @@ pub fn usable_part(state: State, date: Date, day: Day, now: Moment) -> Day {
 
   // The slots that are left rank as they did.
   claim result.crews == day.crews and every slot: Slot {
-    if not is_blocked(state, date, slot.stand, now) {
+    if not is_blocked(state, date, slot.stand, slot.landing.start, now) {
       slots.stand_size(slot, result) == slots.stand_size(slot, day)
     }
   }

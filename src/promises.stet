@@ -21,7 +21,7 @@ pub spec fn avoids_blocked_stands(before: State, after: State, now: Moment) -> B
   every id: Text {
     if after.flights.row(id) is some(flight) and flight.status is :booked(slot) | :offered(slot) {
       before.flights.row(id) == flight
-        or not overstays.is_blocked(before, flight.date, slot.stand, now)
+        or not overstays.is_blocked(before, flight.date, slot.stand, slot.landing.start, now)
     }
   }
 }

@@ -38,6 +38,10 @@ pub fn Busy.of(slots: [Slot]) -> Busy {
   busy
 }
 
+pub fn Busy.fill_stand(edit self, stand: Int, start: Int, end: Int) {
+  for tick in start..end { @cells.add(("stand {stand}", tick)) }
+}
+
 pub fn Busy.is_clear_of(self, slot: Slot) -> Bool {
   uses_of(slot).all(((what, start, end)) => @is_free(what, start, end))
 }
@@ -60,11 +64,11 @@ fn Busy.free_spans(self, what: Str, length: Int, day: Day) -> List<Span> {
   spans
 }
 
-fn stands_for(load: Load, day: Day) -> List<Stand> {
+pub fn stands_for(load: Load, day: Day) -> List<Stand> {
   day.stands.filter(stand => size_of(stand.largest) >= size_of(load.aircraft))
 }
 
-fn crews_for(load: Load, day: Day) -> List<Crew> {
+pub fn crews_for(load: Load, day: Day) -> List<Crew> {
   day.crews.filter(crew => Set.of(crew.equipment).has_all(Set.of(load.equipment)))
 }
 

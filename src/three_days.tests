@@ -128,6 +128,10 @@ fn Run.book(edit self) {
   }
 
   reply = request_arrival(@pick(@agencies.values()), wanted)
+  if reply.status() == 409 {
+    expect reply.text_at("error") == @model.refusal(plan, window)
+  }
+
   moved = @model.book(plan, window, slot_given(reply, 201))
   @read_flights()
   for flight in moved { @model.offer(flight, slot_of(@flights[flight])) }

@@ -49,26 +49,48 @@ fn Model.stays_at(self, level: Int, plan: Plan) -> Bool {
 }
 
 fn Model.busy(self, date: Date, counts: fn(Plan) -> Bool) -> Busy {
-  Busy.of(@plans.filter(plan => plan.date == date and counts(plan)).filter_map(plan => plan.slot))
+  plans = @plans.filter(plan => plan.date == date and counts(plan))
+  var busy = Busy.of(plans.filter_map(plan => plan.slot))
+  for slot in @early_slots(date) {
+    busy.fill_stand(slot.stand, @days[date].daylight.start, slot.landing.start)
+  }
+
+  busy
 }
 
 fn Model.open_dates(self, tick: Int) -> List<Date> {
   @days.keys().filter(it => tick < @days[it].daylight.end).sorted_by(it => @days[it].daylight.end)
 }
 
-pub fn Model.is_blocked(self, date: Date, stand: Int) -> Bool {
+fn Model.closes_next(self, date: Date) -> Bool { @open_dates(@minute / 5).first() == date }
+
+fn Model.landed_slots(self) -> List<Slot> {
+  @plans.filter(plan => plan.stage is :landed).filter_map(plan => plan.slot)
+}
+
+// The bookings of the early planes that matter on that date.
+fn Model.early_slots(self, date: Date) -> List<Slot> {
+  @landed_slots().filter(slot => @closes_next(date) and @minute / 5 < slot.landing.start)
+}
+
+fn Model.is_blocked_all_day(self, date: Date, stand: Int) -> Bool {
   now = @minute / 5
-  @open_dates(now).first() == date and @plans.any(plan => {
+  @closes_next(date) and @plans.any(plan => {
     slot = plan.slot else return false
-    is_early = plan.stage is :landed and now < slot.landing.start
     is_expected = plan.stage is :airborne and @open_dates(now).has(plan.date)
-    is_late = (plan.stage is :landed or is_expected) and now >= slot.departure.end
-    slot.stand == stand and (is_early or is_late)
+    slot.stand == stand and (plan.stage is :landed or is_expected) and now >= slot.departure.end
   })
 }
 
+pub fn Model.is_blocked(self, date: Date, stand: Int) -> Bool {
+  @is_blocked_all_day(date, stand) or @early_slots(date).any(slot => slot.stand == stand)
+}
+
 fn Model.usable(self, date: Date) -> Day {
-  Day { ..@days[date], stands: @days[date].stands.filter(it => not @is_blocked(date, it.number)) }
+  Day {
+    ..@days[date],
+    stands: @days[date].stands.filter(it => not @is_blocked_all_day(date, it.number)),
+  }
 }
 
 fn Model.give_up(edit self, at: Int, stage: Stage) {
@@ -82,12 +104,23 @@ pub fn Model.wait(edit self, minutes: Int) {
   }
 }
 
+fn Model.need(self, plan: Plan, window: Window) -> Need {
+  land_from = max(window.land_from, @first_tick_in(plan.minutes))
+  Need { load: plan.load, window: Window { ..window, land_from } }
+}
+
+// The `error` that a request should get if it's refused.
+pub fn Model.refusal(self, plan: Plan, window: Window) -> Text {
+  day = @usable(plan.date)
+  if slow_search.stands_for(plan.load, day).is_empty() { return "no_stand" }
+  if slow_search.crews_for(plan.load, day).is_empty() { return "no_crew" }
+  if Busy.of([]).has_room(day, @need(plan, window)) { "no_room" } else { "no_time" }
+}
+
 // Judges the slot that the server gave a request, if any. Returns the flights that it displaces, in
 // the order that they're owed offers.
 pub fn Model.book(edit self, plan: Plan, window: Window, given: Slot?) -> List<Int> {
-  day = @usable(plan.date)
-  land_from = max(window.land_from, @first_tick_in(plan.minutes))
-  need = Need { load: plan.load, window: Window { ..window, land_from } }
+  (day, need) = (@usable(plan.date), @need(plan, window))
 
   // Each level lets more flights give way, and the lowest that makes room has to be used.
   lowest = [1, 2, 3, 4].filter(level => level <= @urgency(plan)).first_where(level => {
@@ -145,8 +178,11 @@ pub fn Model.offer(edit self, at: Int, given: Slot?) {
 // This and the functions below return whether the server should agree.
 pub fn Model.accept(edit self, at: Int, offer: Int) -> Bool {
   Plan { stage, offers, date, slot, .. } = @plans[at]
-  is_open =
-    stage is :offered and offer == offers and slot is some(it) and not @is_blocked(date, it.stand)
+  is_open = stage is :offered
+    and offer == offers
+    and slot is some(it)
+    and not @is_blocked_all_day(date, it.stand)
+    and @busy(date, _ => false).is_clear_of(it)
   if is_open { @plans[at].stage = :booked }
   is_open
 }
