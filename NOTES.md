@@ -5,8 +5,6 @@
   flight lands for a stand where a plane is stuck, the other two stands are still given out, so four
   planes can be on the ground unless the coordinator takes one away. The alternative is for a
   `landed` report to say where the plane really parked.
-- **Should a stand be blocked for the whole day, whatever the cause?** Taken as yes. While a plane is
-  a minute early, urgent cargo for hours later displaces a flight instead of using that stand.
 
 ## Rules that must always hold
 1. No flight is given a landing without a stand until its departure, a crew that can unload it and
@@ -23,6 +21,7 @@
 8. No new booking, whether or not it displaces anyone, gets a worse slot than one that's free among
    the flights that stay.
 9. No take-off is accepted for a slot whose departure has ended.
+10. No flight is displaced or refused because of a block that the rules below don't call for.
 
 ## Other rules
 - Time moves in steps of five minutes. Daylight and a request's times are rounded inward.
@@ -58,8 +57,12 @@
 - A plane is overdue if it's still reported landed or airborne after its slot. One that's airborne
   stops counting once the day of its booking closes, by that day's hours as they are now. It keeps
   its status, and can still be reported landed or diverted.
-- A plane that's overdue, or is reported landed early, blocks its stand. No booking or offer is
-  given that stand, or accepted on it, on the next day to close.
+- Stands are blocked only on the next day to close. An overdue plane blocks its stand for all of that
+  day. One that has landed early blocks it against slots that begin before its own booked landing,
+  and the schedule lists the stand as blocked until then.
+- A block holds against bookings, offers and acceptances, whatever their priority.
+- A request that only an early plane keeps out gets `no_room`. It gets `no_stand` if every stand that
+  would take it is blocked all day. Accepting an offer that any block keeps out gets `stand_blocked`.
 - Flights that are already booked onto a blocked stand keep their bookings.
 - A change to a day is refused while flights depend on a crew, a stand or daylight that it takes
   away. The refusal lists them, and the coordinator has to cancel or divert them first.

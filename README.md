@@ -46,7 +46,8 @@ is accepted, so check the booking's times in the reply.
 
 **Report `landed` and `departed` too.** A flight that's still `landed` after its slot blocks its
 stand day after day, and one that's still `airborne` does until its own day closes.
-`GET /flights?status=airborne&status=landed` finds such flights.
+`GET /flights?status=airborne&status=landed` finds such flights. A plane that has landed early
+blocks its stand only against slots that begin before its own.
 
 **Don't set the server's clock back.** It's trusted, so a flight that was due to take off, and hasn't
 been reported `airborne`, could be displaced while it's in the air.
@@ -102,7 +103,7 @@ The numbers are those of the rules in [NOTES.md](NOTES.md).
 **Proved for every route,** with no check at run time:
 - (6) As a flight is displaced, it gets an offer if any slot is free for it in the first seven open
   days. The offer leaves 30 minutes to answer.
-- No booking or offer is given a blocked stand, and no offer is accepted on one.
+- No booking or offer is given a stand that's blocked for its slot, and no offer is accepted on one.
 - (1, 2) Starting from an empty store, every slot that isn't over is a whole visit. At no time to
   come do two flights, of any dates, have the runway, a stand or a crew, and four are never booked
   on the ground. This supposes that the clock isn't set back to before the end of a visit whose day
@@ -116,7 +117,8 @@ flights some other way would need its own claims.
 - (8) No slot that's free among the flights that stay is better: by when the cargo is off, and then
   the stay, the stand's size and the crew's equipment.
 - Ranked cargo is refused only if every slot that would do has a flight in its way that can't be
-  displaced. Here and above, a slot on a blocked stand doesn't count.
+  displaced.
+- (10) Here and above, the only slots that don't count are those that the rules in NOTES.md block.
 
 **Proved of the planner alone:** a flight isn't displaced if there's a slot that only displaces
 flights below it.

@@ -4,6 +4,7 @@ import json { Json }
 import time { Date }
 import server/http { Request, SignedIn }
 import server/verbs { Verbs }
+import ./airstrip { StandNumber }
 import ./flight { Stage, stage_of }
 import ./flight_view { FlightView }
 import ./overstays
@@ -35,7 +36,7 @@ fn list(caller: SignedIn<Text>, request: Request, wanted: Wanted) -> Page<Flight
   })
 }
 
-data Schedule is Json { blocked_stands: List<Int>, flights: List<FlightView> }
+data Schedule is Json { blocked_stands: List<StandNumber>, flights: List<FlightView> }
 
 // The flights that hold a slot that day, in the order that they land.
 fn schedule(_: SignedIn<Text>, request: Request, date: Date) -> Schedule {
@@ -46,6 +47,7 @@ fn schedule(_: SignedIn<Text>, request: Request, date: Date) -> Schedule {
       .filter(((id, _)) => state.flight(id).as_of(now).held_slot() is not none)
       .sorted_by(((_, slot)) => slot.landing.start)
       .map(((id, _)) => FlightView(state, id, state.flight(id), now))
-    Schedule { blocked_stands: overstays.blocked_stands(state, date, now), flights }
+    blocked_stands = overstays.blocks_on(state, date, now).map(block => block.stand)
+    Schedule { blocked_stands, flights }
   })
 }

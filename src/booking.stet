@@ -10,7 +10,7 @@ import ./flight { Flight }
 import ./offers
 import ./overstays
 import ./planner { Hold }
-import ./slots { Load, Need, Slot, Window }
+import ./slots { Block, Load, Need, Slot, Window }
 import ./state { State }
 import ./ticks { micros_at }
 
@@ -48,10 +48,13 @@ spec fn Arrival.can_take(self, slot: Slot, state: State, now: Moment) -> Bool {
   @is_in_time(slot, now) and overstays.is_usable(state, @date, slot, @load(), now)
 }
 
-fn Arrival.need(self, day: Day, now: Moment) -> Need {
+fn Arrival.need(self, day: Day, take blocks: List<Block>, now: Moment) -> Need {
   claim result.load == @load()
   claim every slot: Slot {
-    slot.meets(result, day) == (slot.serves(@load(), day) and @is_in_time(slot, now))
+    slot.meets(result, day)
+      == (slot.serves(@load(), day)
+        and @is_in_time(slot, now)
+        and not slots.is_kept_off(slot.stand, slot.landing.start, blocks))
   }
 
   soonest = now + @flying_time()
@@ -61,7 +64,7 @@ fn Arrival.need(self, day: Day, now: Moment) -> Need {
     unloaded_by: @unloaded_by.map(ticks.at_or_before) else day.daylight.end,
   }
 
-  Need { load: Load { aircraft: @aircraft, kg: @kg, equipment: @equipment }, window }
+  Need { load: Load { aircraft: @aircraft, kg: @kg, equipment: @equipment }, window, blocks }
 }
 
 // An offer that has lapsed is in nobody's way.
@@ -214,10 +217,9 @@ pub fn book(edit state: State, id: Str, agency: Member, arrival: Arrival, now: M
 
   priority = state.priorities.get(arrival.cargo)
     else fail error.bad_request("the coordinator hasn't ranked that cargo", code: "unknown_cargo")
-  planned = state.days.get(arrival.date)
+  day = state.days.get(arrival.date)
     else fail error.conflict("the airstrip isn't open that day", code: "closed")
-  day = overstays.usable_part(state, arrival.date, planned, now)
-  need = arrival.need(day, now)
+  need = arrival.need(day, overstays.blocks_on(state, arrival.date, now), now)
   offers.withdraw_lapsed(edit state, now)
   holds = state.holds_on(arrival.date, now)
 
@@ -324,11 +326,14 @@ proof fn others_stay_well_placed(before: State, after: State) {
 
 // Says why a request found no slot, so that the agency knows what to change.
 fn refusal(day: Day, need: Need) -> error.Error {
-  if not day.stands.any(stand => need.load.fits_on(stand)) {
+  // An early plane counts as a flight that's in the way, and not as a stand that's out of use.
+  all_day = need.blocks.filter(block => block.until is none)
+  usable = day.stands.filter(stand => not all_day.any(block => block.stand == stand.number))
+  if not usable.any(stand => need.load.fits_on(stand)) {
     error.conflict("no stand for that aircraft is usable that day", code: "no_stand")
   } else if not day.crews.any(crew => need.load.can_use(crew)) {
     error.conflict("no crew can unload that cargo that day", code: "no_crew")
-  } else if planner.best_free_slot(day, need, []) is none {
+  } else if planner.best_free_slot(day, Need { ..need, blocks: all_day }, []) is none {
     error.conflict(
       "the flight can't arrive, unload and leave in daylight within those times",
       code: "no_time",

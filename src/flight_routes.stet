@@ -11,6 +11,7 @@ import ./flight { Flight, Report, stage_of }
 import ./flight_view { FlightView }
 import ./offers
 import ./overstays
+import ./slots
 import ./state { State, database }
 import ./ticks
 
@@ -90,7 +91,8 @@ fn accept_offer(
       fail error.conflict("that isn't the flight's latest offer", code: "offer_changed")
     }
 
-    if overstays.blocked_stands(state, flight.date, tx.now).has(slot.stand) {
+    blocks = overstays.blocks_on(state, flight.date, tx.now)
+    if slots.is_kept_off(slot.stand, slot.landing.start, blocks) {
       fail error.conflict(
         "another plane is blocking that stand, so ask for a new offer",
         code: "stand_blocked",

@@ -6,7 +6,7 @@ import ./calendar
 import ./flight { Flight }
 import ./overstays
 import ./planner { Hold }
-import ./slots { Need, Slot, Window }
+import ./slots { Block, Need, Slot, Window }
 import ./state { State }
 import ./ticks { Tick }
 
@@ -45,8 +45,8 @@ pub spec fn has_offer_if_room(flight: Flight, state: State, now: Moment) -> Bool
   }
 }
 
-// A day's usable part, and the slots that are held on it.
-data Schedule { day: Day, holds: List<Hold> }
+// A day, its blocked stands, and the slots that are held on it.
+data Schedule { day: Day, blocks: List<Block>, holds: List<Hold> }
 
 // What was read earlier in the change is still true.
 spec fn are_current(schedules: Map<Date, Schedule>, state: State, now: Moment) -> Bool {
@@ -56,7 +56,9 @@ spec fn are_current(schedules: Map<Date, Schedule>, state: State, now: Moment) -
 }
 
 spec fn Schedule.is_current(self, state: State, date: Date, now: Moment) -> Bool {
-  overstays.is_usable_part(@day, state, date, now) and state.has_holds(@holds, date)
+  state.days.row(date) == @day
+    and overstays.are_true_blocks(@blocks, state, date, now)
+    and state.has_holds(@holds, date)
 }
 
 // A flight isn't offered a day before the one that it asked for, whose hours may have changed
@@ -94,14 +96,15 @@ fn find_offer(
 
     schedule = schedules.get_or_insert_by(date, () => {
       Schedule {
-        day: overstays.usable_part(state, date, state.day(date), now),
+        day: state.day(date),
+        blocks: overstays.blocks_on(state, date, now),
         holds: state.holds_on(date, now),
       }
     })
 
     closes = schedule.day.daylight.end
     window = Window { land_from, land_by: closes, unloaded_by: closes }
-    need = Need { load: copy flight.load, window }
+    need = Need { load: copy flight.load, window, blocks: schedule.blocks }
     if planner.best_free_slot(schedule.day, need, schedule.holds) is some(slot) {
       return (date, slot)
     }

@@ -1,6 +1,6 @@
 // Finds room for one more flight among slots that are already taken.
 import ./airstrip { Crew, Day, StandNumber }
-import ./slots { Load, Need, Slot }
+import ./slots { Load, Need, Slot, is_kept_off }
 import ./ticks { Span, Tick }
 
 // The slot gives the flight all that it needs, and is in nobody's way.
@@ -80,6 +80,7 @@ spec fn is_open(opening: Opening, day: Day, need: Need, taken: [Slot]) -> Bool {
     and landing.end == landing.start + need.load.aircraft.runway_ticks
     and opening.leave_by <= day.daylight.end
     and day.stands.any(stand => stand.number == opening.stand and need.load.fits_on(stand))
+    and not is_kept_off(opening.stand, landing.start, need.blocks)
     and is_vacant(opening.stand, landing.start, opening.leave_by, taken)
     and every other in taken { not other.uses_runway_in(landing) }
 }
@@ -143,7 +144,7 @@ fn openings_at(start: Tick, day: Day, need: Need, taken: [Slot]) -> List<Opening
   if taken.any(other => other.uses_runway_in(landing)) { return [] }
   var found = List<Opening>()
   for stand in day.stands {
-    if not need.load.fits_on(stand) { continue }
+    if not need.load.fits_on(stand) or is_kept_off(stand.number, start, need.blocks) { continue }
     leave_by = vacant_until(stand.number, start, day.daylight.end, taken)
     found.push(Opening { landing, stand: stand.number, leave_by })
   }
@@ -209,7 +210,7 @@ fn slots_with_crew(
     }
   }
 
-  Need { load, window } = need
+  Need { load, window, blocks: _ } = need
   (runway, crew_busy) = (runway_times(taken), crew_times(taken, crew))
   (on_runway, to_unload) = (load.aircraft.runway_ticks, load.unloading_ticks(crew))
   var found = List<Slot>()

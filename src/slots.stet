@@ -107,15 +107,23 @@ pub fn Slot.clashes(self, other: Slot) -> Bool {
 // When an agency can use a slot.
 pub data Window { land_from: Tick, land_by: Tick, unloaded_by: Tick }
 
-pub data Need { load: Load, window: Window }
+// A stand that can't be given out for a slot that begins before `until`, or all day if that's none.
+pub data Block { stand: StandNumber, until: Tick? }
+
+pub fn is_kept_off(stand: Int, start: Tick, blocks: [Block]) -> Bool {
+  blocks.any(block => block.stand == stand and not (block.until is some(end) and end <= start))
+}
+
+pub data Need { load: Load, window: Window, blocks: List<Block> = [] }
 
 pub fn Slot.meets(self, need: Need, day: Day) -> Bool {
   @serves(need.load, day)
     and need.window.land_from <= @landing.start <= need.window.land_by
     and @unloading.end <= need.window.unloaded_by
+    and not is_kept_off(@stand, @landing.start, need.blocks)
 }
 
-pub spec fn stand_size(slot: Slot, day: Day) -> Aircraft? {
+spec fn stand_size(slot: Slot, day: Day) -> Aircraft? {
   day.stands.first_where(stand => stand.number == slot.stand)?.largest
 }
 
