@@ -152,3 +152,23 @@ test "a stand with an overdue plane is blocked all day, even if it has an early 
     expect request_arrival(ann, blood(:large, "14:00", "15:00")).text_at("error") == "no_stand"
   })
 }
+
+test "a second plane for one stand blocks another, until one of them leaves" {
+  with_server(() => {
+    ann = open_airstrip()
+    stuck = book_first_flight(ann)
+    next = book(ann, tents(:small, 6_000, "06:15"), 1, "06:15", "07:25")
+    wait_until("06:16")
+    for id in [stuck, next] { expect report(ann, id, :landed).status() == 200 }
+    expect blocked_on(ann, today) == "[1,3]" and blocked_on(ann, tomorrow) == "[]"
+    wanted = Arrival { ..tents(:small, 3_000, "06:20"), land_by: at("06:30") }
+    _ = book(ann, wanted, 2, "06:20", "07:00")
+    refusal = request_arrival(ann, wanted)
+    expect refusal.status() == 409 and refusal.text_at("error") == "no_room"
+    expect request_arrival(ann, blood(:large, "14:00", "15:00")).text_at("error") == "no_stand"
+
+    expect report(ann, stuck, :departed).status() == 200
+    expect blocked_on(ann, today) == "[]"
+    _ = book(ann, wanted, 3, "06:25", "07:05")
+  })
+}

@@ -57,3 +57,36 @@ test "an offer of a stand that has since been blocked has to be renewed" {
     expect accept(ann, id, 2).int_at("booking.stand") == 3
   })
 }
+
+test "each extra plane blocks the lowest of equal stands, and takes no booking away" {
+  with_server(() => {
+    (tower, ann, _) = open_airstrip()
+    ids = ["10:30", "12:00", "13:30", "15:00"].map(landing => book_at(ann, "tents", landing))
+    beside = request_arrival(ann, arrival("tents", "10:35"))
+    expect beside.int_at("booking.stand") == 2
+    for place, blocked in ["[1]", "[1,2]", "[1,2,3]", "[1,2,3]"] {
+      expect report(tower, ids[place], :landed).int_at("booking.stand") == 1
+      expect ann.get("/days/2027-03-01/schedule").json_at("blocked_stands") == blocked
+    }
+
+    expect ann.get("/flights/{beside.text_at("id")}").body == beside.body
+  })
+}
+
+test "an extra plane isn't put on a stand that has a plane, or is blocked already" {
+  with_server(() => {
+    (tower, ann, _) = open_airstrip()
+    ids = ["10:30", "12:00"].map(landing => book_at(ann, "tents", landing))
+    is_overdue = each(false, true)
+    beside = book_at(ann, "tents", "10:35")
+    expect report(ann, beside, if is_overdue { :airborne } else { :landed }).int_at("booking.stand")
+      == 2
+    wait_until(if is_overdue { "11:45" } else { "10:35" })
+    for id in ids {
+      expect report(tower, id, :landed).int_at("booking.stand") == 1
+    }
+
+    expect ann.get("/days/2027-03-01/schedule").json_at("blocked_stands")
+      == if is_overdue { "[1,2,3]" } else { "[1,3]" }
+  })
+}
