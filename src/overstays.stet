@@ -1,6 +1,6 @@
 // A plane that's there outside its booking, as when it breaks down, still fills its stand.
 import time { Date }
-import ./airstrip { StandNumber }
+import ./airstrip { Day, Stand, StandNumber }
 import ./calendar
 import ./flight { Flight }
 import ./slots { Block, Load, Slot }
@@ -29,11 +29,58 @@ spec fn has_early(state: State, stand: Int, tick: Int) -> Bool {
   }
 }
 
+pub spec fn has_landed_for(stand: Int, state: State, id: Str) -> Bool {
+  state.flights.row(id)?.status is some(:landed(slot)) and slot.stand == stand
+}
+
+// Counts up to three, which is enough to fill the airstrip.
+spec fn planes_for(stand: Int, state: State) -> Int {
+  has_one = any a: Text { has_landed_for(stand, state, a) }
+  has_two = any a: Text {
+    has_landed_for(stand, state, a) and any b: Text { has_landed_for(stand, state, b) and a != b }
+  }
+
+  has_three = any a: Text {
+    has_landed_for(stand, state, a) and any b: Text {
+      has_landed_for(stand, state, b)
+        and a != b
+        and any c: Text { has_landed_for(stand, state, c) and a != c and b != c }
+    }
+  }
+
+  if has_three { 3 } else if has_two { 2 } else if has_one { 1 } else { 0 }
+}
+
+spec fn is_spare(state: State, stand: Int, tick: Int) -> Bool {
+  planes_for(stand, state) == 0 and not has_overdue(state, stand, tick)
+}
+
+spec fn is_first_spare(state: State, day: Day, stand: Stand, tick: Int) -> Bool {
+  every other in day.stands {
+    not is_spare(state, other.number, tick)
+      or other.largest.rank < stand.largest.rank
+      or (other.largest == stand.largest and stand.number <= other.number)
+  }
+}
+
+// A stand's second plane takes the first spare stand, and its third takes the only other. If two
+// stands have a second plane, at most one is spare.
+spec fn has_extra_plane(state: State, date: Date, number: Int, tick: Int) -> Bool {
+  day = state.days.row(date) else return false
+  most = max(planes_for(1, state), max(planes_for(2, state), planes_for(3, state)))
+  is_spare(state, number, tick) and any stand in day.stands {
+    stand.number == number
+      and (most == 3 or (most == 2 and is_first_spare(state, day, stand, tick)))
+  }
+}
+
 // That stand can't be given out for a slot that begins at `start`.
 pub spec fn is_blocked(state: State, date: Date, stand: Int, start: Int, now: Moment) -> Bool {
   tick = ticks.at_or_before(now)
   calendar.closes_next(state.days, date, tick)
-    and (has_overdue(state, stand, tick) or has_early(state, stand, max(tick, start)))
+    and (has_overdue(state, stand, tick)
+      or has_early(state, stand, max(tick, start))
+      or has_extra_plane(state, date, stand, tick))
 }
 
 pub spec fn is_usable(state: State, date: Date, slot: Slot, load: Load, now: Moment) -> Bool {

@@ -1,9 +1,10 @@
 // Rules that look past the rows that a change edits. `State.rules` has them proved for every
 // route, and they never run.
 import time { Date }
+import ./calendar
 import ./offers
 import ./overstays
-import ./slots { Slot, is_on_ground, share_something_at }
+import ./slots { Load, Slot, is_on_ground, share_something_at }
 import ./state { State }
 import ./ticks { Tick }
 
@@ -80,4 +81,52 @@ pub proof fn at_most_three_on_ground(state: State, now: Moment, tick: Tick, ids:
   flights_share_nothing(state, now, tick, ids[1], ids[2])
   flights_share_nothing(state, now, tick, ids[1], ids[3])
   flights_share_nothing(state, now, tick, ids[2], ids[3])
+}
+
+// The slot is today's, and could be given to a plane that landed at this moment.
+spec fn is_free_now(state: State, date: Date, slot: Slot, now: Moment) -> Bool {
+  slot.landing.start == ticks.at_or_before(now)
+    and now < ticks.moment_of(slot.landing.start + 1)
+    and calendar.closes_next(state.days, date, slot.landing.start)
+    and state.is_clear(slot, date)
+    and any load: Load { overstays.is_usable(state, date, slot, load, now) }
+}
+
+spec fn has_landed(state: State, id: Str) -> Bool {
+  state.flights.row(id)?.status is some(:landed(_))
+}
+
+// Rule 11, for a plane's own stand, whether it's early, on time or overdue.
+pub proof fn landed_plane_keeps_its_stand(state: State, date: Date, free: Slot, now: Moment) {
+  require is_safe(state, now) and is_free_now(state, date, free, now)
+  claim every id: Text { not overstays.has_landed_for(free.stand, state, id) }
+
+  spec tick = free.landing.start
+  prove every id: Text {
+    if state.flights.row(id) is some(flight)
+        and flight.status is :landed(slot)
+        and is_on_ground(slot, tick) {
+      not is_over(slot, now) and flight.date == date
+    }
+  }
+}
+
+// Whichever stands they were booked for, two planes leave at most one free, and three leave none.
+pub proof fn each_landed_plane_keeps_a_stand(
+  state: State,
+  date: Date,
+  free: Slot,
+  other: Slot,
+  now: Moment,
+  ids: [Text; 3],
+) {
+  require is_safe(state, now)
+    and is_free_now(state, date, free, now)
+    and is_free_now(state, date, other, now)
+  require has_landed(state, ids[0]) and has_landed(state, ids[1]) and ids[0] != ids[1]
+  claim other.stand == free.stand
+  claim if has_landed(state, ids[2]) { ids[2] == ids[0] or ids[2] == ids[1] }
+
+  landed_plane_keeps_its_stand(state, date, free, now)
+  landed_plane_keeps_its_stand(state, date, other, now)
 }

@@ -9,7 +9,7 @@ import ./ticks { Span }
 type Score = (Int, Int, Int, Int)
 
 // This is also how many ticks it holds the runway for.
-table size_of(aircraft: Aircraft) -> Int {
+pub table size_of(aircraft: Aircraft) -> Int {
   :small  => 1
   :medium => 2
   :large  => 3

@@ -73,13 +73,34 @@ fn Model.early_slots(self, date: Date) -> List<Slot> {
   @landed_slots().filter(slot => @closes_next(date) and @minute / 5 < slot.landing.start)
 }
 
-fn Model.is_blocked_all_day(self, date: Date, stand: Int) -> Bool {
+fn Model.has_overdue(self, stand: Int) -> Bool {
   now = @minute / 5
-  @closes_next(date) and @plans.any(plan => {
+  @plans.any(plan => {
     slot = plan.slot else return false
     is_expected = plan.stage is :airborne and @open_dates(now).has(plan.date)
     slot.stand == stand and (plan.stage is :landed or is_expected) and now >= slot.departure.end
   })
+}
+
+// Parks the planes one at a time, and returns where those that found their own stand taken went.
+fn Model.guessed_stands(self, date: Date) -> List<Int> {
+  own = @landed_slots().map(slot => slot.stand)
+  var guessed = List<Int>()
+  for at, stand in own {
+    if not own[..at].has(stand) { continue }
+    left = @days[date].stands.filter(
+      it => not (own.has(it.number) or guessed.has(it.number) or @has_overdue(it.number))
+    )
+    if left.max_by(it => (slow_search.size_of(it.largest), -it.number)) is some(best) {
+      guessed.push(best.number)
+    }
+  }
+
+  guessed
+}
+
+fn Model.is_blocked_all_day(self, date: Date, stand: Int) -> Bool {
+  @closes_next(date) and (@has_overdue(stand) or @guessed_stands(date).has(stand))
 }
 
 pub fn Model.is_blocked(self, date: Date, stand: Int) -> Bool {
