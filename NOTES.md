@@ -1,10 +1,9 @@
 # Notes
 
 ## Open questions
-- **Should two planes that are reported on one stand block a second stand?** Taken as no. If a
-  flight lands for a stand where a plane is stuck, the other two stands are still given out, so four
-  planes can be on the ground unless the coordinator takes one away. The alternative is for a
-  `landed` report to say where the plane really parked.
+- **Should a landed plane block another stand if the day doesn't list its own?** Taken as no, since
+  it's still on a stand of its own. So if a plane is stuck on stand 3, and the next day lists only
+  stands 1 and 2, both are given out. The same goes for a plane that lands a day early.
 
 ## Rules that must always hold
 1. No flight is given a landing without a stand until its departure, a crew that can unload it and
@@ -22,6 +21,8 @@
    the flights that stay.
 9. No take-off is accepted for a slot whose departure has ended.
 10. No flight is displaced or refused because of a block that the rules below don't call for.
+11. Each plane that's reported landed keeps one stand from being given out while it's there, as far
+    as the stands go.
 
 ## Other rules
 - Time moves in steps of five minutes. Daylight and a request's times are rounded inward.
@@ -60,6 +61,9 @@
 - Stands are blocked only on the next day to close. An overdue plane blocks its stand for all of that
   day. One that has landed early blocks it against slots that begin before its own booked landing,
   and the schedule lists the stand as blocked until then.
+- While several planes are reported landed for one stand, each beyond the first blocks one more
+  stand, as an overdue plane would. It's chosen among that day's stands that aren't blocked already
+  and have no plane reported landed: the largest, and then the lowest number. There may be none left.
 - A block holds against bookings, offers and acceptances, whatever their priority.
 - A request that only an early plane keeps out gets `no_room`. It gets `no_stand` if every stand that
   would take it is blocked all day. Accepting an offer that any block keeps out gets `stand_blocked`.

@@ -49,6 +49,10 @@ stand day after day, and one that's still `airborne` does until its own day clos
 `GET /flights?status=airborne&status=landed` finds such flights. A plane that has landed early
 blocks its stand only against slots that begin before its own.
 
+**Where an extra plane parks is a guess,** since nobody reports it. While several planes are `landed`
+for one stand, each beyond the first blocks the largest stand that's left, all day. Flights that
+are already booked keep their bookings, so they can still find the airstrip full.
+
 **Don't set the server's clock back.** It's trusted, so a flight that was due to take off, and hasn't
 been reported `airborne`, could be displaced while it's in the air.
 
@@ -108,6 +112,9 @@ The numbers are those of the rules in [NOTES.md](NOTES.md).
   come do two flights, of any dates, have the runway, a stand or a crew, and four are never booked
   on the ground. This supposes that the clock isn't set back to before the end of a visit whose day
   has since been changed.
+- (11) On the same terms, the stand of a plane that's reported landed isn't free for a landing at
+  that moment. Two such planes leave at most one stand free then, and three leave none, whichever
+  stands they were booked for. Later slots suppose that a plane which isn't overdue leaves on time.
 
 **Proved of what the booking code saves,** for any request and any stored data. A route that booked
 flights some other way would need its own claims.

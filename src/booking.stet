@@ -191,6 +191,8 @@ pub fn book(edit state: State, id: Str, agency: Member, arrival: Arrival, now: M
     }
   }
 
+  claim if succeeds { overstays.have_same_blocks(before, state, now) }
+
   // Rule 8. None of those slots is better.
   claim if succeeds
       and result.status is :booked(chosen)
@@ -275,6 +277,7 @@ pub fn book(edit state: State, id: Str, agency: Member, arrival: Arrival, now: M
 
   prove state.is_well_placed(id)
   proof others_stay_well_placed(before, state)
+  proof overstays.only_reports_move_blocks(before, state, now)
   flight
 }
 

@@ -109,9 +109,11 @@ fn renew_offer(caller: SignedIn<Text>, request: Request, id: Str) -> Response {
   database.write(request, caller, (state, tx) => {
     flight = own_flight(state, tx, id)
     if flight.status is not :displaced | :offered(_) { fail wrong_status(flight) }
+    spec before = state
     state.flights.put(id, Flight { ..flight, status: :displaced })
     offers.withdraw_lapsed(edit state, tx.now)
     offers.make_offers(edit state, [id], tx.now)
+    proof overstays.only_reports_move_blocks(before, state, tx.now)
     if state.flight(id).status is :displaced {
       fail error.conflict("there's no free slot to offer", code: "no_room")
     }

@@ -139,6 +139,8 @@ pub fn make_offers(edit state: State, ids: [Text], now: Moment) {
     if (old state).is_well_placed(id) { state.is_well_placed(id) }
   }
 
+  claim overstays.have_same_blocks(old state, state, now)
+
   // A hundred flights may search the same week, so each day is read only once.
   var schedules = Map<Date, Schedule>()
   for at, id in ids {
@@ -148,6 +150,7 @@ pub fn make_offers(edit state: State, ids: [Text], now: Moment) {
     }
 
     invariant are_current(schedules, state, now)
+    invariant overstays.have_same_blocks(old state, state, now)
     invariant every other: Text {
       if (old state).is_well_placed(other) { state.is_well_placed(other) }
     }
@@ -162,7 +165,9 @@ pub fn make_offers(edit state: State, ids: [Text], now: Moment) {
     (date, slot) = find_offer(state, edit schedules, flight, now) else continue
     offered = Flight { ..flight, date, status: :offered(slot), offers_made: flight.offers_made + 1 }
     schedules[date].holds.push(state.hold_of(id, offered, slot, now))
+    spec before = state
     state.flights.put(id, offered)
+    proof overstays.only_reports_move_blocks(before, state, now)
   }
 }
 

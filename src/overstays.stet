@@ -35,6 +35,7 @@ pub spec fn has_landed_for(stand: Int, state: State, id: Str) -> Bool {
 
 // Counts up to three, which is enough to fill the airstrip.
 spec fn planes_for(stand: Int, state: State) -> Int {
+  opaque
   has_one = any a: Text { has_landed_for(stand, state, a) }
   has_two = any a: Text {
     has_landed_for(stand, state, a) and any b: Text { has_landed_for(stand, state, b) and a != b }
@@ -76,11 +77,50 @@ spec fn has_extra_plane(state: State, date: Date, number: Int, tick: Int) -> Boo
 
 // That stand can't be given out for a slot that begins at `start`.
 pub spec fn is_blocked(state: State, date: Date, stand: Int, start: Int, now: Moment) -> Bool {
+  opaque
   tick = ticks.at_or_before(now)
   calendar.closes_next(state.days, date, tick)
     and (has_overdue(state, stand, tick)
       or has_early(state, stand, max(tick, start))
       or has_extra_plane(state, date, stand, tick))
+}
+
+pub spec fn have_same_blocks(before: State, after: State, now: Moment) -> Bool {
+  every date: Date {
+    every stand: StandNumber {
+      every start: Tick {
+        is_blocked(before, date, stand, start, now) == is_blocked(after, date, stand, start, now)
+      }
+    }
+  }
+}
+
+spec fn is_under_way(state: State, id: Str) -> Bool {
+  state.flights.row(id) is some(flight) and flight.status is :airborne(_) | :landed(_)
+}
+
+// So bookings and offers neither add a block nor lift one.
+pub proof fn only_reports_move_blocks(before: State, after: State, now: Moment) {
+  require identical(before.days, after.days)
+  require every id: Text {
+    if is_under_way(before, id) or is_under_way(after, id) {
+      before.flights.row(id) == after.flights.row(id)
+    }
+  }
+
+  claim have_same_blocks(before, after, now)
+
+  spec tick = ticks.at_or_before(now)
+  prove every stand: Int {
+    every id: Text {
+      has_landed_for(stand, before, id) == has_landed_for(stand, after, id)
+    }
+  }
+
+  prove every stand: Int { planes_for(stand, before) == planes_for(stand, after) }
+  prove every stand: Int {
+    has_overdue(before, stand, tick) == has_overdue(after, stand, tick)
+  }
 }
 
 pub spec fn is_usable(state: State, date: Date, slot: Slot, load: Load, now: Moment) -> Bool {
@@ -104,8 +144,15 @@ pub fn blocks_on(state: State, date: Date, now: Moment) -> List<Block> {
 
   tick = ticks.at_or_before(now)
   if not calendar.is_next_to_close(state, date, tick) { return [] }
-  under_way = state.flights.all_by(it => it.under_way).to_list()
-  prove are_under_way(under_way, state)
+  occupancies = occupancies_at(state, tick)
+  prove every stand: StandNumber {
+    occupancies[stand - 1].is_spare() == is_spare(state, stand, tick)
+  }
+
+  guessed = stands_of_extra_planes(state.day(date), occupancies)
+  prove every stand: StandNumber {
+    guessed.has(stand) == has_extra_plane(state, date, stand, tick)
+  }
 
   var blocks = List<Block>()
   for stand in 1..4 {
@@ -116,8 +163,8 @@ pub fn blocks_on(state: State, date: Date, now: Moment) -> List<Block> {
       }
     }
 
-    occupancy = occupancy_of(stand, under_way, state, tick)
-    if occupancy.has_overdue {
+    occupancy = occupancies[stand - 1]
+    if occupancy.has_overdue or guessed.has(stand) {
       blocks.push(Block { stand, until: none })  // Nobody knows when it will leave.
     } else if tick < occupancy.early_until {
       blocks.push(Block { stand, until: occupancy.early_until })
@@ -128,38 +175,75 @@ pub fn blocks_on(state: State, date: Date, now: Moment) -> List<Block> {
 }
 
 // What the reports say of one stand. If it has no early plane, `early_until` is now.
-data Occupancy { has_overdue: Bool, early_until: Tick }
+data Occupancy { landed: Size, has_overdue: Bool, early_until: Tick }
+
+spec fn Occupancy.is_true(self, state: State, stand: Int, now: Int) -> Bool {
+  min(@landed, 3) == planes_for(stand, state)
+    and @has_overdue == has_overdue(state, stand, now)
+    and every start: Tick {
+      if now <= start { (start < @early_until) == has_early(state, stand, start) }
+    }
+}
+
+fn Occupancy.is_spare(self) -> Bool { @landed == 0 and not @has_overdue }
+
+// Nobody reports where a plane parked when its own stand was taken, so this is a guess.
+fn stands_of_extra_planes(day: Day, occupancies: [Occupancy; 3]) -> List<StandNumber> {
+  spare = day.stands.filter(stand => occupancies[stand.number - 1].is_spare())
+  first = spare.min_by(stand => (-stand.largest.rank, stand.number)) else return []
+
+  // Only the most crowded stand matters, since if two have planes then at most one is spare.
+  match max(occupancies[0].landed, max(occupancies[1].landed, occupancies[2].landed)) {
+    0 | 1 => []
+    2 => [first.number]
+    else => spare.map(stand => stand.number)
+  }
+}
 
 spec fn are_under_way(rows: [(Text, Flight)], state: State) -> Bool {
   are_stored = every (id, flight) in rows { state.flights.row(id) == flight }
   are_stored and every id: Text {
-    if state.flights.row(id) is some(flight) and flight.status is :airborne(_) | :landed(_) {
+    if is_under_way(state, id) {
       any row in rows { row.0 == id }
     }
   }
 }
 
+fn occupancies_at(state: State, now: Tick) -> [Occupancy; 3] {
+  claim every stand: StandNumber { result[stand - 1].is_true(state, stand, now) }
+
+  rows = state.flights.all_by(it => it.under_way).to_list()
+  prove are_under_way(rows, state)
+  [
+    occupancy_of(1, rows, state, now),
+    occupancy_of(2, rows, state, now),
+    occupancy_of(3, rows, state, now),
+  ]
+}
+
 fn occupancy_of(stand: Int, under_way: [(Text, Flight)], state: State, now: Tick) -> Occupancy {
   proved require are_under_way(under_way, state)
-  claim result.has_overdue == has_overdue(state, stand, now)
-  claim now <= result.early_until and every start: Tick {
-    if now <= start {
-      (start < result.early_until) == has_early(state, stand, start)
-    }
-  }
+  claim result.is_true(state, stand, now)
 
-  var early_until = now
-  for at, (_, flight) in under_way {
+  var landed = Set<Text>(), early_until = now
+  for at, (id, flight) in under_way {
+    invariant every other: Text {
+      landed.has(other)
+        == (has_landed_for(stand, state, other) and any row in under_way[..at] { row.0 == other })
+    }
+
     invariant every (_, seen) in under_way[..at] {
       if seen.status is :landed(slot) and slot.stand == stand { slot.landing.start <= early_until }
     }
 
     if flight.status is :landed(slot) and slot.stand == stand {
+      landed.add(id)
       early_until = max(early_until, slot.landing.start)
     }
   }
 
   Occupancy {
+    landed: landed.size,
     has_overdue: under_way.any(((_, flight)) => overdue_stand(state, flight, now) == stand),
     early_until,
   }
