@@ -191,6 +191,7 @@ pub fn book(edit state: State, id: Str, agency: Member, arrival: Arrival, now: M
     }
   }
 
+  // Those offers go by the same blocks as the booking.
   claim if succeeds { overstays.have_same_blocks(before, state, now) }
 
   // Rule 8. None of those slots is better.
@@ -233,6 +234,7 @@ pub fn book(edit state: State, id: Str, agency: Member, arrival: Arrival, now: M
     }
   }
 
+  // Nobody is left out.
   prove every other: Text {
     every it: Slot {
       if is_in_the_way(before, other, it, date, now) {
@@ -275,9 +277,8 @@ pub fn book(edit state: State, id: Str, agency: Member, arrival: Arrival, now: M
     }
   }
 
-  prove state.is_well_placed(id)
   proof others_stay_well_placed(before, state)
-  proof overstays.only_reports_move_blocks(before, state, now)
+  proof overstays.blocks_follow_flights_under_way(before, state, now)
   flight
 }
 

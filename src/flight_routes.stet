@@ -113,7 +113,7 @@ fn renew_offer(caller: SignedIn<Text>, request: Request, id: Str) -> Response {
     state.flights.put(id, Flight { ..flight, status: :displaced })
     offers.withdraw_lapsed(edit state, tx.now)
     offers.make_offers(edit state, [id], tx.now)
-    proof overstays.only_reports_move_blocks(before, state, tx.now)
+    proof overstays.blocks_follow_flights_under_way(before, state, tx.now)
     if state.flight(id).status is :displaced {
       fail error.conflict("there's no free slot to offer", code: "no_room")
     }

@@ -167,7 +167,7 @@ pub fn make_offers(edit state: State, ids: [Text], now: Moment) {
     schedules[date].holds.push(state.hold_of(id, offered, slot, now))
     spec before = state
     state.flights.put(id, offered)
-    proof overstays.only_reports_move_blocks(before, state, now)
+    proof overstays.blocks_follow_flights_under_way(before, state, now)
   }
 }
 

@@ -99,8 +99,8 @@ spec fn is_under_way(state: State, id: Str) -> Bool {
   state.flights.row(id) is some(flight) and flight.status is :airborne(_) | :landed(_)
 }
 
-// So bookings and offers neither add a block nor lift one.
-pub proof fn only_reports_move_blocks(before: State, after: State, now: Moment) {
+// Bookings and offers neither add a block nor lift one, since they leave these flights alone.
+pub proof fn blocks_follow_flights_under_way(before: State, after: State, now: Moment) {
   require identical(before.days, after.days)
   require every id: Text {
     if is_under_way(before, id) or is_under_way(after, id) {
@@ -196,7 +196,7 @@ fn stands_of_extra_planes(day: Day, occupancies: [Occupancy; 3]) -> List<StandNu
   match max(occupancies[0].landed, max(occupancies[1].landed, occupancies[2].landed)) {
     0 | 1 => []
     2 => [first.number]
-    else => spare.map(stand => stand.number)
+    else => spare.map(stand => stand.number)  // There are at most two.
   }
 }
 
@@ -213,7 +213,6 @@ fn occupancies_at(state: State, now: Tick) -> [Occupancy; 3] {
   claim every stand: StandNumber { result[stand - 1].is_true(state, stand, now) }
 
   rows = state.flights.all_by(it => it.under_way).to_list()
-  prove are_under_way(rows, state)
   [
     occupancy_of(1, rows, state, now),
     occupancy_of(2, rows, state, now),

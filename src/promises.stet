@@ -101,6 +101,7 @@ pub proof fn landed_plane_keeps_its_stand(state: State, date: Date, free: Slot, 
   require is_safe(state, now) and is_free_now(state, date, free, now)
   claim every id: Text { not overstays.has_landed_for(free.stand, state, id) }
 
+  // An early or overdue plane blocks the stand. One that's on time holds it, on today's schedule.
   spec tick = free.landing.start
   prove every id: Text {
     if state.flights.row(id) is some(flight)
