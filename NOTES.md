@@ -1,9 +1,11 @@
 # Notes
 
 ## Open questions
-- **Should a landed plane block another stand if the day doesn't list its own?** Taken as no, since
-  it's still on a stand of its own. So if a plane is stuck on stand 3, and the next day lists only
-  stands 1 and 2, both are given out. The same goes for a plane that lands a day early.
+- **Should a plane that's on a stand outside its booked times be `at_risk` when that stand is out?**
+  Taken as no, since `at_risk` goes by the slot that a flight holds. So a plane that's stuck on a
+  stand after its slot isn't flagged when the stand floods.
+- **Does the last look for offers, after an outage, include flights that were displaced before it?**
+  Taken as no. They stay `displaced` until they ask, as they do whenever room comes free.
 
 ## Rules that must always hold
 1. No flight is given a landing without a stand until its departure, a crew that can unload it and
@@ -11,11 +13,14 @@
 2. No two flights are given the runway, a stand or a crew at the same time, so there are never more
    than three planes booked on the ground.
 3. An airborne flight is never displaced.
-4. A flight is never displaced by one of equal or lower priority.
+4. A flight is displaced only by an outage that its slot meets, or by a more urgent flight that's new
+   or being replanned. It's never displaced by one of equal or lower priority.
 5. A flight is displaced only if putting it back would make the urgent booking impossible. Putting
    it back means giving it exactly the booking that it had. Impossible means that no time in the
-   whole window works, on any stand, with any crew, even if the plane waits on its stand.
-6. A displaced flight is told why, and is offered a replacement if there's room for one.
+   whole window works, on any stand, with any crew, even if the plane waits on its stand. For a
+   flight that's replanned, this is judged at its turn.
+6. A displaced flight is told of the outage or the flight that took its slot, and is offered a
+   replacement if there's room for one.
 7. Apart from displacement, only a flight's own agency or the coordinator can change it.
 8. No new booking, whether or not it displaces anyone, gets a worse slot than one that's free among
    the flights that stay.
@@ -23,9 +28,14 @@
 10. No flight is displaced or refused because of a block that the rules below don't call for.
 11. Each plane that's reported landed keeps one stand from being given out while it's there, as far
     as the stands go.
+12. No flight is given a slot that meets an outage, and only a flight that had landed or counted as
+    airborne keeps one. A slot meets an outage if it uses that thing during it: the runway to land
+    or depart, the stand to park, or the crew to unload.
+13. Only the coordinator reports or lifts an outage.
 
 ## Other rules
-- Time moves in steps of five minutes. Daylight and a request's times are rounded inward.
+- Time moves in steps of five minutes. Daylight and a request's times are rounded inward, and an
+  outage's outward.
 - A landing or a departure holds the runway for 5, 10 or 15 minutes, by the aircraft's size.
 - A stand is held from the start of the landing to the end of the departure, and never overnight.
 - One crew unloads a flight, without a break. The plane may wait on its stand for it, or to leave.
@@ -49,7 +59,11 @@
 - An offer is the best free slot from the flight's `land_from` on, in the first seven open days, and
   may miss its deadlines. It's never before the day that the flight asked for opens, by that day's
   hours as they are now. The most urgent displaced flight gets the first one.
-- An offer displaces nobody. It holds its slot as a booking does, and can be displaced like one.
+- Such an ordinary offer displaces nobody. Every offer holds its slot as a booking does, and can be
+  displaced like one.
+- An offer is `late` if it misses the date, `land_by` or `unloaded_by` that was asked for. Flights
+  that were saved before deadlines were kept have none. The oldest of them didn't keep their date
+  either, so it's taken to be the first day to close after their earliest landing.
 - An offer leaves at least 30 minutes to answer, and lapses when the flight would have to take off.
   A flight whose offer has lapsed, or which got none, is `displaced` until it asks for another,
   even if room comes free.
@@ -62,12 +76,27 @@
   day. One that has landed early blocks it against slots that begin before its own booked landing,
   and the schedule lists the stand as blocked until then.
 - While several planes are reported landed for one stand, each beyond the first blocks one more
-  stand, as an overdue plane would. It's chosen among that day's stands that aren't blocked already
-  and have no plane reported landed: the largest, and then the lowest number. There may be none left.
+  stand, as an overdue plane would. It's chosen among that day's stands that aren't blocked already,
+  aren't out at this moment and have no plane reported landed: the largest, and then the lowest
+  number. There may be none left.
+- A plane that's alone on a stand which the day doesn't list blocks no other.
 - A block holds against bookings, offers and acceptances, whatever their priority.
 - A request that only an early plane keeps out gets `no_room`. It gets `no_stand` if every stand that
   would take it is blocked all day. Accepting an offer that any block keeps out gets `stand_blocked`.
 - Flights that are already booked onto a blocked stand keep their bookings.
+- An outage lasts at most seven days as it's sent, and has to end after now. It may have begun
+  already, may overlap others, and applies to days that are opened later. Its stand needn't be listed
+  by any day, but its crew has to be, by a day that's open during some of it.
+- A request that only outages keep out gets `no_room`.
+- The bookings and offers that meet a new outage all lose their slots at once, unless rule 12 lets
+  them stay. They take turns, the most urgent first, and then whoever asked first. Each is offered
+  the slot that its request would get now, with 30 minutes to answer, and any flights that this
+  displaces join the turns. If the request would be refused, it gets an ordinary offer. Those that
+  are left with none look once more after the last turn, in the same order.
+- A flight's `displaced` lists each flight once, however often that one has made way for it.
+- A flight is `at_risk` while it holds a slot that meets an outage which hasn't ended or been lifted.
+  The reply to a report lists only the flights that meet that outage.
+- Lifting an outage moves nobody back. One that has ended can still be lifted.
 - A change to a day is refused while flights depend on a crew, a stand or daylight that it takes
   away. The refusal lists them, and the coordinator has to cancel or divert them first.
 - Which day is first or next goes by the days' hours, even if their dates are in another order.
