@@ -180,6 +180,8 @@ pub fn book(edit state: State, id: Str, agency: Member, arrival: Arrival, now: M
     soonest = now + 1m * arrival.flight_minutes
     result.date_asked == date
       and result.land_from == ticks.at_or_after(max(soonest, arrival.land_from else soonest))
+      and result.land_by == arrival.land_by.map(ticks.at_or_before)
+      and result.unloaded_by == arrival.unloaded_by.map(ticks.at_or_before)
   }
 
   // Rule 6. Each displaced flight has an offer, if there's room for one.
@@ -258,6 +260,8 @@ pub fn book(edit state: State, id: Str, agency: Member, arrival: Arrival, now: M
     status: :booked(slot),
     displaced: in_the_way.map(hold => hold.flight),
     date_asked: arrival.date,
+    land_by: arrival.land_by.map(ticks.at_or_before),
+    unloaded_by: arrival.unloaded_by.map(ticks.at_or_before),
   }
 
   state.flights.insert(id, flight)

@@ -1,5 +1,6 @@
 // Which of the airstrip's days come next.
 import time { Date }
+import ./flight { Flight }
 import ./state { Days, State }
 import ./ticks { Tick }
 
@@ -22,6 +23,13 @@ pub fn is_next_to_close(state: State, date: Date, tick: Tick) -> Bool {
 
   next = dates_from(state.days, tick, 1).first() else return false
   state.day(next).daylight.end == state.day(date).daylight.end
+}
+
+// The oldest flights didn't save their date, but their `land_from` was within its hours.
+pub fn date_asked(days: Days, flight: Flight) -> Date {
+  claim if flight.date_asked is some(date) { result == date }
+
+  flight.date_asked else dates_from(days, flight.land_from, 1).first() else flight.date
 }
 
 // Returns the first `count` days that haven't closed by that time. They're in the order of their

@@ -54,6 +54,8 @@ pub data Flight {
   displaced: List<Text> = [],  // the flights that made way for this one
   displacements: List<Displacement> = [],  // the times that it made way itself
   date_asked: Date? = none,  // Older flights have that day's opening in `land_from` instead.
+  land_by: Tick? = none,
+  unloaded_by: Tick? = none,
 }
 
 // The slot that's kept for this flight, and that others have to stay clear of.

@@ -4,6 +4,7 @@ import time { Date, Timestamp }
 import ./airstrip { Aircraft, Equipment }
 import ./cargo { Priority }
 import ./flight { Displacement, Flight, Stage, stage_of }
+import ./offers
 import ./slots { Resource, Slot }
 import ./state { State }
 import ./ticks { Span, timestamp }
@@ -64,7 +65,7 @@ fn describe(resource: Resource, slot: Slot) -> Text {
   }
 }
 
-pub data OfferView { number: Int, accept_before: Timestamp, slot: SlotView }
+pub data OfferView { number: Int, accept_before: Timestamp, late: Bool, slot: SlotView }
 
 pub data FlightView is Json {
   id: Text,
@@ -106,7 +107,13 @@ pub fn FlightView.new(state: State, id: Str, stored: Flight, now: Moment) -> Fli
       view.booking = SlotView(slot)
     :offered(slot) => {
       accept_before = Timestamp.of(flight.takeoff_for(slot))
-      view.offer = OfferView { number: flight.offers_made, accept_before, slot: SlotView(slot) }
+      late = offers.is_late(state, flight, slot)
+      view.offer = OfferView {
+        number: flight.offers_made,
+        accept_before,
+        late,
+        slot: SlotView(slot),
+      }
     }
     :canceled(by) => view.canceled_by = by
     :displaced | :diverted => {}

@@ -113,6 +113,14 @@ fn find_offer(
   none
 }
 
+// Returns whether that slot, on the flight's `date`, misses the date or a deadline that it asked
+// for.
+pub fn is_late(state: State, flight: Flight, slot: Slot) -> Bool {
+  flight.date != calendar.date_asked(state.days, flight)
+    or (flight.land_by is some(latest) and slot.landing.start > latest)
+    or (flight.unloaded_by is some(deadline) and slot.unloading.end > deadline)
+}
+
 // The flight was displaced, and all that has changed is that it has its next offer.
 pub spec fn got_offer(before: State, after: State, id: Str) -> Bool {
   was = before.flights.row(id) else return false

@@ -1,10 +1,12 @@
 import tasks
 import server/scenarios { kill, start }
 import ./booking { Arrival }
+import ./samples { day_with, flight_of, visit }
 import ./scenes {
   accept, arrival, at, book_at, day_form, open_airstrip, open_day, report, request_arrival,
   status_of, wait_until, with_server,
 }
+import ./ticks { Span }
 
 with scenarios
 
@@ -54,6 +56,36 @@ test "an offer leaves half an hour to answer, and then lapses" {
     scenarios.move_clock(-10m)
     expect accept(ann, id, 1).text_at("error") == "wrong_status"
   })
+}
+
+test "an offer is late only if it misses a deadline" {
+  (land_by, unloaded_by) = (each("12:04", "12:05"), each("13:09", "13:10"))
+  with_server(() => {
+    (_, ann, bo) = open_airstrip()
+    tents = Arrival {
+      ..arrival("tents", "12:00"),
+      land_by: at(land_by),
+      unloaded_by: at(unloaded_by),
+    }
+
+    id = request_arrival(ann, tents).text_at("id")
+    _ = book_at(bo, "blood", "12:00")
+
+    flight = ann.get("/flights/{id}")
+    expect flight.text_at("offer.slot.landing.start") == "2027-03-01T12:05:00Z"
+    expect flight.text_at("offer.slot.unloading.end") == "2027-03-01T13:10:00Z"
+    expect flight.json_at("offer.late") == "{land_by == "12:04" or unloaded_by == "13:09"}"
+  })
+}
+
+test "an offer on another day is late, even for a flight that didn't save its date" {
+  (today, tomorrow) = (time.date(Moment.epoch()), time.date(Moment.epoch() + 24h))
+  var state = State {}
+  state.days.put(today, day_with(1, 1))
+  state.days.put(tomorrow, Day { ..day_with(1, 1), daylight: Span { start: 288, end: 388 } })
+  flight = Flight { ..flight_of("ann", "tents", :displaced), date_asked: each(none, some(today)) }
+  expect not is_late(state, flight, visit(90, 100))
+  expect is_late(state, Flight { ..flight, date: tomorrow }, visit(288, 298))
 }
 
 test "a declined offer frees its slot" {

@@ -1,5 +1,7 @@
 // Small airstrips and requests for the tests of the planner. Their times are bare ticks.
+import time
 import ./airstrip { Aircraft, Crew, Day, Stand }
+import ./flight { Flight, Status }
 import ./slots { Load, Need, Slot, Window }
 import ./ticks { Span }
 
@@ -27,5 +29,20 @@ pub fn visit(start: Int, end: Int, stand: Int = 1, crew: Int = 1) -> Slot {
     crew: "crew-{crew}",
     unloading: Span { start: start + 1, end: end - 1 },
     departure: Span { start: end - 1, end },
+  }
+}
+
+pub fn flight_of(agency: Str, cargo: Str, status: Status) -> Flight {
+  load = need_for(100, 0, 0).load
+  Flight {
+    agency,
+    agency_name: agency,
+    callsign: "AID 1",
+    cargo,
+    load,
+    flying_time: 20m,
+    land_from: 0,
+    date: time.date(Moment.epoch()),
+    status,
   }
 }

@@ -2,24 +2,9 @@
 // would notice if a rule were weakened or removed.
 import tasks
 import ./flight { Displacement, Status }
-import ./samples { day_with, need_for, visit }
+import ./samples { day_with, flight_of, visit }
 
 const today = time.date(Moment.epoch())
-
-fn flight_of(agency: Str, cargo: Str, status: Status) -> Flight {
-  load = need_for(100, 0, 0).load
-  Flight {
-    agency,
-    agency_name: agency,
-    callsign: "AID 1",
-    cargo,
-    load,
-    flying_time: 20m,
-    land_from: 0,
-    date: today,
-    status,
-  }
-}
 
 // Returns the rule that refuses this edit by `user`, or none if it's allowed. At the start, Ann has
 // four flights of tents, which are "waiting", "flying", "offered" and "gone".
