@@ -1,6 +1,6 @@
-// Finds room for one more flight among slots that are already taken.
+// Finds room for one more flight among slots that are already taken, and around any outages.
 import ./airstrip { Crew, Day, StandNumber }
-import ./slots { Load, Need, Slot, is_kept_off }
+import ./slots { Facility, Load, Need, Outage, Slot, is_kept_off }
 import ./ticks { Span, Tick }
 
 // The slot gives the flight all that it needs, and is in nobody's way.
@@ -40,29 +40,43 @@ fn first_gap(busy: [Span], from: Tick, length: Int) -> Span {
   Span { start, end: start + length }
 }
 
-fn runway_times(taken: [Slot]) -> List<Span> {
-  claim in_order(result)
-  claim every span: Span {
-    is_gap(result, span.start, span.end) == every other in taken { not other.uses_runway_in(span) }
+spec fn is_in_service(what: Facility, start: Int, end: Int, outages: [Outage]) -> Bool {
+  every outage in outages {
+    outage.what != what or end <= outage.span.start or outage.span.end <= start
   }
-
-  (taken.map(slot => slot.landing) + taken.map(slot => slot.departure)).sorted_by(
-    span => span.start
-  )
 }
 
-fn crew_times(taken: [Slot], crew: Crew) -> List<Span> {
-  claim in_order(result)
+fn times_out(what: Facility, outages: [Outage]) -> List<Span> {
   claim every span: Span {
-    is_gap(result, span.start, span.end) == every other in taken {
-      not (other.crew == crew.name and span.overlaps(other.unloading))
-    }
+    is_gap(result, span.start, span.end) == is_in_service(what, span.start, span.end, outages)
   }
 
-  taken
-    .filter(slot => slot.crew == crew.name)
-    .map(slot => slot.unloading)
-    .sorted_by(span => span.start)
+  outages.filter_map(outage => if outage.what == what { outage.span } else { none })
+}
+
+fn runway_times(taken: [Slot], outages: [Outage]) -> List<Span> {
+  claim in_order(result)
+  claim every span: Span {
+    is_gap(result, span.start, span.end)
+      == (is_in_service(:runway, span.start, span.end, outages)
+        and every other in taken { not other.uses_runway_in(span) })
+  }
+
+  in_use = taken.map(slot => slot.landing) + taken.map(slot => slot.departure)
+  (in_use + times_out(:runway, outages)).sorted_by(span => span.start)
+}
+
+fn crew_times(taken: [Slot], outages: [Outage], crew: Crew) -> List<Span> {
+  claim in_order(result)
+  claim every span: Span {
+    is_gap(result, span.start, span.end)
+      == (is_in_service(:crew(crew.name), span.start, span.end, outages) and every other in taken {
+        not (other.crew == crew.name and span.overlaps(other.unloading))
+      })
+  }
+
+  at_work = taken.filter(slot => slot.crew == crew.name).map(slot => slot.unloading)
+  (at_work + times_out(:crew(crew.name), outages)).sorted_by(span => span.start)
 }
 
 // A free landing and a stand to go to, which the plane would have to be gone from by `leave_by`.
@@ -82,6 +96,8 @@ spec fn is_open(opening: Opening, day: Day, need: Need, taken: [Slot]) -> Bool {
     and day.stands.any(stand => stand.number == opening.stand and need.load.fits_on(stand))
     and not is_kept_off(opening.stand, landing.start, need.blocks)
     and is_vacant(opening.stand, landing.start, opening.leave_by, taken)
+    and is_in_service(:stand(opening.stand), landing.start, opening.leave_by, need.outages)
+    and is_in_service(:runway, landing.start, landing.end, need.outages)
     and every other in taken { not other.uses_runway_in(landing) }
 }
 
@@ -102,6 +118,20 @@ fn vacant_until(stand: Int, start: Tick, closes: Tick, taken: [Slot]) -> Tick {
     if other.stand == stand and start < other.departure.end {
       until = min(until, other.landing.start)
     }
+  }
+
+  until
+}
+
+// The result is `start` or earlier if it's out then.
+fn in_service_until(what: Facility, start: Tick, limit: Tick, outages: [Outage]) -> Tick {
+  claim every end: Tick {
+    (end <= result) == (end <= limit and is_in_service(what, start, end, outages))
+  }
+
+  var until = limit
+  for outage in outages {
+    if outage.what == what and start < outage.span.end { until = min(until, outage.span.start) }
   }
 
   until
@@ -142,10 +172,12 @@ fn openings_at(start: Tick, day: Day, need: Need, taken: [Slot]) -> List<Opening
 
   landing = Span { start, end: start + need.load.aircraft.runway_ticks }
   if taken.any(other => other.uses_runway_in(landing)) { return [] }
+  if in_service_until(:runway, start, landing.end, need.outages) < landing.end { return [] }
   var found = List<Opening>()
   for stand in day.stands {
     if not need.load.fits_on(stand) or is_kept_off(stand.number, start, need.blocks) { continue }
-    leave_by = vacant_until(stand.number, start, day.daylight.end, taken)
+    vacant = vacant_until(stand.number, start, day.daylight.end, taken)
+    leave_by = in_service_until(:stand(stand.number), start, vacant, need.outages)
     found.push(Opening { landing, stand: stand.number, leave_by })
   }
 
@@ -210,8 +242,8 @@ fn slots_with_crew(
     }
   }
 
-  Need { load, window, blocks: _ } = need
-  (runway, crew_busy) = (runway_times(taken), crew_times(taken, crew))
+  Need { load, window, outages, blocks: _ } = need
+  (runway, crew_busy) = (runway_times(taken, outages), crew_times(taken, outages, crew))
   (on_runway, to_unload) = (load.aircraft.runway_ticks, load.unloading_ticks(crew))
   var found = List<Slot>()
   for at, opening in openings {

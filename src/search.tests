@@ -38,3 +38,27 @@ test "the stand has to take the plane, and the crew has to have the equipment" {
   expect free_slots(day, need, []).map(slot => (slot.stand, slot.crew, slot.landing.end))
     == [(2, "crew-2", 3)]
 }
+
+// The visits of a plane that lands at 10, and is unloaded in two ticks, around one outage.
+fn around(what: Facility, start: Int, end: Int) -> List<Slot> {
+  outage = Outage { what, span: Span { start, end }, reason: "flood" }
+  free_slots(day_with(1, 1), Need { ..need_for(200, 10, 10), outages: [outage] }, [])
+}
+
+test "a plane can't land while the runway is out, but can wait on its stand to leave" {
+  expect around(:runway, 10, 11).is_empty()
+  expect around(:runway, 0, 10) == [visit(10, 14)] and around(:runway, 11, 13) == [visit(10, 14)]
+  expect around(:runway, 11, 20).map(slot => slot.departure.start) == [20]
+}
+
+test "a stand has to be in service from the landing to the end of the departure" {
+  start = each(8..16)
+  expect around(:stand(1), start, start + 1).is_empty() == (10 <= start < 14)
+  expect around(:stand(2), start, start + 1) == [visit(10, 14)]
+}
+
+test "unloading waits until the crew is back, and isn't split around its outage" {
+  expect around(:crew("crew-1"), 12, 20).map(slot => slot.unloading.start) == [20]
+  expect around(:crew("crew-1"), 13, 20) == [visit(10, 14)]
+  expect around(:crew("crew-2"), 0, 20) == [visit(10, 14)]
+}

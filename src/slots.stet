@@ -114,13 +114,33 @@ pub fn is_kept_off(stand: Int, start: Tick, blocks: [Block]) -> Bool {
   blocks.any(block => block.stand == stand and not (block.until is some(end) and end <= start))
 }
 
-pub data Need { load: Load, window: Window, blocks: List<Block> = [] }
+pub type Facility = runway | stand(StandNumber) | crew(Text)
+
+pub table resource_of(facility: Facility) -> Resource {
+  :runway   => :runway
+  :stand(_) => :stand
+  :crew(_)  => :crew
+}
+
+// A time when something can't be used, as the coordinator reported it.
+pub data Outage { what: Facility, span: Span, reason: Text }
+
+pub fn Slot.runs_into(self, outage: Outage) -> Bool {
+  match outage.what {
+    :runway => @uses_runway_in(outage.span)
+    :stand(number) => @stand == number and @parking().overlaps(outage.span)
+    :crew(name) => @unloading.overlaps(outage.span) and @crew == name
+  }
+}
+
+pub data Need { load: Load, window: Window, blocks: List<Block> = [], outages: List<Outage> = [] }
 
 pub fn Slot.meets(self, need: Need, day: Day) -> Bool {
   @serves(need.load, day)
     and need.window.land_from <= @landing.start <= need.window.land_by
     and @unloading.end <= need.window.unloaded_by
     and not is_kept_off(@stand, @landing.start, need.blocks)
+    and not need.outages.any(outage => @runs_into(outage))
 }
 
 spec fn stand_size(slot: Slot, day: Day) -> Aircraft? {
@@ -179,6 +199,32 @@ pub proof fn every_clash_is_real(a: Slot, b: Slot, load_a: Load, load_b: Load, d
     or share_something_at(b.unloading.start, a, b)
     or share_something_at(a.departure.start, a, b)
     or share_something_at(b.departure.start, a, b)
+}
+
+spec fn is_using(facility: Facility, slot: Slot, tick: Int) -> Bool {
+  match facility {
+    :runway => is_on_runway(slot, tick)
+    :stand(number) => slot.stand == number and is_on_ground(slot, tick)
+    :crew(name) => slot.crew == name and during(tick, slot.unloading)
+  }
+}
+
+spec fn is_caught_at(tick: Int, slot: Slot, outage: Outage) -> Bool {
+  during(tick, outage.span) and is_using(outage.what, slot, tick)
+}
+
+// A visit runs into an outage just when, at some time, it would be using the thing that's out.
+pub proof fn outages_catch_only_their_users(slot: Slot, outage: Outage, load: Load, day: Day) {
+  require slot.serves(load, day) and outage.span.start < outage.span.end
+  claim slot.runs_into(outage) == any tick: Tick { is_caught_at(tick, slot, outage) }
+
+  // That begins when the outage does, or when the visit starts to use something.
+  prove if slot.runs_into(outage) {
+    is_caught_at(outage.span.start, slot, outage)
+      or is_caught_at(slot.landing.start, slot, outage)
+      or is_caught_at(slot.unloading.start, slot, outage)
+      or is_caught_at(slot.departure.start, slot, outage)
+  }
 }
 
 pub proof fn no_fourth_plane(a: Slot, b: Slot, c: Slot, d: Slot, tick: Tick) {

@@ -89,7 +89,7 @@ pub fn is_possible(slot: Slot, day: Day, load: Load) -> Bool {
 }
 
 fn Busy.visits_with(self, stand: Stand, crew: Crew, day: Day, need: Need) -> List<Slot> {
-  Need { load, window, blocks: _ } = need
+  Need { load, window, .. } = need
   var found = List<Slot>()
   work = ticks_to_unload(load, crew)
   runway = @free_spans("runway", size_of(load.aircraft), day)
