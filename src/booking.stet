@@ -8,9 +8,10 @@ import ./cargo { Name }
 import ./displacing
 import ./flight { Flight }
 import ./offers
+import ./outages
 import ./overstays
 import ./planner { Hold }
-import ./slots { Block, Load, Need, Slot, Window }
+import ./slots { Block, Load, Need, Outage, Slot, Window }
 import ./state { State }
 import ./ticks { micros_at }
 
@@ -48,13 +49,20 @@ spec fn Arrival.can_take(self, slot: Slot, state: State, now: Moment) -> Bool {
   @is_in_time(slot, now) and overstays.is_usable(state, @date, slot, @load(), now)
 }
 
-fn Arrival.need(self, day: Day, take blocks: List<Block>, now: Moment) -> Need {
+fn Arrival.need(
+  self,
+  day: Day,
+  take blocks: List<Block>,
+  take lost: List<Outage>,
+  now: Moment,
+) -> Need {
   claim result.load == @load()
   claim every slot: Slot {
     slot.meets(result, day)
       == (slot.serves(@load(), day)
         and @is_in_time(slot, now)
-        and not slots.is_kept_off(slot.stand, slot.landing.start, blocks))
+        and not slots.is_kept_off(slot.stand, slot.landing.start, blocks)
+        and not slot.runs_into_any(lost))
   }
 
   soonest = now + @flying_time()
@@ -64,7 +72,8 @@ fn Arrival.need(self, day: Day, take blocks: List<Block>, now: Moment) -> Need {
     unloaded_by: @unloaded_by.map(ticks.at_or_before) else day.daylight.end,
   }
 
-  Need { load: Load { aircraft: @aircraft, kg: @kg, equipment: @equipment }, window, blocks }
+  load = Load { aircraft: @aircraft, kg: @kg, equipment: @equipment }
+  Need { load, window, blocks, outages: lost }
 }
 
 // An offer that has lapsed is in nobody's way.
@@ -224,7 +233,8 @@ pub fn book(edit state: State, id: Str, agency: Member, arrival: Arrival, now: M
     else fail error.bad_request("the coordinator hasn't ranked that cargo", code: "unknown_cargo")
   day = state.days.get(arrival.date)
     else fail error.conflict("the airstrip isn't open that day", code: "closed")
-  need = arrival.need(day, overstays.blocks_on(state, arrival.date, now), now)
+  blocks = overstays.blocks_on(state, arrival.date, now)
+  need = arrival.need(day, blocks, outages.during(day, state.outages, now), now)
   offers.withdraw_lapsed(edit state, now)
   holds = state.holds_on(arrival.date, now)
 
@@ -334,18 +344,20 @@ proof fn others_stay_well_placed(before: State, after: State) {
 
 // Says why a request found no slot, so that the agency knows what to change.
 fn refusal(day: Day, need: Need) -> error.Error {
-  // An early plane counts as a flight that's in the way, and not as a stand that's out of use.
+  // An early plane or an outage counts as being in the way, and not as something the day lacks.
   all_day = need.blocks.filter(block => block.until is none)
   usable = day.stands.filter(stand => not all_day.any(block => block.stand == stand.number))
   if not usable.any(stand => need.load.fits_on(stand)) {
     error.conflict("no stand for that aircraft is usable that day", code: "no_stand")
   } else if not day.crews.any(crew => need.load.can_use(crew)) {
     error.conflict("no crew can unload that cargo that day", code: "no_crew")
-  } else if planner.best_free_slot(day, Need { ..need, blocks: all_day }, []) is none {
+  } else if planner.best_free_slot(day, Need { ..need, blocks: all_day, outages: [] }, []) is none {
     error.conflict(
       "the flight can't arrive, unload and leave in daylight within those times",
       code: "no_time",
     )
+  } else if planner.best_free_slot(day, Need { ..need, blocks: all_day }, []) is none {
+    error.conflict("an outage leaves no room within those times", code: "no_room")
   } else {
     error.conflict("those times are taken by flights that this one can't displace", code: "no_room")
   }

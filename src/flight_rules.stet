@@ -3,6 +3,7 @@
 import server/saved_state { Tx }
 import ./access
 import ./flight { Flight }
+import ./outages
 import ./slots { Slot }
 import ./state { State }
 import ./ticks
@@ -38,6 +39,16 @@ pub fn guard(before: State, after: State, edit tx: Tx) {
 
   kept_slots = tx.keeps_rule("a slot is a whole visit, and in nobody's way", are_slots_sound)
   proved require kept_slots
+
+  listed = outages.listed(after.outages, tx.now)
+  avoids_outages = flights.all_changes(earlier, (_, was, new) => {
+    flight = new else return true
+    slot = flight.held_slot() else return true
+    (was is some(it) and keeps_slot(it, flight)) or not slot.runs_into_any(listed)
+  })
+
+  kept_clear = tx.keeps_rule("no flight is given a slot that meets an outage", avoids_outages)
+  proved require kept_clear
 
   adds_no_flight = flights.all_changes(earlier, (_, was, _) => was is not none)
   is_outranked = all_edits(before, after, (was, flight) => {

@@ -15,6 +15,7 @@ import ./board_routes
 import ./cargo_routes
 import ./day_routes
 import ./flight_routes
+import ./outage_routes
 import ./state { database }
 
 fn add_routes(edit router: http.Router<Text>) {
@@ -23,6 +24,7 @@ fn add_routes(edit router: http.Router<Text>) {
   cargo_routes.add_routes(edit router)
   day_routes.add_routes(edit router)
   flight_routes.add_routes(edit router)
+  outage_routes.add_routes(edit router)
   router.health("/healthz", () => true)
 }
 

@@ -1,9 +1,11 @@
 // Tests of the whole server, which find each route by themselves.
+import json
 import time
 import server/access_test { Customer }
 import server/request_search
 import server/scenarios { TestClient }
 import ./booking { Arrival }
+import ./outage_routes { OutageForm }
 import ./scenes {
   accept, arrival, at, coordinator, day_form, log_in, new_agency, report, request_arrival,
   with_server,
@@ -51,10 +53,26 @@ fn set_up_agency(name: Str) -> Customer {
   expect accept(agency, id, 1).status() == 200 and report(agency, id, :canceled).status() == 200
   _ = displace_a_flight(agency, name, landing + 1h)
 
+  // Then there's an outage of each kind, as the last urgent flight lands.
+  flood = OutageForm { what: :runway, from: landing + 1h, until: landing + 65m, reason: "flood" }
+  for outage in [
+    flood,
+    OutageForm { ..flood, what: :stand, stand: 3 },
+    OutageForm { ..flood, what: :crew, crew: "red" },
+  ] {
+    expect tower.post("/outages", json.encode(outage)).status() == 201
+  }
+
   Customer {
     people: [agency],
     staff: [tower],
-    staff_only: ["PUT /cargo/:kind", "PUT /days/:date", "/agencies/*"],
+    staff_only: [
+      "PUT /cargo/:kind",
+      "PUT /days/:date",
+      "/agencies/*",
+      "POST /outages",
+      "DELETE /outages/:id",
+    ],
     leavers: [(spare, spare.new_request("POST", "/logout", ""))],
   }
 }
@@ -62,8 +80,12 @@ fn set_up_agency(name: Str) -> Customer {
 test "no agency can act for another, or for the coordinator" with scenarios {
   set_time_limit(5m)
 
-  // Every agency may see every flight and every day.
-  access_test.run(with_server, set_up_agency, [:shared("GET /flights/*"), :shared("GET /days/*")])
+  // Every agency may see every flight, day and outage.
+  access_test.run(with_server, set_up_agency, [
+    :shared("GET /flights/*"),
+    :shared("GET /days/*"),
+    :shared("GET /outages"),
+  ])
 }
 
 // This fails if a generated request breaks a rule in state.stet, causes a panic or gets a 500.

@@ -4,9 +4,10 @@ import time { Date }
 import ./airstrip { Day }
 import ./calendar
 import ./flight { Flight }
+import ./outages
 import ./overstays
 import ./planner { Hold }
-import ./slots { Block, Need, Slot, Window }
+import ./slots { Block, Need, Outage, Slot, Window }
 import ./state { State }
 import ./ticks { Tick }
 
@@ -45,8 +46,8 @@ pub spec fn has_offer_if_room(flight: Flight, state: State, now: Moment) -> Bool
   }
 }
 
-// A day, its blocked stands, and the slots that are held on it.
-data Schedule { day: Day, blocks: List<Block>, holds: List<Hold> }
+// A day, its blocked stands, its outages, and the slots that are held on it.
+data Schedule { day: Day, blocks: List<Block>, outages: List<Outage>, holds: List<Hold> }
 
 // What was read earlier in the change is still true.
 spec fn are_current(schedules: Map<Date, Schedule>, state: State, now: Moment) -> Bool {
@@ -58,6 +59,7 @@ spec fn are_current(schedules: Map<Date, Schedule>, state: State, now: Moment) -
 spec fn Schedule.is_current(self, state: State, date: Date, now: Moment) -> Bool {
   state.days.row(date) == @day
     and overstays.are_true_blocks(@blocks, state, date, now)
+    and outages.are_true_outages(@outages, state.outages, @day, now)
     and state.has_holds(@holds, date)
 }
 
@@ -98,13 +100,20 @@ fn find_offer(
       Schedule {
         day: state.day(date),
         blocks: overstays.blocks_on(state, date, now),
+        outages: outages.during(state.day(date), state.outages, now),
         holds: state.holds_on(date, now),
       }
     })
 
     closes = schedule.day.daylight.end
     window = Window { land_from, land_by: closes, unloaded_by: closes }
-    need = Need { load: copy flight.load, window, blocks: schedule.blocks }
+    need = Need {
+      load: copy flight.load,
+      window,
+      blocks: schedule.blocks,
+      outages: schedule.outages,
+    }
+
     if planner.best_free_slot(schedule.day, need, schedule.holds) is some(slot) {
       return (date, slot)
     }

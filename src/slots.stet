@@ -133,6 +133,8 @@ pub fn Slot.runs_into(self, outage: Outage) -> Bool {
   }
 }
 
+pub fn Slot.runs_into_any(self, outages: [Outage]) -> Bool { outages.any(it => @runs_into(it)) }
+
 pub data Need { load: Load, window: Window, blocks: List<Block> = [], outages: List<Outage> = [] }
 
 pub fn Slot.meets(self, need: Need, day: Day) -> Bool {
@@ -140,7 +142,7 @@ pub fn Slot.meets(self, need: Need, day: Day) -> Bool {
     and need.window.land_from <= @landing.start <= need.window.land_by
     and @unloading.end <= need.window.unloaded_by
     and not is_kept_off(@stand, @landing.start, need.blocks)
-    and not need.outages.any(outage => @runs_into(outage))
+    and not @runs_into_any(need.outages)
 }
 
 spec fn stand_size(slot: Slot, day: Day) -> Aircraft? {

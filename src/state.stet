@@ -9,7 +9,7 @@ import ./flight { Flight }
 import ./flight_rules
 import ./planner { Hold }
 import ./promises
-import ./slots { Slot }
+import ./slots { Outage, Slot }
 import ./ticks { Tick }
 
 pub data FlightIndexes {
@@ -36,10 +36,19 @@ pub DayIndexes is store.Indexes<Date, Day> {
 
 pub type Days = store.Table<Date, Day, store.InMemory, DayIndexes>
 
+pub data OutageIndexes { ends: store.Index<Tick> }
+
+pub OutageIndexes is store.Indexes<Text, Outage> {
+  fn add_keys(edit self, _id: Text, outage: Outage) { @ends.add(outage.span.end) }
+}
+
+pub type Outages = store.Table<Text, Outage, store.InMemory, OutageIndexes>
+
 pub type State {
   pub priorities: store.Table<Text, Priority> = store.Table(),  // by kind of cargo
   pub days: Days = store.Table(),
   pub flights: store.Table<Text, Flight, store.InMemory, FlightIndexes> = store.Table(),
+  pub outages: Outages = store.Table(),  // Lifting one removes it.
 }
 
 pub State is store.Tables
@@ -172,7 +181,7 @@ pub State is saved_state.Stored {
   // This runs after every change, whichever route made it. If a rule is broken, nothing is saved.
   fn rules(before: State, after: State, edit tx: Tx) {
     // A new table won't compile until it's listed here.
-    State { priorities, days, flights: _ } = after
+    State { priorities, days, outages, flights: _ } = after
     flight_rules.guard(before, after, edit tx)
 
     by_coordinator = access.is_coordinator(tx.role)
@@ -187,6 +196,12 @@ pub State is saved_state.Stored {
       days.all_changes(before.days, (_, _, _) => by_coordinator),
     )
     proved require kept_days
+
+    kept_outages = tx.keeps_rule(
+      "only the coordinator reports or lifts outages",
+      outages.all_changes(before.outages, (_, _, _) => by_coordinator),
+    )
+    proved require kept_outages
 
     kept_visits = tx.keeps_rule(
       "a change to a day strands no flight",

@@ -3,6 +3,7 @@
 import tasks
 import ./flight { Displacement, Status }
 import ./samples { day_with, flight_of, visit }
+import ./ticks { Span }
 
 const today = time.date(Moment.epoch())
 
@@ -54,6 +55,28 @@ test "only the coordinator sets priorities and days" {
     == "only the coordinator sets priorities"
   expect broken_rule("ann", state => state.days.put(today, day_with(3, 3)))
     == "only the coordinator sets days"
+}
+
+fn flood(start: Int, end: Int) -> Outage {
+  Outage { what: :stand(1), span: Span { start, end }, reason: "flood" }
+}
+
+test "only the coordinator reports outages" {
+  expect broken_rule("coordinator", state => state.outages.put("flood", flood(70, 80))) is none
+  expect broken_rule("ann", state => state.outages.put("flood", flood(70, 80)))
+    == "only the coordinator reports or lifts outages"
+}
+
+test "neither a booking nor an offer is given a slot that meets an outage" {
+  slot = each(visit(60, 70), visit(61, 71))
+  status = each(Status.booked(slot), Status.offered(slot))
+  broken = broken_rule("coordinator", state => {
+    state.outages.put("flood", flood(70, 80))
+    state.flights.put("new", flight_of("coordinator", "blood", status))
+  })
+
+  rule = "no flight is given a slot that meets an outage"
+  expect broken == if slot == visit(60, 70) { none } else { some(rule) }
 }
 
 test "only its agency or the coordinator changes a flight" {

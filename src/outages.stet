@@ -1,0 +1,35 @@
+// Which outages are in force, and which slots meet them.
+import ./airstrip { Day }
+import ./slots { Load, Outage, Slot }
+import ./state { Outages }
+import ./ticks
+
+// The slot meets an outage that hasn't ended or been lifted.
+pub spec fn is_hit(slot: Slot, outages: Outages, now: Moment) -> Bool {
+  any id: Text {
+    outages.row(id) is some(outage)
+      and ticks.at_or_before(now) < outage.span.end
+      and slot.runs_into(outage)
+  }
+}
+
+pub fn listed(outages: Outages, now: Moment) -> List<Outage> {
+  claim every slot: Slot { slot.runs_into_any(result) == is_hit(slot, outages, now) }
+
+  outages.all_by(it => it.ends).after(ticks.at_or_before(now)).values()
+}
+
+// These keep out each of that day's slots that meets an outage, and no others.
+pub spec fn are_true_outages(found: [Outage], outages: Outages, day: Day, now: Moment) -> Bool {
+  every slot: Slot {
+    every load: Load {
+      if slot.serves(load, day) { slot.runs_into_any(found) == is_hit(slot, outages, now) }
+    }
+  }
+}
+
+pub fn during(day: Day, outages: Outages, now: Moment) -> List<Outage> {
+  claim are_true_outages(result, outages, day, now)
+
+  listed(outages, now).filter(outage => outage.span.overlaps(day.daylight))
+}
