@@ -3,7 +3,7 @@ import server/scenarios
 import ./booking { Arrival }
 import ./outage_scenes {
   arrival, at, book, crew_out, lift_outage, open_airstrip, open_day, report_outage, runway_out,
-  stand_out, standing_of, today, wait_until,
+  stand_out, standing_of, today, tomorrow, wait_until,
 }
 import ./scenes { request_arrival, with_server }
 
@@ -132,5 +132,25 @@ test "an offer keeps clear of outages that overlap" {
 
     _ = book(ann, arrival("blood", :large, 3_000, "08:00", "11:00"), "stand 1 08:00-09:00")
     expect standing_of(ann, id) == "offered stand 1 12:00-13:00"
+  })
+}
+
+test "an extra plane isn't guessed to be on a stand while that's out" {
+  from = each("05:00", "05:30")
+  with_server(() => {
+    (tower, ann) = open_airstrip()
+    first = book(ann, arrival("tents", :small, 500, "06:00"), "stand 3 06:00-06:15")
+    second = book(ann, arrival("tents", :small, 500, "06:15"), "stand 3 06:15-06:30")
+    for id in [first, second] { expect scenes.report(ann, id, :landed).status() == 200 }
+    schedule = "/days/{today}/schedule"
+    expect ann.get(schedule).json_at("blocked_stands") == "[1,3]"
+
+    expect report_outage(tower, stand_out(1, from, "18:00")).status() == 201
+    expect ann.get(schedule).json_at("blocked_stands")
+      == if from == "05:00" { "[2,3]" } else { "[1,3]" }
+    wait_until("05:30")
+    expect ann.get(schedule).json_at("blocked_stands") == "[2,3]"
+    wait_until("18:00")
+    expect ann.get("/days/{tomorrow}/schedule").json_at("blocked_stands") == "[1,3]"
   })
 }

@@ -2,7 +2,7 @@
 import ./airstrip { Day }
 import ./slots { Load, Outage, Slot }
 import ./state { Outages }
-import ./ticks
+import ./ticks { Tick }
 
 // The slot meets an outage that hasn't ended or been lifted.
 pub spec fn is_hit(slot: Slot, outages: Outages, now: Moment) -> Bool {
@@ -32,4 +32,22 @@ pub fn during(day: Day, outages: Outages, now: Moment) -> List<Outage> {
   claim are_true_outages(result, outages, day, now)
 
   listed(outages, now).filter(outage => outage.span.overlaps(day.daylight))
+}
+
+pub spec fn has_stand_out(stand: Int, outages: Outages, tick: Int) -> Bool {
+  any id: Text {
+    outages.row(id) is some(outage)
+      and outage.what is :stand(number)
+      and number == stand
+      and outage.span.start <= tick < outage.span.end
+  }
+}
+
+pub fn is_stand_out(stand: Int, outages: Outages, tick: Tick) -> Bool {
+  claim result == has_stand_out(stand, outages, tick)
+
+  to_end = outages.all_by(it => it.ends).after(tick).values()
+  to_end.any(
+    outage => outage.what is :stand(number) and number == stand and outage.span.start <= tick
+  )
 }

@@ -54,7 +54,9 @@ spec fn planes_for(stand: Int, state: State) -> Int {
 }
 
 spec fn is_spare(state: State, stand: Int, tick: Int) -> Bool {
-  planes_for(stand, state) == 0 and not has_overdue(state, stand, tick)
+  planes_for(stand, state) == 0
+    and not has_overdue(state, stand, tick)
+    and not outages.has_stand_out(stand, state.outages, tick)
 }
 
 spec fn is_first_spare(state: State, day: Day, stand: Stand, tick: Int) -> Bool {
@@ -102,7 +104,7 @@ spec fn is_under_way(state: State, id: Str) -> Bool {
 
 // Bookings and offers neither add a block nor lift one, since they leave these flights alone.
 pub proof fn blocks_follow_flights_under_way(before: State, after: State, now: Moment) {
-  require identical(before.days, after.days)
+  require identical(before.days, after.days) and identical(before.outages, after.outages)
   require every id: Text {
     if is_under_way(before, id) or is_under_way(after, id) {
       before.flights.row(id) == after.flights.row(id)
@@ -178,17 +180,18 @@ pub fn blocks_on(state: State, date: Date, now: Moment) -> List<Block> {
 }
 
 // What the reports say of one stand. If it has no early plane, `early_until` is now.
-data Occupancy { landed: Size, has_overdue: Bool, early_until: Tick }
+data Occupancy { landed: Size, has_overdue: Bool, is_out: Bool, early_until: Tick }
 
 spec fn Occupancy.is_true(self, state: State, stand: Int, now: Int) -> Bool {
   min(@landed, 3) == planes_for(stand, state)
     and @has_overdue == has_overdue(state, stand, now)
+    and @is_out == outages.has_stand_out(stand, state.outages, now)
     and every start: Tick {
       if now <= start { (start < @early_until) == has_early(state, stand, start) }
     }
 }
 
-fn Occupancy.is_spare(self) -> Bool { @landed == 0 and not @has_overdue }
+fn Occupancy.is_spare(self) -> Bool { @landed == 0 and not @has_overdue and not @is_out }
 
 // Nobody reports where a plane parked when its own stand was taken, so this is a guess.
 fn stands_of_extra_planes(day: Day, occupancies: [Occupancy; 3]) -> List<StandNumber> {
@@ -247,6 +250,7 @@ fn occupancy_of(stand: Int, under_way: [(Text, Flight)], state: State, now: Tick
   Occupancy {
     landed: landed.size,
     has_overdue: under_way.any(((_, flight)) => overdue_stand(state, flight, now) == stand),
+    is_out: outages.is_stand_out(stand, state.outages, now),
     early_until,
   }
 }
