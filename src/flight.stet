@@ -1,8 +1,9 @@
 // A flight, and the stages that it goes through.
 import json { Json }
 import time { Date }
+import server/store
 import ./cargo { Priority }
-import ./slots { Load, Resource, Slot }
+import ./slots { Load, Outage, Resource, Slot }
 import ./ticks { Tick }
 
 pub type Status =
@@ -30,8 +31,29 @@ pub table stage_of(status: Status) -> Stage {
   :canceled(_) => :canceled
 }
 
+// An outage is copied here, so that it can still be explained once it has been lifted.
+pub type Cause = flight(id: Text, priority: Priority) | outage(id: Text, outage: Outage)
+
 // Why a flight lost a slot. The priorities are as they were at the time.
 pub data Displacement {
+  at: Moment,
+  lost: Slot,
+  priority: Priority,
+  cause: Cause,
+  needed: List<Resource>,
+}
+
+pub Displacement is store.Row {
+  version = 2
+
+  fn upgrade(take saved: DisplacementV1) -> Displacement {
+    DisplacementV1 { at, lost, priority, by_flight, by_priority, needed } = take saved
+    Displacement { at, lost, priority, cause: :flight(by_flight, by_priority), needed }
+  }
+}
+
+// This is how one was saved before there were outages.
+data DisplacementV1 {
   at: Moment,
   lost: Slot,
   priority: Priority,
@@ -39,6 +61,8 @@ pub data Displacement {
   by_priority: Priority,
   needed: List<Resource>,
 }
+
+pub DisplacementV1 is store.Row
 
 pub data Flight {
   agency: Text,  // a member's id

@@ -50,9 +50,19 @@ pub fn guard(before: State, after: State, edit tx: Tx) {
   kept_clear = tx.keeps_rule("no flight is given a slot that meets an outage", avoids_outages)
   proved require kept_clear
 
-  adds_no_flight = flights.all_changes(earlier, (_, was, _) => was is not none)
+  are_cleared = after.outages.all_changes(before.outages, (_, _, new) => {
+    hit = outages.holds_meeting(new else return true, after, tx.now)
+    hit.all(hold => is_under_way(after.flight(hold.flight), tx.now))
+  })
+
+  kept_outages =
+    tx.keeps_rule("only a flight that's under way stays in an outage's way", are_cleared)
+  proved require kept_outages
+
+  adds_nothing = flights.all_changes(earlier, (_, was, _) => was is not none)
+    and after.outages.all_changes(before.outages, (_, _, new) => new is none)
   is_outranked = all_edits(before, after, (was, flight) => {
-    is_renewed = adds_no_flight and access.may_change(tx, was) and flight.status is :offered(_)
+    is_renewed = adds_nothing and access.may_change(tx, was) and flight.status is :offered(_)
     was.status is not :booked(_) | :offered(_)
       or (was.status is :offered(slot) and (is_due_off(was, slot, tx.now) or is_renewed))
       or keeps_slot(was, flight)
@@ -60,8 +70,10 @@ pub fn guard(before: State, after: State, edit tx: Tx) {
       or made_way(was, flight, before, after)
   })
 
-  kept_urgency =
-    tx.keeps_rule("a slot is lost only to a more urgent flight, with an explanation", is_outranked)
+  kept_urgency = tx.keeps_rule(
+    "a slot is lost only to an outage or a more urgent flight, with an explanation",
+    is_outranked,
+  )
   proved require kept_urgency
 
   is_in_order = all_edits(before, after, (was, flight) => is_next_stage(was, flight, tx.now))
@@ -144,17 +156,25 @@ fn has_sound_slot(state: State, id: Str, flight: Flight) -> Bool {
       .all(((other_id, other)) => other_id == id or not slot.clashes(other))
 }
 
-// The flight has gained an explanation, which names a new and more urgent flight that needed its
-// slot.
+// The flight has gained an explanation, which names a new outage that its slot met, or a new and
+// more urgent flight that needed it.
 fn made_way(was: Flight, flight: Flight, before: State, after: State) -> Bool {
   why = flight.displacements.last() else return false
-  urgent = after.flights.get(why.by_flight) else return false
-  flight.displacements == was.displacements + [why]
+  is_true = match why.cause {
+    :outage(id, outage) =>
+      not before.outages.has(id) and after.outages.get(id) == outage and why.lost.runs_into(outage)
+    :flight(id, priority) => {
+      urgent = after.flights.get(id) else return false
+      before.priorities.get(urgent.cargo) == priority
+        and priority.rank > why.priority.rank
+        and not before.flights.has(id)
+        and urgent.status is :booked(slot)
+        and slot.clashes(why.lost)
+    }
+  }
+
+  is_true
+    and flight.displacements == was.displacements + [why]
     and was.held_slot() == why.lost
-    and not before.flights.has(why.by_flight)
     and before.priorities.get(was.cargo) == why.priority
-    and before.priorities.get(urgent.cargo) == why.by_priority
-    and why.by_priority.rank > why.priority.rank
-    and urgent.status is :booked(slot)
-    and slot.clashes(why.lost)
 }

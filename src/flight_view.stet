@@ -5,7 +5,8 @@ import ./airstrip { Aircraft, Equipment }
 import ./cargo { Priority }
 import ./flight { Displacement, Flight, Stage, stage_of }
 import ./offers
-import ./slots { Resource, Slot }
+import ./outages
+import ./slots { Outage, Resource, Slot }
 import ./state { State }
 import ./ticks { Span, timestamp }
 
@@ -37,7 +38,8 @@ fn SlotView.new(slot: Slot) -> SlotView {
 
 pub data DisplacementView {
   at: Timestamp,
-  by_flight: Text,
+  by_flight: Text?,
+  by_outage: Text?,
   lost: SlotView,
   needed: List<Resource>,
   explanation: Text,
@@ -48,13 +50,32 @@ fn DisplacementView.new(
   flight: Flight,
   displacement: Displacement,
 ) -> DisplacementView {
-  Displacement { at, lost, priority, by_flight, by_priority, needed } = displacement
-  urgent = state.flight(by_flight)
+  Displacement { at, lost, cause, needed, priority: _ } = displacement
+  DisplacementView {
+    at: Timestamp.of(at),
+    by_flight: if cause is :flight(id, _) { id } else { none },
+    by_outage: if cause is :outage(id, _) { id } else { none },
+    lost: SlotView(lost),
+    needed,
+    explanation: explain(state, flight, displacement),
+  }
+}
+
+fn explain(state: State, flight: Flight, displacement: Displacement) -> Text {
+  Displacement { lost, priority, cause, needed, at: _ } = displacement
   resources = needed.map(resource => describe(resource, lost)).join(" and ")
-  explanation = "{urgent.callsign} of {urgent.agency_name} needed {resources} for its "
-    + "{urgent.cargo} ({by_priority.name}), which outranks your {flight.cargo} ({priority.name}). "
-    + "It had no room while you kept your landing at {timestamp(lost.landing.start)}."
-  DisplacementView { at: Timestamp.of(at), by_flight, lost: SlotView(lost), needed, explanation }
+  landing = timestamp(lost.landing.start)
+  match cause {
+    :flight(id, by_priority) => {
+      urgent = state.flight(id)
+      "{urgent.callsign} of {urgent.agency_name} needed {resources} for its {urgent.cargo} "
+        + "({by_priority.name}), which outranks your {flight.cargo} ({priority.name}). "
+        + "It had no room while you kept your landing at {landing}."
+    }
+    :outage(_, Outage { span, reason, .. }) =>
+      "Your landing at {landing} needed {resources}, which was reported out of use from "
+        + "{timestamp(span.start)} until {timestamp(span.end)}: \"{reason}\"."
+  }
 }
 
 fn describe(resource: Resource, slot: Slot) -> Text {
@@ -78,6 +99,7 @@ pub data FlightView is Json {
   equipment: Equipment,
   date: Date,
   status: Stage,
+  at_risk: Bool,
   booking: SlotView? = none,
   offer: OfferView? = none,
   canceled_by: Text? = none,
@@ -98,6 +120,8 @@ pub fn FlightView.new(state: State, id: Str, stored: Flight, now: Moment) -> Fli
     equipment: flight.load.equipment,
     date: flight.date,
     status: stage_of(flight.status),
+    at_risk: flight.held_slot() is some(held)
+      and held.runs_into_any(outages.listed(state.outages, now)),
     displaced: flight.displaced,
     displacements: flight.displacements.map(it => DisplacementView(state, flight, it)),
   }

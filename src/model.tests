@@ -114,7 +114,7 @@ fn judge_request(edit state: State, asks: [Ask]) {
     expect not busy_with(kept + [was]).has_room(day, need)
 
     flight = state.flight(other)
-    expect flight.displacements.last()?.by_flight == id
+    expect flight.displacements.last()?.cause is some(:flight(urgent, _)) and urgent == id
     its_need = asks[other.to_int() else panic("an id is a number")].need(closes)
     if flight.status is :offered(slot) {
       others = state.flights.all().to_list().filter(it => it.0 != other).map(it => it.1)

@@ -1,5 +1,6 @@
 // The coordinator's reports that the runway, a stand or a crew is out of use.
 import error
+import format { Flat }
 import json { Json }
 import time { Timestamp }
 import server/http { Created, Reply, Request, Response, SignedIn, Staff }
@@ -7,6 +8,7 @@ import server/verbs { Verbs }
 import ./airstrip { StandNumber }
 import ./cargo { Name }
 import ./paging { Page, PageSize }
+import ./replanning { Impact }
 import ./slots { Facility, Outage, Resource, resource_of }
 import ./state { State, database }
 import ./ticks { Span, timestamp }
@@ -88,11 +90,13 @@ fn is_on_duty(state: State, name: Str, span: Span) -> Bool {
   days.any(day => day.daylight.overlaps(span) and day.crews.any(crew => crew.name == name))
 }
 
+data Reported is Json { outage: Flat<OutageView>, displaced: List<Text>, at_risk: List<Text> }
+
 fn report(caller: Staff<Text>, request: Request, form: OutageForm) -> Response {
   database.write(request, caller, (state, tx) => {
     (id, outage) = (tx.new_id(), form.to_outage(state, tx.now))
-    state.outages.insert(id, outage)
-    Created(view(id, outage)).respond()
+    Impact { displaced, at_risk } = replanning.add_outage(edit state, id, outage, tx.now)
+    Created(Reported { outage: Flat(view(id, outage)), displaced, at_risk }).respond()
   })
 }
 

@@ -86,7 +86,7 @@ test "a plane may be parked while the runway is out, but nothing lands or leaves
   with_server(() => {
     (tower, ann) = open_airstrip()
     id = book(ann, arrival("tents", :medium, 6_000, "08:00"), "stand 2 08:00-09:20")
-    expect report_outage(tower, runway_out("08:10", "09:10")).status() == 201
+    expect report_outage(tower, runway_out("08:10", "09:10")).json_at("displaced") == "[]"
     expect standing_of(ann, id) == "booked stand 2 08:00-09:20"
 
     refusal = request_arrival(ann, arrival("blood", :small, 500, "08:10", "09:00"))

@@ -1,7 +1,8 @@
 // Which outages are in force, and which slots meet them.
 import ./airstrip { Day }
+import ./planner { Hold }
 import ./slots { Load, Outage, Slot }
-import ./state { Outages }
+import ./state { Outages, State }
 import ./ticks { Tick }
 
 // The slot meets an outage that hasn't ended or been lifted.
@@ -50,4 +51,23 @@ pub fn is_stand_out(stand: Int, outages: Outages, tick: Tick) -> Bool {
   to_end.any(
     outage => outage.what is :stand(number) and number == stand and outage.span.start <= tick
   )
+}
+
+// This goes by the slots' own times, since a day's hours may have changed after a visit on it.
+pub fn holds_meeting(outage: Outage, state: State, now: Moment) -> List<Hold> {
+  claim every hold in result {
+    state.is_true_hold(hold, now) and hold.slot.runs_into(outage)
+  }
+
+  claim every id: Text {
+    if state.flights.row(id)?.held_slot() is some(slot) and slot.runs_into(outage) {
+      any hold in result { hold.flight == id }
+    }
+  }
+
+  state.flights.all_by(it => it.holding_on).keys().filter_map(id => {
+    some(some(slot)) = state.flights.read(id, flight => flight.held_slot())
+      else panic("the index has only flights with slots")
+    if slot.runs_into(outage) { state.hold_of(id, state.flight(id), slot, now) } else { none }
+  })
 }

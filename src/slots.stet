@@ -96,6 +96,10 @@ pub fn Slot.competes_for(self, resource: Resource, other: Slot) -> Bool {
   }
 }
 
+pub fn Slot.needs_from(self, other: Slot) -> List<Resource> {
+  Resource.all.filter(resource => @competes_for(resource, other))
+}
+
 pub fn Slot.uses_runway_in(self, span: Span) -> Bool {
   @landing.overlaps(span) or @departure.overlaps(span)
 }

@@ -35,8 +35,7 @@ fn lost_to_blood(lost: Slot) -> Displacement {
     at: Moment.epoch(),
     lost,
     priority: :routine,
-    by_flight: "new",
-    by_priority: :critical,
+    cause: :flight("new", :critical),
     needed: [],
   }
 }
@@ -104,7 +103,7 @@ test "a slot can't clash, end after dark, or use a stand that isn't there" {
 }
 
 const airborne_rule = "an airborne flight is never displaced"
-const urgency_rule = "a slot is lost only to a more urgent flight, with an explanation"
+const urgency_rule = "a slot is lost only to an outage or a more urgent flight, with an explanation"
 
 test "only a less urgent flight on the ground is displaced, and never silently" {
   id = each("waiting", "offered")
@@ -161,10 +160,43 @@ test "an explanation has to be true" {
     displace(edit state, "waiting", "blood")
     _ = state.flights.update("waiting", flight => match slip {
       0 => flight.displacements[0].lost = visit(10, 19)
-      1 => flight.displacements[0].by_flight = "flying"
-      2 => flight.displacements[0].by_priority = :urgent
+      1 => flight.displacements[0].cause = :flight("flying", :critical)
+      2 => flight.displacements[0].cause = :flight("new", :urgent)
       else => flight.displacements[0].priority = :important
     })
+  })
+
+  expect broken == urgency_rule
+}
+
+// Saves an outage, and has it take that flight's slot.
+fn wash_out(edit state: State, id: Str, outage: Outage) {
+  lost = state.flight(id).held_slot() else panic("it has a slot")
+  why = Displacement { ..lost_to_blood(lost), cause: :outage("flood", outage) }
+  state.outages.put("flood", outage)
+  state.flights.put(id, Flight { ..state.flight(id), status: :displaced, displacements: [why] })
+}
+
+test "an outage takes the slots that meet it, unless their flights are under way" {
+  rule = "only a flight that's under way stays in an outage's way"
+  (id, outage) = each(("waiting", flood(19, 20)), ("offered", flood(49, 51)))
+  expect broken_rule("coordinator", state => wash_out(edit state, id, outage)) is none
+  expect broken_rule("coordinator", state => state.outages.put("flood", outage)) == rule
+  expect broken_rule("coordinator", state => state.outages.put("flood", flood(0, 30)), 30m) is none
+  expect broken_rule("coordinator", state => wash_out(edit state, "flying", flood(20, 30)))
+    == airborne_rule
+}
+
+test "an outage is blamed only if it's real and in the way, and moves no offer in silence" {
+  slip = each(0..4)
+  broken = broken_rule("coordinator", state => {
+    wash_out(edit state, "offered", if slip == 0 { flood(60, 70) } else { flood(50, 60) })
+    match slip {
+      0 => {}
+      1 => state.outages.remove("flood")
+      2 => state.outages.put("flood", Outage { ..flood(50, 60), reason: "fire" })
+      else => state.flights.put("offered", flight_of("ann", "tents", :offered(visit(60, 70))))
+    }
   })
 
   expect broken == urgency_rule

@@ -213,7 +213,7 @@ fn Run.compare(edit self) {
     flight = @flights[place]
     expect (flight.status, flight.date, slot_of(flight)) == (plan.stage, plan.date, plan.slot)
     expect flight.displacements.map(it => it.by_flight)
-      == plan.displaced_by.map(it => @flights[it].id)
+      == plan.displaced_by.map(it => some(@flights[it].id))
     if flight.offer is some(offer) { expect offer.number == plan.offers }
   }
 
