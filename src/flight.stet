@@ -133,6 +133,10 @@ pub fn Flight.as_of(self, now: Moment) -> Flight {
   if has_lapsed { Flight { ..self, status: :displaced } } else { self }
 }
 
+pub fn Flight.with_offer(self, date: Date, slot: Slot) -> Flight {
+  Flight { ..self, date, status: :offered(slot), offers_made: @offers_made + 1 }
+}
+
 pub type Report = airborne | landed | departed | diverted | canceled
 pub Report is Json
 

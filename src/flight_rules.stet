@@ -59,8 +59,8 @@ pub fn guard(before: State, after: State, edit tx: Tx) {
     tx.keeps_rule("only a flight that's under way stays in an outage's way", are_cleared)
   proved require kept_outages
 
-  adds_nothing = flights.all_changes(earlier, (_, was, _) => was is not none)
-    and after.outages.all_changes(before.outages, (_, _, new) => new is none)
+  adds_nothing =
+    flights.all_changes(earlier, (_, was, _) => was is not none) and not adds_outage(before, after)
   is_outranked = all_edits(before, after, (was, flight) => {
     is_renewed = adds_nothing and access.may_change(tx, was) and flight.status is :offered(_)
     was.status is not :booked(_) | :offered(_)
@@ -107,6 +107,10 @@ fn all_edits(before: State, after: State, rule: fn(Flight, Flight) -> Bool) -> B
   )
 }
 
+fn adds_outage(before: State, after: State) -> Bool {
+  not after.outages.all_changes(before.outages, (_, was, _) => was is not none)
+}
+
 // The routes have their own test of this. It's written again so that one slip can't change both.
 fn is_due_off(flight: Flight, slot: Slot, now: Moment) -> Bool {
   ticks.moment_of(slot.landing.start) - flight.flying_time <= now
@@ -127,8 +131,11 @@ fn keeps_slot(was: Flight, flight: Flight) -> Bool {
 fn has_ended(flight: Flight) -> Bool { flight.status is :departed(_) | :diverted | :canceled(_) }
 
 fn keeps_request(was: Flight, flight: Flight) -> Bool {
-  Flight { status, date, offers_made, displacements, .. } = flight
-  flight == Flight { ..was, status, date, offers_made, displacements }
+  Flight { status, date, offers_made, displaced, displacements, .. } = flight
+  is_replanned = displacements != was.displacements and status is :offered(_)
+  flight == Flight { ..was, status, date, offers_made, displaced, displacements }
+    and (displaced == was.displaced
+      or (is_replanned and displaced.first_items(was.displaced.size) == was.displaced))
 }
 
 fn is_only_displaced(was: Flight, flight: Flight) -> Bool {
@@ -156,8 +163,8 @@ fn has_sound_slot(state: State, id: Str, flight: Flight) -> Bool {
       .all(((other_id, other)) => other_id == id or not slot.clashes(other))
 }
 
-// The flight has gained an explanation, which names a new outage that its slot met, or a new and
-// more urgent flight that needed it.
+// The flight has gained an explanation, which names a new outage that its slot met, or a more
+// urgent flight that needed it.
 fn made_way(was: Flight, flight: Flight, before: State, after: State) -> Bool {
   why = flight.displacements.last() else return false
   is_true = match why.cause {
@@ -167,8 +174,7 @@ fn made_way(was: Flight, flight: Flight, before: State, after: State) -> Bool {
       urgent = after.flights.get(id) else return false
       before.priorities.get(urgent.cargo) == priority
         and priority.rank > why.priority.rank
-        and not before.flights.has(id)
-        and urgent.status is :booked(slot)
+        and slot_taken(id, urgent, before, after) is some(slot)
         and slot.clashes(why.lost)
     }
   }
@@ -177,4 +183,15 @@ fn made_way(was: Flight, flight: Flight, before: State, after: State) -> Bool {
     and flight.displacements == was.displacements + [why]
     and was.held_slot() == why.lost
     and before.priorities.get(was.cargo) == why.priority
+}
+
+// Only two slots may displace anyone: a new flight's booking, and the offer to a flight that has
+// lost its own slot as an outage is reported.
+fn slot_taken(id: Str, urgent: Flight, before: State, after: State) -> Slot? {
+  match (before.flights.get(id), urgent.status) {
+    (none, :booked(slot)) => slot
+    (some(was), :offered(slot))
+      if urgent.displacements != was.displacements and adds_outage(before, after) => slot
+    else => none
+  }
 }

@@ -47,10 +47,10 @@ pub spec fn has_offer_if_room(flight: Flight, state: State, now: Moment) -> Bool
 }
 
 // A day, its blocked stands, its outages, and the slots that are held on it.
-data Schedule { day: Day, blocks: List<Block>, outages: List<Outage>, holds: List<Hold> }
+pub data Schedule { day: Day, blocks: List<Block>, outages: List<Outage>, holds: List<Hold> }
 
 // What was read earlier in the change is still true.
-spec fn are_current(schedules: Map<Date, Schedule>, state: State, now: Moment) -> Bool {
+pub spec fn are_current(schedules: Map<Date, Schedule>, state: State, now: Moment) -> Bool {
   every date: Date {
     if schedules.get(date) is some(schedule) { schedule.is_current(state, date, now) }
   }
@@ -63,9 +63,21 @@ spec fn Schedule.is_current(self, state: State, date: Date, now: Moment) -> Bool
     and state.has_holds(@holds, date)
 }
 
+pub fn Schedule.new(state: State, date: Date, now: Moment) -> Schedule {
+  claim result.is_current(state, date, now)
+
+  day = state.day(date)
+  Schedule {
+    day,
+    blocks: overstays.blocks_on(state, date, now),
+    outages: outages.during(day, state.outages, now),
+    holds: state.holds_on(date, now),
+  }
+}
+
 // A flight isn't offered a day before the one that it asked for, whose hours may have changed
 // since.
-fn earliest_offer(state: State, flight: Flight, now: Moment) -> Tick {
+pub fn earliest_offer(state: State, flight: Flight, now: Moment) -> Tick {
   claim result == first_tick_for(flight, state, now)
 
   earliest = max(flight.land_from, ticks.at_or_after(now + time_to_answer + flight.flying_time))
@@ -96,15 +108,7 @@ fn find_offer(
     invariant every tried in dates[..at] { has_no_room(flight, tried, state, now) }
     invariant are_current(schedules, state, now)
 
-    schedule = schedules.get_or_insert_by(date, () => {
-      Schedule {
-        day: state.day(date),
-        blocks: overstays.blocks_on(state, date, now),
-        outages: outages.during(state.day(date), state.outages, now),
-        holds: state.holds_on(date, now),
-      }
-    })
-
+    schedule = schedules.get_or_insert_by(date, () => Schedule(state, date, now))
     closes = schedule.day.daylight.end
     window = Window { land_from, land_by: closes, unloaded_by: closes }
     need = Need {
@@ -177,15 +181,28 @@ pub fn make_offers(edit state: State, ids: [Text], now: Moment) {
         or (ids.has(other) and got_offer(old state, state, other))
     }
 
-    flight = state.flight(id)
-    if flight.status is not :displaced { panic("only a flight with no slot is offered one") }
-    (date, slot) = find_offer(state, edit schedules, flight, now) else continue
-    offered = Flight { ..flight, date, status: :offered(slot), offers_made: flight.offers_made + 1 }
-    schedules[date].holds.push(state.hold_of(id, offered, slot, now))
-    spec before = state
-    state.flights.put(id, offered)
-    proof overstays.blocks_follow_flights_under_way(before, state, now)
+    make_offer(edit state, edit schedules, id, now)
   }
+}
+
+pub fn make_offer(edit state: State, edit schedules: Map<Date, Schedule>, id: Str, now: Moment) {
+  proved require are_current(schedules, state, now)
+  claim are_current(schedules, state, now)
+  claim state.flights.row(id) is some(it) and has_offer_if_room(it, state, now)
+  claim every other: Text {
+    state.flights.row(other) == (old state).flights.row(other)
+      or (other == id and got_offer(old state, state, id) and state.is_well_placed(id))
+  }
+
+  claim overstays.have_same_blocks(old state, state, now)
+
+  flight = state.flight(id)
+  if flight.status is not :displaced { panic("only a flight with no slot is offered one") }
+  (date, slot) = find_offer(state, edit schedules, flight, now) else return
+  offered = flight.with_offer(date, slot)
+  schedules[date].holds.push(state.hold_of(id, offered, slot, now))
+  state.flights.put(id, offered)
+  proof overstays.blocks_follow_flights_under_way(old state, state, now)
 }
 
 // Call this before giving out slots. The lapse has to be saved, or an offer whose slot had gone to

@@ -1,4 +1,5 @@
 import json
+import tasks
 import server/scenarios { Reply, TestClient, kill, start }
 import ./booking { Arrival }
 import ./outage_routes { OutageForm }
@@ -6,7 +7,7 @@ import ./outage_scenes {
   arrival, at, book, crew_out, lift_outage, open_airstrip, report_outage, runway_out, stand_out,
   standing_of, today, wait_until,
 }
-import ./scenes { accept, report, with_server }
+import ./scenes { accept, report, request_arrival, status_of, with_server }
 
 with scenarios
 
@@ -47,6 +48,27 @@ fn book_a_morning(agency: TestClient) -> (Text, Text, Text) {
     book(agency, arrival("water", :large, 3_000, "08:10", "10:00"), "stand 1 08:10-09:10"),
     book(agency, arrival("tents", :large, 6_000, "09:10", "09:10"), "stand 1 09:10-10:40"),
   )
+}
+
+test "a replanned flight displaces a less urgent one, which then takes its turn" {
+  with_server(() => {
+    (tower, ann) = open_airstrip()
+    (blood, water, tents) = book_a_morning(ann)
+    outage = report_outage(tower, stand_out(2, "06:00", "18:00"))
+    expect_impact(outage, displaced: [blood, water, tents], at_risk: [])
+    expect standing_of(ann, blood) == "offered stand 1 08:00-08:50"
+    expect standing_of(ann, water) == "offered stand 1 08:50-09:50"
+    expect standing_of(ann, tents) == "offered stand 1 09:50-11:20, late"
+
+    expect ann.get("/flights/{blood}").text_at("displacements.0.by_outage") == outage.text_at("id")
+    for (winner, callsign, loser) in [(blood, "BLOOD", water), (water, "WATER", tents)] {
+      expect ann.get("/flights/{winner}").json_at("displaced") == json.encode([loser])
+      flight = ann.get("/flights/{loser}")
+      expect flight.text_at("displacements.0.by_flight") == winner
+        and not flight.contains("by_outage")
+      expect flight.text_at("displacements.0.explanation").starts_with("{callsign} of ann needed")
+    }
+  })
 }
 
 test "a replanned flight gets a late offer if an airborne one is in its way" {
@@ -141,5 +163,107 @@ test "an offer is lost to an outage as a booking is, unless it has lapsed" {
       expect standing_of(ann, id) == "offered stand 2 12:00-13:20"
       expect accept(ann, id, 1).text_at("error") == "offer_changed"
     }
+  })
+}
+
+test "a replanned flight displaces nobody for a slot that it would have no time to accept" {
+  now = each("07:59", "08:01")
+  with_server(() => {
+    (tower, ann) = open_airstrip()
+    _ = book(ann, arrival("tents", :medium, 500, "08:00"), "stand 2 08:00-08:25")
+    tents = book(ann, arrival("tents", :large, 6_000, "08:40"), "stand 1 08:40-10:10")
+    urgent = Arrival { ..arrival("blood", :medium, 3_000, "08:25"), unloaded_by: at("09:10") }
+    blood = book(ann, urgent, "stand 2 08:25-09:15")
+    wait_until(now)
+    outage = report_outage(tower, stand_out(2, "08:25", "18:00"))
+    if now == "07:59" {
+      expect_impact(outage, displaced: [blood, tents], at_risk: [])
+      expect standing_of(ann, blood) == "offered stand 1 08:30-09:20"
+    } else {
+      expect_impact(outage, displaced: [blood], at_risk: [])
+      expect standing_of(ann, blood) == "offered stand 1 10:10-11:00, late"
+    }
+  })
+}
+
+test "a flight that joins the turns goes before an equally urgent one that asked later" {
+  with_server(() => {
+    (tower, ann) = open_airstrip()
+    first = book(ann, arrival("tents", :large, 3_000, "08:30"), "stand 1 08:30-09:30")
+    blood = book(ann, arrival("blood", :medium, 500, "08:45", "08:45"), "stand 2 08:45-09:10")
+    second = book(ann, arrival("tents", :medium, 500, "09:30"), "stand 2 09:30-09:55")
+    outage = report_outage(tower, stand_out(2, "06:00", "18:00"))
+    expect_impact(outage, displaced: [blood, first, second], at_risk: [])
+    expect standing_of(ann, first) == "offered stand 1 09:10-10:10"
+    expect standing_of(ann, second) == "offered stand 1 10:10-10:35"
+  })
+}
+
+test "a flight that had no offer at its turn gets the room that a later turn frees" {
+  with_server(() => {
+    (tower, ann) = open_airstrip()
+    closure = OutageForm { ..runway_out("12:00", "18:00"), until: at("18:00") + 24h }
+    expect_impact(report_outage(tower, closure), displaced: [], at_risk: [])
+    blood = book(ann, arrival("blood", :medium, 500, "06:00", "06:00"), "stand 2 06:00-06:25")
+    tents = book(ann, arrival("tents", :large, 30_000, "06:25"), "stand 1 06:25-11:55")
+    water = book(ann, arrival("water", :medium, 500, "09:00", "09:00"), "stand 2 09:00-09:25")
+
+    // It's too late for the blood to make its deadline, so it can't displace the tents itself.
+    wait_until("05:44")
+    outage = report_outage(tower, stand_out(2, "06:00", "18:00"))
+    expect_impact(outage, displaced: [blood, water, tents], at_risk: [])
+    expect standing_of(ann, blood) == "offered stand 1 06:15-06:40, late"
+    expect standing_of(ann, water) == "offered stand 1 09:00-09:25"
+    expect standing_of(ann, tents) == "displaced"
+  })
+}
+
+test "a flight that makes way twice for the same one is listed by it once" {
+  with_server(() => {
+    (tower, ann) = open_airstrip()
+    expect report_outage(tower, runway_out("10:00", "11:00")).status() == 201
+    tents = book(ann, arrival("tents", :large, 3_000, "08:30"), "stand 1 08:30-09:30")
+    blood = book(ann, arrival("blood", :large, 3_000, "08:00", "09:00"), "stand 1 08:00-09:00")
+    outage = report_outage(tower, runway_out("08:00", "08:30"))
+    expect_impact(outage, displaced: [blood, tents], at_risk: [])
+    expect ann.get("/flights/{blood}").json_at("displaced") == json.encode([tents])
+    expect ann.get("/flights/{tents}").int_at("displacements.size") == 2
+  })
+}
+
+test "when a take-off, a request and an outage come at once, only a plane in the air is at risk" {
+  with_server(() => {
+    (tower, ann) = open_airstrip()
+    id = book(ann, arrival("tents", :medium, 6_000, "08:00"), "stand 2 08:00-09:20")
+    replies = simulate(only: [], () => tasks.map_index(3, i => match i {
+      0 => report(ann, id, :airborne)
+      1 => request_arrival(ann, arrival("water", :medium, 500, "12:00"))
+      else => report_outage(tower, stand_out(2, "06:00", "18:00"))
+    }))
+
+    outcome = "{replies[0].status()} {status_of(ann, id)} {risks_on_schedule(ann).join(" ")}"
+    expect outcome is "200 airborne true false" | "409 offered false false"
+    expect standing_of(ann, replies[1].text_at("id")) is "booked stand 1 12:00-12:25"
+      | "offered stand 1 12:00-12:25"
+  })
+}
+
+test "whatever fails, an outage and its replanning are saved together, and only once" {
+  set_time_limit(120s)
+  with_server(() => {
+    (tower, ann) = open_airstrip()
+    (blood, water, tents) = book_a_morning(ann)
+    (retrying, flood) =
+      (tower.with_header("idempotency-key", "flood"), stand_out(2, "06:00", "18:00"))
+    first = simulate(() => report_outage(retrying, flood))
+
+    is_saved = ann.get("/outages").int_at("items.size") == 1
+    if first.end is :status(201) { expect is_saved }
+    for id in [blood, water, tents] {
+      expect status_of(ann, id) == if is_saved { "offered" } else { "booked" }
+    }
+
+    expect_impact(report_outage(retrying, flood), displaced: [blood, water, tents], at_risk: [])
+    expect ann.get("/outages").int_at("items.size") == 1
   })
 }

@@ -172,7 +172,8 @@ test "an explanation has to be true" {
 // Saves an outage, and has it take that flight's slot.
 fn wash_out(edit state: State, id: Str, outage: Outage) {
   lost = state.flight(id).held_slot() else panic("it has a slot")
-  why = Displacement { ..lost_to_blood(lost), cause: :outage("flood", outage) }
+  priority = state.priority_of(state.flight(id))
+  why = Displacement { ..lost_to_blood(lost), priority, cause: :outage("flood", outage) }
   state.outages.put("flood", outage)
   state.flights.put(id, Flight { ..state.flight(id), status: :displaced, displacements: [why] })
 }
@@ -202,6 +203,31 @@ test "an outage is blamed only if it's real and in the way, and moves no offer i
   expect broken == urgency_rule
 }
 
+test "an offer displaces a flight only if its own flight is being replanned" {
+  is_replanned = each(true, false)
+  var before = State {}
+  before.priorities.put("tents", :routine)
+  before.priorities.put("blood", :critical)
+  before.days.put(today, day_with(1, 1))
+  before.flights.put(
+    "new",
+    flight_of("bo", "blood", if is_replanned { :booked(visit(70, 80)) } else { :displaced }),
+  )
+  before.flights.put("waiting", flight_of("ann", "tents", :booked(visit(10, 20))))
+
+  var after = copy before
+  displace(edit after, "waiting", "blood")
+  after.flights.put("new", before.flight("new"))
+  after.outages.put("flood", flood(70, 80))
+  if is_replanned { wash_out(edit after, "new", flood(70, 80)) }
+  set_status(edit after, "new", :offered(visit(10, 20)))
+
+  var tx = saved_state.fake_tx("coordinator", Moment.epoch(), access.coordinator_role)
+  saved_state.run_rules(before, after, edit tx)
+  expect tx.broken_rule.map(rule => "{rule.text()}")
+    == if is_replanned { none } else { some(urgency_rule) }
+}
+
 test "a flight can't skip a stage, go back one, or change its cargo" {
   for (id, status) in [
     ("waiting", Status.departed(visit(10, 20))),
@@ -212,6 +238,10 @@ test "a flight can't skip a stage, go back one, or change its cargo" {
     expect broken_rule("ann", state => set_status(edit state, id, status))
       == "a flight's stages come in order"
   }
+
+  boastful = Flight { ..flight_of("ann", "tents", :diverted), displaced: ["gone"] }
+  expect broken_rule("ann", state => state.flights.put("waiting", boastful))
+    == "a flight's request never changes"
 
   relabeled = flight_of("ann", "blood", :diverted)
   expect broken_rule("ann", state => state.flights.put("waiting", relabeled))
