@@ -38,8 +38,9 @@ pub fn Busy.of(slots: [Slot]) -> Busy {
   busy
 }
 
-pub fn Busy.fill_stand(edit self, stand: Int, start: Int, end: Int) {
-  for tick in start..end { @cells.add(("stand {stand}", tick)) }
+// `what` is "runway", a stand such as "stand 2", or a crew's name.
+pub fn Busy.fill(edit self, what: Str, start: Int, end: Int) {
+  for tick in start..end { @cells.add((what, tick)) }
 }
 
 pub fn Busy.is_clear_of(self, slot: Slot) -> Bool {

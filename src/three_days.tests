@@ -9,11 +9,12 @@ import ./booking { Arrival }
 import ./cargo { Priority }
 import ./flight { Report, Stage }
 import ./flight_view { FlightView, Period }
+import ./outage_routes { OutageForm }
 import ./paging { Page }
 import ./scenes { accept, at, coordinator, new_agency, report, request_arrival, with_server }
-import ./slots { Load, Slot, Window }
+import ./slots { Load, Resource, Slot, Window }
 import ./ticks { Span }
-import ./whole_model { Model, Plan }
+import ./whole_model { Closure, Culprit, Model, Plan }
 
 with scenarios
 
@@ -118,21 +119,12 @@ fn Run.book(edit self) {
   }
 
   load = Load { aircraft, kg, equipment }
-  plan = Plan {
-    cargo,
-    load,
-    minutes: wanted.flight_minutes,
-    land_from: window.land_from,
-    date_asked: date,
-    date,
-  }
+  plan = Plan { cargo, load, minutes: wanted.flight_minutes, window, date_asked: date, date }
 
   reply = request_arrival(@pick(@agencies.values()), wanted)
-  if reply.status() == 409 {
-    expect reply.text_at("error") == @model.refusal(plan, window)
-  }
+  if reply.status() == 409 { expect reply.text_at("error") == @model.refusal(plan) }
 
-  moved = @model.book(plan, window, slot_given(reply, 201))
+  moved = @model.book(plan, slot_given(reply, 201))
   @read_flights()
   for flight in moved { @model.offer(flight, slot_of(@flights[flight])) }
 }
@@ -183,6 +175,44 @@ fn Run.report(edit self) {
   expect reply.status() == if @model.report(flight, news) { 200 } else { 409 }
 }
 
+fn Run.ids_of(self, places: [Int]) -> Text { json.encode(places.map(place => @flights[place].id)) }
+
+fn Run.report_outage(edit self) {
+  from = @some_morning() + 1m * (@rng.below(150) - 60)
+  until = from + 1m * (1 + @rng.below(60)) + if @is_one_in(8) { 24h } else { 0s }
+  var form = OutageForm { what: @pick(Resource.all), from, until, reason: "flood" }
+  if form.what is :stand { form.stand = 1 + @rng.below(3) }
+  if form.what is :crew {
+    form.crew = if @is_one_in(2) { "red" } else { "blue" }
+  }
+
+  reply = @tower.post("/outages", json.encode(form))
+  if minute_of(until) <= @model.minute {
+    expect reply.text_at("error") == "bad_hours"
+    return
+  }
+
+  (start, end) = (minute_of(from) / 5, (minute_of(until) + 4) / 5)
+  is_by_day = @model.days.any((_, day) => start < day.daylight.end and day.daylight.start < end)
+  if form.what is :crew and not is_by_day {
+    expect reply.text_at("error") == "unknown_crew"
+    return
+  }
+
+  what = form.crew else form.stand.map(number => "stand {number}") else "runway"
+  closure = Closure { id: reply.text_at("id"), what, start, end }
+  @read_flights()
+  turns = @model.close(closure, @flights.map(slot_of))
+  expect reply.json_at("displaced") == @ids_of(turns)
+  expect reply.json_at("at_risk") == @ids_of(@model.caught_by(closure))
+}
+
+fn Run.lift_outage(edit self) {
+  if @model.closures.is_empty() { return }
+  closure = @model.closures.remove(@rng.below(@model.closures.size))
+  expect @tower.delete("/outages/{closure.id}").status() == 204
+}
+
 // Each request takes a moment, so this stops well inside the model's minute.
 fn Run.wait(edit self, minutes: Int) {
   @model.wait(minutes)
@@ -190,7 +220,7 @@ fn Run.wait(edit self, minutes: Int) {
 }
 
 fn Run.step(edit self) {
-  match @rng.below(40) {
+  match @rng.below(47) {
     0..=17 => @book()
     18..=20 => @accept()
     21..=23 => @renew()
@@ -199,10 +229,20 @@ fn Run.step(edit self) {
       @wait(if @model.minute % 1_440 > 11 * 60 + 30 { 21 * 60 } else { 1 + @rng.below(50) })
     35..=37 => @set_day(@some_morning())
     38 => @rank(kinds[@rng.below(4)], @pick(Priority.all))
+    39..=43 => @report_outage()
+    44..=45 => @lift_outage()
     else => {
       kill()
       start([])
     }
+  }
+}
+
+// Its `by_flight` and its `by_outage`.
+fn Run.names_of(self, culprit: Culprit) -> (Text?, Text?) {
+  match culprit {
+    :flight(place) => (@flights[place].id, none)
+    :outage(id) => (none, id)
   }
 }
 
@@ -212,10 +252,18 @@ fn Run.compare(edit self) {
   for place, plan in @model.plans {
     flight = @flights[place]
     expect (flight.status, flight.date, slot_of(flight)) == (plan.stage, plan.date, plan.slot)
-    expect flight.displacements.map(it => it.by_flight)
-      == plan.displaced_by.map(it => some(@flights[it].id))
-    if flight.offer is some(offer) { expect offer.number == plan.offers }
+    expect flight.displacements.map(it => (it.by_flight, it.by_outage))
+      == plan.displaced_by.map(it => @names_of(it))
+    expect json.encode(flight.displaced) == @ids_of(plan.displaced)
+    expect flight.at_risk == @model.is_at_risk(plan)
+    if flight.offer is some(offer) {
+      expect (offer.number, offer.late) == (plan.offers, not plan.is_on_time())
+    }
   }
+
+  listed = @tower.get("/outages")
+  expect List.filled_by(listed.int_at("items.size"), i => listed.text_at("items.{i}.id"))
+    == @model.closures.map(it => it.id).reversed()
 
   date = time.date(@some_morning())
   expect @tower.get("/days/{date}/schedule").json_at("blocked_stands")
@@ -236,7 +284,7 @@ test "whatever happens over three days, the server does as the model says" (seed
     run.wait(1)
     for place, priority in Priority.all { run.rank(kinds[place], priority) }
     for day in 0..3 { run.set_day(at("10:00") + 24h * day) }
-    for _ in 0..100 {
+    for _ in 0..120 {
       run.step()
       run.compare()
     }

@@ -12,14 +12,34 @@ import ./slow_search { Busy }
 pub data Plan {
   cargo: Text,
   load: Load,
-  minutes: Int,    // in the air
-  land_from: Int,  // a tick
+  minutes: Int,  // in the air
+  window: Window,
   date_asked: Date,
   date: Date,
   stage: Stage = :displaced,
   slot: Slot? = none,  // It has none once it has given it up.
   offers: Int = 0,
-  displaced_by: List<Int> = [],
+  displaced: List<Int> = [],
+  displaced_by: List<Culprit> = [],
+}
+
+pub fn Plan.is_on_time(self) -> Bool {
+  slot = @slot else return false
+  @date == @date_asked
+    and slot.landing.start <= @window.land_by
+    and slot.unloading.end <= @window.unloaded_by
+}
+
+pub type Culprit = flight(Int) | outage(id: Text)
+
+// An outage, in ticks. `what` is as `Busy.fill` takes it.
+pub data Closure { id: Text, what: Text, start: Int, end: Int }
+
+fn Closure.meets(self, plan: Plan) -> Bool {
+  slot = plan.slot else return false
+  var busy = Busy {}
+  busy.fill(@what, max(@start, slot.landing.start), min(@end, slot.departure.end))
+  not busy.is_clear_of(slot)
 }
 
 pub data Model {
@@ -27,6 +47,7 @@ pub data Model {
   days: Map<Date, Day> = Map(),
   priorities: Map<Text, Priority> = Map(),
   plans: List<Plan> = [],
+  closures: List<Closure> = [],  // those that haven't ended or been lifted
 }
 
 table urgency_of(priority: Priority) -> Int {
@@ -51,8 +72,13 @@ fn Model.stays_at(self, level: Int, plan: Plan) -> Bool {
 fn Model.busy(self, date: Date, counts: fn(Plan) -> Bool) -> Busy {
   plans = @plans.filter(plan => plan.date == date and counts(plan))
   var busy = Busy.of(plans.filter_map(plan => plan.slot))
+  daylight = @days[date].daylight
   for slot in @early_slots(date) {
-    busy.fill_stand(slot.stand, @days[date].daylight.start, slot.landing.start)
+    busy.fill("stand {slot.stand}", daylight.start, slot.landing.start)
+  }
+
+  for closure in @closures {
+    busy.fill(closure.what, max(closure.start, daylight.start), min(closure.end, daylight.end))
   }
 
   busy
@@ -82,6 +108,10 @@ fn Model.has_overdue(self, stand: Int) -> Bool {
   })
 }
 
+fn Model.is_out_now(self, stand: Int) -> Bool {
+  @closures.any(it => it.what == "stand {stand}" and it.start <= @minute / 5)
+}
+
 // Parks the planes one at a time, and returns where those that found their own stand taken went.
 fn Model.guessed_stands(self, date: Date) -> List<Int> {
   own = @landed_slots().map(slot => slot.stand)
@@ -89,7 +119,10 @@ fn Model.guessed_stands(self, date: Date) -> List<Int> {
   for at, stand in own {
     if not own[..at].has(stand) { continue }
     left = @days[date].stands.filter(
-      it => not (own.has(it.number) or guessed.has(it.number) or @has_overdue(it.number))
+      it => not (own.has(it.number)
+        or guessed.has(it.number)
+        or @has_overdue(it.number)
+        or @is_out_now(it.number))
     )
     if left.max_by(it => (slow_search.size_of(it.largest), -it.number)) is some(best) {
       guessed.push(best.number)
@@ -120,28 +153,29 @@ fn Model.give_up(edit self, at: Int, stage: Stage) {
 
 pub fn Model.wait(edit self, minutes: Int) {
   @minute += minutes
+  tick = @minute / 5
+  @closures.retain(it => tick < it.end)
   for at in 0..@plans.size {
     if @plans[at].stage is :offered and @is_due_off(@plans[at]) { @give_up(at, :displaced) }
   }
 }
 
-fn Model.need(self, plan: Plan, window: Window) -> Need {
-  land_from = max(window.land_from, @first_tick_in(plan.minutes))
-  Need { load: plan.load, window: Window { ..window, land_from } }
+fn Model.need(self, plan: Plan, minutes_to_answer: Int = 0) -> Need {
+  land_from = max(plan.window.land_from, @first_tick_in(minutes_to_answer + plan.minutes))
+  Need { load: plan.load, window: Window { ..plan.window, land_from } }
 }
 
 // The `error` that a request should get if it's refused.
-pub fn Model.refusal(self, plan: Plan, window: Window) -> Text {
+pub fn Model.refusal(self, plan: Plan) -> Text {
   day = @usable(plan.date)
   if slow_search.stands_for(plan.load, day).is_empty() { return "no_stand" }
   if slow_search.crews_for(plan.load, day).is_empty() { return "no_crew" }
-  if Busy.of([]).has_room(day, @need(plan, window)) { "no_room" } else { "no_time" }
+  if Busy.of([]).has_room(day, @need(plan)) { "no_room" } else { "no_time" }
 }
 
-// Judges the slot that the server gave a request, if any. Returns the flights that it displaces, in
-// the order that they're owed offers.
-pub fn Model.book(edit self, plan: Plan, window: Window, given: Slot?) -> List<Int> {
-  (day, need) = (@usable(plan.date), @need(plan, window))
+// Judges the slot that the server gave a request, if any, and returns the flights in its way.
+fn Model.judge(self, plan: Plan, need: Need, given: Slot?) -> List<Int> {
+  day = @usable(plan.date)
 
   // Each level lets more flights give way, and the lowest that makes room has to be used.
   lowest = [1, 2, 3, 4].filter(level => level <= @urgency(plan)).first_where(level => {
@@ -169,31 +203,104 @@ pub fn Model.book(edit self, plan: Plan, window: Window, given: Slot?) -> List<I
     expect not put_back.has_room(day, need)
   }
 
-  for at in moved {
-    @give_up(at, :displaced)
-    @plans[at].displaced_by.push(@plans.size)
-  }
-
-  @plans.push(Plan { ..plan, stage: :booked, slot })
-  moved.sorted_by(at => (-@urgency(@plans[at]), at))
+  moved
 }
 
-// Judges the slot that the server offered a flight, if any.
-pub fn Model.offer(edit self, at: Int, given: Slot?) {
-  plan = @plans[at]
-  asked_from = max(plan.land_from, @days[plan.date_asked].daylight.start)
+fn Model.displace(edit self, moved: [Int], culprit: Culprit) {
+  for at in moved {
+    @give_up(at, :displaced)
+    @plans[at].displaced_by.push(culprit)
+    if culprit is :flight(urgent) { @plans[urgent].displaced.push_unique(at) }
+  }
+}
+
+fn Model.in_turn(self, flights: [Int]) -> List<Int> {
+  flights.sorted_by(at => (-@urgency(@plans[at]), at))
+}
+
+// Returns the flights that the request displaces, in the order that they're owed offers.
+pub fn Model.book(edit self, plan: Plan, given: Slot?) -> List<Int> {
+  moved = @judge(plan, @need(plan), given)
+  if given is none { return [] }
+  @plans.push(Plan { ..plan, stage: :booked, slot: given })
+  @displace(moved, :flight(@plans.size - 1))
+  @in_turn(moved)
+}
+
+// Returns the first day with room for an ordinary offer, and the visits that tie for the best.
+fn Model.best_offers(self, plan: Plan) -> (Date, List<Slot>)? {
+  asked_from = max(plan.window.land_from, @days[plan.date_asked].daylight.start)
   land_from = max(asked_from, @first_tick_in(30 + plan.minutes))
   window = Window { land_from, land_by: Int.max_value(), unloaded_by: Int.max_value() }
   for date in @open_dates(land_from).first_items(7) {
     others = @busy(date, other => other != plan)
     best = others.best_visits(@usable(date), Need { load: plan.load, window })
-    if best.is_empty() { continue }
-    expect given is some(slot) and best.has(slot)
-    @plans[at] = Plan { ..plan, date, stage: :offered, slot: given, offers: plan.offers + 1 }
-    return
+    if not best.is_empty() { return (date, best) }
   }
 
-  expect given is none
+  none
+}
+
+fn Model.save_offer(edit self, at: Int, date: Date, slot: Slot?) {
+  @plans[at] = Plan { ..@plans[at], date, stage: :offered, slot, offers: @plans[at].offers + 1 }
+}
+
+// Judges the slot that the server offered a flight, if any.
+pub fn Model.offer(edit self, at: Int, given: Slot?) {
+  if @best_offers(@plans[at]) is some((date, best)) {
+    expect given is some(slot) and best.has(slot)
+    @save_offer(at, date, given)
+  } else {
+    expect given is none
+  }
+}
+
+// Returns the flights that it displaces. `given` is the slot that it had once all the turns were
+// over, so if there's no room for it yet, that's left to be judged later.
+fn Model.take_turn(edit self, at: Int, given: Slot?) -> List<Int> {
+  request = Plan { ..@plans[at], date: @plans[at].date_asked }
+  need = @need(request, minutes_to_answer: 30)
+  immovable = @busy(request.date, other => @stays_at(@urgency(request), other))
+  if not immovable.has_room(@usable(request.date), need) {
+    if @best_offers(@plans[at]) is not none { @offer(at, given) }
+    return []
+  }
+
+  moved = @judge(request, need, given)
+  @displace(moved, :flight(at))
+  @save_offer(at, request.date, given)
+  moved
+}
+
+// The flights whose slots meet it, in the order that they land.
+pub fn Model.caught_by(self, closure: Closure) -> List<Int> {
+  List
+    .filled_by(@plans.size, at => at)
+    .filter(at => closure.meets(@plans[at]))
+    .sorted_by(at => @plans[at].slot?.landing.start else panic("it has a slot"))
+}
+
+pub fn Model.is_at_risk(self, plan: Plan) -> Bool { @closures.any(it => it.meets(plan)) }
+
+// Judges the slot that each flight has after that report. Returns who lost one, in their turns.
+pub fn Model.close(edit self, closure: Closure, given: [Slot?]) -> List<Int> {
+  @closures.push(closure)
+  var waiting = @caught_by(closure)
+    .filter(at => @plans[at].stage is :booked | :offered and not @is_due_off(@plans[at]))
+  @displace(waiting, :outage(closure.id))
+  var turns = List<Int>()
+  while not waiting.is_empty() {
+    waiting = @in_turn(waiting)
+    at = waiting.remove(0)
+    turns.push(at)
+    waiting.append(@take_turn(at, given[at]))
+  }
+
+  for at in turns {
+    if @plans[at].stage is :displaced { @offer(at, given[at]) }
+  }
+
+  turns
 }
 
 // This and the functions below return whether the server should agree.
