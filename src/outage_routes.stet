@@ -15,8 +15,10 @@ import ./ticks { Span, timestamp }
 
 pub fn add_routes(edit router: http.Router<Text>) {
   router.read("GET /outages", list)
-  router.write("POST /outages", report)
   router.write("DELETE /outages/:id", lift)
+
+  // A full week has a thousand flights to replan, and they have to be saved in one change.
+  router.with(http.Options { cpu: 30s }, group => group.write("POST /outages", report))
 }
 
 data OutageView is Json {

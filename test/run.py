@@ -49,6 +49,14 @@ def call(token, method, path, body=None, expect=(200, 201)):
     return json.loads(text)
 
 
+def read_pages(token, path):
+    items, cursor = [], ""
+    while cursor is not None:
+        page = call(token, "GET", f"{path}&from={cursor}")
+        items, cursor = items + page["items"], page["next"]
+    return items
+
+
 def date(day):
     return str(FIRST_DAY + datetime.timedelta(day))
 
@@ -83,6 +91,19 @@ def displace_a_day(tower, day, later_kg):
     return displaced
 
 
+def close_runway(tower, day):
+    """A week's flights all lose their slots, and each searches a full week for an offer, twice."""
+    for later in range(14):
+        assert fill_day(tower, day + later, stands=3, kg=1) == 144
+    call(tower, "PUT", "/cargo/tents", {"priority": "critical"})  # It then searches once per rank.
+    hours = {"from": f"{date(day)}T00:00:00Z", "until": f"{date(day + 7)}T00:00:00Z"}
+    started = time.monotonic()
+    outage = call(tower, "POST", "/outages", hours | {"what": "runway", "reason": "x" * 200})
+    print(f"replanning a week took {time.monotonic() - started:.3f} s")
+    assert len(outage["displaced"]) == 7 * 144
+    return outage
+
+
 def main():
     with server():
         tower = call(None, "POST", "/login", TOWER)["token"]
@@ -92,9 +113,12 @@ def main():
         displaced = displace_a_day(tower, 0, later_kg=1)  # The later days have no runway time,
         displace_a_day(tower, 10, later_kg=6)  # or no stand,
         displace_a_day(tower, 20, later_kg=150)  # or room for the offers.
+        outage = close_runway(tower, 30)
 
     with server() as child:
-        waiting = call(tower, "GET", "/flights?status=displaced&limit=200")["items"]
+        waiting = read_pages(tower, "/flights?status=displaced&limit=200")
+        assert {flight["id"] for flight in waiting} >= set(outage["displaced"])
+        assert [it["id"] for it in call(tower, "GET", "/outages")["items"]] == [outage["id"]]
         assert {flight["id"] for flight in waiting if flight["date"] == date(0)} == set(displaced)
         assert len(call(tower, "GET", f"/days/{date(1)}/schedule")["flights"]) == 144
         child.terminate()
