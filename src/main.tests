@@ -53,8 +53,8 @@ fn set_up_agency(name: Str) -> Customer {
   expect accept(agency, id, 1).status() == 200 and report(agency, id, :canceled).status() == 200
   _ = displace_a_flight(agency, name, landing + 1h)
 
-  // Then there's an outage of each kind, as the first urgent flight lands.
-  flood = OutageForm { what: :runway, from: landing, until: landing + 5m, reason: "flood" }
+  // Then there's an outage of each kind, which leaves those flights as they are.
+  flood = OutageForm { what: :runway, from: landing + 5h, until: landing + 6h, reason: "flood" }
   for outage in [
     flood,
     OutageForm { ..flood, what: :stand, stand: 3 },
