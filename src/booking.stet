@@ -77,12 +77,12 @@ fn Arrival.need(
 }
 
 // An offer that has lapsed is in nobody's way.
-spec fn is_in_the_way(state: State, id: Str, slot: Slot, date: Date, now: Moment) -> Bool {
+pub spec fn is_in_the_way(state: State, id: Str, slot: Slot, date: Date, now: Moment) -> Bool {
   flight = state.flights.row(id)?.as_of(now) else return false
   flight.date == date and flight.held_slot() is some(held) and slot.clashes(held)
 }
 
-spec fn may_displace(state: State, id: Str, cargo: Str, now: Moment) -> Bool {
+pub spec fn may_displace(state: State, id: Str, cargo: Str, now: Moment) -> Bool {
   flight = state.flights.row(id) else return false
   theirs = state.priorities.row(flight.cargo) else return false
   ours = state.priorities.row(cargo) else return false
@@ -327,7 +327,7 @@ proof fn planner_spares_all_it_can(
 }
 
 // If the flights that changed are clear of the rest, the rest are clear of them.
-proof fn others_stay_well_placed(before: State, after: State) {
+pub proof fn others_stay_well_placed(before: State, after: State) {
   require identical(before.days, after.days)
   require every id: Text {
     after.flights.row(id) == before.flights.row(id) or after.is_well_placed(id)

@@ -99,7 +99,9 @@ fn accept_offer(
       )
     }
 
+    spec before = state
     state.flights.put(id, Flight { ..flight, status: :booked(slot) })
+    proof overstays.blocks_follow_flights_under_way(before, state, tx.now)
     respond_with(state, id, tx.now)
   })
 }

@@ -59,8 +59,8 @@ pub fn guard(before: State, after: State, edit tx: Tx) {
     tx.keeps_rule("only a flight that's under way stays in an outage's way", are_cleared)
   proved require kept_outages
 
-  adds_nothing =
-    flights.all_changes(earlier, (_, was, _) => was is not none) and not adds_outage(before, after)
+  adds_nothing = flights.all_changes(earlier, (_, was, _) => was is not none)
+    and after.outages.all_changes(before.outages, (_, was, _) => was is not none)
   is_outranked = all_edits(before, after, (was, flight) => {
     is_renewed = adds_nothing and access.may_change(tx, was) and flight.status is :offered(_)
     was.status is not :booked(_) | :offered(_)
@@ -105,10 +105,6 @@ fn all_edits(before: State, after: State, rule: fn(Flight, Flight) -> Bool) -> B
     before.flights,
     (_, was, new) => rule(was else return true, new else return true),
   )
-}
-
-fn adds_outage(before: State, after: State) -> Bool {
-  not after.outages.all_changes(before.outages, (_, was, _) => was is not none)
 }
 
 // The routes have their own test of this. It's written again so that one slip can't change both.
@@ -188,10 +184,10 @@ fn made_way(was: Flight, flight: Flight, before: State, after: State) -> Bool {
 // Only two slots may displace anyone: a new flight's booking, and the offer to a flight that has
 // lost its own slot as an outage is reported.
 fn slot_taken(id: Str, urgent: Flight, before: State, after: State) -> Slot? {
+  adds_outage = after.outages.size() > before.outages.size()
   match (before.flights.get(id), urgent.status) {
     (none, :booked(slot)) => slot
-    (some(was), :offered(slot))
-      if urgent.displacements != was.displacements and adds_outage(before, after) => slot
+    (some(was), :offered(slot)) if urgent.displacements != was.displacements and adds_outage => slot
     else => none
   }
 }

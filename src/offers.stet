@@ -24,7 +24,7 @@ spec fn first_tick_for(flight: Flight, state: State, now: Moment) -> Tick {
 }
 
 // The slot would do as this flight's replacement, if no other flight were in the way.
-spec fn can_replace(flight: Flight, date: Date, slot: Slot, state: State, now: Moment) -> Bool {
+pub spec fn can_replace(flight: Flight, date: Date, slot: Slot, state: State, now: Moment) -> Bool {
   first_tick_for(flight, state, now) <= slot.landing.start
     and overstays.is_usable(state, date, slot, flight.load, now)
 }
@@ -56,7 +56,7 @@ pub spec fn are_current(schedules: Map<Date, Schedule>, state: State, now: Momen
   }
 }
 
-spec fn Schedule.is_current(self, state: State, date: Date, now: Moment) -> Bool {
+pub spec fn Schedule.is_current(self, state: State, date: Date, now: Moment) -> Bool {
   state.days.row(date) == @day
     and overstays.are_true_blocks(@blocks, state, date, now)
     and outages.are_true_outages(@outages, state.outages, @day, now)

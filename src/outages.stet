@@ -17,7 +17,9 @@ pub spec fn is_hit(slot: Slot, outages: Outages, now: Moment) -> Bool {
 pub fn listed(outages: Outages, now: Moment) -> List<Outage> {
   claim every slot: Slot { slot.runs_into_any(result) == is_hit(slot, outages, now) }
 
-  outages.all_by(it => it.ends).after(ticks.at_or_before(now)).values()
+  outages.all_by(it => it.ends).after(ticks.at_or_before(now)).keys().map(id => {
+    outages.get(id) else panic("the index has only stored outages")
+  })
 }
 
 // These keep out each of that day's slots that meets an outage, and no others.

@@ -3,6 +3,7 @@
 import time { Date }
 import ./calendar
 import ./offers
+import ./outages
 import ./overstays
 import ./slots { Load, Slot, is_on_ground, share_something_at }
 import ./state { State }
@@ -17,14 +18,31 @@ pub spec fn displaced_get_offers(before: State, after: State, now: Moment) -> Bo
   }
 }
 
-// That covers a new booking, a new offer and an acceptance.
+// That covers a new booking, a new offer and an acceptance. It goes by the blocks after the change,
+// since a new outage can move the guess at where an extra plane parked.
 pub spec fn avoids_blocked_stands(before: State, after: State, now: Moment) -> Bool {
   every id: Text {
     if after.flights.row(id) is some(flight) and flight.status is :booked(slot) | :offered(slot) {
       before.flights.row(id) == flight
-        or not overstays.is_blocked(before, flight.date, slot.stand, slot.landing.start, now)
+        or not overstays.is_blocked(after, flight.date, slot.stand, slot.landing.start, now)
     }
   }
+}
+
+// Rule 12, for the whole schedule.
+pub spec fn only_airborne_are_at_risk(state: State, now: Moment) -> Bool {
+  every id: Text {
+    if state.flights.row(id) is some(flight) and flight.held_slot() is some(slot) {
+      flight.has_taken_off(now) or not outages.is_hit(slot, state.outages, now)
+    }
+  }
+}
+
+pub proof fn new_state_risks_nobody(now: Moment) { claim only_airborne_are_at_risk(State {}, now) }
+
+pub proof fn time_risks_nobody(state: State, now: Moment, later: Moment) {
+  require only_airborne_are_at_risk(state, now) and now <= later
+  claim only_airborne_are_at_risk(state, later)
 }
 
 spec fn is_over(slot: Slot, now: Moment) -> Bool {

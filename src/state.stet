@@ -227,6 +227,9 @@ pub State is saved_state.Stored {
       proved require promises.displaced_get_offers(before, after, tx.now)
       proved require promises.avoids_blocked_stands(before, after, tx.now)
       proved require if promises.is_safe(before, tx.now) { promises.is_safe(after, tx.now) }
+      proved require if promises.only_airborne_are_at_risk(before, tx.now) {
+        promises.only_airborne_are_at_risk(after, tx.now)
+      }
     }
   }
 }

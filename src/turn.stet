@@ -1,0 +1,234 @@
+// One flight's turn, as a day is replanned. It may displace others as a new booking would.
+import time { Date }
+import ./booking { may_displace }
+import ./calendar
+import ./displacing
+import ./flight { Cause, Flight }
+import ./offers { Schedule }
+import ./overstays
+import ./planner { Hold }
+import ./slots { Need, Slot, Window }
+import ./state { State }
+
+// Its request is the same, and it has either no slot or an offer, which others may have made way
+// for.
+pub spec fn is_replanned(was: Flight, flight: Flight) -> Bool {
+  Flight { status, date, offers_made, displaced, displacements, .. } = flight
+  flight == Flight { ..was, status, date, offers_made, displaced, displacements }
+    and displaced.first_items(was.displaced.size) == was.displaced
+    and (status is :offered(_) or (status is :displaced and displaced == was.displaced))
+}
+
+// Any offer that the flight has is one that it can use, and is in nobody's way.
+pub spec fn is_sound(id: Str, state: State, now: Moment) -> Bool {
+  flight = state.flights.row(id) else return false
+  flight.status is :displaced
+    or (flight.status is :offered(_)
+      and state.is_well_placed(id)
+      and offers.has_offer_if_room(flight, state, now))
+}
+
+// The flight had no slot to lose, and all that can have changed is that it has an offer.
+pub spec fn only_gained(id: Str, before: State, after: State) -> Bool {
+  was = before.flights.row(id) else return false
+  flight = after.flights.row(id) else return false
+  was.status is :displaced
+    and is_replanned(was, flight)
+    and flight.displacements == was.displacements
+}
+
+pub spec fn is_among(id: Str, holds: [Hold]) -> Bool {
+  any hold in holds { hold.flight == id }
+}
+
+pub spec fn rank_of(id: Str, state: State) -> Int? {
+  state.priorities.row((try state.flights.row(id)).cargo)?.rank
+}
+
+pub spec fn are_waiting(holds: [Hold], state: State) -> Bool {
+  every hold in holds {
+    state.flights.row(hold.flight)?.status == :displaced
+      and rank_of(hold.flight, state) == hold.priority.rank
+  }
+}
+
+// The flight may have gained an offer, and nobody else has changed but those who made way for that.
+pub spec fn took_turn(id: Str, moved: [Hold], before: State, after: State, now: Moment) -> Bool {
+  flight = after.flights.row(id) else return false
+  gave_way = every hold in moved {
+    displacing.gave_way(hold.flight, id, before, after)
+      and before.is_true_hold(hold, now)
+      and may_displace(before, hold.flight, flight.cargo, now)
+      and flight.status is :offered(slot)
+      and slot.clashes(hold.slot)
+  }
+
+  only_gained(id, before, after) and are_waiting(moved, after) and gave_way and every other: Text {
+    other == id or is_among(other, moved) or after.flights.row(other) == before.flights.row(other)
+  }
+}
+
+// Makes the flight an offer if it can, and returns the holds that were in that offer's way.
+pub fn take_turn(
+  edit state: State,
+  edit schedules: Map<Date, Schedule>,
+  id: Str,
+  now: Moment,
+) -> List<Hold> {
+  proved require offers.are_current(schedules, state, now)
+  claim offers.are_current(schedules, state, now)
+  claim took_turn(id, result, old state, state, now) and is_sound(id, state, now)
+
+  // It gets what a new booking would, and displaces nobody if that would be refused.
+  spec before = old state
+  claim if before.flights.row(id) is some(was) and was.date_asked is some(asked) {
+    if would_be_refused(was, asked, before, now) {
+      result.is_empty()
+    } else {
+      state.slot_held(id, asked) is some(chosen)
+        and can_have(chosen, was, asked, before, now)
+        and spares_all_it_can(chosen, was, asked, before, now)
+        and is_best_left(chosen, was, asked, before, now)
+    }
+  }
+
+  flight = state.flight(id)
+  date = calendar.date_asked(state.days, flight)
+  schedule = schedules.get_or_insert_by(date, () => Schedule(state, date, now))
+  slot = slot_for_request(state, flight, date, schedule, now) else {
+    offers.make_offer(edit state, edit schedules, id, now)
+    return []
+  }
+
+  in_the_way = offer_by_displacing(edit state, id, date, slot, now)
+  schedules[date].holds = state.holds_on(date, now)
+  in_the_way
+}
+
+// The slot would do for the flight's request, if no other flight were in the way.
+spec fn suits(flight: Flight, date: Date, slot: Slot, state: State, now: Moment) -> Bool {
+  offers.can_replace(flight, date, slot, state, now)
+    and not (flight.land_by is some(latest) and slot.landing.start > latest)
+    and not (flight.unloaded_by is some(deadline) and slot.unloading.end > deadline)
+}
+
+spec fn is_in_the_way(state: State, id: Str, slot: Slot, date: Date) -> Bool {
+  state.slot_held(id, date) is some(held) and slot.clashes(held)
+}
+
+spec fn can_have(slot: Slot, flight: Flight, date: Date, state: State, now: Moment) -> Bool {
+  suits(flight, date, slot, state, now) and every other: Text {
+    if is_in_the_way(state, other, slot, date) { may_displace(state, other, flight.cargo, now) }
+  }
+}
+
+spec fn would_be_refused(flight: Flight, date: Date, state: State, now: Moment) -> Bool {
+  every slot: Slot { not can_have(slot, flight, date, state, now) }
+}
+
+// Rule 5, as booking.stet has it for a new flight.
+spec fn spares_all_it_can(
+  chosen: Slot,
+  flight: Flight,
+  date: Date,
+  state: State,
+  now: Moment,
+) -> Bool {
+  opaque
+  every loser: Text {
+    if is_in_the_way(state, loser, chosen, date) and state.flights.row(loser) is some(it) {
+      every slot: Slot {
+        if suits(flight, date, slot, state, now) and not is_in_the_way(state, loser, slot, date) {
+          any other: Text {
+            is_in_the_way(state, other, slot, date)
+              and not is_in_the_way(state, other, chosen, date)
+              and not may_displace(state, other, it.cargo, now)
+          }
+        }
+      }
+    }
+  }
+}
+
+// Rule 8: each better slot has a flight in its way that stays.
+spec fn is_best_left(chosen: Slot, flight: Flight, date: Date, state: State, now: Moment) -> Bool {
+  opaque
+  day = state.days.row(date) else return false
+  every slot: Slot {
+    if suits(flight, date, slot, state, now) and slot.is_better_than(chosen, day) {
+      any other: Text {
+        is_in_the_way(state, other, slot, date) and not is_in_the_way(state, other, chosen, date)
+      }
+    }
+  }
+}
+
+// Returns the slot that the flight's request would get now, if it had to leave time to answer.
+fn slot_for_request(
+  state: State,
+  flight: Flight,
+  date: Date,
+  schedule: Schedule,
+  now: Moment,
+) -> Slot? {
+  proved require schedule.is_current(state, date, now)
+  claim if result is some(chosen) {
+    can_have(chosen, flight, date, state, now)
+  } else {
+    would_be_refused(flight, date, state, now)
+  }
+
+  claim if result is some(chosen) { spares_all_it_can(chosen, flight, date, state, now) }
+  claim if result is some(chosen) { is_best_left(chosen, flight, date, state, now) }
+
+  Schedule { day, blocks, .. } = schedule
+  window = Window {
+    land_from: offers.earliest_offer(state, flight, now),
+    land_by: flight.land_by else day.daylight.end,
+    unloaded_by: flight.unloaded_by else day.daylight.end,
+  }
+
+  need = Need { load: flight.load, window, blocks, outages: schedule.outages }
+  holds = state.holds_on(date, now)
+
+  // The planner is told just what was asked for, and just who is in the way.
+  prove every it: Slot { it.meets(need, day) == suits(flight, date, it, state, now) }
+  prove every hold in holds {
+    every it: Slot {
+      it.clashes(hold.slot) == is_in_the_way(state, hold.flight, it, date)
+    }
+  }
+
+  planner.choose_slot(day, need, state.priority_of(flight), holds)
+}
+
+// Offers the flight that slot, and returns the holds that it took to free it.
+fn offer_by_displacing(
+  edit state: State,
+  id: Str,
+  date: Date,
+  slot: Slot,
+  now: Moment,
+) -> List<Hold> {
+  proved require state.flights.row(id) is some(it) and can_have(slot, it, date, state, now)
+  claim took_turn(id, result, old state, state, now) and is_sound(id, state, now)
+  claim state.slot_held(id, date) == slot
+  claim overstays.have_same_blocks(old state, state, now)
+  claim every other: Text {
+    every day: Date {
+      day == date or state.slot_held(other, day) == (old state).slot_held(other, day)
+    }
+  }
+
+  flight = state.flight(id)
+  if flight.status is not :displaced { panic("only a flight with no slot is offered one") }
+  in_the_way = state.holds_on(date, now).filter(hold => slot.clashes(hold.slot))
+  cause = Cause.flight(id, state.priority_of(flight))
+  displacing.take_slots(edit state, in_the_way, cause, now, lost => slot.needs_from(lost))
+
+  made_way = in_the_way.map(hold => hold.flight).filter(other => not flight.displaced.has(other))
+  displaced = flight.displaced + made_way
+  state.flights.put(id, Flight { ..flight.with_offer(date, slot), displaced })
+  proof overstays.blocks_follow_flights_under_way(old state, state, now)
+  in_the_way
+}
