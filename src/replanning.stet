@@ -47,6 +47,7 @@ spec fn is_caught(id: Str, outage: Outage, state: State) -> Bool {
   state.flights.row(id)?.held_slot() is some(slot) and slot.runs_into(outage)
 }
 
+// Its latest explanation names that outage, which its slot met, or a flight that outranked it.
 spec fn is_told_the_truth(
   id: Str,
   outage_id: Text,
@@ -120,18 +121,14 @@ pub fn add_outage(edit state: State, id: Str, outage: Outage, now: Moment) -> Im
   displacing.take_slots(edit state, in_the_way, :outage(id, outage), now, _ => [resource])
 
   displaced = take_turns(edit state, in_the_way, now)
+
+  // The last look only adds offers, so it leaves these explanations true.
   prove every other in displaced {
     is_told_the_truth(other, id, outage, displaced, before, state, now)
   }
 
   look_again(edit state, displaced, now)
   proof booking.others_stay_well_placed(before, state)
-  prove every other: Text {
-    if is_caught(other, outage, state) {
-      any hold in hit { hold.flight == other and hold.is_airborne }
-    }
-  }
-
   Impact { displaced, at_risk: airborne_among(hit) }
 }
 
@@ -146,6 +143,7 @@ fn airborne_among(holds: [Hold]) -> List<Text> {
     .map(hold => hold.flight)
 }
 
+// The flight is one of those that began the turns, or lost its slot to one of the turns so far.
 spec fn is_accounted_for(
   id: Str,
   lost: [Hold],

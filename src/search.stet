@@ -174,7 +174,18 @@ fn openings_at(start: Tick, day: Day, need: Need, taken: [Slot]) -> List<Opening
   if taken.any(other => other.uses_runway_in(landing)) { return [] }
   if in_service_until(:runway, start, landing.end, need.outages) < landing.end { return [] }
   var found = List<Opening>()
-  for stand in day.stands {
+  for at, stand in day.stands {
+    // Each stand so far has its opening.
+    invariant every slot: Slot {
+      if is_room(slot, day, need, taken)
+          and slot.landing == landing
+          and any tried in day.stands[..at] {
+            tried.number == slot.stand and need.load.fits_on(tried)
+          } {
+        any opening in found { is_within(slot, opening) }
+      }
+    }
+
     if not need.load.fits_on(stand) or is_kept_off(stand.number, start, need.blocks) { continue }
     vacant = vacant_until(stand.number, start, day.daylight.end, taken)
     leave_by = in_service_until(:stand(stand.number), start, vacant, need.outages)
