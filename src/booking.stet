@@ -77,7 +77,7 @@ fn Arrival.need(
 }
 
 // An offer that has lapsed is in nobody's way.
-pub spec fn is_in_the_way(state: State, id: Str, slot: Slot, date: Date, now: Moment) -> Bool {
+spec fn is_in_the_way(state: State, id: Str, slot: Slot, date: Date, now: Moment) -> Bool {
   flight = state.flights.row(id)?.as_of(now) else return false
   flight.date == date and flight.held_slot() is some(held) and slot.clashes(held)
 }

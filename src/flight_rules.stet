@@ -89,8 +89,9 @@ pub fn guard(before: State, after: State, edit tx: Tx) {
   kept_takeoffs = tx.keeps_rule("no flight takes off for a slot that's over", is_in_time)
   proved require kept_takeoffs
 
-  kept_requests =
-    tx.keeps_rule("a flight's request never changes", all_edits(before, after, keeps_request))
+  is_replan = adds_outage(before, after)
+  keeps_requests = all_edits(before, after, (was, flight) => keeps_request(was, flight, is_replan))
+  kept_requests = tx.keeps_rule("a flight's request never changes", keeps_requests)
   proved require kept_requests
 
   tx.guard_rule(
@@ -106,6 +107,8 @@ fn all_edits(before: State, after: State, rule: fn(Flight, Flight) -> Bool) -> B
     (_, was, new) => rule(was else return true, new else return true),
   )
 }
+
+fn adds_outage(before: State, after: State) -> Bool { after.outages.size() > before.outages.size() }
 
 // The routes have their own test of this. It's written again so that one slip can't change both.
 fn is_due_off(flight: Flight, slot: Slot, now: Moment) -> Bool {
@@ -126,12 +129,13 @@ fn keeps_slot(was: Flight, flight: Flight) -> Bool {
 
 fn has_ended(flight: Flight) -> Bool { flight.status is :departed(_) | :diverted | :canceled(_) }
 
-fn keeps_request(was: Flight, flight: Flight) -> Bool {
+// The list of those that made way for it can grow, but only at its turn after an outage.
+fn keeps_request(was: Flight, flight: Flight, is_replan: Bool) -> Bool {
   Flight { status, date, offers_made, displaced, displacements, .. } = flight
-  is_replanned = displacements != was.displacements and status is :offered(_)
+  took_turn = is_replan and displacements != was.displacements and status is :offered(_)
   flight == Flight { ..was, status, date, offers_made, displaced, displacements }
     and (displaced == was.displaced
-      or (is_replanned and displaced.first_items(was.displaced.size) == was.displaced))
+      or (took_turn and displaced.first_items(was.displaced.size) == was.displaced))
 }
 
 fn is_only_displaced(was: Flight, flight: Flight) -> Bool {
@@ -184,10 +188,10 @@ fn made_way(was: Flight, flight: Flight, before: State, after: State) -> Bool {
 // Only two slots may displace anyone: a new flight's booking, and the offer to a flight that has
 // lost its own slot as an outage is reported.
 fn slot_taken(id: Str, urgent: Flight, before: State, after: State) -> Slot? {
-  adds_outage = after.outages.size() > before.outages.size()
   match (before.flights.get(id), urgent.status) {
     (none, :booked(slot)) => slot
-    (some(was), :offered(slot)) if urgent.displacements != was.displacements and adds_outage => slot
+    (some(was), :offered(slot))
+      if urgent.displacements != was.displacements and adds_outage(before, after) => slot
     else => none
   }
 }
