@@ -2,7 +2,8 @@
 
 An HTTP service that books aid flights into an airstrip with one runway and three parking stands.
 Each booking is a landing, a stand, an unloading crew and a departure. When urgent cargo has no
-room, a few less urgent flights are displaced, told why and offered other slots.
+room, a few less urgent flights are displaced, told why and offered other slots. When the runway, a
+stand or a crew is lost, one report replans the flights that needed it.
 [NOTES.md](NOTES.md) has the finer rules, and the open questions.
 
 ## Running it
@@ -56,6 +57,31 @@ are already booked keep their bookings, so they can still find the airstrip full
 **Don't set the server's clock back.** It's trusted, so a flight that was due to take off, and hasn't
 been reported `airborne`, could be displaced while it's in the air.
 
+**Take a backup before you upgrade.** Older data loads, but a build from before outages can't open it
+once this one has saved a flight or an outage.
+
+## Outages
+
+```sh
+send "$TOWER" POST /outages '{"what": "stand", "stand": 2, "from": "2035-03-01T06:00:00Z",
+  "until": "2035-03-01T12:00:00Z", "reason": "under water"}'
+```
+
+`what` is `runway`, `stand` with a `stand` number, or `crew` with a `crew` name. The `reason` is 1 to
+200 bytes. A refusal's `error` is `bad_hours`, `unknown_crew` or, for other faults, `bad_request`.
+
+Bookings and offers that meet the outage lose their slots, and gain a displacement with `by_outage`
+in place of `by_flight`. The most urgent first, each is offered what its request would get now, which
+may displace less urgent flights, or else the next free slot. Any offer shows `late` if it misses the
+date or a deadline. The reply's `displaced` lists all who lost slots.
+
+**The flights in the reply's `at_risk` are left for the coordinator to deal with.** They have landed or
+count as airborne, so they keep their bookings, and show `at_risk` until they give them up or the
+outage is over. Lifting an outage moves nobody back, but a flight that hasn't accepted its offer can
+ask for a new one.
+
+Other writes wait while an outage is replanned, which takes a second or two for a full week.
+
 ## Routes
 
 | Route | Who | What it does |
@@ -73,6 +99,9 @@ been reported `airborne`, could be displaced while it's in the air.
 | `POST /flights/:id/report` | its agency, coordinator | Sets `status`: `airborne`, `landed`, `departed`, `diverted` or `canceled` |
 | `POST /flights/:id/accept` | its agency, coordinator | Accepts an offer by its number, as in `{"offer": 1}` |
 | `POST /flights/:id/offer` | its agency, coordinator | Finds a displaced flight a new offer |
+| `POST /outages` | coordinator | Reports an outage, and replans the flights in its way |
+| `DELETE /outages/:id` | coordinator | Lifts one |
+| `GET /outages` | everyone | Lists those that haven't ended or been lifted, newest first |
 
 Only logging in needs no token. Lists come in pages: pass `next` as `?from=`, with a `limit` of up
 to 200. Send an `idempotency-key` header to make a write safe to retry. Times are RFC 3339, with any
@@ -95,12 +124,15 @@ The numbers are those of the rules in [NOTES.md](NOTES.md).
   nothing from a visit whose booked time isn't over.
 - (3) A flight that's reported airborne or landed, or was due to take off, keeps its slot until it's
   reported departed, diverted or canceled.
-- (4, 6) A booking or an offer is lost only to a new and more urgent flight that takes part of it,
-  and an explanation is saved that names that flight. The exceptions are a flight that's ended by a
-  report, an offer that has lapsed, and one that its agency or the coordinator has renewed.
+- (4, 6) A booking or an offer is lost only to a new outage that it meets, or to a more urgent flight
+  that takes part of it. That flight is new, or has lost its own slot as an outage is reported. An
+  explanation is saved that names the cause. The exceptions are a flight that's ended by a report,
+  an offer that has lapsed, and one that its agency or the coordinator has renewed.
 - (7) Apart from displacement and lapses, only its agency or the coordinator changes a flight. Only
-  the coordinator sets days and priorities.
+  the coordinator sets days and priorities, and (13) reports or lifts outages.
 - (9) No flight becomes `airborne` once its booked departure has ended.
+- (12) No flight is given a slot that meets a listed outage, and only a flight that has landed or
+  counts as airborne keeps one that meets a new outage.
 - Once a flight is saved, its stages come in order, and its request never changes. No flight, day or
   kind of cargo is removed.
 
@@ -115,6 +147,8 @@ The numbers are those of the rules in [NOTES.md](NOTES.md).
 - (11) On the same terms, the stand of a plane that's reported landed isn't free for a landing at
   that moment. Two such planes leave at most one stand free then, and three leave none, whichever
   stands they were booked for. Later slots suppose that a plane which isn't overdue leaves on time.
+- (12) So long as the clock isn't set back, every flight whose slot meets a listed outage has landed
+  or counts as airborne.
 
 **Proved of what the booking code saves,** for any request and any stored data. A route that booked
 flights some other way would need its own claims.
@@ -125,23 +159,32 @@ flights some other way would need its own claims.
   the stay, the stand's size and the crew's equipment.
 - Ranked cargo is refused only if every slot that would do has a flight in its way that can't be
   displaced.
-- (10) Here and above, the only slots that don't count are those that the rules in NOTES.md block.
+- (10) Here and above, the only slots that don't count are those that the rules in NOTES.md block,
+  or that meet an outage.
+
+**Proved of a flight's turn after an outage,** if the flight saved the date that it asked for:
+- If a usable slot on that date is within its times, leaves 30 minutes to answer, and has only flights
+  that it may displace in the way, it's given such a slot. Otherwise it displaces nobody.
+- (5, 8) That slot spares all the flights that it can and is the best one left, just as a new
+  booking's is, on the schedule as it stands at that turn.
 
 **Proved of the planner alone:** a flight isn't displaced if there's a slot that only displaces
 flights below it.
 
 The proofs take the store's word for what its tables and indexes return, and the sign-in library's
 for who is calling. They don't rule out a panic or a time limit, which fails the request and saves
-nothing. They rely on three facts that are **checked on every call:** no flight is displaced twice by
-one booking, only a displaced flight is given an offer, and no day is listed twice in a search. An
-agency's limit of 100,000 flights is **only checked at run time.**
+nothing. They rely on three facts that are **checked on every call:** no flight is listed twice among
+those in a slot's or an outage's way, only a displaced flight is given an offer, and no day is listed
+twice in a search. An agency's limit of 100,000 flights is **only checked at run time.**
 
 **Only tested:**
-- That an offer is the best one, is never past the seventh open day, and goes to the most urgent
-  flight first.
+- That an ordinary offer is the best one, is never past the seventh open day, and goes to the most
+  urgent flight first.
+- The order of the turns after an outage, which reports are accepted, how their times are rounded,
+  and what a flight shows as `late`, `at_risk` and `displaced`.
 - That the routes pass on what was asked, agree to a fair report, acceptance, renewal or change to a
-  day, and show what was saved. These and the offers are compared with a slow model, through three
-  days of generated events on the whole server.
+  day, and show what was saved. These, the offers and the outages are compared with a slow model,
+  through three days of generated events on the whole server.
 - That the set of displaced flights is small. It isn't always the smallest or the least urgent
   possible, since a plane that waited on its stand might displace a different set.
 - An explanation's wording, its list of what was needed, and that it's kept afterward.
