@@ -189,6 +189,19 @@ fn openings_at(start: Tick, day: Day, need: Need, taken: [Slot]) -> List<Opening
     if not need.load.fits_on(stand) or is_kept_off(stand.number, start, need.blocks) { continue }
     vacant = vacant_until(stand.number, start, day.daylight.end, taken)
     leave_by = in_service_until(:stand(stand.number), start, vacant, need.outages)
+
+    // No free visit that lands then can stay on this stand any longer.
+    prove every slot: Slot {
+      if is_room(slot, day, need, taken)
+          and slot.landing == landing
+          and slot.stand == stand.number {
+        is_vacant(stand.number, start, slot.departure.end, taken)
+          and is_in_service(:stand(stand.number), start, slot.departure.end, need.outages)
+          and slot.departure.end <= vacant
+          and slot.departure.end <= leave_by
+      }
+    }
+
     found.push(Opening { landing, stand: stand.number, leave_by })
   }
 
