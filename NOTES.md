@@ -1,11 +1,10 @@
 # Notes
 
 ## Open questions
-- **Should a plane that's on a stand outside its booked times be `at_risk` when that stand is out?**
-  Taken as no, since `at_risk` goes by the slot that a flight holds. So a plane that's stuck on a
-  stand after its slot isn't flagged when the stand floods.
-- **Does the last look for offers, after an outage, include flights that were displaced before it?**
-  Taken as no. They stay `displaced` until they ask, as they do whenever room comes free.
+- **What should happen when a take-off is taken back while the flight is `at_risk`?** The ticket names
+  only two refusals, but a 200 would leave a plane on the ground booked into an outage, which rule 12
+  forbids. So it gets a third, 409 `at_risk`, and stays `airborne`. The other way to keep the rule
+  would be to accept the report and replan the flight at once, so that it loses its booking.
 
 ## Rules that must always hold
 1. No flight is given a landing without a stand until its departure, a crew that can unload it and
@@ -32,6 +31,8 @@
     airborne keeps one. A slot meets an outage if it uses that thing during it: the runway to land
     or depart, the stand to park, or the crew to unload.
 13. Only the coordinator reports or lifts an outage.
+14. Only a flight's own agency or the coordinator takes back its take-off.
+15. No take-off is taken back once the flight is due to take off.
 
 ## Other rules
 - Time moves in steps of five minutes. Daylight and a request's times are rounded inward, and an
@@ -49,13 +50,16 @@
 - Urgent cargo waits on its stand to spare a flight outright, or to displace less urgent ones in its
   place. It needn't wait so as to displace a different, smaller set.
 - There's no limit on how often an agency displaces flights, and every explanation is kept.
-- An agency's word on its cargo is trusted. Apart from rule 9, so are its reports, however early or
-  late. Only the coordinator makes accounts, and every agency sees every flight.
-- A booked flight counts as airborne once it's reported so, or was due to take off.
+- An agency's word on its cargo is trusted. Apart from rules 9, 12 and 15, so are its reports,
+  however early or late. Only the coordinator makes accounts, and every agency sees every flight.
+- A booked flight counts as airborne while it's reported so, or once it was due to take off.
+- A take-off can be taken back any number of times, and no record is kept. That moves nobody else,
+  and undoes nothing that was decided while the flight counted as airborne.
 - The clock is trusted, even if it's set back.
 - A new cargo priority also applies to flights that are already booked, but moves none by itself.
-- A flight can be canceled until it's reported airborne, and diverted until it's reported landed.
-  Those and a departure free its slot. Canceling is also how to decline an offer.
+- A flight can be canceled until it's reported airborne, or again once that's taken back, and diverted
+  until it's reported landed. Those and a departure free its slot. Canceling is also how to decline
+  an offer.
 - An offer is the best free slot from the flight's `land_from` on, in the first seven open days, and
   may miss its deadlines. It's never before the day that the flight asked for opens, by that day's
   hours as they are now. The most urgent displaced flight gets the first one.
@@ -83,7 +87,8 @@
 - A block holds against bookings, offers and acceptances, whatever their priority.
 - A request that only an early plane keeps out gets `no_room`. It gets `no_stand` if every stand that
   would take it is blocked all day. Accepting an offer that any block keeps out gets `stand_blocked`.
-- Flights that are already booked onto a blocked stand keep their bookings.
+- Flights that are already booked onto a blocked stand keep their bookings, as does one whose
+  take-off is taken back.
 - An outage lasts at most seven days as it's sent, and has to end after now. It may have begun
   already, may overlap others, and applies to days that are opened later. Its stand needn't be listed
   by any day, but its crew has to be, by a day that's open during some of it.
@@ -92,10 +97,12 @@
   them stay. They take turns, the most urgent first, and then whoever asked first. Each is offered
   the slot that its request would get now, with 30 minutes to answer, and any flights that this
   displaces join the turns. If the request would be refused, it gets an ordinary offer. Those that
-  are left with none look once more after the last turn, in the same order.
+  are left with none look once more after the last turn, in the same order. Flights that were
+  displaced before the outage don't.
 - A flight's `displaced` lists each flight once, however often that one has made way for it.
 - A flight is `at_risk` while it holds a slot that meets an outage which hasn't ended or been lifted.
-  The reply to a report lists only the flights that meet that outage.
+  That goes by its slot alone, so a plane that's stuck on a stand afterward isn't flagged when the
+  stand is out. The reply to an outage's report lists only the flights that meet that outage.
 - Lifting an outage moves nobody back. One that has ended can still be lifted.
 - A change to a day is refused while flights depend on a crew, a stand or daylight that it takes
   away. The refusal lists them, and the coordinator has to cancel or divert them first.
