@@ -137,12 +137,14 @@ pub fn Flight.with_offer(self, date: Date, slot: Slot) -> Flight {
   Flight { ..self, date, status: :offered(slot), offers_made: @offers_made + 1 }
 }
 
-pub type Report = airborne | landed | departed | diverted | canceled
+// `booked` takes back an `airborne` that was reported by mistake.
+pub type Report = booked | airborne | landed | departed | diverted | canceled
 pub Report is Json
 
 // Returns the status that the report leads to, or none if it can't follow this one.
 pub fn Status.after(self, report: Report, reporter: Str) -> Status? {
   match (self, report) {
+    (:airborne(slot), :booked) => :booked(slot)
     (:booked(slot), :airborne) => :airborne(slot)
     (:booked(slot) | :airborne(slot), :landed) => :landed(slot)
     (:landed(slot), :departed) => :departed(slot)

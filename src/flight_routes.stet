@@ -70,6 +70,13 @@ fn take_report(caller: SignedIn<Text>, request: Request, id: Str, news: News) ->
       )
     }
 
+    if status is :booked(slot) and flight.takeoff_for(slot) <= tx.now {
+      fail error.conflict(
+        "that flight was due to take off, so its report can't be taken back",
+        code: "too_late",
+      )
+    }
+
     state.flights.put(id, Flight { ..flight, status })
     respond_with(state, id, tx.now)
   })

@@ -144,7 +144,8 @@ fn is_only_displaced(was: Flight, flight: Flight) -> Bool {
 
 fn is_next_stage(was: Flight, flight: Flight, now: Moment) -> Bool {
   match flight.status {
-    :booked(slot) => was.status == :offered(slot) and not is_due_off(was, slot, now)
+    :booked(slot) => (was.status == :offered(slot) or was.status == :airborne(slot))
+      and not is_due_off(was, slot, now)
     :airborne(slot) => was.status == :booked(slot)
     :landed(slot) => was.status == :booked(slot) or was.status == :airborne(slot)
     :departed(slot) => was.status == :landed(slot)

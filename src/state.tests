@@ -127,6 +127,17 @@ test "a flight can take off until its slot is over" {
   ) == if time < 100m { none } else { some("no flight takes off for a slot that's over") }
 }
 
+test "a take-off is taken back only by its agency or the coordinator, and before it's due" {
+  (user, booking) = (each("ann", "coordinator"), Status.booked(visit(20, 30)))
+  expect broken_rule(user, state => set_status(edit state, "flying", booking), 80m - 1ms) is none
+  expect broken_rule(user, state => set_status(edit state, "flying", booking), 80m)
+    == "a flight's stages come in order"
+  expect broken_rule(user, state => set_status(edit state, "flying", :booked(visit(30, 40))))
+    == airborne_rule
+  expect broken_rule("bo", state => set_status(edit state, "flying", booking))
+    == "only its agency or the coordinator changes a flight"
+}
+
 test "a booking can't be turned into an offer of the same slot" {
   expect broken_rule("bo", state => set_status(edit state, "waiting", :offered(visit(10, 20))))
     == urgency_rule
@@ -228,12 +239,12 @@ test "an offer displaces a flight only if its own flight is being replanned" {
     == if is_replanned { none } else { some(urgency_rule) }
 }
 
-test "a flight can't skip a stage, go back one, or change its cargo" {
+test "a flight can't skip a stage, come back once it's gone, or change its cargo" {
   for (id, status) in [
     ("waiting", Status.departed(visit(10, 20))),
-    ("flying", :booked(visit(20, 30))),
     ("flying", :canceled(by: "ann")),
     ("gone", :displaced),
+    ("gone", :booked(visit(0, 10))),
   ] {
     expect broken_rule("ann", state => set_status(edit state, id, status))
       == "a flight's stages come in order"

@@ -319,6 +319,7 @@ pub fn Model.report(edit self, at: Int, report: Report) -> Bool {
   stage = @plans[at].stage
   is_over = @plans[at].slot is some(slot) and slot.departure.end <= @minute / 5
   match report {
+    :booked if stage is :airborne and not @is_due_off(@plans[at]) => @plans[at].stage = :booked
     :airborne if stage is :booked and not is_over => @plans[at].stage = :airborne
     :landed if stage is :booked | :airborne => @plans[at].stage = :landed
     :departed if stage is :landed => @give_up(at, :departed)

@@ -1,0 +1,136 @@
+// The owner's cases of a take-off that was reported by mistake.
+import json
+import tasks
+import server/scenarios { TestClient, kill, start }
+import ./airstrip { Crew, Stand }
+import ./booking { Arrival }
+import ./outage_scenes { arrival, at, book, standing_of, today, wait_until }
+import ./scenes { coordinator, new_agency, report, request_arrival, status_of, with_server }
+
+with scenarios
+
+// Opens today with one stand and one crew, and has some tents reported airborne at 05:00, two hours
+// before they're due to take off. Returns the coordinator, their agency and their id.
+fn report_by_mistake() -> (TestClient, TestClient, Text) {
+  wait_until("05:00")
+  tower = coordinator()
+  hours = json.object().put("opens", at("06:00")).put("closes", at("18:00"))
+  form = hours
+    .put("stands", [Stand { number: 1, largest: :large }])
+    .put("crews", [Crew { name: "red", kg_per_hour: 6_000 }])
+  expect tower.put("/days/{today}", form.finish()).status() == 200
+  expect tower.put("/cargo/tents", `{"priority":"routine"}`).status() == 200
+  expect tower.put("/cargo/blood", `{"priority":"critical"}`).status() == 200
+
+  ann = new_agency("ann")
+  tents = Arrival { ..arrival("tents", :large, 6_000, "08:00"), flight_minutes: 60 }
+  id = book(ann, tents, "stand 1 08:00-09:30")
+  expect report(ann, id, :airborne).status() == 200
+  (tower, ann, id)
+}
+
+fn blood() -> Arrival {
+  Arrival { ..arrival("blood", :small, 500, "08:00", "08:00"), flight_minutes: 60 }
+}
+
+// Expects the take-back to get a 409 and to change nothing, and returns its `error`.
+fn refusal_of(client: TestClient, id: Str) -> Text {
+  flights = client.get("/flights").body
+  reply = report(client, id, :booked)
+  expect reply.status() == 409 and client.get("/flights").body == flights
+  reply.text_at("error")
+}
+
+test "a take-off that's taken back leaves the same booking, across a restart and again" {
+  with_server(() => {
+    (_, ann, id) = report_by_mistake()
+    booking = ann.get("/flights/{id}").json_at("booking")
+    reply = report(ann, id, :booked)
+    expect reply.status() == 200 and reply.text_at("status") == "booked"
+    expect reply.json_at("booking") == booking and reply.json_at("displacements") == "[]"
+
+    kill()
+    start([])
+    expect ann.get("/flights?status=booked").text_at("items.0.id") == id
+    expect ann.get("/flights?status=airborne").json_at("items") == "[]"
+    expect report(ann, id, :airborne).status() == 200
+    expect report(ann, id, :booked).body == reply.body
+  })
+}
+
+test "a flight can be canceled once the coordinator has taken back its take-off" {
+  with_server(() => {
+    (tower, ann, id) = report_by_mistake()
+    refused = report(ann, id, :canceled)
+    expect refused.status() == 409 and refused.text_at("error") == "wrong_status"
+    expect report(tower, id, :booked).status() == 200
+    expect report(ann, id, :canceled).status() == 200
+    expect ann.get("/days/{today}/schedule").json_at("flights") == "[]"
+  })
+}
+
+test "a flight can be displaced once its take-off is taken back, which accepts no offer" {
+  with_server(() => {
+    (_, ann, id) = report_by_mistake()
+    refused = request_arrival(ann, blood())
+    expect refused.status() == 409 and refused.text_at("error") == "no_room"
+    expect report(ann, id, :booked).status() == 200
+    urgent = book(ann, blood(), "stand 1 08:00-08:15")
+
+    flight = ann.get("/flights/{id}")
+    expect flight.text_at("displacements.0.by_flight") == urgent
+    expect flight.text_at("displacements.0.explanation").starts_with("BLOOD of ann needed")
+    expect refusal_of(ann, id) == "wrong_status"
+    expect standing_of(ann, id) == "offered stand 1 08:15-09:45"
+  })
+}
+
+test "nobody takes back a take-off from the moment that it's due" {
+  with_server(() => {
+    (tower, ann, id) = report_by_mistake()
+    wait_until("06:59")
+    scenarios.wait(59s)
+    expect report(ann, id, :booked).status() == 200
+    expect report(ann, id, :airborne).status() == 200
+
+    wait_until("07:00")
+    for client in [ann, tower] { expect refusal_of(client, id) == "too_late" }
+    expect status_of(ann, id) == "airborne"
+  })
+}
+
+test "an agency can't take back another's take-off" {
+  with_server(() => {
+    (_, ann, id) = report_by_mistake()
+    expect report(new_agency("bo"), id, :booked).status() == 403
+    expect status_of(ann, id) == "airborne"
+  })
+}
+
+test "only an airborne flight has a take-off to take back, whatever the time" {
+  with_server(() => {
+    (_, ann, id) = report_by_mistake()
+    expect report(ann, id, :booked).status() == 200
+    expect refusal_of(ann, id) == "wrong_status"
+
+    wait_until("08:00")
+    expect refusal_of(ann, id) == "wrong_status"
+    expect report(ann, id, :landed).status() == 200
+    expect refusal_of(ann, id) == "wrong_status"
+  })
+}
+
+test "when two take-backs and urgent cargo come at once, one take-back counts" {
+  with_server(() => {
+    (tower, ann, id) = report_by_mistake()
+    replies = simulate(only: [], () => tasks.map_index(3, i => match i {
+      0 => report(ann, id, :booked)
+      1 => report(tower, id, :booked)
+      else => request_arrival(ann, blood())
+    }))
+
+    expect replies[..2].map(reply => reply.status()).sorted() == [200, 409]
+    expect "{replies[2].status()} {standing_of(ann, id)}" is "409 booked stand 1 08:00-09:30"
+      | "201 offered stand 1 08:15-09:45"
+  })
+}
