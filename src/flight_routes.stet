@@ -10,6 +10,7 @@ import ./booking { Arrival }
 import ./flight { Flight, Report, stage_of }
 import ./flight_view { FlightView }
 import ./offers
+import ./outages
 import ./overstays
 import ./slots
 import ./state { State, database }
@@ -74,6 +75,14 @@ fn take_report(caller: SignedIn<Text>, request: Request, id: Str, news: News) ->
       fail error.conflict(
         "that flight was due to take off, so its report can't be taken back",
         code: "too_late",
+      )
+    }
+
+    // Only a flight that's under way may keep a slot that meets an outage.
+    if status is :booked(slot) and slot.runs_into_any(outages.listed(state.outages, tx.now)) {
+      fail error.conflict(
+        "that flight's slot meets an outage, so ask the coordinator to have it replanned",
+        code: "at_risk",
       )
     }
 

@@ -1,10 +1,13 @@
-// The owner's cases of a take-off that was reported by mistake.
+// Taking back a take-off that was reported by mistake, on the airstrip of the owner's cases.
 import json
 import tasks
 import server/scenarios { TestClient, kill, start }
 import ./airstrip { Crew, Stand }
 import ./booking { Arrival }
-import ./outage_scenes { arrival, at, book, standing_of, today, wait_until }
+import ./outage_scenes {
+  arrival, at, book, crew_out, lift_outage, report_outage, runway_out, stand_out, standing_of,
+  today, wait_until,
+}
 import ./scenes { coordinator, new_agency, report, request_arrival, status_of, with_server }
 
 with scenarios
@@ -132,5 +135,59 @@ test "when two take-backs and urgent cargo come at once, one take-back counts" {
     expect replies[..2].map(reply => reply.status()).sorted() == [200, 409]
     expect "{replies[2].status()} {standing_of(ann, id)}" is "409 booked stand 1 08:00-09:30"
       | "201 offered stand 1 08:15-09:45"
+  })
+}
+
+test "a take-off isn't taken back into an outage, until that's lifted" {
+  form = each(
+    runway_out("09:25", "10:00"),
+    stand_out(1, "06:00", "08:05"),
+    crew_out("red", "08:30", "08:35"),
+  )
+
+  with_server(() => {
+    (tower, ann, id) = report_by_mistake()
+    outage = report_outage(tower, form)
+    for client in [ann, tower] { expect refusal_of(client, id) == "at_risk" }
+
+    // This is how the coordinator has it replanned.
+    expect lift_outage(tower, outage) == 204 and report(tower, id, :booked).status() == 200
+    expect report_outage(tower, form).text_at("displaced.0") == id
+    expect status_of(ann, id) == "offered"
+  })
+}
+
+test "an outage that the slot doesn't meet stops no take-back" {
+  with_server(() => {
+    (tower, ann, id) = report_by_mistake()
+    for form in [runway_out("08:15", "09:15"), stand_out(1, "09:30", "12:00")] {
+      expect report_outage(tower, form).status() == 201
+    }
+
+    expect report(ann, id, :booked).status() == 200
+  })
+}
+
+test "a flight that's at risk gets the other refusals first" {
+  with_server(() => {
+    (tower, ann, id) = report_by_mistake()
+    expect report_outage(tower, runway_out("06:00", "12:00")).text_at("at_risk.0") == id
+    wait_until("07:00")
+    expect refusal_of(ann, id) == "too_late"
+    expect report(ann, id, :landed).status() == 200
+    expect refusal_of(ann, id) == "wrong_status"
+  })
+}
+
+test "when a take-back and an outage come at once, no plane on the ground is left at risk" {
+  with_server(() => {
+    (tower, ann, id) = report_by_mistake()
+    replies = simulate(only: [], () => tasks.map_index(2, i => match i {
+      0 => report(ann, id, :booked)
+      else => report_outage(tower, stand_out(1, "06:00", "12:00"))
+    }))
+
+    expect "{replies[0].status()} {standing_of(ann, id)}" is "409 airborne stand 1 08:00-09:30"
+      | "200 offered stand 1 12:00-13:30"
   })
 }

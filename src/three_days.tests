@@ -166,12 +166,8 @@ fn Run.renew(edit self) {
   }
 }
 
-fn Run.report(edit self) {
-  news = @pick(Report.all)
-  (flight, reply) = @send(
-    [:booked, :offered, :airborne, :landed],
-    (client, it) => report(client, it.id, news),
-  ) else return
+fn Run.report(edit self, stages: [Stage], news: Report) {
+  (flight, reply) = @send(stages, (client, it) => report(client, it.id, news)) else return
   expect reply.status() == if @model.report(flight, news) { 200 } else { 409 }
 }
 
@@ -219,18 +215,27 @@ fn Run.wait(edit self, minutes: Int) {
   scenarios.wait(time_at(@model.minute) + 10s - Clock.now(), jumps: 1)
 }
 
+// Reports that are picked at random seldom take back a take-off, and hardly ever after an outage.
+fn Run.take_off_by_mistake(edit self) {
+  @report([:booked], :airborne)
+  if @is_one_in(2) { @report_outage() }
+  @read_flights()
+  @report([:airborne], :booked)
+}
+
 fn Run.step(edit self) {
-  match @rng.below(47) {
+  match @rng.below(50) {
     0..=17 => @book()
     18..=20 => @accept()
     21..=23 => @renew()
-    24..=29 => @report()
+    24..=29 => @report([:booked, :offered, :airborne, :landed], @pick(Report.all))
     30..=34 =>
       @wait(if @model.minute % 1_440 > 11 * 60 + 30 { 21 * 60 } else { 1 + @rng.below(50) })
     35..=37 => @set_day(@some_morning())
     38 => @rank(kinds[@rng.below(4)], @pick(Priority.all))
     39..=43 => @report_outage()
     44..=45 => @lift_outage()
+    46..=48 => @take_off_by_mistake()
     else => {
       kill()
       start([])

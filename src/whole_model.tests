@@ -318,8 +318,9 @@ pub fn Model.accept(edit self, at: Int, offer: Int) -> Bool {
 pub fn Model.report(edit self, at: Int, report: Report) -> Bool {
   stage = @plans[at].stage
   is_over = @plans[at].slot is some(slot) and slot.departure.end <= @minute / 5
+  is_committed = @is_due_off(@plans[at]) or @is_at_risk(@plans[at])
   match report {
-    :booked if stage is :airborne and not @is_due_off(@plans[at]) => @plans[at].stage = :booked
+    :booked if stage is :airborne and not is_committed => @plans[at].stage = :booked
     :airborne if stage is :booked and not is_over => @plans[at].stage = :airborne
     :landed if stage is :booked | :airborne => @plans[at].stage = :landed
     :departed if stage is :landed => @give_up(at, :departed)
