@@ -2,6 +2,7 @@
 // route, and they never run.
 import time { Date }
 import ./calendar
+import ./flight { Flight }
 import ./offers
 import ./outages
 import ./overstays
@@ -19,11 +20,15 @@ pub spec fn displaced_get_offers(before: State, after: State, now: Moment) -> Bo
 }
 
 // That covers a new booking, a new offer and an acceptance. It goes by the blocks after the change,
-// since a new outage can move the guess at where an extra plane parked.
+// since a new outage can move the guess at where an extra plane parked. A flight whose take-off is
+// taken back is given nothing, since it has held that slot all along.
 pub spec fn avoids_blocked_stands(before: State, after: State, now: Moment) -> Bool {
   every id: Text {
     if after.flights.row(id) is some(flight) and flight.status is :booked(slot) | :offered(slot) {
+      is_taken_back = flight.status is :booked(_)
+        and before.flights.row(id) == Flight { ..flight, status: :airborne(slot) }
       before.flights.row(id) == flight
+        or is_taken_back
         or not overstays.is_blocked(after, flight.date, slot.stand, slot.landing.start, now)
     }
   }

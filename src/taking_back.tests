@@ -191,3 +191,14 @@ test "when a take-back and an outage come at once, no plane on the ground is lef
       | "200 offered stand 1 12:00-13:30"
   })
 }
+
+test "a flight on a blocked stand keeps its booking as its take-off is taken back" {
+  with_server(() => {
+    (_, ann, id) = report_by_mistake()
+    early = book(ann, arrival("tents", :small, 500, "12:00"), "stand 1 12:00-12:15")
+    expect report(ann, early, :landed).status() == 200
+    expect ann.get("/days/{today}/schedule").json_at("blocked_stands") == "[1]"
+    expect report(ann, id, :booked).status() == 200
+    expect standing_of(ann, id) == "booked stand 1 08:00-09:30"
+  })
+}
