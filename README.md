@@ -45,6 +45,15 @@ leaves. That report is refused if the flight has no booking. Once the booking's 
 it gets 409 `slot_over`, and the agency should cancel the flight and ask again. Any earlier take-off
 is accepted, so check the booking's times in the reply.
 
+**To take back an `airborne` that was reported by mistake,** the agency or the coordinator sends
+`{"status": "booked"}` to `POST /flights/:id/report`. The flight is `booked` again with the booking
+that it had, and can be canceled, displaced or reported `airborne` like any other. A refusal is a 409
+that changes nothing, and its `error` is the first of these that applies:
+- `wrong_status`, if the flight isn't `airborne`.
+- `too_late`, once it's due to take off, which is `flight_minutes` before its booked landing begins.
+- `at_risk`, while its slot meets an outage. To have it replanned, the coordinator lifts each such
+  outage, takes back the report, and reports the outages again.
+
 **Report `landed` and `departed` too.** A flight that's still `landed` after its slot blocks its
 stand day after day, and one that's still `airborne` does until its own day closes.
 `GET /flights?status=airborne&status=landed` finds such flights. A plane that has landed early
@@ -96,7 +105,7 @@ Other writes wait while an outage is replanned, which takes a second or two for 
 | `GET /days/:date/schedule` | everyone | Lists the flights that hold slots, and any blocked stands |
 | `POST /flights` | everyone | Books a flight, as below |
 | `GET /flights`, `/flights/:id` | everyone | Show flights, newest first. Filter by `mine` and `status` |
-| `POST /flights/:id/report` | its agency, coordinator | Sets `status`: `airborne`, `landed`, `departed`, `diverted` or `canceled` |
+| `POST /flights/:id/report` | its agency, coordinator | Sets `status`: `airborne`, `landed`, `departed`, `diverted` or `canceled`, or `booked` to take back `airborne` |
 | `POST /flights/:id/accept` | its agency, coordinator | Accepts an offer by its number, as in `{"offer": 1}` |
 | `POST /flights/:id/offer` | its agency, coordinator | Finds a displaced flight a new offer |
 | `POST /outages` | coordinator | Reports an outage, and replans the flights in its way |
@@ -123,7 +132,9 @@ The numbers are those of the rules in [NOTES.md](NOTES.md).
   time, stand or crew with another flight that day. Days don't overlap, and a change to one takes
   nothing from a visit whose booked time isn't over.
 - (3) A flight that's reported airborne or landed, or was due to take off, keeps its slot until it's
-  reported departed, diverted or canceled.
+  reported departed, diverted or canceled, or its take-off is taken back.
+- (14, 15) A take-off is taken back only by the flight's agency or the coordinator, and only before
+  the flight is due to take off. That leaves it the same slot, and changes nothing else about it.
 - (4, 6) A booking or an offer is lost only to a new outage that it meets, or to a more urgent flight
   that takes part of it. That flight is new, or has lost its own slot as an outage is reported. An
   explanation is saved that names the cause. The exceptions are a flight that's ended by a report,
@@ -133,13 +144,14 @@ The numbers are those of the rules in [NOTES.md](NOTES.md).
 - (9) No flight becomes `airborne` once its booked departure has ended.
 - (12) No flight is given a slot that meets a listed outage, and only a flight that has landed or
   counts as airborne keeps one that meets a new outage.
-- Once a flight is saved, its stages come in order, and its request never changes. No flight, day or
-  kind of cargo is removed.
+- Once a flight is saved, its stages come in order but for a take-back, and its request never
+  changes. No flight, day or kind of cargo is removed.
 
 **Proved for every route,** with no check at run time:
 - (6) As a flight is displaced, it gets an offer if any slot is free for it in the first seven open
   days. The offer leaves 30 minutes to answer.
 - No booking or offer is given a stand that's blocked for its slot, and no offer is accepted on one.
+  A take-back doesn't count, since the flight has held its stand all along.
 - (1, 2) Starting from an empty store, every slot that isn't over is a whole visit. At no time to
   come do two flights, of any dates, have the runway, a stand or a crew, and four are never booked
   on the ground. This supposes that the clock isn't set back to before the end of a visit whose day
@@ -148,7 +160,7 @@ The numbers are those of the rules in [NOTES.md](NOTES.md).
   that moment. Two such planes leave at most one stand free then, and three leave none, whichever
   stands they were booked for. Later slots suppose that a plane which isn't overdue leaves on time.
 - (12) So long as the clock isn't set back, every flight whose slot meets a listed outage has landed
-  or counts as airborne.
+  or counts as airborne. So no take-off is taken back into an outage.
 
 **Proved of what the booking code saves,** for any request and any stored data. A route that booked
 flights some other way would need its own claims.
@@ -182,9 +194,9 @@ twice in a search. An agency's limit of 100,000 flights is **only checked at run
   urgent flight first.
 - The order of the turns after an outage, which reports are accepted, how their times are rounded,
   and what a flight shows as `late`, `at_risk` and `displaced`.
-- That the routes pass on what was asked, agree to a fair report, acceptance, renewal or change to a
-  day, and show what was saved. These, the offers and the outages are compared with a slow model,
-  through three days of generated events on the whole server.
+- That the routes pass on what was asked, agree to a fair report, take-back, acceptance, renewal or
+  change to a day, and show what was saved. These, the offers and the outages are compared with a
+  slow model, through three days of generated events on the whole server.
 - That the set of displaced flights is small. It isn't always the smallest or the least urgent
   possible, since a plane that waited on its stand might displace a different set.
 - An explanation's wording, its list of what was needed, and that it's kept afterward.
