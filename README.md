@@ -57,7 +57,8 @@ that changes nothing, and its `error` is the first of these that applies:
 **Report `landed` and `departed` too.** A flight that's still `landed` after its slot blocks its
 stand day after day, and one that's still `airborne` does until its own day closes.
 `GET /flights?status=airborne&status=landed` finds such flights. A plane that has landed early
-blocks its stand only against slots that begin before its own.
+blocks its stand only against slots that begin before its own. Stands are blocked only on the next
+day to close, so tomorrow's can still be booked until today closes.
 
 **Where an extra plane parks is a guess,** since nobody reports it. While several planes are `landed`
 for one stand, each beyond the first blocks the largest stand that's left, all day. Flights that
@@ -124,15 +125,21 @@ since it displaces nobody while any slot within its times is free. A refusal's `
 
 ## How sure it is
 
-The numbers are those of the rules in [NOTES.md](NOTES.md).
+The numbers are those of the rules in [NOTES.md](NOTES.md). A flight *counts as airborne* if it's
+reported so, or is booked and was due to take off. An outage is *listed* until it ends or is lifted.
+
+**The proofs are about bookings, and don't promise that a stand will be empty when a plane arrives.**
+Early, overdue and extra planes block stands only on the next day to close, and flights that are
+already booked keep those stands. A plane that isn't overdue yet is expected to leave on time, even
+if an outage has closed the runway.
 
 **Proved for every route,** including any that's added later, and checked again before each save:
 - (1, 2) A new booking or offer has a landing, a stand that takes the plane until its departure, and
   a crew with the equipment and the time to unload it. It's all in daylight, and shares no runway
   time, stand or crew with another flight that day. Days don't overlap, and a change to one takes
   nothing from a visit whose booked time isn't over.
-- (3) A flight that's reported airborne or landed, or was due to take off, keeps its slot until it's
-  reported departed, diverted or canceled, or its take-off is taken back.
+- (3) A flight that has landed or counts as airborne keeps its slot until it's reported departed,
+  diverted or canceled, or its take-off is taken back.
 - (14, 15) A take-off is taken back only by the flight's agency or the coordinator, and only before
   the flight is due to take off. That leaves it the same slot, and changes nothing else about it.
 - (4, 6) A booking or an offer is lost only to a new outage that it meets, or to a more urgent flight
@@ -148,17 +155,18 @@ The numbers are those of the rules in [NOTES.md](NOTES.md).
   changes. No flight, day or kind of cargo is removed.
 
 **Proved for every route,** with no check at run time:
-- (6) As a flight is displaced, it gets an offer if any slot is free for it in the first seven open
-  days. The offer leaves 30 minutes to answer.
+- (6) As a flight is displaced, it gets an offer if a slot is free that leaves 30 minutes to answer,
+  in the first seven open days from its earliest landing. The offer may miss `land_by`, even when a
+  free slot would meet it.
 - No booking or offer is given a stand that's blocked for its slot, and no offer is accepted on one.
   A take-back doesn't count, since the flight has held its stand all along.
 - (1, 2) Starting from an empty store, every slot that isn't over is a whole visit. At no time to
   come do two flights, of any dates, have the runway, a stand or a crew, and four are never booked
   on the ground. This supposes that the clock isn't set back to before the end of a visit whose day
   has since been changed.
-- (11) On the same terms, the stand of a plane that's reported landed isn't free for a landing at
-  that moment. Two such planes leave at most one stand free then, and three leave none, whichever
-  stands they were booked for. Later slots suppose that a plane which isn't overdue leaves on time.
+- (11) While a plane is reported landed, its stand isn't free. Two such planes leave at most one
+  stand free, and three leave none, whichever stands they were booked for. This is proved only for a
+  landing right now, and supposes the same of the clock.
 - (12) So long as the clock isn't set back, every flight whose slot meets a listed outage has landed
   or counts as airborne. So no take-off is taken back into an outage.
 
@@ -171,17 +179,19 @@ flights some other way would need its own claims.
   the stay, the stand's size and the crew's equipment.
 - Ranked cargo is refused only if every slot that would do has a flight in its way that can't be
   displaced.
-- (10) Here and above, the only slots that don't count are those that the rules in NOTES.md block,
-  or that meet an outage.
+- (10) These rules, and the one about offers, consider every slot that would suit the flight, except
+  those that meet an outage or are blocked by the rules in NOTES.md.
 
-**Proved of a flight's turn after an outage,** if the flight saved the date that it asked for:
-- If a usable slot on that date is within its times, leaves 30 minutes to answer, and has only flights
-  that it may displace in the way, it's given such a slot. Otherwise it displaces nobody.
+**Proved of a flight's turn after an outage,** except for flights from the first builds, which didn't
+save the date that was asked for:
+- If a usable slot is within its date and times, leaves 30 minutes to answer, and has only flights
+  that it may displace in the way, it's offered such a slot. Otherwise it displaces nobody.
 - (5, 8) That slot spares all the flights that it can and is the best one left, just as a new
-  booking's is, on the schedule as it stands at that turn.
+  booking's is, on the schedule as it stands at that turn. A later turn can free room that would
+  have spared one of them.
 
-**Proved of the planner alone:** a flight isn't displaced if there's a slot that only displaces
-flights below it.
+**Proved of the code that chooses a slot,** but not of what's saved: a flight isn't displaced if
+displacing only flights less urgent than it would make room.
 
 The proofs take the store's word for what its tables and indexes return, and the sign-in library's
 for who is calling. They don't rule out a panic or a time limit, which fails the request and saves
@@ -190,10 +200,12 @@ those in a slot's or an outage's way, only a displaced flight is given an offer,
 twice in a search. An agency's limit of 100,000 flights is **only checked at run time.**
 
 **Only tested:**
-- That an ordinary offer is the best one, is never past the seventh open day, and goes to the most
-  urgent flight first.
-- The order of the turns after an outage, which reports are accepted, how their times are rounded,
-  and what a flight shows as `late`, `at_risk` and `displaced`.
+- That an offer of the next free slot is the best one, is never past the seventh open day, and goes
+  to the most urgent flight first.
+- That each flight displaced by an outage's report gets a turn as above, in the right order, and
+  still has that turn's offer when the replanning ends.
+- Which outages are accepted, how their times are rounded, and what a flight shows as `late`,
+  `at_risk` and `displaced`.
 - That the routes pass on what was asked, agree to a fair report, take-back, acceptance, renewal or
   change to a day, and show what was saved. These, the offers and the outages are compared with a
   slow model, through three days of generated events on the whole server.
