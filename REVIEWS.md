@@ -62,3 +62,61 @@ stand 1 (large) and crew red (6,000 kg an hour). Flights are for 1 March, large,
 Two gaps that the owner has already accepted are as README.md says. A booked flight's take-off is
 accepted while three planes are on the ground. Setting the clock back from 07:05 to 06:55 lets a
 take-off that was due at 07:00 be taken back, and the flight displaced.
+
+## 8 January 2027, a second review, at 61d683e
+
+**No bug was found.** This review looked where the first didn't, and adds eight cases for the owner.
+
+### What was tried
+All on the built server:
+- 12,600 random requests, six at a time, with changes to days among the bookings, reports and
+  outages, in four time zones. After each six, a separate check of rules 1, 2 and 12, the
+  explanations, the schedules and the paged lists found nothing wrong. Kills lost nothing.
+- Logging out, changing and resetting passwords, and odd passwords. A reset that raced with logins
+  and a change of password shut the agency out all 25 times.
+- One `idempotency-key` from two agencies, with another body, after a new login, and eight at once.
+  Bad queries and cursors, JSON of the wrong types, and lifting outages while paging through them.
+- The data folder reached through a link, opened by two servers, removed or replaced while in use,
+  with a byte changed, and with no room to grow. The link works, and each fault stops the start or
+  the write with an error.
+- A full week of mixed priorities, replanned 80 times, in up to 2 s where it was timed. Displacing
+  96 flights onto a day with 1,000 outages takes 0.3 s.
+
+### For the owner to decide
+The worst come first. The set-up is the first review's, and the numbers go on from it. Cases 8 to 11
+were run on the real clock, at other times of day with the same intervals.
+
+8. **A take-off is accepted for a runway that's known to be closed.** Book tents from 08:00. Just
+   after 07:00, while they're still `booked`, report the runway out until 12:00. They count as
+   airborne, so they keep their booking, and the list that README.md has agencies poll is empty.
+   The agency then reports `airborne`, and gets 200 with the same times. Its only warning is `at_risk`
+   in that reply, which README.md doesn't tell it to check. Should that take-off be refused?
+9. **A plane that's late, and still in the air, isn't `at_risk` when the runway closes.** Book tents
+   (small) from 08:00, and report them `airborne`. At 08:05 they haven't landed. Report the runway out
+   from 08:05 to 09:00. The reply's `at_risk` is empty, and the flight's is false, so nobody is told
+   to divert it. Once such a plane's whole slot is over, closing its day early gets 200 too. Should
+   an outage's reply list every plane that's still to land?
+10. **A plane that lands for a flooded stand blocks no other.** Add stand 2 (large). Book tents from
+    08:00, report them `airborne`, and report stand 1 out all day. At 08:00 report them `landed`. They
+    can only be on stand 2, yet `blocked_stands` is empty, and a new flight (`flight_minutes` 15, by
+    08:30) gets stand 2 from 08:30. Should it count as an extra plane?
+11. **A take-off is accepted that can only land after dark.** Book tents (small, 500 kg) from 17:45,
+    and report them `airborne` just after 17:00. That gets 200, though they're an hour away. README.md
+    does say to check the times. Should `slot_over` go by when the plane would arrive?
+12. **Displaced blood can get no offer while tents keep their slots.** Book blood, and fill 2 March
+    with eight flights of tents. Report the runway out for all of 1 March. The blood is `displaced`,
+    and asking for an offer gets `no_room`, though a new request for 2 March gets 06:00. The same
+    happens with no tents, if nine days are open and the runway is out for the first seven, though
+    the eighth is empty. Should the refusal say to ask again for another date?
+13. **Sixteen flights can be displaced where one would do.** Open the day with only stand 2 (small).
+    Book 18 flights of tents (small, 500 kg) and then one more (small, 30,000 kg), all from 08:15.
+    Add stand 1, and book blood (24,000 kg) at 08:00. It displaces 16. Without the last flight it
+    displaces none, and is unloaded at 16:40 in place of 12:25. The owner has accepted the rule behind
+    this. Is it still wanted at that size, when SPEC.md asks for a small set?
+14. **A former coordinator can't be shut out.** Restart with another `COORDINATOR_NAME` and password,
+    as after a handover or a stolen password. The old token still sets priorities, and the new
+    coordinator's `PUT /agencies/tower/password` gets 403 `outranked`. Should there be a way?
+15. **An agency that polls doesn't see that the coordinator has canceled its flight.** Book tents from
+    14:00. To close the day at 12:00, the coordinator has to cancel them. The list that README.md has
+    agencies poll stays empty, so they find out when `airborne` is refused. Should that list have
+    `status=canceled` too?
