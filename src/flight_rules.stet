@@ -89,6 +89,14 @@ pub fn guard(before: State, after: State, edit tx: Tx) {
   kept_takeoffs = tx.keeps_rule("no flight takes off for a slot that's over", is_in_time)
   proved require kept_takeoffs
 
+  is_safe_to_go = flights.all_changes(earlier, (_, _, new) => {
+    flight = new else return true
+    flight.status is not :airborne(_) or not outages.is_at_risk(flight, after, tx.now)
+  })
+
+  kept_grounded = tx.keeps_rule("no flight takes off to be at risk", is_safe_to_go)
+  proved require kept_grounded
+
   is_replan = adds_outage(before, after)
   keeps_requests = all_edits(before, after, (was, flight) => keeps_request(was, flight, is_replan))
   kept_requests = tx.keeps_rule("a flight's request never changes", keeps_requests)

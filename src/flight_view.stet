@@ -120,8 +120,7 @@ pub fn FlightView.new(state: State, id: Str, stored: Flight, now: Moment) -> Fli
     equipment: flight.load.equipment,
     date: flight.date,
     status: stage_of(flight.status),
-    at_risk: flight.held_slot() is some(held)
-      and held.runs_into_any(outages.listed(state.outages, now)),
+    at_risk: outages.is_at_risk(flight, state, now),
     displaced: flight.displaced,
     displacements: flight.displacements.map(it => DisplacementView(state, flight, it)),
   }

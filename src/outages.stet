@@ -1,5 +1,6 @@
-// Which outages are in force, and which slots meet them.
+// Which outages are in force, which slots meet them, and which flights they put at risk.
 import ./airstrip { Day }
+import ./flight { Flight }
 import ./planner { Hold }
 import ./slots { Load, Outage, Slot }
 import ./state { Outages, State }
@@ -72,4 +73,8 @@ pub fn holds_meeting(outage: Outage, state: State, now: Moment) -> List<Hold> {
       else panic("the index has only flights with slots")
     if slot.runs_into(outage) { state.hold_of(id, state.flight(id), slot, now) } else { none }
   })
+}
+
+pub fn is_at_risk(flight: Flight, state: State, now: Moment) -> Bool {
+  flight.held_slot() is some(slot) and slot.runs_into_any(listed(state.outages, now))
 }

@@ -127,6 +127,16 @@ test "a flight can take off until its slot is over" {
   ) == if time < 100m { none } else { some("no flight takes off for a slot that's over") }
 }
 
+test "a flight can't take off into an outage" {
+  start = each(19, 20)
+  broken = broken_rule("coordinator", time: 30m, make_edit: state => {
+    state.outages.put("flood", flood(start, 30))
+    set_status(edit state, "waiting", :airborne(visit(10, 20)))
+  })
+
+  expect broken == if start == 20 { none } else { some("no flight takes off to be at risk") }
+}
+
 test "a take-off is taken back only by its agency or the coordinator, and before it's due" {
   (user, booking) = (each("ann", "coordinator"), Status.booked(visit(20, 30)))
   expect broken_rule(user, state => set_status(edit state, "flying", booking), 80m - 1ms) is none

@@ -319,9 +319,11 @@ pub fn Model.report(edit self, at: Int, report: Report) -> Bool {
   stage = @plans[at].stage
   is_over = @plans[at].slot is some(slot) and slot.departure.end <= @minute / 5
   is_committed = @is_due_off(@plans[at]) or @is_at_risk(@plans[at])
+  would_be_at_risk = @is_at_risk(Plan { ..@plans[at], stage: :airborne })
   match report {
     :booked if stage is :airborne and not is_committed => @plans[at].stage = :booked
-    :airborne if stage is :booked and not is_over => @plans[at].stage = :airborne
+    :airborne if stage is :booked and not is_over and not would_be_at_risk =>
+      @plans[at].stage = :airborne
     :landed if stage is :booked | :airborne => @plans[at].stage = :landed
     :departed if stage is :landed => @give_up(at, :departed)
     :diverted if stage is :booked | :airborne => @give_up(at, :diverted)
