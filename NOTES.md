@@ -1,10 +1,7 @@
 # Notes
 
 ## Open questions
-- **What should happen when a take-off is taken back while the flight is `at_risk`?** The ticket names
-  only two refusals, but a 200 would leave a plane on the ground booked into an outage, which rule 12
-  forbids. So it gets a third, 409 `at_risk`, and stays `airborne`. The other way to keep the rule
-  would be to accept the report and replan the flight at once, so that it loses its booking.
+None.
 
 ## Rules that must always hold
 1. No flight is given a landing without a stand until its departure, a crew that can unload it and
@@ -33,6 +30,7 @@
 13. Only the coordinator reports or lifts an outage.
 14. Only a flight's own agency or the coordinator takes back its take-off.
 15. No take-off is taken back once the flight is due to take off.
+16. No take-off is accepted for a flight that would then be `at_risk`.
 
 ## Other rules
 - Time moves in steps of five minutes. Daylight and a request's times are rounded inward, and an
@@ -50,7 +48,7 @@
 - Urgent cargo waits on its stand to spare a flight outright, or to displace less urgent ones in its
   place. It needn't wait so as to displace a different, smaller set.
 - There's no limit on how often an agency displaces flights, and every explanation is kept.
-- An agency's word on its cargo is trusted. Apart from rules 9, 12 and 15, so are its reports,
+- An agency's word on its cargo is trusted. Apart from rules 9, 12, 15 and 16, so are its reports,
   however early or late. Only the coordinator makes accounts, and every agency sees every flight.
 - A booked flight counts as airborne while it's reported so, or once it was due to take off.
 - A take-off can be taken back any number of times, and no record is kept. That moves nobody else,

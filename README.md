@@ -42,8 +42,10 @@ curl -H "Authorization: Bearer $AGENCY" '127.0.0.1:8080/flights?mine=true&status
 
 Nothing is pushed to agencies, so they should poll that last list, and report `airborne` as a plane
 leaves. That report is refused if the flight has no booking. Once the booking's departure has ended,
-it gets 409 `slot_over`, and the agency should cancel the flight and ask again. Any earlier take-off
-is accepted, so check the booking's times in the reply.
+it gets 409 `slot_over`, and the agency should cancel the flight and ask again. Otherwise, if the
+flight would then show `at_risk`, it gets 409 `at_risk`. The agency should do the same, or call the
+coordinator if the plane has left. Any other take-off is accepted, however late, so check the
+booking's times in the reply.
 
 **To take back an `airborne` that was reported by mistake,** the agency or the coordinator sends
 `{"status": "booked"}` to `POST /flights/:id/report`. The flight is `booked` again with the booking
@@ -148,7 +150,8 @@ if an outage has closed the runway.
   an offer that has lapsed, and one that its agency or the coordinator has renewed.
 - (7) Apart from displacement and lapses, only its agency or the coordinator changes a flight. Only
   the coordinator sets days and priorities, and (13) reports or lifts outages.
-- (9) No flight becomes `airborne` once its booked departure has ended.
+- (9, 16) No flight becomes `airborne` once its booked departure has ended, or if it would then be at
+  risk.
 - (12) No flight is given a slot that meets a listed outage, and only a flight that has landed or
   counts as airborne keeps one that meets a new outage.
 - Once a flight is saved, its stages come in order but for a take-back, and its request never

@@ -86,7 +86,15 @@ fn take_report(caller: SignedIn<Text>, request: Request, id: Str, news: News) ->
       )
     }
 
-    state.flights.put(id, Flight { ..flight, status })
+    reported = Flight { ..flight, status }
+    if status is :airborne(_) and outages.is_at_risk(reported, state, tx.now) {
+      fail error.conflict(
+        "an outage puts that flight at risk, so cancel it and ask again, or call the coordinator if it has left",
+        code: "at_risk",
+      )
+    }
+
+    state.flights.put(id, reported)
     respond_with(state, id, tx.now)
   })
 }
