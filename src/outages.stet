@@ -1,9 +1,10 @@
 // Which outages are in force, which slots meet them, and which flights they put at risk.
 import ./airstrip { Day }
+import ./calendar
 import ./flight { Flight }
 import ./planner { Hold }
 import ./slots { Load, Outage, Slot }
-import ./state { Outages, State }
+import ./state { Days, Outages, State }
 import ./ticks { Tick }
 
 // The slot meets an outage that hasn't ended or been lifted.
@@ -75,6 +76,25 @@ pub fn holds_meeting(outage: Outage, state: State, now: Moment) -> List<Hold> {
   })
 }
 
+// The plane has missed its landing, and could still arrive that day to find the runway closed.
+pub spec fn may_land_late_in(outage: Outage, flight: Flight, days: Days, now: Moment) -> Bool {
+  :airborne(slot) = flight.status else return false
+  outage.what is :runway and any arrives: Tick {
+    slot.landing.end <= ticks.at_or_before(now) <= arrives
+      and calendar.is_open_after(days, flight.date, arrives)
+      and outage.span.start <= arrives < outage.span.end
+  }
+}
+
 pub fn is_at_risk(flight: Flight, state: State, now: Moment) -> Bool {
+  // The routes and the rules both call this, so only these claims would notice a risk that it
+  // missed.
+  claim if flight.held_slot() is some(slot) and is_hit(slot, state.outages, now) { result }
+  claim every id: Text {
+    if state.outages.row(id) is some(it) and may_land_late_in(it, flight, state.days, now) {
+      result
+    }
+  }
+
   flight.held_slot() is some(slot) and slot.runs_into_any(listed(state.outages, now))
 }

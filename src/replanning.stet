@@ -102,6 +102,14 @@ pub fn add_outage(edit state: State, id: Str, outage: Outage, now: Moment) -> Im
     }
   }
 
+  // The coordinator hears of every late plane that has to be diverted.
+  claim every other: Text {
+    if state.flights.row(other) is some(it)
+        and outages.may_land_late_in(outage, it, state.days, now) {
+      result.at_risk.has(other)
+    }
+  }
+
   // Rules 1, 2 and 6.
   claim every other in result.displaced {
     state.is_well_placed(other)

@@ -272,15 +272,21 @@ fn Model.take_turn(edit self, at: Int, given: Slot?) -> List<Int> {
   moved
 }
 
-// The flights whose slots meet it, in the order that they land.
+fn Model.endangers(self, closure: Closure, plan: Plan) -> Bool {
+  (now, closes) = (@minute / 5, @days[plan.date].daylight.end)
+  is_late = plan.stage is :airborne and plan.slot is some(slot) and slot.landing.end <= now < closes
+  closure.meets(plan) or (is_late and closure.what == "runway" and closure.start < closes)
+}
+
+// The flights whose slots meet it or that may land late into it, in the order of their landings.
 pub fn Model.caught_by(self, closure: Closure) -> List<Int> {
   List
     .filled_by(@plans.size, at => at)
-    .filter(at => closure.meets(@plans[at]))
+    .filter(at => @endangers(closure, @plans[at]))
     .sorted_by(at => @plans[at].slot?.landing.start else panic("it has a slot"))
 }
 
-pub fn Model.is_at_risk(self, plan: Plan) -> Bool { @closures.any(it => it.meets(plan)) }
+pub fn Model.is_at_risk(self, plan: Plan) -> Bool { @closures.any(it => @endangers(it, plan)) }
 
 // Judges the slot that each flight has after that report. Returns who lost one, in their turns.
 pub fn Model.close(edit self, closure: Closure, given: [Slot?]) -> List<Int> {
