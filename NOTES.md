@@ -99,8 +99,10 @@ None.
   displaced before the outage don't.
 - A flight's `displaced` lists each flight once, however often that one has made way for it.
 - A flight is `at_risk` while it holds a slot that meets an outage which hasn't ended or been lifted.
-  That goes by its slot alone, so a plane that's stuck on a stand afterward isn't flagged when the
-  stand is out. The reply to an outage's report lists only the flights that meet that outage.
+  So is one that's reported airborne after its booked landing has ended, until its day closes, while
+  such an outage of the runway begins before then. That goes by the day's hours as they are now. A
+  plane that's stuck on a stand after its slot isn't flagged when the stand is out. The reply to an
+  outage's report lists only the flights which that outage puts at risk.
 - Lifting an outage moves nobody back. One that has ended can still be lifted.
 - A change to a day is refused while flights depend on a crew, a stand or daylight that it takes
   away. The refusal lists them, and the coordinator has to cancel or divert them first.

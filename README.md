@@ -92,6 +92,10 @@ count as airborne, so they keep their bookings, and show `at_risk` until they gi
 outage is over. Lifting an outage moves nobody back, but a flight that hasn't accepted its offer can
 ask for a new one.
 
+**When a late plane will land is a guess.** A flight that's still reported `airborne` once its booked
+landing has ended might land at any time. So until its day closes, it's also `at_risk` while any listed
+runway outage begins before that closing. Such an outage's reply lists it, by its booked landing.
+
 Other writes wait while an outage is replanned, which takes a second or two for a full week.
 
 ## Routes

@@ -96,5 +96,46 @@ pub fn is_at_risk(flight: Flight, state: State, now: Moment) -> Bool {
     }
   }
 
-  flight.held_slot() is some(slot) and slot.runs_into_any(listed(state.outages, now))
+  slot = flight.held_slot() else return false
+  found = listed(state.outages, now)
+  slot.runs_into_any(found) or found.any(it => shuts_out_late_plane(it, flight, state.days, now))
+}
+
+// A plane that's still in the air after its landing might arrive at any time until its day closes.
+fn shuts_out_late_plane(outage: Outage, flight: Flight, days: Days, now: Moment) -> Bool {
+  :airborne(slot) = flight.status else return false
+  tick = ticks.at_or_before(now)
+  if outage.what is not :runway or tick < slot.landing.end { return false }
+  closes = days.read(flight.date, day => day.daylight.end) else panic("days aren't removed")
+  tick < closes and outage.span.start < closes
+}
+
+spec fn is_risked_by(outage: Outage, id: Str, state: State, now: Moment) -> Bool {
+  flight = state.flights.row(id) else return false
+  slot = flight.held_slot() else return false
+  slot.runs_into(outage) or may_land_late_in(outage, flight, state.days, now)
+}
+
+// Returns the flights that this one outage puts at risk, in the order of their booked landings.
+pub fn flights_risked_by(outage: Outage, state: State, now: Moment) -> List<Text> {
+  claim every id: Text {
+    if is_risked_by(outage, id, state, now) { result.has(id) }
+  }
+
+  landings = state.flights.all_by(it => it.holding_on).keys().filter_map(id => {
+    some((some(slot), is_shut_out)) = state.flights.read(id, flight => {
+      (flight.held_slot(), shuts_out_late_plane(outage, flight, state.days, now))
+    }) else panic("the index has only flights with slots")
+
+    if is_shut_out or slot.runs_into(outage) { (id, slot.landing.start) } else { none }
+  })
+
+  // They're all found before they're sorted.
+  prove every id: Text {
+    if is_risked_by(outage, id, state, now) {
+      any found in landings { found.0 == id }
+    }
+  }
+
+  landings.sorted_by(((_, lands)) => lands).map(((id, _)) => id)
 }

@@ -13,7 +13,7 @@ import ./turn {
   are_waiting, is_among, is_replanned, is_sound, only_gained, rank_of, take_turn, took_turn,
 }
 
-// The flights that lost their slots, in their turns, and those that kept one, in order of landing.
+// The flights that lost their slots, in their turns, and those at risk, in order of landing.
 pub data Impact { displaced: List<Text>, at_risk: List<Text> }
 
 // The flight wasn't under way, and has lost its slot and gained one explanation.
@@ -123,8 +123,7 @@ pub fn add_outage(edit state: State, id: Str, outage: Outage, now: Moment) -> Im
 
   offers.withdraw_lapsed(edit state, now)
   state.outages.insert(id, outage)
-  hit = outages.holds_meeting(outage, state, now)
-  in_the_way = hit.filter(hold => not hold.is_airborne)
+  in_the_way = outages.holds_meeting(outage, state, now).filter(hold => not hold.is_airborne)
   resource = resource_of(outage.what)
   displacing.take_slots(edit state, in_the_way, :outage(id, outage), now, _ => [resource])
 
@@ -137,18 +136,7 @@ pub fn add_outage(edit state: State, id: Str, outage: Outage, now: Moment) -> Im
 
   look_again(edit state, displaced, now)
   proof booking.others_stay_well_placed(before, state)
-  Impact { displaced, at_risk: airborne_among(hit) }
-}
-
-fn airborne_among(holds: [Hold]) -> List<Text> {
-  claim every hold in holds {
-    if hold.is_airborne { result.has(hold.flight) }
-  }
-
-  holds
-    .filter(hold => hold.is_airborne)
-    .sorted_by(hold => hold.slot.landing.start)
-    .map(hold => hold.flight)
+  Impact { displaced, at_risk: outages.flights_risked_by(outage, state, now) }
 }
 
 // The flight is one of those that began the turns, or lost its slot to one of the turns so far.
