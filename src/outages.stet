@@ -5,7 +5,7 @@ import ./flight { Flight }
 import ./planner { Hold }
 import ./slots { Load, Outage, Slot }
 import ./state { Days, Outages, State }
-import ./ticks { Tick }
+import ./ticks { Span, Tick }
 
 // The slot meets an outage that hasn't ended or been lifted.
 pub spec fn is_hit(slot: Slot, outages: Outages, now: Moment) -> Bool {
@@ -55,6 +55,17 @@ pub fn is_stand_out(stand: Int, outages: Outages, tick: Tick) -> Bool {
   to_end.any(
     outage => outage.what is :stand(number) and number == stand and outage.span.start <= tick
   )
+}
+
+// That departure meets a listed runway outage, and `start` is sooner than 45 minutes after its end.
+pub spec fn is_trapped_at(start: Int, departure: Span, outages: Outages, now: Int) -> Bool {
+  any id: Text {
+    outages.row(id) is some(outage)
+      and now < outage.span.end
+      and outage.what is :runway
+      and departure.overlaps(outage.span)
+      and 5 * (start - outage.span.end) < 45
+  }
 }
 
 // This goes by the slots' own times, since a day's hours may have changed after a visit on it.

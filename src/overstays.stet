@@ -30,6 +30,15 @@ spec fn has_early(state: State, stand: Int, tick: Int) -> Bool {
   }
 }
 
+// A plane is on that stand, and an outage may keep it there until after `start`.
+spec fn has_trapped(state: State, stand: Int, start: Int, now: Int) -> Bool {
+  any id: Text {
+    state.flights.row(id)?.status is some(:landed(slot))
+      and slot.stand == stand
+      and outages.is_trapped_at(start, slot.departure, state.outages, now)
+  }
+}
+
 pub spec fn has_landed_for(stand: Int, state: State, id: Str) -> Bool {
   state.flights.row(id)?.status is some(:landed(slot)) and slot.stand == stand
 }
@@ -85,6 +94,7 @@ pub spec fn is_blocked(state: State, date: Date, stand: Int, start: Int, now: Mo
   calendar.closes_next(state.days, date, tick)
     and (has_overdue(state, stand, tick)
       or has_early(state, stand, max(tick, start))
+      or has_trapped(state, stand, max(tick, start), tick)
       or has_extra_plane(state, date, stand, tick))
 }
 
@@ -187,7 +197,10 @@ spec fn Occupancy.is_true(self, state: State, stand: Int, now: Int) -> Bool {
     and @has_overdue == has_overdue(state, stand, now)
     and @is_out == outages.has_stand_out(stand, state.outages, now)
     and every start: Tick {
-      if now <= start { (start < @early_until) == has_early(state, stand, start) }
+      if now <= start {
+        (start < @early_until)
+          == (has_early(state, stand, start) or has_trapped(state, stand, start, now))
+      }
     }
 }
 

@@ -154,3 +154,27 @@ pub proof fn each_landed_plane_keeps_a_stand(
   landed_plane_keeps_its_stand(state, date, free, now)
   landed_plane_keeps_its_stand(state, date, other, now)
 }
+
+// However long the runway is out, a plane that it traps has the time to take off before its stand
+// is given to another, on the next day to close.
+pub proof fn trapped_plane_can_leave_first(
+  state: State,
+  date: Date,
+  given: Slot,
+  load: Load,
+  now: Moment,
+  id: Text,
+  outage_id: Text,
+) {
+  require calendar.closes_next(state.days, date, ticks.at_or_before(now))
+  require overstays.is_usable(state, date, given, load, now)
+  claim if state.flights.row(id) is some(flight)
+      and flight.status is :landed(slot)
+      and slot.stand == given.stand
+      and state.outages.row(outage_id) is some(outage)
+      and outage.what is :runway
+      and ticks.at_or_before(now) < outage.span.end
+      and slot.departure.overlaps(outage.span) {
+    outage.span.end + flight.load.aircraft.runway_ticks <= given.landing.start
+  }
+}

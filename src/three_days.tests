@@ -182,6 +182,11 @@ fn Run.report_outage(edit self) {
     form.crew = if @is_one_in(2) { "red" } else { "blue" }
   }
 
+  @send_outage(form)
+}
+
+fn Run.send_outage(edit self, form: OutageForm) {
+  OutageForm { from, until, .. } = form
   reply = @tower.post("/outages", json.encode(form))
   if minute_of(until) <= @model.minute {
     expect reply.text_at("error") == "bad_hours"
@@ -223,8 +228,18 @@ fn Run.take_off_by_mistake(edit self) {
   @report([:airborne], :booked)
 }
 
+// Nor do they often close the runway just as a plane that has landed is to leave.
+fn Run.trap_a_plane(edit self) {
+  @report([:booked, :airborne], :landed)
+  landed = @model.plans.filter(plan => plan.stage is :landed).filter_map(plan => plan.slot)
+  if landed.is_empty() { return }
+  from = time_at(5 * @pick(landed).departure.start + @rng.below(20) - 10)
+  until = from + 1m * (1 + @rng.below(20))
+  @send_outage(OutageForm { what: :runway, from, until, reason: "flood" })
+}
+
 fn Run.step(edit self) {
-  match @rng.below(50) {
+  match @rng.below(51) {
     0..=17 => @book()
     18..=20 => @accept()
     21..=23 => @renew()
@@ -236,6 +251,7 @@ fn Run.step(edit self) {
     39..=43 => @report_outage()
     44..=45 => @lift_outage()
     46..=48 => @take_off_by_mistake()
+    49 => @trap_a_plane()
     else => {
       kill()
       start([])

@@ -1,6 +1,5 @@
 // Planes that have landed, and can't leave on time because the runway is out.
 import server/scenarios { TestClient }
-import ./booking { Arrival }
 import ./one_stand_scenes { large, open_airstrip, small }
 import ./outage_routes { OutageForm }
 import ./outage_scenes {

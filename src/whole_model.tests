@@ -77,6 +77,10 @@ fn Model.busy(self, date: Date, counts: fn(Plan) -> Bool) -> Busy {
     busy.fill("stand {slot.stand}", daylight.start, slot.landing.start)
   }
 
+  for (stand, until) in @traps(date) {
+    busy.fill("stand {stand}", daylight.start, min(until, daylight.end))
+  }
+
   for closure in @closures {
     busy.fill(closure.what, max(closure.start, daylight.start), min(closure.end, daylight.end))
   }
@@ -97,6 +101,20 @@ fn Model.landed_slots(self) -> List<Slot> {
 // The bookings of the early planes that matter on that date.
 fn Model.early_slots(self, date: Date) -> List<Slot> {
   @landed_slots().filter(slot => @closes_next(date) and @minute / 5 < slot.landing.start)
+}
+
+// Each stand whose plane an outage traps, as it matters on that date, and when that lets it go.
+fn Model.traps(self, date: Date) -> List<(Int, Int)> {
+  var traps = List<(Int, Int)>()
+  for slot in @landed_slots() {
+    for it in @closures {
+      is_met =
+        it.what == "runway" and it.start < slot.departure.end and slot.departure.start < it.end
+      if is_met and @closes_next(date) { traps.push((slot.stand, it.end + 45 / 5)) }
+    }
+  }
+
+  traps
 }
 
 fn Model.has_overdue(self, stand: Int) -> Bool {
@@ -137,7 +155,9 @@ fn Model.is_blocked_all_day(self, date: Date, stand: Int) -> Bool {
 }
 
 pub fn Model.is_blocked(self, date: Date, stand: Int) -> Bool {
-  @is_blocked_all_day(date, stand) or @early_slots(date).any(slot => slot.stand == stand)
+  @is_blocked_all_day(date, stand)
+    or @early_slots(date).any(slot => slot.stand == stand)
+    or @traps(date).any(it => it.0 == stand)
 }
 
 fn Model.usable(self, date: Date) -> Day {
