@@ -31,6 +31,7 @@ None.
 14. Only a flight's own agency or the coordinator takes back its take-off.
 15. No take-off is taken back once the flight is due to take off.
 16. No take-off is accepted for a flight that would then be `at_risk`.
+17. No booking or offer is given a stand that a trapped plane blocks.
 
 ## Other rules
 - Time moves in steps of five minutes. Daylight and a request's times are rounded inward, and an
@@ -77,14 +78,19 @@ None.
 - Stands are blocked only on the next day to close. An overdue plane blocks its stand for all of that
   day. One that has landed early blocks it against slots that begin before its own booked landing,
   and the schedule lists the stand as blocked until then.
+- A plane is trapped if it's reported landed, and its booked departure meets a runway outage that
+  hasn't ended or been lifted. It blocks its stand against slots that begin sooner than 45 minutes
+  after the last such outage ends, even in that outage's own replanning. The schedule lists the stand
+  as blocked. Once the plane is overdue too, it blocks the whole day.
 - While several planes are reported landed for one stand, each beyond the first blocks one more
   stand, as an overdue plane would. It's chosen among that day's stands that aren't blocked already,
   aren't out at this moment and have no plane reported landed: the largest, and then the lowest
   number. There may be none left.
 - A plane that's alone on a stand which the day doesn't list blocks no other.
 - A block holds against bookings, offers and acceptances, whatever their priority.
-- A request that only an early plane keeps out gets `no_room`. It gets `no_stand` if every stand that
-  would take it is blocked all day. Accepting an offer that any block keeps out gets `stand_blocked`.
+- A request that only an early or trapped plane keeps out gets `no_room`. It gets `no_stand` if every
+  stand that would take it is blocked all day. Accepting an offer that any block keeps out gets
+  `stand_blocked`.
 - Flights that are already booked onto a blocked stand keep their bookings, as does one whose
   take-off is taken back.
 - An outage lasts at most seven days as it's sent, and has to end after now. It may have begun

@@ -96,6 +96,11 @@ ask for a new one.
 landing has ended might land at any time. So until its day closes, it's also `at_risk` while any listed
 runway outage begins before that closing. Such an outage's reply lists it, by its booked landing.
 
+**So is when a trapped plane will leave.** That's one which is reported `landed`, and whose booked
+departure meets a listed runway outage. It blocks its stand against slots that begin sooner than 45
+minutes after the last such outage ends. **It's given no new departure,** so no runway time is kept for
+it, and the coordinator has to fit it in between the other flights.
+
 Other writes wait while an outage is replanned, which takes a second or two for a full week.
 
 ## Routes
@@ -135,9 +140,9 @@ The numbers are those of the rules in [NOTES.md](NOTES.md). A flight *counts as 
 reported so, or is booked and was due to take off. An outage is *listed* until it ends or is lifted.
 
 **The proofs are about bookings, and don't promise that a stand will be empty when a plane arrives.**
-Early, overdue and extra planes block stands only on the next day to close, and flights that are
-already booked keep those stands. A plane that isn't overdue yet is expected to leave on time, even
-if an outage has closed the runway.
+Early, overdue, trapped and extra planes block stands only on the next day to close, and flights that
+are already booked keep those stands. A plane that isn't overdue or trapped is expected to leave on
+time.
 
 **Proved for every route,** including any that's added later, and checked again before each save:
 - (1, 2) A new booking or offer has a landing, a stand that takes the plane until its departure, and

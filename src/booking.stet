@@ -344,7 +344,7 @@ pub proof fn others_stay_well_placed(before: State, after: State) {
 
 // Says why a request found no slot, so that the agency knows what to change.
 fn refusal(day: Day, need: Need) -> error.Error {
-  // An early plane or an outage counts as being in the way, and not as something the day lacks.
+  // An early or trapped plane, or an outage, is in the way, and not something that the day lacks.
   all_day = need.blocks.filter(block => block.until is none)
   usable = day.stands.filter(stand => not all_day.any(block => block.stand == stand.number))
   if not usable.any(stand => need.load.fits_on(stand)) {

@@ -68,6 +68,35 @@ pub spec fn is_trapped_at(start: Int, departure: Span, outages: Outages, now: In
   }
 }
 
+spec fn closure_of(id: Str, outages: Outages, now: Int) -> Span? {
+  outage = try outages.row(id)
+  if outage.what is :runway and now < outage.span.end { outage.span } else { none }
+}
+
+// These are the times of the listed runway outages, and of no others.
+pub spec fn are_runway_closures(spans: [Span], outages: Outages, now: Int) -> Bool {
+  are_listed = every span in spans {
+    any id: Text { closure_of(id, outages, now) == span }
+  }
+
+  are_listed and every id: Text {
+    if closure_of(id, outages, now) is some(span) { spans.has(span) }
+  }
+}
+
+pub fn runway_closures(outages: Outages, now: Tick) -> List<Span> {
+  claim are_runway_closures(result, outages, now)
+
+  ids = outages.all_by(it => it.ends).after(now).keys()
+
+  // The index leaves out those that have ended.
+  prove every id in ids { outages.row(id) is some(it) and now < it.span.end }
+  ids.filter_map(id => {
+    outage = outages.get(id) else panic("the index has only stored outages")
+    if outage.what is :runway { outage.span } else { none }
+  })
+}
+
 // This goes by the slots' own times, since a day's hours may have changed after a visit on it.
 pub fn holds_meeting(outage: Outage, state: State, now: Moment) -> List<Hold> {
   claim every hold in result {

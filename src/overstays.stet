@@ -6,7 +6,10 @@ import ./flight { Flight }
 import ./outages
 import ./slots { Block, Load, Slot }
 import ./state { Days, State }
-import ./ticks { Tick }
+import ./ticks { Span, Tick, tick_minutes }
+
+// A trapped plane is given no new departure, so this is a guess.
+const ticks_to_leave = 45 / tick_minutes
 
 spec fn is_overdue_on(stand: Int, flight: Flight, days: Days, tick: Int) -> Bool {
   :landed(slot) | :airborne(slot) = flight.status else return false
@@ -181,16 +184,16 @@ pub fn blocks_on(state: State, date: Date, now: Moment) -> List<Block> {
     occupancy = occupancies[stand - 1]
     if occupancy.has_overdue or guessed.has(stand) {
       blocks.push(Block { stand, until: none })  // Nobody knows when it will leave.
-    } else if tick < occupancy.early_until {
-      blocks.push(Block { stand, until: occupancy.early_until })
+    } else if tick < occupancy.kept_until {
+      blocks.push(Block { stand, until: occupancy.kept_until })
     }
   }
 
   blocks
 }
 
-// What the reports say of one stand. If it has no early plane, `early_until` is now.
-data Occupancy { landed: Size, has_overdue: Bool, is_out: Bool, early_until: Tick }
+// What the reports say of one stand. If it has no early or trapped plane, `kept_until` is now.
+data Occupancy { landed: Size, has_overdue: Bool, is_out: Bool, kept_until: Tick }
 
 spec fn Occupancy.is_true(self, state: State, stand: Int, now: Int) -> Bool {
   min(@landed, 3) == planes_for(stand, state)
@@ -198,7 +201,7 @@ spec fn Occupancy.is_true(self, state: State, stand: Int, now: Int) -> Bool {
     and @is_out == outages.has_stand_out(stand, state.outages, now)
     and every start: Tick {
       if now <= start {
-        (start < @early_until)
+        (start < @kept_until)
           == (has_early(state, stand, start) or has_trapped(state, stand, start, now))
       }
     }
@@ -243,20 +246,28 @@ fn occupancy_of(stand: Int, under_way: [(Text, Flight)], state: State, now: Tick
   proved require are_under_way(under_way, state)
   claim result.is_true(state, stand, now)
 
-  var landed = Set<Text>(), early_until = now
+  closures = outages.runway_closures(state.outages, now)
+  var landed = Set<Text>(), kept_until = now
   for at, (id, flight) in under_way {
     invariant every other: Text {
       landed.has(other)
         == (has_landed_for(stand, state, other) and any row in under_way[..at] { row.0 == other })
     }
 
-    invariant every (_, seen) in under_way[..at] {
-      if seen.status is :landed(slot) and slot.stand == stand { slot.landing.start <= early_until }
+    invariant every start: Tick {
+      if now <= start {
+        (start < kept_until) == any (_, seen) in under_way[..at] {
+          seen.status is :landed(slot)
+            and slot.stand == stand
+            and (start < slot.landing.start
+              or outages.is_trapped_at(start, slot.departure, state.outages, now))
+        }
+      }
     }
 
     if flight.status is :landed(slot) and slot.stand == stand {
       landed.add(id)
-      early_until = max(early_until, slot.landing.start)
+      kept_until = max(kept_until, max(slot.landing.start, trapped_until(slot, closures, now)))
     }
   }
 
@@ -264,8 +275,23 @@ fn occupancy_of(stand: Int, under_way: [(Text, Flight)], state: State, now: Tick
     landed: landed.size,
     has_overdue: under_way.any(((_, flight)) => overdue_stand(state, flight, now) == stand),
     is_out: outages.is_stand_out(stand, state.outages, now),
-    early_until,
+    kept_until,
   }
+}
+
+// The result is `now` if its departure meets none of those closures of the runway.
+fn trapped_until(slot: Slot, closures: [Span], now: Tick) -> Tick {
+  claim every start: Tick {
+    if now <= start {
+      (start < result) == any span in closures {
+        slot.departure.overlaps(span) and 5 * (start - span.end) < 45
+      }
+    }
+  }
+
+  met = closures.filter(span => slot.departure.overlaps(span))
+  last = met.max_by(span => span.end) else return now
+  last.end + ticks_to_leave
 }
 
 fn overdue_stand(state: State, flight: Flight, now: Tick) -> Int? {
