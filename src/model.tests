@@ -115,12 +115,14 @@ fn judge_request(edit state: State, asks: [Ask]) {
 
     flight = state.flight(other)
     expect flight.displacements.last()?.cause is some(:flight(urgent, _)) and urgent == id
-    its_need = asks[other.to_int() else panic("an id is a number")].need(closes)
+    its_ask = asks[other.to_int() else panic("an id is a number")]
+    (on_time, any_time) = (its_ask.need(its_ask.leeway), its_ask.need(closes))
     if flight.status is :offered(slot) {
-      others = state.flights.all().to_list().filter(it => it.0 != other).map(it => it.1)
-      expect busy_with(others).best_visits(day, its_need).has(slot)
+      others = busy_with(state.flights.all().to_list().filter(it => it.0 != other).map(it => it.1))
+      its_need = if others.has_room(day, on_time) { on_time } else { any_time }
+      expect others.best_visits(day, its_need).has(slot)
     } else {
-      expect flight.status is :displaced and not after.has_room(day, its_need)
+      expect flight.status is :displaced and not after.has_room(day, any_time)
     }
   }
 }

@@ -46,6 +46,37 @@ pub spec fn has_offer_if_room(flight: Flight, state: State, now: Moment) -> Bool
   }
 }
 
+spec fn meets_deadlines(slot: Slot, flight: Flight) -> Bool {
+  not (flight.land_by is some(latest) and slot.landing.start > latest)
+    and not (flight.unloaded_by is some(deadline) and slot.unloading.end > deadline)
+}
+
+// The slot would do for the flight's request, if no other flight were in the way.
+pub spec fn suits(flight: Flight, date: Date, slot: Slot, state: State, now: Moment) -> Bool {
+  can_replace(flight, date, slot, state, now) and meets_deadlines(slot, flight)
+}
+
+pub spec fn is_in_the_way(state: State, id: Str, slot: Slot, date: Date) -> Bool {
+  state.slot_held(id, date) is some(held) and slot.clashes(held)
+}
+
+pub spec fn has_late_offer(flight: Flight, asked: Date) -> Bool {
+  flight.status is :offered(slot) and not (flight.date == asked and meets_deadlines(slot, flight))
+}
+
+// Rule 18: if the flight's offer is late, another flight is in the way of each slot that wouldn't
+// be.
+pub spec fn is_on_time_if_room(id: Str, state: State, now: Moment) -> Bool {
+  opaque
+  flight = state.flights.row(id) else return true
+  asked = flight.date_asked else return true
+  not has_late_offer(flight, asked) or every slot: Slot {
+    if suits(flight, asked, slot, state, now) {
+      any other: Text { other != id and is_in_the_way(state, other, slot, asked) }
+    }
+  }
+}
+
 // A day, its blocked stands, its outages, and the slots that are held on it.
 pub data Schedule { day: Day, blocks: List<Block>, outages: List<Outage>, holds: List<Hold> }
 
@@ -129,6 +160,10 @@ fn find_offer(
 // Returns whether that slot, on the flight's `date`, misses the date or a deadline that it asked
 // for.
 pub fn is_late(state: State, flight: Flight, slot: Slot) -> Bool {
+  claim if flight.date_asked is some(asked) and flight.status == :offered(slot) {
+    result == has_late_offer(flight, asked)
+  }
+
   flight.date != calendar.date_asked(state.days, flight)
     or (flight.land_by is some(latest) and slot.landing.start > latest)
     or (flight.unloaded_by is some(deadline) and slot.unloading.end > deadline)
@@ -189,6 +224,7 @@ pub fn make_offer(edit state: State, edit schedules: Map<Date, Schedule>, id: St
   proved require are_current(schedules, state, now)
   claim are_current(schedules, state, now)
   claim state.flights.row(id) is some(it) and has_offer_if_room(it, state, now)
+  claim is_on_time_if_room(id, state, now)
   claim every other: Text {
     state.flights.row(other) == (old state).flights.row(other)
       or (other == id and got_offer(old state, state, id) and state.is_well_placed(id))

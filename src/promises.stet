@@ -19,6 +19,13 @@ pub spec fn displaced_get_offers(before: State, after: State, now: Moment) -> Bo
   }
 }
 
+// Rule 18. It goes by the slots that are free once the whole change is made.
+pub spec fn offers_are_on_time(before: State, after: State, now: Moment) -> Bool {
+  every id: Text {
+    before.flights.row(id) == after.flights.row(id) or offers.is_on_time_if_room(id, after, now)
+  }
+}
+
 // That covers a new booking, a new offer and an acceptance. It goes by the blocks after the change,
 // since a new outage can move the guess at where an extra plane parked. A flight whose take-off is
 // taken back is given nothing, since it has held that slot all along.

@@ -225,6 +225,7 @@ pub State is saved_state.Stored {
     // Only the tests that break a rule on purpose skip proofs, as package.stet makes sure.
     if not tx.skips_proof {
       proved require promises.displaced_get_offers(before, after, tx.now)
+      proved require promises.offers_are_on_time(before, after, tx.now)
       proved require promises.avoids_blocked_stands(before, after, tx.now)
       proved require if promises.is_safe(before, tx.now) { promises.is_safe(after, tx.now) }
       proved require if promises.only_airborne_are_at_risk(before, tx.now) {

@@ -4,7 +4,7 @@ import ./booking { may_displace }
 import ./calendar
 import ./displacing
 import ./flight { Cause, Flight }
-import ./offers { Schedule }
+import ./offers { Schedule, is_in_the_way, suits }
 import ./overstays
 import ./planner { Hold }
 import ./slots { Need, Slot, Window }
@@ -103,17 +103,6 @@ pub fn take_turn(
   in_the_way = offer_by_displacing(edit state, id, date, slot, now)
   schedules[date].holds = state.holds_on(date, now)
   in_the_way
-}
-
-// The slot would do for the flight's request, if no other flight were in the way.
-spec fn suits(flight: Flight, date: Date, slot: Slot, state: State, now: Moment) -> Bool {
-  offers.can_replace(flight, date, slot, state, now)
-    and not (flight.land_by is some(latest) and slot.landing.start > latest)
-    and not (flight.unloaded_by is some(deadline) and slot.unloading.end > deadline)
-}
-
-spec fn is_in_the_way(state: State, id: Str, slot: Slot, date: Date) -> Bool {
-  state.slot_held(id, date) is some(held) and slot.clashes(held)
 }
 
 spec fn can_have(slot: Slot, flight: Flight, date: Date, state: State, now: Moment) -> Bool {

@@ -247,8 +247,13 @@ pub fn Model.book(edit self, plan: Plan, given: Slot?) -> List<Int> {
   @in_turn(moved)
 }
 
-// Returns the first day with room for an ordinary offer, and the visits that tie for the best.
+// Returns the day for an ordinary offer, and the visits that tie for the best. They're on time if
+// any can be, and otherwise on the first day with room.
 fn Model.best_offers(self, plan: Plan) -> (Date, List<Slot>)? {
+  on_time = @busy(plan.date_asked, other => other != plan)
+    .best_visits(@usable(plan.date_asked), @need(plan, minutes_to_answer: 30))
+  if not on_time.is_empty() { return (plan.date_asked, on_time) }
+
   asked_from = max(plan.window.land_from, @days[plan.date_asked].daylight.start)
   land_from = max(asked_from, @first_tick_in(30 + plan.minutes))
   window = Window { land_from, land_by: Int.max_value(), unloaded_by: Int.max_value() }
