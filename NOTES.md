@@ -32,6 +32,7 @@ None.
 15. No take-off is taken back once the flight is due to take off.
 16. No take-off is accepted for a flight that would then be `at_risk`.
 17. No booking or offer is given a stand that a trapped plane blocks.
+18. No offer is made `late` while a free slot would be on time and leave 30 minutes to answer.
 
 ## Other rules
 - Time moves in steps of five minutes. Daylight and a request's times are rounded inward, and an
@@ -59,9 +60,10 @@ None.
 - A flight can be canceled until it's reported airborne, or again once that's taken back, and diverted
   until it's reported landed. Those and a departure free its slot. Canceling is also how to decline
   an offer.
-- An offer is the best free slot from the flight's `land_from` on, in the first seven open days, and
-  may miss its deadlines. It's never before the day that the flight asked for opens, by that day's
-  hours as they are now. The most urgent displaced flight gets the first one.
+- An offer, new or renewed, is the best free slot that meets the flight's date and times. If there's
+  none, it's the best free slot from its `land_from` on, in the first seven open days. It's never
+  before the day that the flight asked for opens, by that day's hours as they are now. The most
+  urgent displaced flight gets the first one.
 - Such an ordinary offer displaces nobody. Every offer holds its slot as a booking does, and can be
   displaced like one.
 - An offer is `late` if it misses the date, `land_by` or `unloaded_by` that was asked for. Flights

@@ -47,6 +47,10 @@ flight would then show `at_risk`, it gets 409 `at_risk`. The agency should do th
 coordinator if the plane has left. Any other take-off is accepted, however late, so check the
 booking's times in the reply.
 
+An offer is the best free slot that meets the flight's date and times, and leaves 30 minutes to
+answer. If there's none, it's the next free slot, and shows `late`. So asking for a new offer in the
+last 30 minutes before `accept_before` can lose one that's on time.
+
 **To take back an `airborne` that was reported by mistake,** the agency or the coordinator sends
 `{"status": "booked"}` to `POST /flights/:id/report`. The flight is `booked` again with the booking
 that it had, and can be canceled, displaced or reported `airborne` like any other. A refusal is a 409
@@ -168,8 +172,9 @@ time.
 
 **Proved for every route,** with no check at run time:
 - (6) As a flight is displaced, it gets an offer if a slot is free that leaves 30 minutes to answer,
-  in the first seven open days from its earliest landing. The offer may miss `land_by`, even when a
-  free slot would meet it.
+  in the first seven open days from its earliest landing.
+- (18) No offer is made `late` while a free slot would be on time and leave 30 minutes to answer. For
+  flights from the first builds, which didn't save the date that was asked for, that's only tested.
 - No booking or offer is given a stand that's blocked for its slot, and no offer is accepted on one.
   A take-back doesn't count, since the flight has held its stand all along.
 - (1, 2) Starting from an empty store, every slot that isn't over is a whole visit. At no time to

@@ -202,6 +202,14 @@ pub fn book(edit state: State, id: Str, agency: Member, arrival: Arrival, now: M
     }
   }
 
+  // Rule 18. It's on time, if there's room for that.
+  claim if succeeds {
+    every other: Text {
+      state.flights.row(other) == before.flights.row(other)
+        or offers.is_on_time_if_room(other, state, now)
+    }
+  }
+
   // Those offers go by the same blocks as the booking.
   claim if succeeds { overstays.have_same_blocks(before, state, now) }
 

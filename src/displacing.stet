@@ -35,6 +35,7 @@ pub fn make_way(edit state: State, urgent_id: Str, slot: Slot, in_the_way: [Hold
   }
 
   claim every hold in in_the_way { state.is_well_placed(hold.flight) }
+  claim every hold in in_the_way { offers.is_on_time_if_room(hold.flight, state, now) }
   claim every hold in in_the_way {
     state.flights.row(hold.flight) is some(it) and offers.has_offer_if_room(it, state, now)
   }

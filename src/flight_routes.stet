@@ -25,6 +25,8 @@ pub fn add_routes(edit router: http.Router<Text>) {
 }
 
 fn member_for(tx: Tx) -> Member {
+  claim result.id == tx.user_id
+
   tx.members.get(tx.user_id) else panic("members aren't removed")
 }
 

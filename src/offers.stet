@@ -116,8 +116,78 @@ pub fn earliest_offer(state: State, flight: Flight, now: Moment) -> Tick {
   max(earliest, day.daylight.start)
 }
 
-// Returns the best free slot on the first day that has one.
+// What the flight's request needs on that day, if it has to leave time to answer.
+pub fn Schedule.need_as_asked(self, state: State, flight: Flight, now: Moment) -> Need {
+  window = Window {
+    land_from: earliest_offer(state, flight, now),
+    land_by: flight.land_by else @day.daylight.end,
+    unloaded_by: flight.unloaded_by else @day.daylight.end,
+  }
+
+  Need { load: flight.load, window, blocks: @blocks, outages: @outages }
+}
+
+spec fn has_no_room_on_time(flight: Flight, asked: Date, state: State, now: Moment) -> Bool {
+  opaque
+  every slot: Slot {
+    not (suits(flight, asked, slot, state, now) and state.is_clear(slot, asked))
+  }
+}
+
 fn find_offer(
+  state: State,
+  edit schedules: Map<Date, Schedule>,
+  flight: Flight,
+  now: Moment,
+) -> (Date, Slot)? {
+  proved require are_current(schedules, state, now)
+  claim are_current(schedules, state, now)
+  claim if result is some((date, slot)) {
+    schedules.has(date)
+      and state.is_clear(slot, date)
+      and can_replace(flight, date, slot, state, now)
+  } else {
+    every date: Date { has_no_room(flight, date, state, now) }
+  }
+
+  claim if result is some((date, slot)) and flight.date_asked is some(asked) {
+    (date == asked and meets_deadlines(slot, flight))
+      or has_no_room_on_time(flight, asked, state, now)
+  }
+
+  if find_on_time(state, edit schedules, flight, now) is some(found) { return found }
+  find_next_free(state, edit schedules, flight, now)
+}
+
+// Returns the best free slot that meets the flight's date and deadlines.
+fn find_on_time(
+  state: State,
+  edit schedules: Map<Date, Schedule>,
+  flight: Flight,
+  now: Moment,
+) -> (Date, Slot)? {
+  proved require are_current(schedules, state, now)
+  claim are_current(schedules, state, now)
+  claim if result is some((date, slot)) {
+    schedules.has(date) and state.is_clear(slot, date) and suits(flight, date, slot, state, now)
+  }
+
+  claim if flight.date_asked is some(asked) {
+    if result is some((date, _)) {
+      date == asked
+    } else {
+      has_no_room_on_time(flight, asked, state, now)
+    }
+  }
+
+  date = calendar.date_asked(state.days, flight)
+  schedule = schedules.get_or_insert_by(date, () => Schedule(state, date, now))
+  need = schedule.need_as_asked(state, flight, now)
+  (date, try planner.best_free_slot(schedule.day, need, schedule.holds))
+}
+
+// Returns the best free slot on the first day that has one.
+fn find_next_free(
   state: State,
   edit schedules: Map<Date, Schedule>,
   flight: Flight,
@@ -180,7 +250,7 @@ pub spec fn got_offer(before: State, after: State, id: Str) -> Bool {
     and flight == Flight { ..was, date, status, offers_made }
 }
 
-// Offers each of these displaced flights in turn the earliest free slot, if there is one.
+// Offers each of these displaced flights in turn a free slot, which is on time if any is.
 pub fn make_offers(edit state: State, ids: [Text], now: Moment) {
   claim every id in ids {
     state.flights.row(id) is some(it) and has_offer_if_room(it, state, now)
@@ -195,6 +265,10 @@ pub fn make_offers(edit state: State, ids: [Text], now: Moment) {
     if (old state).is_well_placed(id) { state.is_well_placed(id) }
   }
 
+  claim every id: Text {
+    if ids.has(id) or is_on_time_if_room(id, old state, now) { is_on_time_if_room(id, state, now) }
+  }
+
   claim overstays.have_same_blocks(old state, state, now)
 
   // A hundred flights may search the same week, so each day is read only once.
@@ -203,6 +277,12 @@ pub fn make_offers(edit state: State, ids: [Text], now: Moment) {
     // Later offers only take room away, so a flight that found none needn't look again.
     invariant every done in ids[..at] {
       state.flights.row(done) is some(it) and has_offer_if_room(it, state, now)
+    }
+
+    invariant every other: Text {
+      if ids[..at].has(other) or is_on_time_if_room(other, old state, now) {
+        is_on_time_if_room(other, state, now)
+      }
     }
 
     invariant are_current(schedules, state, now)
@@ -226,6 +306,10 @@ pub fn make_offer(edit state: State, edit schedules: Map<Date, Schedule>, id: St
   claim state.flights.row(id) is some(it) and has_offer_if_room(it, state, now)
   claim is_on_time_if_room(id, state, now)
   claim every other: Text {
+    if is_on_time_if_room(other, old state, now) { is_on_time_if_room(other, state, now) }
+  }
+
+  claim every other: Text {
     state.flights.row(other) == (old state).flights.row(other)
       or (other == id and got_offer(old state, state, id) and state.is_well_placed(id))
   }
@@ -239,6 +323,28 @@ pub fn make_offer(edit state: State, edit schedules: Map<Date, Schedule>, id: St
   schedules[date].holds.push(state.hold_of(id, offered, slot, now))
   state.flights.put(id, offered)
   proof overstays.blocks_follow_flights_under_way(old state, state, now)
+  proof offer_frees_nothing_on_time(id, old state, state, now)
+}
+
+// An offer only takes room away, so whoever had none on time before it still has none.
+proof fn offer_frees_nothing_on_time(id: Text, before: State, after: State, now: Moment) {
+  require identical(before.days, after.days) and identical(before.outages, after.outages)
+  require overstays.have_same_blocks(before, after, now) and got_offer(before, after, id)
+  require every other: Text {
+    other == id or after.flights.row(other) == before.flights.row(other)
+  }
+
+  claim every other: Text {
+    if other != id and is_on_time_if_room(other, before, now) {
+      is_on_time_if_room(other, after, now)
+    }
+  }
+
+  claim if before.flights.row(id) is some(was)
+      and was.date_asked is some(asked)
+      and has_no_room_on_time(was, asked, before, now) {
+    is_on_time_if_room(id, after, now)
+  }
 }
 
 // Call this before giving out slots. The lapse has to be saved, or an offer whose slot had gone to

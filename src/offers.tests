@@ -88,6 +88,18 @@ test "an offer on another day is late, even for a flight that didn't save its da
   expect is_late(state, Flight { ..flight, date: tomorrow }, visit(288, 298))
 }
 
+test "an offer is on time if it can be, even for a flight that didn't save its date" {
+  today = time.date(Moment.epoch())
+  var state = State {}
+  state.priorities.put("tents", :routine)
+  state.days.put(today, day_with(2, 1))
+  state.flights.put("busy", flight_of("bo", "tents", :booked(visit(0, 10))))
+  flight = Flight { ..flight_of("ann", "tents", :displaced), date_asked: each(none, some(today)) }
+  state.flights.put("moved", Flight { ..flight, land_by: 3 })
+  make_offers(edit state, ["moved"], Moment.epoch() - 1h)
+  expect state.flight("moved").status is :offered(slot) and slot.landing.start == 3
+}
+
 test "a declined offer frees its slot" {
   with_server(() => {
     (_, ann, bo) = open_airstrip()

@@ -10,7 +10,8 @@ import ./slots { Outage, resource_of }
 import ./state { State }
 import ./ticks
 import ./turn {
-  are_waiting, is_among, is_replanned, is_sound, only_gained, rank_of, take_turn, took_turn,
+  are_waiting, is_among, is_on_time_if_allowed, is_replanned, is_sound, only_gained, rank_of,
+  take_turn, took_turn,
 }
 
 // The flights that lost their slots, in their turns, and those at risk, in order of landing.
@@ -121,6 +122,9 @@ pub fn add_outage(edit state: State, id: Str, outage: Outage, now: Moment) -> Im
     if before.is_well_placed(other) { state.is_well_placed(other) }
   }
 
+  // Rule 18.
+  claim every other in result.displaced { offers.is_on_time_if_room(other, state, now) }
+
   offers.withdraw_lapsed(edit state, now)
   state.outages.insert(id, outage)
   in_the_way = outages.holds_meeting(outage, state, now).filter(hold => not hold.is_airborne)
@@ -166,11 +170,13 @@ fn take_turns(edit state: State, lost: [Hold], now: Moment) -> List<Text> {
   }
 
   claim every id in result { is_sound(id, state, now) }
+  claim every id in result { offers.is_on_time_if_room(id, state, now) }
   claim every id in result { is_accounted_for(id, lost, result, start, state, now) }
 
   var waiting = copy lost, turns = List<Text>(), schedules = Map<Date, Schedule>()
   while waiting.find_min_by(hold => (-hold.priority.rank, hold.flight[..])) is some(next) {
     invariant offers.are_current(schedules, state, now)
+    invariant every id in turns { is_on_time_if_allowed(id, state, now) }
     invariant every hold in lost { turns.has(hold.flight) or is_among(hold.flight, waiting) }
     invariant every id: Text {
       if turns.has(id) or is_among(id, waiting) {
@@ -193,6 +199,7 @@ fn take_turns(edit state: State, lost: [Hold], now: Moment) -> List<Text> {
     id = waiting.remove(next).flight
     moved = take_turn(edit state, edit schedules, id, now)
     proof turn_keeps_offers_sound(id, moved, before, state, now)
+    proof turn_frees_nothing_on_time(id, moved, turns, before, state, now)
     proof turn_keeps_accounts(id, moved, lost, turns, start, before, state, now)
     waiting.append(moved)
     turns.push(id)
@@ -215,6 +222,10 @@ fn look_again(edit state: State, turns: [Text], now: Moment) {
       or (turns.has(id) and offers.got_offer(old state, state, id))
   }
 
+  claim every id: Text {
+    if offers.is_on_time_if_room(id, old state, now) { offers.is_on_time_if_room(id, state, now) }
+  }
+
   left_out = turns.filter(id => state.flights.get(id)?.status == :displaced)
   offers.make_offers(edit state, left_out, now)
 }
@@ -233,6 +244,30 @@ proof fn turn_keeps_offers_sound(
   }
 
   booking.others_stay_well_placed(before, after)
+  overstays.blocks_follow_flights_under_way(before, after, now)
+}
+
+// A turn displaces only flights that the earlier turns could have displaced themselves.
+proof fn turn_frees_nothing_on_time(
+  id: Text,
+  moved: [Hold],
+  turns: [Text],
+  before: State,
+  after: State,
+  now: Moment,
+) {
+  require identical(before.days, after.days) and identical(before.outages, after.outages)
+  require identical(before.priorities, after.priorities)
+  require took_turn(id, moved, before, after, now) and is_on_time_if_allowed(id, after, now)
+  require every other in turns {
+    is_on_time_if_allowed(other, before, now)
+      and rank_of(other, before) is some(rank)
+      and rank_of(id, before) is some(own)
+      and own <= rank
+  }
+
+  claim every other in turns { is_on_time_if_allowed(other, after, now) }
+
   overstays.blocks_follow_flights_under_way(before, after, now)
 }
 

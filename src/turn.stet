@@ -68,6 +68,23 @@ pub spec fn took_turn(id: Str, moved: [Hold], before: State, after: State, now: 
   }
 }
 
+// If the flight's offer is late, each slot that wouldn't be has a flight in its way that it can't
+// displace. Nor can a later turn, so this still holds when the replanning ends.
+pub spec fn is_on_time_if_allowed(id: Str, state: State, now: Moment) -> Bool {
+  opaque
+  flight = state.flights.row(id) else return true
+  asked = flight.date_asked else return true
+  not offers.has_late_offer(flight, asked) or every slot: Slot {
+    if suits(flight, asked, slot, state, now) {
+      any other: Text {
+        other != id
+          and is_in_the_way(state, other, slot, asked)
+          and not may_displace(state, other, flight.cargo, now)
+      }
+    }
+  }
+}
+
 // Makes the flight an offer if it can, and returns the holds that were in that offer's way.
 pub fn take_turn(
   edit state: State,
@@ -78,6 +95,7 @@ pub fn take_turn(
   proved require offers.are_current(schedules, state, now)
   claim offers.are_current(schedules, state, now)
   claim took_turn(id, result, old state, state, now) and is_sound(id, state, now)
+  claim is_on_time_if_allowed(id, state, now)
 
   // It gets what a new booking would, and displaces nobody if that would be refused.
   spec before = old state
@@ -170,14 +188,8 @@ fn slot_for_request(
   claim if result is some(chosen) { spares_all_it_can(chosen, flight, date, state, now) }
   claim if result is some(chosen) { is_best_left(chosen, flight, date, state, now) }
 
-  Schedule { day, blocks, .. } = schedule
-  window = Window {
-    land_from: offers.earliest_offer(state, flight, now),
-    land_by: flight.land_by else day.daylight.end,
-    unloaded_by: flight.unloaded_by else day.daylight.end,
-  }
-
-  need = Need { load: flight.load, window, blocks, outages: schedule.outages }
+  day = schedule.day
+  need = schedule.need_as_asked(state, flight, now)
   holds = state.holds_on(date, now)
 
   // The planner is told just what was asked for, and just who is in the way.
