@@ -1,5 +1,5 @@
-import server/scenarios { anonymous, as_user }
-import ./scenes { coordinator, new_agency, with_server }
+import server/scenarios { TestClient, anonymous, as_user, start }
+import ./scenes { book_at, coordinator, new_agency, open_airstrip, open_day, report, with_server }
 
 with scenarios
 
@@ -26,5 +26,36 @@ test "an agency changes its password, and the coordinator can reset it" {
       == 204
     expect ann.get("/cargo").status() == 401
     expect anonymous().post("/login", `{"name":"ann","password":"a fresh start"}`).status() == 200
+  })
+}
+
+// Restarts the server with that coordinator's name, and returns them signed in.
+fn hand_over(name: Str) -> TestClient {
+  start(["COORDINATOR_NAME={name}", "COORDINATOR_PASSWORD={name} password"])
+  scenes.log_in(name)
+}
+
+fn reset(client: TestClient, name: Str, password: Str = "a fresh start") -> Int {
+  form = json.object().put("password", password).finish()
+  client.put("/agencies/{name.percent_encode()}/password", form).status()
+}
+
+test "a new coordinator can shut out the old one, who can't do the same" {
+  with_server(() => {
+    (tower, ann, _) = open_airstrip()
+    id = book_at(ann, "tents", "12:00")
+    relief = hand_over("relief")
+    start([])
+    expect reset(tower, "relief") == 403 and reset(ann, "tower") == 403
+    expect reset(relief, "tower") == 204
+    open_day(relief, "2027-03-02")
+    expect report(relief, id, :canceled).text_at("canceled_by") == "relief"
+    expect tower.get("/cargo").status() == 401
+
+    // The old settings don't let it back in.
+    start(["COORDINATOR_NAME=tower", "COORDINATOR_PASSWORD=tower password"])
+    expect anonymous().post("/login", `{"name":"tower","password":"tower password"}`).status()
+      == 401
+    expect tower.get("/cargo").status() == 401
   })
 }
