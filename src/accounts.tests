@@ -59,3 +59,34 @@ test "a new coordinator can shut out the old one, who can't do the same" {
     expect tower.get("/cargo").status() == 401
   })
 }
+
+// The sign-in library looks up a name that's an address in a way of its own.
+table Coordinator | account: Str {
+  tower           | "tower"
+  relief          | "relief"
+  night           | "night"
+  duty            | "duty@example.org"
+}
+
+test "after any handovers, a coordinator can shut out just those who came earlier" (
+  starts: [Coordinator; 4],
+) {
+  set_time_limit(120s)
+  with_server(() => {
+    _ = new_agency("ann")
+    var names: List<Text> = ["ann", "tower"]
+    for next in starts {
+      _ = hand_over(next.account)
+      names.push_unique(next.account)
+    }
+
+    for place, name in names {
+      caller = scenes.log_in(name)
+      for other_place, other in names {
+        session = scenes.log_in(other)
+        expect (reset(caller, other, "{other} password"), session.get("/cargo").status())
+          == if other_place < place { (204, 401) } else { (403, 200) }
+      }
+    }
+  })
+}
