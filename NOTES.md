@@ -52,6 +52,8 @@ None.
 - There's no limit on how often an agency displaces flights, and every explanation is kept.
 - An agency's word on its cargo is trusted. Apart from rules 9, 12, 15 and 16, so are its reports,
   however early or late. Only the coordinator makes accounts, and every agency sees every flight.
+- The `role` in a login's reply is 0 for an agency and 1 for the first coordinator. Each new
+  coordinator's is higher, which matters only for whose password it can reset.
 - A booked flight counts as airborne while it's reported so, or once it was due to take off.
 - A take-off can be taken back any number of times, and no record is kept. That moves nobody else,
   and undoes nothing that was decided while the flight counted as airborne.

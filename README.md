@@ -76,6 +76,22 @@ been reported `airborne`, could be displaced while it's in the air.
 **Take a backup before you upgrade.** Older data loads, but a build from before outages can't open it
 once this one has saved a flight or an outage.
 
+## Shutting out a coordinator
+
+After a handover or a stolen password:
+1. Restart the server with a `COORDINATOR_NAME` that no account has, and its `COORDINATOR_PASSWORD`. A
+   name that's taken adds nobody, and changes no password.
+2. Log in as that new coordinator, and reset the old one's password, which signs it out:
+   ```sh
+   RELIEF=$(log_in relief 'the new password')
+   send "$RELIEF" PUT /agencies/tower/password '{"password": "one that nobody is told"}'
+   ```
+3. After a theft, check the outages, days and priorities. Reset the agencies' passwords too, since the
+   thief could have set those, or added an agency.
+
+A coordinator can reset only those who were added earlier, and gets 403 for any other. Those that
+earlier builds added are all equals, so it takes a new one to shut out any of them.
+
 ## Outages
 
 ```sh
@@ -114,7 +130,7 @@ Other writes wait while an outage is replanned, which takes a second or two for 
 | `POST /login`, `POST /logout` | everyone | Trades `name` and `password` for a `token`, and ends it |
 | `PUT /password` | everyone | Takes `old_password` and `password`, and returns a new `token` |
 | `POST /agencies` | coordinator | Adds an agency, with a `name` and a `password` |
-| `PUT /agencies/:name/password` | coordinator | Resets its `password`, and signs it out |
+| `PUT /agencies/:name/password` | coordinator | Resets an agency's or an earlier coordinator's `password`, and signs it out |
 | `PUT /cargo/:kind` | coordinator | Sets a `priority`: `routine`, `important`, `urgent` or `critical` |
 | `PUT /days/:date` | coordinator | Sets a local date's `opens`, `closes`, `stands` and `crews` |
 | `GET /cargo`, `/days`, `/days/:date` | everyone | Show what the coordinator has set |

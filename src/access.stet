@@ -3,6 +3,7 @@
 import server/saved_state { Tx }
 import ./flight { Flight }
 
+// This is the first coordinator's. Each later one's is higher.
 pub const coordinator_role = 1
 
 pub fn is_coordinator(role: Int) -> Bool { role >= coordinator_role }
@@ -10,7 +11,7 @@ pub fn is_coordinator(role: Int) -> Bool { role >= coordinator_role }
 pub fn may_change(tx: Tx, flight: Flight) -> Bool {
   // The routes and the rules both call this. An agency's role is 0.
   claim if tx.role == 0 { result == (flight.agency == tx.user_id) }
-  claim if tx.role == coordinator_role { result }
+  claim if tx.role >= coordinator_role { result }
 
   flight.agency == tx.user_id or is_coordinator(tx.role)
 }

@@ -5,6 +5,7 @@ import server/account { Password }
 import server/http { Anyone, Created, NoLimit, Request, Response, SignedIn, Staff }
 import server/members
 import server/verbs { Verbs }
+import ./access
 import ./state { database }
 
 pub fn add_routes(edit router: http.Router<Text>) {
@@ -58,7 +59,8 @@ fn add_agency(caller: Staff<Text>, request: Request, new: NewAgency) -> Response
 
 data NewPassword is Json { password: Text }
 
-// This ends the agency's sessions, so it also serves to shut an agency out.
+// This ends the member's sessions, so it also serves to shut out an agency or an earlier
+// coordinator. `as_staff` covers only those whose role is lower than the caller's.
 fn reset_password(caller: Staff<Text>, request: Request, name: Str, new: NewPassword) -> Response {
   hash = members.hash_password(new.password, database)
   database.write(request, caller, (_, tx) => {
@@ -66,4 +68,11 @@ fn reset_password(caller: Staff<Text>, request: Request, name: Str, new: NewPass
     members.set_password(edit tx, member.id, hash, members.as_staff(caller), database)
     http.empty(204)
   })
+}
+
+// A new coordinator outranks everyone so far. A name that has been used before adds nobody.
+pub fn add_coordinator_from_env() {
+  highest = database.members().list().items.map(member => member.role).max()
+  role = if highest is some(it) { it + 1 } else { access.coordinator_role }
+  members.add_admin_from_env("COORDINATOR_NAME", "COORDINATOR_PASSWORD", database, role)
 }

@@ -1,4 +1,6 @@
+import server/saved_state
 import server/scenarios { TestClient, anonymous, as_user, start }
+import ./main
 import ./scenes { book_at, coordinator, new_agency, open_airstrip, open_day, report, with_server }
 
 with scenarios
@@ -88,5 +90,27 @@ test "after any handovers, a coordinator can shut out just those who came earlie
           == if other_place < place { (204, 401) } else { (403, 200) }
       }
     }
+  })
+}
+
+// Earlier builds gave every coordinator the same role.
+fn add_as_earlier_builds_did() {
+  with saved_state.Store = database.open() {
+    members.add_admin_from_env("OLD_NAME", "OLD_PASSWORD", database, role: 1)
+  }
+}
+
+fn main_with_older_data() -> u8 {
+  add_as_earlier_builds_did() catch _ { return 1 }
+  main.main()
+}
+
+test "coordinators in older data are equals, and a new one can shut out each of them" {
+  scenarios.run(main_with_older_data, autostart: false, () => {
+    for name in ["tower", "relief"] { start(["OLD_NAME={name}", "OLD_PASSWORD={name} password"]) }
+    (relief, tower) = (hand_over("relief"), scenes.log_in("tower"))
+    expect reset(relief, "tower") == 403 and reset(tower, "relief") == 403
+    night = hand_over("night")
+    expect reset(night, "tower") == 204 and reset(night, "relief") == 204
   })
 }

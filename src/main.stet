@@ -47,12 +47,7 @@ pub fn main() {
   // Check the settings first, since opening the data may upgrade it, and that can't be undone.
   http_config.validate(host)
   with saved_state.Store = database.open() {
-    members.add_admin_from_env(
-      "COORDINATOR_NAME",
-      "COORDINATOR_PASSWORD",
-      database,
-      role: access.coordinator_role,
-    )
+    accounts.add_coordinator_from_env()
     cores.each(config.core_count(port), _ => {
       http.serve(
         host,
