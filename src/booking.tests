@@ -1,5 +1,8 @@
 import tasks
 import server/scenarios
+import ./airstrip { Crew }
+import ./one_stand_scenes { large, large_stand }
+import ./outage_scenes { today }
 import ./scenes { arrival, at, open_airstrip, request_arrival, with_server }
 
 with scenarios
@@ -57,6 +60,22 @@ test "a plane that no stand can take is refused" {
     expect tower.put("/days/2027-03-01", form.replace(`:"large"`, `:"medium"`)).status() == 200
     large = Arrival { ..arrival("blood", "12:00"), aircraft: :large }
     expect request_arrival(ann, large).text_at("error") == "no_stand"
+  })
+}
+
+test "equipment that a crew lists twice counts once" {
+  with_server(() => {
+    (tower, ann) = one_stand_scenes.open_airstrip()
+    one_stand_scenes.open_day(
+      tower,
+      today,
+      [large_stand],
+      [
+        Crew { name: "a", kg_per_hour: 6_000, equipment: ["forklift", "forklift", "forklift"] },
+        Crew { name: "b", kg_per_hour: 6_000, equipment: ["forklift", "fridge"] },
+      ],
+    )
+    expect request_arrival(ann, large("tents", "08:00")).text_at("booking.crew") == "a"
   })
 }
 
