@@ -153,8 +153,9 @@ spec fn stand_size(slot: Slot, day: Day) -> Aircraft? {
   day.stands.first_where(stand => stand.number == slot.stand)?.largest
 }
 
-spec fn crew_items(slot: Slot, day: Day) -> Int {
-  day.crews.first_where(crew => crew.name == slot.crew)?.equipment.size else 0
+spec fn crew_kinds(slot: Slot, day: Day) -> Int {
+  crew = day.crews.first_where(it => it.name == slot.crew) else return 0
+  Set.of(crew.equipment).size
 }
 
 // The order of slots as NOTES.md gives it. The planner has its own `preference`, which has to
@@ -165,7 +166,7 @@ pub spec fn Slot.is_better_than(self, other: Slot, day: Day) -> Bool {
   if @unloading.end != other.unloading.end { return @unloading.end < other.unloading.end }
   if stay != other_stay { return stay < other_stay }
   if size != other_size { return size == :small or other_size == :large }
-  crew_items(self, day) < crew_items(other, day)
+  crew_kinds(self, day) < crew_kinds(other, day)
 }
 
 spec fn during(tick: Int, span: Span) -> Bool { span.start <= tick < span.end }

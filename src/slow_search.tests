@@ -4,8 +4,8 @@ import ./airstrip { Aircraft, Crew, Day, Stand }
 import ./slots { Load, Need, Slot }
 import ./ticks { Span }
 
-// When the cargo is off, how long the plane stays, the size of its stand, and how much equipment
-// its crew has. Lower is better.
+// When the cargo is off, how long the plane stays, the size of its stand, and how many kinds of
+// equipment its crew has. Lower is better.
 type Score = (Int, Int, Int, Int)
 
 // This is also how many ticks it holds the runway for.
@@ -113,9 +113,10 @@ pub fn Busy.best_visits(self, day: Day, need: Need) -> List<Slot> {
   var scored = List<(Score, Slot)>()
   for stand in stands_for(need.load, day) {
     for crew in crews_for(need.load, day) {
+      kinds = Set.of(crew.equipment).size
       for slot in @visits_with(stand, crew, day, need) {
         stay = slot.departure.end - slot.landing.start
-        scored.push(((slot.unloading.end, stay, size_of(stand.largest), crew.equipment.size), slot))
+        scored.push(((slot.unloading.end, stay, size_of(stand.largest), kinds), slot))
       }
     }
   }

@@ -6,7 +6,7 @@ import time { Date }
 import server/scenarios { Reply, TestClient, kill, start }
 import ./airstrip { Aircraft, Crew, Day, Stand }
 import ./booking { Arrival }
-import ./cargo { Priority }
+import ./cargo { Name, Priority }
 import ./flight { Report, Stage }
 import ./flight_view { FlightView, Period }
 import ./outage_routes { OutageForm }
@@ -75,9 +75,10 @@ fn Run.set_day(edit self, morning: Moment) {
   var stands = [1, 2, 3].map(number => Stand { number, largest: @pick(Aircraft.all) })
   stands[@rng.below(3)].largest = :large
   if @is_one_in(4) { stands.remove(@rng.below(3)) }
+  forklifts = List.filled_by(1 + @rng.below(3), _ => Name("forklift"))
   crews: List<Crew> = [
     Crew { name: "red", kg_per_hour: @pick([12_000, 9_000]), equipment: ["forklift", "crane"] },
-    Crew { name: "blue", kg_per_hour: @pick([12_000, 7_000]), equipment: ["forklift"] },
+    Crew { name: "blue", kg_per_hour: @pick([12_000, 7_000]), equipment: forklifts },
   ]
 
   daylight = Span { start: minute_of(opens) / 5, end: minute_of(closes) / 5 }
