@@ -41,7 +41,7 @@ None.
 - A stand is held from the start of the landing to the end of the departure, and never overnight.
 - One crew unloads a flight, without a break. The plane may wait on its stand for it, or to leave.
 - The best slot has the cargo off soonest, and then the shortest stay, the smallest stand and the
-  least equipped crew. No landing is sooner than `flight_minutes` from now.
+  crew with the fewest kinds of equipment. No landing is sooner than `flight_minutes` from now.
 - Who is displaced is settled first. The urgent flight then gets the slot that it would if they had
   never been booked, and their explanations and offers go by that slot.
 - Other bookings aren't reshuffled to make room. A booking's times, stand and crew are a promise.

@@ -112,7 +112,10 @@ fn least_harmful_slot(day: Day, need: Need, staying: [Hold], holds: [Hold]) -> S
     every slot: Slot { not is_free(slot, day, need, staying) }
   }
 
-  slots_around(staying, day, need).min_by(slot => (harm(slot, holds), preference(slot, day)))
+  found = slots_around(staying, day, need)
+  if found.is_empty() { return none }
+  kinds = kinds_by_crew(day)
+  found.min_by(slot => (harm(slot, holds), preference(slot, day, kinds)))
 }
 
 // Counts the flights in the slot's way at each priority, the most urgent first. So in a comparison,
@@ -207,7 +210,10 @@ pub fn best_free_slot(day: Day, need: Need, holds: [Hold]) -> Slot? {
     every slot: Slot { not is_free(slot, day, need, holds) }
   }
 
-  slots_around(holds, day, need).min_by(slot => preference(slot, day))
+  found = slots_around(holds, day, need)
+  if found.is_empty() { return none }
+  kinds = kinds_by_crew(day)
+  found.min_by(slot => preference(slot, day, kinds))
 }
 
 spec fn is_free(slot: Slot, day: Day, need: Need, holds: [Hold]) -> Bool {
@@ -225,14 +231,28 @@ fn slots_around(holds: [Hold], day: Day, need: Need) -> List<Slot> {
   free_slots(day, need, holds.map(hold => hold.slot))
 }
 
+spec fn are_kinds_by_crew(kinds: [Int], day: Day) -> Bool {
+  kinds.size == day.crews.size
+    and every at, crew in day.crews { kinds[at] == Set.of(crew.equipment).size }
+}
+
+// Counts each crew's kinds of equipment. That's too slow to do for each slot, or for a full day.
+fn kinds_by_crew(day: Day) -> List<Int> {
+  claim are_kinds_by_crew(result, day)
+
+  day.crews.map(crew => Set.of(crew.equipment).size)
+}
+
 // Lower is better. The cargo should be off soonest, and then the stay should be shortest. After
 // that, large stands and well equipped crews are saved for flights that need them.
-fn preference(slot: Slot, day: Day) -> (Int, i128, Int, Int) {
+fn preference(slot: Slot, day: Day, kinds: [Int]) -> (Int, i128, Int, Int) {
+  proved require are_kinds_by_crew(kinds, day)
   proved require day.stands.any(stand => stand.number == slot.stand)
   proved require day.crews.any(crew => crew.name == slot.crew)
+  claim result.3 == slots.crew_kinds(slot.crew, day)
   claim never panics  // A claim that compares every possible slot would say nothing if this could.
 
   stand = day.stands.first_where(it => it.number == slot.stand) else panic("it's that day's stand")
-  crew = day.crews.first_where(it => it.name == slot.crew) else panic("it's that day's crew")
-  (slot.unloading.end, slot.parking().length(), stand.largest.rank, crew.equipment.size)
+  crew_at = day.crews.find_where(it => it.name == slot.crew) else panic("it's that day's crew")
+  (slot.unloading.end, slot.parking().length(), stand.largest.rank, kinds[crew_at])
 }

@@ -153,8 +153,9 @@ spec fn stand_size(slot: Slot, day: Day) -> Aircraft? {
   day.stands.first_where(stand => stand.number == slot.stand)?.largest
 }
 
-spec fn crew_kinds(slot: Slot, day: Day) -> Int {
-  crew = day.crews.first_where(it => it.name == slot.crew) else return 0
+pub spec fn crew_kinds(name: Text, day: Day) -> Int {
+  opaque
+  crew = day.crews.first_where(it => it.name == name) else return 0
   Set.of(crew.equipment).size
 }
 
@@ -166,7 +167,7 @@ pub spec fn Slot.is_better_than(self, other: Slot, day: Day) -> Bool {
   if @unloading.end != other.unloading.end { return @unloading.end < other.unloading.end }
   if stay != other_stay { return stay < other_stay }
   if size != other_size { return size == :small or other_size == :large }
-  crew_kinds(self, day) < crew_kinds(other, day)
+  crew_kinds(@crew, day) < crew_kinds(other.crew, day)
 }
 
 spec fn during(tick: Int, span: Span) -> Bool { span.start <= tick < span.end }
