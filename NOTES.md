@@ -120,5 +120,7 @@ None.
 - A flight's aircraft, cargo and other details can't be edited. Its agency cancels it and asks again.
 - Days can't overlap, and each lasts at most 24 hours. Days, cargo kinds and flights are never deleted.
 - Names of cargo, crews and equipment are up to 64 lower-case letters, digits, `-` and `_`.
+- A callsign or an outage's reason can't have a control character, U+0000 to U+001F or U+007F to
+  U+009F. One that was saved with such a character is shown as it is.
 - There are at most 10 crews a day, 20 items in a list of equipment, 1,000,000 kg and 24 hours in
   the air for a flight, and 100,000 flights for an agency.

@@ -100,7 +100,8 @@ send "$TOWER" POST /outages '{"what": "stand", "stand": 2, "from": "2035-03-01T0
 ```
 
 `what` is `runway`, `stand` with a `stand` number, or `crew` with a `crew` name. The `reason` is 1 to
-200 bytes. A refusal's `error` is `bad_hours`, `unknown_crew` or, for other faults, `bad_request`.
+200 bytes, with no control characters. A refusal's `error` is `bad_hours`, `unknown_crew` or, for other
+faults, `bad_request`.
 
 Bookings and offers that meet the outage lose their slots, and gain a displacement with `by_outage`
 in place of `by_flight`. The most urgent first, each is offered what its request would get now, which

@@ -10,12 +10,16 @@ import ./flight { Flight }
 import ./offers
 import ./outages
 import ./overstays
+import ./plain_text { has_control_char }
 import ./planner { Hold }
 import ./slots { Block, Load, Need, Outage, Slot, Window }
 import ./state { State }
 import ./ticks { micros_at }
 
-pub type Callsign = Text where it.size <= 64 and not it.is_blank(), "must be 1 to 64 bytes"
+pub type Callsign = Text
+  where it.size <= 64 and not it.is_blank() and not has_control_char(it),
+    "must be 1 to 64 bytes, with no control characters"
+
 pub type FlightMinutes = Int where 0 <= it <= 1_440
 
 // A time that's left out is limited only by daylight.

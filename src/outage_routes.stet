@@ -8,6 +8,7 @@ import server/verbs { Verbs }
 import ./airstrip { StandNumber }
 import ./cargo { Name }
 import ./paging { Page, PageSize }
+import ./plain_text { has_control_char }
 import ./replanning { Impact }
 import ./slots { Facility, Outage, Resource, resource_of }
 import ./state { State, database }
@@ -57,7 +58,9 @@ fn list(_: SignedIn<Text>, request: Request, wanted: Wanted) -> Page<OutageView>
   })
 }
 
-pub type Reason = Text where 1 <= it.size <= 200, "must be 1 to 200 bytes"
+pub type Reason = Text
+  where 1 <= it.size <= 200 and not has_control_char(it),
+    "must be 1 to 200 bytes, with no control characters"
 
 pub data OutageForm is Json {
   what: Resource,
