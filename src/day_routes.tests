@@ -33,6 +33,26 @@ test "hours that are backward, too long or on another date are refused" {
   })
 }
 
+test "a day has to be within the years 0 to 9999 in UTC, once it's rounded" {
+  with_server(() => {
+    tower = coordinator()
+    for (date, offset, is_accepted) in [
+      ("9999-12-31", "-10:00", false),
+      ("9999-12-31", "-06:00", false),
+      ("9999-12-31", "-05:59", true),
+      ("9999-12-31", "Z", true),
+      ("0000-01-01", "+10:00", false),
+      ("0000-01-01", "+06:05", false),
+      ("0000-01-01", "+06:04", true),
+    ] {
+      form = day_form("{date}T06:00:00{offset}", "{date}T18:00:00{offset}")
+      reply = tower.put("/days/{date}", form)
+      expect reply.status() == if is_accepted { 200 } else { 400 }
+      expect is_accepted or reply.text_at("error") == "bad_hours"
+    }
+  })
+}
+
 test "there's no fourth stand, and no stand or crew is listed twice" {
   with_server(() => {
     (tower, form) = (coordinator(), day_form("2027-03-02T06:00:00Z", "2027-03-02T18:00:00Z"))

@@ -75,10 +75,20 @@ test "an outage's hours are judged as they're sent, and may be at the end of the
     (tower, _) = open_airstrip()
     wait_until("05:02")
     expect report_outage(tower, runway_out("04:00", "05:01")).text_at("error") == "bad_hours"
-    for until in [at("06:01") + 24h * 7, time.parse("9999-12-31T23:59:59Z") else panic("a time")] {
+    for until in [at("06:01") + 24h * 7, time.parse("9999-12-31T23:55:00Z") else panic("a time")] {
       week = OutageForm { what: :runway, from: until - 24h * 7, until, reason: "x".repeat(200) }
       expect report_outage(tower, week).status() == 201
     }
+  })
+}
+
+test "an outage can't be rounded into the year 10000" {
+  with_server(() => {
+    (tower, _) = open_airstrip()
+    from = time.parse("9999-12-31T23:00:00Z") else panic("a time")
+    refusal =
+      report_outage(tower, OutageForm { what: :runway, from, until: from + 58m, reason: "mud" })
+    expect refusal.status() == 400 and refusal.text_at("error") == "bad_hours"
   })
 }
 
