@@ -222,6 +222,11 @@ pub State is saved_state.Stored {
     kept_apart = tx.keeps_rule("days don't overlap", are_apart)
     proved require kept_apart
 
+    are_shown = days.all_new_values(before.days, day => day.daylight, span => span.can_be_shown())
+      and outages.all_new_values(before.outages, outage => outage.span, span => span.can_be_shown())
+    kept_shown = tx.keeps_rule("hours can be shown as they're saved", are_shown)
+    proved require kept_shown
+
     // Only the tests that break a rule on purpose skip proofs, as package.stet makes sure.
     if not tx.skips_proof {
       proved require promises.displaced_get_offers(before, after, tx.now)

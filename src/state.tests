@@ -301,6 +301,14 @@ test "two dates can't have the same hours" {
     == "days don't overlap"
 }
 
+test "neither a day nor an outage is saved with hours that can't be shown" {
+  (rule, span) = ("hours can be shown as they're saved", Span { start: -900_000_000, end: 0 })
+  (yesterday, day) = (time.date(Moment.epoch() - 24h), Day { ..day_with(1, 1), daylight: span })
+  expect broken_rule("coordinator", state => state.days.put(yesterday, day)) == rule
+  expect broken_rule("coordinator", state => state.outages.put("flood", flood(70, 900_000_000)))
+    == rule
+}
+
 // It's the time that matters, but memory is what can be measured exactly.
 test "checking a new slot doesn't copy the explanations of the day's other flights" {
   var before = State {}

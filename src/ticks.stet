@@ -36,6 +36,11 @@ pub data Span { start: Tick, end: Tick }
 
 pub fn Span.overlaps(self, other: Span) -> Bool { @start < other.end and other.start < @end }
 
+// A timestamp stops at the years 0 and 9999, so a reply would show any other time wrongly.
+pub fn Span.can_be_shown(self) -> Bool {
+  timestamp(@start).moment() == moment_of(@start) and timestamp(@end).moment() == moment_of(@end)
+}
+
 // This can't overflow, which matters to the claims about every possible slot: they'd say nothing if
 // testing one could panic.
 pub fn Span.length(self) -> i128 { i128(@end) - i128(@start) }
