@@ -36,7 +36,7 @@ None.
 
 ## Other rules
 - Time moves in steps of five minutes. Daylight and a request's times are rounded inward, and an
-  outage's outward.
+  outage's outward. A day or an outage that's then outside the years 0 to 9999 in UTC gets `bad_hours`.
 - A landing or a departure holds the runway for 5, 10 or 15 minutes, by the aircraft's size.
 - A stand is held from the start of the landing to the end of the departure, and never overnight.
 - One crew unloads a flight, without a break. The plane may wait on its stand for it, or to leave.

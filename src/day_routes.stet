@@ -58,6 +58,7 @@ fn DayForm.to_day(self, date: Date) -> Day {
   midnight = date.start_of_day()
   is_on_date = midnight - 14h <= @opens and @closes <= midnight + 24h + 12h
   error.check(is_on_date, "those hours aren't on that date in any time zone", code: "bad_hours")
+  error.check(daylight.can_be_shown(), "a day has to be in the years 0 to 9999", code: "bad_hours")
   Day { daylight, stands: @stands, crews: @crews }
 }
 
@@ -68,8 +69,8 @@ data InUse is Json {
 }
 
 fn set_day(caller: Staff<Text>, request: Request, date: Date, form: DayForm) -> Response {
-  day = form.to_day(date)
   database.write(request, caller, (state, tx) => {
+    day = form.to_day(date)
     offers.withdraw_lapsed(edit state, tx.now)
     stranded = state.stranded_by(date, day, tx.now)
     if not stranded.is_empty() {

@@ -83,6 +83,7 @@ fn OutageForm.to_outage(self, state: State, now: Moment) -> Outage {
   error.check(now < @until, "that outage is already over", code: "bad_hours")
   error.check(@until - @from <= 24h * 7, "an outage lasts at most seven days", code: "bad_hours")
   span = Span { start: ticks.at_or_before(@from), end: ticks.at_or_after(@until) }
+  error.check(span.can_be_shown(), "an outage has to be in the years 0 to 9999", code: "bad_hours")
   if what is :crew(name) and not is_on_duty(state, name, span) {
     fail error.bad_request("no day in those hours lists that crew", code: "unknown_crew")
   }
