@@ -1,7 +1,11 @@
 # Notes
 
 ## Open questions
-None.
+- **Should a trapped plane's block outlast a second outage, or the night?** As the ticket has it, only
+  outages that the booked departure meets count, and only on the next day to close. So if the runway
+  is reported out until 12:00, and then from 12:00 until 15:00, the stand can be given out from 15:00.
+  If it's out until tomorrow, the stand can be given out as it reopens. The plane may still be there.
+  Once it's overdue it blocks the whole day, but flights that are booked by then keep their bookings.
 
 ## Rules that must always hold
 1. No flight is given a landing without a stand until its departure, a crew that can unload it and

@@ -184,6 +184,7 @@ time.
   risk.
 - (12) No flight is given a slot that meets a listed outage, and only a flight that has landed or
   counts as airborne keeps one that meets a new outage.
+- No day or outage is given hours that a reply can't show exactly.
 - Once a flight is saved, its stages come in order but for a take-back, and its request never
   changes. No flight, day or kind of cargo is removed.
 
@@ -192,8 +193,9 @@ time.
   in the first seven open days from its earliest landing.
 - (18) No offer is made `late` while a free slot would be on time and leave 30 minutes to answer. For
   flights from the first builds, which didn't save the date that was asked for, that's only tested.
-- No booking or offer is given a stand that's blocked for its slot, and no offer is accepted on one.
-  A take-back doesn't count, since the flight has held its stand all along.
+- (17) No booking or offer is given a stand that's blocked for its slot, by a trapped plane or any
+  other, and no offer is accepted on one. A take-back doesn't count, since the flight has held its
+  stand all along.
 - (1, 2) Starting from an empty store, every slot that isn't over is a whole visit. At no time to
   come do two flights, of any dates, have the runway, a stand or a crew, and four are never booked
   on the ground. This supposes that the clock isn't set back to before the end of a visit whose day
@@ -227,6 +229,10 @@ save the date that was asked for:
 **Proved of the code that chooses a slot,** but not of what's saved: a flight isn't displaced if
 displacing only flights less urgent than it would make room.
 
+**Proved of the code that finds who is at risk,** for a flight or an outage's reply: it misses no
+flight whose slot meets the outage, and no late plane that could arrive that day to a closed runway.
+That it flags nobody else is only tested.
+
 The proofs take the store's word for what its tables and indexes return, and the sign-in library's
 for who is calling. They don't rule out a panic or a time limit, which fails the request and saves
 nothing. They rely on three facts that are **checked on every call:** no flight is listed twice among
@@ -234,8 +240,8 @@ those in a slot's or an outage's way, only a displaced flight is given an offer,
 twice in a search. An agency's limit of 100,000 flights is **only checked at run time.**
 
 **Only tested:**
-- That an offer of the next free slot is the best one, is never past the seventh open day, and goes
-  to the most urgent flight first.
+- That an offer of a free slot is the best one, is never past the seventh open day, and goes to the
+  most urgent flight first.
 - That each flight displaced by an outage's report gets a turn as above, in the right order, and
   still has that turn's offer when the replanning ends.
 - Which outages are accepted, how their times are rounded, and what a flight shows as `late`,
@@ -246,4 +252,5 @@ twice in a search. An agency's limit of 100,000 flights is **only checked at run
 - That the set of displaced flights is small. It isn't always the smallest or the least urgent
   possible, since a plane that waited on its stand might displace a different set.
 - An explanation's wording, its list of what was needed, and that it's kept afterward.
+- Which coordinator can shut out which, and that control characters are refused.
 - The reason given for a refusal, lists, accounts, simultaneous requests and crashes.

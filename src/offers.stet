@@ -108,7 +108,7 @@ pub fn Schedule.new(state: State, date: Date, now: Moment) -> Schedule {
 
 // A flight isn't offered a day before the one that it asked for, whose hours may have changed
 // since.
-pub fn earliest_offer(state: State, flight: Flight, now: Moment) -> Tick {
+fn earliest_offer(state: State, flight: Flight, now: Moment) -> Tick {
   claim result == first_tick_for(flight, state, now)
 
   earliest = max(flight.land_from, ticks.at_or_after(now + time_to_answer + flight.flying_time))

@@ -236,7 +236,8 @@ spec fn are_kinds_by_crew(kinds: [Int], day: Day) -> Bool {
     and every at, crew in day.crews { kinds[at] == Set.of(crew.equipment).size }
 }
 
-// Counts each crew's kinds of equipment. That's too slow to do for each slot, or for a full day.
+// Counts each crew's kinds of equipment. That's slow, so a search does it once, if it finds any
+// slots.
 fn kinds_by_crew(day: Day) -> List<Int> {
   claim are_kinds_by_crew(result, day)
 

@@ -162,8 +162,8 @@ pub proof fn each_landed_plane_keeps_a_stand(
   landed_plane_keeps_its_stand(state, date, other, now)
 }
 
-// However long the runway is out, a plane that it traps has the time to take off before its stand
-// is given to another, on the next day to close.
+// On the next day to close, a trapped plane's stand isn't given to another before it has had the
+// time to take off, after any outage that its departure meets.
 pub proof fn trapped_plane_can_leave_first(
   state: State,
   date: Date,

@@ -69,7 +69,7 @@ pub spec fn took_turn(id: Str, moved: [Hold], before: State, after: State, now: 
 }
 
 // If the flight's offer is late, each slot that wouldn't be has a flight in its way that it can't
-// displace. Nor can a later turn, so this still holds when the replanning ends.
+// displace. No later turn is more urgent, so this still holds when the replanning ends.
 pub spec fn is_on_time_if_allowed(id: Str, state: State, now: Moment) -> Bool {
   opaque
   flight = state.flights.row(id) else return true
