@@ -271,12 +271,18 @@ fn occupancy_of(stand: Int, under_way: [(Text, Flight)], state: State, now: Tick
     }
   }
 
+  proof planes_are_counted(landed, stand, state)
   Occupancy {
     landed: landed.size,
     has_overdue: under_way.any(((_, flight)) => overdue_stand(state, flight, now) == stand),
     is_out: outages.is_stand_out(stand, state.outages, now),
     kept_until,
   }
+}
+
+proof fn planes_are_counted(landed: Set<Text>, stand: Int, state: State) {
+  require every id: Text { landed.has(id) == has_landed_for(stand, state, id) }
+  claim min(landed.size, 3) == planes_for(stand, state)
 }
 
 // The result is `now` if its departure meets none of those closures of the runway.
