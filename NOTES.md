@@ -1,12 +1,5 @@
 # Notes
 
-## Open questions
-- **Should a trapped plane's block outlast a second outage, or the night?** As the ticket has it, only
-  outages that the booked departure meets count, and only on the next day to close. So if the runway
-  is reported out until 12:00, and then from 12:00 until 15:00, the stand can be given out from 15:00.
-  If it's out until tomorrow, the stand can be given out as it reopens. The plane may still be there.
-  Once it's overdue it blocks the whole day, but flights that are booked by then keep their bookings.
-
 ## Rules that must always hold
 1. No flight is given a landing without a stand until its departure, a crew that can unload it and
    the runway to leave by, all in daylight.
@@ -20,23 +13,20 @@
    whole window works, on any stand, with any crew, even if the plane waits on its stand. For a
    flight that's replanned, this is judged at its turn.
 6. A displaced flight is told of the outage or the flight that took its slot, and is offered a
-   replacement if there's room for one.
-7. Apart from displacement, only a flight's own agency or the coordinator can change it.
+   replacement if there's room for one. No offer is made `late` while a free slot would be on time
+   and leave 30 minutes to answer.
+7. Apart from displacement, only a flight's own agency or the coordinator can change it, which
+   includes taking back its take-off.
 8. No new booking, whether or not it displaces anyone, gets a worse slot than one that's free among
    the flights that stay.
-9. No take-off is accepted for a slot whose departure has ended.
+9. No take-off is accepted once the slot's departure has ended, or if the flight would then be
+   `at_risk`. None is taken back once the flight is due to take off.
 10. No flight is displaced or refused because of a block that the rules below don't call for.
 11. Each plane that's reported landed keeps one stand from being given out while it's there, as far
-    as the stands go.
+    as the stands go. No booking or offer is given a stand that a trapped plane, or any other, blocks.
 12. No flight is given a slot that meets an outage, and only a flight that had landed or counted as
     airborne keeps one. A slot meets an outage if it uses that thing during it: the runway to land
-    or depart, the stand to park, or the crew to unload.
-13. Only the coordinator reports or lifts an outage.
-14. Only a flight's own agency or the coordinator takes back its take-off.
-15. No take-off is taken back once the flight is due to take off.
-16. No take-off is accepted for a flight that would then be `at_risk`.
-17. No booking or offer is given a stand that a trapped plane blocks.
-18. No offer is made `late` while a free slot would be on time and leave 30 minutes to answer.
+    or depart, the stand to park, or the crew to unload. Only the coordinator reports or lifts one.
 
 ## Other rules
 - Time moves in steps of five minutes. Daylight and a request's times are rounded inward, and an
@@ -54,7 +44,7 @@
 - Urgent cargo waits on its stand to spare a flight outright, or to displace less urgent ones in its
   place. It needn't wait so as to displace a different, smaller set.
 - There's no limit on how often an agency displaces flights, and every explanation is kept.
-- An agency's word on its cargo is trusted. Apart from rules 9, 12, 15 and 16, so are its reports,
+- An agency's word on its cargo is trusted. Apart from rules 9 and 12, so are its reports,
   however early or late. Only the coordinator makes accounts, and every agency sees every flight.
 - The `role` in a login's reply is 0 for an agency and 1 for the first coordinator. Each new
   coordinator's is higher, which matters only for whose password it can reset.
@@ -89,7 +79,8 @@
 - A plane is trapped if it's reported landed, and its booked departure meets a runway outage that
   hasn't ended or been lifted. It blocks its stand against slots that begin sooner than 45 minutes
   after the last such outage ends, even in that outage's own replanning. The schedule lists the stand
-  as blocked. Once the plane is overdue too, it blocks the whole day.
+  as blocked. Outages that its departure doesn't meet don't count. Once the plane is overdue too, it
+  blocks the whole day.
 - While several planes are reported landed for one stand, each beyond the first blocks one more
   stand, as an overdue plane would. It's chosen among that day's stands that aren't blocked already,
   aren't out at this moment and have no plane reported landed: the largest, and then the lowest

@@ -4,7 +4,7 @@ An HTTP service that books aid flights into an airstrip with one runway and thre
 Each booking is a landing, a stand, an unloading crew and a departure. When urgent cargo has no
 room, a few less urgent flights are displaced, told why and offered other slots. When the runway, a
 stand or a crew is lost, one report replans the flights that needed it.
-[NOTES.md](NOTES.md) has the finer rules, and the open questions.
+[NOTES.md](NOTES.md) has the finer rules.
 
 ## Running it
 
@@ -172,15 +172,15 @@ time.
   nothing from a visit whose booked time isn't over.
 - (3) A flight that has landed or counts as airborne keeps its slot until it's reported departed,
   diverted or canceled, or its take-off is taken back.
-- (14, 15) A take-off is taken back only by the flight's agency or the coordinator, and only before
+- (7, 9) A take-off is taken back only by the flight's agency or the coordinator, and only before
   the flight is due to take off. That leaves it the same slot, and changes nothing else about it.
 - (4, 6) A booking or an offer is lost only to a new outage that it meets, or to a more urgent flight
   that takes part of it. That flight is new, or has lost its own slot as an outage is reported. An
   explanation is saved that names the cause. The exceptions are a flight that's ended by a report,
   an offer that has lapsed, and one that its agency or the coordinator has renewed.
 - (7) Apart from displacement and lapses, only its agency or the coordinator changes a flight. Only
-  the coordinator sets days and priorities, and (13) reports or lifts outages.
-- (9, 16) No flight becomes `airborne` once its booked departure has ended, or if it would then be at
+  the coordinator sets days and priorities, and (12) reports or lifts outages.
+- (9) No flight becomes `airborne` once its booked departure has ended, or if it would then be at
   risk.
 - (12) No flight is given a slot that meets a listed outage, and only a flight that has landed or
   counts as airborne keeps one that meets a new outage.
@@ -191,9 +191,9 @@ time.
 **Proved for every route,** with no check at run time:
 - (6) As a flight is displaced, it gets an offer if a slot is free that leaves 30 minutes to answer,
   in the first seven open days from its earliest landing.
-- (18) No offer is made `late` while a free slot would be on time and leave 30 minutes to answer. For
+- (6) No offer is made `late` while a free slot would be on time and leave 30 minutes to answer. For
   flights from the first builds, which didn't save the date that was asked for, that's only tested.
-- (17) No booking or offer is given a stand that's blocked for its slot, by a trapped plane or any
+- (11) No booking or offer is given a stand that's blocked for its slot, by a trapped plane or any
   other, and no offer is accepted on one. A take-back doesn't count, since the flight has held its
   stand all along.
 - (1, 2) Starting from an empty store, every slot that isn't over is a whole visit. At no time to

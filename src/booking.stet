@@ -206,7 +206,7 @@ pub fn book(edit state: State, id: Str, agency: Member, arrival: Arrival, now: M
     }
   }
 
-  // Rule 18. It's on time, if there's room for that.
+  // Rule 6. It's on time, if there's room for that.
   claim if succeeds {
     every other: Text {
       state.flights.row(other) == before.flights.row(other)

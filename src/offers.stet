@@ -64,7 +64,7 @@ pub spec fn has_late_offer(flight: Flight, asked: Date) -> Bool {
   flight.status is :offered(slot) and not (flight.date == asked and meets_deadlines(slot, flight))
 }
 
-// Rule 18: if the flight's offer is late, another flight is in the way of each slot that wouldn't
+// Rule 6: if the flight's offer is late, another flight is in the way of each slot that wouldn't
 // be.
 pub spec fn is_on_time_if_room(id: Str, state: State, now: Moment) -> Bool {
   opaque

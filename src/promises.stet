@@ -19,7 +19,7 @@ pub spec fn displaced_get_offers(before: State, after: State, now: Moment) -> Bo
   }
 }
 
-// Rule 18. It goes by the slots that are free once the whole change is made.
+// Rule 6, for late offers. It goes by the slots that are free once the whole change is made.
 pub spec fn offers_are_on_time(before: State, after: State, now: Moment) -> Bool {
   every id: Text {
     before.flights.row(id) == after.flights.row(id) or offers.is_on_time_if_room(id, after, now)

@@ -122,7 +122,7 @@ pub fn add_outage(edit state: State, id: Str, outage: Outage, now: Moment) -> Im
     if before.is_well_placed(other) { state.is_well_placed(other) }
   }
 
-  // Rule 18.
+  // Rule 6. Each offer is on time, if there's room for that.
   claim every other in result.displaced { offers.is_on_time_if_room(other, state, now) }
 
   offers.withdraw_lapsed(edit state, now)
