@@ -1,7 +1,9 @@
 import server/saved_state
 import server/scenarios { TestClient, anonymous, as_user, start }
 import ./main
-import ./scenes { book_at, coordinator, new_agency, open_airstrip, open_day, report, with_server }
+import ./scenes {
+  book_at, coordinator, new_agency, open_airstrip, open_day, report, tomorrow, with_server,
+}
 
 with scenarios
 
@@ -50,7 +52,7 @@ test "a new coordinator can shut out the old one, who can't do the same" {
     start([])
     expect reset(tower, "relief") == 403 and reset(ann, "tower") == 403
     expect reset(relief, "tower") == 204
-    open_day(relief, "2027-03-02")
+    open_day(relief, tomorrow)
     expect report(relief, id, :canceled).text_at("canceled_by") == "relief"
     expect tower.get("/cargo").status() == 401
 

@@ -1,5 +1,5 @@
 import server/scenarios
-import ./scenes { book_at, open_airstrip, report, wait_until, with_server }
+import ./scenes { book_at, open_airstrip, report, today, tomorrow, wait_until, with_server }
 
 with scenarios
 
@@ -25,12 +25,12 @@ test "a day's schedule is in order of landing, drops a lapsed offer and shows a 
   with_server(() => {
     (tower, ann, bo) = open_airstrip()
     (moved, urgent) = (book_at(ann, "tents", "12:00"), book_at(bo, "blood", "12:00"))
-    expect ids_in(ann.get("/days/2027-03-01/schedule"), "flights") == [urgent, moved]
+    expect ids_in(ann.get("/days/{today}/schedule"), "flights") == [urgent, moved]
 
     expect report(tower, urgent, :landed).status() == 200
     wait_until("14:00")
-    later = ann.get("/days/2027-03-01/schedule")
+    later = ann.get("/days/{today}/schedule")
     expect ids_in(later, "flights") == [urgent] and later.json_at("blocked_stands") == "[1]"
-    expect ann.get("/days/2027-03-02/schedule").status() == 404
+    expect ann.get("/days/{tomorrow}/schedule").status() == 404
   })
 }

@@ -2,8 +2,7 @@ import tasks
 import server/scenarios
 import ./airstrip { Crew }
 import ./one_stand_scenes { large, large_stand }
-import ./outage_scenes { today }
-import ./scenes { arrival, at, open_airstrip, request_arrival, with_server }
+import ./scenes { arrival, at, open_airstrip, request_arrival, today, with_server }
 
 with scenarios
 
@@ -19,8 +18,8 @@ test "a landing, a stand, unloading and a departure are booked together" {
       ("departure", "13:15", "13:30"),
       ("parking", "12:00", "13:30"),
     ] {
-      expect flight.text_at("booking.{part}.start") == "2027-03-01T{start}:00Z"
-      expect flight.text_at("booking.{part}.end") == "2027-03-01T{end}:00Z"
+      expect flight.text_at("booking.{part}.start") == "{today}T{start}:00Z"
+      expect flight.text_at("booking.{part}.end") == "{today}T{end}:00Z"
     }
   })
 }
@@ -29,7 +28,7 @@ test "no landing is sooner than the plane can get there" {
   with_server(() => {
     (_, ann, _) = open_airstrip()
     flight = request_arrival(ann, Arrival { ..arrival("tents", "06:00"), land_by: none })
-    expect flight.text_at("booking.landing.start") == "2027-03-01T10:05:00Z"
+    expect flight.text_at("booking.landing.start") == "{today}T10:05:00Z"
   })
 }
 
@@ -56,8 +55,8 @@ test "a refusal says what was wrong" {
 test "a plane that no stand can take is refused" {
   with_server(() => {
     (tower, ann, _) = open_airstrip()
-    form = scenes.day_form("2027-03-01T06:00:00Z", "2027-03-01T18:00:00Z")
-    expect tower.put("/days/2027-03-01", form.replace(`:"large"`, `:"medium"`)).status() == 200
+    form = scenes.day_form("{today}T06:00:00Z", "{today}T18:00:00Z")
+    expect tower.put("/days/{today}", form.replace(`:"large"`, `:"medium"`)).status() == 200
     large = Arrival { ..arrival("blood", "12:00"), aircraft: :large }
     expect request_arrival(ann, large).text_at("error") == "no_stand"
   })

@@ -1,6 +1,6 @@
 import server/scenarios
 import ./scenes {
-  book_at, coordinator, day_form, new_agency, open_airstrip, report, wait_until, with_server,
+  book_at, coordinator, day_form, new_agency, open_airstrip, report, today, wait_until, with_server,
 }
 
 with scenarios
@@ -82,20 +82,20 @@ test "a booked flight's daylight, stand and crew can't be taken from under it" {
   with_server(() => {
     (tower, ann, _) = open_airstrip()
     id = book_at(ann, "tents", "12:00")
-    (form, today) = (day_form("2027-03-01T06:00:00Z", "2027-03-01T18:00:00Z"), "/days/2027-03-01")
-    unchanged = tower.get(today).body
+    (form, path) = (day_form("{today}T06:00:00Z", "{today}T18:00:00Z"), "/days/{today}")
+    unchanged = tower.get(path).body
     changes = [
       form.replace("18:00", "13:05"),
       form.replace(`{"number":1,"largest":"large"},`, ""),
       form.replace("green", "gray"),
       form.replace("6000", "5999"),
     ]
-    for changed in changes { expect tower.put(today, changed).text_at("flights.0") == id }
-    expect tower.get(today).body == unchanged
-    expect tower.put(today, form.replace("18:00", "13:10")).status() == 200
+    for changed in changes { expect tower.put(path, changed).text_at("flights.0") == id }
+    expect tower.get(path).body == unchanged
+    expect tower.put(path, form.replace("18:00", "13:10")).status() == 200
 
     expect report(tower, id, :canceled).status() == 200
-    for changed in changes { expect tower.put(today, changed).status() == 200 }
+    for changed in changes { expect tower.put(path, changed).status() == 200 }
   })
 }
 
@@ -104,7 +104,7 @@ test "a visit that's over doesn't hold up a change" {
     (tower, ann, _) = open_airstrip()
     _ = book_at(ann, "tents", "12:00")
     wait_until("13:10")
-    form = day_form("2027-03-01T14:00:00Z", "2027-03-01T18:00:00Z")
-    expect tower.put("/days/2027-03-01", form).status() == 200
+    form = day_form("{today}T14:00:00Z", "{today}T18:00:00Z")
+    expect tower.put("/days/{today}", form).status() == 200
   })
 }

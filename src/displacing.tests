@@ -5,7 +5,8 @@ import server/scenarios { Reply, TestClient }
 import ./airstrip { Aircraft, Crew, Stand }
 import ./booking { Arrival }
 import ./scenes {
-  arrival, at, book_at, open_airstrip, report, request_arrival, status_of, wait_until, with_server,
+  arrival, at, book_at, open_airstrip, report, request_arrival, status_of, today, wait_until,
+  with_server,
 }
 
 with scenarios
@@ -25,7 +26,7 @@ test "urgent cargo takes one of three full stands, and that flight is told why" 
     expect flight.text_at("displacements.0.by_flight") == urgent.text_at("id")
     expect flight.text_at("displacements.0.explanation")
       == "MED 7 of bo needed stand 2 and crew blue for its blood (critical), which outranks your "
-        + "tents (routine). It had no room while you kept your landing at 2027-03-01T12:05:00Z."
+        + "tents (routine). It had no room while you kept your landing at {today}T12:05:00Z."
   })
 }
 
@@ -94,22 +95,18 @@ test "whatever fails, a booking and its displacement are saved together, and onl
   })
 }
 
-// Opens 2035-03-01 with a large stand and a medium one. Returns an agency.
+// Opens today with a large stand and a medium one. Returns an agency.
 fn open_two_stands(crews: [Crew]) -> TestClient {
-  (tower, ann, _) = open_airstrip()
+  (tower, ann, _) = open_airstrip(clock: "04:00")
   stands = [Stand { number: 1, largest: :large }, Stand { number: 2, largest: :medium }]
-  hours = json.object().put("opens", "2035-03-01T06:00:00Z").put("closes", "2035-03-01T18:00:00Z")
+  hours = json.object().put("opens", "{today}T06:00:00Z").put("closes", "{today}T18:00:00Z")
   form = hours.put("stands", stands).put("crews", crews).finish()
-  expect tower.put("/days/2035-03-01", form).status() == 200
+  expect tower.put("/days/{today}", form).status() == 200
   ann
 }
 
 const red = Crew { name: "red", kg_per_hour: 6_000 }
 const blue = Crew { name: "blue", kg_per_hour: 3_000 }
-
-fn in_2035(clock: Str) -> Moment {
-  time.parse("2035-03-01T{clock}:00Z") else panic("that's a time")
-}
 
 fn tents(aircraft: Aircraft, kg: Int, from: Str) -> Arrival {
   Arrival {
@@ -118,8 +115,8 @@ fn tents(aircraft: Aircraft, kg: Int, from: Str) -> Arrival {
     cargo: "tents",
     kg,
     flight_minutes: 60,
-    date: time.date(in_2035(from)),
-    land_from: in_2035(from),
+    date: time.date(at(from)),
+    land_from: at(from),
   }
 }
 
@@ -128,12 +125,12 @@ fn blood(from: Str, deadline: Str?) -> Arrival {
     ..tents(:large, 6_000, from),
     callsign: "MED 7",
     cargo: "blood",
-    unloaded_by: deadline.map(in_2035),
+    unloaded_by: deadline.map(at),
   }
 }
 
 fn clock_at(flight: Reply, path: Str) -> Text {
-  flight.text_at(path).trim_prefix("2035-03-01T").trim_suffix(":00Z")
+  flight.text_at(path).trim_prefix("{today}T").trim_suffix(":00Z")
 }
 
 // Describes the flight's "booking" or its "offer.slot".

@@ -5,20 +5,12 @@ import server/scenarios { Reply, TestClient }
 import ./airstrip { Aircraft, Crew, Stand }
 import ./booking { Arrival }
 import ./flight { Report }
-import ./scenes { accept, coordinator, new_agency, report, request_arrival, status_of, with_server }
+import ./scenes {
+  accept, at, coordinator, new_agency, report, request_arrival, status_of, today, tomorrow,
+  wait_until, with_server,
+}
 
 with scenarios
-
-const today = "2035-03-01"
-const tomorrow = "2035-03-02"
-
-fn at(clock: Str) -> Moment {
-  time.parse("{today}T{clock}:00Z") else panic("that's a time")
-}
-
-fn wait_until(clock: Str) {
-  scenarios.wait((at(clock) - Clock.now()).round_up(1ms), jumps: 1)
-}
 
 // Opens today and tomorrow from 06:00 to 18:00, and returns an agency at 05:55.
 fn open_airstrip() -> TestClient {

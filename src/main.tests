@@ -7,9 +7,11 @@ import server/scenarios { TestClient }
 import ./booking { Arrival }
 import ./outage_routes { OutageForm }
 import ./scenes {
-  accept, arrival, at, coordinator, day_form, log_in, new_agency, report, request_arrival,
-  with_server,
+  accept, arrival, coordinator, day_form, log_in, new_agency, report, request_arrival, with_server,
 }
+
+// This is two hours after the simulated clock starts, since these tests don't wait for `today`.
+const first_landing = time.parse("2027-03-01T11:00:00Z") else panic("that's a time")
 
 // Has one of the agency's flights displaced by another, and returns its id.
 fn displace_a_flight(agency: TestClient, name: Str, landing: Moment) -> Text {
@@ -39,7 +41,7 @@ fn set_up_agency(name: Str) -> Customer {
   _ = tower.put("/cargo/water", `{"priority":"urgent"}`)
 
   // Each agency starts on a new day, since the tests may have filled the earlier ones.
-  landing = at("11:00") + 24h * tower.get("/days").int_at("items.size")
+  landing = first_landing + 24h * tower.get("/days").int_at("items.size")
   date = time.date(landing)
   form = day_form("{date}T06:00:00Z", "{date}T18:00:00Z")
 

@@ -4,7 +4,7 @@ import ./booking { Arrival }
 import ./samples { day_with, flight_of, visit }
 import ./scenes {
   accept, arrival, at, book_at, day_form, open_airstrip, open_day, report, request_arrival,
-  status_of, wait_until, with_server,
+  status_of, today, tomorrow, wait_until, with_server,
 }
 import ./ticks { Span }
 
@@ -19,8 +19,8 @@ test "a displaced flight is offered the next free slot, which is kept for it thr
     start([])
 
     flight = ann.get("/flights/{id}")
-    expect flight.text_at("offer.slot.landing.start") == "2027-03-01T12:05:00Z"
-    expect flight.text_at("offer.accept_before") == "2027-03-01T11:05:00Z"
+    expect flight.text_at("offer.slot.landing.start") == "{today}T12:05:00Z"
+    expect flight.text_at("offer.accept_before") == "{today}T11:05:00Z"
     expect request_arrival(bo, arrival("tents", "12:05")).text_at("error") == "no_room"
 
     expect accept(bo, id, 1).status() == 403
@@ -34,8 +34,8 @@ test "the more urgent of two displaced flights gets the earlier offer" {
     (_, ann, bo) = open_airstrip()
     (tents, water) = (book_at(ann, "tents", "12:00"), book_at(ann, "water", "12:05"))
     _ = request_arrival(bo, Arrival { ..arrival("blood", "12:00"), aircraft: :medium })
-    expect ann.get("/flights/{water}").text_at("offer.slot.landing.start") == "2027-03-01T12:10:00Z"
-    expect ann.get("/flights/{tents}").text_at("offer.slot.landing.start") == "2027-03-01T12:15:00Z"
+    expect ann.get("/flights/{water}").text_at("offer.slot.landing.start") == "{today}T12:10:00Z"
+    expect ann.get("/flights/{tents}").text_at("offer.slot.landing.start") == "{today}T12:15:00Z"
   })
 }
 
@@ -44,7 +44,7 @@ test "an offer leaves half an hour to answer, and then lapses" {
     (_, ann, bo) = open_airstrip()
     id = book_at(ann, "tents", "10:05")
     _ = book_at(bo, "blood", "10:05")
-    expect ann.get("/flights/{id}").text_at("offer.accept_before") == "2027-03-01T09:35:00Z"
+    expect ann.get("/flights/{id}").text_at("offer.accept_before") == "{today}T09:35:00Z"
 
     wait_until("09:35")
     expect status_of(ann, id) == "displaced"
@@ -72,29 +72,29 @@ test "an offer is late only if it misses a deadline" {
     _ = book_at(bo, "blood", "12:00")
 
     flight = ann.get("/flights/{id}")
-    expect flight.text_at("offer.slot.landing.start") == "2027-03-01T12:05:00Z"
-    expect flight.text_at("offer.slot.unloading.end") == "2027-03-01T13:10:00Z"
+    expect flight.text_at("offer.slot.landing.start") == "{today}T12:05:00Z"
+    expect flight.text_at("offer.slot.unloading.end") == "{today}T13:10:00Z"
     expect flight.json_at("offer.late") == "{land_by == "12:04" or unloaded_by == "13:09"}"
   })
 }
 
 test "an offer on another day is late, even for a flight that didn't save its date" {
-  (today, tomorrow) = (time.date(Moment.epoch()), time.date(Moment.epoch() + 24h))
+  (first, second) = (time.date(Moment.epoch()), time.date(Moment.epoch() + 24h))
   var state = State {}
-  state.days.put(today, day_with(1, 1))
-  state.days.put(tomorrow, Day { ..day_with(1, 1), daylight: Span { start: 288, end: 388 } })
-  flight = Flight { ..flight_of("ann", "tents", :displaced), date_asked: each(none, some(today)) }
+  state.days.put(first, day_with(1, 1))
+  state.days.put(second, Day { ..day_with(1, 1), daylight: Span { start: 288, end: 388 } })
+  flight = Flight { ..flight_of("ann", "tents", :displaced), date_asked: each(none, some(first)) }
   expect not is_late(state, flight, visit(90, 100))
-  expect is_late(state, Flight { ..flight, date: tomorrow }, visit(288, 298))
+  expect is_late(state, Flight { ..flight, date: second }, visit(288, 298))
 }
 
 test "an offer is on time if it can be, even for a flight that didn't save its date" {
-  today = time.date(Moment.epoch())
+  first = time.date(Moment.epoch())
   var state = State {}
   state.priorities.put("tents", :routine)
-  state.days.put(today, day_with(2, 1))
+  state.days.put(first, day_with(2, 1))
   state.flights.put("busy", flight_of("bo", "tents", :booked(visit(0, 10))))
-  flight = Flight { ..flight_of("ann", "tents", :displaced), date_asked: each(none, some(today)) }
+  flight = Flight { ..flight_of("ann", "tents", :displaced), date_asked: each(none, some(first)) }
   state.flights.put("moved", Flight { ..flight, land_by: 3 })
   make_offers(edit state, ["moved"], Moment.epoch() - 1h)
   expect state.flight("moved").status is :offered(slot) and slot.landing.start == 3
@@ -119,10 +119,10 @@ test "if today is full, a flight can have an offer once another day is open" {
     expect status_of(ann, id) == "displaced"
     expect ann.post("/flights/{id}/offer", "").text_at("error") == "no_room"
 
-    open_day(tower, "2027-03-03")
+    open_day(tower, "2035-03-03")
     flight = ann.post("/flights/{id}/offer", "")
-    expect flight.text_at("date") == "2027-03-03"
-    expect flight.text_at("offer.slot.landing.start") == "2027-03-03T06:00:00Z"
+    expect flight.text_at("date") == "2035-03-03"
+    expect flight.text_at("offer.slot.landing.start") == "2035-03-03T06:00:00Z"
   })
 }
 
@@ -133,7 +133,7 @@ test "an offer can be displaced in turn, and its agency can't accept the new one
     _ = (book_at(bo, "blood", "12:00"), book_at(bo, "blood", "12:05"))
     expect ann.get("/flights/{id}").int_at("displacements.size") == 2
     expect accept(ann, id, 1).text_at("error") == "offer_changed"
-    expect accept(ann, id, 2).text_at("booking.landing.start") == "2027-03-01T12:10:00Z"
+    expect accept(ann, id, 2).text_at("booking.landing.start") == "{today}T12:10:00Z"
   })
 }
 
@@ -141,28 +141,28 @@ test "a day that now opens earlier has room for an offer, but the day before isn
   land_from = each(none, some(at("06:00")), some(at("06:00") + 24h))
   with_server(() => {
     (tower, ann, bo) = open_airstrip()
-    form = day_form("2027-03-02T16:50:00Z", "2027-03-02T18:00:00Z")
-    expect tower.put("/days/2027-03-02", form).status() == 200
+    form = day_form("{tomorrow}T16:50:00Z", "{tomorrow}T18:00:00Z")
+    expect tower.put("/days/{tomorrow}", form).status() == 200
     date = time.date(at("12:00") + 24h)
     tents = Arrival { ..arrival("tents", "12:00"), date, land_from, land_by: none }
     id = request_arrival(ann, tents).text_at("id")
 
-    open_day(tower, "2027-03-02")
+    open_day(tower, tomorrow)
     _ = request_arrival(bo, Arrival { ..tents, cargo: "blood", land_from: at("16:50") + 24h })
-    expect ann.get("/flights/{id}").text_at("offer.slot.landing.start") == "2027-03-02T06:00:00Z"
+    expect ann.get("/flights/{id}").text_at("offer.slot.landing.start") == "{tomorrow}T06:00:00Z"
   })
 }
 
 test "days are searched in the order of their hours, even if their dates say otherwise" {
   with_server(() => {
     (tower, ann, bo) = open_airstrip()
-    for (date, opens, closes) in [("2027-03-02", "10", "12"), ("2027-03-03", "06", "08")] {
-      form = day_form("2027-03-03T{opens}:00:00Z", "2027-03-03T{closes}:00:00Z")
+    for (date, opens, closes) in [(tomorrow, "10", "12"), ("2035-03-03", "06", "08")] {
+      form = day_form("2035-03-03T{opens}:00:00Z", "2035-03-03T{closes}:00:00Z")
       expect tower.put("/days/{date}", form).status() == 200
     }
 
     (id, _) = (book_at(ann, "tents", "16:50"), book_at(bo, "blood", "16:50"))
-    expect ann.get("/flights/{id}").text_at("offer.slot.landing.start") == "2027-03-03T06:00:00Z"
+    expect ann.get("/flights/{id}").text_at("offer.slot.landing.start") == "2035-03-03T06:00:00Z"
   })
 }
 
@@ -171,12 +171,12 @@ test "an offer may be on the seventh open day, but not the eighth" {
   with_server(() => {
     (tower, ann, bo) = open_airstrip()
     for day in 2..roomy {
-      date = "2027-03-0{day}"
+      date = "2035-03-0{day}"
       expect tower.put("/days/{date}", day_form("{date}T06:00:00Z", "{date}T06:30:00Z")).status()
         == 200
     }
 
-    open_day(tower, "2027-04-01")
+    open_day(tower, "2035-04-01")
     (id, _) = (book_at(ann, "tents", "16:50"), book_at(bo, "blood", "16:50"))
     expect status_of(ann, id) == if roomy == 7 { "offered" } else { "displaced" }
   })

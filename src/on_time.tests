@@ -3,8 +3,8 @@ import server/scenarios
 import ./airstrip { Stand }
 import ./booking { Arrival }
 import ./one_stand_scenes { large, large_stand, open_airstrip, open_day, red_crew, small }
-import ./outage_scenes { at, book, crew_out, report_outage, standing_of, today, wait_until }
-import ./scenes { with_server }
+import ./outage_scenes { book, crew_out, report_outage, standing_of }
+import ./scenes { at, today, wait_until, with_server }
 
 with scenarios
 

@@ -3,8 +3,8 @@ import json
 import server/scenarios { TestClient }
 import ./airstrip { Crew, Stand }
 import ./booking { Arrival }
-import ./outage_scenes { arrival, today, tomorrow, wait_until }
-import ./scenes { coordinator, new_agency }
+import ./outage_scenes { arrival }
+import ./scenes { coordinator, new_agency, today, tomorrow, wait_until }
 
 pub const large_stand = Stand { number: 1, largest: :large }
 pub const red_crew = Crew { name: "red", kg_per_hour: 6_000 }

@@ -2,10 +2,10 @@ import time
 import server/scenarios
 import ./booking { Arrival }
 import ./outage_scenes {
-  arrival, at, book, crew_out, lift_outage, open_airstrip, open_day, report_outage, runway_out,
-  stand_out, standing_of, today, tomorrow, wait_until,
+  arrival, book, crew_out, lift_outage, open_airstrip, open_day, report_outage, runway_out,
+  stand_out, standing_of,
 }
-import ./scenes { request_arrival, with_server }
+import ./scenes { at, request_arrival, today, tomorrow, wait_until, with_server }
 
 with scenarios
 

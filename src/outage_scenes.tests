@@ -5,18 +5,7 @@ import server/scenarios { Reply, TestClient }
 import ./airstrip { Aircraft, Crew, Stand }
 import ./booking { Arrival }
 import ./outage_routes { OutageForm }
-import ./scenes { coordinator, new_agency, request_arrival }
-
-pub const today = "2035-03-01"
-pub const tomorrow = "2035-03-02"
-
-pub fn at(clock: Str) -> Moment {
-  time.parse("{today}T{clock}:00Z") else panic("that's a time")
-}
-
-pub fn wait_until(clock: Str) {
-  scenarios.wait((at(clock) - Clock.now()).round_up(1ms), jumps: 1)
-}
+import ./scenes { at, coordinator, new_agency, request_arrival, today, tomorrow, wait_until }
 
 pub fn open_day(tower: TestClient, date: Str) {
   stands = Aircraft.all.map(size => Stand { number: 3 - size.rank, largest: size }).reversed()

@@ -1,8 +1,8 @@
 import server/scenarios
 import ./booking { Arrival }
 import ./scenes {
-  accept, arrival, at, book_at, open_airstrip, open_day, report, request_arrival, wait_until,
-  with_server,
+  accept, arrival, at, book_at, open_airstrip, open_day, report, request_arrival, today, tomorrow,
+  wait_until, with_server,
 }
 
 with scenarios
@@ -34,14 +34,14 @@ test "a plane that lands early blocks its stand until its booking begins" {
 test "a plane that's stuck overnight blocks its stand the next day" {
   with_server(() => {
     (tower, ann, bo) = open_airstrip()
-    open_day(tower, "2027-03-02")
+    open_day(tower, tomorrow)
     expect report(tower, book_at(ann, "tents", "10:30"), :landed).status() == 200
     noon = at("12:00") + 24h
-    tomorrow = Arrival { ..arrival("tents", "12:00"), date: time.date(noon), land_by: none }
+    next_day = Arrival { ..arrival("tents", "12:00"), date: time.date(noon), land_by: none }
     wait_until("12:00")
-    expect request_arrival(bo, tomorrow).int_at("booking.stand") == 1
+    expect request_arrival(bo, next_day).int_at("booking.stand") == 1
     wait_until("18:00")
-    expect request_arrival(bo, Arrival { ..tomorrow, land_from: noon }).int_at("booking.stand") == 2
+    expect request_arrival(bo, Arrival { ..next_day, land_from: noon }).int_at("booking.stand") == 2
   })
 }
 
@@ -66,7 +66,7 @@ test "each extra plane blocks the lowest of equal stands, and takes no booking a
     expect beside.int_at("booking.stand") == 2
     for place, blocked in ["[1]", "[1,2]", "[1,2,3]", "[1,2,3]"] {
       expect report(tower, ids[place], :landed).int_at("booking.stand") == 1
-      expect ann.get("/days/2027-03-01/schedule").json_at("blocked_stands") == blocked
+      expect ann.get("/days/{today}/schedule").json_at("blocked_stands") == blocked
     }
 
     expect ann.get("/flights/{beside.text_at("id")}").body == beside.body
@@ -86,7 +86,7 @@ test "an extra plane isn't put on a stand that has a plane, or is blocked alread
       expect report(tower, id, :landed).int_at("booking.stand") == 1
     }
 
-    expect ann.get("/days/2027-03-01/schedule").json_at("blocked_stands")
+    expect ann.get("/days/{today}/schedule").json_at("blocked_stands")
       == if is_overdue { "[1,2,3]" } else { "[1,3]" }
   })
 }

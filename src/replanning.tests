@@ -4,10 +4,10 @@ import server/scenarios { Reply, TestClient, kill, start }
 import ./booking { Arrival }
 import ./outage_routes { OutageForm }
 import ./outage_scenes {
-  arrival, at, book, crew_out, lift_outage, open_airstrip, report_outage, runway_out, stand_out,
-  standing_of, today, wait_until,
+  arrival, book, crew_out, lift_outage, open_airstrip, report_outage, runway_out, stand_out,
+  standing_of,
 }
-import ./scenes { accept, report, request_arrival, status_of, with_server }
+import ./scenes { accept, at, report, request_arrival, status_of, today, wait_until, with_server }
 
 with scenarios
 

@@ -5,10 +5,9 @@ import ./flight { Report }
 import ./one_stand_scenes { large, large_stand, open_airstrip, red_crew, small }
 import ./outage_routes { OutageForm }
 import ./outage_scenes {
-  at, book, crew_out, lift_outage, report_outage, runway_out, stand_out, standing_of, today,
-  wait_until,
+  book, crew_out, lift_outage, report_outage, runway_out, stand_out, standing_of,
 }
-import ./scenes { new_agency, report, with_server }
+import ./scenes { at, new_agency, report, today, wait_until, with_server }
 
 with scenarios
 

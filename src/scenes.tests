@@ -1,5 +1,4 @@
-// Helpers for the tests that run the real server on a simulated network, disk and clock. Each scene
-// starts on 2027-03-01, just after 09:00 UTC.
+// Helpers for the tests that run the real server on a simulated network, disk and clock.
 import json
 import time
 import server/scenarios { Reply, TestClient, anonymous, as_user }
@@ -7,6 +6,19 @@ import ./airstrip { Crew, Stand }
 import ./booking { Arrival }
 import ./flight { Report }
 import ./main
+
+pub const today = "2035-03-01"
+pub const tomorrow = "2035-03-02"
+
+// A time today, such as "12:30". The simulated clock starts years earlier.
+pub fn at(clock: Str) -> Moment {
+  time.parse("{today}T{clock}:00Z") else panic("that's a time")
+}
+
+// `wait` drops a fraction of a millisecond, which would stop just short of the time.
+pub fn wait_until(clock: Str) {
+  scenarios.wait((at(clock) - Clock.now()).round_up(1ms), jumps: 1)
+}
 
 pub fn with_server(scene: fn()) {
   scenarios.run(
@@ -44,9 +56,10 @@ pub fn day_form(opens: Str, closes: Str) -> Text {
 }
 
 // Opens today from 06:00 to 18:00. Returns the coordinator, and the agencies Ann and Bo.
-pub fn open_airstrip() -> (TestClient, TestClient, TestClient) {
+pub fn open_airstrip(clock: Str = "09:00") -> (TestClient, TestClient, TestClient) {
+  wait_until(clock)
   tower = coordinator()
-  open_day(tower, "2027-03-01")
+  open_day(tower, today)
   for (kind, priority) in [("tents", "routine"), ("water", "urgent"), ("blood", "critical")] {
     expect tower.put("/cargo/{kind}", json.object().put("priority", priority).finish()).status()
       == 200
@@ -57,11 +70,6 @@ pub fn open_airstrip() -> (TestClient, TestClient, TestClient) {
 
 pub fn open_day(tower: TestClient, date: Str) {
   expect tower.put("/days/{date}", day_form("{date}T06:00:00Z", "{date}T18:00:00Z")).status() == 200
-}
-
-// A time today, such as "12:30".
-pub fn at(clock: Str) -> Moment {
-  time.parse("2027-03-01T{clock}:00Z") else panic("that's a time")
 }
 
 // A small plane, an hour away, that has to land at just that time. It stays for 70 minutes.
@@ -98,6 +106,3 @@ pub fn status_of(client: TestClient, id: Str) -> Text {
 pub fn accept(client: TestClient, id: Str, offer: Int) -> Reply {
   client.post("/flights/{id}/accept", json.object().put("offer", offer).finish())
 }
-
-// `wait` drops a fraction of a millisecond, which would stop just short of the time.
-pub fn wait_until(clock: Str) { scenarios.wait((at(clock) - Clock.now()).round_up(1ms)) }

@@ -5,10 +5,11 @@ import server/scenarios { TestClient, kill, start }
 import ./airstrip { Crew, Stand }
 import ./booking { Arrival }
 import ./outage_scenes {
-  arrival, at, book, crew_out, lift_outage, report_outage, runway_out, stand_out, standing_of,
-  today, wait_until,
+  arrival, book, crew_out, lift_outage, report_outage, runway_out, stand_out, standing_of,
 }
-import ./scenes { coordinator, new_agency, report, request_arrival, status_of, with_server }
+import ./scenes {
+  at, coordinator, new_agency, report, request_arrival, status_of, today, wait_until, with_server,
+}
 
 with scenarios
 

@@ -11,7 +11,9 @@ import ./flight { Report, Stage }
 import ./flight_view { FlightView, Period }
 import ./outage_routes { OutageForm }
 import ./paging { Page }
-import ./scenes { accept, at, coordinator, new_agency, report, request_arrival, with_server }
+import ./scenes {
+  accept, at, coordinator, new_agency, report, request_arrival, wait_until, with_server,
+}
 import ./slots { Load, Resource, Slot, Window }
 import ./ticks { Span }
 import ./whole_model { Closure, Culprit, Model, Plan }
@@ -296,6 +298,7 @@ fn Run.compare(edit self) {
 test "whatever happens over three days, the server does as the model says" (seed: u64) {
   set_time_limit(120s)
   with_server(() => {
+    wait_until("09:00")
     var run = Run {
       rng: random.new(seed),
       tower: coordinator(),

@@ -3,10 +3,9 @@ import server/scenarios { TestClient }
 import ./one_stand_scenes { large, open_airstrip, small }
 import ./outage_routes { OutageForm }
 import ./outage_scenes {
-  at, book, crew_out, lift_outage, report_outage, runway_out, stand_out, standing_of, today,
-  tomorrow, wait_until,
+  book, crew_out, lift_outage, report_outage, runway_out, stand_out, standing_of,
 }
-import ./scenes { accept, report, request_arrival, with_server }
+import ./scenes { accept, at, report, request_arrival, today, tomorrow, wait_until, with_server }
 
 with scenarios
 
