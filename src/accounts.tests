@@ -2,7 +2,8 @@ import server/saved_state
 import server/scenarios { TestClient, anonymous, as_user, start }
 import ./main
 import ./scenes {
-  book_at, coordinator, new_agency, open_airstrip, open_day, report, tomorrow, with_server,
+  book_at, coordinator, equal_stands, new_agency, open_airstrip, open_day, report, tomorrow,
+  with_server,
 }
 
 with scenarios
@@ -46,13 +47,13 @@ fn reset(client: TestClient, name: Str, password: Str = "a fresh start") -> Int 
 
 test "a new coordinator can shut out the old one, who can't do the same" {
   with_server(() => {
-    (tower, ann, _) = open_airstrip()
+    (tower, ann, _) = open_airstrip(equal_stands)
     id = book_at(ann, "tents", "12:00")
     relief = hand_over("relief")
     start([])
     expect reset(tower, "relief") == 403 and reset(ann, "tower") == 403
     expect reset(relief, "tower") == 204
-    open_day(relief, tomorrow)
+    open_day(relief, tomorrow, equal_stands)
     expect report(relief, id, :canceled).text_at("canceled_by") == "relief"
     expect tower.get("/cargo").status() == 401
 

@@ -1,5 +1,7 @@
 import server/scenarios
-import ./scenes { book_at, open_airstrip, report, today, tomorrow, wait_until, with_server }
+import ./scenes {
+  book_at, equal_stands, open_airstrip, report, today, tomorrow, wait_until, with_server,
+}
 
 with scenarios
 
@@ -9,7 +11,7 @@ fn ids_in(reply: scenarios.Reply, field: Str) -> List<Text> {
 
 test "an agency finds its flights that need an answer" {
   with_server(() => {
-    (_, ann, bo) = open_airstrip()
+    (_, ann, bo) = open_airstrip(equal_stands)
     (moved, kept) = (book_at(ann, "tents", "12:00"), book_at(ann, "tents", "15:00"))
     urgent = book_at(bo, "blood", "12:00")
     expect ids_in(ann.get("/flights?mine=true"), "items") == [kept, moved]
@@ -23,7 +25,7 @@ test "an agency finds its flights that need an answer" {
 
 test "a day's schedule is in order of landing, drops a lapsed offer and shows a blocked stand" {
   with_server(() => {
-    (tower, ann, bo) = open_airstrip()
+    (tower, ann, bo) = open_airstrip(equal_stands, dates: [today])
     (moved, urgent) = (book_at(ann, "tents", "12:00"), book_at(bo, "blood", "12:00"))
     expect ids_in(ann.get("/days/{today}/schedule"), "flights") == [urgent, moved]
 

@@ -1,14 +1,17 @@
 import tasks
 import server/scenarios
 import ./airstrip { Crew }
-import ./one_stand_scenes { large, large_stand }
-import ./scenes { arrival, at, open_airstrip, request_arrival, today, with_server }
+import ./one_stand_scenes { large }
+import ./scenes {
+  Airstrip, arrival, at, day_form, equal_stands, one_stand, open_airstrip, request_arrival, today,
+  wait_until, with_server,
+}
 
 with scenarios
 
 test "a landing, a stand, unloading and a departure are booked together" {
   with_server(() => {
-    (_, ann, bo) = open_airstrip()
+    (_, ann, bo) = open_airstrip(equal_stands)
     pallets = Arrival { ..arrival("tents", "12:00"), aircraft: :large, equipment: ["forklift"] }
     flight = bo.get("/flights/{request_arrival(ann, pallets).text_at("id")}")
     expect flight.text_at("agency") == "ann" and flight.text_at("booking.crew") == "red"
@@ -26,7 +29,8 @@ test "a landing, a stand, unloading and a departure are booked together" {
 
 test "no landing is sooner than the plane can get there" {
   with_server(() => {
-    (_, ann, _) = open_airstrip()
+    (_, ann, _) = open_airstrip(equal_stands)
+    wait_until("09:00")
     flight = request_arrival(ann, Arrival { ..arrival("tents", "06:00"), land_by: none })
     expect flight.text_at("booking.landing.start") == "{today}T10:05:00Z"
   })
@@ -34,7 +38,8 @@ test "no landing is sooner than the plane can get there" {
 
 test "a refusal says what was wrong" {
   with_server(() => {
-    (_, ann, _) = open_airstrip()
+    (_, ann, _) = open_airstrip(equal_stands, dates: [today])
+    wait_until("09:00")
     noon = arrival("tents", "12:00")
     expect request_arrival(ann, noon).status() == 201
     for (wanted, code) in [
@@ -54,8 +59,8 @@ test "a refusal says what was wrong" {
 
 test "a plane that no stand can take is refused" {
   with_server(() => {
-    (tower, ann, _) = open_airstrip()
-    form = scenes.day_form("{today}T06:00:00Z", "{today}T18:00:00Z")
+    (tower, ann, _) = open_airstrip(equal_stands)
+    form = day_form("{today}T06:00:00Z", "{today}T18:00:00Z")
     expect tower.put("/days/{today}", form.replace(`:"large"`, `:"medium"`)).status() == 200
     large = Arrival { ..arrival("blood", "12:00"), aircraft: :large }
     expect request_arrival(ann, large).text_at("error") == "no_stand"
@@ -64,23 +69,19 @@ test "a plane that no stand can take is refused" {
 
 test "equipment that a crew lists twice counts once" {
   with_server(() => {
-    (tower, ann) = one_stand_scenes.open_airstrip()
-    one_stand_scenes.open_day(
-      tower,
-      today,
-      [large_stand],
-      [
-        Crew { name: "a", kg_per_hour: 6_000, equipment: ["forklift", "forklift", "forklift"] },
-        Crew { name: "b", kg_per_hour: 6_000, equipment: ["forklift", "fridge"] },
-      ],
-    )
+    crews: List<Crew> = [
+      Crew { name: "a", kg_per_hour: 6_000, equipment: ["forklift", "forklift", "forklift"] },
+      Crew { name: "b", kg_per_hour: 6_000, equipment: ["forklift", "fridge"] },
+    ]
+
+    (_, ann, _) = open_airstrip(Airstrip { ..one_stand, crews })
     expect request_arrival(ann, large("tents", "08:00")).text_at("booking.crew") == "a"
   })
 }
 
 test "when five planes ask at once for the same half hour, three get stands" {
   with_server(() => {
-    (_, ann, bo) = open_airstrip()
+    (_, ann, bo) = open_airstrip(equal_stands)
     wanted = Arrival { ..arrival("tents", "12:00"), land_by: at("12:30") }
     replies = simulate(only: [], () => {
       tasks.map_index(5, i => request_arrival(if i % 2 == 0 { ann } else { bo }, wanted))

@@ -1,6 +1,7 @@
 import server/scenarios
 import ./scenes {
-  book_at, coordinator, day_form, new_agency, open_airstrip, report, today, wait_until, with_server,
+  book_at, coordinator, day_form, equal_stands, new_agency, open_airstrip, report, today,
+  wait_until, with_server,
 }
 
 with scenarios
@@ -80,7 +81,7 @@ test "two days can't share an hour, or the runway could be booked once in each" 
 
 test "a booked flight's daylight, stand and crew can't be taken from under it" {
   with_server(() => {
-    (tower, ann, _) = open_airstrip()
+    (tower, ann, _) = open_airstrip(equal_stands)
     id = book_at(ann, "tents", "12:00")
     (form, path) = (day_form("{today}T06:00:00Z", "{today}T18:00:00Z"), "/days/{today}")
     unchanged = tower.get(path).body
@@ -101,7 +102,7 @@ test "a booked flight's daylight, stand and crew can't be taken from under it" {
 
 test "a visit that's over doesn't hold up a change" {
   with_server(() => {
-    (tower, ann, _) = open_airstrip()
+    (tower, ann, _) = open_airstrip(equal_stands)
     _ = book_at(ann, "tents", "12:00")
     wait_until("13:10")
     form = day_form("{today}T14:00:00Z", "{today}T18:00:00Z")

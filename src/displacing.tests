@@ -2,18 +2,18 @@ import json
 import tasks
 import time
 import server/scenarios { Reply, TestClient }
-import ./airstrip { Aircraft, Crew, Stand }
+import ./airstrip { Aircraft, Crew }
 import ./booking { Arrival }
 import ./scenes {
-  arrival, at, book_at, open_airstrip, report, request_arrival, status_of, today, wait_until,
-  with_server,
+  Airstrip, arrival, at, book_at, equal_stands, open_airstrip, red, report, request_arrival,
+  stands_of, status_of, today, wait_until, with_server,
 }
 
 with scenarios
 
 test "urgent cargo takes one of three full stands, and that flight is told why" {
   with_server(() => {
-    (_, ann, bo) = open_airstrip()
+    (_, ann, bo) = open_airstrip(equal_stands)
     ids = ["12:00", "12:05", "12:10"].map(landing => book_at(ann, "tents", landing))
     expect report(ann, ids[0], :airborne).status() == 200
 
@@ -32,7 +32,7 @@ test "urgent cargo takes one of three full stands, and that flight is told why" 
 
 test "an airborne flight keeps its slot, as does one of equal or higher priority" {
   with_server(() => {
-    (_, ann, bo) = open_airstrip()
+    (_, ann, bo) = open_airstrip(equal_stands)
     expect report(ann, book_at(ann, "tents", "12:00"), :airborne).status() == 200
     _ = (book_at(ann, "water", "14:00"), book_at(ann, "blood", "16:00"))
     for landing in ["12:00", "14:00", "16:00"] {
@@ -43,7 +43,7 @@ test "an airborne flight keeps its slot, as does one of equal or higher priority
 
 test "a flight that was due to take off is safe, even if nobody has reported it" {
   with_server(() => {
-    (_, ann, bo) = open_airstrip()
+    (_, ann, bo) = open_airstrip(equal_stands)
     _ = (book_at(ann, "tents", "12:00"), book_at(ann, "tents", "12:05"))
     wait_until("11:00")
     nearby = Arrival { ..arrival("blood", "12:00"), flight_minutes: 30 }
@@ -54,7 +54,7 @@ test "a flight that was due to take off is safe, even if nobody has reported it"
 
 test "a new priority protects flights that are already booked" {
   with_server(() => {
-    (tower, ann, bo) = open_airstrip()
+    (tower, ann, bo) = open_airstrip(equal_stands)
     _ = book_at(ann, "tents", "12:00")
     expect tower.put("/cargo/tents", `{"priority":"urgent"}`).status() == 200
     expect request_arrival(bo, arrival("water", "12:00")).text_at("error") == "no_room"
@@ -63,7 +63,7 @@ test "a new priority protects flights that are already booked" {
 
 test "when a flight takes off just as an urgent one asks for its slot, only one of them gets it" {
   with_server(() => {
-    (_, ann, bo) = open_airstrip()
+    (_, ann, bo) = open_airstrip(equal_stands)
     id = book_at(ann, "tents", "12:00")
     replies = simulate(only: [], () => tasks.map_index(2, i => {
       if i == 0 {
@@ -81,7 +81,7 @@ test "when a flight takes off just as an urgent one asks for its slot, only one 
 test "whatever fails, a booking and its displacement are saved together, and only once" {
   set_time_limit(120s)
   with_server(() => {
-    (_, ann, bo) = open_airstrip()
+    (_, ann, bo) = open_airstrip(equal_stands)
     id = book_at(ann, "tents", "12:00")
     retrying = bo.with_header("idempotency-key", "blood-1")
     first = simulate(() => request_arrival(retrying, arrival("blood", "12:00")))
@@ -95,18 +95,7 @@ test "whatever fails, a booking and its displacement are saved together, and onl
   })
 }
 
-// Opens today with a large stand and a medium one. Returns an agency.
-fn open_two_stands(crews: [Crew]) -> TestClient {
-  (tower, ann, _) = open_airstrip(clock: "04:00")
-  stands = [Stand { number: 1, largest: :large }, Stand { number: 2, largest: :medium }]
-  hours = json.object().put("opens", "{today}T06:00:00Z").put("closes", "{today}T18:00:00Z")
-  form = hours.put("stands", stands).put("crews", crews).finish()
-  expect tower.put("/days/{today}", form).status() == 200
-  ann
-}
-
-const red = Crew { name: "red", kg_per_hour: 6_000 }
-const blue = Crew { name: "blue", kg_per_hour: 3_000 }
+const two_stands = Airstrip { stands: stands_of([:large, :medium]), crews: [red] }
 
 fn tents(aircraft: Aircraft, kg: Int, from: Str) -> Arrival {
   Arrival {
@@ -114,7 +103,7 @@ fn tents(aircraft: Aircraft, kg: Int, from: Str) -> Arrival {
     aircraft,
     cargo: "tents",
     kg,
-    flight_minutes: 60,
+    flight_minutes: 0,
     date: time.date(at(from)),
     land_from: at(from),
   }
@@ -155,7 +144,7 @@ fn only_displaced(agency: TestClient, flight: Reply, urgent: Reply) -> Reply {
 test "urgent cargo waits on its stand for the runway, if that has it unloaded sooner" {
   is_airborne = each(false, true)
   with_server(() => {
-    ann = open_two_stands([red])
+    (_, ann, _) = open_airstrip(two_stands)
     a = request_arrival(ann, tents(:small, 1_000, "07:30"))
     b = request_arrival(ann, tents(:large, 9_000, "06:45"))
     expect booking_of(a) == "lands 07:30 on 2, red 07:35-07:45, leaves 07:45"
@@ -176,7 +165,8 @@ test "urgent cargo waits on its stand for the runway, if that has it unloaded so
 
 test "urgent cargo gets the faster crew, if the flights that stay leave it free" {
   with_server(() => {
-    ann = open_two_stands([red, blue])
+    slow = Crew { name: "blue", kg_per_hour: 3_000 }
+    (_, ann, _) = open_airstrip(Airstrip { ..two_stands, crews: [red, slow] })
     a = request_arrival(ann, tents(:small, 1_000, "07:30"))
     b = request_arrival(ann, tents(:medium, 3_000, "07:00"))
     expect booking_of(a) == "lands 07:30 on 2, red 07:35-07:45, leaves 07:45"
@@ -192,7 +182,7 @@ test "urgent cargo gets the faster crew, if the flights that stay leave it free"
 
 test "urgent cargo waits on its stand for a crew, if that has it unloaded sooner" {
   with_server(() => {
-    ann = open_two_stands([red])
+    (_, ann, _) = open_airstrip(two_stands)
     a = request_arrival(ann, tents(:small, 1_000, "06:45"))
     b = request_arrival(ann, tents(:large, 6_000, "06:00"))
     c = request_arrival(ann, tents(:medium, 2_000, "07:00"))
@@ -209,7 +199,7 @@ test "urgent cargo waits on its stand for a crew, if that has it unloaded sooner
 
 test "urgent cargo with no deadline takes a later slot, and displaces nobody" {
   with_server(() => {
-    ann = open_two_stands([red])
+    (_, ann, _) = open_airstrip(two_stands)
     expect request_arrival(ann, tents(:small, 1_000, "07:30")).status() == 201
     expect request_arrival(ann, tents(:large, 9_000, "06:45")).status() == 201
 
@@ -221,7 +211,7 @@ test "urgent cargo with no deadline takes a later slot, and displaces nobody" {
 
 test "a second flight of water isn't displaced while tents could go instead" {
   with_server(() => {
-    ann = open_two_stands([red])
+    (_, ann, _) = open_airstrip(two_stands)
     ids = [("water", "06:00"), ("water", "07:00"), ("tents", "08:00")].map(((cargo, from)) => {
       request_arrival(ann, Arrival { ..tents(:large, 3_000, from), cargo }).text_at("id")
     })

@@ -1,11 +1,13 @@
 import server/scenarios
-import ./scenes { arrival, book_at, open_airstrip, report, request_arrival, with_server }
+import ./scenes {
+  arrival, book_at, equal_stands, open_airstrip, report, request_arrival, with_server,
+}
 
 with scenarios
 
 test "a flight is reported airborne, landed and departed, in that order" {
   with_server(() => {
-    (tower, ann, _) = open_airstrip()
+    (tower, ann, _) = open_airstrip(equal_stands)
     id = book_at(ann, "tents", "12:00")
     expect report(ann, id, :departed).text_at("error") == "wrong_status"
     expect report(ann, id, :airborne).text_at("status") == "airborne"
@@ -18,7 +20,7 @@ test "a flight is reported airborne, landed and departed, in that order" {
 
 test "a canceled or diverted flight gives up its slot" {
   with_server(() => {
-    (tower, ann, bo) = open_airstrip()
+    (tower, ann, bo) = open_airstrip(equal_stands)
     expect report(tower, book_at(ann, "tents", "12:00"), :canceled).text_at("canceled_by")
       == "tower"
 
@@ -32,7 +34,7 @@ test "a canceled or diverted flight gives up its slot" {
 
 test "an agency can't report on another's flight" {
   with_server(() => {
-    (_, ann, bo) = open_airstrip()
+    (_, ann, bo) = open_airstrip(equal_stands)
     id = book_at(ann, "tents", "12:00")
     for news in Report.all { expect report(bo, id, news).status() == 403 }
   })

@@ -2,9 +2,9 @@
 import json
 import server/scenarios { Reply, TestClient }
 import ./cargo { Name }
-import ./one_stand_scenes { open_airstrip, small }
+import ./one_stand_scenes { small }
 import ./outage_scenes { runway_out }
-import ./scenes { day_form, report, with_server }
+import ./scenes { day_form, one_stand, open_airstrip, report, with_server }
 
 with scenarios
 
@@ -20,7 +20,7 @@ fn send_reason(tower: TestClient, reason: Str) -> Reply {
 
 test "a callsign or a reason can have an accent, but no control character" {
   with_server(() => {
-    (tower, ann) = open_airstrip()
+    (tower, ann, _) = open_airstrip(one_stand)
     for refusal in [send_callsign(ann, "MED 7\nAll clear"), send_reason(tower, "mud\u{0}")] {
       expect refusal.status() == 400 and refusal.text_at("error") == "bad_request"
     }
@@ -32,7 +32,7 @@ test "a callsign or a reason can have an accent, but no control character" {
 test "each text that an explanation quotes is refused with any control character" {
   set_time_limit(120s)
   with_server(() => {
-    (tower, ann) = open_airstrip()
+    (tower, ann, _) = open_airstrip(one_stand)
     for code in 0..=0xA1 {
       text = "a{Char(u8(code))}b"
       is_control = code < 32 or 127 <= code < 160

@@ -3,8 +3,8 @@ import server/scenarios { kill, start }
 import ./booking { Arrival }
 import ./samples { day_with, flight_of, visit }
 import ./scenes {
-  accept, arrival, at, book_at, day_form, open_airstrip, open_day, report, request_arrival,
-  status_of, today, tomorrow, wait_until, with_server,
+  accept, arrival, at, book_at, day_form, equal_stands, open_airstrip, open_day, report,
+  request_arrival, status_of, today, tomorrow, wait_until, with_server,
 }
 import ./ticks { Span }
 
@@ -12,7 +12,7 @@ with scenarios
 
 test "a displaced flight is offered the next free slot, which is kept for it through a crash" {
   with_server(() => {
-    (_, ann, bo) = open_airstrip()
+    (_, ann, bo) = open_airstrip(equal_stands)
     id = book_at(ann, "tents", "12:00")
     _ = book_at(bo, "blood", "12:00")
     kill()
@@ -31,7 +31,7 @@ test "a displaced flight is offered the next free slot, which is kept for it thr
 
 test "the more urgent of two displaced flights gets the earlier offer" {
   with_server(() => {
-    (_, ann, bo) = open_airstrip()
+    (_, ann, bo) = open_airstrip(equal_stands)
     (tents, water) = (book_at(ann, "tents", "12:00"), book_at(ann, "water", "12:05"))
     _ = request_arrival(bo, Arrival { ..arrival("blood", "12:00"), aircraft: :medium })
     expect ann.get("/flights/{water}").text_at("offer.slot.landing.start") == "{today}T12:10:00Z"
@@ -41,7 +41,8 @@ test "the more urgent of two displaced flights gets the earlier offer" {
 
 test "an offer leaves half an hour to answer, and then lapses" {
   with_server(() => {
-    (_, ann, bo) = open_airstrip()
+    (_, ann, bo) = open_airstrip(equal_stands)
+    wait_until("09:00")
     id = book_at(ann, "tents", "10:05")
     _ = book_at(bo, "blood", "10:05")
     expect ann.get("/flights/{id}").text_at("offer.accept_before") == "{today}T09:35:00Z"
@@ -61,7 +62,7 @@ test "an offer leaves half an hour to answer, and then lapses" {
 test "an offer is late only if it misses a deadline" {
   (land_by, unloaded_by) = (each("12:04", "12:05"), each("13:09", "13:10"))
   with_server(() => {
-    (_, ann, bo) = open_airstrip()
+    (_, ann, bo) = open_airstrip(equal_stands)
     tents = Arrival {
       ..arrival("tents", "12:00"),
       land_by: at(land_by),
@@ -102,7 +103,7 @@ test "an offer is on time if it can be, even for a flight that didn't save its d
 
 test "a declined offer frees its slot" {
   with_server(() => {
-    (_, ann, bo) = open_airstrip()
+    (_, ann, bo) = open_airstrip(equal_stands)
     id = book_at(ann, "tents", "12:00")
     _ = book_at(bo, "blood", "12:00")
     expect report(ann, id, :canceled).status() == 200
@@ -112,14 +113,14 @@ test "a declined offer frees its slot" {
 
 test "if today is full, a flight can have an offer once another day is open" {
   with_server(() => {
-    (tower, ann, bo) = open_airstrip()
+    (tower, ann, bo) = open_airstrip(equal_stands, dates: [today])
     id = book_at(ann, "tents", "16:50")
     expect ann.post("/flights/{id}/offer", "").text_at("error") == "wrong_status"
     _ = book_at(bo, "blood", "16:50")
     expect status_of(ann, id) == "displaced"
     expect ann.post("/flights/{id}/offer", "").text_at("error") == "no_room"
 
-    open_day(tower, "2035-03-03")
+    open_day(tower, "2035-03-03", equal_stands)
     flight = ann.post("/flights/{id}/offer", "")
     expect flight.text_at("date") == "2035-03-03"
     expect flight.text_at("offer.slot.landing.start") == "2035-03-03T06:00:00Z"
@@ -128,7 +129,7 @@ test "if today is full, a flight can have an offer once another day is open" {
 
 test "an offer can be displaced in turn, and its agency can't accept the new one unseen" {
   with_server(() => {
-    (_, ann, bo) = open_airstrip()
+    (_, ann, bo) = open_airstrip(equal_stands)
     id = book_at(ann, "tents", "12:00")
     _ = (book_at(bo, "blood", "12:00"), book_at(bo, "blood", "12:05"))
     expect ann.get("/flights/{id}").int_at("displacements.size") == 2
@@ -140,14 +141,14 @@ test "an offer can be displaced in turn, and its agency can't accept the new one
 test "a day that now opens earlier has room for an offer, but the day before isn't searched" {
   land_from = each(none, some(at("06:00")), some(at("06:00") + 24h))
   with_server(() => {
-    (tower, ann, bo) = open_airstrip()
+    (tower, ann, bo) = open_airstrip(equal_stands, dates: [today])
     form = day_form("{tomorrow}T16:50:00Z", "{tomorrow}T18:00:00Z")
     expect tower.put("/days/{tomorrow}", form).status() == 200
     date = time.date(at("12:00") + 24h)
     tents = Arrival { ..arrival("tents", "12:00"), date, land_from, land_by: none }
     id = request_arrival(ann, tents).text_at("id")
 
-    open_day(tower, tomorrow)
+    open_day(tower, tomorrow, equal_stands)
     _ = request_arrival(bo, Arrival { ..tents, cargo: "blood", land_from: at("16:50") + 24h })
     expect ann.get("/flights/{id}").text_at("offer.slot.landing.start") == "{tomorrow}T06:00:00Z"
   })
@@ -155,7 +156,7 @@ test "a day that now opens earlier has room for an offer, but the day before isn
 
 test "days are searched in the order of their hours, even if their dates say otherwise" {
   with_server(() => {
-    (tower, ann, bo) = open_airstrip()
+    (tower, ann, bo) = open_airstrip(equal_stands, dates: [today])
     for (date, opens, closes) in [(tomorrow, "10", "12"), ("2035-03-03", "06", "08")] {
       form = day_form("2035-03-03T{opens}:00:00Z", "2035-03-03T{closes}:00:00Z")
       expect tower.put("/days/{date}", form).status() == 200
@@ -169,14 +170,14 @@ test "days are searched in the order of their hours, even if their dates say oth
 test "an offer may be on the seventh open day, but not the eighth" {
   roomy = each(7, 8)
   with_server(() => {
-    (tower, ann, bo) = open_airstrip()
+    (tower, ann, bo) = open_airstrip(equal_stands, dates: [today])
     for day in 2..roomy {
       date = "2035-03-0{day}"
       expect tower.put("/days/{date}", day_form("{date}T06:00:00Z", "{date}T06:30:00Z")).status()
         == 200
     }
 
-    open_day(tower, "2035-04-01")
+    open_day(tower, "2035-04-01", equal_stands)
     (id, _) = (book_at(ann, "tents", "16:50"), book_at(bo, "blood", "16:50"))
     expect status_of(ann, id) == if roomy == 7 { "offered" } else { "displaced" }
   })
@@ -184,7 +185,7 @@ test "an offer may be on the seventh open day, but not the eighth" {
 
 test "when an offer is accepted just as an urgent flight takes it, the flight ends with a new one" {
   with_server(() => {
-    (_, ann, bo) = open_airstrip()
+    (_, ann, bo) = open_airstrip(equal_stands)
     (id, _) = (book_at(ann, "tents", "12:00"), book_at(bo, "blood", "12:00"))
     replies = simulate(only: [], () => tasks.map_index(2, i => {
       if i == 0 { accept(ann, id, 1) } else { request_arrival(bo, arrival("blood", "12:05")) }

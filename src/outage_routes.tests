@@ -2,16 +2,18 @@ import time
 import server/scenarios
 import ./booking { Arrival }
 import ./outage_scenes {
-  arrival, book, crew_out, lift_outage, open_airstrip, open_day, report_outage, runway_out,
-  stand_out, standing_of,
+  arrival, book, crew_out, lift_outage, report_outage, runway_out, stand_out, standing_of,
 }
-import ./scenes { at, request_arrival, today, tomorrow, wait_until, with_server }
+import ./scenes {
+  at, mixed_stands, open_airstrip, open_day, request_arrival, today, tomorrow, wait_until,
+  with_server,
+}
 
 with scenarios
 
 test "outages are rounded outward, and listed newest first until they end or are lifted" {
   with_server(() => {
-    (tower, ann) = open_airstrip()
+    (tower, ann, _) = open_airstrip(mixed_stands)
     stand = report_outage(tower, stand_out(2, "07:02", "11:58"))
     crew = report_outage(tower, crew_out("red", "04:00", "08:00"))
     runway = report_outage(tower, runway_out("07:00", "09:00"))
@@ -35,7 +37,7 @@ test "outages are rounded outward, and listed newest first until they end or are
 
 test "a report that's refused changes nothing" {
   with_server(() => {
-    (tower, ann) = open_airstrip()
+    (tower, ann, _) = open_airstrip(mixed_stands)
     id = book(ann, arrival("tents", :medium, 6_000, "08:00"), "stand 2 08:00-09:20")
     all_day = runway_out("06:00", "18:00")
     expect report_outage(ann, all_day).status() == 403
@@ -72,7 +74,7 @@ test "a report that's refused changes nothing" {
 
 test "an outage's hours are judged as they're sent, and may be at the end of the calendar" {
   with_server(() => {
-    (tower, _) = open_airstrip()
+    (tower, _, _) = open_airstrip(mixed_stands)
     wait_until("05:02")
     expect report_outage(tower, runway_out("04:00", "05:01")).text_at("error") == "bad_hours"
     for until in [at("06:01") + 24h * 7, time.parse("9999-12-31T23:55:00Z") else panic("a time")] {
@@ -84,7 +86,7 @@ test "an outage's hours are judged as they're sent, and may be at the end of the
 
 test "an outage can't be rounded into the year 10000" {
   with_server(() => {
-    (tower, _) = open_airstrip()
+    (tower, _, _) = open_airstrip(mixed_stands)
     from = time.parse("9999-12-31T23:00:00Z") else panic("a time")
     refusal =
       report_outage(tower, OutageForm { what: :runway, from, until: from + 58m, reason: "mud" })
@@ -94,7 +96,7 @@ test "an outage can't be rounded into the year 10000" {
 
 test "a plane may be parked while the runway is out, but nothing lands or leaves" {
   with_server(() => {
-    (tower, ann) = open_airstrip()
+    (tower, ann, _) = open_airstrip(mixed_stands)
     id = book(ann, arrival("tents", :medium, 6_000, "08:00"), "stand 2 08:00-09:20")
     expect report_outage(tower, runway_out("08:10", "09:10")).json_at("displaced") == "[]"
     expect standing_of(ann, id) == "booked stand 2 08:00-09:20"
@@ -116,10 +118,10 @@ test "an outage keeps requests out of a day that's opened later, until it's lift
     crew_out("red", "06:00", "18:00"),
   )
   with_server(() => {
-    (tower, ann) = open_airstrip()
+    (tower, ann, _) = open_airstrip(mixed_stands)
     until = at("18:00") + 48h
     outage = report_outage(tower, OutageForm { ..form, until })
-    open_day(tower, "{time.date(until)}")
+    open_day(tower, "{time.date(until)}", mixed_stands)
     blood = Arrival {
       ..arrival("blood", :large, 500, "08:00"),
       equipment: ["forklift"],
@@ -134,7 +136,7 @@ test "an outage keeps requests out of a day that's opened later, until it's lift
 
 test "an offer keeps clear of outages that overlap" {
   with_server(() => {
-    (tower, ann) = open_airstrip()
+    (tower, ann, _) = open_airstrip(mixed_stands)
     id = book(ann, arrival("tents", :large, 3_000, "08:00"), "stand 1 08:00-09:00")
     for (from, until) in [("09:00", "11:00"), ("10:00", "12:00")] {
       expect report_outage(tower, stand_out(1, from, until)).status() == 201
@@ -148,7 +150,7 @@ test "an offer keeps clear of outages that overlap" {
 test "an extra plane isn't guessed to be on a stand while that's out" {
   from = each("05:00", "05:30")
   with_server(() => {
-    (tower, ann) = open_airstrip()
+    (tower, ann, _) = open_airstrip(mixed_stands)
     first = book(ann, arrival("tents", :small, 500, "06:00"), "stand 3 06:00-06:15")
     second = book(ann, arrival("tents", :small, 500, "06:15"), "stand 3 06:15-06:30")
     for id in [first, second] { expect scenes.report(ann, id, :landed).status() == 200 }

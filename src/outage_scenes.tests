@@ -1,36 +1,11 @@
-// The airstrip on which the owner's cases about outages are set, and helpers for them.
+// Helpers for the tests of outages.
 import json
 import time
 import server/scenarios { Reply, TestClient }
-import ./airstrip { Aircraft, Crew, Stand }
+import ./airstrip { Aircraft }
 import ./booking { Arrival }
 import ./outage_routes { OutageForm }
-import ./scenes { at, coordinator, new_agency, request_arrival, today, tomorrow, wait_until }
-
-pub fn open_day(tower: TestClient, date: Str) {
-  stands = Aircraft.all.map(size => Stand { number: 3 - size.rank, largest: size }).reversed()
-  crews = [
-    Crew { name: "red", kg_per_hour: 6_000, equipment: ["forklift"] },
-    Crew { name: "blue", kg_per_hour: 6_000 },
-  ]
-
-  hours = json.object().put("opens", "{date}T06:00:00Z").put("closes", "{date}T18:00:00Z")
-  form = hours.put("stands", stands).put("crews", crews).finish()
-  expect tower.put("/days/{date}", form).status() == 200
-}
-
-// Opens today and tomorrow, and returns the coordinator and an agency at 05:00.
-pub fn open_airstrip() -> (TestClient, TestClient) {
-  wait_until("05:00")
-  tower = coordinator()
-  for date in [today, tomorrow] { open_day(tower, date) }
-  for (kind, priority) in [("tents", "routine"), ("water", "important"), ("blood", "critical")] {
-    ranking = json.object().put("priority", priority).finish()
-    expect tower.put("/cargo/{kind}", ranking).status() == 200
-  }
-
-  (tower, new_agency("ann"))
-}
+import ./scenes { at, request_arrival, today, tomorrow }
 
 // A flight for today, whose callsign is its cargo in capitals.
 pub fn arrival(cargo: Str, aircraft: Aircraft, kg: Int, from: Str, latest: Str? = none) -> Arrival {

@@ -1,7 +1,7 @@
 import server/scenarios
 import ./booking { Arrival }
 import ./scenes {
-  accept, arrival, at, book_at, open_airstrip, open_day, report, request_arrival, today, tomorrow,
+  accept, arrival, at, book_at, equal_stands, open_airstrip, report, request_arrival, today,
   wait_until, with_server,
 }
 
@@ -9,7 +9,7 @@ with scenarios
 
 test "nobody is given the stand of a plane that's overdue, until it leaves" {
   with_server(() => {
-    (tower, ann, bo) = open_airstrip()
+    (tower, ann, bo) = open_airstrip(equal_stands)
     late = book_at(ann, "tents", "10:30")
     expect report(ann, late, :airborne).status() == 200
     wait_until("11:40")
@@ -23,7 +23,7 @@ test "nobody is given the stand of a plane that's overdue, until it leaves" {
 
 test "a plane that lands early blocks its stand until its booking begins" {
   with_server(() => {
-    (tower, ann, bo) = open_airstrip()
+    (tower, ann, bo) = open_airstrip(equal_stands)
     expect report(tower, book_at(ann, "tents", "14:00"), :landed).status() == 200
     expect request_arrival(bo, arrival("tents", "11:00")).int_at("booking.stand") == 2
     wait_until("14:00")
@@ -33,8 +33,7 @@ test "a plane that lands early blocks its stand until its booking begins" {
 
 test "a plane that's stuck overnight blocks its stand the next day" {
   with_server(() => {
-    (tower, ann, bo) = open_airstrip()
-    open_day(tower, tomorrow)
+    (tower, ann, bo) = open_airstrip(equal_stands)
     expect report(tower, book_at(ann, "tents", "10:30"), :landed).status() == 200
     noon = at("12:00") + 24h
     next_day = Arrival { ..arrival("tents", "12:00"), date: time.date(noon), land_by: none }
@@ -47,7 +46,7 @@ test "a plane that's stuck overnight blocks its stand the next day" {
 
 test "an offer of a stand that has since been blocked has to be renewed" {
   with_server(() => {
-    (tower, ann, bo) = open_airstrip()
+    (tower, ann, bo) = open_airstrip(equal_stands)
     (_, stuck) = (book_at(bo, "tents", "10:30"), book_at(bo, "tents", "10:35"))
     (id, _) = (book_at(ann, "tents", "15:00"), book_at(bo, "blood", "15:00"))
     expect report(tower, stuck, :landed).int_at("booking.stand") == 2
@@ -60,7 +59,7 @@ test "an offer of a stand that has since been blocked has to be renewed" {
 
 test "each extra plane blocks the lowest of equal stands, and takes no booking away" {
   with_server(() => {
-    (tower, ann, _) = open_airstrip()
+    (tower, ann, _) = open_airstrip(equal_stands)
     ids = ["10:30", "12:00", "13:30", "15:00"].map(landing => book_at(ann, "tents", landing))
     beside = request_arrival(ann, arrival("tents", "10:35"))
     expect beside.int_at("booking.stand") == 2
@@ -75,7 +74,7 @@ test "each extra plane blocks the lowest of equal stands, and takes no booking a
 
 test "an extra plane isn't put on a stand that has a plane, or is blocked already" {
   with_server(() => {
-    (tower, ann, _) = open_airstrip()
+    (tower, ann, _) = open_airstrip(equal_stands)
     ids = ["10:30", "12:00"].map(landing => book_at(ann, "tents", landing))
     is_overdue = each(false, true)
     beside = book_at(ann, "tents", "10:35")

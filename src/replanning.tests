@@ -4,10 +4,12 @@ import server/scenarios { Reply, TestClient, kill, start }
 import ./booking { Arrival }
 import ./outage_routes { OutageForm }
 import ./outage_scenes {
-  arrival, book, crew_out, lift_outage, open_airstrip, report_outage, runway_out, stand_out,
-  standing_of,
+  arrival, book, crew_out, lift_outage, report_outage, runway_out, stand_out, standing_of,
 }
-import ./scenes { accept, at, report, request_arrival, status_of, today, wait_until, with_server }
+import ./scenes {
+  accept, at, mixed_stands, open_airstrip, report, request_arrival, status_of, today, tomorrow,
+  wait_until, with_server,
+}
 
 with scenarios
 
@@ -19,7 +21,7 @@ fn expect_impact(outage: Reply, displaced: [Text], at_risk: [Text]) {
 
 test "a flight on a flooded stand is told why, and can accept another after a restart" {
   with_server(() => {
-    (tower, ann) = open_airstrip()
+    (tower, ann, _) = open_airstrip(mixed_stands)
     id = book(ann, arrival("tents", :medium, 6_000, "08:00"), "stand 2 08:00-09:20")
     outage = report_outage(tower, stand_out(2, "07:02", "11:58"))
     expect_impact(outage, displaced: [id], at_risk: [])
@@ -41,27 +43,27 @@ test "a flight on a flooded stand is told why, and can accept another after a re
   })
 }
 
-// Returns the blood, the water and the tents.
+// Returns the blood, the rice and the tents.
 fn book_a_morning(agency: TestClient) -> (Text, Text, Text) {
   (
     book(agency, arrival("blood", :medium, 3_000, "08:00", "08:30"), "stand 2 08:00-08:50"),
-    book(agency, arrival("water", :large, 3_000, "08:10", "10:00"), "stand 1 08:10-09:10"),
+    book(agency, arrival("rice", :large, 3_000, "08:10", "10:00"), "stand 1 08:10-09:10"),
     book(agency, arrival("tents", :large, 6_000, "09:10", "09:10"), "stand 1 09:10-10:40"),
   )
 }
 
 test "a replanned flight displaces a less urgent one, which then takes its turn" {
   with_server(() => {
-    (tower, ann) = open_airstrip()
-    (blood, water, tents) = book_a_morning(ann)
+    (tower, ann, _) = open_airstrip(mixed_stands)
+    (blood, rice, tents) = book_a_morning(ann)
     outage = report_outage(tower, stand_out(2, "06:00", "18:00"))
-    expect_impact(outage, displaced: [blood, water, tents], at_risk: [])
+    expect_impact(outage, displaced: [blood, rice, tents], at_risk: [])
     expect standing_of(ann, blood) == "offered stand 1 08:00-08:50"
-    expect standing_of(ann, water) == "offered stand 1 08:50-09:50"
+    expect standing_of(ann, rice) == "offered stand 1 08:50-09:50"
     expect standing_of(ann, tents) == "offered stand 1 09:50-11:20, late"
 
     expect ann.get("/flights/{blood}").text_at("displacements.0.by_outage") == outage.text_at("id")
-    for (winner, callsign, loser) in [(blood, "BLOOD", water), (water, "WATER", tents)] {
+    for (winner, callsign, loser) in [(blood, "BLOOD", rice), (rice, "RICE", tents)] {
       expect ann.get("/flights/{winner}").json_at("displaced") == json.encode([loser])
       flight = ann.get("/flights/{loser}")
       expect flight.text_at("displacements.0.by_flight") == winner
@@ -73,12 +75,12 @@ test "a replanned flight displaces a less urgent one, which then takes its turn"
 
 test "a replanned flight gets a late offer if an airborne one is in its way" {
   with_server(() => {
-    (tower, ann) = open_airstrip()
-    (blood, water, tents) = book_a_morning(ann)
-    expect report(ann, water, :airborne).status() == 200
+    (tower, ann, _) = open_airstrip(mixed_stands)
+    (blood, rice, tents) = book_a_morning(ann)
+    expect report(ann, rice, :airborne).status() == 200
     expect_impact(report_outage(tower, stand_out(2, "06:00", "18:00")), [blood], at_risk: [])
     expect standing_of(ann, blood) == "offered stand 1 10:40-11:30, late"
-    expect standing_of(ann, water) == "airborne stand 1 08:10-09:10"
+    expect standing_of(ann, rice) == "airborne stand 1 08:10-09:10"
     expect standing_of(ann, tents) == "booked stand 1 09:10-10:40"
   })
 }
@@ -90,7 +92,7 @@ fn risks_on_schedule(client: TestClient) -> List<Text> {
 
 test "an airborne flight keeps its booking, and is at risk until the outage is lifted" {
   with_server(() => {
-    (tower, ann) = open_airstrip()
+    (tower, ann, _) = open_airstrip(mixed_stands)
     (blood, _, _) = book_a_morning(ann)
     expect report(ann, blood, :airborne).status() == 200
     outage = report_outage(tower, stand_out(2, "06:00", "18:00"))
@@ -107,7 +109,7 @@ test "an airborne flight keeps its booking, and is at risk until the outage is l
 
 test "flights that have landed or were due to take off are at risk until they or the outage end" {
   with_server(() => {
-    (tower, ann) = open_airstrip()
+    (tower, ann, _) = open_airstrip(mixed_stands)
     far = Arrival { ..arrival("tents", :small, 500, "09:00"), flight_minutes: 120 }
     due = book(ann, far, "stand 3 09:00-09:15")
     waiting = book(ann, Arrival { ..far, land_from: at("09:15") }, "stand 3 09:15-09:30")
@@ -127,7 +129,7 @@ test "flights that have landed or were due to take off are at risk until they or
 
 test "the most urgent flight is first to be offered another day, and lifting moves nobody back" {
   with_server(() => {
-    (tower, ann) = open_airstrip()
+    (tower, ann, _) = open_airstrip(mixed_stands)
     pallets = Arrival { ..arrival("tents", :large, 6_000, "08:00"), equipment: ["forklift"] }
     tents = book(ann, pallets, "stand 1 08:00-09:30")
     urgent = Arrival { ..arrival("blood", :large, 3_000, "10:00"), equipment: ["forklift"] }
@@ -150,7 +152,7 @@ test "the most urgent flight is first to be offered another day, and lifting mov
 test "an offer is lost to an outage as a booking is, unless it has lapsed" {
   has_lapsed = each(false, true)
   with_server(() => {
-    (tower, ann) = open_airstrip()
+    (tower, ann, _) = open_airstrip(mixed_stands)
     id = book(ann, arrival("tents", :medium, 6_000, "08:00"), "stand 2 08:00-09:20")
     expect_impact(report_outage(tower, stand_out(2, "06:00", "12:00")), [id], at_risk: [])
     if has_lapsed { wait_until("08:00") }
@@ -169,7 +171,7 @@ test "an offer is lost to an outage as a booking is, unless it has lapsed" {
 test "a replanned flight displaces nobody for a slot that it would have no time to accept" {
   now = each("07:59", "08:01")
   with_server(() => {
-    (tower, ann) = open_airstrip()
+    (tower, ann, _) = open_airstrip(mixed_stands)
     _ = book(ann, arrival("tents", :medium, 500, "08:00"), "stand 2 08:00-08:25")
     tents = book(ann, arrival("tents", :large, 6_000, "08:40"), "stand 1 08:40-10:10")
     urgent = Arrival { ..arrival("blood", :medium, 3_000, "08:25"), unloaded_by: at("09:10") }
@@ -188,7 +190,7 @@ test "a replanned flight displaces nobody for a slot that it would have no time 
 
 test "a flight that joins the turns goes before an equally urgent one that asked later" {
   with_server(() => {
-    (tower, ann) = open_airstrip()
+    (tower, ann, _) = open_airstrip(mixed_stands)
     first = book(ann, arrival("tents", :large, 3_000, "08:30"), "stand 1 08:30-09:30")
     blood = book(ann, arrival("blood", :medium, 500, "08:45", "08:45"), "stand 2 08:45-09:10")
     second = book(ann, arrival("tents", :medium, 500, "09:30"), "stand 2 09:30-09:55")
@@ -201,26 +203,26 @@ test "a flight that joins the turns goes before an equally urgent one that asked
 
 test "a flight that had no offer at its turn gets the room that a later turn frees" {
   with_server(() => {
-    (tower, ann) = open_airstrip()
+    (tower, ann, _) = open_airstrip(mixed_stands)
     closure = OutageForm { ..runway_out("12:00", "18:00"), until: at("18:00") + 24h }
     expect_impact(report_outage(tower, closure), displaced: [], at_risk: [])
     blood = book(ann, arrival("blood", :medium, 500, "06:00", "06:00"), "stand 2 06:00-06:25")
     tents = book(ann, arrival("tents", :large, 30_000, "06:25"), "stand 1 06:25-11:55")
-    water = book(ann, arrival("water", :medium, 500, "09:00", "09:00"), "stand 2 09:00-09:25")
+    rice = book(ann, arrival("rice", :medium, 500, "09:00", "09:00"), "stand 2 09:00-09:25")
 
     // It's too late for the blood to make its deadline, so it can't displace the tents itself.
     wait_until("05:44")
     outage = report_outage(tower, stand_out(2, "06:00", "18:00"))
-    expect_impact(outage, displaced: [blood, water, tents], at_risk: [])
+    expect_impact(outage, displaced: [blood, rice, tents], at_risk: [])
     expect standing_of(ann, blood) == "offered stand 1 06:15-06:40, late"
-    expect standing_of(ann, water) == "offered stand 1 09:00-09:25"
+    expect standing_of(ann, rice) == "offered stand 1 09:00-09:25"
     expect standing_of(ann, tents) == "displaced"
   })
 }
 
 test "a flight that makes way twice for the same one is listed by it once" {
   with_server(() => {
-    (tower, ann) = open_airstrip()
+    (tower, ann, _) = open_airstrip(mixed_stands)
     expect report_outage(tower, runway_out("10:00", "11:00")).status() == 201
     tents = book(ann, arrival("tents", :large, 3_000, "08:30"), "stand 1 08:30-09:30")
     blood = book(ann, arrival("blood", :large, 3_000, "08:00", "09:00"), "stand 1 08:00-09:00")
@@ -233,11 +235,11 @@ test "a flight that makes way twice for the same one is listed by it once" {
 
 test "when a take-off, a request and an outage come at once, only a plane in the air is at risk" {
   with_server(() => {
-    (tower, ann) = open_airstrip()
+    (tower, ann, _) = open_airstrip(mixed_stands)
     id = book(ann, arrival("tents", :medium, 6_000, "08:00"), "stand 2 08:00-09:20")
     replies = simulate(only: [], () => tasks.map_index(3, i => match i {
       0 => report(ann, id, :airborne)
-      1 => request_arrival(ann, arrival("water", :medium, 500, "12:00"))
+      1 => request_arrival(ann, arrival("rice", :medium, 500, "12:00"))
       else => report_outage(tower, stand_out(2, "06:00", "18:00"))
     }))
 
@@ -251,19 +253,19 @@ test "when a take-off, a request and an outage come at once, only a plane in the
 test "whatever fails, an outage and its replanning are saved together, and only once" {
   set_time_limit(120s)
   with_server(() => {
-    (tower, ann) = open_airstrip()
-    (blood, water, tents) = book_a_morning(ann)
+    (tower, ann, _) = open_airstrip(mixed_stands)
+    (blood, rice, tents) = book_a_morning(ann)
     (retrying, flood) =
       (tower.with_header("idempotency-key", "flood"), stand_out(2, "06:00", "18:00"))
     first = simulate(() => report_outage(retrying, flood))
 
     is_saved = ann.get("/outages").int_at("items.size") == 1
     if first.end is :status(201) { expect is_saved }
-    for id in [blood, water, tents] {
+    for id in [blood, rice, tents] {
       expect status_of(ann, id) == if is_saved { "offered" } else { "booked" }
     }
 
-    expect_impact(report_outage(retrying, flood), displaced: [blood, water, tents], at_risk: [])
+    expect_impact(report_outage(retrying, flood), displaced: [blood, rice, tents], at_risk: [])
     expect ann.get("/outages").int_at("items.size") == 1
   })
 }

@@ -2,12 +2,12 @@
 import json
 import server/scenarios { TestClient }
 import ./flight { Report }
-import ./one_stand_scenes { large, large_stand, open_airstrip, red_crew, small }
+import ./one_stand_scenes { large, small }
 import ./outage_routes { OutageForm }
 import ./outage_scenes {
   book, crew_out, lift_outage, report_outage, runway_out, stand_out, standing_of,
 }
-import ./scenes { at, new_agency, report, today, wait_until, with_server }
+import ./scenes { at, day_form, one_stand, open_airstrip, report, today, wait_until, with_server }
 
 with scenarios
 
@@ -19,7 +19,7 @@ test "a take-off into an outage is refused, until that's lifted" {
   )
 
   with_server(() => {
-    (tower, ann) = open_airstrip()
+    (tower, ann, _) = open_airstrip(one_stand)
     id = book(ann, large("tents", "08:00"), "stand 1 08:00-09:30")
     wait_until("07:01")
     outage = report_outage(tower, form)
@@ -39,11 +39,11 @@ test "a take-off into an outage is refused, until that's lifted" {
 test "a flight that's at risk gets a take-off's other refusals first, and takes other reports" {
   news: Report = each(:landed, :diverted, :canceled)
   with_server(() => {
-    (tower, ann) = open_airstrip()
+    (tower, ann, bo) = open_airstrip(one_stand)
     id = book(ann, large("tents", "08:00"), "stand 1 08:00-09:30")
     wait_until("09:30")
     expect report_outage(tower, runway_out("07:00", "12:00")).text_at("at_risk.0") == id
-    expect report(new_agency("bo"), id, :airborne).status() == 403
+    expect report(bo, id, :airborne).status() == 403
     expect report(ann, id, :airborne).text_at("error") == "slot_over"
     expect report(ann, id, news).status() == 200
     expect report(ann, id, :airborne).text_at("error") == "wrong_status"
@@ -61,7 +61,7 @@ fn risked_by(tower: TestClient, form: OutageForm) -> List<Text> {
 
 test "a late plane is at risk if the runway closes before its day does, until it lands" {
   with_server(() => {
-    (tower, ann) = open_airstrip()
+    (tower, ann, _) = open_airstrip(one_stand)
     id = book(ann, small("tents", 6_000, "08:00"), "stand 1 08:00-09:10")
     expect report(ann, id, :airborne).status() == 200
     wait_until("08:05")
@@ -79,7 +79,7 @@ test "a late plane is at risk if the runway closes before its day does, until it
 
 test "a late plane that's still booked isn't at risk, but can't take off" {
   with_server(() => {
-    (tower, ann) = open_airstrip()
+    (tower, ann, _) = open_airstrip(one_stand)
     id = book(ann, small("tents", 6_000, "08:00"), "stand 1 08:00-09:10")
     wait_until("08:05")
     expect risked_by(tower, runway_out("08:05", "09:00")).is_empty() and not shows_risk(ann, id)
@@ -90,7 +90,7 @@ test "a late plane that's still booked isn't at risk, but can't take off" {
 
 test "a plane is late from the end of its landing until its day closes, by the day's hours now" {
   with_server(() => {
-    (tower, ann) = open_airstrip()
+    (tower, ann, _) = open_airstrip(one_stand)
     id = book(ann, small("tents", 6_000, "08:00"), "stand 1 08:00-09:10")
     expect report(ann, id, :airborne).status() == 200
     expect risked_by(tower, runway_out("17:55", "20:00")).is_empty()
@@ -99,15 +99,14 @@ test "a plane is late from the end of its landing until its day closes, by the d
       expect shows_risk(ann, id) == (clock is "08:05" | "17:59")
     }
 
-    hours = json.object().put("opens", at("06:00")).put("closes", at("19:00"))
-    form = hours.put("stands", [large_stand]).put("crews", [red_crew]).finish()
+    form = day_form("{today}T06:00:00Z", "{today}T19:00:00Z", one_stand)
     expect tower.put("/days/{today}", form).status() == 200 and shows_risk(ann, id)
   })
 }
 
 test "an outage's reply lists late planes among the others, once each and by their landings" {
   with_server(() => {
-    (tower, ann) = open_airstrip()
+    (tower, ann, _) = open_airstrip(one_stand)
     on_time = book(ann, small("tents", 500, "09:00"), "stand 1 09:00-09:15")
     late_and_met = book(ann, small("tents", 500, "08:15"), "stand 1 08:15-08:30")
     late = book(ann, small("tents", 500, "08:00"), "stand 1 08:00-08:15")

@@ -2,7 +2,7 @@
 import json
 import time
 import server/scenarios { Reply, TestClient, anonymous, as_user }
-import ./airstrip { Crew, Stand }
+import ./airstrip { Aircraft, Crew, Stand }
 import ./booking { Arrival }
 import ./flight { Report }
 import ./main
@@ -41,35 +41,61 @@ pub fn new_agency(name: Str) -> TestClient {
   log_in(name)
 }
 
-// Three stands for any plane, and three crews that each unload 6,000 kg an hour. Only the red crew
-// has a forklift.
-pub fn day_form(opens: Str, closes: Str) -> Text {
-  stands = [1, 2, 3].map(number => Stand { number, largest: :large })
-  crews = [
-    Crew { name: "red", kg_per_hour: 6_000, equipment: ["forklift"] },
-    Crew { name: "green", kg_per_hour: 6_000 },
-    Crew { name: "blue", kg_per_hour: 6_000 },
-  ]
+pub data Airstrip { stands: List<Stand>, crews: List<Crew> }
 
-  hours = json.object().put("opens", opens).put("closes", closes)
-  hours.put("stands", stands).put("crews", crews).finish()
+// The stands are numbered from 1.
+pub fn stands_of(sizes: [Aircraft]) -> List<Stand> {
+  List.filled_by(sizes.size, i => Stand { number: i + 1, largest: sizes[i] })
 }
 
-// Opens today from 06:00 to 18:00. Returns the coordinator, and the agencies Ann and Bo.
-pub fn open_airstrip(clock: Str = "09:00") -> (TestClient, TestClient, TestClient) {
-  wait_until(clock)
+// Each crew unloads 6,000 kg an hour, and only this one has a forklift.
+pub const red = Crew { name: "red", kg_per_hour: 6_000, equipment: ["forklift"] }
+const green = Crew { name: "green", kg_per_hour: 6_000 }
+const blue = Crew { name: "blue", kg_per_hour: 6_000 }
+
+pub const one_stand = Airstrip { stands: stands_of([:large]), crews: [red] }
+
+pub const mixed_stands = Airstrip {
+  stands: stands_of([:large, :medium, :small]),
+  crews: [red, blue],
+}
+
+pub const equal_stands = Airstrip {
+  stands: stands_of([:large, :large, :large]),
+  crews: [red, green, blue],
+}
+
+pub fn day_form(opens: Str, closes: Str, airstrip: Airstrip = equal_stands) -> Text {
+  hours = json.object().put("opens", opens).put("closes", closes)
+  hours.put("stands", airstrip.stands).put("crews", airstrip.crews).finish()
+}
+
+// Opens that date from 06:00 to 18:00.
+pub fn open_day(tower: TestClient, date: Str, airstrip: Airstrip) {
+  form = day_form("{date}T06:00:00Z", "{date}T18:00:00Z", airstrip)
+  expect tower.put("/days/{date}", form).status() == 200
+}
+
+// Opens those dates, and ranks four kinds of cargo. Returns the coordinator and the agencies Ann
+// and Bo, just after 05:00.
+pub fn open_airstrip(
+  airstrip: Airstrip,
+  dates: [Str] = [today, tomorrow],
+) -> (TestClient, TestClient, TestClient) {
+  wait_until("05:00")
   tower = coordinator()
-  open_day(tower, today)
-  for (kind, priority) in [("tents", "routine"), ("water", "urgent"), ("blood", "critical")] {
-    expect tower.put("/cargo/{kind}", json.object().put("priority", priority).finish()).status()
-      == 200
+  for date in dates { open_day(tower, date, airstrip) }
+  for (kind, priority) in [
+    ("tents", "routine"),
+    ("rice", "important"),
+    ("water", "urgent"),
+    ("blood", "critical"),
+  ] {
+    ranking = json.object().put("priority", priority).finish()
+    expect tower.put("/cargo/{kind}", ranking).status() == 200
   }
 
   (tower, new_agency("ann"), new_agency("bo"))
-}
-
-pub fn open_day(tower: TestClient, date: Str) {
-  expect tower.put("/days/{date}", day_form("{date}T06:00:00Z", "{date}T18:00:00Z")).status() == 200
 }
 
 // A small plane, an hour away, that has to land at just that time. It stays for 70 minutes.

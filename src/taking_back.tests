@@ -1,32 +1,21 @@
-// Taking back a take-off that was reported by mistake, on the airstrip of the owner's cases.
-import json
+// Taking back a take-off that was reported by mistake.
 import tasks
 import server/scenarios { TestClient, kill, start }
-import ./airstrip { Crew, Stand }
 import ./booking { Arrival }
 import ./outage_scenes {
   arrival, book, crew_out, lift_outage, report_outage, runway_out, stand_out, standing_of,
 }
 import ./scenes {
-  at, coordinator, new_agency, report, request_arrival, status_of, today, wait_until, with_server,
+  log_in, one_stand, open_airstrip, report, request_arrival, status_of, today, wait_until,
+  with_server,
 }
 
 with scenarios
 
-// Opens today with one stand and one crew, and has some tents reported airborne at 05:00, two hours
-// before they're due to take off. Returns the coordinator, their agency and their id.
+// Has some tents reported airborne at 05:00, two hours before they're due to take off. Returns
+// the coordinator, their agency and their id.
 fn report_by_mistake() -> (TestClient, TestClient, Text) {
-  wait_until("05:00")
-  tower = coordinator()
-  hours = json.object().put("opens", at("06:00")).put("closes", at("18:00"))
-  form = hours
-    .put("stands", [Stand { number: 1, largest: :large }])
-    .put("crews", [Crew { name: "red", kg_per_hour: 6_000 }])
-  expect tower.put("/days/{today}", form.finish()).status() == 200
-  expect tower.put("/cargo/tents", `{"priority":"routine"}`).status() == 200
-  expect tower.put("/cargo/blood", `{"priority":"critical"}`).status() == 200
-
-  ann = new_agency("ann")
+  (tower, ann, _) = open_airstrip(one_stand)
   tents = Arrival { ..arrival("tents", :large, 6_000, "08:00"), flight_minutes: 60 }
   id = book(ann, tents, "stand 1 08:00-09:30")
   expect report(ann, id, :airborne).status() == 200
@@ -106,7 +95,7 @@ test "nobody takes back a take-off from the moment that it's due" {
 test "an agency can't take back another's take-off" {
   with_server(() => {
     (_, ann, id) = report_by_mistake()
-    expect report(new_agency("bo"), id, :booked).status() == 403
+    expect report(log_in("bo"), id, :booked).status() == 403
     expect status_of(ann, id) == "airborne"
   })
 }

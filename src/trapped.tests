@@ -1,11 +1,14 @@
 // Planes that have landed, and can't leave on time because the runway is out.
 import server/scenarios { TestClient }
-import ./one_stand_scenes { large, open_airstrip, small }
+import ./one_stand_scenes { large, small }
 import ./outage_routes { OutageForm }
 import ./outage_scenes {
   book, crew_out, lift_outage, report_outage, runway_out, stand_out, standing_of,
 }
-import ./scenes { accept, at, report, request_arrival, today, tomorrow, wait_until, with_server }
+import ./scenes {
+  accept, at, one_stand, open_airstrip, report, request_arrival, today, tomorrow, wait_until,
+  with_server,
+}
 
 with scenarios
 
@@ -16,7 +19,7 @@ fn blocked_on(client: TestClient, date: Str) -> Text {
 // Has a plane that's to leave at 09:15 reported landed at 08:30. Returns the coordinator, its
 // agency and its id.
 fn land_a_plane() -> (TestClient, TestClient, Text) {
-  (tower, ann) = open_airstrip()
+  (tower, ann, _) = open_airstrip(one_stand)
   id = book(ann, large("tents", "08:00"), "stand 1 08:00-09:30")
   wait_until("08:30")
   expect report(ann, id, :landed).status() == 200
