@@ -1,10 +1,9 @@
 import tasks
 import server/scenarios
 import ./airstrip { Crew }
-import ./one_stand_scenes { large }
 import ./scenes {
-  Airstrip, arrival, at, day_form, equal_stands, one_stand, open_airstrip, request_arrival, today,
-  wait_until, with_server,
+  Airstrip, arrival, at, day_form, equal_stands, landing_at, one_stand, open_airstrip,
+  request_arrival, today, wait_until, with_server,
 }
 
 with scenarios
@@ -12,7 +11,7 @@ with scenarios
 test "a landing, a stand, unloading and a departure are booked together" {
   with_server(() => {
     (_, ann, bo) = open_airstrip(equal_stands)
-    pallets = Arrival { ..arrival("tents", "12:00"), aircraft: :large, equipment: ["forklift"] }
+    pallets = Arrival { ..landing_at("tents", "12:00"), aircraft: :large, equipment: ["forklift"] }
     flight = bo.get("/flights/{request_arrival(ann, pallets).text_at("id")}")
     expect flight.text_at("agency") == "ann" and flight.text_at("booking.crew") == "red"
     for (part, start, end) in [
@@ -31,7 +30,7 @@ test "no landing is sooner than the plane can get there" {
   with_server(() => {
     (_, ann, _) = open_airstrip(equal_stands)
     wait_until("09:00")
-    flight = request_arrival(ann, Arrival { ..arrival("tents", "06:00"), land_by: none })
+    flight = request_arrival(ann, Arrival { ..landing_at("tents", "06:00"), land_by: none })
     expect flight.text_at("booking.landing.start") == "{today}T10:05:00Z"
   })
 }
@@ -40,7 +39,7 @@ test "a refusal says what was wrong" {
   with_server(() => {
     (_, ann, _) = open_airstrip(equal_stands, dates: [today])
     wait_until("09:00")
-    noon = arrival("tents", "12:00")
+    noon = landing_at("tents", "12:00")
     expect request_arrival(ann, noon).status() == 201
     for (wanted, code) in [
       (Arrival { ..noon, cargo: "pianos" }, "unknown_cargo"),
@@ -48,8 +47,8 @@ test "a refusal says what was wrong" {
       (Arrival { ..noon, equipment: ["crane"] }, "no_crew"),
       (Arrival { ..noon, unloaded_by: at("13:04") }, "no_time"),
       (Arrival { ..noon, land_from: time.parse("9999-12-31T23:59:59Z") }, "no_time"),
-      (arrival("tents", "17:00"), "no_time"),
-      (arrival("tents", "08:00"), "no_time"),
+      (landing_at("tents", "17:00"), "no_time"),
+      (landing_at("tents", "08:00"), "no_time"),
       (noon, "no_room"),
     ] {
       expect request_arrival(ann, wanted).text_at("error") == code
@@ -62,7 +61,7 @@ test "a plane that no stand can take is refused" {
     (tower, ann, _) = open_airstrip(equal_stands)
     form = day_form("{today}T06:00:00Z", "{today}T18:00:00Z")
     expect tower.put("/days/{today}", form.replace(`:"large"`, `:"medium"`)).status() == 200
-    large = Arrival { ..arrival("blood", "12:00"), aircraft: :large }
+    large = Arrival { ..landing_at("blood", "12:00"), aircraft: :large }
     expect request_arrival(ann, large).text_at("error") == "no_stand"
   })
 }
@@ -75,14 +74,15 @@ test "equipment that a crew lists twice counts once" {
     ]
 
     (_, ann, _) = open_airstrip(Airstrip { ..one_stand, crews })
-    expect request_arrival(ann, large("tents", "08:00")).text_at("booking.crew") == "a"
+    expect request_arrival(ann, arrival("tents", :large, 6_000, "08:00")).text_at("booking.crew")
+      == "a"
   })
 }
 
 test "when five planes ask at once for the same half hour, three get stands" {
   with_server(() => {
     (_, ann, bo) = open_airstrip(equal_stands)
-    wanted = Arrival { ..arrival("tents", "12:00"), land_by: at("12:30") }
+    wanted = Arrival { ..landing_at("tents", "12:00"), land_by: at("12:30") }
     replies = simulate(only: [], () => {
       tasks.map_index(5, i => request_arrival(if i % 2 == 0 { ann } else { bo }, wanted))
     })

@@ -1,12 +1,11 @@
 import json
 import tasks
-import time
 import server/scenarios { Reply, TestClient }
-import ./airstrip { Aircraft, Crew }
+import ./airstrip { Crew }
 import ./booking { Arrival }
 import ./scenes {
-  Airstrip, arrival, at, book_at, equal_stands, open_airstrip, red, report, request_arrival,
-  stands_of, status_of, today, wait_until, with_server,
+  Airstrip, at, book_at, clock_at, equal_stands, landing_at, nearby, open_airstrip, red, report,
+  request_arrival, stands_of, status_of, today, wait_until, with_server,
 }
 
 with scenarios
@@ -17,7 +16,7 @@ test "urgent cargo takes one of three full stands, and that flight is told why" 
     ids = ["12:00", "12:05", "12:10"].map(landing => book_at(ann, "tents", landing))
     expect report(ann, ids[0], :airborne).status() == 200
 
-    urgent = request_arrival(bo, Arrival { ..arrival("blood", "12:30"), callsign: "MED 7" })
+    urgent = request_arrival(bo, Arrival { ..landing_at("blood", "12:30"), callsign: "MED 7" })
     expect ids.map(id => status_of(ann, id)) == ["airborne", "offered", "booked"]
     expect urgent.json_at("displaced") == json.encode([ids[1]])
 
@@ -36,7 +35,7 @@ test "an airborne flight keeps its slot, as does one of equal or higher priority
     expect report(ann, book_at(ann, "tents", "12:00"), :airborne).status() == 200
     _ = (book_at(ann, "water", "14:00"), book_at(ann, "blood", "16:00"))
     for landing in ["12:00", "14:00", "16:00"] {
-      expect request_arrival(bo, arrival("water", landing)).text_at("error") == "no_room"
+      expect request_arrival(bo, landing_at("water", landing)).text_at("error") == "no_room"
     }
   })
 }
@@ -46,9 +45,9 @@ test "a flight that was due to take off is safe, even if nobody has reported it"
     (_, ann, bo) = open_airstrip(equal_stands)
     _ = (book_at(ann, "tents", "12:00"), book_at(ann, "tents", "12:05"))
     wait_until("11:00")
-    nearby = Arrival { ..arrival("blood", "12:00"), flight_minutes: 30 }
-    expect request_arrival(bo, nearby).text_at("error") == "no_room"
-    expect request_arrival(bo, arrival("blood", "12:05")).int_at("displaced.size") == 1
+    close = Arrival { ..landing_at("blood", "12:00"), flight_minutes: 30 }
+    expect request_arrival(bo, close).text_at("error") == "no_room"
+    expect request_arrival(bo, landing_at("blood", "12:05")).int_at("displaced.size") == 1
   })
 }
 
@@ -57,7 +56,7 @@ test "a new priority protects flights that are already booked" {
     (tower, ann, bo) = open_airstrip(equal_stands)
     _ = book_at(ann, "tents", "12:00")
     expect tower.put("/cargo/tents", `{"priority":"urgent"}`).status() == 200
-    expect request_arrival(bo, arrival("water", "12:00")).text_at("error") == "no_room"
+    expect request_arrival(bo, landing_at("water", "12:00")).text_at("error") == "no_room"
   })
 }
 
@@ -69,7 +68,7 @@ test "when a flight takes off just as an urgent one asks for its slot, only one 
       if i == 0 {
         report(ann, id, :airborne)
       } else {
-        request_arrival(bo, arrival("blood", "12:00"))
+        request_arrival(bo, landing_at("blood", "12:00"))
       }
     }))
 
@@ -84,55 +83,34 @@ test "whatever fails, a booking and its displacement are saved together, and onl
     (_, ann, bo) = open_airstrip(equal_stands)
     id = book_at(ann, "tents", "12:00")
     retrying = bo.with_header("idempotency-key", "blood-1")
-    first = simulate(() => request_arrival(retrying, arrival("blood", "12:00")))
+    first = simulate(() => request_arrival(retrying, landing_at("blood", "12:00")))
 
     is_saved = bo.get("/flights?mine=true").int_at("items.size") == 1
     if first.end is :status(201) { expect is_saved }
     expect status_of(ann, id) == if is_saved { "offered" } else { "booked" }
 
-    expect request_arrival(retrying, arrival("blood", "12:00")).text_at("displaced.0") == id
+    expect request_arrival(retrying, landing_at("blood", "12:00")).text_at("displaced.0") == id
     expect bo.get("/flights").int_at("items.size") == 2
   })
 }
 
 const two_stands = Airstrip { stands: stands_of([:large, :medium]), crews: [red] }
 
-fn tents(aircraft: Aircraft, kg: Int, from: Str) -> Arrival {
-  Arrival {
-    callsign: "AID 1",
-    aircraft,
-    cargo: "tents",
-    kg,
-    flight_minutes: 0,
-    date: time.date(at(from)),
-    land_from: at(from),
-  }
-}
-
 fn blood(from: Str, deadline: Str?) -> Arrival {
-  Arrival {
-    ..tents(:large, 6_000, from),
-    callsign: "MED 7",
-    cargo: "blood",
-    unloaded_by: deadline.map(at),
-  }
-}
-
-fn clock_at(flight: Reply, path: Str) -> Text {
-  flight.text_at(path).trim_prefix("{today}T").trim_suffix(":00Z")
+  Arrival { ..nearby("blood", :large, 6_000, from), unloaded_by: deadline.map(at) }
 }
 
 // Describes the flight's "booking" or its "offer.slot".
-fn visit_in(flight: Reply, slot: Str) -> Text {
+fn timetable_in(flight: Reply, slot: Str) -> Text {
   "lands {clock_at(flight, "{slot}.landing.start")} on {flight.int_at("{slot}.stand")}, "
     + "{flight.text_at("{slot}.crew")} {clock_at(flight, "{slot}.unloading.start")}-"
     + "{clock_at(flight, "{slot}.unloading.end")}, "
     + "leaves {clock_at(flight, "{slot}.departure.start")}"
 }
 
-fn booking_of(flight: Reply) -> Text { visit_in(flight, "booking") }
+fn booking_of(flight: Reply) -> Text { timetable_in(flight, "booking") }
 
-fn offer_to(flight: Reply) -> Text { visit_in(flight, "offer.slot") }
+fn offer_to(flight: Reply) -> Text { timetable_in(flight, "offer.slot") }
 
 // Checks that `urgent` displaced that flight alone, and returns the flight as it is now.
 fn only_displaced(agency: TestClient, flight: Reply, urgent: Reply) -> Reply {
@@ -145,8 +123,8 @@ test "urgent cargo waits on its stand for the runway, if that has it unloaded so
   is_airborne = each(false, true)
   with_server(() => {
     (_, ann, _) = open_airstrip(two_stands)
-    a = request_arrival(ann, tents(:small, 1_000, "07:30"))
-    b = request_arrival(ann, tents(:large, 9_000, "06:45"))
+    a = request_arrival(ann, nearby("tents", :small, 1_000, "07:30"))
+    b = request_arrival(ann, nearby("tents", :large, 9_000, "06:45"))
     expect booking_of(a) == "lands 07:30 on 2, red 07:35-07:45, leaves 07:45"
     expect booking_of(b) == "lands 07:15 on 1, red 07:45-09:15, leaves 09:15"
     if is_airborne {
@@ -167,8 +145,8 @@ test "urgent cargo gets the faster crew, if the flights that stay leave it free"
   with_server(() => {
     slow = Crew { name: "blue", kg_per_hour: 3_000 }
     (_, ann, _) = open_airstrip(Airstrip { ..two_stands, crews: [red, slow] })
-    a = request_arrival(ann, tents(:small, 1_000, "07:30"))
-    b = request_arrival(ann, tents(:medium, 3_000, "07:00"))
+    a = request_arrival(ann, nearby("tents", :small, 1_000, "07:30"))
+    b = request_arrival(ann, nearby("tents", :medium, 3_000, "07:00"))
     expect booking_of(a) == "lands 07:30 on 2, red 07:35-07:45, leaves 07:45"
     expect booking_of(b) == "lands 07:00 on 1, blue 07:10-08:10, leaves 08:10"
 
@@ -183,9 +161,9 @@ test "urgent cargo gets the faster crew, if the flights that stay leave it free"
 test "urgent cargo waits on its stand for a crew, if that has it unloaded sooner" {
   with_server(() => {
     (_, ann, _) = open_airstrip(two_stands)
-    a = request_arrival(ann, tents(:small, 1_000, "06:45"))
-    b = request_arrival(ann, tents(:large, 6_000, "06:00"))
-    c = request_arrival(ann, tents(:medium, 2_000, "07:00"))
+    a = request_arrival(ann, nearby("tents", :small, 1_000, "06:45"))
+    b = request_arrival(ann, nearby("tents", :large, 6_000, "06:00"))
+    c = request_arrival(ann, nearby("tents", :medium, 2_000, "07:00"))
     expect booking_of(a) == "lands 06:45 on 2, red 06:50-07:00, leaves 07:00"
     expect booking_of(b) == "lands 06:30 on 1, red 07:00-08:00, leaves 08:00"
     expect booking_of(c) == "lands 07:50 on 2, red 08:00-08:20, leaves 08:20"
@@ -200,8 +178,8 @@ test "urgent cargo waits on its stand for a crew, if that has it unloaded sooner
 test "urgent cargo with no deadline takes a later slot, and displaces nobody" {
   with_server(() => {
     (_, ann, _) = open_airstrip(two_stands)
-    expect request_arrival(ann, tents(:small, 1_000, "07:30")).status() == 201
-    expect request_arrival(ann, tents(:large, 9_000, "06:45")).status() == 201
+    expect request_arrival(ann, nearby("tents", :small, 1_000, "07:30")).status() == 201
+    expect request_arrival(ann, nearby("tents", :large, 9_000, "06:45")).status() == 201
 
     urgent = request_arrival(ann, blood("06:15", none))
     expect booking_of(urgent) == "lands 09:30 on 1, red 09:45-10:45, leaves 10:45"
@@ -213,7 +191,7 @@ test "a second flight of water isn't displaced while tents could go instead" {
   with_server(() => {
     (_, ann, _) = open_airstrip(two_stands)
     ids = [("water", "06:00"), ("water", "07:00"), ("tents", "08:00")].map(((cargo, from)) => {
-      request_arrival(ann, Arrival { ..tents(:large, 3_000, from), cargo }).text_at("id")
+      request_arrival(ann, nearby(cargo, :large, 3_000, from)).text_at("id")
     })
 
     urgent = request_arrival(ann, blood("06:00", "08:15"))

@@ -1,6 +1,6 @@
 import server/scenarios
 import ./scenes {
-  arrival, book_at, equal_stands, open_airstrip, report, request_arrival, with_server,
+  book_at, equal_stands, landing_at, open_airstrip, report, request_arrival, with_server,
 }
 
 with scenarios
@@ -26,9 +26,9 @@ test "a canceled or diverted flight gives up its slot" {
 
     id = book_at(ann, "tents", "12:00")
     expect report(ann, id, :airborne).status() == 200
-    expect request_arrival(bo, arrival("tents", "12:00")).status() == 409
+    expect request_arrival(bo, landing_at("tents", "12:00")).status() == 409
     expect report(ann, id, :diverted).status() == 200
-    expect request_arrival(bo, arrival("tents", "12:00")).status() == 201
+    expect request_arrival(bo, landing_at("tents", "12:00")).status() == 201
   })
 }
 

@@ -2,14 +2,12 @@
 import json
 import server/scenarios { Reply, TestClient }
 import ./cargo { Name }
-import ./one_stand_scenes { small }
-import ./outage_scenes { runway_out }
-import ./scenes { day_form, one_stand, open_airstrip, report, with_server }
+import ./scenes { arrival, day_form, one_stand, open_airstrip, report, runway_out, with_server }
 
 with scenarios
 
 fn send_callsign(agency: TestClient, callsign: Str) -> Reply {
-  form = json.encode(small("tents", 500, "08:00"))
+  form = json.encode(arrival("tents", :small, 500, "08:00"))
   agency.post("/flights", form.replace(`"TENTS"`, json.quote(callsign)))
 }
 

@@ -7,7 +7,8 @@ import server/scenarios { TestClient }
 import ./booking { Arrival }
 import ./outage_routes { OutageForm }
 import ./scenes {
-  accept, arrival, coordinator, day_form, log_in, new_agency, report, request_arrival, with_server,
+  accept, coordinator, day_form, landing_at, log_in, new_agency, report, request_arrival,
+  with_server,
 }
 
 // This is two hours after the simulated clock starts, since these tests don't wait for `today`.
@@ -16,7 +17,7 @@ const first_landing = time.parse("2027-03-01T11:00:00Z") else panic("that's a ti
 // Has one of the agency's flights displaced by another, and returns its id.
 fn displace_a_flight(agency: TestClient, name: Str, landing: Moment) -> Text {
   tents = Arrival {
-    ..arrival("tents", "12:00"),
+    ..landing_at("tents", "12:00"),
     callsign: name,
     kg: 500,
     date: time.date(landing),

@@ -3,7 +3,7 @@ import server/scenarios { kill, start }
 import ./booking { Arrival }
 import ./samples { day_with, flight_of, visit }
 import ./scenes {
-  accept, arrival, at, book_at, day_form, equal_stands, open_airstrip, open_day, report,
+  accept, at, book_at, day_form, equal_stands, landing_at, open_airstrip, open_day, report,
   request_arrival, status_of, today, tomorrow, wait_until, with_server,
 }
 import ./ticks { Span }
@@ -21,7 +21,7 @@ test "a displaced flight is offered the next free slot, which is kept for it thr
     flight = ann.get("/flights/{id}")
     expect flight.text_at("offer.slot.landing.start") == "{today}T12:05:00Z"
     expect flight.text_at("offer.accept_before") == "{today}T11:05:00Z"
-    expect request_arrival(bo, arrival("tents", "12:05")).text_at("error") == "no_room"
+    expect request_arrival(bo, landing_at("tents", "12:05")).text_at("error") == "no_room"
 
     expect accept(bo, id, 1).status() == 403
     expect accept(ann, id, 1).json_at("booking") == flight.json_at("offer.slot")
@@ -33,7 +33,7 @@ test "the more urgent of two displaced flights gets the earlier offer" {
   with_server(() => {
     (_, ann, bo) = open_airstrip(equal_stands)
     (tents, water) = (book_at(ann, "tents", "12:00"), book_at(ann, "water", "12:05"))
-    _ = request_arrival(bo, Arrival { ..arrival("blood", "12:00"), aircraft: :medium })
+    _ = request_arrival(bo, Arrival { ..landing_at("blood", "12:00"), aircraft: :medium })
     expect ann.get("/flights/{water}").text_at("offer.slot.landing.start") == "{today}T12:10:00Z"
     expect ann.get("/flights/{tents}").text_at("offer.slot.landing.start") == "{today}T12:15:00Z"
   })
@@ -50,8 +50,8 @@ test "an offer leaves half an hour to answer, and then lapses" {
     wait_until("09:35")
     expect status_of(ann, id) == "displaced"
     expect accept(ann, id, 1).text_at("error") == "wrong_status"
-    nearby = request_arrival(bo, Arrival { ..arrival("tents", "10:35"), flight_minutes: 20 })
-    expect nearby.status() == 201
+    close = request_arrival(bo, Arrival { ..landing_at("tents", "10:35"), flight_minutes: 20 })
+    expect close.status() == 201
 
     // The slot is someone else's now, so the offer mustn't come back.
     scenarios.move_clock(-10m)
@@ -64,7 +64,7 @@ test "an offer is late only if it misses a deadline" {
   with_server(() => {
     (_, ann, bo) = open_airstrip(equal_stands)
     tents = Arrival {
-      ..arrival("tents", "12:00"),
+      ..landing_at("tents", "12:00"),
       land_by: at(land_by),
       unloaded_by: at(unloaded_by),
     }
@@ -107,7 +107,7 @@ test "a declined offer frees its slot" {
     id = book_at(ann, "tents", "12:00")
     _ = book_at(bo, "blood", "12:00")
     expect report(ann, id, :canceled).status() == 200
-    expect request_arrival(bo, arrival("tents", "12:05")).status() == 201
+    expect request_arrival(bo, landing_at("tents", "12:05")).status() == 201
   })
 }
 
@@ -145,7 +145,7 @@ test "a day that now opens earlier has room for an offer, but the day before isn
     form = day_form("{tomorrow}T16:50:00Z", "{tomorrow}T18:00:00Z")
     expect tower.put("/days/{tomorrow}", form).status() == 200
     date = time.date(at("12:00") + 24h)
-    tents = Arrival { ..arrival("tents", "12:00"), date, land_from, land_by: none }
+    tents = Arrival { ..landing_at("tents", "12:00"), date, land_from, land_by: none }
     id = request_arrival(ann, tents).text_at("id")
 
     open_day(tower, tomorrow, equal_stands)
@@ -188,7 +188,7 @@ test "when an offer is accepted just as an urgent flight takes it, the flight en
     (_, ann, bo) = open_airstrip(equal_stands)
     (id, _) = (book_at(ann, "tents", "12:00"), book_at(bo, "blood", "12:00"))
     replies = simulate(only: [], () => tasks.map_index(2, i => {
-      if i == 0 { accept(ann, id, 1) } else { request_arrival(bo, arrival("blood", "12:05")) }
+      if i == 0 { accept(ann, id, 1) } else { request_arrival(bo, landing_at("blood", "12:05")) }
     }))
 
     expect replies[0].status() == 200 or replies[0].text_at("error") == "offer_changed"

@@ -1,11 +1,9 @@
 import time
 import server/scenarios
 import ./booking { Arrival }
-import ./outage_scenes {
-  arrival, book, crew_out, lift_outage, report_outage, runway_out, stand_out, standing_of,
-}
 import ./scenes {
-  at, mixed_stands, open_airstrip, open_day, request_arrival, today, tomorrow, wait_until,
+  at, blocked_on, book, crew_out, lift_outage, mixed_stands, nearby, open_airstrip, open_day,
+  report_outage, request_arrival, runway_out, stand_out, standing_of, today, tomorrow, wait_until,
   with_server,
 }
 
@@ -38,7 +36,7 @@ test "outages are rounded outward, and listed newest first until they end or are
 test "a report that's refused changes nothing" {
   with_server(() => {
     (tower, ann, _) = open_airstrip(mixed_stands)
-    id = book(ann, arrival("tents", :medium, 6_000, "08:00"), "stand 2 08:00-09:20")
+    id = book(ann, nearby("tents", :medium, 6_000, "08:00"), "stand 2 08:00-09:20")
     all_day = runway_out("06:00", "18:00")
     expect report_outage(ann, all_day).status() == 403
     for (form, code) in [
@@ -97,13 +95,13 @@ test "an outage can't be rounded into the year 10000" {
 test "a plane may be parked while the runway is out, but nothing lands or leaves" {
   with_server(() => {
     (tower, ann, _) = open_airstrip(mixed_stands)
-    id = book(ann, arrival("tents", :medium, 6_000, "08:00"), "stand 2 08:00-09:20")
+    id = book(ann, nearby("tents", :medium, 6_000, "08:00"), "stand 2 08:00-09:20")
     expect report_outage(tower, runway_out("08:10", "09:10")).json_at("displaced") == "[]"
     expect standing_of(ann, id) == "booked stand 2 08:00-09:20"
 
-    refusal = request_arrival(ann, arrival("blood", :small, 500, "08:10", "09:00"))
+    refusal = request_arrival(ann, nearby("blood", :small, 500, "08:10", "09:00"))
     expect refusal.status() == 409 and refusal.text_at("error") == "no_room"
-    waiting = book(ann, arrival("tents", :small, 3_000, "07:45"), "stand 3 07:45-09:25")
+    waiting = book(ann, nearby("tents", :small, 3_000, "07:45"), "stand 3 07:45-09:25")
     flight = ann.get("/flights/{waiting}")
     expect flight.text_at("booking.crew") == "red"
     expect flight.text_at("booking.unloading.start") == "{today}T07:50:00Z"
@@ -123,7 +121,7 @@ test "an outage keeps requests out of a day that's opened later, until it's lift
     outage = report_outage(tower, OutageForm { ..form, until })
     open_day(tower, "{time.date(until)}", mixed_stands)
     blood = Arrival {
-      ..arrival("blood", :large, 500, "08:00"),
+      ..nearby("blood", :large, 500, "08:00"),
       equipment: ["forklift"],
       date: time.date(until),
     }
@@ -137,12 +135,12 @@ test "an outage keeps requests out of a day that's opened later, until it's lift
 test "an offer keeps clear of outages that overlap" {
   with_server(() => {
     (tower, ann, _) = open_airstrip(mixed_stands)
-    id = book(ann, arrival("tents", :large, 3_000, "08:00"), "stand 1 08:00-09:00")
+    id = book(ann, nearby("tents", :large, 3_000, "08:00"), "stand 1 08:00-09:00")
     for (from, until) in [("09:00", "11:00"), ("10:00", "12:00")] {
       expect report_outage(tower, stand_out(1, from, until)).status() == 201
     }
 
-    _ = book(ann, arrival("blood", :large, 3_000, "08:00", "11:00"), "stand 1 08:00-09:00")
+    _ = book(ann, nearby("blood", :large, 3_000, "08:00", "11:00"), "stand 1 08:00-09:00")
     expect standing_of(ann, id) == "offered stand 1 12:00-13:00"
   })
 }
@@ -151,18 +149,16 @@ test "an extra plane isn't guessed to be on a stand while that's out" {
   from = each("05:00", "05:30")
   with_server(() => {
     (tower, ann, _) = open_airstrip(mixed_stands)
-    first = book(ann, arrival("tents", :small, 500, "06:00"), "stand 3 06:00-06:15")
-    second = book(ann, arrival("tents", :small, 500, "06:15"), "stand 3 06:15-06:30")
+    first = book(ann, nearby("tents", :small, 500, "06:00"), "stand 3 06:00-06:15")
+    second = book(ann, nearby("tents", :small, 500, "06:15"), "stand 3 06:15-06:30")
     for id in [first, second] { expect scenes.report(ann, id, :landed).status() == 200 }
-    schedule = "/days/{today}/schedule"
-    expect ann.get(schedule).json_at("blocked_stands") == "[1,3]"
+    expect blocked_on(ann, today) == "[1,3]"
 
     expect report_outage(tower, stand_out(1, from, "18:00")).status() == 201
-    expect ann.get(schedule).json_at("blocked_stands")
-      == if from == "05:00" { "[2,3]" } else { "[1,3]" }
+    expect blocked_on(ann, today) == if from == "05:00" { "[2,3]" } else { "[1,3]" }
     wait_until("05:30")
-    expect ann.get(schedule).json_at("blocked_stands") == "[2,3]"
+    expect blocked_on(ann, today) == "[2,3]"
     wait_until("18:00")
-    expect ann.get("/days/{tomorrow}/schedule").json_at("blocked_stands") == "[1,3]"
+    expect blocked_on(ann, tomorrow) == "[1,3]"
   })
 }

@@ -1,8 +1,8 @@
 import server/scenarios
 import ./booking { Arrival }
 import ./scenes {
-  accept, arrival, at, book_at, equal_stands, open_airstrip, report, request_arrival, today,
-  wait_until, with_server,
+  accept, at, blocked_on, book_at, equal_stands, landing_at, open_airstrip, report, request_arrival,
+  today, wait_until, with_server,
 }
 
 with scenarios
@@ -13,11 +13,11 @@ test "nobody is given the stand of a plane that's overdue, until it leaves" {
     late = book_at(ann, "tents", "10:30")
     expect report(ann, late, :airborne).status() == 200
     wait_until("11:40")
-    expect request_arrival(bo, arrival("tents", "13:00")).int_at("booking.stand") == 2
+    expect request_arrival(bo, landing_at("tents", "13:00")).int_at("booking.stand") == 2
     expect report(tower, late, :landed).status() == 200
-    expect request_arrival(bo, arrival("tents", "14:30")).int_at("booking.stand") == 2
+    expect request_arrival(bo, landing_at("tents", "14:30")).int_at("booking.stand") == 2
     expect report(tower, late, :departed).status() == 200
-    expect request_arrival(bo, arrival("tents", "16:00")).int_at("booking.stand") == 1
+    expect request_arrival(bo, landing_at("tents", "16:00")).int_at("booking.stand") == 1
   })
 }
 
@@ -25,9 +25,9 @@ test "a plane that lands early blocks its stand until its booking begins" {
   with_server(() => {
     (tower, ann, bo) = open_airstrip(equal_stands)
     expect report(tower, book_at(ann, "tents", "14:00"), :landed).status() == 200
-    expect request_arrival(bo, arrival("tents", "11:00")).int_at("booking.stand") == 2
+    expect request_arrival(bo, landing_at("tents", "11:00")).int_at("booking.stand") == 2
     wait_until("14:00")
-    expect request_arrival(bo, arrival("tents", "16:00")).int_at("booking.stand") == 1
+    expect request_arrival(bo, landing_at("tents", "16:00")).int_at("booking.stand") == 1
   })
 }
 
@@ -36,7 +36,7 @@ test "a plane that's stuck overnight blocks its stand the next day" {
     (tower, ann, bo) = open_airstrip(equal_stands)
     expect report(tower, book_at(ann, "tents", "10:30"), :landed).status() == 200
     noon = at("12:00") + 24h
-    next_day = Arrival { ..arrival("tents", "12:00"), date: time.date(noon), land_by: none }
+    next_day = Arrival { ..landing_at("tents", "12:00"), date: time.date(noon), land_by: none }
     wait_until("12:00")
     expect request_arrival(bo, next_day).int_at("booking.stand") == 1
     wait_until("18:00")
@@ -61,11 +61,11 @@ test "each extra plane blocks the lowest of equal stands, and takes no booking a
   with_server(() => {
     (tower, ann, _) = open_airstrip(equal_stands)
     ids = ["10:30", "12:00", "13:30", "15:00"].map(landing => book_at(ann, "tents", landing))
-    beside = request_arrival(ann, arrival("tents", "10:35"))
+    beside = request_arrival(ann, landing_at("tents", "10:35"))
     expect beside.int_at("booking.stand") == 2
     for place, blocked in ["[1]", "[1,2]", "[1,2,3]", "[1,2,3]"] {
       expect report(tower, ids[place], :landed).int_at("booking.stand") == 1
-      expect ann.get("/days/{today}/schedule").json_at("blocked_stands") == blocked
+      expect blocked_on(ann, today) == blocked
     }
 
     expect ann.get("/flights/{beside.text_at("id")}").body == beside.body
@@ -85,7 +85,6 @@ test "an extra plane isn't put on a stand that has a plane, or is blocked alread
       expect report(tower, id, :landed).int_at("booking.stand") == 1
     }
 
-    expect ann.get("/days/{today}/schedule").json_at("blocked_stands")
-      == if is_overdue { "[1,2,3]" } else { "[1,3]" }
+    expect blocked_on(ann, today) == if is_overdue { "[1,2,3]" } else { "[1,3]" }
   })
 }

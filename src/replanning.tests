@@ -3,11 +3,9 @@ import tasks
 import server/scenarios { Reply, TestClient, kill, start }
 import ./booking { Arrival }
 import ./outage_routes { OutageForm }
-import ./outage_scenes {
-  arrival, book, crew_out, lift_outage, report_outage, runway_out, stand_out, standing_of,
-}
 import ./scenes {
-  accept, at, mixed_stands, open_airstrip, report, request_arrival, status_of, today, tomorrow,
+  accept, at, book, crew_out, lift_outage, mixed_stands, nearby, open_airstrip, report,
+  report_outage, request_arrival, runway_out, stand_out, standing_of, status_of, today, tomorrow,
   wait_until, with_server,
 }
 
@@ -22,7 +20,7 @@ fn expect_impact(outage: Reply, displaced: [Text], at_risk: [Text]) {
 test "a flight on a flooded stand is told why, and can accept another after a restart" {
   with_server(() => {
     (tower, ann, _) = open_airstrip(mixed_stands)
-    id = book(ann, arrival("tents", :medium, 6_000, "08:00"), "stand 2 08:00-09:20")
+    id = book(ann, nearby("tents", :medium, 6_000, "08:00"), "stand 2 08:00-09:20")
     outage = report_outage(tower, stand_out(2, "07:02", "11:58"))
     expect_impact(outage, displaced: [id], at_risk: [])
     expect standing_of(ann, id) == "offered stand 1 08:00-09:20"
@@ -46,9 +44,9 @@ test "a flight on a flooded stand is told why, and can accept another after a re
 // Returns the blood, the rice and the tents.
 fn book_a_morning(agency: TestClient) -> (Text, Text, Text) {
   (
-    book(agency, arrival("blood", :medium, 3_000, "08:00", "08:30"), "stand 2 08:00-08:50"),
-    book(agency, arrival("rice", :large, 3_000, "08:10", "10:00"), "stand 1 08:10-09:10"),
-    book(agency, arrival("tents", :large, 6_000, "09:10", "09:10"), "stand 1 09:10-10:40"),
+    book(agency, nearby("blood", :medium, 3_000, "08:00", "08:30"), "stand 2 08:00-08:50"),
+    book(agency, nearby("rice", :large, 3_000, "08:10", "10:00"), "stand 1 08:10-09:10"),
+    book(agency, nearby("tents", :large, 6_000, "09:10", "09:10"), "stand 1 09:10-10:40"),
   )
 }
 
@@ -110,10 +108,10 @@ test "an airborne flight keeps its booking, and is at risk until the outage is l
 test "flights that have landed or were due to take off are at risk until they or the outage end" {
   with_server(() => {
     (tower, ann, _) = open_airstrip(mixed_stands)
-    far = Arrival { ..arrival("tents", :small, 500, "09:00"), flight_minutes: 120 }
+    far = Arrival { ..nearby("tents", :small, 500, "09:00"), flight_minutes: 120 }
     due = book(ann, far, "stand 3 09:00-09:15")
     waiting = book(ann, Arrival { ..far, land_from: at("09:15") }, "stand 3 09:15-09:30")
-    landed = book(ann, arrival("tents", :medium, 500, "08:00"), "stand 2 08:00-08:25")
+    landed = book(ann, nearby("tents", :medium, 500, "08:00"), "stand 2 08:00-08:25")
     expect report(ann, landed, :landed).status() == 200
     wait_until("07:00")
     outage = report_outage(tower, runway_out("06:00", "10:00"))
@@ -130,9 +128,9 @@ test "flights that have landed or were due to take off are at risk until they or
 test "the most urgent flight is first to be offered another day, and lifting moves nobody back" {
   with_server(() => {
     (tower, ann, _) = open_airstrip(mixed_stands)
-    pallets = Arrival { ..arrival("tents", :large, 6_000, "08:00"), equipment: ["forklift"] }
+    pallets = Arrival { ..nearby("tents", :large, 6_000, "08:00"), equipment: ["forklift"] }
     tents = book(ann, pallets, "stand 1 08:00-09:30")
-    urgent = Arrival { ..arrival("blood", :large, 3_000, "10:00"), equipment: ["forklift"] }
+    urgent = Arrival { ..nearby("blood", :large, 3_000, "10:00"), equipment: ["forklift"] }
     blood = book(ann, urgent, "stand 1 10:00-11:00")
     broken = OutageForm { ..crew_out("red", "06:00", "10:00"), until: at("10:00") + 24h }
     outage = report_outage(tower, broken)
@@ -153,7 +151,7 @@ test "an offer is lost to an outage as a booking is, unless it has lapsed" {
   has_lapsed = each(false, true)
   with_server(() => {
     (tower, ann, _) = open_airstrip(mixed_stands)
-    id = book(ann, arrival("tents", :medium, 6_000, "08:00"), "stand 2 08:00-09:20")
+    id = book(ann, nearby("tents", :medium, 6_000, "08:00"), "stand 2 08:00-09:20")
     expect_impact(report_outage(tower, stand_out(2, "06:00", "12:00")), [id], at_risk: [])
     if has_lapsed { wait_until("08:00") }
     second = report_outage(tower, stand_out(1, "06:00", "18:00"))
@@ -172,9 +170,9 @@ test "a replanned flight displaces nobody for a slot that it would have no time 
   now = each("07:59", "08:01")
   with_server(() => {
     (tower, ann, _) = open_airstrip(mixed_stands)
-    _ = book(ann, arrival("tents", :medium, 500, "08:00"), "stand 2 08:00-08:25")
-    tents = book(ann, arrival("tents", :large, 6_000, "08:40"), "stand 1 08:40-10:10")
-    urgent = Arrival { ..arrival("blood", :medium, 3_000, "08:25"), unloaded_by: at("09:10") }
+    _ = book(ann, nearby("tents", :medium, 500, "08:00"), "stand 2 08:00-08:25")
+    tents = book(ann, nearby("tents", :large, 6_000, "08:40"), "stand 1 08:40-10:10")
+    urgent = Arrival { ..nearby("blood", :medium, 3_000, "08:25"), unloaded_by: at("09:10") }
     blood = book(ann, urgent, "stand 2 08:25-09:15")
     wait_until(now)
     outage = report_outage(tower, stand_out(2, "08:25", "18:00"))
@@ -191,9 +189,9 @@ test "a replanned flight displaces nobody for a slot that it would have no time 
 test "a flight that joins the turns goes before an equally urgent one that asked later" {
   with_server(() => {
     (tower, ann, _) = open_airstrip(mixed_stands)
-    first = book(ann, arrival("tents", :large, 3_000, "08:30"), "stand 1 08:30-09:30")
-    blood = book(ann, arrival("blood", :medium, 500, "08:45", "08:45"), "stand 2 08:45-09:10")
-    second = book(ann, arrival("tents", :medium, 500, "09:30"), "stand 2 09:30-09:55")
+    first = book(ann, nearby("tents", :large, 3_000, "08:30"), "stand 1 08:30-09:30")
+    blood = book(ann, nearby("blood", :medium, 500, "08:45", "08:45"), "stand 2 08:45-09:10")
+    second = book(ann, nearby("tents", :medium, 500, "09:30"), "stand 2 09:30-09:55")
     outage = report_outage(tower, stand_out(2, "06:00", "18:00"))
     expect_impact(outage, displaced: [blood, first, second], at_risk: [])
     expect standing_of(ann, first) == "offered stand 1 09:10-10:10"
@@ -206,9 +204,9 @@ test "a flight that had no offer at its turn gets the room that a later turn fre
     (tower, ann, _) = open_airstrip(mixed_stands)
     closure = OutageForm { ..runway_out("12:00", "18:00"), until: at("18:00") + 24h }
     expect_impact(report_outage(tower, closure), displaced: [], at_risk: [])
-    blood = book(ann, arrival("blood", :medium, 500, "06:00", "06:00"), "stand 2 06:00-06:25")
-    tents = book(ann, arrival("tents", :large, 30_000, "06:25"), "stand 1 06:25-11:55")
-    rice = book(ann, arrival("rice", :medium, 500, "09:00", "09:00"), "stand 2 09:00-09:25")
+    blood = book(ann, nearby("blood", :medium, 500, "06:00", "06:00"), "stand 2 06:00-06:25")
+    tents = book(ann, nearby("tents", :large, 30_000, "06:25"), "stand 1 06:25-11:55")
+    rice = book(ann, nearby("rice", :medium, 500, "09:00", "09:00"), "stand 2 09:00-09:25")
 
     // It's too late for the blood to make its deadline, so it can't displace the tents itself.
     wait_until("05:44")
@@ -224,8 +222,8 @@ test "a flight that makes way twice for the same one is listed by it once" {
   with_server(() => {
     (tower, ann, _) = open_airstrip(mixed_stands)
     expect report_outage(tower, runway_out("10:00", "11:00")).status() == 201
-    tents = book(ann, arrival("tents", :large, 3_000, "08:30"), "stand 1 08:30-09:30")
-    blood = book(ann, arrival("blood", :large, 3_000, "08:00", "09:00"), "stand 1 08:00-09:00")
+    tents = book(ann, nearby("tents", :large, 3_000, "08:30"), "stand 1 08:30-09:30")
+    blood = book(ann, nearby("blood", :large, 3_000, "08:00", "09:00"), "stand 1 08:00-09:00")
     outage = report_outage(tower, runway_out("08:00", "08:30"))
     expect_impact(outage, displaced: [blood, tents], at_risk: [])
     expect ann.get("/flights/{blood}").json_at("displaced") == json.encode([tents])
@@ -236,10 +234,10 @@ test "a flight that makes way twice for the same one is listed by it once" {
 test "when a take-off, a request and an outage come at once, only a plane in the air is at risk" {
   with_server(() => {
     (tower, ann, _) = open_airstrip(mixed_stands)
-    id = book(ann, arrival("tents", :medium, 6_000, "08:00"), "stand 2 08:00-09:20")
+    id = book(ann, nearby("tents", :medium, 6_000, "08:00"), "stand 2 08:00-09:20")
     replies = simulate(only: [], () => tasks.map_index(3, i => match i {
       0 => report(ann, id, :airborne)
-      1 => request_arrival(ann, arrival("rice", :medium, 500, "12:00"))
+      1 => request_arrival(ann, nearby("rice", :medium, 500, "12:00"))
       else => report_outage(tower, stand_out(2, "06:00", "18:00"))
     }))
 

@@ -2,12 +2,11 @@
 import json
 import server/scenarios { TestClient }
 import ./flight { Report }
-import ./one_stand_scenes { large, small }
 import ./outage_routes { OutageForm }
-import ./outage_scenes {
-  book, crew_out, lift_outage, report_outage, runway_out, stand_out, standing_of,
+import ./scenes {
+  arrival, at, book, crew_out, day_form, lift_outage, one_stand, open_airstrip, report,
+  report_outage, runway_out, stand_out, standing_of, today, wait_until, with_server,
 }
-import ./scenes { at, day_form, one_stand, open_airstrip, report, today, wait_until, with_server }
 
 with scenarios
 
@@ -20,7 +19,7 @@ test "a take-off into an outage is refused, until that's lifted" {
 
   with_server(() => {
     (tower, ann, _) = open_airstrip(one_stand)
-    id = book(ann, large("tents", "08:00"), "stand 1 08:00-09:30")
+    id = book(ann, arrival("tents", :large, 6_000, "08:00"), "stand 1 08:00-09:30")
     wait_until("07:01")
     outage = report_outage(tower, form)
     booked = ann.get("/flights/{id}")
@@ -40,7 +39,7 @@ test "a flight that's at risk gets a take-off's other refusals first, and takes 
   news: Report = each(:landed, :diverted, :canceled)
   with_server(() => {
     (tower, ann, bo) = open_airstrip(one_stand)
-    id = book(ann, large("tents", "08:00"), "stand 1 08:00-09:30")
+    id = book(ann, arrival("tents", :large, 6_000, "08:00"), "stand 1 08:00-09:30")
     wait_until("09:30")
     expect report_outage(tower, runway_out("07:00", "12:00")).text_at("at_risk.0") == id
     expect report(bo, id, :airborne).status() == 403
@@ -62,7 +61,7 @@ fn risked_by(tower: TestClient, form: OutageForm) -> List<Text> {
 test "a late plane is at risk if the runway closes before its day does, until it lands" {
   with_server(() => {
     (tower, ann, _) = open_airstrip(one_stand)
-    id = book(ann, small("tents", 6_000, "08:00"), "stand 1 08:00-09:10")
+    id = book(ann, arrival("tents", :small, 6_000, "08:00"), "stand 1 08:00-09:10")
     expect report(ann, id, :airborne).status() == 200
     wait_until("08:05")
     closure = runway_out("08:05", "09:00")
@@ -80,7 +79,7 @@ test "a late plane is at risk if the runway closes before its day does, until it
 test "a late plane that's still booked isn't at risk, but can't take off" {
   with_server(() => {
     (tower, ann, _) = open_airstrip(one_stand)
-    id = book(ann, small("tents", 6_000, "08:00"), "stand 1 08:00-09:10")
+    id = book(ann, arrival("tents", :small, 6_000, "08:00"), "stand 1 08:00-09:10")
     wait_until("08:05")
     expect risked_by(tower, runway_out("08:05", "09:00")).is_empty() and not shows_risk(ann, id)
     refusal = report(ann, id, :airborne)
@@ -91,7 +90,7 @@ test "a late plane that's still booked isn't at risk, but can't take off" {
 test "a plane is late from the end of its landing until its day closes, by the day's hours now" {
   with_server(() => {
     (tower, ann, _) = open_airstrip(one_stand)
-    id = book(ann, small("tents", 6_000, "08:00"), "stand 1 08:00-09:10")
+    id = book(ann, arrival("tents", :small, 6_000, "08:00"), "stand 1 08:00-09:10")
     expect report(ann, id, :airborne).status() == 200
     expect risked_by(tower, runway_out("17:55", "20:00")).is_empty()
     for clock in ["08:04", "08:05", "17:59", "18:00"] {
@@ -107,9 +106,9 @@ test "a plane is late from the end of its landing until its day closes, by the d
 test "an outage's reply lists late planes among the others, once each and by their landings" {
   with_server(() => {
     (tower, ann, _) = open_airstrip(one_stand)
-    on_time = book(ann, small("tents", 500, "09:00"), "stand 1 09:00-09:15")
-    late_and_met = book(ann, small("tents", 500, "08:15"), "stand 1 08:15-08:30")
-    late = book(ann, small("tents", 500, "08:00"), "stand 1 08:00-08:15")
+    on_time = book(ann, arrival("tents", :small, 500, "09:00"), "stand 1 09:00-09:15")
+    late_and_met = book(ann, arrival("tents", :small, 500, "08:15"), "stand 1 08:15-08:30")
+    late = book(ann, arrival("tents", :small, 500, "08:00"), "stand 1 08:00-08:15")
     ids: List<Text> = [late, late_and_met, on_time]
     for id in ids { expect report(ann, id, :airborne).status() == 200 }
     wait_until("08:20")

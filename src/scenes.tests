@@ -6,6 +6,7 @@ import ./airstrip { Aircraft, Crew, Stand }
 import ./booking { Arrival }
 import ./flight { Report }
 import ./main
+import ./outage_routes { OutageForm }
 
 pub const today = "2035-03-01"
 pub const tomorrow = "2035-03-02"
@@ -98,37 +99,99 @@ pub fn open_airstrip(
   (tower, new_agency("ann"), new_agency("bo"))
 }
 
-// A small plane, an hour away, that has to land at just that time. It stays for 70 minutes.
-pub fn arrival(cargo: Str, landing: Str) -> Arrival {
+// A flight for today that's an hour away. Its callsign is its cargo in capitals.
+pub fn arrival(cargo: Str, aircraft: Aircraft, kg: Int, from: Str, latest: Str? = none) -> Arrival {
   Arrival {
-    callsign: "AID 1",
-    aircraft: :small,
+    callsign: cargo.upper_ascii(),
+    aircraft,
     cargo,
-    kg: 6_000,
+    kg,
     flight_minutes: 60,
-    date: time.date(at(landing)),
-    land_from: at(landing),
-    land_by: at(landing),
+    date: time.date(at(from)),
+    land_from: at(from),
+    land_by: latest.map(at),
   }
 }
+
+// An `arrival` that's so close that it can land at once.
+pub fn nearby(cargo: Str, aircraft: Aircraft, kg: Int, from: Str, latest: Str? = none) -> Arrival {
+  Arrival { ..arrival(cargo, aircraft, kg, from, latest), flight_minutes: 0 }
+}
+
+// A small `arrival` that has to land at just that time. It stays for 70 minutes.
+pub fn landing_at(cargo: Str, clock: Str) -> Arrival { arrival(cargo, :small, 6_000, clock, clock) }
 
 pub fn request_arrival(agency: TestClient, wanted: Arrival) -> Reply {
   agency.post("/flights", json.encode(wanted))
 }
 
-// Books an `arrival`, and returns the flight's id.
-pub fn book_at(agency: TestClient, cargo: Str, landing: Str) -> Text {
-  request_arrival(agency, arrival(cargo, landing)).text_at("id")
+// Shows the time at that path as in "08:00", if it's on that date.
+pub fn clock_at(reply: Reply, path: Str, date: Str = today) -> Text {
+  reply.text_at(path).trim_prefix("{date}T").trim_suffix(":00Z")
+}
+
+// Describes the slot at that path, as in "stand 2 08:00-09:20".
+fn visit_in(flight: Reply, slot: Str, date: Str) -> Text {
+  times = ["start", "end"].map(edge => clock_at(flight, "{slot}.parking.{edge}", date))
+  "stand {flight.int_at("{slot}.stand")} {times.join("-")}"
+}
+
+// Expects the flight to be given that visit today, and returns its id.
+pub fn book(agency: TestClient, wanted: Arrival, visit: Str) -> Text {
+  flight = request_arrival(agency, wanted)
+  expect visit_in(flight, "booking", today) == visit
+  flight.text_at("id")
+}
+
+// Books a `landing_at` on any stand, and returns the flight's id.
+pub fn book_at(agency: TestClient, cargo: Str, clock: Str) -> Text {
+  request_arrival(agency, landing_at(cargo, clock)).text_at("id")
 }
 
 pub fn report(client: TestClient, id: Str, status: Report) -> Reply {
   client.post("/flights/{id}/report", json.object().put("status", status).finish())
 }
 
+pub fn accept(client: TestClient, id: Str, offer: Int) -> Reply {
+  client.post("/flights/{id}/accept", json.object().put("offer", offer).finish())
+}
+
 pub fn status_of(client: TestClient, id: Str) -> Text {
   client.get("/flights/{id}").text_at("status")
 }
 
-pub fn accept(client: TestClient, id: Str, offer: Int) -> Reply {
-  client.post("/flights/{id}/accept", json.object().put("offer", offer).finish())
+// Describes a flight, as in "offered stand 1 09:45-10:45 tomorrow, late".
+pub fn standing_of(client: TestClient, id: Str) -> Text {
+  flight = client.get("/flights/{id}")
+  (status, date) = (flight.text_at("status"), flight.text_at("date"))
+  if status == "displaced" { return status }
+  if status != "offered" { return "{status} {visit_in(flight, "booking", date)}" }
+
+  day = if date == today { "" } else if date == tomorrow { " tomorrow" } else { " later" }
+  lateness = if json.decode<Bool>(flight.json_at("offer.late")) { ", late" } else { "" }
+  "offered {visit_in(flight, "offer.slot", date)}{day}{lateness}"
+}
+
+pub fn blocked_on(client: TestClient, date: Str) -> Text {
+  client.get("/days/{date}/schedule").json_at("blocked_stands")
+}
+
+pub fn runway_out(from: Str, until: Str) -> OutageForm {
+  OutageForm { what: :runway, from: at(from), until: at(until), reason: "under water" }
+}
+
+pub fn stand_out(stand: Int, from: Str, until: Str) -> OutageForm {
+  OutageForm { ..runway_out(from, until), what: :stand, stand }
+}
+
+pub fn crew_out(crew: Str, from: Str, until: Str) -> OutageForm {
+  OutageForm { ..runway_out(from, until), what: :crew, crew, reason: "forklift broken" }
+}
+
+pub fn report_outage(client: TestClient, form: OutageForm) -> Reply {
+  client.post("/outages", json.encode(form))
+}
+
+pub fn lift_outage(client: TestClient, outage: Reply) -> Int {
+  client.delete("/outages/{outage.text_at("id")}").status()
 }

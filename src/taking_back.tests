@@ -2,12 +2,10 @@
 import tasks
 import server/scenarios { TestClient, kill, start }
 import ./booking { Arrival }
-import ./outage_scenes {
-  arrival, book, crew_out, lift_outage, report_outage, runway_out, stand_out, standing_of,
-}
 import ./scenes {
-  log_in, one_stand, open_airstrip, report, request_arrival, status_of, today, wait_until,
-  with_server,
+  arrival, blocked_on, book, crew_out, lift_outage, log_in, nearby, one_stand, open_airstrip,
+  report, report_outage, request_arrival, runway_out, stand_out, standing_of, status_of, today,
+  wait_until, with_server,
 }
 
 with scenarios
@@ -16,15 +14,12 @@ with scenarios
 // the coordinator, their agency and their id.
 fn report_by_mistake() -> (TestClient, TestClient, Text) {
   (tower, ann, _) = open_airstrip(one_stand)
-  tents = Arrival { ..arrival("tents", :large, 6_000, "08:00"), flight_minutes: 60 }
-  id = book(ann, tents, "stand 1 08:00-09:30")
+  id = book(ann, arrival("tents", :large, 6_000, "08:00"), "stand 1 08:00-09:30")
   expect report(ann, id, :airborne).status() == 200
   (tower, ann, id)
 }
 
-fn blood() -> Arrival {
-  Arrival { ..arrival("blood", :small, 500, "08:00", "08:00"), flight_minutes: 60 }
-}
+fn blood() -> Arrival { arrival("blood", :small, 500, "08:00", "08:00") }
 
 // Expects the take-back to get a 409 and to change nothing, and returns its `error`.
 fn refusal_of(client: TestClient, id: Str) -> Text {
@@ -185,9 +180,9 @@ test "when a take-back and an outage come at once, no plane on the ground is lef
 test "a flight on a blocked stand keeps its booking as its take-off is taken back" {
   with_server(() => {
     (_, ann, id) = report_by_mistake()
-    early = book(ann, arrival("tents", :small, 500, "12:00"), "stand 1 12:00-12:15")
+    early = book(ann, nearby("tents", :small, 500, "12:00"), "stand 1 12:00-12:15")
     expect report(ann, early, :landed).status() == 200
-    expect ann.get("/days/{today}/schedule").json_at("blocked_stands") == "[1]"
+    expect blocked_on(ann, today) == "[1]"
     expect report(ann, id, :booked).status() == 200
     expect standing_of(ann, id) == "booked stand 1 08:00-09:30"
   })
