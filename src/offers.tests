@@ -3,8 +3,9 @@ import server/scenarios { kill, start }
 import ./booking { Arrival }
 import ./samples { day_with, flight_of, visit }
 import ./scenes {
-  accept, at, book_at, day_form, equal_stands, landing_at, open_airstrip, open_day, report,
-  request_arrival, status_of, today, tomorrow, wait_until, with_server,
+  Airstrip, accept, arrival, at, book, book_at, crew_out, day_form, equal_stands, landing_at,
+  one_stand, open_airstrip, open_day, report, report_outage, request_arrival, standing_of,
+  stands_of, status_of, today, tomorrow, wait_until, with_server,
 }
 import ./ticks { Span }
 
@@ -56,6 +57,37 @@ test "an offer leaves half an hour to answer, and then lapses" {
     // The slot is someone else's now, so the offer mustn't come back.
     scenarios.move_clock(-10m)
     expect accept(ann, id, 1).text_at("error") == "wrong_status"
+  })
+}
+
+test "a displaced flight is offered a slot that's on time, if one is free" {
+  unloaded_by = each(none, some(at("09:45")), some(at("09:30")))
+  with_server(() => {
+    (_, ann, _) = open_airstrip(Airstrip { ..one_stand, stands: stands_of([:large, :small]) })
+    tents = Arrival { ..arrival("tents", :small, 3_000, "08:00", "08:30"), unloaded_by }
+    id = book(ann, tents, "stand 2 08:00-08:40")
+    _ = book(ann, arrival("blood", :large, 6_000, "08:00", "08:00"), "stand 1 08:00-09:30")
+    expect standing_of(ann, id)
+      == if unloaded_by == at("09:30") {
+        "offered stand 2 09:10-09:50, late"
+      } else {
+        "offered stand 2 08:30-09:50"
+      }
+  })
+}
+
+test "a renewed offer is still on time, while that leaves half an hour to answer" {
+  with_server(() => {
+    (tower, ann, _) = open_airstrip(one_stand)
+    id = book(ann, arrival("blood", :large, 6_000, "08:00", "08:00"), "stand 1 08:00-09:30")
+    expect report_outage(tower, crew_out("red", "08:00", "10:00")).status() == 201
+    expect standing_of(ann, id) == "offered stand 1 08:00-11:15"
+    expect ann.post("/flights/{id}/offer", "").int_at("offer.number") == 2
+    expect standing_of(ann, id) == "offered stand 1 08:00-11:15"
+
+    wait_until("06:31")
+    expect ann.post("/flights/{id}/offer", "").int_at("offer.number") == 3
+    expect standing_of(ann, id) == "offered stand 1 09:45-11:15, late"
   })
 }
 

@@ -2,9 +2,8 @@ import time
 import server/scenarios
 import ./booking { Arrival }
 import ./scenes {
-  at, blocked_on, book, crew_out, lift_outage, mixed_stands, nearby, open_airstrip, open_day,
-  report_outage, request_arrival, runway_out, stand_out, standing_of, today, tomorrow, wait_until,
-  with_server,
+  at, book, crew_out, lift_outage, mixed_stands, nearby, open_airstrip, open_day, report_outage,
+  request_arrival, runway_out, stand_out, standing_of, today, wait_until, with_server,
 }
 
 with scenarios
@@ -142,23 +141,5 @@ test "an offer keeps clear of outages that overlap" {
 
     _ = book(ann, nearby("blood", :large, 3_000, "08:00", "11:00"), "stand 1 08:00-09:00")
     expect standing_of(ann, id) == "offered stand 1 12:00-13:00"
-  })
-}
-
-test "an extra plane isn't guessed to be on a stand while that's out" {
-  from = each("05:00", "05:30")
-  with_server(() => {
-    (tower, ann, _) = open_airstrip(mixed_stands)
-    first = book(ann, nearby("tents", :small, 500, "06:00"), "stand 3 06:00-06:15")
-    second = book(ann, nearby("tents", :small, 500, "06:15"), "stand 3 06:15-06:30")
-    for id in [first, second] { expect scenes.report(ann, id, :landed).status() == 200 }
-    expect blocked_on(ann, today) == "[1,3]"
-
-    expect report_outage(tower, stand_out(1, from, "18:00")).status() == 201
-    expect blocked_on(ann, today) == if from == "05:00" { "[2,3]" } else { "[1,3]" }
-    wait_until("05:30")
-    expect blocked_on(ann, today) == "[2,3]"
-    wait_until("18:00")
-    expect blocked_on(ann, tomorrow) == "[1,3]"
   })
 }

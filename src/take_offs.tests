@@ -1,14 +1,73 @@
-// Taking back a take-off that was reported by mistake.
+// Take-offs that are refused, and those that are taken back.
 import tasks
 import server/scenarios { TestClient, kill, start }
 import ./booking { Arrival }
+import ./flight { Report }
 import ./scenes {
-  arrival, blocked_on, book, crew_out, lift_outage, log_in, nearby, one_stand, open_airstrip,
-  report, report_outage, request_arrival, runway_out, stand_out, standing_of, status_of, today,
-  wait_until, with_server,
+  arrival, blocked_on, book, crew_out, lift_outage, log_in, mixed_stands, nearby, one_stand,
+  open_airstrip, report, report_outage, request_arrival, runway_out, stand_out, standing_of,
+  status_of, today, wait_until, with_server,
 }
 
 with scenarios
+
+test "a take-off is refused once the slot is over, but a landing is still believed" {
+  with_server(() => {
+    (tower, ann, bo) = open_airstrip(mixed_stands)
+    id = book(ann, nearby("tents", :small, 500, "06:00"), "stand 3 06:00-06:15")
+    booked = ann.get("/flights/{id}").body
+    wait_until("06:15")
+    expect report(bo, id, :airborne).status() == 403
+    for sender in [ann, tower] {
+      refusal = report(sender, id, :airborne)
+      expect refusal.status() == 409 and refusal.text_at("error") == "slot_over"
+      expect refusal.contains("cancel it and ask again")
+    }
+
+    expect ann.get("/flights/{id}").body == booked and status_of(ann, id) == "booked"
+    expect report(ann, id, :landed).status() == 200
+    expect report(ann, id, :airborne).text_at("error") == "wrong_status"
+  })
+}
+
+test "a take-off into an outage is refused, until that's lifted" {
+  form = each(
+    runway_out("07:00", "12:00"),
+    stand_out(1, "09:25", "12:00"),
+    crew_out("red", "08:30", "08:35"),
+  )
+
+  with_server(() => {
+    (tower, ann, _) = open_airstrip(one_stand)
+    id = book(ann, arrival("tents", :large, 6_000, "08:00"), "stand 1 08:00-09:30")
+    wait_until("07:01")
+    outage = report_outage(tower, form)
+    booked = ann.get("/flights/{id}")
+    for client in [ann, tower] {
+      refusal = report(client, id, :airborne)
+      expect refusal.status() == 409 and refusal.text_at("error") == "at_risk"
+      expect refusal.contains("cancel it and ask again")
+        and refusal.contains("call the coordinator")
+    }
+
+    expect ann.get("/flights/{id}").body == booked.body and booked.text_at("status") == "booked"
+    expect lift_outage(tower, outage) == 204 and report(ann, id, :airborne).status() == 200
+  })
+}
+
+test "a flight that's at risk gets a take-off's other refusals first, and takes other reports" {
+  news: Report = each(:landed, :diverted, :canceled)
+  with_server(() => {
+    (tower, ann, bo) = open_airstrip(one_stand)
+    id = book(ann, arrival("tents", :large, 6_000, "08:00"), "stand 1 08:00-09:30")
+    wait_until("09:30")
+    expect report_outage(tower, runway_out("07:00", "12:00")).text_at("at_risk.0") == id
+    expect report(bo, id, :airborne).status() == 403
+    expect report(ann, id, :airborne).text_at("error") == "slot_over"
+    expect report(ann, id, news).status() == 200
+    expect report(ann, id, :airborne).text_at("error") == "wrong_status"
+  })
+}
 
 // Has some tents reported airborne at 05:00, two hours before they're due to take off. Returns
 // the coordinator, their agency and their id.
@@ -153,7 +212,7 @@ test "an outage that the slot doesn't meet stops no take-back" {
   })
 }
 
-test "a flight that's at risk gets the other refusals first" {
+test "a flight that's at risk gets a take-back's other refusals first" {
   with_server(() => {
     (tower, ann, id) = report_by_mistake()
     expect report_outage(tower, runway_out("06:00", "12:00")).text_at("at_risk.0") == id
