@@ -8,6 +8,10 @@ import ./scenes {
 
 with scenarios
 
+test "the health check needs no token" {
+  with_server(() => { expect anonymous().get("/healthz").status() == 200 })
+}
+
 test "only the coordinator adds agencies" {
   with_server(() => {
     (tower, ann) = (coordinator(), new_agency("ann"))
@@ -62,6 +66,16 @@ test "a new coordinator can shut out the old one, who can't do the same" {
     expect anonymous().post("/login", `{"name":"tower","password":"tower password"}`).status()
       == 401
     expect tower.get("/cargo").status() == 401
+  })
+}
+
+test "a login's role is 0 for an agency, and higher for each new coordinator" {
+  with_server(() => {
+    _ = (new_agency("ann"), hand_over("relief"))
+    for role, name in ["ann", "tower", "relief"] {
+      login = anonymous().post("/login", "name={name}&password={name}+password", :form)
+      expect login.int_at("role") == role
+    }
   })
 }
 

@@ -1,6 +1,7 @@
 import server/scenarios
 import ./scenes {
-  book_at, equal_stands, open_airstrip, report, today, tomorrow, wait_until, with_server,
+  arrival, book, book_at, equal_stands, one_stand, open_airstrip, report, today, tomorrow,
+  wait_until, with_server,
 }
 
 with scenarios
@@ -20,6 +21,24 @@ test "an agency finds its flights that need an answer" {
     first = ann.get("/flights?limit=2")
     expect ids_in(first, "items") == [urgent, kept]
     expect ids_in(ann.get("/flights?from={first.text_at("next")}"), "items") == [moved]
+  })
+}
+
+test "an agency finds a flight that the coordinator has canceled only by asking for those" {
+  with_server(() => {
+    (tower, ann, _) = open_airstrip(one_stand)
+    id = book(ann, arrival("tents", :large, 6_000, "14:00"), "stand 1 14:00-15:30")
+    expect report(tower, id, :canceled).status() == 200
+    poll = "/flights?mine=true&status=offered&status=displaced"
+    expect ann.get(poll).json_at("items") == "[]"
+    found = ann.get("{poll}&status=canceled")
+    expect ids_in(found, "items") == [id] and found.text_at("items.0.canceled_by") == "tower"
+
+    // The coordinator can book too, and is then that flight's agency.
+    own = book(tower, arrival("tents", :large, 6_000, "14:00"), "stand 1 14:00-15:30")
+    mine = tower.get("/flights?mine=true")
+    expect ids_in(mine, "items") == [own] and mine.text_at("items.0.agency") == "tower"
+    expect report(ann, own, :canceled).status() == 403
   })
 }
 

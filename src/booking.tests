@@ -3,7 +3,7 @@ import server/scenarios
 import ./airstrip { Crew }
 import ./scenes {
   Airstrip, arrival, at, day_form, equal_stands, landing_at, one_stand, open_airstrip,
-  request_arrival, today, wait_until, with_server,
+  report_outage, request_arrival, runway_out, today, wait_until, with_server,
 }
 
 with scenarios
@@ -52,6 +52,46 @@ test "a refusal says what was wrong" {
       (noon, "no_room"),
     ] {
       expect request_arrival(ann, wanted).text_at("error") == code
+    }
+  })
+}
+
+test "a refusal for lack of room says whether flights or an outage are in the way" {
+  with_server(() => {
+    (tower, ann, _) = open_airstrip(one_stand)
+    expect request_arrival(ann, arrival("tents", :large, 6_000, "08:00")).status() == 201
+    expect report_outage(tower, runway_out("12:00", "14:00")).status() == 201
+    for (clock, message) in [
+      ("08:00", "those times are taken by flights that this one can't displace"),
+      ("12:00", "an outage leaves no room within those times"),
+    ] {
+      refusal = request_arrival(ann, arrival("tents", :large, 6_000, clock, clock))
+      expect refusal.status() == 409 and refusal.text_at("error") == "no_room"
+      expect refusal.text_at("message") == message
+    }
+  })
+}
+
+fn equipment_list(size: Int) -> Text { json.encode(List.filled_by(size, i => "item-{i}")) }
+
+test "a request is considered up to each limit, and is malformed past it" {
+  with_server(() => {
+    (_, ann, _) = open_airstrip(one_stand)
+    form = json.encode(arrival("tents", :large, 6_000, "08:00"))
+    expect ann.post("/flights", form.replace("TENTS", "x".repeat(64))).status() == 201
+    for (usual, changed, status, code) in [
+      (`"kg":6000`, `"kg":1000000`, 409, "no_time"),
+      (`"flight_minutes":60`, `"flight_minutes":1440`, 409, "no_time"),
+      ("[]", equipment_list(20), 409, "no_crew"),
+      ("TENTS", "x".repeat(65), 400, "bad_request"),
+      ("TENTS", "  ", 400, "bad_request"),
+      (`"kg":6000`, `"kg":0`, 400, "bad_request"),
+      (`"kg":6000`, `"kg":1000001`, 400, "bad_request"),
+      (`"flight_minutes":60`, `"flight_minutes":1441`, 400, "bad_request"),
+      ("[]", equipment_list(21), 400, "bad_request"),
+    ] {
+      refusal = ann.post("/flights", form.replace(usual, changed))
+      expect refusal.status() == status and refusal.text_at("error") == code
     }
   })
 }

@@ -4,8 +4,9 @@ import server/scenarios { Reply, TestClient }
 import ./airstrip { Crew }
 import ./booking { Arrival }
 import ./scenes {
-  Airstrip, at, book_at, clock_at, equal_stands, landing_at, nearby, open_airstrip, red, report,
-  request_arrival, stands_of, status_of, today, wait_until, with_server,
+  Airstrip, arrival, at, book, book_at, clock_at, equal_stands, landing_at, nearby, one_stand,
+  open_airstrip, red, report, request_arrival, standing_of, stands_of, status_of, today, wait_until,
+  with_server,
 }
 
 with scenarios
@@ -26,6 +27,20 @@ test "urgent cargo takes one of three full stands, and that flight is told why" 
     expect flight.text_at("displacements.0.explanation")
       == "MED 7 of bo needed stand 2 and crew blue for its blood (critical), which outranks your "
         + "tents (routine). It had no room while you kept your landing at {today}T12:05:00Z."
+  })
+}
+
+test "an explanation lists each thing that was needed" {
+  with_server(() => {
+    (_, ann, _) = open_airstrip(one_stand)
+    id = book(ann, arrival("tents", :large, 6_000, "08:00"), "stand 1 08:00-09:30")
+    _ = book(ann, arrival("blood", :large, 6_000, "08:00", "08:00"), "stand 1 08:00-09:30")
+    expect standing_of(ann, id) == "offered stand 1 09:30-11:00"
+
+    flight = ann.get("/flights/{id}")
+    expect flight.json_at("displacements.0.needed") == `["runway","stand","crew"]`
+    expect flight.text_at("displacements.0.explanation")
+      .contains("needed the runway and stand 1 and crew red for its")
   })
 }
 

@@ -1,11 +1,12 @@
+import json
 import tasks
 import server/scenarios { kill, start }
 import ./booking { Arrival }
 import ./samples { day_with, flight_of, visit }
 import ./scenes {
   Airstrip, accept, arrival, at, book, book_at, crew_out, day_form, equal_stands, landing_at,
-  one_stand, open_airstrip, open_day, report, report_outage, request_arrival, standing_of,
-  stands_of, status_of, today, tomorrow, wait_until, with_server,
+  one_stand, open_airstrip, open_day, report, report_outage, request_arrival, runway_out,
+  standing_of, stands_of, status_of, today, tomorrow, wait_until, with_server,
 }
 import ./ticks { Span }
 
@@ -227,5 +228,24 @@ test "when an offer is accepted just as an urgent flight takes it, the flight en
     expect replies[1].text_at("displaced.0") == id
     flight = ann.get("/flights/{id}")
     expect flight.int_at("offer.number") == 2 and flight.int_at("displacements.size") == 2
+  })
+}
+
+test "urgent cargo that gets no offer can still displace a flight by asking for another date" {
+  with_server(() => {
+    (tower, ann, _) = open_airstrip(one_stand)
+    id = book(ann, arrival("blood", :large, 6_000, "08:00"), "stand 1 08:00-09:30")
+    dawn = at("06:00") + 24h
+    tents = Arrival { ..arrival("tents", :large, 6_000, "06:00"), date: time.date(dawn) }
+    full_day = List.filled_by(8, _ => request_arrival(ann, tents).text_at("id"))
+    expect report_outage(tower, runway_out("06:00", "18:00")).status() == 201
+    expect status_of(ann, id) == "displaced"
+    refusal = ann.post("/flights/{id}/offer", "")
+    expect refusal.status() == 409 and refusal.text_at("error") == "no_room"
+
+    again = request_arrival(ann, Arrival { ..tents, cargo: "blood", land_by: dawn })
+    expect again.text_at("booking.parking.start") == "{tomorrow}T06:00:00Z"
+    expect again.text_at("booking.parking.end") == "{tomorrow}T07:30:00Z"
+    expect again.json_at("displaced") == json.encode([full_day[0]])
   })
 }

@@ -1,4 +1,5 @@
 // Stands that are blocked by overdue, early, extra and trapped planes, in that order.
+import json
 import server/scenarios { TestClient }
 import ./booking { Arrival }
 import ./flight { Report }
@@ -281,5 +282,19 @@ test "a trapped plane blocks only the next day to close, and all of it once it's
     wait_until("09:30")
     expect request_arrival(ann, arrival("blood", :large, 6_000, "14:00")).text_at("error")
       == "no_stand"
+  })
+}
+
+test "a trapped plane's block ignores a later outage that its departure doesn't meet" {
+  with_server(() => {
+    (tower, ann, _) = land_a_plane()
+    next = book(ann, arrival("tents", :large, 6_000, "10:30"), "stand 1 10:30-12:00")
+    expect report_outage(tower, runway_out("08:30", "12:00")).status() == 201
+    expect standing_of(ann, next) == "offered stand 1 12:45-14:15"
+
+    later = report_outage(tower, runway_out("12:00", "15:00"))
+    expect later.json_at("displaced") == json.encode([next]) and later.json_at("at_risk") == "[]"
+    expect standing_of(ann, next) == "offered stand 1 15:00-16:30"
+    expect ann.get("/flights/{next}").int_at("offer.number") == 2
   })
 }
