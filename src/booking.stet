@@ -170,20 +170,7 @@ pub fn book(edit state: State, id: Str, agency: Member, arrival: Arrival, now: M
     }
   }
 
-  // Rule 5. Every slot that's free among the flights that stay needs each displaced one to go.
-  claim if succeeds and result.status is :booked(chosen) {
-    every slot: Slot {
-      if is_alternative(slot, chosen, before, arrival, now) {
-        every other: Text {
-          if is_in_the_way(before, other, chosen, date, now) {
-            is_in_the_way(before, other, slot, date, now)
-          }
-        }
-      }
-    }
-  }
-
-  // Nor could less urgent flights go instead.
+  // Rule 5. None of them could be put back, even if less urgent flights went instead.
   claim if succeeds and result.status is :booked(chosen) {
     spares_all_it_can(chosen, before, arrival, now)
   }

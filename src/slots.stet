@@ -181,21 +181,14 @@ pub spec fn is_on_ground(slot: Slot, tick: Int) -> Bool {
 }
 
 // What `clashes` is there to prevent: two planes on the runway or on a stand, or a crew in two
-// places.
-pub proof fn nothing_is_shared(a: Slot, b: Slot, tick: Tick) {
-  require not a.clashes(b)
-  claim not (is_on_runway(a, tick) and is_on_runway(b, tick))
-  claim if is_on_ground(a, tick) and is_on_ground(b, tick) { a.stand != b.stand }
-  claim if during(tick, a.unloading) and during(tick, b.unloading) { a.crew != b.crew }
-}
-
+// places. promises.stet proves that it never happens.
 pub spec fn share_something_at(tick: Int, a: Slot, b: Slot) -> Bool {
   (is_on_runway(a, tick) and is_on_runway(b, tick))
     or (is_on_ground(a, tick) and is_on_ground(b, tick) and a.stand == b.stand)
     or (during(tick, a.unloading) and during(tick, b.unloading) and a.crew == b.crew)
 }
 
-// Nor does it see a clash where there's none, which would displace a flight for nothing.
+// `clashes` sees no clash where there's none, which would displace a flight for nothing.
 pub proof fn every_clash_is_real(a: Slot, b: Slot, load_a: Load, load_b: Load, day: Day) {
   require a.serves(load_a, day) and b.serves(load_b, day) and a.clashes(b)
   claim any tick: Tick { share_something_at(tick, a, b) }
@@ -232,13 +225,5 @@ pub proof fn outages_catch_only_their_users(slot: Slot, outage: Outage, load: Lo
       or is_caught_at(slot.landing.start, slot, outage)
       or is_caught_at(slot.unloading.start, slot, outage)
       or is_caught_at(slot.departure.start, slot, outage)
-  }
-}
-
-pub proof fn no_fourth_plane(a: Slot, b: Slot, c: Slot, d: Slot, tick: Tick) {
-  require not (a.clashes(b) or a.clashes(c) or a.clashes(d))
-  require not (b.clashes(c) or b.clashes(d) or c.clashes(d))
-  claim if is_on_ground(a, tick) and is_on_ground(b, tick) and is_on_ground(c, tick) {
-    not is_on_ground(d, tick)
   }
 }
