@@ -11,10 +11,14 @@ import ./offers
 import ./outages
 import ./overstays
 import ./plain_text { has_control_char }
-import ./planner { Hold }
+import ./planner
+import ./slot_requests {
+  SlotRequest, has_to_be_refused, is_best_left, is_in_the_way, may_displace, spares_all_it_can,
+  suits,
+}
 import ./slots { Block, Load, Need, Outage, Slot, Window }
-import ./state { State }
-import ./ticks { micros_at }
+import ./state { State, others_stay_well_placed }
+import ./ticks
 
 pub type Callsign = Text
   where it.size <= 64 and not it.is_blank() and not has_control_char(it),
@@ -40,17 +44,16 @@ fn Arrival.flying_time(self) -> Duration { 1m * @flight_minutes }
 
 spec fn Arrival.load(self) -> Load { Load { aircraft: @aircraft, kg: @kg, equipment: @equipment } }
 
-spec fn Arrival.is_in_time(self, slot: Slot, now: Moment) -> Bool {
-  (lands, unloaded) = (micros_at(slot.landing.start), micros_at(slot.unloading.end))
-  lands >= (now + 1m * @flight_minutes).micros()
-    and not (@land_from is some(earliest) and lands < earliest.micros())
-    and not (@land_by is some(latest) and lands > latest.micros())
-    and not (@unloaded_by is some(deadline) and unloaded > deadline.micros())
-}
-
-// The slot would do for this request, if no other flight were in the way.
-spec fn Arrival.can_take(self, slot: Slot, state: State, now: Moment) -> Bool {
-  @is_in_time(slot, now) and overstays.is_usable(state, @date, slot, @load(), now)
+spec fn Arrival.request(self, now: Moment) -> SlotRequest {
+  soonest = now + 1m * @flight_minutes
+  SlotRequest {
+    date: @date,
+    cargo: @cargo,
+    load: @load(),
+    land_from: max(soonest, @land_from else soonest).micros(),
+    land_by: @land_by?.micros(),
+    unloaded_by: @unloaded_by?.micros(),
+  }
 }
 
 fn Arrival.need(
@@ -64,7 +67,7 @@ fn Arrival.need(
   claim every slot: Slot {
     slot.meets(result, day)
       == (slot.serves(@load(), day)
-        and @is_in_time(slot, now)
+        and @request(now).is_in_time(slot)
         and not slots.is_kept_off(slot.stand, slot.landing.start, blocks)
         and not slot.runs_into_any(lost))
   }
@@ -80,58 +83,12 @@ fn Arrival.need(
   Need { load, window, blocks, outages: lost }
 }
 
-// An offer that has lapsed is in nobody's way.
-spec fn is_in_the_way(state: State, id: Str, slot: Slot, date: Date, now: Moment) -> Bool {
-  flight = state.flights.row(id)?.as_of(now) else return false
-  flight.date == date and flight.held_slot() is some(held) and slot.clashes(held)
-}
-
-pub spec fn may_displace(state: State, id: Str, cargo: Str, now: Moment) -> Bool {
-  flight = state.flights.row(id) else return false
-  theirs = state.priorities.row(flight.cargo) else return false
-  ours = state.priorities.row(cargo) else return false
-  not flight.has_taken_off(now) and theirs.rank < ours.rank
-}
-
-// The slot would do too, and it's clear of every flight that `chosen` leaves alone.
-spec fn is_alternative(
-  slot: Slot,
-  chosen: Slot,
-  state: State,
-  arrival: Arrival,
-  now: Moment,
-) -> Bool {
-  arrival.can_take(slot, state, now) and every id: Text {
-    if is_in_the_way(state, id, slot, arrival.date, now) {
-      is_in_the_way(state, id, chosen, arrival.date, now)
-    }
-  }
-}
-
-// A slot that spared one of the flights in the way of `chosen` would need another to go, which that
-// one couldn't have displaced.
-spec fn spares_all_it_can(chosen: Slot, state: State, arrival: Arrival, now: Moment) -> Bool {
-  opaque
-  date = arrival.date
-  every loser: Text {
-    if is_in_the_way(state, loser, chosen, date, now) and state.flights.row(loser) is some(it) {
-      every slot: Slot {
-        if arrival.can_take(slot, state, now) and not is_in_the_way(state, loser, slot, date, now) {
-          any other: Text {
-            is_in_the_way(state, other, slot, date, now)
-              and not is_in_the_way(state, other, chosen, date, now)
-              and not may_displace(state, other, it.cargo, now)
-          }
-        }
-      }
-    }
-  }
-}
-
 // Saves the new flight under `id`, and returns it.
 pub fn book(edit state: State, id: Str, agency: Member, arrival: Arrival, now: Moment) -> Flight {
+  proved require offers.none_have_lapsed(state, now)
   spec before = old state
   spec date = arrival.date
+  spec request = arrival.request(now)
 
   // It saves the flight that was asked for, with a slot that suits it.
   claim if succeeds {
@@ -141,7 +98,7 @@ pub fn book(edit state: State, id: Str, agency: Member, arrival: Arrival, now: M
       and result.load == arrival.load()
       and result.flying_time == 1m * arrival.flight_minutes
       and result.status is :booked(chosen)
-      and arrival.can_take(chosen, before, now)
+      and suits(chosen, request, before, now)
   }
 
   // Rules 1 and 2, for the booking and for the offers.
@@ -161,18 +118,18 @@ pub fn book(edit state: State, id: Str, agency: Member, arrival: Arrival, now: M
   // Rules 3 and 4. The flights in its way are displaced and told why, and no others are.
   claim if succeeds and result.status is :booked(chosen) {
     every other: Text {
-      if is_in_the_way(before, other, chosen, date, now) {
+      if is_in_the_way(before, other, chosen, date) {
         may_displace(before, other, arrival.cargo, now)
           and displacing.gave_way(other, id, before, state)
       } else {
-        other == id or state.flights.row(other) == before.flights.row(other)?.as_of(now)
+        other == id or state.flights.row(other) == before.flights.row(other)
       }
     }
   }
 
-  // Rule 5. None of them could be put back, even if less urgent flights went instead.
+  // Rules 5 and 8. None of them could be put back, and no slot among those that stay is better.
   claim if succeeds and result.status is :booked(chosen) {
-    spares_all_it_can(chosen, before, arrival, now)
+    spares_all_it_can(chosen, request, before, now) and is_best_left(chosen, request, before, now)
   }
 
   // If it's displaced later, its offers will go by what it asked for.
@@ -187,7 +144,7 @@ pub fn book(edit state: State, id: Str, agency: Member, arrival: Arrival, now: M
   // Rule 6. Each displaced flight has an offer, if there's room for one.
   claim if succeeds and result.status is :booked(chosen) {
     every other: Text {
-      if is_in_the_way(before, other, chosen, date, now) {
+      if is_in_the_way(before, other, chosen, date) {
         state.flights.row(other) is some(it) and offers.has_offer_if_room(it, state, now)
       }
     }
@@ -204,28 +161,10 @@ pub fn book(edit state: State, id: Str, agency: Member, arrival: Arrival, now: M
   // Those offers go by the same blocks as the booking.
   claim if succeeds { overstays.have_same_blocks(before, state, now) }
 
-  // Rule 8. None of those slots is better.
-  claim if succeeds
-      and result.status is :booked(chosen)
-      and before.days.row(date) is some(whole_day) {
-    every slot: Slot {
-      if is_alternative(slot, chosen, before, arrival, now) {
-        not slot.is_better_than(chosen, whole_day)
-      }
-    }
-  }
-
   // Ranked cargo is refused only if every slot that would do has a flight in its way that has to
   // stay.
   claim if fails and before.priorities.row(arrival.cargo) is not none {
-    every slot: Slot {
-      if arrival.can_take(slot, before, now) {
-        any other: Text {
-          is_in_the_way(before, other, slot, date, now)
-            and not may_displace(before, other, arrival.cargo, now)
-        }
-      }
-    }
+    has_to_be_refused(request, before, now)
   }
 
   priority = state.priorities.get(arrival.cargo)
@@ -234,28 +173,27 @@ pub fn book(edit state: State, id: Str, agency: Member, arrival: Arrival, now: M
     else fail error.conflict("the airstrip isn't open that day", code: "closed")
   blocks = overstays.blocks_on(state, arrival.date, now)
   need = arrival.need(day, blocks, outages.during(day, state.outages, now), now)
-  offers.withdraw_lapsed(edit state, now)
   holds = state.holds_on(arrival.date, now)
 
   // The planner is told just what was asked for, and just who is in the way.
-  prove every it: Slot { it.meets(need, day) == arrival.can_take(it, before, now) }
+  prove every it: Slot { it.meets(need, day) == suits(it, request, before, now) }
   prove every hold in holds {
     every it: Slot {
-      it.clashes(hold.slot) == is_in_the_way(before, hold.flight, it, date, now)
+      it.clashes(hold.slot) == is_in_the_way(before, hold.flight, it, date)
     }
   }
 
   // Nobody is left out.
   prove every other: Text {
     every it: Slot {
-      if is_in_the_way(before, other, it, date, now) {
+      if is_in_the_way(before, other, it, date) {
         any hold in holds { hold.flight == other }
       }
     }
   }
 
   slot = planner.choose_slot(day, need, priority, holds) else fail refusal(day, need)
-  proof planner_spares_all_it_can(slot, day, need, holds, before, arrival, now)
+  proof slot_requests.planner_spares_all_it_can(slot, day, need, holds, request, before, now)
   in_the_way = holds.filter(hold => slot.clashes(hold.slot))
   flight = Flight {
     agency: agency.id,
@@ -285,7 +223,7 @@ pub fn book(edit state: State, id: Str, agency: Member, arrival: Arrival, now: M
 
   // The rest were never in its way.
   prove every other: Text {
-    if is_in_the_way(before, other, slot, date, now) {
+    if is_in_the_way(before, other, slot, date) {
       any hold in in_the_way { hold.flight == other }
     }
   }
@@ -293,52 +231,6 @@ pub fn book(edit state: State, id: Str, agency: Member, arrival: Arrival, now: M
   proof others_stay_well_placed(before, state)
   proof overstays.blocks_follow_flights_under_way(before, state, now)
   flight
-}
-
-// What the planner proves of its holds is true of the stored flights.
-proof fn planner_spares_all_it_can(
-  chosen: Slot,
-  day: Day,
-  need: Need,
-  holds: [Hold],
-  state: State,
-  arrival: Arrival,
-  now: Moment,
-) {
-  require every it: Slot { it.meets(need, day) == arrival.can_take(it, state, now) }
-  require every hold in holds {
-    state.is_true_hold(hold, now) and every it: Slot {
-      it.clashes(hold.slot) == is_in_the_way(state, hold.flight, it, arrival.date, now)
-    }
-  }
-
-  require every id: Text {
-    if is_in_the_way(state, id, chosen, arrival.date, now) {
-      any hold in holds { hold.flight == id }
-    }
-  }
-
-  require every hold in holds {
-    if chosen.clashes(hold.slot) { planner.has_to_go(hold, chosen, day, need, holds) }
-  }
-
-  claim spares_all_it_can(chosen, state, arrival, now)
-}
-
-// If the flights that changed are clear of the rest, the rest are clear of them.
-pub proof fn others_stay_well_placed(before: State, after: State) {
-  require identical(before.days, after.days)
-  require every id: Text {
-    after.flights.row(id) == before.flights.row(id) or after.is_well_placed(id)
-  }
-
-  claim every id: Text {
-    if before.is_well_placed(id) { after.is_well_placed(id) }
-  }
-
-  prove every a: Slot {
-    every b: Slot { a.clashes(b) == b.clashes(a) }
-  }
 }
 
 // Says why a request found no slot, so that the agency knows what to change.

@@ -33,6 +33,7 @@ fn member_for(tx: Tx) -> Member {
 fn book(caller: SignedIn<Text>, request: Request, arrival: Arrival) -> Response {
   database.write(request, caller, (state, tx) => {
     id = tx.new_id()
+    offers.withdraw_lapsed(edit state, tx.now)
     flight = booking.book(edit state, id, member_for(tx), arrival, tx.now)
     Created(FlightView(state, id, flight, tx.now)).respond()
   })

@@ -7,9 +7,10 @@ import ./flight { Flight }
 import ./outages
 import ./overstays
 import ./planner { Hold }
+import ./slot_requests { SlotRequest, is_in_the_way, is_usable, suits }
 import ./slots { Block, Need, Outage, Slot, Window }
 import ./state { State }
-import ./ticks { Tick }
+import ./ticks { Tick, micros_at }
 
 const time_to_answer = 30m
 const days_searched = 7
@@ -26,7 +27,7 @@ spec fn first_tick_for(flight: Flight, state: State, now: Moment) -> Tick {
 // The slot would do as this flight's replacement, if no other flight were in the way.
 pub spec fn can_replace(flight: Flight, date: Date, slot: Slot, state: State, now: Moment) -> Bool {
   first_tick_for(flight, state, now) <= slot.landing.start
-    and overstays.is_usable(state, date, slot, flight.load, now)
+    and is_usable(state, date, slot, flight.load, now)
 }
 
 // Only the first seven open days count.
@@ -51,13 +52,16 @@ spec fn meets_deadlines(slot: Slot, flight: Flight) -> Bool {
     and not (flight.unloaded_by is some(deadline) and slot.unloading.end > deadline)
 }
 
-// The slot would do for the flight's request, if no other flight were in the way.
-pub spec fn suits(flight: Flight, date: Date, slot: Slot, state: State, now: Moment) -> Bool {
-  can_replace(flight, date, slot, state, now) and meets_deadlines(slot, flight)
-}
-
-pub spec fn is_in_the_way(state: State, id: Str, slot: Slot, date: Date) -> Bool {
-  state.slot_held(id, date) is some(held) and slot.clashes(held)
+// What a displaced flight asks for on that date, if it has to leave time to answer.
+pub spec fn request_of(flight: Flight, date: Date, state: State, now: Moment) -> SlotRequest {
+  SlotRequest {
+    date,
+    cargo: flight.cargo,
+    load: flight.load,
+    land_from: micros_at(first_tick_for(flight, state, now)),
+    land_by: if flight.land_by is some(latest) { micros_at(latest) } else { none },
+    unloaded_by: if flight.unloaded_by is some(deadline) { micros_at(deadline) } else { none },
+  }
 }
 
 pub spec fn has_late_offer(flight: Flight, asked: Date) -> Bool {
@@ -71,7 +75,7 @@ pub spec fn is_on_time_if_room(id: Str, state: State, now: Moment) -> Bool {
   flight = state.flights.row(id) else return true
   asked = flight.date_asked else return true
   not has_late_offer(flight, asked) or every slot: Slot {
-    if suits(flight, asked, slot, state, now) {
+    if suits(slot, request_of(flight, asked, state, now), state, now) {
       any other: Text { other != id and is_in_the_way(state, other, slot, asked) }
     }
   }
@@ -130,7 +134,8 @@ pub fn Schedule.need_as_asked(self, state: State, flight: Flight, now: Moment) -
 spec fn has_no_room_on_time(flight: Flight, asked: Date, state: State, now: Moment) -> Bool {
   opaque
   every slot: Slot {
-    not (suits(flight, asked, slot, state, now) and state.is_clear(slot, asked))
+    not (suits(slot, request_of(flight, asked, state, now), state, now)
+      and state.is_clear(slot, asked))
   }
 }
 
@@ -169,7 +174,9 @@ fn find_on_time(
   proved require are_current(schedules, state, now)
   claim are_current(schedules, state, now)
   claim if result is some((date, slot)) {
-    schedules.has(date) and state.is_clear(slot, date) and suits(flight, date, slot, state, now)
+    schedules.has(date)
+      and state.is_clear(slot, date)
+      and suits(slot, request_of(flight, date, state, now), state, now)
   }
 
   claim if flight.date_asked is some(asked) {
@@ -347,11 +354,21 @@ proof fn offer_frees_nothing_on_time(id: Text, before: State, after: State, now:
   }
 }
 
+pub spec fn none_have_lapsed(state: State, now: Moment) -> Bool {
+  opaque
+  every id: Text { state.flights.row(id)?.as_of(now) == state.flights.row(id) }
+}
+
 // Call this before giving out slots. The lapse has to be saved, or an offer whose slot had gone to
 // someone else would come back if the clock were set back.
 pub fn withdraw_lapsed(edit state: State, now: Moment) {
   claim every id: Text {
     state.flights.row(id) == (old state).flights.row(id)?.as_of(now)
+  }
+
+  claim none_have_lapsed(state, now)
+  claim every id: Text {
+    if (old state).is_well_placed(id) { state.is_well_placed(id) }
   }
 
   lapsed = state.flights.all_by(it => it.offer_lapses).through(now).keys()

@@ -4,7 +4,7 @@ import ./airstrip { Day, Stand, StandNumber }
 import ./calendar
 import ./flight { Flight }
 import ./outages
-import ./slots { Block, Load, Slot }
+import ./slots { Block, Slot }
 import ./state { Days, State }
 import ./ticks { Span, Tick, tick_minutes }
 
@@ -137,13 +137,6 @@ pub proof fn blocks_follow_flights_under_way(before: State, after: State, now: M
   prove every stand: Int {
     has_overdue(before, stand, tick) == has_overdue(after, stand, tick)
   }
-}
-
-pub spec fn is_usable(state: State, date: Date, slot: Slot, load: Load, now: Moment) -> Bool {
-  day = state.days.row(date) else return false
-  slot.serves(load, day)
-    and not is_blocked(state, date, slot.stand, slot.landing.start, now)
-    and not outages.is_hit(slot, state.outages, now)
 }
 
 // These keep out every slot that's blocked, and no others.

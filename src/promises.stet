@@ -6,6 +6,7 @@ import ./flight { Flight }
 import ./offers
 import ./outages
 import ./overstays
+import ./slot_requests { is_usable }
 import ./slots { Load, Slot, is_on_ground, share_something_at }
 import ./state { State }
 import ./ticks { Tick }
@@ -119,7 +120,7 @@ spec fn is_free_now(state: State, date: Date, slot: Slot, now: Moment) -> Bool {
     and now < ticks.moment_of(slot.landing.start + 1)
     and calendar.closes_next(state.days, date, slot.landing.start)
     and state.is_clear(slot, date)
-    and any load: Load { overstays.is_usable(state, date, slot, load, now) }
+    and any load: Load { is_usable(state, date, slot, load, now) }
 }
 
 spec fn has_landed(state: State, id: Str) -> Bool {
@@ -174,7 +175,7 @@ pub proof fn trapped_plane_can_leave_first(
   outage_id: Text,
 ) {
   require calendar.closes_next(state.days, date, ticks.at_or_before(now))
-  require overstays.is_usable(state, date, given, load, now)
+  require is_usable(state, date, given, load, now)
   claim if state.flights.row(id) is some(flight)
       and flight.status is :landed(slot)
       and slot.stand == given.stand

@@ -1,13 +1,12 @@
 // What happens to the flights that are in a new outage's way.
 import time { Date }
-import ./booking
 import ./displacing
 import ./offers { Schedule }
 import ./outages
 import ./overstays
 import ./planner { Hold }
 import ./slots { Outage, resource_of }
-import ./state { State }
+import ./state { State, others_stay_well_placed }
 import ./ticks
 import ./turn {
   are_waiting, is_among, is_on_time_if_allowed, is_replanned, is_sound, only_gained, rank_of,
@@ -139,7 +138,7 @@ pub fn add_outage(edit state: State, id: Str, outage: Outage, now: Moment) -> Im
   }
 
   look_again(edit state, displaced, now)
-  proof booking.others_stay_well_placed(before, state)
+  proof others_stay_well_placed(before, state)
   Impact { displaced, at_risk: outages.flights_risked_by(outage, state, now) }
 }
 
@@ -243,7 +242,7 @@ proof fn turn_keeps_offers_sound(
     if is_sound(other, before, now) or is_among(other, moved) { is_sound(other, after, now) }
   }
 
-  booking.others_stay_well_placed(before, after)
+  others_stay_well_placed(before, after)
   overstays.blocks_follow_flights_under_way(before, after, now)
 }
 

@@ -87,6 +87,22 @@ pub spec fn State.has_place_for(self, id: Str, flight: Flight) -> Bool {
   }
 }
 
+// If the flights that changed are clear of the rest, the rest are clear of them.
+pub proof fn others_stay_well_placed(before: State, after: State) {
+  require identical(before.days, after.days)
+  require every id: Text {
+    after.flights.row(id) == before.flights.row(id) or after.is_well_placed(id)
+  }
+
+  claim every id: Text {
+    if before.is_well_placed(id) { after.is_well_placed(id) }
+  }
+
+  prove every a: Slot {
+    every b: Slot { a.clashes(b) == b.clashes(a) }
+  }
+}
+
 pub spec fn State.is_clear(self, slot: Slot, date: Date) -> Bool {
   every id: Text {
     if @slot_held(id, date) is some(held) { not slot.clashes(held) }

@@ -1,12 +1,14 @@
 // One flight's turn, as a day is replanned. It may displace others as a new booking would.
 import time { Date }
-import ./booking { may_displace }
 import ./calendar
 import ./displacing
 import ./flight { Cause, Flight }
-import ./offers { Schedule, is_in_the_way, suits }
+import ./offers { Schedule, request_of }
 import ./overstays
 import ./planner { Hold }
+import ./slot_requests {
+  can_have, has_to_be_refused, is_best_left, is_in_the_way, may_displace, spares_all_it_can, suits,
+}
 import ./slots { Need, Slot, Window }
 import ./state { State }
 
@@ -75,7 +77,7 @@ pub spec fn is_on_time_if_allowed(id: Str, state: State, now: Moment) -> Bool {
   flight = state.flights.row(id) else return true
   asked = flight.date_asked else return true
   not offers.has_late_offer(flight, asked) or every slot: Slot {
-    if suits(flight, asked, slot, state, now) {
+    if suits(slot, request_of(flight, asked, state, now), state, now) {
       any other: Text {
         other != id
           and is_in_the_way(state, other, slot, asked)
@@ -100,13 +102,14 @@ pub fn take_turn(
   // It gets what a new booking would, and displaces nobody if that would be refused.
   spec before = old state
   claim if before.flights.row(id) is some(was) and was.date_asked is some(asked) {
-    if would_be_refused(was, asked, before, now) {
+    request = request_of(was, asked, before, now)
+    if has_to_be_refused(request, before, now) {
       result.is_empty()
     } else {
       state.slot_held(id, asked) is some(chosen)
-        and can_have(chosen, was, asked, before, now)
-        and spares_all_it_can(chosen, was, asked, before, now)
-        and is_best_left(chosen, was, asked, before, now)
+        and can_have(chosen, request, before, now)
+        and spares_all_it_can(chosen, request, before, now)
+        and is_best_left(chosen, request, before, now)
     }
   }
 
@@ -123,53 +126,6 @@ pub fn take_turn(
   in_the_way
 }
 
-spec fn can_have(slot: Slot, flight: Flight, date: Date, state: State, now: Moment) -> Bool {
-  suits(flight, date, slot, state, now) and every other: Text {
-    if is_in_the_way(state, other, slot, date) { may_displace(state, other, flight.cargo, now) }
-  }
-}
-
-spec fn would_be_refused(flight: Flight, date: Date, state: State, now: Moment) -> Bool {
-  every slot: Slot { not can_have(slot, flight, date, state, now) }
-}
-
-// Rule 5, as booking.stet has it for a new flight.
-spec fn spares_all_it_can(
-  chosen: Slot,
-  flight: Flight,
-  date: Date,
-  state: State,
-  now: Moment,
-) -> Bool {
-  opaque
-  every loser: Text {
-    if is_in_the_way(state, loser, chosen, date) and state.flights.row(loser) is some(it) {
-      every slot: Slot {
-        if suits(flight, date, slot, state, now) and not is_in_the_way(state, loser, slot, date) {
-          any other: Text {
-            is_in_the_way(state, other, slot, date)
-              and not is_in_the_way(state, other, chosen, date)
-              and not may_displace(state, other, it.cargo, now)
-          }
-        }
-      }
-    }
-  }
-}
-
-// Rule 8: each better slot has a flight in its way that stays.
-spec fn is_best_left(chosen: Slot, flight: Flight, date: Date, state: State, now: Moment) -> Bool {
-  opaque
-  day = state.days.row(date) else return false
-  every slot: Slot {
-    if suits(flight, date, slot, state, now) and slot.is_better_than(chosen, day) {
-      any other: Text {
-        is_in_the_way(state, other, slot, date) and not is_in_the_way(state, other, chosen, date)
-      }
-    }
-  }
-}
-
 // Returns the slot that the flight's request would get now, if it had to leave time to answer.
 fn slot_for_request(
   state: State,
@@ -179,28 +135,31 @@ fn slot_for_request(
   now: Moment,
 ) -> Slot? {
   proved require schedule.is_current(state, date, now)
+  spec request = request_of(flight, date, state, now)
   claim if result is some(chosen) {
-    can_have(chosen, flight, date, state, now)
+    can_have(chosen, request, state, now)
   } else {
-    would_be_refused(flight, date, state, now)
+    has_to_be_refused(request, state, now)
   }
 
-  claim if result is some(chosen) { spares_all_it_can(chosen, flight, date, state, now) }
-  claim if result is some(chosen) { is_best_left(chosen, flight, date, state, now) }
+  claim if result is some(chosen) { spares_all_it_can(chosen, request, state, now) }
+  claim if result is some(chosen) { is_best_left(chosen, request, state, now) }
 
   day = schedule.day
   need = schedule.need_as_asked(state, flight, now)
   holds = state.holds_on(date, now)
 
   // The planner is told just what was asked for, and just who is in the way.
-  prove every it: Slot { it.meets(need, day) == suits(flight, date, it, state, now) }
+  prove every it: Slot { it.meets(need, day) == suits(it, request, state, now) }
   prove every hold in holds {
     every it: Slot {
       it.clashes(hold.slot) == is_in_the_way(state, hold.flight, it, date)
     }
   }
 
-  planner.choose_slot(day, need, state.priority_of(flight), holds)
+  chosen = try planner.choose_slot(day, need, state.priority_of(flight), holds)
+  proof slot_requests.planner_spares_all_it_can(chosen, day, need, holds, request, state, now)
+  chosen
 }
 
 // Offers the flight that slot, and returns the holds that it took to free it.
@@ -211,7 +170,8 @@ fn offer_by_displacing(
   slot: Slot,
   now: Moment,
 ) -> List<Hold> {
-  proved require state.flights.row(id) is some(it) and can_have(slot, it, date, state, now)
+  proved require state.flights.row(id) is some(it)
+    and can_have(slot, request_of(it, date, state, now), state, now)
   claim took_turn(id, result, old state, state, now) and is_sound(id, state, now)
   claim state.slot_held(id, date) == slot
   claim overstays.have_same_blocks(old state, state, now)
