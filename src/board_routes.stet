@@ -36,10 +36,10 @@ fn list(caller: SignedIn<Text>, request: Request, wanted: Wanted) -> Page<Flight
   })
 }
 
-data Schedule is Json { blocked_stands: List<StandNumber>, flights: List<FlightView> }
+data ScheduleView is Json { blocked_stands: List<StandNumber>, flights: List<FlightView> }
 
 // The flights that hold a slot that day, in the order that they land.
-fn schedule(_: SignedIn<Text>, request: Request, date: Date) -> Schedule {
+fn schedule(_: SignedIn<Text>, request: Request, date: Date) -> ScheduleView {
   now = Clock.now()
   database.read(request, state => {
     if not state.days.has(date) { fail error.not_found() }
@@ -48,6 +48,6 @@ fn schedule(_: SignedIn<Text>, request: Request, date: Date) -> Schedule {
       .sorted_by(((_, slot)) => slot.landing.start)
       .map(((id, _)) => FlightView(state, id, state.flight(id), now))
     blocked_stands = overstays.blocks_on(state, date, now).map(block => block.stand)
-    Schedule { blocked_stands, flights }
+    ScheduleView { blocked_stands, flights }
   })
 }

@@ -107,7 +107,8 @@ spec fn Flight.is_due_off(self, slot: Slot, now: Moment) -> Bool {
 }
 
 // Reports get lost after a flood, so a flight that was due to take off is taken to have done so.
-pub fn Flight.has_taken_off(self, now: Moment) -> Bool {
+// One that has landed counts too, since it can't be displaced either.
+pub fn Flight.counts_as_airborne(self, now: Moment) -> Bool {
   // A booking's claims call this and `as_of`, so each needs claims of its own.
   claim if @status is :booked(slot) { result == @is_due_off(slot, now) }
   claim if @status is :airborne(_) | :landed(_) { result }

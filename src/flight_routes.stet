@@ -81,7 +81,7 @@ fn take_report(caller: SignedIn<Text>, request: Request, id: Str, news: News) ->
       )
     }
 
-    // Only a flight that's under way may keep a slot that meets an outage.
+    // Only a flight that counts as airborne may keep a slot that meets an outage.
     if status is :booked(slot) and slot.runs_into_any(outages.listed(state.outages, tx.now)) {
       fail error.conflict(
         "that flight's slot meets an outage, so ask the coordinator to have it replanned",

@@ -37,7 +37,7 @@ pub fn guard(before: State, after: State, edit tx: Tx) {
   proved require kept_rule_12_for_slots
 
   kept_rule_12_for_outages = tx.keeps_rule(
-    "only a flight that's under way stays in an outage's way",
+    "only a flight that counts as airborne stays in an outage's way",
     new_outages_clear_their_way(before, after, now),
   )
   proved require kept_rule_12_for_outages
@@ -94,7 +94,7 @@ fn has_sound_slot(state: State, id: Str, flight: Flight) -> Bool {
 // Rule 3.
 fn spares_airborne(before: State, after: State, now: Moment) -> Bool {
   all_edits(before, after, (was, flight) => {
-    not is_under_way(was, now) or keeps_slot(was, flight) or has_ended(flight)
+    not counts_as_airborne(was, now) or keeps_slot(was, flight) or has_ended(flight)
   })
 }
 
@@ -205,7 +205,7 @@ fn new_slots_avoid_outages(before: State, after: State, now: Moment) -> Bool {
 fn new_outages_clear_their_way(before: State, after: State, now: Moment) -> Bool {
   after.outages.all_changes(before.outages, (_, _, new) => {
     hit = outages.holds_meeting(new else return true, after, now)
-    hit.all(hold => is_under_way(after.flight(hold.flight), now))
+    hit.all(hold => counts_as_airborne(after.flight(hold.flight), now))
   })
 }
 
@@ -242,7 +242,7 @@ fn is_due_off(flight: Flight, slot: Slot, now: Moment) -> Bool {
   ticks.moment_of(slot.landing.start) - flight.flying_time <= now
 }
 
-fn is_under_way(flight: Flight, now: Moment) -> Bool {
+fn counts_as_airborne(flight: Flight, now: Moment) -> Bool {
   flight.status is :airborne(_) | :landed(_)
     or (flight.status is :booked(slot) and is_due_off(flight, slot, now))
 }

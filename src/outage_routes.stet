@@ -48,10 +48,10 @@ fn view(id: Str, outage: Outage) -> OutageView {
 data Wanted is http.Query { from: Text = "", limit: PageSize = 50 }
 
 fn list(_: SignedIn<Text>, request: Request, wanted: Wanted) -> Page<OutageView> {
-  now = ticks.at_or_before(Clock.now())
+  now_tick = ticks.at_or_before(Clock.now())
   database.read(request, state => {
     page = state.outages.all().reversed().page(wanted.from, wanted.limit, (id, outage) => {
-      if now < outage.span.end { some(view(id, outage)) } else { none }
+      if now_tick < outage.span.end { some(view(id, outage)) } else { none }
     })
 
     Page { items: page.items, next: page.next }

@@ -39,58 +39,58 @@ pub fn during(day: Day, outages: Outages, now: Moment) -> List<Outage> {
   listed(outages, now).filter(outage => outage.span.overlaps(day.daylight))
 }
 
-pub spec fn has_stand_out(stand: Int, outages: Outages, tick: Int) -> Bool {
+pub spec fn has_stand_out(stand: Int, outages: Outages, now_tick: Int) -> Bool {
   any id: Text {
     outages.row(id) is some(outage)
       and outage.what is :stand(number)
       and number == stand
-      and outage.span.start <= tick < outage.span.end
+      and outage.span.start <= now_tick < outage.span.end
   }
 }
 
-pub fn is_stand_out(stand: Int, outages: Outages, tick: Tick) -> Bool {
-  claim result == has_stand_out(stand, outages, tick)
+pub fn is_stand_out(stand: Int, outages: Outages, now_tick: Tick) -> Bool {
+  claim result == has_stand_out(stand, outages, now_tick)
 
-  to_end = outages.all_by(it => it.ends).after(tick).values()
+  to_end = outages.all_by(it => it.ends).after(now_tick).values()
   to_end.any(
-    outage => outage.what is :stand(number) and number == stand and outage.span.start <= tick
+    outage => outage.what is :stand(number) and number == stand and outage.span.start <= now_tick
   )
 }
 
 // That departure meets a listed runway outage, and `start` is sooner than 45 minutes after its end.
-pub spec fn is_trapped_at(start: Int, departure: Span, outages: Outages, now: Int) -> Bool {
+pub spec fn is_trapped_at(start: Int, departure: Span, outages: Outages, now_tick: Int) -> Bool {
   any id: Text {
     outages.row(id) is some(outage)
-      and now < outage.span.end
+      and now_tick < outage.span.end
       and outage.what is :runway
       and departure.overlaps(outage.span)
       and 5 * (start - outage.span.end) < 45
   }
 }
 
-spec fn closure_of(id: Str, outages: Outages, now: Int) -> Span? {
+spec fn closure_of(id: Str, outages: Outages, now_tick: Int) -> Span? {
   outage = try outages.row(id)
-  if outage.what is :runway and now < outage.span.end { outage.span } else { none }
+  if outage.what is :runway and now_tick < outage.span.end { outage.span } else { none }
 }
 
 // These are the times of the listed runway outages, and of no others.
-pub spec fn are_runway_closures(spans: [Span], outages: Outages, now: Int) -> Bool {
+pub spec fn are_runway_closures(spans: [Span], outages: Outages, now_tick: Int) -> Bool {
   are_listed = every span in spans {
-    any id: Text { closure_of(id, outages, now) == span }
+    any id: Text { closure_of(id, outages, now_tick) == span }
   }
 
   are_listed and every id: Text {
-    if closure_of(id, outages, now) is some(span) { spans.has(span) }
+    if closure_of(id, outages, now_tick) is some(span) { spans.has(span) }
   }
 }
 
-pub fn runway_closures(outages: Outages, now: Tick) -> List<Span> {
-  claim are_runway_closures(result, outages, now)
+pub fn runway_closures(outages: Outages, now_tick: Tick) -> List<Span> {
+  claim are_runway_closures(result, outages, now_tick)
 
-  ids = outages.all_by(it => it.ends).after(now).keys()
+  ids = outages.all_by(it => it.ends).after(now_tick).keys()
 
   // The index leaves out those that have ended.
-  prove every id in ids { outages.row(id) is some(it) and now < it.span.end }
+  prove every id in ids { outages.row(id) is some(it) and now_tick < it.span.end }
   ids.filter_map(id => {
     outage = outages.get(id) else panic("the index has only stored outages")
     if outage.what is :runway { outage.span } else { none }
@@ -144,10 +144,10 @@ pub fn is_at_risk(flight: Flight, state: State, now: Moment) -> Bool {
 // A plane that's still in the air after its landing might arrive at any time until its day closes.
 fn shuts_out_late_plane(outage: Outage, flight: Flight, days: Days, now: Moment) -> Bool {
   :airborne(slot) = flight.status else return false
-  tick = ticks.at_or_before(now)
-  if outage.what is not :runway or tick < slot.landing.end { return false }
+  now_tick = ticks.at_or_before(now)
+  if outage.what is not :runway or now_tick < slot.landing.end { return false }
   closes = days.read(flight.date, day => day.daylight.end) else panic("days aren't removed")
-  tick < closes and outage.span.start < closes
+  now_tick < closes and outage.span.start < closes
 }
 
 spec fn is_risked_by(outage: Outage, id: Str, state: State, now: Moment) -> Bool {

@@ -11,34 +11,34 @@ import ./ticks { Span, Tick, tick_minutes }
 // A trapped plane is given no new departure, so this is a guess.
 const ticks_to_leave = 45 / tick_minutes
 
-spec fn is_overdue_on(stand: Int, flight: Flight, days: Days, tick: Int) -> Bool {
+spec fn is_overdue_on(stand: Int, flight: Flight, days: Days, now_tick: Int) -> Bool {
   :landed(slot) | :airborne(slot) = flight.status else return false
   slot.stand == stand
-    and slot.departure.end <= tick
-    and (flight.status is :landed(_) or calendar.is_open_after(days, flight.date, tick))
+    and slot.departure.end <= now_tick
+    and (flight.status is :landed(_) or calendar.is_open_after(days, flight.date, now_tick))
 }
 
-spec fn has_overdue(state: State, stand: Int, tick: Int) -> Bool {
+spec fn has_overdue(state: State, stand: Int, now_tick: Int) -> Bool {
   any id: Text {
-    state.flights.row(id) is some(flight) and is_overdue_on(stand, flight, state.days, tick)
+    state.flights.row(id) is some(flight) and is_overdue_on(stand, flight, state.days, now_tick)
   }
 }
 
-// A plane is on that stand already, and its booking begins after `tick`.
-spec fn has_early(state: State, stand: Int, tick: Int) -> Bool {
+// A plane is on that stand already, and its booking begins after `start`.
+spec fn has_early(state: State, stand: Int, start: Int) -> Bool {
   any id: Text {
     state.flights.row(id)?.status is some(:landed(slot))
       and slot.stand == stand
-      and tick < slot.landing.start
+      and start < slot.landing.start
   }
 }
 
 // A plane is on that stand, and an outage may keep it there until after `start`.
-spec fn has_trapped(state: State, stand: Int, start: Int, now: Int) -> Bool {
+spec fn has_trapped(state: State, stand: Int, start: Int, now_tick: Int) -> Bool {
   any id: Text {
     state.flights.row(id)?.status is some(:landed(slot))
       and slot.stand == stand
-      and outages.is_trapped_at(start, slot.departure, state.outages, now)
+      and outages.is_trapped_at(start, slot.departure, state.outages, now_tick)
   }
 }
 
@@ -65,15 +65,15 @@ spec fn planes_for(stand: Int, state: State) -> Int {
   if has_three { 3 } else if has_two { 2 } else if has_one { 1 } else { 0 }
 }
 
-spec fn is_spare(state: State, stand: Int, tick: Int) -> Bool {
+spec fn is_spare(state: State, stand: Int, now_tick: Int) -> Bool {
   planes_for(stand, state) == 0
-    and not has_overdue(state, stand, tick)
-    and not outages.has_stand_out(stand, state.outages, tick)
+    and not has_overdue(state, stand, now_tick)
+    and not outages.has_stand_out(stand, state.outages, now_tick)
 }
 
-spec fn is_first_spare(state: State, day: Day, stand: Stand, tick: Int) -> Bool {
+spec fn is_first_spare(state: State, day: Day, stand: Stand, now_tick: Int) -> Bool {
   every other in day.stands {
-    not is_spare(state, other.number, tick)
+    not is_spare(state, other.number, now_tick)
       or other.largest.rank < stand.largest.rank
       or (other.largest == stand.largest and stand.number <= other.number)
   }
@@ -81,24 +81,24 @@ spec fn is_first_spare(state: State, day: Day, stand: Stand, tick: Int) -> Bool 
 
 // A stand's second plane takes the first spare stand, and its third takes the only other. If two
 // stands have a second plane, at most one is spare.
-spec fn has_extra_plane(state: State, date: Date, number: Int, tick: Int) -> Bool {
+spec fn has_extra_plane(state: State, date: Date, number: Int, now_tick: Int) -> Bool {
   day = state.days.row(date) else return false
   most = max(planes_for(1, state), max(planes_for(2, state), planes_for(3, state)))
-  is_spare(state, number, tick) and any stand in day.stands {
+  is_spare(state, number, now_tick) and any stand in day.stands {
     stand.number == number
-      and (most == 3 or (most == 2 and is_first_spare(state, day, stand, tick)))
+      and (most == 3 or (most == 2 and is_first_spare(state, day, stand, now_tick)))
   }
 }
 
 // That stand can't be given out for a slot that begins at `start`.
 pub spec fn is_blocked(state: State, date: Date, stand: Int, start: Int, now: Moment) -> Bool {
   opaque
-  tick = ticks.at_or_before(now)
-  calendar.closes_next(state.days, date, tick)
-    and (has_overdue(state, stand, tick)
-      or has_early(state, stand, max(tick, start))
-      or has_trapped(state, stand, max(tick, start), tick)
-      or has_extra_plane(state, date, stand, tick))
+  now_tick = ticks.at_or_before(now)
+  calendar.closes_next(state.days, date, now_tick)
+    and (has_overdue(state, stand, now_tick)
+      or has_early(state, stand, max(now_tick, start))
+      or has_trapped(state, stand, max(now_tick, start), now_tick)
+      or has_extra_plane(state, date, stand, now_tick))
 }
 
 pub spec fn have_same_blocks(before: State, after: State, now: Moment) -> Bool {
@@ -111,6 +111,7 @@ pub spec fn have_same_blocks(before: State, after: State, now: Moment) -> Bool {
   }
 }
 
+// This goes by reports alone, so it leaves out a flight that only counts as airborne.
 spec fn is_under_way(state: State, id: Str) -> Bool {
   state.flights.row(id) is some(flight) and flight.status is :airborne(_) | :landed(_)
 }
@@ -126,7 +127,7 @@ pub proof fn blocks_follow_flights_under_way(before: State, after: State, now: M
 
   claim have_same_blocks(before, after, now)
 
-  spec tick = ticks.at_or_before(now)
+  spec now_tick = ticks.at_or_before(now)
   prove every stand: Int {
     every id: Text {
       has_landed_for(stand, before, id) == has_landed_for(stand, after, id)
@@ -135,7 +136,7 @@ pub proof fn blocks_follow_flights_under_way(before: State, after: State, now: M
 
   prove every stand: Int { planes_for(stand, before) == planes_for(stand, after) }
   prove every stand: Int {
-    has_overdue(before, stand, tick) == has_overdue(after, stand, tick)
+    has_overdue(before, stand, now_tick) == has_overdue(after, stand, now_tick)
   }
 }
 
@@ -153,16 +154,16 @@ pub spec fn are_true_blocks(blocks: [Block], state: State, date: Date, now: Mome
 pub fn blocks_on(state: State, date: Date, now: Moment) -> List<Block> {
   claim are_true_blocks(result, state, date, now)
 
-  tick = ticks.at_or_before(now)
-  if not calendar.is_next_to_close(state, date, tick) { return [] }
-  occupancies = occupancies_at(state, tick)
+  now_tick = ticks.at_or_before(now)
+  if not calendar.is_next_to_close(state, date, now_tick) { return [] }
+  occupancies = occupancies_at(state, now_tick)
   prove every stand: StandNumber {
-    occupancies[stand - 1].is_spare() == is_spare(state, stand, tick)
+    occupancies[stand - 1].is_spare() == is_spare(state, stand, now_tick)
   }
 
   guessed = stands_of_extra_planes(state.day(date), occupancies)
   prove every stand: StandNumber {
-    guessed.has(stand) == has_extra_plane(state, date, stand, tick)
+    guessed.has(stand) == has_extra_plane(state, date, stand, now_tick)
   }
 
   var blocks = List<Block>()
@@ -177,7 +178,7 @@ pub fn blocks_on(state: State, date: Date, now: Moment) -> List<Block> {
     occupancy = occupancies[stand - 1]
     if occupancy.has_overdue or guessed.has(stand) {
       blocks.push(Block { stand, until: none })  // Nobody knows when it will leave.
-    } else if tick < occupancy.kept_until {
+    } else if now_tick < occupancy.kept_until {
       blocks.push(Block { stand, until: occupancy.kept_until })
     }
   }
@@ -188,14 +189,14 @@ pub fn blocks_on(state: State, date: Date, now: Moment) -> List<Block> {
 // What the reports say of one stand. If it has no early or trapped plane, `kept_until` is now.
 data Occupancy { landed: Size, has_overdue: Bool, is_out: Bool, kept_until: Tick }
 
-spec fn Occupancy.is_true(self, state: State, stand: Int, now: Int) -> Bool {
+spec fn Occupancy.is_true(self, state: State, stand: Int, now_tick: Int) -> Bool {
   min(@landed, 3) == planes_for(stand, state)
-    and @has_overdue == has_overdue(state, stand, now)
-    and @is_out == outages.has_stand_out(stand, state.outages, now)
+    and @has_overdue == has_overdue(state, stand, now_tick)
+    and @is_out == outages.has_stand_out(stand, state.outages, now_tick)
     and every start: Tick {
-      if now <= start {
+      if now_tick <= start {
         (start < @kept_until)
-          == (has_early(state, stand, start) or has_trapped(state, stand, start, now))
+          == (has_early(state, stand, start) or has_trapped(state, stand, start, now_tick))
       }
     }
 }
@@ -224,23 +225,28 @@ spec fn are_under_way(rows: [(Text, Flight)], state: State) -> Bool {
   }
 }
 
-fn occupancies_at(state: State, now: Tick) -> [Occupancy; 3] {
-  claim every stand: StandNumber { result[stand - 1].is_true(state, stand, now) }
+fn occupancies_at(state: State, now_tick: Tick) -> [Occupancy; 3] {
+  claim every stand: StandNumber { result[stand - 1].is_true(state, stand, now_tick) }
 
   rows = state.flights.all_by(it => it.under_way).to_list()
   [
-    occupancy_of(1, rows, state, now),
-    occupancy_of(2, rows, state, now),
-    occupancy_of(3, rows, state, now),
+    occupancy_of(1, rows, state, now_tick),
+    occupancy_of(2, rows, state, now_tick),
+    occupancy_of(3, rows, state, now_tick),
   ]
 }
 
-fn occupancy_of(stand: Int, under_way: [(Text, Flight)], state: State, now: Tick) -> Occupancy {
+fn occupancy_of(
+  stand: Int,
+  under_way: [(Text, Flight)],
+  state: State,
+  now_tick: Tick,
+) -> Occupancy {
   proved require are_under_way(under_way, state)
-  claim result.is_true(state, stand, now)
+  claim result.is_true(state, stand, now_tick)
 
-  closures = outages.runway_closures(state.outages, now)
-  var landed = Set<Text>(), kept_until = now
+  closures = outages.runway_closures(state.outages, now_tick)
+  var landed = Set<Text>(), kept_until = now_tick
   for at, (id, flight) in under_way {
     invariant every other: Text {
       landed.has(other)
@@ -248,27 +254,27 @@ fn occupancy_of(stand: Int, under_way: [(Text, Flight)], state: State, now: Tick
     }
 
     invariant every start: Tick {
-      if now <= start {
+      if now_tick <= start {
         (start < kept_until) == any (_, seen) in under_way[..at] {
           seen.status is :landed(slot)
             and slot.stand == stand
             and (start < slot.landing.start
-              or outages.is_trapped_at(start, slot.departure, state.outages, now))
+              or outages.is_trapped_at(start, slot.departure, state.outages, now_tick))
         }
       }
     }
 
     if flight.status is :landed(slot) and slot.stand == stand {
       landed.add(id)
-      kept_until = max(kept_until, max(slot.landing.start, trapped_until(slot, closures, now)))
+      kept_until = max(kept_until, max(slot.landing.start, trapped_until(slot, closures, now_tick)))
     }
   }
 
   proof planes_are_counted(landed, stand, state)
   Occupancy {
     landed: landed.size,
-    has_overdue: under_way.any(((_, flight)) => overdue_stand(state, flight, now) == stand),
-    is_out: outages.is_stand_out(stand, state.outages, now),
+    has_overdue: under_way.any(((_, flight)) => overdue_stand(state, flight, now_tick) == stand),
+    is_out: outages.is_stand_out(stand, state.outages, now_tick),
     kept_until,
   }
 }
@@ -278,10 +284,10 @@ proof fn planes_are_counted(landed: Set<Text>, stand: Int, state: State) {
   claim min(landed.size, 3) == planes_for(stand, state)
 }
 
-// The result is `now` if its departure meets none of those closures of the runway.
-fn trapped_until(slot: Slot, closures: [Span], now: Tick) -> Tick {
+// The result is `now_tick` if its departure meets none of those closures of the runway.
+fn trapped_until(slot: Slot, closures: [Span], now_tick: Tick) -> Tick {
   claim every start: Tick {
-    if now <= start {
+    if now_tick <= start {
       (start < result) == any span in closures {
         slot.departure.overlaps(span) and 5 * (start - span.end) < 45
       }
@@ -289,20 +295,21 @@ fn trapped_until(slot: Slot, closures: [Span], now: Tick) -> Tick {
   }
 
   met = closures.filter(span => slot.departure.overlaps(span))
-  last = met.max_by(span => span.end) else return now
+  last = met.max_by(span => span.end) else return now_tick
   last.end + ticks_to_leave
 }
 
-fn overdue_stand(state: State, flight: Flight, now: Tick) -> Int? {
+fn overdue_stand(state: State, flight: Flight, now_tick: Tick) -> Int? {
   claim every stand: Int {
-    (result == stand) == is_overdue_on(stand, flight, state.days, now)
+    (result == stand) == is_overdue_on(stand, flight, state.days, now_tick)
   }
 
   match flight.status {
-    :landed(slot) if slot.departure.end <= now => slot.stand
+    :landed(slot) if slot.departure.end <= now_tick => slot.stand
 
     // Nothing stays in the air after its day closes, so by then it has just been forgotten.
-    :airborne(slot) if slot.departure.end <= now < state.day(flight.date).daylight.end => slot.stand
+    :airborne(slot) if slot.departure.end <= now_tick < state.day(flight.date).daylight.end =>
+      slot.stand
     else => none
   }
 }

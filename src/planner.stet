@@ -4,14 +4,14 @@ import ./cargo { Priority }
 import ./search { free_slots, is_as_quick }
 import ./slots { Need, Slot }
 
-// A slot that some flight already has. One that has landed counts as airborne too.
-pub data Hold { flight: Text, slot: Slot, priority: Priority, is_airborne: Bool }
+// A slot that some flight already has.
+pub data Hold { flight: Text, slot: Slot, priority: Priority, counts_as_airborne: Bool }
 
-fn Hold.gives_way_to(self, rank: Int) -> Bool { not @is_airborne and @priority.rank < rank }
+fn Hold.gives_way_to(self, rank: Int) -> Bool { not @counts_as_airborne and @priority.rank < rank }
 
 // The claims have their own test, so that one slip can't change both.
 spec fn is_below(rank: Int, hold: Hold) -> Bool {
-  not hold.is_airborne and hold.priority.rank < rank
+  not hold.counts_as_airborne and hold.priority.rank < rank
 }
 
 // The slot would do for the new flight, and only flights on the ground with a lower rank are in its
@@ -130,7 +130,7 @@ fn harm(slot: Slot, holds: [Hold]) -> List<Int> {
 }
 
 // The flight is in the way of `proposed`, or could go in place of one that is.
-spec fn is_at_risk(hold: Hold, proposed: Slot, holds: [Hold]) -> Bool {
+spec fn may_have_to_go(hold: Hold, proposed: Slot, holds: [Hold]) -> Bool {
   proposed.clashes(hold.slot) or any other in holds {
     proposed.clashes(other.slot) and is_below(other.priority.rank, hold)
   }
@@ -144,7 +144,7 @@ fn put_flights_back(proposed: Slot, day: Day, need: Need, holds: [Hold]) -> Slot
   claim result.meets(need, day)
   claim every hold in holds {
     if result.clashes(hold.slot) {
-      is_at_risk(hold, proposed, holds) and has_to_go(hold, result, day, need, holds)
+      may_have_to_go(hold, proposed, holds) and has_to_go(hold, result, day, need, holds)
     }
   }
 
@@ -154,7 +154,7 @@ fn put_flights_back(proposed: Slot, day: Day, need: Need, holds: [Hold]) -> Slot
     invariant chosen.meets(need, day)
 
     invariant every hold in holds {
-      if chosen.clashes(hold.slot) { is_at_risk(hold, proposed, holds) }
+      if chosen.clashes(hold.slot) { may_have_to_go(hold, proposed, holds) }
     }
 
     invariant every tried in by_urgency[..at] {

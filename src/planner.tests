@@ -1,7 +1,7 @@
 import ./samples { day_with, need_for, visit }
 
 fn held(flight: Str, slot: Slot, priority: Priority = :routine) -> Hold {
-  Hold { flight, slot, priority, is_airborne: false }
+  Hold { flight, slot, priority, counts_as_airborne: false }
 }
 
 // Returns the flights that an urgent request displaces, or none if it's turned away.
@@ -15,10 +15,10 @@ test "only a less urgent flight on the ground gives way" {
     flight: "a",
     slot: visit(0, 10),
     priority: each(Priority.all),
-    is_airborne: each(true, false),
+    counts_as_airborne: each(true, false),
   }
 
-  gives_way = not hold.is_airborne and hold.priority is :routine | :important
+  gives_way = not hold.counts_as_airborne and hold.priority is :routine | :important
   expect displaced(day_with(1, 1), need_for(100, 0, 9), [hold])
     == if gives_way { some("a") } else { none }
 }

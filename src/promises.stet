@@ -46,7 +46,7 @@ pub spec fn avoids_blocked_stands(before: State, after: State, now: Moment) -> B
 pub spec fn only_airborne_are_at_risk(state: State, now: Moment) -> Bool {
   every id: Text {
     if state.flights.row(id) is some(flight) and flight.held_slot() is some(slot) {
-      flight.has_taken_off(now) or not outages.is_hit(slot, state.outages, now)
+      flight.counts_as_airborne(now) or not outages.is_hit(slot, state.outages, now)
     }
   }
 }

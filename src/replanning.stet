@@ -16,14 +16,14 @@ import ./turn {
 // The flights that lost their slots, in their turns, and those at risk, in order of landing.
 pub data Impact { displaced: List<Text>, at_risk: List<Text> }
 
-// The flight wasn't under way, and has lost its slot and gained one explanation.
+// The flight didn't count as airborne, and has lost its slot and gained one explanation.
 spec fn lost_its_slot(id: Str, before: State, after: State, now: Moment) -> Bool {
   was = before.flights.row(id) else return false
   flight = after.flights.row(id) else return false
   why = flight.displacements.last() else return false
   is_replanned(was, flight)
     and was.status is :booked(_) | :offered(_)
-    and not was.has_taken_off(now)
+    and not was.counts_as_airborne(now)
     and flight.displacements == was.displacements + [why]
     and was.held_slot() == why.lost
     and before.priorities.row(was.cargo) == why.priority
@@ -98,7 +98,9 @@ pub fn add_outage(edit state: State, id: Str, outage: Outage, now: Moment) -> Im
 
   claim every other: Text {
     if is_caught(other, outage, state) {
-      result.at_risk.has(other) and state.flights.row(other) is some(it) and it.has_taken_off(now)
+      result.at_risk.has(other)
+        and state.flights.row(other) is some(it)
+        and it.counts_as_airborne(now)
     }
   }
 
@@ -126,7 +128,7 @@ pub fn add_outage(edit state: State, id: Str, outage: Outage, now: Moment) -> Im
 
   offers.withdraw_lapsed(edit state, now)
   state.outages.insert(id, outage)
-  in_the_way = outages.holds_meeting(outage, state, now).filter(hold => not hold.is_airborne)
+  in_the_way = outages.holds_meeting(outage, state, now).filter(hold => not hold.counts_as_airborne)
   resource = resource_of(outage.what)
   displacing.take_slots(edit state, in_the_way, :outage(id, outage), now, _ => [resource])
 

@@ -167,16 +167,16 @@ test "an offer is lost to an outage as a booking is, unless it has lapsed" {
 }
 
 test "a replanned flight displaces nobody for a slot that it would have no time to accept" {
-  now = each("07:59", "08:01")
+  clock = each("07:59", "08:01")
   with_server(() => {
     (tower, ann, _) = open_airstrip(mixed_stands)
     _ = book(ann, nearby("tents", :medium, 500, "08:00"), "stand 2 08:00-08:25")
     tents = book(ann, nearby("tents", :large, 6_000, "08:40"), "stand 1 08:40-10:10")
     urgent = Arrival { ..nearby("blood", :medium, 3_000, "08:25"), unloaded_by: at("09:10") }
     blood = book(ann, urgent, "stand 2 08:25-09:15")
-    wait_until(now)
+    wait_until(clock)
     outage = report_outage(tower, stand_out(2, "08:25", "18:00"))
-    if now == "07:59" {
+    if clock == "07:59" {
       expect_impact(outage, displaced: [blood, tents], at_risk: [])
       expect standing_of(ann, blood) == "offered stand 1 08:30-09:20"
     } else {

@@ -49,7 +49,7 @@ pub spec fn may_displace(state: State, id: Str, cargo: Str, now: Moment) -> Bool
   flight = state.flights.row(id) else return false
   theirs = state.priorities.row(flight.cargo) else return false
   ours = state.priorities.row(cargo) else return false
-  not flight.has_taken_off(now) and theirs.rank < ours.rank
+  not flight.counts_as_airborne(now) and theirs.rank < ours.rank
 }
 
 // The slot would do, and each flight in its way may be displaced.

@@ -131,7 +131,7 @@ pub spec fn State.is_true_hold(self, hold: Hold, now: Moment) -> Bool {
   flight = @flights.row(hold.flight) else return false
   flight.held_slot() == hold.slot
     and @priorities.row(flight.cargo) == hold.priority
-    and flight.has_taken_off(now) == hold.is_airborne
+    and flight.counts_as_airborne(now) == hold.counts_as_airborne
 }
 
 // These are all of the slots that are held that day, and no others.
@@ -151,7 +151,12 @@ pub fn State.holds_on(self, date: Date, now: Moment) -> List<Hold> {
 }
 
 pub fn State.hold_of(self, id: Str, flight: Flight, slot: Slot, now: Moment) -> Hold {
-  Hold { flight: id, slot, priority: @priority_of(flight), is_airborne: flight.has_taken_off(now) }
+  Hold {
+    flight: id,
+    slot,
+    priority: @priority_of(flight),
+    counts_as_airborne: flight.counts_as_airborne(now),
+  }
 }
 
 // Returns the ids of the flights whose visit isn't over, and which couldn't be served if that date

@@ -199,8 +199,8 @@ fn wash_out(edit state: State, id: Str, outage: Outage) {
   state.flights.put(id, Flight { ..state.flight(id), status: :displaced, displacements: [why] })
 }
 
-test "an outage takes the slots that meet it, unless their flights are under way" {
-  rule = "only a flight that's under way stays in an outage's way"
+test "an outage takes the slots that meet it, unless their flights count as airborne" {
+  rule = "only a flight that counts as airborne stays in an outage's way"
   (id, outage) = each(("waiting", flood(19, 20)), ("offered", flood(49, 51)))
   expect broken_rule("coordinator", state => wash_out(edit state, id, outage)) is none
   expect broken_rule("coordinator", state => state.outages.put("flood", outage)) == rule

@@ -5,7 +5,8 @@ pub const tick_minutes = 5
 pub const ticks_per_hour = 60 / tick_minutes
 const tick_length = 1m * tick_minutes
 
-// Steps since the start of 1970, in UTC.
+// Steps since the start of 1970, in UTC. `now` is always a Moment, and `now_tick` is the step that
+// it's in.
 pub type Tick = Int
 
 pub spec fn micros_at(tick: Int) -> Int { tick * 5 * 60 * 1_000_000 }

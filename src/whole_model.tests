@@ -118,11 +118,13 @@ fn Model.traps(self, date: Date) -> List<(Int, Int)> {
 }
 
 fn Model.has_overdue(self, stand: Int) -> Bool {
-  now = @minute / 5
+  now_tick = @minute / 5
   @plans.any(plan => {
     slot = plan.slot else return false
-    is_expected = plan.stage is :airborne and @open_dates(now).has(plan.date)
-    slot.stand == stand and (plan.stage is :landed or is_expected) and now >= slot.departure.end
+    is_expected = plan.stage is :airborne and @open_dates(now_tick).has(plan.date)
+    slot.stand == stand
+      and (plan.stage is :landed or is_expected)
+      and now_tick >= slot.departure.end
   })
 }
 
@@ -298,8 +300,9 @@ fn Model.take_turn(edit self, at: Int, given: Slot?) -> List<Int> {
 }
 
 fn Model.endangers(self, closure: Closure, plan: Plan) -> Bool {
-  (now, closes) = (@minute / 5, @days[plan.date].daylight.end)
-  is_late = plan.stage is :airborne and plan.slot is some(slot) and slot.landing.end <= now < closes
+  (now_tick, closes) = (@minute / 5, @days[plan.date].daylight.end)
+  is_late =
+    plan.stage is :airborne and plan.slot is some(slot) and slot.landing.end <= now_tick < closes
   closure.meets(plan) or (is_late and closure.what == "runway" and closure.start < closes)
 }
 
