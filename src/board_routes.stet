@@ -7,7 +7,7 @@ import server/verbs { Verbs }
 import ./airstrip { StandNumber }
 import ./flight { Stage, stage_of }
 import ./flight_view { FlightView }
-import ./overstays
+import ./stand_blocks
 import ./paging { Page, PageSize }
 import ./state { database }
 
@@ -47,7 +47,7 @@ fn schedule(_: SignedIn<Text>, request: Request, date: Date) -> ScheduleView {
       .filter(((id, _)) => state.flight(id).as_of(now).held_slot() is not none)
       .sorted_by(((_, slot)) => slot.landing.start)
       .map(((id, _)) => FlightView(state, id, state.flight(id), now))
-    blocked_stands = overstays.blocks_on(state, date, now).map(block => block.stand)
+    blocked_stands = stand_blocks.blocks_on(state, date, now).map(block => block.stand)
     ScheduleView { blocked_stands, flights }
   })
 }

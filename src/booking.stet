@@ -9,7 +9,7 @@ import ./displacing
 import ./flight { Flight }
 import ./offers
 import ./outages
-import ./overstays
+import ./stand_blocks
 import ./plain_text { has_control_char }
 import ./planner
 import ./slot_requests {
@@ -159,7 +159,7 @@ pub fn book(edit state: State, id: Str, agency: Member, arrival: Arrival, now: M
   }
 
   // Those offers go by the same blocks as the booking.
-  claim if succeeds { overstays.have_same_blocks(before, state, now) }
+  claim if succeeds { stand_blocks.have_same_blocks(before, state, now) }
 
   // Ranked cargo is refused only if every slot that would do has a flight in its way that has to
   // stay.
@@ -171,7 +171,7 @@ pub fn book(edit state: State, id: Str, agency: Member, arrival: Arrival, now: M
     else fail error.bad_request("the coordinator hasn't ranked that cargo", code: "unknown_cargo")
   day = state.days.get(arrival.date)
     else fail error.conflict("the airstrip isn't open that day", code: "closed")
-  blocks = overstays.blocks_on(state, arrival.date, now)
+  blocks = stand_blocks.blocks_on(state, arrival.date, now)
   need = arrival.need(day, blocks, outages.during(day, state.outages, now), now)
   holds = state.holds_on(arrival.date, now)
 
@@ -229,7 +229,7 @@ pub fn book(edit state: State, id: Str, agency: Member, arrival: Arrival, now: M
   }
 
   proof others_stay_well_placed(before, state)
-  proof overstays.blocks_follow_flights_under_way(before, state, now)
+  proof stand_blocks.blocks_follow_flights_under_way(before, state, now)
   flight
 }
 

@@ -11,10 +11,11 @@ import ./flight { Flight, Report, stage_of }
 import ./flight_view { FlightView }
 import ./offers
 import ./outages
-import ./overstays
+import ./stand_blocks
 import ./slots
 import ./state { State, database }
 import ./ticks
+import ./risks
 
 pub fn add_routes(edit router: http.Router<Text>) {
   router.write("POST /flights", book)
@@ -90,7 +91,7 @@ fn take_report(caller: SignedIn<Text>, request: Request, id: Str, news: News) ->
     }
 
     reported = Flight { ..flight, status }
-    if status is :airborne(_) and outages.is_at_risk(reported, state, tx.now) {
+    if status is :airborne(_) and risks.is_at_risk(reported, state, tx.now) {
       fail error.conflict(
         "an outage puts that flight at risk, so cancel it and ask again, or call the coordinator if it has left",
         code: "at_risk",
@@ -118,7 +119,7 @@ fn accept_offer(
       fail error.conflict("that isn't the flight's latest offer", code: "offer_changed")
     }
 
-    blocks = overstays.blocks_on(state, flight.date, tx.now)
+    blocks = stand_blocks.blocks_on(state, flight.date, tx.now)
     if slots.is_kept_off(slot.stand, slot.landing.start, blocks) {
       fail error.conflict(
         "another plane is blocking that stand, so ask for a new offer",
@@ -128,7 +129,7 @@ fn accept_offer(
 
     spec before = state
     state.flights.put(id, Flight { ..flight, status: :booked(slot) })
-    proof overstays.blocks_follow_flights_under_way(before, state, tx.now)
+    proof stand_blocks.blocks_follow_flights_under_way(before, state, tx.now)
     respond_with(state, id, tx.now)
   })
 }
@@ -142,7 +143,7 @@ fn renew_offer(caller: SignedIn<Text>, request: Request, id: Str) -> Response {
     state.flights.put(id, Flight { ..flight, status: :displaced })
     offers.withdraw_lapsed(edit state, tx.now)
     offers.make_offers(edit state, [id], tx.now)
-    proof overstays.blocks_follow_flights_under_way(before, state, tx.now)
+    proof stand_blocks.blocks_follow_flights_under_way(before, state, tx.now)
     if state.flight(id).status is :displaced {
       fail error.conflict("there's no free slot to offer", code: "no_room")
     }

@@ -7,6 +7,7 @@ import ./outages
 import ./slots { Slot }
 import ./state { State }
 import ./ticks
+import ./risks
 
 const max_flights_per_agency = 100_000
 
@@ -170,7 +171,7 @@ fn take_offs_are_in_time(before: State, after: State, now: Moment) -> Bool {
 fn take_offs_are_safe(before: State, after: State, now: Moment) -> Bool {
   after.flights.all_changes(before.flights, (_, _, new) => {
     flight = new else return true
-    flight.status is not :airborne(_) or not outages.is_at_risk(flight, after, now)
+    flight.status is not :airborne(_) or not risks.is_at_risk(flight, after, now)
   })
 }
 

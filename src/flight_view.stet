@@ -9,6 +9,7 @@ import ./outages
 import ./slots { Outage, Resource, Slot }
 import ./state { State }
 import ./ticks { Span, timestamp }
+import ./risks
 
 pub data Period { start: Timestamp, end: Timestamp }
 
@@ -120,7 +121,7 @@ pub fn FlightView.new(state: State, id: Str, stored: Flight, now: Moment) -> Fli
     equipment: flight.load.equipment,
     date: flight.date,
     status: stage_of(flight.status),
-    at_risk: outages.is_at_risk(flight, state, now),
+    at_risk: risks.is_at_risk(flight, state, now),
     displaced: flight.displaced,
     displacements: flight.displacements.map(it => DisplacementView(state, flight, it)),
   }

@@ -5,7 +5,7 @@ import ./airstrip { Day }
 import ./calendar
 import ./flight { Flight }
 import ./outages
-import ./overstays
+import ./stand_blocks
 import ./planner { Hold }
 import ./slot_requests { SlotRequest, is_in_the_way, is_usable, suits }
 import ./slots { Block, Need, Outage, Slot, Window }
@@ -93,7 +93,7 @@ pub spec fn are_current(schedules: Map<Date, Schedule>, state: State, now: Momen
 
 pub spec fn Schedule.is_current(self, state: State, date: Date, now: Moment) -> Bool {
   state.days.row(date) == @day
-    and overstays.are_true_blocks(@blocks, state, date, now)
+    and stand_blocks.are_true_blocks(@blocks, state, date, now)
     and outages.are_true_outages(@outages, state.outages, @day, now)
     and state.has_holds(@holds, date)
 }
@@ -104,7 +104,7 @@ pub fn Schedule.new(state: State, date: Date, now: Moment) -> Schedule {
   day = state.day(date)
   Schedule {
     day,
-    blocks: overstays.blocks_on(state, date, now),
+    blocks: stand_blocks.blocks_on(state, date, now),
     outages: outages.during(day, state.outages, now),
     holds: state.holds_on(date, now),
   }
@@ -276,7 +276,7 @@ pub fn make_offers(edit state: State, ids: [Text], now: Moment) {
     if ids.has(id) or is_on_time_if_room(id, old state, now) { is_on_time_if_room(id, state, now) }
   }
 
-  claim overstays.have_same_blocks(old state, state, now)
+  claim stand_blocks.have_same_blocks(old state, state, now)
 
   // A hundred flights may search the same week, so each day is read only once.
   var schedules = Map<Date, Schedule>()
@@ -293,7 +293,7 @@ pub fn make_offers(edit state: State, ids: [Text], now: Moment) {
     }
 
     invariant are_current(schedules, state, now)
-    invariant overstays.have_same_blocks(old state, state, now)
+    invariant stand_blocks.have_same_blocks(old state, state, now)
     invariant every other: Text {
       if (old state).is_well_placed(other) { state.is_well_placed(other) }
     }
@@ -321,7 +321,7 @@ pub fn make_offer(edit state: State, edit schedules: Map<Date, Schedule>, id: St
       or (other == id and got_offer(old state, state, id) and state.is_well_placed(id))
   }
 
-  claim overstays.have_same_blocks(old state, state, now)
+  claim stand_blocks.have_same_blocks(old state, state, now)
 
   flight = state.flight(id)
   if flight.status is not :displaced { panic("only a flight with no slot is offered one") }
@@ -329,14 +329,14 @@ pub fn make_offer(edit state: State, edit schedules: Map<Date, Schedule>, id: St
   offered = flight.with_offer(date, slot)
   schedules[date].holds.push(state.hold_of(id, offered, slot, now))
   state.flights.put(id, offered)
-  proof overstays.blocks_follow_flights_under_way(old state, state, now)
+  proof stand_blocks.blocks_follow_flights_under_way(old state, state, now)
   proof offer_frees_nothing_on_time(id, old state, state, now)
 }
 
 // An offer only takes room away, so whoever had none on time before it still has none.
 proof fn offer_frees_nothing_on_time(id: Text, before: State, after: State, now: Moment) {
   require identical(before.days, after.days) and identical(before.outages, after.outages)
-  require overstays.have_same_blocks(before, after, now) and got_offer(before, after, id)
+  require stand_blocks.have_same_blocks(before, after, now) and got_offer(before, after, id)
   require every other: Text {
     other == id or after.flights.row(other) == before.flights.row(other)
   }

@@ -1,10 +1,8 @@
-// Which outages are in force, which slots meet them, and which flights they put at risk.
+// Which outages are in force, and which slots meet them.
 import ./airstrip { Day }
-import ./calendar
-import ./flight { Flight }
 import ./planner { Hold }
 import ./slots { Load, Outage, Slot }
-import ./state { Days, Outages, State }
+import ./state { Outages, State }
 import ./ticks { Span, Tick }
 
 // The slot meets an outage that hasn't ended or been lifted.
@@ -57,17 +55,6 @@ pub fn is_stand_out(stand: Int, outages: Outages, now_tick: Tick) -> Bool {
   )
 }
 
-// That departure meets a listed runway outage, and `start` is sooner than 45 minutes after its end.
-pub spec fn is_trapped_at(start: Int, departure: Span, outages: Outages, now_tick: Int) -> Bool {
-  any id: Text {
-    outages.row(id) is some(outage)
-      and now_tick < outage.span.end
-      and outage.what is :runway
-      and departure.overlaps(outage.span)
-      and 5 * (start - outage.span.end) < 45
-  }
-}
-
 spec fn closure_of(id: Str, outages: Outages, now_tick: Int) -> Span? {
   outage = try outages.row(id)
   if outage.what is :runway and now_tick < outage.span.end { outage.span } else { none }
@@ -114,68 +101,4 @@ pub fn holds_meeting(outage: Outage, state: State, now: Moment) -> List<Hold> {
       else panic("the index has only flights with slots")
     if slot.runs_into(outage) { state.hold_of(id, state.flight(id), slot, now) } else { none }
   })
-}
-
-// The plane has missed its landing, and could still arrive that day to find the runway closed.
-pub spec fn may_land_late_in(outage: Outage, flight: Flight, days: Days, now: Moment) -> Bool {
-  :airborne(slot) = flight.status else return false
-  outage.what is :runway and any arrives: Tick {
-    slot.landing.end <= ticks.at_or_before(now) <= arrives
-      and calendar.is_open_after(days, flight.date, arrives)
-      and outage.span.start <= arrives < outage.span.end
-  }
-}
-
-pub fn is_at_risk(flight: Flight, state: State, now: Moment) -> Bool {
-  // The routes and the rules both call this, so only these claims would notice a risk that it
-  // missed.
-  claim if flight.held_slot() is some(slot) and is_hit(slot, state.outages, now) { result }
-  claim every id: Text {
-    if state.outages.row(id) is some(it) and may_land_late_in(it, flight, state.days, now) {
-      result
-    }
-  }
-
-  slot = flight.held_slot() else return false
-  found = listed(state.outages, now)
-  slot.runs_into_any(found) or found.any(it => shuts_out_late_plane(it, flight, state.days, now))
-}
-
-// A plane that's still in the air after its landing might arrive at any time until its day closes.
-fn shuts_out_late_plane(outage: Outage, flight: Flight, days: Days, now: Moment) -> Bool {
-  :airborne(slot) = flight.status else return false
-  now_tick = ticks.at_or_before(now)
-  if outage.what is not :runway or now_tick < slot.landing.end { return false }
-  closes = days.read(flight.date, day => day.daylight.end) else panic("days aren't removed")
-  now_tick < closes and outage.span.start < closes
-}
-
-spec fn is_risked_by(outage: Outage, id: Str, state: State, now: Moment) -> Bool {
-  flight = state.flights.row(id) else return false
-  slot = flight.held_slot() else return false
-  slot.runs_into(outage) or may_land_late_in(outage, flight, state.days, now)
-}
-
-// Returns the flights that this one outage puts at risk, in the order of their booked landings.
-pub fn flights_risked_by(outage: Outage, state: State, now: Moment) -> List<Text> {
-  claim every id: Text {
-    if is_risked_by(outage, id, state, now) { result.has(id) }
-  }
-
-  landings = state.flights.all_by(it => it.holding_on).keys().filter_map(id => {
-    some((some(slot), is_shut_out)) = state.flights.read(id, flight => {
-      (flight.held_slot(), shuts_out_late_plane(outage, flight, state.days, now))
-    }) else panic("the index has only flights with slots")
-
-    if is_shut_out or slot.runs_into(outage) { (id, slot.landing.start) } else { none }
-  })
-
-  // They're all found before they're sorted.
-  prove every id: Text {
-    if is_risked_by(outage, id, state, now) {
-      any found in landings { found.0 == id }
-    }
-  }
-
-  landings.sorted_by(((_, lands)) => lands).map(((id, _)) => id)
 }

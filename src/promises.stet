@@ -5,7 +5,7 @@ import ./calendar
 import ./flight { Flight }
 import ./offers
 import ./outages
-import ./overstays
+import ./stand_blocks
 import ./slot_requests { is_usable }
 import ./slots { Load, Slot, is_on_ground, share_something_at }
 import ./state { State }
@@ -37,7 +37,7 @@ pub spec fn avoids_blocked_stands(before: State, after: State, now: Moment) -> B
         and before.flights.row(id) == Flight { ..flight, status: :airborne(slot) }
       before.flights.row(id) == flight
         or is_taken_back
-        or not overstays.is_blocked(after, flight.date, slot.stand, slot.landing.start, now)
+        or not stand_blocks.is_blocked(after, flight.date, slot.stand, slot.landing.start, now)
     }
   }
 }
@@ -130,7 +130,7 @@ spec fn has_landed(state: State, id: Str) -> Bool {
 // Rule 11, for a plane's own stand, whether it's early, on time or overdue.
 pub proof fn landed_plane_keeps_its_stand(state: State, date: Date, free: Slot, now: Moment) {
   require is_safe(state, now) and is_free_now(state, date, free, now)
-  claim every id: Text { not overstays.has_landed_for(free.stand, state, id) }
+  claim every id: Text { not stand_blocks.has_landed_for(free.stand, state, id) }
 
   // An early or overdue plane blocks the stand. One that's on time holds it, on today's schedule.
   spec tick = free.landing.start

@@ -3,7 +3,7 @@ import time { Date }
 import ./displacing
 import ./offers { Schedule }
 import ./outages
-import ./overstays
+import ./stand_blocks
 import ./planner { Hold }
 import ./slots { Outage, resource_of }
 import ./state { State, others_stay_well_placed }
@@ -12,6 +12,7 @@ import ./turn {
   are_waiting, is_among, is_on_time_if_allowed, is_replanned, is_sound, only_gained, rank_of,
   take_turn, took_turn,
 }
+import ./risks
 
 // The flights that lost their slots, in their turns, and those at risk, in order of landing.
 pub data Impact { displaced: List<Text>, at_risk: List<Text> }
@@ -107,7 +108,7 @@ pub fn add_outage(edit state: State, id: Str, outage: Outage, now: Moment) -> Im
   // The coordinator hears of every late plane that has to be diverted.
   claim every other: Text {
     if state.flights.row(other) is some(it)
-        and outages.may_land_late_in(outage, it, state.days, now) {
+        and risks.may_land_late_in(outage, it, state.days, now) {
       result.at_risk.has(other)
     }
   }
@@ -141,7 +142,7 @@ pub fn add_outage(edit state: State, id: Str, outage: Outage, now: Moment) -> Im
 
   look_again(edit state, displaced, now)
   proof others_stay_well_placed(before, state)
-  Impact { displaced, at_risk: outages.flights_risked_by(outage, state, now) }
+  Impact { displaced, at_risk: risks.flights_risked_by(outage, state, now) }
 }
 
 // The flight is one of those that began the turns, or lost its slot to one of the turns so far.
@@ -245,7 +246,7 @@ proof fn turn_keeps_offers_sound(
   }
 
   others_stay_well_placed(before, after)
-  overstays.blocks_follow_flights_under_way(before, after, now)
+  stand_blocks.blocks_follow_flights_under_way(before, after, now)
 }
 
 // A turn displaces only flights that the earlier turns could have displaced themselves.
@@ -269,7 +270,7 @@ proof fn turn_frees_nothing_on_time(
 
   claim every other in turns { is_on_time_if_allowed(other, after, now) }
 
-  overstays.blocks_follow_flights_under_way(before, after, now)
+  stand_blocks.blocks_follow_flights_under_way(before, after, now)
 }
 
 proof fn turn_keeps_accounts(

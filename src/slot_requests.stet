@@ -3,7 +3,7 @@
 import time { Date }
 import ./airstrip { Day }
 import ./outages
-import ./overstays
+import ./stand_blocks
 import ./planner { Hold }
 import ./slots { Load, Need, Slot }
 import ./state { State }
@@ -13,7 +13,7 @@ import ./ticks { micros_at }
 pub spec fn is_usable(state: State, date: Date, slot: Slot, load: Load, now: Moment) -> Bool {
   day = state.days.row(date) else return false
   slot.serves(load, day)
-    and not overstays.is_blocked(state, date, slot.stand, slot.landing.start, now)
+    and not stand_blocks.is_blocked(state, date, slot.stand, slot.landing.start, now)
     and not outages.is_hit(slot, state.outages, now)
 }
 

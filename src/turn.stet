@@ -4,7 +4,7 @@ import ./calendar
 import ./displacing
 import ./flight { Cause, Flight }
 import ./offers { Schedule, request_of }
-import ./overstays
+import ./stand_blocks
 import ./planner { Hold }
 import ./slot_requests {
   can_have, has_to_be_refused, is_best_left, is_in_the_way, may_displace, spares_all_it_can, suits,
@@ -174,7 +174,7 @@ fn offer_by_displacing(
     and can_have(slot, request_of(it, date, state, now), state, now)
   claim took_turn(id, result, old state, state, now) and is_sound(id, state, now)
   claim state.slot_held(id, date) == slot
-  claim overstays.have_same_blocks(old state, state, now)
+  claim stand_blocks.have_same_blocks(old state, state, now)
   claim every other: Text {
     every day: Date {
       day == date or state.slot_held(other, day) == (old state).slot_held(other, day)
@@ -190,6 +190,6 @@ fn offer_by_displacing(
   made_way = in_the_way.map(hold => hold.flight).filter(other => not flight.displaced.has(other))
   displaced = flight.displaced + made_way
   state.flights.put(id, Flight { ..flight.with_offer(date, slot), displaced })
-  proof overstays.blocks_follow_flights_under_way(old state, state, now)
+  proof stand_blocks.blocks_follow_flights_under_way(old state, state, now)
   in_the_way
 }

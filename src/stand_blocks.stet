@@ -1,11 +1,12 @@
-// A plane that's there outside its booking, as when it breaks down, still fills its stand.
+// Which stands are blocked, and until when. A plane blocks one when it's there outside its booking:
+// it's early, overdue, trapped by an outage of the runway, or an extra plane whose stand was taken.
 import time { Date }
 import ./airstrip { Day, Stand, StandNumber }
 import ./calendar
 import ./flight { Flight }
 import ./outages
 import ./slots { Block, Slot }
-import ./state { Days, State }
+import ./state { Days, Outages, State }
 import ./ticks { Span, Tick, tick_minutes }
 
 // A trapped plane is given no new departure, so this is a guess.
@@ -33,12 +34,23 @@ spec fn has_early(state: State, stand: Int, start: Int) -> Bool {
   }
 }
 
+// That departure meets a listed runway outage, and `start` is sooner than 45 minutes after its end.
+spec fn is_trapped_at(start: Int, departure: Span, outages: Outages, now_tick: Int) -> Bool {
+  any id: Text {
+    outages.row(id) is some(outage)
+      and now_tick < outage.span.end
+      and outage.what is :runway
+      and departure.overlaps(outage.span)
+      and 5 * (start - outage.span.end) < 45
+  }
+}
+
 // A plane is on that stand, and an outage may keep it there until after `start`.
 spec fn has_trapped(state: State, stand: Int, start: Int, now_tick: Int) -> Bool {
   any id: Text {
     state.flights.row(id)?.status is some(:landed(slot))
       and slot.stand == stand
-      and outages.is_trapped_at(start, slot.departure, state.outages, now_tick)
+      and is_trapped_at(start, slot.departure, state.outages, now_tick)
   }
 }
 
@@ -259,7 +271,7 @@ fn occupancy_of(
           seen.status is :landed(slot)
             and slot.stand == stand
             and (start < slot.landing.start
-              or outages.is_trapped_at(start, slot.departure, state.outages, now_tick))
+              or is_trapped_at(start, slot.departure, state.outages, now_tick))
         }
       }
     }
