@@ -13,7 +13,7 @@ import ./offers
 import ./outages
 import ./stand_blocks
 import ./slots
-import ./state { State, database }
+import ./state { State, database, others_stay_well_placed }
 import ./ticks
 import ./risks
 
@@ -143,6 +143,7 @@ fn renew_offer(caller: SignedIn<Text>, request: Request, id: Str) -> Response {
     state.flights.put(id, Flight { ..flight, status: :displaced })
     offers.withdraw_lapsed(edit state, tx.now)
     offers.make_offers(edit state, [id], tx.now)
+    proof others_stay_well_placed(before, state)
     proof stand_blocks.blocks_follow_flights_under_way(before, state, tx.now)
     if state.flight(id).status is :displaced {
       fail error.conflict("there's no free slot to offer", code: "no_room")

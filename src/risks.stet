@@ -52,20 +52,16 @@ pub fn flights_risked_by(outage: Outage, state: State, now: Moment) -> List<Text
     if is_risked_by(outage, id, state, now) { result.has(id) }
   }
 
-  landings = state.flights.all_by(it => it.holding_on).keys().filter_map(id => {
-    some((some(slot), is_shut_out)) = state.flights.read(id, flight => {
-      (flight.held_slot(), shuts_out_late_plane(outage, flight, state.days, now))
-    }) else panic("the index has only flights with slots")
-
-    if is_shut_out or slot.runs_into(outage) { (id, slot.landing.start) } else { none }
+  risked = state.slots_where((flight, slot) => {
+    shuts_out_late_plane(outage, flight, state.days, now) or slot.runs_into(outage)
   })
 
   // They're all found before they're sorted.
   prove every id: Text {
     if is_risked_by(outage, id, state, now) {
-      any found in landings { found.0 == id }
+      any found in risked { found.0 == id }
     }
   }
 
-  landings.sorted_by(((_, lands)) => lands).map(((id, _)) => id)
+  risked.sorted_by(((_, slot)) => slot.landing.start).map(((id, _)) => id)
 }

@@ -5,7 +5,7 @@ import ./airstrip { Day, Stand, StandNumber }
 import ./calendar
 import ./flight { Flight }
 import ./outages
-import ./slots { Block, Slot }
+import ./slots { Block, Outage, Slot }
 import ./state { Days, Outages, State }
 import ./ticks { Span, Tick, tick_minutes }
 
@@ -77,10 +77,19 @@ spec fn planes_for(stand: Int, state: State) -> Int {
   if has_three { 3 } else if has_two { 2 } else if has_one { 1 } else { 0 }
 }
 
+spec fn has_stand_out(stand: Int, outages: Outages, now_tick: Int) -> Bool {
+  any id: Text {
+    outages.row(id) is some(outage)
+      and outage.what is :stand(number)
+      and number == stand
+      and outage.span.start <= now_tick < outage.span.end
+  }
+}
+
 spec fn is_spare(state: State, stand: Int, now_tick: Int) -> Bool {
   planes_for(stand, state) == 0
     and not has_overdue(state, stand, now_tick)
-    and not outages.has_stand_out(stand, state.outages, now_tick)
+    and not has_stand_out(stand, state.outages, now_tick)
 }
 
 spec fn is_first_spare(state: State, day: Day, stand: Stand, now_tick: Int) -> Bool {
@@ -168,7 +177,7 @@ pub fn blocks_on(state: State, date: Date, now: Moment) -> List<Block> {
 
   now_tick = ticks.at_or_before(now)
   if not calendar.is_next_to_close(state, date, now_tick) { return [] }
-  occupancies = occupancies_at(state, now_tick)
+  occupancies = occupancies_at(state, outages.listed(state.outages, now), now_tick)
   prove every stand: StandNumber {
     occupancies[stand - 1].is_spare() == is_spare(state, stand, now_tick)
   }
@@ -204,7 +213,7 @@ data Occupancy { landed: Size, has_overdue: Bool, is_out: Bool, kept_until: Tick
 spec fn Occupancy.is_true(self, state: State, stand: Int, now_tick: Int) -> Bool {
   min(@landed, 3) == planes_for(stand, state)
     and @has_overdue == has_overdue(state, stand, now_tick)
-    and @is_out == outages.has_stand_out(stand, state.outages, now_tick)
+    and @is_out == has_stand_out(stand, state.outages, now_tick)
     and every start: Tick {
       if now_tick <= start {
         (start < @kept_until)
@@ -237,27 +246,30 @@ spec fn are_under_way(rows: [(Text, Flight)], state: State) -> Bool {
   }
 }
 
-fn occupancies_at(state: State, now_tick: Tick) -> [Occupancy; 3] {
+fn occupancies_at(state: State, listed: [Outage], now_tick: Tick) -> [Occupancy; 3] {
+  proved require outages.are_listed(listed, state.outages, now_tick)
   claim every stand: StandNumber { result[stand - 1].is_true(state, stand, now_tick) }
 
   rows = state.flights.all_by(it => it.under_way).to_list()
   [
-    occupancy_of(1, rows, state, now_tick),
-    occupancy_of(2, rows, state, now_tick),
-    occupancy_of(3, rows, state, now_tick),
+    occupancy_of(1, rows, listed, state, now_tick),
+    occupancy_of(2, rows, listed, state, now_tick),
+    occupancy_of(3, rows, listed, state, now_tick),
   ]
 }
 
 fn occupancy_of(
   stand: Int,
   under_way: [(Text, Flight)],
+  listed: [Outage],
   state: State,
   now_tick: Tick,
 ) -> Occupancy {
   proved require are_under_way(under_way, state)
+  proved require outages.are_listed(listed, state.outages, now_tick)
   claim result.is_true(state, stand, now_tick)
 
-  closures = outages.runway_closures(state.outages, now_tick)
+  closures = listed.filter_map(it => if it.what is :runway { it.span } else { none })
   var landed = Set<Text>(), kept_until = now_tick
   for at, (id, flight) in under_way {
     invariant every other: Text {
@@ -286,7 +298,9 @@ fn occupancy_of(
   Occupancy {
     landed: landed.size,
     has_overdue: under_way.any(((_, flight)) => overdue_stand(state, flight, now_tick) == stand),
-    is_out: outages.is_stand_out(stand, state.outages, now_tick),
+    is_out: listed.any(
+      it => it.what is :stand(number) and number == stand and it.span.start <= now_tick
+    ),
     kept_until,
   }
 }

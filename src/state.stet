@@ -126,6 +126,31 @@ pub fn State.slots_on(self, date: Date) -> List<(Text, Slot)> {
   })
 }
 
+// Returns the slots of every date that `is_wanted` picks, with their flights' ids. It doesn't copy
+// the flights either.
+pub fn State.slots_where(self, is_wanted: pure fn(Flight, Slot) -> Bool) -> List<(Text, Slot)> {
+  claim every (id, slot) in result {
+    @flights.row(id) is some(flight) and flight.held_slot() == slot and is_wanted(flight, slot)
+  }
+
+  claim every id: Text {
+    if @flights.row(id) is some(flight)
+        and flight.held_slot() is some(slot)
+        and is_wanted(flight, slot) {
+      any found in result { found.0 == id }
+    }
+  }
+
+  @flights.all_by(it => it.holding_on).keys().filter_map(id => {
+    wanted = @flights.read(id, flight => {
+      slot = flight.held_slot() else panic("the index has only flights with slots")
+      if is_wanted(flight, slot) { some(slot) } else { none }
+    }) else panic("the index has only stored flights")
+
+    (id, try wanted)
+  })
+}
+
 // The hold tells the planner the truth about its flight.
 pub spec fn State.is_true_hold(self, hold: Hold, now: Moment) -> Bool {
   flight = @flights.row(hold.flight) else return false
