@@ -1,14 +1,13 @@
 // Replacement slots for displaced flights. An offer holds its slot, so that two flights aren't
 // offered the same one.
 import time { Date }
-import ./airstrip { Day }
 import ./calendar
 import ./flight { Flight }
-import ./outages
 import ./stand_blocks
-import ./planner { Hold }
+import ./planner
+import ./schedules { Schedule, Schedules }
 import ./slot_requests { SlotRequest, is_in_the_way, is_usable, suits }
-import ./slots { Block, Need, Outage, Slot, Window }
+import ./slots { Need, Slot, Window }
 import ./state { State }
 import ./ticks { Tick, micros_at }
 
@@ -81,35 +80,6 @@ pub spec fn is_on_time_if_room(id: Str, state: State, now: Moment) -> Bool {
   }
 }
 
-// A day, its blocked stands, its outages, and the slots that are held on it.
-pub data Schedule { day: Day, blocks: List<Block>, outages: List<Outage>, holds: List<Hold> }
-
-// What was read earlier in the change is still true.
-pub spec fn are_current(schedules: Map<Date, Schedule>, state: State, now: Moment) -> Bool {
-  every date: Date {
-    if schedules.get(date) is some(schedule) { schedule.is_current(state, date, now) }
-  }
-}
-
-pub spec fn Schedule.is_current(self, state: State, date: Date, now: Moment) -> Bool {
-  state.days.row(date) == @day
-    and stand_blocks.are_true_blocks(@blocks, state, date, now)
-    and outages.are_true_outages(@outages, state.outages, @day, now)
-    and state.has_holds(@holds, date)
-}
-
-pub fn Schedule.new(state: State, date: Date, now: Moment) -> Schedule {
-  claim result.is_current(state, date, now)
-
-  day = state.day(date)
-  Schedule {
-    day,
-    blocks: stand_blocks.blocks_on(state, date, now),
-    outages: outages.during(day, state.outages, now),
-    holds: state.holds_on(date, now),
-  }
-}
-
 // A flight isn't offered a day before the one that it asked for, whose hours may have changed
 // since.
 fn earliest_offer(state: State, flight: Flight, now: Moment) -> Tick {
@@ -121,14 +91,15 @@ fn earliest_offer(state: State, flight: Flight, now: Moment) -> Tick {
 }
 
 // What the flight's request needs on that day, if it has to leave time to answer.
-pub fn Schedule.need_as_asked(self, state: State, flight: Flight, now: Moment) -> Need {
+pub fn need_as_asked(flight: Flight, schedule: Schedule, state: State, now: Moment) -> Need {
+  closes = schedule.day.daylight.end
   window = Window {
     land_from: earliest_offer(state, flight, now),
-    land_by: flight.land_by else @day.daylight.end,
-    unloaded_by: flight.unloaded_by else @day.daylight.end,
+    land_by: flight.land_by else closes,
+    unloaded_by: flight.unloaded_by else closes,
   }
 
-  Need { load: flight.load, window, blocks: @blocks, outages: @outages }
+  schedule.need(flight.load, window)
 }
 
 spec fn has_no_room_on_time(flight: Flight, asked: Date, state: State, now: Moment) -> Bool {
@@ -139,18 +110,17 @@ spec fn has_no_room_on_time(flight: Flight, asked: Date, state: State, now: Mome
   }
 }
 
+// Returns a free slot that's on time, or else the next one that's free.
 fn find_offer(
   state: State,
-  edit schedules: Map<Date, Schedule>,
+  edit schedules: Schedules,
   flight: Flight,
   now: Moment,
 ) -> (Date, Slot)? {
-  proved require are_current(schedules, state, now)
-  claim are_current(schedules, state, now)
+  proved require schedules.are_current(state, now)
+  claim schedules.are_current(state, now)
   claim if result is some((date, slot)) {
-    schedules.has(date)
-      and state.is_clear(slot, date)
-      and can_replace(flight, date, slot, state, now)
+    state.is_clear(slot, date) and can_replace(flight, date, slot, state, now)
   } else {
     every date: Date { has_no_room(flight, date, state, now) }
   }
@@ -167,16 +137,14 @@ fn find_offer(
 // Returns the best free slot that meets the flight's date and deadlines.
 fn find_on_time(
   state: State,
-  edit schedules: Map<Date, Schedule>,
+  edit schedules: Schedules,
   flight: Flight,
   now: Moment,
 ) -> (Date, Slot)? {
-  proved require are_current(schedules, state, now)
-  claim are_current(schedules, state, now)
+  proved require schedules.are_current(state, now)
+  claim schedules.are_current(state, now)
   claim if result is some((date, slot)) {
-    schedules.has(date)
-      and state.is_clear(slot, date)
-      and suits(slot, request_of(flight, date, state, now), state, now)
+    state.is_clear(slot, date) and suits(slot, request_of(flight, date, state, now), state, now)
   }
 
   claim if flight.date_asked is some(asked) {
@@ -188,24 +156,22 @@ fn find_on_time(
   }
 
   date = calendar.date_asked(state.days, flight)
-  schedule = schedules.get_or_insert_by(date, () => Schedule(state, date, now))
-  need = schedule.need_as_asked(state, flight, now)
+  schedule = schedules.on(date, state, now)
+  need = need_as_asked(flight, schedule, state, now)
   (date, try planner.best_free_slot(schedule.day, need, schedule.holds))
 }
 
 // Returns the best free slot on the first day that has one.
 fn find_next_free(
   state: State,
-  edit schedules: Map<Date, Schedule>,
+  edit schedules: Schedules,
   flight: Flight,
   now: Moment,
 ) -> (Date, Slot)? {
-  proved require are_current(schedules, state, now)
-  claim are_current(schedules, state, now)
+  proved require schedules.are_current(state, now)
+  claim schedules.are_current(state, now)
   claim if result is some((date, slot)) {
-    schedules.has(date)
-      and state.is_clear(slot, date)
-      and can_replace(flight, date, slot, state, now)
+    state.is_clear(slot, date) and can_replace(flight, date, slot, state, now)
   } else {
     every date: Date { has_no_room(flight, date, state, now) }
   }
@@ -214,18 +180,11 @@ fn find_next_free(
   dates = calendar.next_dates(state.days, land_from, days_searched)
   for at, date in dates {
     invariant every tried in dates[..at] { has_no_room(flight, tried, state, now) }
-    invariant are_current(schedules, state, now)
+    invariant schedules.are_current(state, now)
 
-    schedule = schedules.get_or_insert_by(date, () => Schedule(state, date, now))
+    schedule = schedules.on(date, state, now)
     closes = schedule.day.daylight.end
-    window = Window { land_from, land_by: closes, unloaded_by: closes }
-    need = Need {
-      load: copy flight.load,
-      window,
-      blocks: schedule.blocks,
-      outages: schedule.outages,
-    }
-
+    need = schedule.need(flight.load, Window { land_from, land_by: closes, unloaded_by: closes })
     if planner.best_free_slot(schedule.day, need, schedule.holds) is some(slot) {
       return (date, slot)
     }
@@ -278,8 +237,7 @@ pub fn make_offers(edit state: State, ids: [Text], now: Moment) {
 
   claim stand_blocks.have_same_blocks(old state, state, now)
 
-  // A hundred flights may search the same week, so each day is read only once.
-  var schedules = Map<Date, Schedule>()
+  var schedules = Schedules()
   for at, id in ids {
     // Later offers only take room away, so a flight that found none needn't look again.
     invariant every done in ids[..at] {
@@ -292,7 +250,7 @@ pub fn make_offers(edit state: State, ids: [Text], now: Moment) {
       }
     }
 
-    invariant are_current(schedules, state, now)
+    invariant schedules.are_current(state, now)
     invariant stand_blocks.have_same_blocks(old state, state, now)
     invariant every other: Text {
       if (old state).is_well_placed(other) { state.is_well_placed(other) }
@@ -307,9 +265,10 @@ pub fn make_offers(edit state: State, ids: [Text], now: Moment) {
   }
 }
 
-pub fn make_offer(edit state: State, edit schedules: Map<Date, Schedule>, id: Str, now: Moment) {
-  proved require are_current(schedules, state, now)
-  claim are_current(schedules, state, now)
+// Saves the slot that `find_offer` finds for the flight, if there is one.
+pub fn make_offer(edit state: State, edit schedules: Schedules, id: Str, now: Moment) {
+  proved require schedules.are_current(state, now)
+  claim schedules.are_current(state, now)
   claim state.flights.row(id) is some(it) and has_offer_if_room(it, state, now)
   claim is_on_time_if_room(id, state, now)
   claim every other: Text {
@@ -326,10 +285,9 @@ pub fn make_offer(edit state: State, edit schedules: Map<Date, Schedule>, id: St
   flight = state.flight(id)
   if flight.status is not :displaced { panic("only a flight with no slot is offered one") }
   (date, slot) = find_offer(state, edit schedules, flight, now) else return
-  offered = flight.with_offer(date, slot)
-  schedules[date].holds.push(state.hold_of(id, offered, slot, now))
-  state.flights.put(id, offered)
+  state.flights.put(id, flight.with_offer(date, slot))
   proof stand_blocks.blocks_follow_flights_under_way(old state, state, now)
+  schedules.add_offer(id, proof_only(old state), state, now)
   proof offer_frees_nothing_on_time(id, old state, state, now)
 }
 

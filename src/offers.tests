@@ -1,6 +1,7 @@
 import json
 import tasks
 import server/scenarios { kill, start }
+import ./airstrip { Day }
 import ./booking { Arrival }
 import ./samples { day_with, flight_of, visit }
 import ./scenes {

@@ -1,10 +1,10 @@
 // What happens to the flights that are in a new outage's way.
-import time { Date }
 import ./displacing
-import ./offers { Schedule }
+import ./offers
 import ./outages
 import ./stand_blocks
 import ./planner { Hold }
+import ./schedules { Schedules }
 import ./slots { Outage, resource_of }
 import ./state { State, others_stay_well_placed }
 import ./ticks
@@ -175,9 +175,9 @@ fn take_turns(edit state: State, lost: [Hold], now: Moment) -> List<Text> {
   claim every id in result { offers.is_on_time_if_room(id, state, now) }
   claim every id in result { is_accounted_for(id, lost, result, start, state, now) }
 
-  var waiting = copy lost, turns = List<Text>(), schedules = Map<Date, Schedule>()
+  var waiting = copy lost, turns = List<Text>(), schedules = Schedules()
   while waiting.find_min_by(hold => (-hold.priority.rank, hold.flight[..])) is some(next) {
-    invariant offers.are_current(schedules, state, now)
+    invariant schedules.are_current(state, now)
     invariant every id in turns { is_on_time_if_allowed(id, state, now) }
     invariant every hold in lost { turns.has(hold.flight) or is_among(hold.flight, waiting) }
     invariant every id: Text {

@@ -3,9 +3,10 @@ import time { Date }
 import ./calendar
 import ./displacing
 import ./flight { Cause, Flight }
-import ./offers { Schedule, request_of }
+import ./offers { request_of }
 import ./stand_blocks
 import ./planner { Hold }
+import ./schedules { Schedule, Schedules }
 import ./slot_requests {
   can_have, has_to_be_refused, is_best_left, is_in_the_way, may_displace, spares_all_it_can, suits,
 }
@@ -88,14 +89,9 @@ pub spec fn is_on_time_if_allowed(id: Str, state: State, now: Moment) -> Bool {
 }
 
 // Makes the flight an offer if it can, and returns the holds that were in that offer's way.
-pub fn take_turn(
-  edit state: State,
-  edit schedules: Map<Date, Schedule>,
-  id: Str,
-  now: Moment,
-) -> List<Hold> {
-  proved require offers.are_current(schedules, state, now)
-  claim offers.are_current(schedules, state, now)
+pub fn take_turn(edit state: State, edit schedules: Schedules, id: Str, now: Moment) -> List<Hold> {
+  proved require schedules.are_current(state, now)
+  claim schedules.are_current(state, now)
   claim took_turn(id, result, old state, state, now) and is_sound(id, state, now)
   claim is_on_time_if_allowed(id, state, now)
 
@@ -115,15 +111,13 @@ pub fn take_turn(
 
   flight = state.flight(id)
   date = calendar.date_asked(state.days, flight)
-  schedule = schedules.get_or_insert_by(date, () => Schedule(state, date, now))
+  schedule = schedules.on(date, state, now)
   slot = slot_for_request(state, flight, date, schedule, now) else {
     offers.make_offer(edit state, edit schedules, id, now)
     return []
   }
 
-  in_the_way = offer_by_displacing(edit state, id, date, slot, now)
-  schedules[date].holds = state.holds_on(date, now)
-  in_the_way
+  offer_by_displacing(edit state, edit schedules, id, date, slot, now)
 }
 
 // Returns the slot that the flight's request would get now, if it had to leave time to answer.
@@ -145,9 +139,8 @@ fn slot_for_request(
   claim if result is some(chosen) { spares_all_it_can(chosen, request, state, now) }
   claim if result is some(chosen) { is_best_left(chosen, request, state, now) }
 
-  day = schedule.day
-  need = schedule.need_as_asked(state, flight, now)
-  holds = state.holds_on(date, now)
+  Schedule { day, holds, .. } = schedule
+  need = offers.need_as_asked(flight, schedule, state, now)
 
   // The planner is told just what was asked for, and just who is in the way.
   prove every it: Slot { it.meets(need, day) == suits(it, request, state, now) }
@@ -165,6 +158,7 @@ fn slot_for_request(
 // Offers the flight that slot, and returns the holds that it took to free it.
 fn offer_by_displacing(
   edit state: State,
+  edit schedules: Schedules,
   id: Str,
   date: Date,
   slot: Slot,
@@ -172,6 +166,8 @@ fn offer_by_displacing(
 ) -> List<Hold> {
   proved require state.flights.row(id) is some(it)
     and can_have(slot, request_of(it, date, state, now), state, now)
+  proved require schedules.are_current(state, now)
+  claim schedules.are_current(state, now)
   claim took_turn(id, result, old state, state, now) and is_sound(id, state, now)
   claim state.slot_held(id, date) == slot
   claim stand_blocks.have_same_blocks(old state, state, now)
@@ -183,7 +179,7 @@ fn offer_by_displacing(
 
   flight = state.flight(id)
   if flight.status is not :displaced { panic("only a flight with no slot is offered one") }
-  in_the_way = state.holds_on(date, now).filter(hold => slot.clashes(hold.slot))
+  in_the_way = schedules.on(date, state, now).holds.filter(hold => slot.clashes(hold.slot))
   cause = Cause.flight(id, state.priority_of(flight))
   displacing.take_slots(edit state, in_the_way, cause, now, lost => slot.needs_from(lost))
 
@@ -191,5 +187,6 @@ fn offer_by_displacing(
   displaced = flight.displaced + made_way
   state.flights.put(id, Flight { ..flight.with_offer(date, slot), displaced })
   proof stand_blocks.blocks_follow_flights_under_way(old state, state, now)
+  schedules.add_offer(id, proof_only(old state), state, now)
   in_the_way
 }
