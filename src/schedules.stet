@@ -83,7 +83,8 @@ pub fn Schedules.add_offer(
 
   flight = state.flight(id)
   :offered(slot) = flight.status else panic("its offer has just been saved")
-  replace_holds(edit @by_date[flight.date].holds, state.hold_of(id, flight, slot, now))
+  edit schedule = @by_date.get(flight.date) else return  // It will be read with the offer in it.
+  replace_holds(edit schedule.holds, state.hold_of(id, flight, slot, now))
 }
 
 fn replace_holds(edit holds: List<Hold>, offer: Hold) {
