@@ -7,8 +7,8 @@ import server/verbs { Verbs }
 import ./airstrip { StandNumber }
 import ./flight { Stage, stage_of }
 import ./flight_view { FlightView }
-import ./stand_blocks
 import ./paging { Page, PageSize }
+import ./stand_blocks
 import ./state { database }
 
 pub fn add_routes(edit router: http.Router<Text>) {

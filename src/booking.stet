@@ -9,7 +9,6 @@ import ./displacing
 import ./flight { Flight }
 import ./offers
 import ./outages
-import ./stand_blocks
 import ./plain_text { has_control_char }
 import ./planner
 import ./slot_requests {
@@ -17,6 +16,7 @@ import ./slot_requests {
   suits,
 }
 import ./slots { Block, Load, Need, Outage, Slot, Window }
+import ./stand_blocks
 import ./state { State, others_stay_well_placed }
 import ./ticks
 

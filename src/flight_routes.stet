@@ -11,11 +11,11 @@ import ./flight { Flight, Report, stage_of }
 import ./flight_view { FlightView }
 import ./offers
 import ./outages
-import ./stand_blocks
+import ./risks
 import ./slots
+import ./stand_blocks
 import ./state { State, database, others_stay_well_placed }
 import ./ticks
-import ./risks
 
 pub fn add_routes(edit router: http.Router<Text>) {
   router.write("POST /flights", book)

@@ -4,10 +4,10 @@ import server/saved_state { Tx }
 import ./access
 import ./flight { Flight }
 import ./outages
+import ./risks
 import ./slots { Slot }
 import ./state { State }
 import ./ticks
-import ./risks
 
 const max_flights_per_agency = 100_000
 

@@ -6,10 +6,10 @@ import ./cargo { Priority }
 import ./flight { Displacement, Flight, Stage, stage_of }
 import ./offers
 import ./outages
+import ./risks
 import ./slots { Outage, Resource, Slot }
 import ./state { State }
 import ./ticks { Span, timestamp }
-import ./risks
 
 pub data Period { start: Timestamp, end: Timestamp }
 

@@ -3,11 +3,11 @@
 import time { Date }
 import ./calendar
 import ./flight { Flight }
-import ./stand_blocks
 import ./planner
 import ./schedules { Schedule, Schedules }
 import ./slot_requests { SlotRequest, is_in_the_way, is_usable, suits }
 import ./slots { Need, Slot, Window }
+import ./stand_blocks
 import ./state { State }
 import ./ticks { Tick, micros_at }
 

@@ -5,9 +5,9 @@ import ./calendar
 import ./flight { Flight }
 import ./offers
 import ./outages
-import ./stand_blocks
 import ./slot_requests { is_usable }
 import ./slots { Load, Slot, is_on_ground, share_something_at }
+import ./stand_blocks
 import ./state { State }
 import ./ticks { Tick }
 

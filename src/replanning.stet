@@ -2,17 +2,17 @@
 import ./displacing
 import ./offers
 import ./outages
-import ./stand_blocks
 import ./planner { Hold }
+import ./risks
 import ./schedules { Schedules }
 import ./slots { Outage, resource_of }
+import ./stand_blocks
 import ./state { State, others_stay_well_placed }
 import ./ticks
 import ./turn {
   are_waiting, is_among, is_on_time_if_allowed, is_replanned, is_sound, only_gained, rank_of,
   take_turn, took_turn,
 }
-import ./risks
 
 // The flights that lost their slots, in their turns, and those at risk, in order of landing.
 pub data Impact { displaced: List<Text>, at_risk: List<Text> }

@@ -3,9 +3,9 @@
 import time { Date }
 import ./airstrip { Day }
 import ./outages
-import ./stand_blocks
 import ./planner { Hold }
 import ./slots { Load, Need, Slot }
+import ./stand_blocks
 import ./state { State }
 import ./ticks { micros_at }
 

@@ -4,13 +4,13 @@ import ./calendar
 import ./displacing
 import ./flight { Cause, Flight }
 import ./offers { request_of }
-import ./stand_blocks
 import ./planner { Hold }
 import ./schedules { Schedule, Schedules }
 import ./slot_requests {
   can_have, has_to_be_refused, is_best_left, is_in_the_way, may_displace, spares_all_it_can, suits,
 }
 import ./slots { Need, Slot, Window }
+import ./stand_blocks
 import ./state { State }
 
 // Its request is the same, and it has either no slot or an offer, which others may have made way
