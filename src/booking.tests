@@ -29,7 +29,7 @@ test "a landing, a stand, unloading and a departure are booked together" {
 test "no landing is sooner than the plane can get there" {
   with_server(() => {
     (_, ann, _) = open_airstrip(equal_stands)
-    wait_until("09:00")
+    wait_until("09:01")
     flight = request_arrival(ann, Arrival { ..landing_at("tents", "06:00"), land_by: none })
     expect flight.text_at("booking.landing.start") == "{today}T10:05:00Z"
   })
@@ -38,7 +38,7 @@ test "no landing is sooner than the plane can get there" {
 test "a refusal says what was wrong" {
   with_server(() => {
     (_, ann, _) = open_airstrip(equal_stands, dates: [today])
-    wait_until("09:00")
+    wait_until("09:01")
     noon = landing_at("tents", "12:00")
     expect request_arrival(ann, noon).status() == 201
     for (wanted, code) in [

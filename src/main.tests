@@ -8,10 +8,12 @@ import ./booking { Arrival }
 import ./outage_routes { OutageForm }
 import ./scenes {
   accept, coordinator, day_form, landing_at, log_in, new_agency, report, request_arrival,
-  with_server,
 }
 
-// This is two hours after the simulated clock starts, since these tests don't wait for `today`.
+// These tests don't wait for `today`, so they run from when the simulated clock starts.
+fn with_server(scene: fn()) { scenarios.run(main, settings: scenes.server_settings, scene) }
+
+// That's two hours before this.
 const first_landing = time.parse("2027-03-01T11:00:00Z") else panic("that's a time")
 
 // Has one of the agency's flights displaced by another, and returns its id.

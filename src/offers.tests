@@ -45,7 +45,7 @@ test "the more urgent of two displaced flights gets the earlier offer" {
 test "an offer leaves half an hour to answer, and then lapses" {
   with_server(() => {
     (_, ann, bo) = open_airstrip(equal_stands)
-    wait_until("09:00")
+    wait_until("09:01")
     id = book_at(ann, "tents", "10:05")
     _ = book_at(bo, "blood", "10:05")
     expect ann.get("/flights/{id}").text_at("offer.accept_before") == "{today}T09:35:00Z"

@@ -21,12 +21,16 @@ pub fn wait_until(clock: Str) {
   scenarios.wait((at(clock) - Clock.now()).round_up(1ms), jumps: 1)
 }
 
+pub const server_settings = ["COORDINATOR_NAME=tower", "COORDINATOR_PASSWORD=tower password"]
+
+// Starts the server at 05:00 today. If it were running while those years passed, each run would be
+// longer, and a simulation would try fewer orders and faults.
 pub fn with_server(scene: fn()) {
-  scenarios.run(
-    main.main,
-    settings: ["COORDINATOR_NAME=tower", "COORDINATOR_PASSWORD=tower password"],
-    scene,
-  )
+  scenarios.run(main.main, autostart: false, settings: server_settings, () => {
+    wait_until("05:00")
+    scenarios.start([])
+    scene()
+  })
 }
 
 pub fn log_in(name: Str) -> TestClient {
@@ -36,9 +40,11 @@ pub fn log_in(name: Str) -> TestClient {
 
 pub fn coordinator() -> TestClient { log_in("tower") }
 
-pub fn new_agency(name: Str) -> TestClient {
+pub fn new_agency(name: Str) -> TestClient { add_agency(coordinator(), name) }
+
+fn add_agency(tower: TestClient, name: Str) -> TestClient {
   account = json.object().put("name", name).put("password", "{name} password").finish()
-  expect coordinator().post("/agencies", account).status() == 201
+  expect tower.post("/agencies", account).status() == 201
   log_in(name)
 }
 
@@ -78,12 +84,11 @@ pub fn open_day(tower: TestClient, date: Str, airstrip: Airstrip) {
 }
 
 // Opens those dates, and ranks four kinds of cargo. Returns the coordinator and the agencies Ann
-// and Bo, just after 05:00.
+// and Bo.
 pub fn open_airstrip(
   airstrip: Airstrip,
   dates: [Str] = [today, tomorrow],
 ) -> (TestClient, TestClient, TestClient) {
-  wait_until("05:00")
   tower = coordinator()
   for date in dates { open_day(tower, date, airstrip) }
   for (kind, priority) in [
@@ -96,7 +101,7 @@ pub fn open_airstrip(
     expect tower.put("/cargo/{kind}", ranking).status() == 200
   }
 
-  (tower, new_agency("ann"), new_agency("bo"))
+  (tower, add_agency(tower, "ann"), add_agency(tower, "bo"))
 }
 
 // A flight for today that's an hour away. Its callsign is its cargo in capitals.
